@@ -1,0 +1,76 @@
+// One defect's history: what each survey found, and when it was closed.
+import json { Json }
+import time { Date }
+import ./money { Pence }
+
+pub type Priority = urgent | soon | routine
+
+// What one survey said about one defect.
+pub data Finding {
+  survey: Text,
+  date: Date,
+  description: Text,
+  priority: Priority,
+  is_safety: Bool,
+  cost: Pence,            // The estimate for the repair alone, without scaffolding.
+  scaffolds: List<Text>,  // Any one of these reaches it. With none, it's reached from the ground.
+  purposes: List<Text>,   // A gift for any one of these may pay for it.
+}
+
+pub fn Finding.is_urgent_safety(self) -> Bool { @is_safety and @priority == :urgent }
+
+pub data Closure { date: Date, reason: Text }
+
+pub type Defect { pub readonly findings: List<Finding>, pub readonly closures: List<Closure> = [] }
+  where findings.size > 0
+
+pub Defect is Json
+
+pub fn Defect.new(take finding: Finding) -> Defect {
+  claim result.is_open()
+
+  Defect { findings: [finding] }
+}
+
+// A defect is open unless it has been closed since it was last found.
+pub fn Defect.is_open(self) -> Bool {
+  claim if @closures.is_empty() { result }
+
+  @closures.all(closure => @is_found_after(closure.date))
+}
+
+fn Defect.is_found_after(self, date: Date) -> Bool { @findings.any(finding => finding.date > date) }
+
+// If two surveys saw it on the same day, the graver opinion counts.
+pub fn Defect.latest(self) -> read Finding {
+  @findings.max_by(it => (it.date, it.is_urgent_safety(), -Int(it.priority), it.cost))
+    else panic("a defect has a finding")
+}
+
+pub fn Defect.finding_in(self, survey: Str) -> read Finding? {
+  @findings.first_where(finding => finding.survey == survey)
+}
+
+// Adds a finding, or replaces the one from the same survey.
+pub fn Defect.record(edit self, take finding: Finding) {
+  // Finding a defect again never closes it.
+  claim if (old self).is_open() and (old self).finding_in((old finding).survey) is none {
+    @is_open()
+  }
+
+  if @findings.find_where(earlier => earlier.survey == finding.survey) is some(at) {
+    @findings[at] = finding
+  } else {
+    @findings.push(finding)
+  }
+}
+
+// A closure that's older than the latest finding is only history, and leaves the defect open.
+pub fn Defect.close(edit self, take closure: Closure) { @closures.push(closure) }
+
+// Takes back the closures that keep it closed.
+pub fn Defect.reopen(edit self) {
+  claim @is_open()
+
+  @closures = @closures.filter(closure => @is_found_after(closure.date))
+}

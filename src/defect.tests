@@ -1,0 +1,44 @@
+import ./samples { day, found }
+
+fn closed_on(date: Str) -> Closure { Closure { date: day(date), reason: "Mended" } }
+
+test "the latest finding goes by date, in whatever order the surveys were added" {
+  var defect = Defect.new(found("2026-05-01", 300))
+  defect.record(found("2021-05-01", 100))
+  expect defect.latest().cost == 300
+}
+
+test "of two findings on one day, the urgent safety one counts" {
+  mild = found("2026-05-01", 900)
+  grave = Finding { ..found("2026-05-01"), survey: "engineer", priority: :urgent, is_safety: true }
+  (first, second) = each((mild, grave), (grave, mild))
+  var defect = Defect.new(first)
+  defect.record(second)
+  expect defect.latest() == grave
+}
+
+test "a survey has one finding for each defect" {
+  var defect = Defect.new(found("2026-05-01", 300))
+  defect.record(found("2026-05-01", 400))
+  expect defect.findings == [found("2026-05-01", 400)]
+}
+
+test "a closed defect opens again only if it's found on a later day" {
+  var defect = Defect.new(found("2021-05-01"))
+  defect.close(closed_on("2023-06-01"))
+  defect.record(found("2022-05-01"))
+  defect.record(found("2023-06-01"))
+  expect not defect.is_open()
+
+  defect.record(found("2023-06-02"))
+  expect defect.is_open()
+}
+
+test "reopening keeps the closures that are only history" {
+  var defect = Defect.new(found("2021-05-01"))
+  defect.close(closed_on("2022-06-01"))
+  defect.record(found("2024-05-01"))
+  defect.close(closed_on("2025-06-01"))
+  defect.reopen()
+  expect defect.is_open() and defect.closures == [closed_on("2022-06-01")]
+}
