@@ -1,0 +1,58 @@
+// The fabric book: all that the committee has recorded, and the only ways to change it.
+import json { Json }
+import ./defect { Defect, Finding }
+import ./money { Pence }
+import ./refusal { Refusal }
+
+pub data Scaffold { description: Text, cost: Pence }
+
+pub type Book {
+  pub readonly scaffolds: Map<Text, Scaffold> = Map(),
+  pub readonly defects: Map<Text, Defect> = Map(),
+}
+
+pub Book is Json { is_saved = true }
+
+pub fn Book.new() -> Book { Book {} }
+
+// What adding a row did to the book.
+pub type Outcome = added | replaced | unchanged
+
+// A row that's added twice counts once, and one that contradicts the book has to be meant to.
+fn outcome_of<T: Equal>(recorded: read T?, given: T, may_replace: Bool) -> Outcome {
+  earlier = recorded else return :added
+  if earlier == given { return :unchanged }
+  if not may_replace { fail Refusal.differs }
+  :replaced
+}
+
+pub fn Book.is_open(self, name: Str) -> Bool { @defects.get(name) is some(it) and it.is_open() }
+
+pub fn Book.add_scaffold(edit self, name: Str, scaffold: Scaffold, may_replace: Bool) -> Outcome {
+  outcome = outcome_of(@scaffolds.get(name), scaffold, may_replace)
+  @scaffolds[name] = scaffold
+  outcome
+}
+
+pub fn Book.add_finding(edit self, name: Str, finding: Finding, may_replace: Bool) -> Outcome {
+  // A survey leaves alone every defect that it doesn't mention.
+  claim every other: Text {
+    other == name or @defects.get(other) == (old @defects).get(other)
+  }
+
+  // Nor does it close one that it does mention.
+  claim if (old self).is_open(name) and not may_replace { @is_open(name) }
+
+  for scaffold in finding.scaffolds {
+    if not @scaffolds.has(scaffold) { fail Refusal.unknown_scaffold(scaffold) }
+  }
+
+  edit defect = @defects.get(name) else {
+    @defects[name] = Defect.new(finding)
+    return :added
+  }
+
+  outcome = outcome_of(defect.finding_in(finding.survey), finding, may_replace)
+  if outcome != :unchanged { defect.record(finding) }
+  outcome
+}
