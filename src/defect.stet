@@ -19,6 +19,10 @@ pub data Finding {
 
 pub fn Finding.is_urgent_safety(self) -> Bool { @is_safety and @priority == :urgent }
 
+pub fn Finding.grade(self) -> Text {
+  @priority.name + if @is_safety { " safety" } else { "" }
+}
+
 pub data Closure { date: Date, reason: Text }
 
 pub type Defect { pub readonly findings: List<Finding>, pub readonly closures: List<Closure> = [] }

@@ -8,7 +8,7 @@ pub data SheetError { file: Text, line: Int, reason: Text }
 
 pub fn SheetError.message(self) -> Text { "{@file}, line {@line}: {@reason}" }
 
-pub type Sheet { file: Text, columns: List<Text>, rows: List<(Int, List<Text>)> }
+pub type Sheet { pub readonly file: Text, columns: List<Text>, rows: List<(Int, List<Text>)> }
 
 pub fn Sheet.parse(file: Str, text: Str) -> Sheet {
   {

@@ -1,0 +1,98 @@
+// Enters the rows of the committee's sheets in the book.
+import time { Date }
+import ./book { Book, Outcome, Scaffold }
+import ./defect { Finding, Priority }
+import ./refusal { Refusal }
+import ./sheet { Row, Sheet }
+
+// Sheets are entered in this order, since each kind refers to those before it.
+type Kind = scaffolds | survey
+
+fn kind_of(sheet: Sheet) -> Kind {
+  if sheet.has_column("survey") { return :survey }
+  if sheet.has_column("scaffold") { return :scaffolds }
+  fail sheet.header_error("expected the headings of scaffolds or a survey")
+}
+
+// What one run has entered so far.
+type Intake {
+  today: Date,
+  may_replace: Bool,
+  keys: Set<(Kind, List<Text>)> = Set(),
+  surveyed: Set<Text> = Set(),
+}
+
+// Returns a summary for the user. After a failure, the book is half changed and mustn't be saved.
+pub fn add_sheets(edit book: Book, sheets: [Sheet], today: Date, may_replace: Bool) -> Text {
+  var intake = Intake { today, may_replace }, summary = ""
+  for kind in Kind.all {
+    for sheet in sheets {
+      if kind_of(sheet) == kind { summary.add(intake.add_sheet(edit book, kind, sheet)) }
+    }
+  }
+
+  summary + intake.remarks(book)
+}
+
+fn Intake.add_sheet(edit self, edit book: Book, kind: Kind, sheet: Sheet) -> Text {
+  var outcomes = List<Outcome>()
+  sheet.each_row(row => {
+    outcome = match kind {
+      :scaffolds => @add_scaffold(edit book, row)
+      :survey => @add_finding(edit book, row)
+    } catch Refusal(refusal) {
+      fail row.error(refusal.message())
+    }
+
+    outcomes.push(outcome)
+  })
+
+  counts = Outcome.all.map(outcome => "{outcomes.count(it => it == outcome)} {outcome.name}")
+  "{sheet.file} ({kind.name}): {counts.join(", ")}\n"
+}
+
+// Two rows with one key would otherwise count as one, and the second would be lost unnoticed.
+fn Intake.expect_first(edit self, row: Row, kind: Kind, key: List<Text>) {
+  if not @keys.add((kind, key)) { fail row.error("{key.join(", ")} is listed twice") }
+}
+
+fn Intake.add_scaffold(edit self, edit book: Book, row: Row) -> Outcome {
+  name = row.name("scaffold")
+  @expect_first(row, :scaffolds, [name])
+  scaffold = Scaffold { description: row.text("description"), cost: row.amount("cost") }
+  book.add_scaffold(name, scaffold, @may_replace)
+}
+
+fn Intake.add_finding(edit self, edit book: Book, row: Row) -> Outcome {
+  name = row.name("defect")
+  finding = Finding {
+    survey: row.name("survey"),
+    date: row.date("date", @today),
+    description: row.text("description"),
+    priority: Priority.from_name(row.name("priority"))
+      else fail row.error("priority must be urgent, soon or routine"),
+    is_safety: match row.name("safety") {
+      "yes" => true
+      "no" => false
+      else => fail row.error("safety must be yes or no")
+    },
+    cost: row.amount("cost"),
+    scaffolds: row.names("scaffolds"),
+    purposes: row.names("purposes"),
+  }
+
+  @expect_first(row, :survey, [finding.survey, name])
+  _ = @surveyed.add(name)
+  book.add_finding(name, finding, @may_replace)
+}
+
+// Points out what the user may not expect.
+fn Intake.remarks(self, book: Book) -> Text {
+  if @surveyed.is_empty() { return "" }
+  left_out = book.defects.keys().filter(name => book.is_open(name) and not @surveyed.has(name))
+  remark("Not in this survey, and still open", left_out)
+}
+
+fn remark(heading: Str, names: [Text]) -> Text {
+  if names.is_empty() { "" } else { "{heading}: {names.join(", ")}\n" }
+}

@@ -1,0 +1,28 @@
+// Keeps the book in one JSON file.
+import io
+import json
+import ./book { Book }
+
+pub type StorageError = missing | damaged(Text)
+
+pub fn load(path: Path) -> Book {
+  saved = io.read(path) catch io.Error { reason: :missing, .. } { fail StorageError.missing }
+  decode(saved)
+}
+
+// Saves the changed book, or nothing if the change fails. Other runs wait their turn.
+// Returns what the change has to tell the user.
+pub fn update<E>(path: Path, change: pure fn(edit Book) -> Text fails E) -> Text {
+  var summary = ""
+  io.update(path, contents => {
+    var book = if contents is some(saved) { decode(saved) } else { Book.new() }
+    summary = change(edit book)
+    (json.pretty(json.encode(book)) + "\n").into_bytes()
+  })
+
+  summary
+}
+
+fn decode(saved: [u8]) -> Book {
+  json.decode_saved<Book>(saved) catch e { fail StorageError.damaged("{e}") }
+}
