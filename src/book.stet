@@ -1,6 +1,6 @@
 // The fabric book: all that the committee has recorded, and the only ways to change it.
 import json { Json }
-import ./defect { Defect, Finding }
+import ./defect { Closure, Defect, Finding }
 import ./money { Pence }
 import ./refusal { Refusal }
 
@@ -55,4 +55,24 @@ pub fn Book.add_finding(edit self, name: Str, finding: Finding, may_replace: Boo
   outcome = outcome_of(defect.finding_in(finding.survey), finding, may_replace)
   if outcome != :unchanged { defect.record(finding) }
   outcome
+}
+
+pub fn Book.close(edit self, name: Str, closure: Closure) {
+  claim every other: Text {
+    other == name or @defects.get(other) == (old @defects).get(other)
+  }
+
+  edit defect = @defects.get(name) else fail Refusal.unknown_defect(name)
+  if not defect.is_open() { fail Refusal.already_closed(name) }
+  last_seen = defect.latest().date
+  if closure.date < last_seen { fail Refusal.found_since(name, last_seen) }
+  defect.close(closure)
+}
+
+pub fn Book.reopen(edit self, name: Str) {
+  claim if succeeds { @is_open(name) }
+
+  edit defect = @defects.get(name) else fail Refusal.unknown_defect(name)
+  if defect.is_open() { fail Refusal.already_open(name) }
+  defect.reopen()
 }

@@ -24,6 +24,7 @@ type Intake {
 
 // Returns a summary for the user. After a failure, the book is half changed and mustn't be saved.
 pub fn add_sheets(edit book: Book, sheets: [Sheet], today: Date, may_replace: Bool) -> Text {
+  closed_before = book.defects.keys().filter(name => not book.is_open(name))
   var intake = Intake { today, may_replace }, summary = ""
   for kind in Kind.all {
     for sheet in sheets {
@@ -31,7 +32,7 @@ pub fn add_sheets(edit book: Book, sheets: [Sheet], today: Date, may_replace: Bo
     }
   }
 
-  summary + intake.remarks(book)
+  summary + intake.remarks(book, Set.of(closed_before))
 }
 
 fn Intake.add_sheet(edit self, edit book: Book, kind: Kind, sheet: Sheet) -> Text {
@@ -87,10 +88,13 @@ fn Intake.add_finding(edit self, edit book: Book, row: Row) -> Outcome {
 }
 
 // Points out what the user may not expect.
-fn Intake.remarks(self, book: Book) -> Text {
-  if @surveyed.is_empty() { return "" }
-  left_out = book.defects.keys().filter(name => book.is_open(name) and not @surveyed.has(name))
+fn Intake.remarks(self, book: Book, closed_before: Set<Text>) -> Text {
+  open = book.defects.keys().filter(name => book.is_open(name))
+  closed = book.defects.keys().filter(name => not book.is_open(name))
+  left_out = open.filter(name => not @surveyed.is_empty() and not @surveyed.has(name))
   remark("Not in this survey, and still open", left_out)
+    + remark("Open again", open.filter(name => closed_before.has(name)))
+    + remark("In this survey, but closed since", closed.filter(name => @surveyed.has(name)))
 }
 
 fn remark(heading: Str, names: [Text]) -> Text {

@@ -2,10 +2,12 @@
 import cli
 import io
 import system
-import time
+import time { Date }
+import ./defect { Closure }
 import ./intake
 import ./listings
-import ./sheet { Sheet, SheetError }
+import ./refusal { Refusal }
+import ./sheet { Sheet, SheetError, to_name }
 import ./storage { StorageError }
 
 // Keeps a cathedral's repair backlog, and plans each year's work around shared scaffolding.
@@ -15,8 +17,10 @@ data Options {
 }
 
 type Command =
-  | add(files: Files, Add)  // record CSV files of scaffolds or survey findings
-  | backlog                 // list the open defects
+  | add(files: Files, Add)      // record CSV files of scaffolds or survey findings
+  | backlog                     // list the open defects
+  | close(defect: Text, Close)  // close a defect that needs no paid work
+  | reopen(defect: Text)        // take back a closure that was a mistake
 
 type Files = List<cli.File> where it.size > 0
 
@@ -24,8 +28,16 @@ data Add {
   replace: Bool,  // let a row correct one that's already recorded
 }
 
+data Close {
+  reason: Reason,  // why it needs no more work
+  date: Date?,     // when, as 2026-05-31 (default: today)
+}
+
+type Reason = Text where not it.is_blank(), "can't be blank"
+
 Options is cli.Cli { book as "--book FILE", command as "COMMAND" }
 Add is cli.Cli
+Close is cli.Cli
 
 // Returns what to print.
 fn run(command: Command, path: Path) -> Text {
@@ -36,6 +48,18 @@ fn run(command: Command, path: Path) -> Text {
       storage.update(path, (edit book) => intake.add_sheets(edit book, sheets, today, add.replace))
     }
     :backlog => listings.backlog(storage.load(path))
+    :close(defect, close) => {
+      closure = Closure { date: close.date else today, reason: sheet.one_line(close.reason) }
+      if sheet.is_in_future(closure.date, today) { fail Refusal.future_date(closure.date) }
+      storage.update(path, (edit book) => {
+        book.close(to_name(defect), closure)
+        "Closed: {to_name(defect)}\n"
+      })
+    }
+    :reopen(defect) => storage.update(path, (edit book) => {
+      book.reopen(to_name(defect))
+      "Open again: {to_name(defect)}\n"
+    })
   }
 }
 
@@ -49,6 +73,7 @@ fn main() -> u8 {
   output = run(options.command, path) catch e {
     return match e {
       SheetError(mistake) => report_error(1, mistake.message())
+      Refusal(refusal) => report_error(1, refusal.message())
       StorageError(:missing) => report_error(2, "there's no book at {path}; start one with add")
       StorageError(:damaged(why)) => report_error(2, "the book at {path} is damaged: {why}")
       io.Error(reason) => report_error(2, "{reason}")

@@ -96,9 +96,43 @@ test "a missing or damaged file is reported, and a damaged book is left alone" w
   })
 }
 
+test "a defect is closed by hand, and opens if a later survey finds it" with scenarios {
+  with_book(() => {
+    expect output_of("close Pinnacle --reason Pinned --date 2018-01-01") == "Closed: pinnacle"
+    expect not output_of("backlog").contains("pinnacle")
+    expect output_of("add 2016.csv").ends_with("In this survey, but closed since: pinnacle")
+    expect output_of("add 2021.csv").ends_with("Open again: pinnacle")
+    expect output_of("backlog").contains("pinnacle")
+  })
+}
+
+test "a closure can be taken back" with scenarios {
+  with_book(() => {
+    before = output_of("backlog")
+    expect_refusal("reopen gutter", "gutter is already open")
+    _ = output_of("close gutter --reason Mistake")
+    expect_refusal("close gutter --reason Again", "gutter is already closed")
+    expect output_of("reopen gutter") == "Open again: gutter"
+    expect output_of("backlog") == before
+  })
+}
+
+test "a closure needs a known defect, a reason and a possible date" with scenarios {
+  with_book(() => {
+    expect_refusal("close vane --reason Gone", "no defect is called vane")
+    expect_refusal("close gutter --reason Gone --date 2999-01-01", "2999-01-01 is in the future")
+    expect_refusal(
+      "close gutter --reason Gone --date 2016-04-30",
+      "gutter was still there on 2016-05-01, so it can't be closed earlier",
+    )
+    expect run_command("close gutter --reason ' '").exit_code == 2
+  })
+}
+
 table Concurrent | arguments: Str {
   survey         | "add 2021.csv"
   repeat         | "add 2016.csv"
+  close          | "close gutter --reason Cleared --date 2020-01-01"
   list           | "backlog"
 }
 

@@ -1,10 +1,23 @@
 // The reasons that the book turns down a request, in the user's words.
+import time { Date }
 
-pub type Refusal = differs | unknown_scaffold(Text)
+pub type Refusal =
+  | differs
+  | unknown_scaffold(Text)
+  | unknown_defect(Text)
+  | already_closed(Text)
+  | already_open(Text)
+  | found_since(name: Text, date: Date)
+  | future_date(Date)
 
 pub fn Refusal.message(self) -> Text {
   match self {
     :differs => "this differs from what's already recorded; use --replace if it's right"
     :unknown_scaffold(name) => "no scaffold is called {name}"
+    :unknown_defect(name) => "no defect is called {name}"
+    :already_closed(name) => "{name} is already closed"
+    :already_open(name) => "{name} is already open"
+    :found_since(name, date) => "{name} was still there on {date}, so it can't be closed earlier"
+    :future_date(date) => "{date} is in the future"
   }
 }
