@@ -19,6 +19,11 @@ pub data Finding {
 
 pub fn Finding.is_urgent_safety(self) -> Bool { @is_safety and @priority == :urgent }
 
+// A later finding outranks an earlier one. On the same day, the graver opinion does.
+pub fn Finding.rank(self) -> (Date, Bool, Int, Int) {
+  (@date, @is_urgent_safety(), -Int(@priority), @cost)
+}
+
 pub fn Finding.grade(self) -> Text {
   @priority.name + if @is_safety { " safety" } else { "" }
 }
@@ -45,10 +50,13 @@ pub fn Defect.is_open(self) -> Bool {
 
 fn Defect.is_found_after(self, date: Date) -> Bool { @findings.any(finding => finding.date > date) }
 
-// If two surveys saw it on the same day, the graver opinion counts.
 pub fn Defect.latest(self) -> read Finding {
-  @findings.max_by(it => (it.date, it.is_urgent_safety(), -Int(it.priority), it.cost))
-    else panic("a defect has a finding")
+  @findings.max_by(finding => finding.rank()) else panic("a defect has a finding")
+}
+
+// Says whether the defect has stayed open ever since this finding.
+pub fn Defect.is_current(self, finding: Finding) -> Bool {
+  @closures.all(closure => closure.date < finding.date)
 }
 
 pub fn Defect.finding_in(self, survey: Str) -> read Finding? {

@@ -3,6 +3,8 @@ import unicode
 import ./book { Book }
 import ./defect { Finding }
 import ./money { pounds }
+import ./refusal { Refusal }
+import ./trend { trend_of }
 
 // Lists the open defects, with the gravest first.
 pub fn backlog(book: Book) -> Text {
@@ -10,13 +12,47 @@ pub fn backlog(book: Book) -> Text {
   if names.is_empty() { return "No defects are open.\n" }
   names.sort_by(name => (gravity(book.defects[name].latest()), name[..]))
 
-  var rows: List<List<Text>> = [["Defect", "Priority", "Last seen", "Estimate", "Description"]]
+  var rows: List<List<Text>> = [
+    ["Defect", "Priority", "Last seen", "Estimate", "Yearly rise", "Description"],
+  ]
   for name in names {
-    finding = book.defects[name].latest()
-    rows.push([name, finding.grade(), "{finding.date}", pounds(finding.cost), finding.description])
+    defect = book.defects[name]
+    finding = defect.latest()
+    rows.push([
+      name,
+      finding.grade(),
+      "{finding.date}",
+      pounds(finding.cost),
+      trend_of(defect).describe(),
+      finding.description,
+    ])
   }
 
-  unicode.format_table(rows, [:left, :left, :left, :right])
+  unicode.format_table(rows, [:left, :left, :left, :right, :right])
+    + trend.legend(names.map(name => trend_of(book.defects[name])))
 }
 
 fn gravity(finding: Finding) -> (Int, Bool) { (Int(finding.priority), not finding.is_safety) }
+
+// Tells one defect's story, in order of date.
+pub fn history(book: Book, name: Str) -> Text {
+  defect = book.defects.get(name) else fail Refusal.unknown_defect(name)
+  latest = defect.latest()
+  var facts: List<List<Text>> = [
+    ["Defect", "{name} ({if defect.is_open() { "open" } else { "closed" }})"],
+    [
+      "Reached from",
+      if latest.scaffolds.is_empty() { "the ground" } else { latest.scaffolds.join(" or ") },
+    ],
+    ["Purposes", if latest.purposes.is_empty() { "none" } else { latest.purposes.join(", ") }],
+  ]
+
+  var events = List<List<Text>>()
+  for finding in defect.findings.sorted_by(finding => finding.rank()) {
+    opinion = "{finding.grade()}, {pounds(finding.cost)}: {finding.description}"
+    events.push(["{finding.date}", "Found by {finding.survey}: {opinion}"])
+  }
+
+  for closure in defect.closures { events.push(["{closure.date}", "Closed: {closure.reason}"]) }
+  unicode.format_table(facts + events.sorted_by(event => event[0][..]), [])
+}

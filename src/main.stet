@@ -19,6 +19,7 @@ data Options {
 type Command =
   | add(files: Files, Add)      // record CSV files of scaffolds or survey findings
   | backlog                     // list the open defects
+  | show(defect: Text)          // print one defect's history
   | close(defect: Text, Close)  // close a defect that needs no paid work
   | reopen(defect: Text)        // take back a closure that was a mistake
 
@@ -48,6 +49,7 @@ fn run(command: Command, path: Path) -> Text {
       storage.update(path, (edit book) => intake.add_sheets(edit book, sheets, today, add.replace))
     }
     :backlog => listings.backlog(storage.load(path))
+    :show(defect) => listings.history(storage.load(path), to_name(defect))
     :close(defect, close) => {
       closure = Closure { date: close.date else today, reason: sheet.one_line(close.reason) }
       if sheet.is_in_future(closure.date, today) { fail Refusal.future_date(closure.date) }

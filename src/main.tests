@@ -52,10 +52,11 @@ test "the backlog is carried from one survey to the next" with scenarios {
       Not in this survey, and still open: gutter
       """
     expect output_of("backlog") == """
-      Defect    Priority       Last seen   Estimate  Description
-      pinnacle  urgent safety  2021-05-01    £8,000  Loose
-      window    soon           2021-05-01    £6,000  Bowed glass
-      gutter    routine        2016-05-01    £1,000  Split lead
+      Defect    Priority       Last seen   Estimate  Yearly rise  Description
+      pinnacle  urgent safety  2021-05-01    £8,000         £600  Loose
+      window    soon           2021-05-01    £6,000        £300?  Bowed glass
+      gutter    routine        2016-05-01    £1,000         £50?  Split lead
+      ? is assumed, since the defect hasn't been watched for a year.
       """
   })
 }
@@ -126,6 +127,22 @@ test "a closure needs a known defect, a reason and a possible date" with scenari
       "gutter was still there on 2016-05-01, so it can't be closed earlier",
     )
     expect run_command("close gutter --reason ' '").exit_code == 2
+  })
+}
+
+test "a defect's history is shown in order of date" with scenarios {
+  with_book(() => {
+    _ = output_of("close pinnacle --reason Pinned --date 2018-01-01")
+    _ = output_of("add 2021.csv")
+    expect output_of("show pinnacle") == """
+      Defect        pinnacle (open)
+      Reached from  tower
+      Purposes      stone
+      2016-05-01    Found by qi 2016: soon safety, £5,000: Cracked
+      2018-01-01    Closed: Pinned
+      2021-05-01    Found by qi 2021: urgent safety, £8,000: Loose
+      """
+    expect_refusal("show vane", "no defect is called vane")
   })
 }
 

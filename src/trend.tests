@@ -1,0 +1,39 @@
+import ./defect { Closure }
+import ./samples { day, found }
+
+// Each pair is a survey's date, and its estimate in pounds.
+fn surveyed(estimates: [(Str, Int)]) -> Defect {
+  findings = estimates.map(((date, cost)) => found(date, cost * 100))
+  var defect = Defect.new(findings[0])
+  for finding in findings[1..] { defect.record(finding) }
+  defect
+}
+
+fn yearly(estimates: [(Str, Int)]) -> Text { trend_of(surveyed(estimates)).describe() }
+
+test "the rise between two surveys is spread over the years between them" {
+  expect yearly([("2021-05-01", 5000), ("2026-05-20", 8000)]) == "£600"
+  expect yearly([("2026-05-20", 8000), ("2021-05-01", 5000)]) == "£600"
+}
+
+test "decay that speeds up isn't averaged away" {
+  expect yearly([("2006-05-01", 1000), ("2024-05-01", 1000), ("2026-05-01", 5000)]) == "£2,000"
+}
+
+test "a falling estimate counts as no change" {
+  expect yearly([("2021-05-01", 5000), ("2026-05-01", 4000)]) == "£0"
+}
+
+test "a defect that's been watched for under a year gets an assumed rate" {
+  expect yearly([("2026-05-01", 5000)]) == "£250?"
+  expect yearly([("2026-05-01", 5000), ("2026-05-08", 5000)]) == "£250?"
+  expect yearly([("2026-05-01", 5000), ("2026-05-08", 6000)]) == "£1,000?"
+}
+
+test "a defect that comes back after a repair starts a new trend" {
+  var defect = surveyed([("2016-05-01", 9000), ("2026-05-01", 1000)])
+  defect.close(Closure { date: day("2018-01-01"), reason: "Mended" })
+  expect trend_of(defect).describe() == "£50?"
+}
+
+test "any history has a trend" (defect: Defect) { _ = trend_of(defect) }
