@@ -1,5 +1,6 @@
 // The reasons that the book turns down a request, in the user's words.
 import time { Date }
+import ./money { pounds }
 
 pub type Refusal =
   | differs
@@ -9,6 +10,7 @@ pub type Refusal =
   | already_open(Text)
   | found_since(name: Text, date: Date)
   | future_date(Date)
+  | overdrawn(Int)
 
 pub fn Refusal.message(self) -> Text {
   match self {
@@ -19,5 +21,6 @@ pub fn Refusal.message(self) -> Text {
     :already_open(name) => "{name} is already open"
     :found_since(name, date) => "{name} was still there on {date}, so it can't be closed earlier"
     :future_date(date) => "{date} is in the future"
+    :overdrawn(excess) => "this would overdraw the fund by {pounds(excess)}"
   }
 }

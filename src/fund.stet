@@ -1,0 +1,74 @@
+// One pot of money: what has been paid in, and what has been spent from it.
+import json { Json }
+import time { Date }
+import ./money { Pence }
+import ./refusal { Refusal }
+
+pub data Receipt { reference: Text, date: Date, amount: Pence }
+
+// A payment is for a defect's repair or, if it names one, for a scaffold that was put up for it.
+pub data Payment { reference: Text, date: Date, defect: Text, scaffold: Text?, amount: Pence }
+
+// An invoice charges for a scaffold once, whichever of its jobs the row names.
+pub fn Payment.key(self) -> List<Text> {
+  if @scaffold is some(name) {
+    [@reference, "scaffold {name}"]
+  } else {
+    [@reference, "defect {@defect}"]
+  }
+}
+
+// A fund with a purpose is a restricted gift.
+pub type Fund {
+  pub readonly purpose: Text?,
+  pub readonly receipts: List<Receipt> = [],
+  pub readonly payments: List<Payment> = [],
+}
+  // No fund has spent more than it was given.
+  claim @payments.sum(it => it.amount) <= @receipts.sum(it => it.amount)
+  // A restriction is never lifted or changed.
+  claim every method { @purpose == old @purpose }
+
+pub Fund is Json
+
+pub fn Fund.new(take purpose: Text?) -> Fund { Fund { purpose } }
+
+pub fn Fund.received(self) -> Int { @receipts.sum(it => it.amount) }
+
+pub fn Fund.spent(self) -> Int { @payments.sum(it => it.amount) }
+
+pub fn Fund.balance(self) -> Int {
+  claim result >= 0
+
+  @received() - @spent()
+}
+
+pub fn Fund.receipt(self, reference: Str) -> read Receipt? {
+  @receipts.first_where(it => it.reference == reference)
+}
+
+pub fn Fund.payment(self, key: [Text]) -> read Payment? {
+  @payments.first_where(it => it.key() == key)
+}
+
+// Adds a receipt, or replaces the one with the same reference.
+pub fn Fund.receive(edit self, receipt: Receipt) {
+  var receipts = @receipts.filter(it => it.reference != receipt.reference)
+  receipts.push(receipt)
+  expect_covered(receipts, @payments)
+  @receipts = receipts
+}
+
+// Adds a payment, or replaces the one with the same key. A payment of nothing withdraws that one.
+pub fn Fund.pay(edit self, payment: Payment) {
+  key = payment.key()
+  var payments = @payments.filter(it => it.key() != key)
+  if payment.amount > 0 { payments.push(payment) }
+  expect_covered(@receipts, payments)
+  @payments = payments
+}
+
+fn expect_covered(receipts: [Receipt], payments: [Payment]) {
+  excess = payments.sum(it => it.amount) - receipts.sum(it => it.amount)
+  if excess > 0 { fail Refusal.overdrawn(excess) }
+}
