@@ -1,6 +1,7 @@
 // The fabric book: all that the committee has recorded, and the only ways to change it.
 import json { Json }
 import ./defect { Closure, Defect, Finding }
+import ./fund { Fund, Receipt }
 import ./money { Pence }
 import ./refusal { Refusal }
 
@@ -9,6 +10,7 @@ pub data Scaffold { description: Text, cost: Pence }
 pub type Book {
   pub readonly scaffolds: Map<Text, Scaffold> = Map(),
   pub readonly defects: Map<Text, Defect> = Map(),
+  pub readonly funds: Map<Text, Fund> = Map(),
 }
 
 pub Book is Json { is_saved = true }
@@ -75,4 +77,23 @@ pub fn Book.reopen(edit self, name: Str) {
   edit defect = @defects.get(name) else fail Refusal.unknown_defect(name)
   if defect.is_open() { fail Refusal.already_open(name) }
   defect.reopen()
+}
+
+pub fn Book.add_receipt(
+  edit self,
+  fund_name: Str,
+  purpose: Text?,
+  receipt: Receipt,
+  may_replace: Bool,
+) -> Outcome {
+  // Money only goes into a fund that has the purpose that it was given for.
+  claim if succeeds {
+    @funds.get(fund_name) is some(fund) and fund.purpose == purpose
+  }
+
+  edit fund = @funds.get_or_insert(fund_name, Fund.new(purpose))
+  if fund.purpose != purpose { fail Refusal.purpose_is_fixed(fund_name, fund.purpose) }
+  outcome = outcome_of(fund.receipt(receipt.reference), receipt, may_replace)
+  if outcome != :unchanged { fund.receive(receipt) }
+  outcome
 }

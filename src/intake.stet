@@ -2,16 +2,18 @@
 import time { Date }
 import ./book { Book, Outcome, Scaffold }
 import ./defect { Finding, Priority }
+import ./fund { Receipt }
 import ./refusal { Refusal }
 import ./sheet { Row, Sheet }
 
 // Sheets are entered in this order, since each kind refers to those before it.
-type Kind = scaffolds | survey
+type Kind = scaffolds | survey | money
 
 fn kind_of(sheet: Sheet) -> Kind {
   if sheet.has_column("survey") { return :survey }
+  if sheet.has_column("fund") { return :money }
   if sheet.has_column("scaffold") { return :scaffolds }
-  fail sheet.header_error("expected the headings of scaffolds or a survey")
+  fail sheet.header_error("expected the headings of scaffolds, a survey or money")
 }
 
 // What one run has entered so far.
@@ -41,6 +43,7 @@ fn Intake.add_sheet(edit self, edit book: Book, kind: Kind, sheet: Sheet) -> Tex
     outcome = match kind {
       :scaffolds => @add_scaffold(edit book, row)
       :survey => @add_finding(edit book, row)
+      :money => @add_receipt(edit book, row)
     } catch Refusal(refusal) {
       fail row.error(refusal.message())
     }
@@ -85,6 +88,18 @@ fn Intake.add_finding(edit self, edit book: Book, row: Row) -> Outcome {
   @expect_first(row, :survey, [finding.survey, name])
   _ = @surveyed.add(name)
   book.add_finding(name, finding, @may_replace)
+}
+
+fn Intake.add_receipt(edit self, edit book: Book, row: Row) -> Outcome {
+  fund = row.name("fund")
+  receipt = Receipt {
+    reference: row.name("reference"),
+    date: row.date("date", @today),
+    amount: row.amount("amount"),
+  }
+
+  @expect_first(row, :money, [fund, receipt.reference])
+  book.add_receipt(fund, row.optional_name("purpose"), receipt, @may_replace)
 }
 
 // Points out what the user may not expect.

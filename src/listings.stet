@@ -2,6 +2,7 @@
 import unicode
 import ./book { Book }
 import ./defect { Finding }
+import ./fund { Fund }
 import ./money { pounds }
 import ./refusal { Refusal }
 import ./trend { trend_of }
@@ -55,4 +56,28 @@ pub fn history(book: Book, name: Str) -> Text {
 
   for closure in defect.closures { events.push(["{closure.date}", "Closed: {closure.reason}"]) }
   unicode.format_table(facts + events.sorted_by(event => event[0][..]), [])
+}
+
+// Lists each fund's balance, and the receipts and payments that make it up.
+pub fn funds(book: Book) -> Text {
+  if book.funds.is_empty() { return "No money has been recorded.\n" }
+  book.funds.keys().sorted().map(name => statement(name, book.funds[name])).join("\n")
+}
+
+fn statement(name: Str, fund: Fund) -> Text {
+  var rows = List<List<Text>>()
+  for it in fund.receipts { rows.push(["  {it.date}", it.reference, pounds(it.amount)]) }
+  for it in fund.payments {
+    item = if it.scaffold is some(scaffold) {
+      "{scaffold}, to reach {it.defect}"
+    } else {
+      it.defect
+    }
+
+    rows.push(["  {it.date}", it.reference, "-{pounds(it.amount)}", item])
+  }
+
+  heading = "{name} (for {fund.purpose else "any work"}): {pounds(fund.balance())} left"
+  unicode.format_table([[heading]], [])
+    + unicode.format_table(rows.sorted_by(row => row[0][..]), [:left, :left, :right])
 }

@@ -17,9 +17,10 @@ data Options {
 }
 
 type Command =
-  | add(files: Files, Add)      // record CSV files of scaffolds or survey findings
+  | add(files: Files, Add)      // record CSV files of scaffolds, findings or money
   | backlog                     // list the open defects
   | show(defect: Text)          // print one defect's history
+  | funds                       // list the money in each fund
   | close(defect: Text, Close)  // close a defect that needs no paid work
   | reopen(defect: Text)        // take back a closure that was a mistake
 
@@ -50,6 +51,7 @@ fn run(command: Command, path: Path) -> Text {
     }
     :backlog => listings.backlog(storage.load(path))
     :show(defect) => listings.history(storage.load(path), to_name(defect))
+    :funds => listings.funds(storage.load(path))
     :close(defect, close) => {
       closure = Closure { date: close.date else today, reason: sheet.one_line(close.reason) }
       if sheet.is_in_future(closure.date, today) { fail Refusal.future_date(closure.date) }

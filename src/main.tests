@@ -21,12 +21,20 @@ const second_survey = survey_heading + """
   QI 2021,2021-05-01,window,Bowed glass,soon,no,6000,tower,glass
   """
 
+const money_heading = "reference,date,fund,amount,purpose\n"
+
+const receipts = money_heading + """
+  budget,2017-01-01,general,20000,
+  legacy,2017-02-01,smith,"£50,000",glass
+  """
+
 // Runs a scene on a machine whose book has the scaffolds and the first survey.
 fn with_book(scene: fn()) {
   scenarios.run(main, autostart: false, () => {
     write_file("scaffolds.csv", scaffolds)
     write_file("2016.csv", first_survey)
     write_file("2021.csv", second_survey)
+    write_file("money.csv", receipts)
     _ = output_of("add 2016.csv scaffolds.csv")
     scene()
   })
@@ -143,6 +151,33 @@ test "a defect's history is shown in order of date" with scenarios {
       2021-05-01    Found by qi 2021: urgent safety, £8,000: Loose
       """
     expect_refusal("show vane", "no defect is called vane")
+  })
+}
+
+test "money adds up in its fund, and the same receipt counts once" with scenarios {
+  with_book(() => {
+    write_file("more.csv", money_heading + "fete,2018-07-01,General,120.50,")
+    _ = output_of("add money.csv")
+    _ = output_of("add money.csv more.csv")
+    expect output_of("funds") == """
+      general (for any work): £20,120.50 left
+        2017-01-01  budget  £20,000
+        2018-07-01  fete    £120.50
+
+      smith (for glass): £50,000 left
+        2017-02-01  legacy  £50,000
+      """
+  })
+}
+
+test "a gift's restriction can't be lifted" with scenarios {
+  with_book(() => {
+    _ = output_of("add money.csv")
+    write_file("money.csv", receipts.replace("glass", ""))
+    expect_refusal(
+      "add --replace money.csv",
+      "money.csv, line 3: smith is for glass, and that can't change; use another fund",
+    )
   })
 }
 

@@ -11,6 +11,7 @@ pub type Refusal =
   | found_since(name: Text, date: Date)
   | future_date(Date)
   | overdrawn(Int)
+  | purpose_is_fixed(fund: Text, purpose: Text?)
 
 pub fn Refusal.message(self) -> Text {
   match self {
@@ -22,5 +23,7 @@ pub fn Refusal.message(self) -> Text {
     :found_since(name, date) => "{name} was still there on {date}, so it can't be closed earlier"
     :future_date(date) => "{date} is in the future"
     :overdrawn(excess) => "this would overdraw the fund by {pounds(excess)}"
+    :purpose_is_fixed(fund, purpose) =>
+      "{fund} is for {purpose else "any work"}, and that can't change; use another fund"
   }
 }
