@@ -1,7 +1,7 @@
 // The fabric book: all that the committee has recorded, and the only ways to change it.
 import json { Json }
-import ./defect { Closure, Defect, Finding }
-import ./fund { Fund, Receipt }
+import ./defect { Cause, Closure, Defect, Finding }
+import ./fund { Fund, Payment, Receipt }
 import ./money { Pence }
 import ./refusal { Refusal }
 
@@ -29,6 +29,12 @@ fn outcome_of<T: Equal>(recorded: read T?, given: T, may_replace: Bool) -> Outco
 }
 
 pub fn Book.is_open(self, name: Str) -> Bool { @defects.get(name) is some(it) and it.is_open() }
+
+// Returns the scaffolds that reach a defect, cheapest first. The first is the defect's own: the
+// one that it would need if it were mended alone.
+pub fn Book.ways_up(self, finding: Finding) -> List<Text> {
+  finding.scaffolds.sorted_by(name => @scaffolds[name].cost)
+}
 
 pub fn Book.add_scaffold(edit self, name: Str, scaffold: Scaffold, may_replace: Bool) -> Outcome {
   outcome = outcome_of(@scaffolds.get(name), scaffold, may_replace)
@@ -96,4 +102,50 @@ pub fn Book.add_receipt(
   outcome = outcome_of(fund.receipt(receipt.reference), receipt, may_replace)
   if outcome != :unchanged { fund.receive(receipt) }
   outcome
+}
+
+// Records completed work. Paying for a repair closes the defect, and withdrawing that payment
+// takes the closure back.
+pub fn Book.add_payment(edit self, fund_name: Str, payment: Payment, may_replace: Bool) -> Outcome {
+  // A gift only pays for a defect that a survey has listed under the gift's purpose.
+  claim if succeeds and result != :unchanged and payment.amount > 0 {
+    (old @funds).get(fund_name) is some(fund)
+      and (old @defects).get(payment.defect) is some(defect)
+      and if fund.purpose is some(purpose) { defect.findings.any(it => it.purposes.has(purpose)) }
+  }
+
+  claim every other: Text {
+    other == payment.defect or @defects.get(other) == (old @defects).get(other)
+  }
+
+  fund = @funds.get(fund_name) else fail Refusal.unknown_fund(fund_name)
+  defect = @defects.get(payment.defect) else fail Refusal.unknown_defect(payment.defect)
+  recorded = fund.payment(payment.key())
+  if recorded is none and payment.amount == 0 { fail Refusal.nothing_paid }
+  outcome = outcome_of(recorded, payment, may_replace)
+  if outcome == :unchanged { return outcome }
+
+  if payment.amount > 0 { @expect_allowed(fund_name, fund.purpose, defect, payment) }
+  @funds[fund_name].pay(payment)
+  if payment.scaffold is none {
+    cause = Cause.repaired(fund_name, payment.reference)
+    edit repaired = @defects[payment.defect]
+    repaired.withdraw_closure(cause)
+    if payment.amount > 0 { repaired.close(Closure { date: payment.date, cause }) }
+  }
+
+  outcome
+}
+
+fn Book.expect_allowed(self, fund: Str, restriction: Text?, defect: Defect, payment: Payment) {
+  finding = defect.as_of(payment.date) else fail Refusal.not_yet_found(payment.defect, payment.date)
+  if payment.scaffold is some(scaffold) and not @scaffolds.has(scaffold) {
+    fail Refusal.unknown_scaffold(scaffold)
+  }
+
+  purpose = restriction else return
+  if not finding.purposes.has(purpose) { fail Refusal.outside_purpose(fund, purpose) }
+  if payment.scaffold is some(scaffold) and @ways_up(finding).first() != scaffold {
+    fail Refusal.not_own_scaffold(scaffold, payment.defect)
+  }
 }

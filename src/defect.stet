@@ -28,7 +28,9 @@ pub fn Finding.grade(self) -> Text {
   @priority.name + if @is_safety { " safety" } else { "" }
 }
 
-pub data Closure { date: Date, reason: Text }
+pub data Closure { date: Date, cause: Cause }
+
+pub type Cause = by_hand(reason: Text) | repaired(fund: Text, reference: Text)
 
 pub type Defect { pub readonly findings: List<Finding>, pub readonly closures: List<Closure> = [] }
   where findings.size > 0
@@ -52,6 +54,11 @@ fn Defect.is_found_after(self, date: Date) -> Bool { @findings.any(finding => fi
 
 pub fn Defect.latest(self) -> read Finding {
   @findings.max_by(finding => finding.rank()) else panic("a defect has a finding")
+}
+
+// Returns the finding that was the latest on that day.
+pub fn Defect.as_of(self, date: Date) -> Finding? {
+  @findings.filter(finding => finding.date <= date).max_by(finding => finding.rank())
 }
 
 // Says whether the defect has stayed open ever since this finding.
@@ -79,6 +86,10 @@ pub fn Defect.record(edit self, take finding: Finding) {
 
 // A closure that's older than the latest finding is only history, and leaves the defect open.
 pub fn Defect.close(edit self, take closure: Closure) { @closures.push(closure) }
+
+pub fn Defect.withdraw_closure(edit self, cause: Cause) {
+  @closures.retain(closure => closure.cause != cause)
+}
 
 // Takes back the closures that keep it closed.
 pub fn Defect.reopen(edit self) {

@@ -1,6 +1,6 @@
 import ./samples { day, found }
 
-fn closed_on(date: Str) -> Closure { Closure { date: day(date), reason: "Mended" } }
+fn closed_on(date: Str) -> Closure { Closure { date: day(date), cause: :by_hand("Mended") } }
 
 test "the latest finding goes by date, in whatever order the surveys were added" {
   var defect = Defect.new(found("2026-05-01", 300))

@@ -2,18 +2,19 @@
 import time { Date }
 import ./book { Book, Outcome, Scaffold }
 import ./defect { Finding, Priority }
-import ./fund { Receipt }
+import ./fund { Payment, Receipt }
 import ./refusal { Refusal }
 import ./sheet { Row, Sheet }
 
 // Sheets are entered in this order, since each kind refers to those before it.
-type Kind = scaffolds | survey | money
+type Kind = scaffolds | survey | money | work
 
 fn kind_of(sheet: Sheet) -> Kind {
   if sheet.has_column("survey") { return :survey }
+  if sheet.has_column("fund") and sheet.has_column("defect") { return :work }
   if sheet.has_column("fund") { return :money }
   if sheet.has_column("scaffold") { return :scaffolds }
-  fail sheet.header_error("expected the headings of scaffolds, a survey or money")
+  fail sheet.header_error("expected the headings of scaffolds, a survey, money or work")
 }
 
 // What one run has entered so far.
@@ -22,6 +23,7 @@ type Intake {
   may_replace: Bool,
   keys: Set<(Kind, List<Text>)> = Set(),
   surveyed: Set<Text> = Set(),
+  repaired: Set<Text> = Set(),
 }
 
 // Returns a summary for the user. After a failure, the book is half changed and mustn't be saved.
@@ -44,6 +46,7 @@ fn Intake.add_sheet(edit self, edit book: Book, kind: Kind, sheet: Sheet) -> Tex
       :scaffolds => @add_scaffold(edit book, row)
       :survey => @add_finding(edit book, row)
       :money => @add_receipt(edit book, row)
+      :work => @add_payment(edit book, row)
     } catch Refusal(refusal) {
       fail row.error(refusal.message())
     }
@@ -102,14 +105,32 @@ fn Intake.add_receipt(edit self, edit book: Book, row: Row) -> Outcome {
   book.add_receipt(fund, row.optional_name("purpose"), receipt, @may_replace)
 }
 
+fn Intake.add_payment(edit self, edit book: Book, row: Row) -> Outcome {
+  fund = row.name("fund")
+  payment = Payment {
+    reference: row.name("reference"),
+    date: row.date("date", @today),
+    defect: row.name("defect"),
+    scaffold: row.optional_name("scaffold"),
+    amount: row.amount("amount"),
+  }
+
+  @expect_first(row, :work, [fund] + payment.key())
+  if payment.scaffold is none and payment.amount > 0 { _ = @repaired.add(payment.defect) }
+  book.add_payment(fund, payment, @may_replace)
+}
+
 // Points out what the user may not expect.
 fn Intake.remarks(self, book: Book, closed_before: Set<Text>) -> Text {
   open = book.defects.keys().filter(name => book.is_open(name))
   closed = book.defects.keys().filter(name => not book.is_open(name))
   left_out = open.filter(name => not @surveyed.is_empty() and not @surveyed.has(name))
-  remark("Not in this survey, and still open", left_out)
+  still_closed = closed.filter(name => closed_before.has(name))
+  remark("Closed", closed.filter(name => not closed_before.has(name)))
     + remark("Open again", open.filter(name => closed_before.has(name)))
-    + remark("In this survey, but closed since", closed.filter(name => @surveyed.has(name)))
+    + remark("Not in this survey, and still open", left_out)
+    + remark("In this survey, but closed since", still_closed.filter(name => @surveyed.has(name)))
+    + remark("Paid for, but still open", open.filter(name => @repaired.has(name)))
 }
 
 fn remark(heading: Str, names: [Text]) -> Text {

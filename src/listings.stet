@@ -54,7 +54,16 @@ pub fn history(book: Book, name: Str) -> Text {
     events.push(["{finding.date}", "Found by {finding.survey}: {opinion}"])
   }
 
-  for closure in defect.closures { events.push(["{closure.date}", "Closed: {closure.reason}"]) }
+  for closure in defect.closures {
+    events.push([
+      "{closure.date}",
+      match closure.cause {
+        :by_hand(reason) => "Closed: {reason}"
+        :repaired(fund, reference) => "Repaired, and paid for by {fund} ({reference})"
+      },
+    ])
+  }
+
   unicode.format_table(facts + events.sorted_by(event => event[0][..]), [])
 }
 

@@ -17,7 +17,7 @@ data Options {
 }
 
 type Command =
-  | add(files: Files, Add)      // record CSV files of scaffolds, findings or money
+  | add(files: Files, Add)      // record CSV files of scaffolds, findings, money or work
   | backlog                     // list the open defects
   | show(defect: Text)          // print one defect's history
   | funds                       // list the money in each fund
@@ -53,7 +53,11 @@ fn run(command: Command, path: Path) -> Text {
     :show(defect) => listings.history(storage.load(path), to_name(defect))
     :funds => listings.funds(storage.load(path))
     :close(defect, close) => {
-      closure = Closure { date: close.date else today, reason: sheet.one_line(close.reason) }
+      closure = Closure {
+        date: close.date else today,
+        cause: :by_hand(sheet.one_line(close.reason)),
+      }
+
       if sheet.is_in_future(closure.date, today) { fail Refusal.future_date(closure.date) }
       storage.update(path, (edit book) => {
         book.close(to_name(defect), closure)

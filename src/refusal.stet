@@ -11,6 +11,11 @@ pub type Refusal =
   | found_since(name: Text, date: Date)
   | future_date(Date)
   | overdrawn(Int)
+  | unknown_fund(Text)
+  | not_yet_found(name: Text, date: Date)
+  | outside_purpose(fund: Text, purpose: Text)
+  | not_own_scaffold(scaffold: Text, defect: Text)
+  | nothing_paid
   | purpose_is_fixed(fund: Text, purpose: Text?)
 
 pub fn Refusal.message(self) -> Text {
@@ -23,6 +28,12 @@ pub fn Refusal.message(self) -> Text {
     :found_since(name, date) => "{name} was still there on {date}, so it can't be closed earlier"
     :future_date(date) => "{date} is in the future"
     :overdrawn(excess) => "this would overdraw the fund by {pounds(excess)}"
+    :unknown_fund(name) => "no fund is called {name}"
+    :not_yet_found(name, date) => "{name} hadn't been found by {date}"
+    :outside_purpose(fund, purpose) => "{fund} may only pay for {purpose}"
+    :not_own_scaffold(scaffold, defect) =>
+      "a gift can't pay for {scaffold}, which isn't the cheapest way to reach {defect}"
+    :nothing_paid => "the amount is 0; use close for work that cost nothing"
     :purpose_is_fixed(fund, purpose) =>
       "{fund} is for {purpose else "any work"}, and that can't change; use another fund"
   }

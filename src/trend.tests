@@ -32,7 +32,7 @@ test "a defect that's been watched for under a year gets an assumed rate" {
 
 test "a defect that comes back after a repair starts a new trend" {
   var defect = surveyed([("2016-05-01", 9000), ("2026-05-01", 1000)])
-  defect.close(Closure { date: day("2018-01-01"), reason: "Mended" })
+  defect.close(Closure { date: day("2018-01-01"), cause: :by_hand("Mended") })
   expect trend_of(defect).describe() == "£50?"
 }
 
