@@ -1,0 +1,107 @@
+// Decides which funds pay which bills. This is a maximum flow, found one bill at a time.
+
+// `gifts` are the restricted funds that may pay it. Any unrestricted fund may, too.
+pub data Bill { amount: Int, gifts: [Size] }
+
+pub data Share { bill: Size, amount: Int }
+
+pub type Allocation {
+  pub readonly shares: List<List<Share>>,  // For each fund. A bill may have several, or one of 0.
+  pub readonly unpaid: List<Int> = [],     // For each bill.
+  spare: List<Int>,
+  // A gift is spent out once it has nothing spare, and no other gift can take over a bill from it.
+  is_spent_out: List<Bool>,
+}
+
+// Pays as much of each bill as it can without taking anything from the bills before it. Gifts are
+// used first, since unrestricted money can do more in a later year.
+pub fn allocate(bills: [Bill], balances: [Int], unrestricted: [Size]) -> Allocation {
+  var allocation = Allocation {
+    shares: List.filled(balances.size, []),
+    spare: copy balances,
+    is_spent_out: List.filled(balances.size, false),
+  }
+
+  for at, bill in bills {
+    var due = bill.amount
+    while due > 0 and allocation.find_chain(bills, bill) is some(chain) {
+      due -= allocation.pay_by_chain(chain, at, due)
+    }
+
+    for fund in unrestricted { due -= allocation.pay_from_spare(fund, at, due) }
+    allocation.unpaid.push(due)
+  }
+
+  allocation
+}
+
+// A link's gift pays the new bill or, if it `relieves` an earlier link, takes over one of that
+// gift's shares, which frees as much there.
+type Link { gift: Size, relieves: Relief? }
+type Relief { link: Size, share: Size }
+
+// Searches breadth first, and stops when the last link is a gift with money to spare.
+fn Allocation.find_chain(edit self, bills: [Bill], bill: Bill) -> List<Link>? {
+  var links = List<Link>(), next = 0
+  if @add_links(edit links, bill.gifts, none) { return links }
+  while next < links.size {
+    for at, share in @shares[links[next].gift] {
+      relief = Relief { link: next, share: at }
+      if share.amount > 0 and @add_links(edit links, bills[share.bill].gifts, relief) {
+        return links
+      }
+    }
+
+    next += 1
+  }
+
+  for link in links { @is_spent_out[link.gift] = true }
+  none
+}
+
+// Returns true as soon as it adds a gift with money to spare.
+fn Allocation.add_links(self, edit links: List<Link>, gifts: [Size], relieves: Relief?) -> Bool {
+  for gift in gifts {
+    if @is_spent_out[gift] or links.any(link => link.gift == gift) { continue }
+    links.push(Link { gift, relieves })
+    if @spare[gift] > 0 { return true }
+  }
+
+  false
+}
+
+// Returns the most that can be passed along the chain that ends in the last link.
+fn Allocation.capacity(self, links: [Link]) -> Int {
+  var link = links[links.size - 1], amount = @spare[link.gift]
+  while link.relieves is some(relief) {
+    link = links[relief.link]
+    amount = min(amount, @shares[link.gift][relief.share].amount)
+  }
+
+  amount
+}
+
+// Works back from the last link, so that each gift is relieved before it pays.
+fn Allocation.pay_by_chain(edit self, links: [Link], bill: Size, due: Int) -> Int {
+  amount = min(due, @capacity(links))
+  var link = links[links.size - 1]
+  while link.relieves is some(relief) {
+    relieved = links[relief.link]
+    _ = @pay_from_spare(link.gift, @shares[relieved.gift][relief.share].bill, amount)
+    @shares[relieved.gift][relief.share].amount -= amount
+    @spare[relieved.gift] += amount
+    link = relieved
+  }
+
+  @pay_from_spare(link.gift, bill, amount)
+}
+
+fn Allocation.pay_from_spare(edit self, fund: Size, bill: Size, due: Int) -> Int {
+  amount = min(due, @spare[fund])
+  if amount > 0 {
+    @spare[fund] -= amount
+    @shares[fund].push(Share { bill, amount })
+  }
+
+  amount
+}

@@ -1,0 +1,58 @@
+test "a gift is used before unrestricted money" {
+  allocation = allocate([Bill { amount: 70, gifts: [1] }], [100, 50], [0])
+  expect allocation.shares == [[Share { bill: 0, amount: 20 }], [Share { bill: 0, amount: 50 }]]
+}
+
+test "a bill moves to another gift, to make room for one that has no choice" {
+  bills = [Bill { amount: 10, gifts: [0, 1] }, Bill { amount: 10, gifts: [0] }]
+  expect allocate(bills, [10, 10], []).unpaid == [0, 0]
+}
+
+type Small = Int where 0 <= it <= 12
+type GiftMask = Int where 0 <= it < 16
+
+// Funds 0 to 3 are gifts, and fund 4 is unrestricted. By the max-flow min-cut theorem, the most
+// that can be paid is the least, over each set of gifts, of those gifts' money and all the bills
+// that some other gift could pay.
+fn most_payable(drawn: [(Small, GiftMask)], balances: [Int], unrestricted: Int) -> Int {
+  var most = drawn.sum(bill => bill.0)
+  for cut in 0..16 {
+    var bound = unrestricted + drawn.sum(bill => if (bill.1 & ~cut) != 0 { bill.0 } else { 0 })
+    for gift in 0..4 {
+      if (cut & (1 << gift)) != 0 { bound += balances[gift] }
+    }
+
+    most = min(most, bound)
+  }
+
+  most
+}
+
+test "each bill gets all that those before it leave, from funds that may pay it" (
+  drawn: List<(Small, GiftMask)>,
+  money: [Small; 5],
+) {
+  all_gifts: List<Size> = [0, 1, 2, 3]
+  gifts = drawn.map(bill => all_gifts.filter(gift => (bill.1 & (1 << gift)) != 0))
+  balances = money.map(it => Int(it))
+  var bills = List<Bill>()
+  for at, bill in drawn { bills.push(Bill { amount: bill.0, gifts: gifts[at] }) }
+  allocation = allocate(bills, balances, [4])
+
+  var paid = List.filled(bills.size, 0)
+  for fund, shares in allocation.shares {
+    expect shares.sum(share => share.amount) <= balances[fund]
+    for share in shares {
+      expect share.amount >= 0 and (fund == 4 or gifts[share.bill].has(fund))
+      paid[share.bill] += share.amount
+    }
+  }
+
+  for at, bill in bills {
+    expect paid[at] + allocation.unpaid[at] == bill.amount
+    expect paid[..=at].sum() == most_payable(drawn[..=at], balances, balances[4])
+  }
+
+  from_gifts = paid.sum() - allocation.shares[4].sum(share => share.amount)
+  expect from_gifts == most_payable(drawn, balances, 0)
+}
