@@ -16,6 +16,8 @@ pub type Refusal =
   | outside_purpose(fund: Text, purpose: Text)
   | not_own_scaffold(scaffold: Text, defect: Text)
   | nothing_paid
+  | year_is_past(name: Text, date: Date)
+  | too_costly(name: Text, year: Int)
   | purpose_is_fixed(fund: Text, purpose: Text?)
 
 pub fn Refusal.message(self) -> Text {
@@ -34,6 +36,9 @@ pub fn Refusal.message(self) -> Text {
     :not_own_scaffold(scaffold, defect) =>
       "a gift can't pay for {scaffold}, which isn't the cheapest way to reach {defect}"
     :nothing_paid => "the amount is 0; use close for work that cost nothing"
+    :year_is_past(name, date) =>
+      "{name} was surveyed on {date}, so an earlier year can't be planned"
+    :too_costly(name, year) => "{name} would cost over a billion pounds in {year}"
     :purpose_is_fixed(fund, purpose) =>
       "{fund} is for {purpose else "any work"}, and that can't change; use another fund"
   }

@@ -1,0 +1,78 @@
+// What there is to plan in one year: the open defects at that year's prices, and the money.
+// Jobs, scaffolds and pots refer to each other by their positions in the Backlog's lists.
+import time { Year }
+import ./book { Book }
+import ./defect { Finding }
+import ./money { Pence }
+import ./refusal { Refusal }
+import ./trend { Trend, trend_of }
+
+pub data Job {
+  name: Text,
+  finding: Finding,
+  cost: Pence,
+  trend: Trend,
+  ways_up: List<Size>,  // The scaffolds that reach it, cheapest first.
+  gifts: List<Size>,    // The restricted pots that may pay for it.
+}
+
+pub data Access { name: Text, description: Text, cost: Pence }
+
+pub data Pot { name: Text, purpose: Text?, balance: Int }
+
+pub data Backlog { year: Year, jobs: List<Job>, scaffolds: List<Access>, pots: List<Pot> }
+
+pub fn Backlog.of(book: Book, year: Year) -> Backlog {
+  // Every open defect is up for planning, however long ago it was last seen.
+  claim if succeeds {
+    every name, defect in book.defects {
+      if defect.is_open() {
+        result.jobs.any(job => job.name == name and job.finding == defect.latest())
+      }
+    }
+  }
+
+  scaffolds =
+    book.scaffolds.map((name, it) => Access { name, description: it.description, cost: it.cost })
+  pots = book.funds.map((name, it) => Pot { name, purpose: it.purpose, balance: it.balance() })
+  var jobs = List<Job>()
+  for name, defect in book.defects {
+    if not defect.is_open() { continue }
+    finding = defect.latest()
+    trend = trend_of(defect)
+    jobs.push(Job {
+      name,
+      finding,
+      cost: cost_in(year, name, finding, trend),
+      trend,
+      ways_up: book.ways_up(finding).map(way => position_of(way, scaffolds)),
+      gifts: gifts_for(finding, pots),
+    })
+  }
+
+  Backlog { year, jobs, scaffolds, pots }
+}
+
+fn cost_in(year: Year, name: Str, finding: Finding, trend: Trend) -> Pence {
+  // A repair is never planned at less than the surveyor's estimate.
+  claim if succeeds { result >= finding.cost }
+
+  if year < finding.date.year { fail Refusal.year_is_past(name, finding.date) }
+  Pence.of(finding.cost + trend.yearly * (year - finding.date.year))
+    else fail Refusal.too_costly(name, year)
+}
+
+fn position_of(name: Str, scaffolds: [Access]) -> Size {
+  scaffolds.find_where(it => it.name == name) else panic("a finding's scaffolds are in the book")
+}
+
+fn gifts_for(finding: Finding, pots: [Pot]) -> List<Size> {
+  positions(pots).filter(at => pots[at].purpose is some(purpose) and finding.purposes.has(purpose))
+}
+
+pub fn positions<T>(items: [T]) -> List<Size> { List.filled_by(items.size, at => at) }
+
+pub fn Job.is_urgent_safety(self) -> Bool { @finding.is_urgent_safety() }
+
+// The scaffold that this job would need if it were done alone. Its gifts may pay for no other.
+pub fn Job.own_scaffold(self) -> Size? { @ways_up.first() }

@@ -1,0 +1,41 @@
+import ./book { Scaffold }
+import ./defect { Closure }
+import ./fund { Receipt }
+import ./samples { day, found }
+
+fn sample_book() -> Book {
+  var book = Book.new()
+  _ = book.add_scaffold("tower", Scaffold { description: "Tower", cost: 900 }, false)
+  _ = book.add_scaffold("hoist", Scaffold { description: "Hoist", cost: 100 }, false)
+  receipt = Receipt { reference: "a", date: day("2020-01-01"), amount: 500 }
+  _ = book.add_receipt("general", none, receipt, false)
+  _ = book.add_receipt("jones", "roof", receipt, false)
+  _ = book.add_receipt("smith", "glass", receipt, false)
+  _ = book.add_finding("window", found("2016-05-01", 500_000), false)
+  latest = Finding {
+    ..found("2021-05-01", 800_000),
+    scaffolds: ["tower", "hoist"],
+    purposes: ["glass"],
+  }
+
+  _ = book.add_finding("window", latest, false)
+  book
+}
+
+test "a job has the year's price, its scaffolds from the cheapest, and its gifts" {
+  job = Backlog.of(sample_book(), 2024).jobs[0]
+  expect job.cost == 980_000 and job.ways_up == [1, 0] and job.gifts == [2]
+}
+
+test "a closed defect isn't planned" {
+  var book = sample_book()
+  book.close("window", Closure { date: day("2022-01-01"), cause: :by_hand("Gone") })
+  expect Backlog.of(book, 2024).jobs.is_empty()
+}
+
+test "a year before the latest finding, or one whose prices are out of range, is refused" {
+  var book = sample_book()
+  expect Backlog.of(book, 2020) fails :year_is_past("window", _)
+  _ = book.add_finding("spire", found("2021-05-01", money.max_pence), false)
+  expect Backlog.of(book, 2022) fails :too_costly("spire", 2022)
+}
