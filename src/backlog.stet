@@ -20,7 +20,13 @@ pub data Access { name: Text, description: Text, cost: Pence }
 
 pub data Pot { name: Text, purpose: Text?, balance: Int }
 
-pub data Backlog { year: Year, jobs: List<Job>, scaffolds: List<Access>, pots: List<Pot> }
+pub data Backlog {
+  year: Year,
+  jobs: List<Job>,
+  scaffolds: List<Access>,
+  pots: List<Pot>,
+  urgent_safety: List<Size>,
+}
 
 pub fn Backlog.of(book: Book, year: Year) -> Backlog {
   // Every open defect is up for planning, however long ago it was last seen.
@@ -50,7 +56,8 @@ pub fn Backlog.of(book: Book, year: Year) -> Backlog {
     })
   }
 
-  Backlog { year, jobs, scaffolds, pots }
+  urgent_safety = positions(jobs).filter(at => jobs[at].is_urgent_safety())
+  Backlog { year, jobs, scaffolds, pots, urgent_safety }
 }
 
 fn cost_in(year: Year, name: Str, finding: Finding, trend: Trend) -> Pence {
@@ -76,3 +83,7 @@ pub fn Job.is_urgent_safety(self) -> Bool { @finding.is_urgent_safety() }
 
 // The scaffold that this job would need if it were done alone. Its gifts may pay for no other.
 pub fn Job.own_scaffold(self) -> Size? { @ways_up.first() }
+
+pub fn Job.is_reached_by(self, scaffolds: Set<Size>) -> Bool {
+  @ways_up.is_empty() or @ways_up.any(way => scaffolds.has(way))
+}

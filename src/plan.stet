@@ -1,0 +1,155 @@
+// A year's plan, and how one is costed from a choice of jobs and scaffolds.
+import ./allocation { Bill, allocate }
+import ./backlog { Backlog, Job, positions }
+import ./money { Pence }
+
+pub data Choice {
+  jobs: Set<Size> = Set(),
+  scaffolds: Set<Size> = Set(),
+  // These reach every urgent safety job. A shortfall is costed with them.
+  fallbacks: Set<Size> = Set(),
+}
+
+// A job that isn't funded is a shortfall. A job with no pick is put off.
+pub data Pick { job: Size, scaffold: Size?, is_funded: Bool }
+
+pub type Item = scaffold(Size) | repair(Size)
+
+// Charges are paid in this order, so money is held for a shortfall before lesser work gets any.
+pub type Stage = urgent_safety | shortfall | lesser
+
+pub data Charge { item: Item, stage: Stage, cost: Pence }
+
+// Money that a pot gives to a charge, or holds for it if it's a shortfall.
+pub data Grant { charge: Size, pot: Size, amount: Int }
+
+pub data Plan {
+  picks: List<Pick>,
+  charges: List<Charge>,
+  grants: List<Grant>,
+  unpaid: List<Int>,  // For each charge.
+}
+
+// Costs a choice, whether or not it's affordable.
+pub fn Plan.of(backlog: Backlog, choice: Choice) -> Plan {
+  picks = picks_for(backlog, choice)
+  charges = charges_for(backlog, picks)
+  sponsors = scaffold_gifts(backlog, picks)
+  bills = charges.map(charge => Bill {
+    amount: charge.cost,
+    gifts: match charge.item {
+      :scaffold(scaffold) => sponsors[scaffold][..]
+      :repair(job) => backlog.jobs[job].gifts[..]
+    },
+  })
+
+  unrestricted = positions(backlog.pots).filter(pot => backlog.pots[pot].purpose is none)
+  allocation = allocate(bills, backlog.pots.map(pot => pot.balance), unrestricted)
+  var grants = List<Grant>()
+  for pot, shares in allocation.shares {
+    for share in shares {
+      if share.amount > 0 {
+        grants.push(Grant { charge: share.bill, pot, amount: share.amount })
+      }
+    }
+  }
+
+  Plan { picks, charges, grants, unpaid: allocation.unpaid }
+}
+
+pub fn Plan.is_affordable(self) -> Bool { @shortfall() == @unpaid.sum() }
+
+// The unrestricted money that would pay for the rest of the urgent safety work.
+pub fn Plan.shortfall(self) -> Int {
+  var total = 0
+  for at, charge in @charges {
+    if charge.stage == :shortfall { total += @unpaid[at] }
+  }
+
+  total
+}
+
+// The scaffolds that the funded jobs use.
+pub fn Plan.scaffolds_up(self) -> Set<Size> { scaffolds_used(@picks) }
+
+fn scaffolds_used(picks: [Pick]) -> Set<Size> {
+  Set.of(picks.filter_map(pick => if pick.is_funded { pick.scaffold } else { none }))
+}
+
+fn picks_for(backlog: Backlog, choice: Choice) -> List<Pick> {
+  var picks = List<Pick>()
+  for job in choice.jobs {
+    picks.push(Pick {
+      job,
+      scaffold: cheapest_way(backlog.jobs[job], choice.scaffolds),
+      is_funded: true,
+    })
+  }
+
+  up = scaffolds_used(picks)
+  for job in backlog.urgent_safety {
+    if choice.jobs.has(job) { continue }
+    waiting = backlog.jobs[job]
+    scaffold = cheapest_way(waiting, if waiting.is_reached_by(up) { up } else { choice.fallbacks })
+    picks.push(Pick { job, scaffold, is_funded: false })
+  }
+
+  picks
+}
+
+// Returns none for a job that's done from the ground.
+fn cheapest_way(job: Job, scaffolds: Set<Size>) -> Size? {
+  if job.ways_up.is_empty() { return none }
+  job.ways_up.first_where(way => scaffolds.has(way)) else panic("a choice reaches its jobs")
+}
+
+fn charges_for(backlog: Backlog, picks: [Pick]) -> List<Charge> {
+  var charges = List<Charge>(), stages = Map<Size, Stage>()
+  for pick in picks {
+    job = backlog.jobs[pick.job]
+    stage = stage_of(job, pick)
+    charges.push(Charge { item: :repair(pick.job), stage, cost: job.cost })
+
+    // The funded picks come first, so a scaffold is a shortfall only if none of them uses it.
+    if pick.scaffold is some(scaffold) and (stage == :urgent_safety or not stages.has(scaffold)) {
+      stages[scaffold] = stage
+    }
+  }
+
+  for scaffold, stage in stages {
+    charges.push(Charge {
+      item: :scaffold(scaffold),
+      stage,
+      cost: backlog.scaffolds[scaffold].cost,
+    })
+  }
+
+  charges.sort_by_int(charge => Int(charge.stage))
+  charges
+}
+
+fn stage_of(job: Job, pick: Pick) -> Stage {
+  if not pick.is_funded {
+    :shortfall
+  } else if job.is_urgent_safety() {
+    :urgent_safety
+  } else {
+    :lesser
+  }
+}
+
+// Returns the gifts that may pay for each scaffold. A job that isn't going ahead brings no gift to
+// a scaffold that is.
+fn scaffold_gifts(backlog: Backlog, picks: [Pick]) -> List<List<Size>> {
+  up = scaffolds_used(picks)
+  var gifts = List.filled(backlog.scaffolds.size, List<Size>())
+  for pick in picks {
+    job = backlog.jobs[pick.job]
+    scaffold = pick.scaffold else continue
+    if job.own_scaffold() == scaffold and (pick.is_funded or not up.has(scaffold)) {
+      for gift in job.gifts { _ = gifts[scaffold].push_unique(gift) }
+    }
+  }
+
+  gifts
+}

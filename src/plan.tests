@@ -1,0 +1,45 @@
+import ./samples { backlog_of }
+
+const tower: Size = 0
+const hoist: Size = 1
+
+fn costed(backlog: Backlog, jobs: [Size], scaffolds: [Size]) -> Plan {
+  Plan.of(backlog, Choice {
+    jobs: Set.of(jobs),
+    scaffolds: Set.of(scaffolds),
+    fallbacks: Set.of([tower]),
+  })
+}
+
+test "two jobs pay for their scaffold once, and an idle scaffold costs nothing" {
+  backlog = backlog_of(["a,soon,no,10,tower,", "b,soon,no,5,tower,"], ["general,415,"])
+  plan = costed(backlog, [0, 1], [tower, hoist])
+  expect plan.is_affordable() and plan.charges.sum(charge => charge.cost) == 41_500
+}
+
+test "a gift pays for its job's own scaffold, but not for a job that shares it" {
+  backlog = backlog_of(["window,soon,no,10,tower,glass", "b,soon,no,5,tower,"], ["smith,999,glass"])
+  expect costed(backlog, [0], [tower]).is_affordable()
+  expect not costed(backlog, [0, 1], [tower]).is_affordable()
+}
+
+test "a gift doesn't pay for a dearer scaffold than its job needs" {
+  backlog = backlog_of(["window,soon,no,10,tower;hoist,glass"], ["smith,999,glass"])
+  expect costed(backlog, [0], [hoist]).is_affordable()
+  expect not costed(backlog, [0], [tower]).is_affordable()
+}
+
+test "money is held for a shortfall, and lesser work may only use the rest" {
+  jobs = ["pinnacle,urgent,yes,50,tower,", "door,urgent,no,1,,", "window,routine,no,10,,glass"]
+  backlog = backlog_of(jobs, ["general,100,", "smith,10,glass"])
+  expect costed(backlog, [], []).shortfall() == 35_000
+  expect not costed(backlog, [1], []).is_affordable()
+  expect costed(backlog, [2], []).is_affordable()
+}
+
+test "a shortfall shares a scaffold that's up, and brings it no gift" {
+  jobs = ["window,urgent,yes,50,tower,glass", "roof,routine,no,10,tower,roof"]
+  expect costed(backlog_of(jobs, ["jones,410,roof"]), [1], [tower]).shortfall() == 5_000
+  expect not costed(backlog_of(jobs, ["jones,10,roof", "smith,999,glass"]), [1], [tower])
+    .is_affordable()
+}
