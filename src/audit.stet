@@ -1,0 +1,102 @@
+// The rules that every plan has to meet before it's shown or adopted. They're worked out from the
+// findings and the pots, and share no helper with the costing or the search.
+import ./backlog { Backlog, positions }
+import ./plan { Charge, Item, Plan }
+
+pub fn is_sound(backlog: Backlog, plan: Plan) -> Bool {
+  jobs_are_reached_and_costed(backlog, plan)
+    and scaffolds_are_costed_once(backlog, plan)
+    and gifts_keep_their_purpose(backlog, plan)
+    and money_adds_up(backlog, plan)
+    and safety_comes_first(backlog, plan)
+}
+
+fn jobs_are_reached_and_costed(backlog: Backlog, plan: Plan) -> Bool {
+  repairs = plan.charges.filter(charge => charge.item is :repair(_))
+  repairs.size == plan.picks.size and plan.picks.all(pick => {
+    job = backlog.jobs[pick.job]
+    is_reached = match pick.scaffold {
+      some(way) => job.finding.scaffolds.has(backlog.scaffolds[way].name)
+      none => job.finding.scaffolds.is_empty()
+    }
+
+    is_reached
+      and plan.picks.count(other => other.job == pick.job) == 1
+      and is_charged(plan, :repair(pick.job), job.cost, pick.is_funded)
+  })
+}
+
+fn scaffolds_are_costed_once(backlog: Backlog, plan: Plan) -> Bool {
+  positions(backlog.scaffolds).all(at => {
+    users = plan.picks.filter(pick => pick.scaffold == at)
+    if users.is_empty() {
+      return not plan.charges.any(charge => charge.item == :scaffold(at))
+    }
+
+    is_charged(plan, :scaffold(at), backlog.scaffolds[at].cost, users.any(pick => pick.is_funded))
+  })
+}
+
+fn is_charged(plan: Plan, item: Item, cost: Int, is_funded: Bool) -> Bool {
+  plan.charges.filter(charge => charge.item == item) is [only]
+    and only.cost == cost
+    and (only.stage != :shortfall) == is_funded
+}
+
+fn gifts_keep_their_purpose(backlog: Backlog, plan: Plan) -> Bool {
+  plan.grants.all(grant => may_pay(backlog, plan, grant.pot, plan.charges[grant.charge]))
+}
+
+fn may_pay(backlog: Backlog, plan: Plan, pot: Size, charge: Charge) -> Bool {
+  purpose = backlog.pots[pot].purpose else return true
+  match charge.item {
+    :repair(job) => backlog.jobs[job].finding.purposes.has(purpose)
+    :scaffold(at) => plan.picks.any(pick => {
+      job = backlog.jobs[pick.job]
+      pick.scaffold == at
+        and (pick.is_funded or charge.stage == :shortfall)
+        and job.finding.purposes.has(purpose)
+        and job.ways_up.min_by(way => backlog.scaffolds[way].cost) == at
+    })
+  }
+}
+
+// No pot is overspent, and only a shortfall is left partly unpaid.
+fn money_adds_up(backlog: Backlog, plan: Plan) -> Bool {
+  plan.grants.all(grant => grant.amount > 0)
+    and positions(backlog.pots).all(pot => granted_by(plan, pot) <= backlog.pots[pot].balance)
+    and positions(plan.charges).all(at => {
+      (charge, unpaid) = (plan.charges[at], plan.unpaid[at])
+      paid = plan.grants.sum(grant => if grant.charge == at { grant.amount } else { 0 })
+      paid + unpaid == charge.cost and (unpaid == 0 or (unpaid > 0 and charge.stage == :shortfall))
+    })
+}
+
+fn granted_by(plan: Plan, pot: Size) -> Int {
+  plan.grants.sum(grant => if grant.pot == pot { grant.amount } else { 0 })
+}
+
+// Every urgent safety job is funded or a shortfall. Any pot that could help with a shortfall has
+// given all that it has to urgent safety work.
+fn safety_comes_first(backlog: Backlog, plan: Plan) -> Bool {
+  urgent = positions(backlog.jobs).filter(at => {
+    backlog.jobs[at].finding.is_safety and backlog.jobs[at].finding.priority == :urgent
+  })
+
+  short = positions(plan.charges).filter(at => plan.unpaid[at] > 0)
+  urgent.all(job => plan.picks.any(pick => pick.job == job))
+    and plan.picks.all(pick => pick.is_funded or (urgent.has(pick.job) and not short.is_empty()))
+    and positions(backlog.pots).all(pot => {
+      not short.any(at => may_pay(backlog, plan, pot, plan.charges[at]))
+        or is_all_for(urgent, backlog, plan, pot)
+    })
+}
+
+fn is_all_for(jobs: [Size], backlog: Backlog, plan: Plan, pot: Size) -> Bool {
+  granted_by(plan, pot) == backlog.pots[pot].balance and plan.grants.all(grant => {
+    grant.pot != pot or match plan.charges[grant.charge].item {
+      :repair(job) => jobs.has(job)
+      :scaffold(at) => plan.picks.any(pick => pick.scaffold == at and jobs.has(pick.job))
+    }
+  })
+}
