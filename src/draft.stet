@@ -1,0 +1,95 @@
+// An affordable choice of work, which only changes for the better.
+import ./backlog { Backlog }
+import ./offers { Offer, Tier, tier_of, worth }
+import ./plan { Choice, Plan }
+
+// The fields are compared in order, and higher is better.
+pub data Score {
+  safety_jobs: Int,
+  minus_shortfall: Int,
+  urgent_jobs: Int,
+  worth: Int,
+  minus_cost: Int,
+}
+
+pub Score is Ordered
+
+fn Score.of(backlog: Backlog, plan: Plan) -> Score {
+  funded = plan.picks.filter(pick => pick.is_funded)
+  Score {
+    safety_jobs: funded.count(pick => tier_of(backlog.jobs[pick.job]) == :urgent_safety),
+    minus_shortfall: -plan.shortfall(),
+    urgent_jobs: funded.count(pick => tier_of(backlog.jobs[pick.job]) == :urgent),
+    worth: funded.sum(pick => worth(backlog.jobs[pick.job])),
+    minus_cost: -plan.charges.sum(charge => charge.cost),
+  }
+}
+
+// Leaves out what only matters to later tiers.
+fn Score.as_far_as(self, tier: Tier) -> Score {
+  match tier {
+    :urgent_safety => Score { ..self, urgent_jobs: 0, worth: 0, minus_cost: 0 }
+    :urgent => Score { ..self, worth: 0, minus_cost: 0 }
+    :other => self
+  }
+}
+
+pub type Draft { backlog: read Backlog, pub readonly choice: Choice, pub readonly score: Score }
+
+// Starts with all the urgent safety work if that's affordable, and otherwise with nothing.
+pub fn Draft.new(backlog: Backlog, fallbacks: Set<Size>) -> Draft {
+  choice = Choice { fallbacks }
+  var draft = Draft { backlog, choice, score: Score.of(backlog, Plan.of(backlog, choice)) }
+  draft.fund_shortfalls_if_covered()
+  draft
+}
+
+pub fn Draft.consider_all(edit self, offers: [Offer]) {
+  for offer in offers { @consider(offer) }
+}
+
+fn Draft.consider(edit self, offer: Offer) {
+  if offer.jobs.all(job => @choice.jobs.has(job)) { return }
+  in_reach = offer.jobs.all(job => @backlog.jobs[job].is_reached_by(@choice.scaffolds))
+  if not in_reach and offer.scaffold is none { return }
+
+  var larger = copy @choice
+  larger.jobs.extend(offer.jobs)
+  if not in_reach and offer.scaffold is some(scaffold) { _ = larger.scaffolds.add(scaffold) }
+  @take_if_better(larger, offer.tier)
+  @fund_shortfalls_if_covered()
+}
+
+fn Draft.fund_shortfalls_if_covered(edit self) {
+  if @score.minus_shortfall < 0 or @score.safety_jobs == @backlog.urgent_safety.size { return }
+  var larger = copy @choice
+  for pick in Plan.of(@backlog, @choice).picks {
+    _ = larger.jobs.add(pick.job)
+    if pick.scaffold is some(scaffold) { _ = larger.scaffolds.add(scaffold) }
+  }
+
+  @take_if_better(larger, :urgent_safety)
+}
+
+// A scaffold that was put up early may have been made needless by a later one.
+pub fn Draft.drop_needless_scaffolds(edit self) {
+  for scaffold in @choice.scaffolds.keys() {
+    var smaller = copy @choice
+    _ = smaller.scaffolds.swap_remove(scaffold)
+    if smaller.jobs.all(job => @backlog.jobs[job].is_reached_by(smaller.scaffolds)) {
+      @take_if_better(smaller, :other)
+    }
+  }
+
+  @fund_shortfalls_if_covered()
+}
+
+fn Draft.take_if_better(edit self, take choice: Choice, tier: Tier) {
+  plan = Plan.of(@backlog, choice)
+  if not plan.is_affordable() { return }
+  score = Score.of(@backlog, plan)
+  if score.as_far_as(tier) > @score.as_far_as(tier) {
+    @choice = Choice { ..choice, scaffolds: plan.scaffolds_up() }
+    @score = score
+  }
+}
