@@ -24,6 +24,9 @@ pub fn Finding.rank(self) -> (Date, Bool, Int, Int) {
   (@date, @is_urgent_safety(), -Int(@priority), @cost)
 }
 
+// Sorts the gravest first.
+pub fn Finding.gravity(self) -> (Int, Bool) { (Int(@priority), not @is_safety) }
+
 pub fn Finding.grade(self) -> Text {
   @priority.name + if @is_safety { " safety" } else { "" }
 }

@@ -1,7 +1,6 @@
 // Shows what's in the book.
 import unicode
 import ./book { Book }
-import ./defect { Finding }
 import ./fund { Fund }
 import ./money { pounds }
 import ./refusal { Refusal }
@@ -11,7 +10,7 @@ import ./trend { trend_of }
 pub fn backlog(book: Book) -> Text {
   var names = book.defects.keys().filter(name => book.is_open(name))
   if names.is_empty() { return "No defects are open.\n" }
-  names.sort_by(name => (gravity(book.defects[name].latest()), name[..]))
+  names.sort_by(name => (book.defects[name].latest().gravity(), name[..]))
 
   var rows: List<List<Text>> = [
     ["Defect", "Priority", "Last seen", "Estimate", "Yearly rise", "Description"],
@@ -32,8 +31,6 @@ pub fn backlog(book: Book) -> Text {
   unicode.format_table(rows, [:left, :left, :left, :right, :right])
     + trend.legend(names.map(name => trend_of(book.defects[name])))
 }
-
-fn gravity(finding: Finding) -> (Int, Bool) { (Int(finding.priority), not finding.is_safety) }
 
 // Tells one defect's story, in order of date.
 pub fn history(book: Book, name: Str) -> Text {

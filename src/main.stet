@@ -3,10 +3,13 @@ import cli
 import io
 import system
 import time { Date }
+import ./backlog { Backlog }
 import ./defect { Closure }
 import ./intake
 import ./listings
+import ./planner
 import ./refusal { Refusal }
+import ./report
 import ./sheet { Sheet, SheetError, to_name }
 import ./storage { StorageError }
 
@@ -18,6 +21,7 @@ data Options {
 
 type Command =
   | add(files: Files, Add)      // record CSV files of scaffolds, findings, money or work
+  | plan(year: time.Year)       // propose a year's work
   | backlog                     // list the open defects
   | show(defect: Text)          // print one defect's history
   | funds                       // list the money in each fund
@@ -48,6 +52,10 @@ fn run(command: Command, path: Path) -> Text {
     :add(files, add) => {
       sheets = files.map(file => Sheet.parse(file.text(), io.read_text(file.path())))
       storage.update(path, (edit book) => intake.add_sheets(edit book, sheets, today, add.replace))
+    }
+    :plan(year) => {
+      backlog = Backlog.of(storage.load(path), year)
+      report.of(backlog, planner.best_plan(backlog))
     }
     :backlog => listings.backlog(storage.load(path))
     :show(defect) => listings.history(storage.load(path), to_name(defect))

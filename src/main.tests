@@ -260,6 +260,60 @@ test "work that breaks a rule about money is refused" with scenarios {
   })
 }
 
+test "a shortfall is shown first, with the money that's held for it" with scenarios {
+  with_book(() => {
+    write_file("money.csv", money_heading + "budget,2017-01-01,general,20000,")
+    _ = output_of("add 2021.csv money.csv")
+    expect output_of("plan 2022") == """
+      SHORTFALL: urgent safety work needs £28,600 more in 2022
+        Item         Cost  Short by  Money held       Description
+        tower     £40,000   £20,000  general £20,000  North tower
+        pinnacle   £8,600    £8,600  -                Loose
+
+      Work for 2022: 0 jobs, £0
+
+      Put off: 3 jobs, likely to cost £950 more for each further year
+        Defect    Priority       Repair now  Each further year  Description
+        pinnacle  urgent safety      £8,600               £600  Loose
+        window    soon               £6,300              £300?  Bowed glass
+        gutter    routine            £1,300               £50?  Split lead
+        ? is assumed, since the defect hasn't been watched for a year.
+
+      Money
+        Fund     Purpose   Available  Planned     Held  Left
+        general  any work    £20,000       £0  £20,000    £0
+      """
+  })
+}
+
+test "a plan shares one scaffold, and prices what it puts off" with scenarios {
+  with_book(() => {
+    write_file("money.csv", receipts.replace("20000", "8600"))
+    _ = output_of("add 2021.csv money.csv")
+    expect output_of("plan 2022") == """
+      Work for 2022: 2 jobs, £54,900
+
+      Package 1, on one scaffold: £54,900
+        Item      Priority          Cost  Paid by         Description
+        tower     scaffold       £40,000  smith £40,000   North tower
+        pinnacle  urgent safety   £8,600  general £8,600  Loose
+        window    soon            £6,300  smith £6,300    Bowed glass
+        Sharing saves £40,000 against reaching each job alone.
+
+      Put off: 1 job, likely to cost £50 more for each further year
+        Defect  Priority  Repair now  Each further year  Description
+        gutter  routine       £1,300               £50?  Split lead
+        ? is assumed, since the defect hasn't been watched for a year.
+        Left in reach of this year's scaffolding: gutter. Coming back adds £2,000 for hoist.
+
+      Money
+        Fund     Purpose   Available  Planned  Held    Left
+        general  any work     £8,600   £8,600    £0      £0
+        smith    glass       £50,000  £46,300    £0  £3,700
+      """
+  })
+}
+
 table Concurrent | arguments: Str {
   survey         | "add 2021.csv"
   repeat         | "add 2016.csv"

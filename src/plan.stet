@@ -124,7 +124,7 @@ fn charges_for(backlog: Backlog, picks: [Pick]) -> List<Charge> {
     })
   }
 
-  charges.sort_by_int(charge => Int(charge.stage))
+  charges.sort_by(charge => (Int(charge.stage), charge.item is :repair(_)))
   charges
 }
 

@@ -1,0 +1,170 @@
+// Writes a plan out for the committee.
+import unicode
+import ./backlog { Backlog, Job, positions }
+import ./money { pounds }
+import ./plan { Item, Pick, Plan }
+import ./trend
+
+type Report { backlog: read Backlog, plan: read Plan }
+
+pub fn of(backlog: Backlog, plan: Plan) -> Text {
+  report = Report { backlog, plan }
+  report.shortfalls() + report.packages() + report.deferrals() + report.pots()
+}
+
+fn Report.shortfalls(self) -> Text {
+  waiting = @plan.picks.filter(pick => not pick.is_funded)
+  if waiting.is_empty() { return "" }
+
+  var rows: List<List<Text>> = [["Item", "Cost", "Short by", "Money held", "Description"]]
+  for (scaffold, picks) in @by_scaffold(waiting) {
+    for item in items_of(scaffold, picks) {
+      at = @charge_for(item)
+      charge = @plan.charges[at]
+      if charge.stage != :shortfall { continue }  // A scaffold that a package already pays for.
+      (name, description) = @label(item)
+      rows.push([name, pounds(charge.cost), pounds(@plan.unpaid[at]), @payers(at), description])
+    }
+  }
+
+  "SHORTFALL: urgent safety work needs {pounds(@plan.shortfall())} more in {@backlog.year}\n"
+    + indented(rows, [:left, :right, :right])
+    + "\n"
+}
+
+fn Report.packages(self) -> Text {
+  funded = @plan.picks.filter(pick => pick.is_funded)
+  total = @plan.charges.sum(charge => if charge.stage == :shortfall { 0 } else { charge.cost })
+  var text = "Work for {@backlog.year}: {funded.size.with_noun("job", "jobs")}, {pounds(total)}\n\n"
+  for at, (scaffold, picks) in @by_scaffold(funded) {
+    text.add("Package {at + 1}, {@package(scaffold, picks)}\n")
+  }
+
+  text
+}
+
+fn Report.package(self, scaffold: Size?, picks: [Pick]) -> Text {
+  var rows: List<List<Text>> = [["Item", "Priority", "Cost", "Paid by", "Description"]], total = 0
+  for item in items_of(scaffold, picks) {
+    at = @charge_for(item)
+    (name, description) = @label(item)
+    grade = if item is :repair(job) { @backlog.jobs[job].finding.grade() } else { "scaffold" }
+    rows.push([name, grade, pounds(@plan.charges[at].cost), @payers(at), description])
+    total += @plan.charges[at].cost
+  }
+
+  lines = indented(rows, [:left, :left, :right])
+  shared = scaffold else return "from the ground: {pounds(total)}\n{lines}"
+  separately = picks.sum(pick => @own_scaffold_cost(@backlog.jobs[pick.job]))
+  saving = separately - @backlog.scaffolds[shared].cost
+  "on one scaffold: {pounds(total)}\n{lines}"
+    + if saving > 0 {
+      "  Sharing saves {pounds(saving)} against reaching each job alone.\n"
+    } else {
+      ""
+    }
+}
+
+// Lists all that isn't funded, with the dearest to put off first.
+fn Report.deferrals(self) -> Text {
+  funded = Set.of(@plan.picks.filter(pick => pick.is_funded).map(pick => pick.job))
+  var jobs = positions(@backlog.jobs).filter(at => not funded.has(at)).map(at => @backlog.jobs[at])
+  if jobs.is_empty() { return "Nothing is put off.\n\n" }
+  jobs.sort_by(job => (job.finding.gravity(), -job.trend.yearly, job.name[..]))
+
+  var rows: List<List<Text>> = [
+    ["Defect", "Priority", "Repair now", "Each further year", "Description"],
+  ]
+  for job in jobs {
+    rows.push([
+      job.name,
+      job.finding.grade(),
+      pounds(job.cost),
+      job.trend.describe(),
+      job.finding.description,
+    ])
+  }
+
+  "Put off: {jobs.size.with_noun("job", "jobs")}, likely to cost "
+    + "{pounds(jobs.sum(job => job.trend.yearly))} more for each further year\n"
+    + indented(rows, [:left, :left, :right, :right])
+    + indent(trend.legend(jobs.map(job => job.trend)) + @missed_scaffolds(jobs))
+    + "\n"
+}
+
+// Jobs that could have shared this year's scaffolding will need their own. That's counted once for
+// each scaffold, and not for each job.
+fn Report.missed_scaffolds(self, deferred: [Job]) -> Text {
+  up = @plan.scaffolds_up()
+  in_reach = deferred.filter(job => job.is_reached_by(up))
+  var text = ""
+  for at, scaffold in @backlog.scaffolds {
+    names = in_reach.filter(job => job.own_scaffold() == at).map(job => job.name).join(", ")
+    if names.is_empty() { continue }
+    text.add(
+      "Left in reach of this year's scaffolding: {names}. "
+        + "Coming back adds {pounds(scaffold.cost)} for {scaffold.name}.\n"
+    )
+  }
+
+  text
+}
+
+fn Report.pots(self) -> Text {
+  if @backlog.pots.is_empty() { return "No money has been recorded.\n" }
+  var rows: List<List<Text>> = [["Fund", "Purpose", "Available", "Planned", "Held", "Left"]]
+  for at, pot in @backlog.pots {
+    grants = @plan.grants.filter(grant => grant.pot == at)
+    held =
+      grants.sum(it => if @plan.charges[it.charge].stage == :shortfall { it.amount } else { 0 })
+    planned = grants.sum(it => it.amount) - held
+    amounts: List<Int> = [pot.balance, planned, held, pot.balance - planned - held]
+    rows.push([pot.name, pot.purpose else "any work"] + amounts.map(amount => pounds(amount)))
+  }
+
+  "Money\n" + indented(rows, [:left, :left, :right, :right, :right, :right])
+}
+
+// Groups the picks, with the gravest first.
+fn Report.by_scaffold(self, picks: [Pick]) -> List<(Size?, List<Pick>)> {
+  picks
+    .sorted_by(
+      pick => (@backlog.jobs[pick.job].finding.gravity(), @backlog.jobs[pick.job].name[..])
+    )
+    .group_by(pick => pick.scaffold)
+    .map((scaffold, group) => (scaffold, group))
+}
+
+fn items_of(scaffold: Size?, picks: [Pick]) -> List<Item> {
+  var items = picks.map(pick => Item.repair(pick.job))
+  if scaffold is some(at) { items.insert(0, :scaffold(at)) }
+  items
+}
+
+fn Report.charge_for(self, item: Item) -> Size {
+  @plan.charges.find_where(charge => charge.item == item) else panic("the audit found its charge")
+}
+
+fn Report.label(self, item: Item) -> (Text, Text) {
+  match item {
+    :scaffold(at) => (@backlog.scaffolds[at].name, @backlog.scaffolds[at].description)
+    :repair(at) => (@backlog.jobs[at].name, @backlog.jobs[at].finding.description)
+  }
+}
+
+fn Report.payers(self, charge: Size) -> Text {
+  by_pot = @plan.grants.filter(grant => grant.charge == charge).group_by(grant => grant.pot)
+  parts =
+    by_pot.map((pot, grants) => "{@backlog.pots[pot].name} {pounds(grants.sum(it => it.amount))}")
+  if parts.is_empty() { "-" } else { parts.join(" + ") }
+}
+
+fn Report.own_scaffold_cost(self, job: Job) -> Int {
+  if job.own_scaffold() is some(own) { @backlog.scaffolds[own].cost } else { 0 }
+}
+
+fn indented(rows: [List<Text>], alignments: [unicode.Align]) -> Text {
+  indent(unicode.format_table(rows, alignments))
+}
+
+fn indent(text: Str) -> Text { text.lines().map(line => "  {line}\n").join("") }
