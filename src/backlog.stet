@@ -12,6 +12,7 @@ pub data Job {
   finding: Finding,
   cost: Pence,
   trend: Trend,
+  times_put_off: Size,
   ways_up: List<Size>,  // The scaffolds that reach it, cheapest first.
   gifts: List<Size>,    // The restricted pots that may pay for it.
 }
@@ -51,6 +52,7 @@ pub fn Backlog.of(book: Book, year: Year) -> Backlog {
       finding,
       cost: cost_in(year, name, finding, trend),
       trend,
+      times_put_off: defect.times_put_off_before(year),
       ways_up: book.ways_up(finding).map(way => position_of(way, scaffolds)),
       gifts: gifts_for(finding, pots),
     })

@@ -1,6 +1,7 @@
 // The fabric book: all that the committee has recorded, and the only ways to change it.
 import json { Json }
-import ./defect { Cause, Closure, Defect, Finding }
+import time { Year }
+import ./defect { Cause, Closure, Decision, Defect, Finding }
 import ./fund { Fund, Payment, Receipt }
 import ./money { Pence }
 import ./refusal { Refusal }
@@ -147,5 +148,17 @@ fn Book.expect_allowed(self, fund: Str, restriction: Text?, defect: Defect, paym
   if not finding.purposes.has(purpose) { fail Refusal.outside_purpose(fund, purpose) }
   if payment.scaffold is some(scaffold) and @ways_up(finding).first() != scaffold {
     fail Refusal.not_own_scaffold(scaffold, payment.defect)
+  }
+}
+
+// Notes against each open defect whether the year's plan funds it. It spends no money.
+pub fn Book.adopt(edit self, year: Year, funded: Set<Text>) {
+  // Being in a plan doesn't close a defect.
+  claim every name: Text { @is_open(name) == (old self).is_open(name) }
+
+  for name, edit defect in @defects {
+    if defect.is_open() {
+      defect.decide(Decision { year, is_funded: funded.has(name) })
+    }
   }
 }

@@ -1,6 +1,6 @@
 // One defect's history: what each survey found, and when it was closed.
 import json { Json }
-import time { Date }
+import time { Date, Year }
 import ./money { Pence }
 
 pub type Priority = urgent | soon | routine
@@ -35,8 +35,14 @@ pub data Closure { date: Date, cause: Cause }
 
 pub type Cause = by_hand(reason: Text) | repaired(fund: Text, reference: Text)
 
-pub type Defect { pub readonly findings: List<Finding>, pub readonly closures: List<Closure> = [] }
-  where findings.size > 0
+// What an adopted plan did about a defect.
+pub data Decision { year: Year, is_funded: Bool }
+
+pub type Defect {
+  pub readonly findings: List<Finding>,
+  pub readonly closures: List<Closure> = [],
+  pub readonly decisions: List<Decision> = [],
+} where findings.size > 0
 
 pub Defect is Json
 
@@ -99,4 +105,28 @@ pub fn Defect.reopen(edit self) {
   claim @is_open()
 
   @closures = @closures.filter(closure => @is_found_after(closure.date))
+}
+
+// Replaces any decision for the same year.
+pub fn Defect.decide(edit self, decision: Decision) {
+  claim @decisions.count(it => it.year == decision.year) == 1
+  claim @findings == old @findings and @closures == old @closures
+
+  @decisions.retain(it => it.year != decision.year)
+  @decisions.push(decision)
+}
+
+// Counts the plans before that year which the defect has outlasted since it was last closed. That
+// includes a plan that funded it, since the work wasn't done.
+pub fn Defect.times_put_off_before(self, year: Int) -> Size {
+  @decisions.count(it => it.year < year and @is_since_last_closure(it))
+}
+
+// The same as things stand in that year, when a plan that leaves it out has put it off already.
+pub fn Defect.times_put_off_by(self, year: Int) -> Size {
+  @decisions.count(it => (it.year < year or not it.is_funded) and @is_since_last_closure(it))
+}
+
+fn Defect.is_since_last_closure(self, decision: Decision) -> Bool {
+  @closures.all(closure => closure.date.year < decision.year)
 }

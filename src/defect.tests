@@ -42,3 +42,15 @@ test "reopening keeps the closures that are only history" {
   defect.reopen()
   expect defect.is_open() and defect.closures == [closed_on("2022-06-01")]
 }
+
+test "a deferral counts once a year, as does planned work that wasn't done" {
+  var defect = Defect.new(found("2021-05-01"))
+  for _ in 0..2 { defect.decide(Decision { year: 2022, is_funded: false }) }
+  defect.decide(Decision { year: 2023, is_funded: true })
+  expect defect.times_put_off_before(2022) == 0 and defect.times_put_off_by(2022) == 1
+  expect defect.times_put_off_by(2023) == 1 and defect.times_put_off_by(2024) == 2
+
+  defect.close(closed_on("2023-08-01"))
+  defect.record(found("2026-05-01"))
+  expect defect.times_put_off_before(2027) == 0
+}

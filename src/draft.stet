@@ -15,12 +15,12 @@ pub data Score {
 pub Score is Ordered
 
 fn Score.of(backlog: Backlog, plan: Plan) -> Score {
-  funded = plan.picks.filter(pick => pick.is_funded)
+  funded = plan.funded_jobs()
   Score {
-    safety_jobs: funded.count(pick => tier_of(backlog.jobs[pick.job]) == :urgent_safety),
+    safety_jobs: funded.count(job => tier_of(backlog.jobs[job]) == :urgent_safety),
     minus_shortfall: -plan.shortfall(),
-    urgent_jobs: funded.count(pick => tier_of(backlog.jobs[pick.job]) == :urgent),
-    worth: funded.sum(pick => worth(backlog.jobs[pick.job])),
+    urgent_jobs: funded.count(job => tier_of(backlog.jobs[job]) == :urgent),
+    worth: funded.sum(job => worth(backlog.jobs[job])),
     minus_cost: -plan.charges.sum(charge => charge.cost),
   }
 }

@@ -7,13 +7,13 @@ import ./refusal { Refusal }
 import ./trend { trend_of }
 
 // Lists the open defects, with the gravest first.
-pub fn backlog(book: Book) -> Text {
+pub fn backlog(book: Book, this_year: Int) -> Text {
   var names = book.defects.keys().filter(name => book.is_open(name))
   if names.is_empty() { return "No defects are open.\n" }
   names.sort_by(name => (book.defects[name].latest().gravity(), name[..]))
 
   var rows: List<List<Text>> = [
-    ["Defect", "Priority", "Last seen", "Estimate", "Yearly rise", "Description"],
+    ["Defect", "Priority", "Last seen", "Estimate", "Yearly rise", "Put off", "Description"],
   ]
   for name in names {
     defect = book.defects[name]
@@ -24,11 +24,12 @@ pub fn backlog(book: Book) -> Text {
       "{finding.date}",
       pounds(finding.cost),
       trend_of(defect).describe(),
+      "{defect.times_put_off_by(this_year)}",
       finding.description,
     ])
   }
 
-  unicode.format_table(rows, [:left, :left, :left, :right, :right])
+  unicode.format_table(rows, [:left, :left, :left, :right, :right, :right])
     + trend.legend(names.map(name => trend_of(book.defects[name])))
 }
 
@@ -59,6 +60,10 @@ pub fn history(book: Book, name: Str) -> Text {
         :repaired(fund, reference) => "Repaired, and paid for by {fund} ({reference})"
       },
     ])
+  }
+
+  for decision in defect.decisions {
+    events.push(["{decision.year}", if decision.is_funded { "Planned" } else { "Put off" }])
   }
 
   unicode.format_table(facts + events.sorted_by(event => event[0][..]), [])

@@ -2,8 +2,9 @@
 import cli
 import io
 import system
-import time { Date }
+import time { Date, Year }
 import ./backlog { Backlog }
+import ./book { Book }
 import ./defect { Closure }
 import ./intake
 import ./listings
@@ -21,7 +22,7 @@ data Options {
 
 type Command =
   | add(files: Files, Add)      // record CSV files of scaffolds, findings, money or work
-  | plan(year: time.Year)       // propose a year's work
+  | plan(year: Year, Planning)  // propose a year's work
   | backlog                     // list the open defects
   | show(defect: Text)          // print one defect's history
   | funds                       // list the money in each fund
@@ -34,6 +35,10 @@ data Add {
   replace: Bool,  // let a row correct one that's already recorded
 }
 
+data Planning {
+  adopt: Bool,  // remember what this plan puts off
+}
+
 data Close {
   reason: Reason,  // why it needs no more work
   date: Date?,     // when, as 2026-05-31 (default: today)
@@ -43,6 +48,7 @@ type Reason = Text where not it.is_blank(), "can't be blank"
 
 Options is cli.Cli { book as "--book FILE", command as "COMMAND" }
 Add is cli.Cli
+Planning is cli.Cli
 Close is cli.Cli
 
 // Returns what to print.
@@ -51,13 +57,20 @@ fn run(command: Command, path: Path) -> Text {
   match command {
     :add(files, add) => {
       sheets = files.map(file => Sheet.parse(file.text(), io.read_text(file.path())))
-      storage.update(path, (edit book) => intake.add_sheets(edit book, sheets, today, add.replace))
+      storage.update_or_start(
+        path,
+        (edit book) => intake.add_sheets(edit book, sheets, today, add.replace),
+      )
     }
-    :plan(year) => {
+    :plan(year, planning) if planning.adopt => {
+      if year > today.year + 1 { fail Refusal.too_early_to_adopt(year) }
+      storage.update(path, (edit book) => adopt(edit book, year))
+    }
+    :plan(year, _) => {
       backlog = Backlog.of(storage.load(path), year)
       report.of(backlog, planner.best_plan(backlog))
     }
-    :backlog => listings.backlog(storage.load(path))
+    :backlog => listings.backlog(storage.load(path), today.year)
     :show(defect) => listings.history(storage.load(path), to_name(defect))
     :funds => listings.funds(storage.load(path))
     :close(defect, close) => {
@@ -77,6 +90,13 @@ fn run(command: Command, path: Path) -> Text {
       "Open again: {to_name(defect)}\n"
     })
   }
+}
+
+fn adopt(edit book: Book, year: Year) -> Text {
+  backlog = Backlog.of(book, year)
+  plan = planner.best_plan(backlog)
+  book.adopt(year, Set.of(plan.funded_jobs().map(job => backlog.jobs[job].name)))
+  report.of(backlog, plan) + "\nAdopted as the plan for {year}.\n"
 }
 
 fn report_error(exit_code: u8, message: Str) -> u8 {

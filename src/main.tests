@@ -62,10 +62,10 @@ test "the backlog is carried from one survey to the next" with scenarios {
       Not in this survey, and still open: gutter
       """
     expect output_of("backlog") == """
-      Defect    Priority       Last seen   Estimate  Yearly rise  Description
-      pinnacle  urgent safety  2021-05-01    £8,000         £600  Loose
-      window    soon           2021-05-01    £6,000        £300?  Bowed glass
-      gutter    routine        2016-05-01    £1,000         £50?  Split lead
+      Defect    Priority       Last seen   Estimate  Yearly rise  Put off  Description
+      pinnacle  urgent safety  2021-05-01    £8,000         £600        0  Loose
+      window    soon           2021-05-01    £6,000        £300?        0  Bowed glass
+      gutter    routine        2016-05-01    £1,000         £50?        0  Split lead
       ? is assumed, since the defect hasn't been watched for a year.
       """
   })
@@ -273,10 +273,10 @@ test "a shortfall is shown first, with the money that's held for it" with scenar
       Work for 2022: 0 jobs, £0
 
       Put off: 3 jobs, likely to cost £950 more for each further year
-        Defect    Priority       Repair now  Each further year  Description
-        pinnacle  urgent safety      £8,600               £600  Loose
-        window    soon               £6,300              £300?  Bowed glass
-        gutter    routine            £1,300               £50?  Split lead
+        Defect    Priority       Put off before  Repair now  Each further year  Description
+        pinnacle  urgent safety               0      £8,600               £600  Loose
+        window    soon                        0      £6,300              £300?  Bowed glass
+        gutter    routine                     0      £1,300               £50?  Split lead
         ? is assumed, since the defect hasn't been watched for a year.
 
       Money
@@ -301,8 +301,8 @@ test "a plan shares one scaffold, and prices what it puts off" with scenarios {
         Sharing saves £40,000 against reaching each job alone.
 
       Put off: 1 job, likely to cost £50 more for each further year
-        Defect  Priority  Repair now  Each further year  Description
-        gutter  routine       £1,300               £50?  Split lead
+        Defect  Priority  Put off before  Repair now  Each further year  Description
+        gutter  routine                0      £1,300               £50?  Split lead
         ? is assumed, since the defect hasn't been watched for a year.
         Left in reach of this year's scaffolding: gutter. Coming back adds £2,000 for hoist.
 
@@ -314,10 +314,46 @@ test "a plan shares one scaffold, and prices what it puts off" with scenarios {
   })
 }
 
+test "adopting a plan remembers what it put off, once for each year" with scenarios {
+  with_book(() => {
+    proposal = output_of("plan 2017")
+    expect not output_of("show gutter").contains("Put off")
+    for _ in 0..2 {
+      expect output_of("plan 2017 --adopt") == proposal + "\n\nAdopted as the plan for 2017."
+    }
+
+    _ = output_of("add money.csv")
+    _ = output_of("plan 2018 --adopt")
+    expect output_of("show gutter").ends_with("\n2017          Put off\n2018          Planned")
+    expect output_of("backlog").contains("£250?        2  Cracked")
+    expect output_of("plan 2019").contains("pinnacle  soon safety               2")
+    expect output_of("funds").contains("£20,000 left")
+  })
+}
+
+test "a job that keeps being put off overtakes a more pressing one" with scenarios {
+  with_book(() => {
+    for year in 2017..2020 { _ = output_of("plan {year} --adopt") }
+    write_file("door.csv", survey_heading + "QI 2020,2020-05-01,door,Rot,soon,no,1200,hoist,")
+    write_file("money.csv", money_heading + "budget,2020-01-01,general,3200,")
+    _ = output_of("add door.csv money.csv")
+    _ = output_of("plan 2020 --adopt")
+    expect output_of("show gutter").ends_with("Planned")
+  })
+}
+
+test "a mistyped year or book can't be adopted" with scenarios {
+  with_book(() => {
+    expect_refusal("plan 2999 --adopt", "it's too early to adopt a plan for 2999")
+    expect_refusal("--book x plan 2020 --adopt", "there's no book at x; start one with add", 2)
+  })
+}
+
 table Concurrent | arguments: Str {
   survey         | "add 2021.csv"
   repeat         | "add 2016.csv"
   close          | "close gutter --reason Cleared --date 2020-01-01"
+  adopt          | "plan 2022 --adopt"
   list           | "backlog"
 }
 

@@ -69,6 +69,10 @@ pub fn Plan.shortfall(self) -> Int {
   total
 }
 
+pub fn Plan.funded_jobs(self) -> List<Size> {
+  @picks.filter(pick => pick.is_funded).map(pick => pick.job)
+}
+
 // The scaffolds that the funded jobs use.
 pub fn Plan.scaffolds_up(self) -> Set<Size> { scaffolds_used(@picks) }
 

@@ -16,6 +16,7 @@ pub type Refusal =
   | outside_purpose(fund: Text, purpose: Text)
   | not_own_scaffold(scaffold: Text, defect: Text)
   | nothing_paid
+  | too_early_to_adopt(Int)
   | year_is_past(name: Text, date: Date)
   | too_costly(name: Text, year: Int)
   | purpose_is_fixed(fund: Text, purpose: Text?)
@@ -36,6 +37,7 @@ pub fn Refusal.message(self) -> Text {
     :not_own_scaffold(scaffold, defect) =>
       "a gift can't pay for {scaffold}, which isn't the cheapest way to reach {defect}"
     :nothing_paid => "the amount is 0; use close for work that cost nothing"
+    :too_early_to_adopt(year) => "it's too early to adopt a plan for {year}"
     :year_is_past(name, date) =>
       "{name} was surveyed on {date}, so an earlier year can't be planned"
     :too_costly(name, year) => "{name} would cost over a billion pounds in {year}"

@@ -67,18 +67,19 @@ fn Report.package(self, scaffold: Size?, picks: [Pick]) -> Text {
 
 // Lists all that isn't funded, with the dearest to put off first.
 fn Report.deferrals(self) -> Text {
-  funded = Set.of(@plan.picks.filter(pick => pick.is_funded).map(pick => pick.job))
+  funded = Set.of(@plan.funded_jobs())
   var jobs = positions(@backlog.jobs).filter(at => not funded.has(at)).map(at => @backlog.jobs[at])
   if jobs.is_empty() { return "Nothing is put off.\n\n" }
   jobs.sort_by(job => (job.finding.gravity(), -job.trend.yearly, job.name[..]))
 
   var rows: List<List<Text>> = [
-    ["Defect", "Priority", "Repair now", "Each further year", "Description"],
+    ["Defect", "Priority", "Put off before", "Repair now", "Each further year", "Description"],
   ]
   for job in jobs {
     rows.push([
       job.name,
       job.finding.grade(),
+      "{job.times_put_off}",
       pounds(job.cost),
       job.trend.describe(),
       job.finding.description,
@@ -87,7 +88,7 @@ fn Report.deferrals(self) -> Text {
 
   "Put off: {jobs.size.with_noun("job", "jobs")}, likely to cost "
     + "{pounds(jobs.sum(job => job.trend.yearly))} more for each further year\n"
-    + indented(rows, [:left, :left, :right, :right])
+    + indented(rows, [:left, :left, :right, :right, :right])
     + indent(trend.legend(jobs.map(job => job.trend)) + @missed_scaffolds(jobs))
     + "\n"
 }

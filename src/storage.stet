@@ -12,7 +12,7 @@ pub fn load(path: Path) -> Book {
 
 // Saves the changed book, or nothing if the change fails. Other runs wait their turn.
 // Returns what the change has to tell the user.
-pub fn update<E>(path: Path, change: pure fn(edit Book) -> Text fails E) -> Text {
+pub fn update_or_start<E>(path: Path, change: pure fn(edit Book) -> Text fails E) -> Text {
   var summary = ""
   io.update(path, contents => {
     var book = if contents is some(saved) { decode(saved) } else { Book.new() }
@@ -21,6 +21,12 @@ pub fn update<E>(path: Path, change: pure fn(edit Book) -> Text fails E) -> Text
   })
 
   summary
+}
+
+// The same, for a change that makes no sense on an empty book.
+pub fn update<E>(path: Path, change: pure fn(edit Book) -> Text fails E) -> Text {
+  if not io.exists(path) { fail StorageError.missing }
+  update_or_start(path, change)
 }
 
 fn decode(saved: [u8]) -> Book {
