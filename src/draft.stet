@@ -34,7 +34,12 @@ fn Score.as_far_as(self, tier: Tier) -> Score {
   }
 }
 
-pub type Draft { backlog: read Backlog, pub readonly choice: Choice, pub readonly score: Score }
+pub type Draft {
+  backlog: read Backlog,
+  pub readonly choice: Choice,
+  pub readonly score: Score,
+  pub readonly effort: Int = 0,  // Roughly in proportion to the time spent on it.
+}
 
 // Starts with all the urgent safety work if that's affordable, and otherwise with nothing.
 pub fn Draft.new(backlog: Backlog, fallbacks: Set<Size>) -> Draft {
@@ -45,6 +50,7 @@ pub fn Draft.new(backlog: Backlog, fallbacks: Set<Size>) -> Draft {
 }
 
 pub fn Draft.consider_all(edit self, offers: [Offer]) {
+  @effort += offers.size
   for offer in offers { @consider(offer) }
 }
 
@@ -86,6 +92,7 @@ pub fn Draft.drop_needless_scaffolds(edit self) {
 
 fn Draft.take_if_better(edit self, take choice: Choice, tier: Tier) {
   plan = Plan.of(@backlog, choice)
+  @effort += plan.charges.size + @backlog.scaffolds.size + @backlog.pots.size
   if not plan.is_affordable() { return }
   score = Score.of(@backlog, plan)
   if score.as_far_as(tier) > @score.as_far_as(tier) {

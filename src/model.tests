@@ -5,6 +5,7 @@ import ./backlog { Backlog }
 import ./book { Book, Scaffold }
 import ./defect { Finding, Priority }
 import ./fund { Receipt }
+import ./offers
 import ./plan { Plan }
 import ./planner { best_plan }
 import ./samples { day, found }
@@ -110,4 +111,41 @@ test "there's no shortfall if the money covers the urgent safety work" (seed: u6
   if every_plan(book, dangers).any(work => work.size == dangers.size) {
     expect best_plan(Backlog.of(book, 2026)).shortfall() == 0
   }
+}
+
+test "the shortfall is enough to fund all the urgent safety work" {
+  for seed in 0..500 {
+    var book = small_world(u64(seed))
+    give(edit book, "appeal", none, best_plan(Backlog.of(book, 2026)).shortfall())
+    expect best_plan(Backlog.of(book, 2026)).shortfall() == 0
+  }
+}
+
+// The model doesn't hold money for a shortfall, so this leaves out worlds that must have one.
+test "the search nearly always finds the best plan there is" {
+  var worlds = 0, matched = 0
+  for seed in 0..300 {
+    book = small_world(u64(seed))
+    (jobs, backlog) = (findings_of(book), Backlog.of(book, 2026))
+    best = every_plan(book, jobs).map(work => rating(backlog, work)).max()
+      else panic("doing nothing is a plan")
+    if best.0 < jobs.count(job => is_dangerous(job)) { continue }
+
+    chosen = rating(backlog, work_of(backlog, best_plan(backlog)))
+    expect chosen.0 == best.0
+    worlds += 1
+    if chosen == best { matched += 1 }
+  }
+
+  expect worlds > 200 and matched * 100 >= worlds * 95
+}
+
+// Only the weight of each job is taken from the planner.
+fn rating(backlog: Backlog, work: Work) -> (Int, Int, Int) {
+  jobs = work.map(((at, _)) => backlog.jobs[at])
+  (
+    jobs.count(job => is_dangerous(job.finding)),
+    jobs.count(job => job.finding.priority == :urgent),
+    jobs.sum(job => offers.worth(job)),
+  )
 }

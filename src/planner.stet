@@ -1,18 +1,22 @@
 // Chooses a year's work. The search only proposes a plan, and the audit has the last word.
 import ./audit
-import ./backlog { Backlog }
+import ./backlog { Backlog, positions }
 import ./draft { Draft }
-import ./offers
-import ./plan { Choice, Plan }
+import ./offers { Offer }
+import ./plan { Choice, Item, Plan }
 
 // How many sets of scaffolds to compare for the urgent safety work.
 const max_covers = 2_000
+
+// How long to look for a better plan. It's counted in steps and not seconds, so that the same book
+// always gets the same plan.
+const max_effort = 30_000_000
 
 pub fn best_plan(backlog: Backlog) -> Plan {
   claim audit.is_sound(backlog, result)
 
   ranked = offers.ranked(backlog)
-  var draft = Draft.new(backlog, cheapest_cover(backlog))
+  var draft = search(backlog, Draft.new(backlog, cheapest_cover(backlog)), ranked)
 
   // One job can make room for another that was turned down, by bringing a scaffold or a gift.
   loop {
@@ -25,6 +29,51 @@ pub fn best_plan(backlog: Backlog) -> Plan {
   plan = Plan.of(backlog, draft.choice)
   if not audit.is_sound(backlog, plan) { panic("the plan breaks one of the rules in audit.stet") }
   plan
+}
+
+// Taking the offers in order can go wrong, as when a cheap job uses up the money that a package
+// needed. So this tries giving one scaffold or job the first or the last turn, and keeps each
+// change of order that gives a better plan, until none does.
+fn search(backlog: Backlog, start: Draft, ranked: [Offer]) -> Draft {
+  subjects = positions(backlog.scaffolds).map(at => Item.scaffold(at))
+    + positions(backlog.jobs).map(at => Item.repair(at))
+  var order = copy ranked, best = drafted(start, order), effort = 0, turn = 0, turns_in_vain = 0
+  while turns_in_vain < subjects.size and effort < max_effort {
+    new_order = reordered(order, subjects[turn % subjects.size], best.choice)
+    draft = drafted(start, new_order)
+    effort += draft.effort
+    turn += 1
+    turns_in_vain += 1
+    if draft.score > best.score { (order, best, turns_in_vain) = (new_order, draft, 0) }
+  }
+
+  best
+}
+
+fn drafted(take draft: Draft, order: [Offer]) -> Draft {
+  from draft
+
+  draft.consider_all(order)
+  draft.drop_needless_scaffolds()
+  draft
+}
+
+// Moves the subject's offers to the end if it's been chosen, and otherwise to the front of their
+// tier.
+fn reordered(order: [Offer], subject: Item, choice: Choice) -> List<Offer> {
+  is_chosen = match subject {
+    :scaffold(at) => choice.scaffolds.has(at)
+    :repair(at) => choice.jobs.has(at)
+  }
+
+  order.sorted_by(offer => {
+    is_about_it = match subject {
+      :scaffold(at) => offer.scaffold == at
+      :repair(at) => offer.jobs[0] == at
+    }
+
+    (is_about_it and is_chosen, Int(offer.tier), not is_about_it)
+  })
 }
 
 // Returns scaffolds that reach every urgent safety job, and leave the least shortfall.
