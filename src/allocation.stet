@@ -11,6 +11,7 @@ pub type Allocation {
   spare: List<Int>,
   // A gift is spent out once it has nothing spare, and no other gift can take over a bill from it.
   is_spent_out: List<Bool>,
+  is_linked: List<Bool>,  // Marks the gifts that the current search has reached.
 }
 
 // Pays as much of each bill as it can without taking anything from the bills before it. Gifts are
@@ -20,6 +21,7 @@ pub fn allocate(bills: [Bill], balances: [Int], unrestricted: [Size]) -> Allocat
     shares: List.filled(balances.size, []),
     spare: copy balances,
     is_spent_out: List.filled(balances.size, false),
+    is_linked: List.filled(balances.size, false),
   }
 
   for at, bill in bills {
@@ -42,10 +44,14 @@ type Relief { link: Size, share: Size }
 
 // Searches breadth first, and stops when the last link is a gift with money to spare.
 fn Allocation.find_chain(edit self, bills: [Bill], bill: Bill) -> List<Link>? {
+  if bill.gifts.all(gift => @is_spent_out[gift]) { return none }
+  for edit is_linked in @is_linked { is_linked = false }
   var links = List<Link>(), next = 0
   if @add_links(edit links, bill.gifts, none) { return links }
   while next < links.size {
-    for at, share in @shares[links[next].gift] {
+    gift = links[next].gift
+    for at in 0..@shares[gift].size {
+      share = @shares[gift][at]
       relief = Relief { link: next, share: at }
       if share.amount > 0 and @add_links(edit links, bills[share.bill].gifts, relief) {
         return links
@@ -60,9 +66,15 @@ fn Allocation.find_chain(edit self, bills: [Bill], bill: Bill) -> List<Link>? {
 }
 
 // Returns true as soon as it adds a gift with money to spare.
-fn Allocation.add_links(self, edit links: List<Link>, gifts: [Size], relieves: Relief?) -> Bool {
+fn Allocation.add_links(
+  edit self,
+  edit links: List<Link>,
+  gifts: [Size],
+  relieves: Relief?,
+) -> Bool {
   for gift in gifts {
-    if @is_spent_out[gift] or links.any(link => link.gift == gift) { continue }
+    if @is_spent_out[gift] or @is_linked[gift] { continue }
+    @is_linked[gift] = true
     links.push(Link { gift, relieves })
     if @spare[gift] > 0 { return true }
   }

@@ -38,13 +38,23 @@ pub type Draft {
   backlog: read Backlog,
   pub readonly choice: Choice,
   pub readonly score: Score,
+  idle: Int,  // Money that's neither spent nor held.
+  held: Int,
   pub readonly effort: Int = 0,  // Roughly in proportion to the time spent on it.
 }
 
 // Starts with all the urgent safety work if that's affordable, and otherwise with nothing.
 pub fn Draft.new(backlog: Backlog, fallbacks: Set<Size>) -> Draft {
   choice = Choice { fallbacks }
-  var draft = Draft { backlog, choice, score: Score.of(backlog, Plan.of(backlog, choice)) }
+  plan = Plan.of(backlog, choice)
+  var draft = Draft {
+    backlog,
+    choice,
+    score: Score.of(backlog, plan),
+    idle: idle_money(backlog, plan),
+    held: plan.held(),
+  }
+
   draft.fund_shortfalls_if_covered()
   draft
 }
@@ -58,12 +68,19 @@ fn Draft.consider(edit self, offer: Offer) {
   if offer.jobs.all(job => @choice.jobs.has(job)) { return }
   in_reach = offer.jobs.all(job => @backlog.jobs[job].is_reached_by(@choice.scaffolds))
   if not in_reach and offer.scaffold is none { return }
+  if @is_plainly_too_dear(offer) { return }
 
   var larger = copy @choice
   larger.jobs.extend(offer.jobs)
   if not in_reach and offer.scaffold is some(scaffold) { _ = larger.scaffolds.add(scaffold) }
   @take_if_better(larger, offer.tier)
   @fund_shortfalls_if_covered()
+}
+
+// Most offers come after the money has run out, and this spares costing them in full.
+fn Draft.is_plainly_too_dear(self, offer: Offer) -> Bool {
+  repairs = offer.jobs.sum(job => if @choice.jobs.has(job) { 0 } else { @backlog.jobs[job].cost })
+  repairs > @idle + if offer.tier == :urgent_safety { @held } else { 0 }
 }
 
 fn Draft.fund_shortfalls_if_covered(edit self) {
@@ -98,5 +115,11 @@ fn Draft.take_if_better(edit self, take choice: Choice, tier: Tier) {
   if score.as_far_as(tier) > @score.as_far_as(tier) {
     @choice = Choice { ..choice, scaffolds: plan.scaffolds_up() }
     @score = score
+    @idle = idle_money(@backlog, plan)
+    @held = plan.held()
   }
+}
+
+fn idle_money(backlog: Backlog, plan: Plan) -> Int {
+  backlog.pots.sum(pot => pot.balance) - plan.grants.sum(grant => grant.amount)
 }

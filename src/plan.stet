@@ -69,6 +69,11 @@ pub fn Plan.shortfall(self) -> Int {
   total
 }
 
+// The money that's kept back for the urgent safety work that isn't funded.
+pub fn Plan.held(self) -> Int {
+  @grants.sum(grant => if @charges[grant.charge].stage == :shortfall { grant.amount } else { 0 })
+}
+
 pub fn Plan.funded_jobs(self) -> List<Size> {
   @picks.filter(pick => pick.is_funded).map(pick => pick.job)
 }
