@@ -1,7 +1,7 @@
 // Enters the rows of the committee's sheets in the book.
 import time { Date }
 import ./book { Book, Outcome, Scaffold }
-import ./defect { Finding, Priority }
+import ./defect { Defect, Finding, Priority }
 import ./fund { Payment, Receipt }
 import ./refusal { Refusal }
 import ./sheet { Row, Sheet }
@@ -23,6 +23,8 @@ type Intake {
   may_replace: Bool,
   keys: Set<(Kind, List<Text>)> = Set(),
   surveyed: Set<Text> = Set(),
+  newest_finding: Finding? = none,
+  credited: Set<Text> = Set(),
   repaired: Set<Text> = Set(),
 }
 
@@ -90,6 +92,7 @@ fn Intake.add_finding(edit self, edit book: Book, row: Row) -> Outcome {
 
   @expect_first(row, :survey, [finding.survey, name])
   _ = @surveyed.add(name)
+  if @newest_finding is not some(newest) or finding.date > newest.date { @newest_finding = finding }
   book.add_finding(name, finding, @may_replace)
 }
 
@@ -102,6 +105,7 @@ fn Intake.add_receipt(edit self, edit book: Book, row: Row) -> Outcome {
   }
 
   @expect_first(row, :money, [fund, receipt.reference])
+  _ = @credited.add(fund)
   book.add_receipt(fund, row.optional_name("purpose"), receipt, @may_replace)
 }
 
@@ -124,13 +128,26 @@ fn Intake.add_payment(edit self, edit book: Book, row: Row) -> Outcome {
 fn Intake.remarks(self, book: Book, closed_before: Set<Text>) -> Text {
   open = book.defects.keys().filter(name => book.is_open(name))
   closed = book.defects.keys().filter(name => not book.is_open(name))
-  left_out = open.filter(name => not @surveyed.is_empty() and not @surveyed.has(name))
+  left_out = open.filter(name => @is_left_out(book.defects[name]))
+  purposes = Set.of((open + closed).flat_map(name => book.defects[name].latest().purposes))
+  unmatched_gifts = @credited.filter_map(fund => {
+    purpose = try book.funds[fund].purpose
+    if purposes.has(purpose) { none } else { "{fund} ({purpose})" }
+  })
+
   still_closed = closed.filter(name => closed_before.has(name))
   remark("Closed", closed.filter(name => not closed_before.has(name)))
     + remark("Open again", open.filter(name => closed_before.has(name)))
     + remark("Not in this survey, and still open", left_out)
     + remark("In this survey, but closed since", still_closed.filter(name => @surveyed.has(name)))
     + remark("Paid for, but still open", open.filter(name => @repaired.has(name)))
+    + remark("Given for a purpose that no defect has", unmatched_gifts)
+}
+
+// Says whether the newest survey in this run missed a defect that was known by then.
+fn Intake.is_left_out(self, defect: Defect) -> Bool {
+  newest = @newest_finding else return false
+  defect.finding_in(newest.survey) is none and defect.as_of(newest.date) is not none
 }
 
 fn remark(heading: Str, names: [Text]) -> Text {

@@ -71,6 +71,20 @@ test "the backlog is carried from one survey to the next" with scenarios {
   })
 }
 
+test "a defect is left out if the newest survey in the run doesn't list it" with scenarios {
+  with_book(() => {
+    expect output_of("add 2021.csv 2016.csv").ends_with("and still open: gutter")
+    expect not output_of("add 2016.csv").contains("still open")
+  })
+}
+
+test "a gift that matches no defect is pointed out" with scenarios {
+  with_book(() => {
+    expect output_of("add money.csv").ends_with("no defect has: smith (glass)")
+    expect not output_of("add money.csv 2021.csv").contains("smith")
+  })
+}
+
 test "a row counts once, and is corrected only on request" with scenarios {
   with_book(() => {
     expect output_of("add 2016.csv") == "2016.csv (survey): 0 added, 0 replaced, 2 unchanged"
