@@ -1,6 +1,7 @@
 // The command line. Only this module and storage use files or the clock.
 import cli
 import io
+import printf
 import system
 import time { Date, Year }
 import ./backlog { Backlog }
@@ -13,6 +14,9 @@ import ./refusal { Refusal }
 import ./report
 import ./sheet { Sheet, SheetError, to_name }
 import ./storage { StorageError }
+
+// Nothing is written except by the one function that saves a whole book.
+claim never uses files except [files.read, storage.update_or_start]
 
 // Keeps a cathedral's repair backlog, and plans each year's work around shared scaffolding.
 data Options {
@@ -116,6 +120,8 @@ fn main() -> u8 {
     }
   }
 
-  io.write_stdout(output) catch e { return report_error(3, "the output was lost: {e}") }
+  // Names come from other people's files, and mustn't be able to redraw the terminal.
+  printable = output.lines().map(line => printf.replace_control_chars(line) + "\n").join("")
+  io.write_stdout(printable) catch e { return report_error(3, "the output was lost: {e}") }
   0
 }

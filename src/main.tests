@@ -363,6 +363,47 @@ test "a mistyped year or book can't be adopted" with scenarios {
   })
 }
 
+test "a book that's been edited to break a rule is refused" with scenarios {
+  (was, now) = each((`"hoist": {`, `"lift": {`), (`"amount": 2000000`, `"amount": 1`))
+  with_book(() => {
+    write_file("work.csv", work_heading + "inv-8,2018-09-30,gutter,,general,1100")
+    _ = output_of("add money.csv work.csv")
+    saved = read_file("fabric.json") else panic("add saved it")
+    write_file("fabric.json", saved.replace(was, now))
+    ran = run_command("plan 2022")
+    expect ran.exit_code == 2 and ran.stderr.contains("is damaged")
+  })
+}
+
+test "a name can't send escape codes to the terminal" with scenarios {
+  with_book(() => {
+    write_file("odd.csv", survey_heading + "x,2017-05-01,\u{1b}[2J,Bent,urgent,yes,1,,")
+    for command in ["add odd.csv", "add 2021.csv", "backlog", "plan 2022"] {
+      expect not output_of(command).contains("\u{1b}")
+    }
+  })
+}
+
+test "a damaged sheet is entered or refused, and never crashes the program" (
+  position: u16,
+  new_byte: u8?,
+) with scenarios {
+  var damaged = copy second_survey.bytes
+  at = Int(position) % damaged.size
+  if new_byte is some(byte) { damaged[at] = byte } else { damaged.truncate(at) }
+  with_book(() => {
+    write_file("2021.csv", damaged)
+    ran = run_command("add 2021.csv")
+    if damaged.utf8() is none {
+      expect ran.exit_code == 2
+    } else if ran.exit_code != 0 {
+      expect ran.exit_code == 1 and ran.stderr.starts_with("scaffold: 2021.csv, line ")
+    }
+
+    _ = output_of("backlog")
+  })
+}
+
 table Concurrent | arguments: Str {
   survey         | "add 2021.csv"
   repeat         | "add 2016.csv"

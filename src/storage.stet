@@ -30,5 +30,14 @@ pub fn update<E>(path: Path, change: pure fn(edit Book) -> Text fails E) -> Text
 }
 
 fn decode(saved: [u8]) -> Book {
-  json.decode_saved<Book>(saved) catch e { fail StorageError.damaged("{e}") }
+  book = json.decode_saved<Book>(saved) catch e { fail StorageError.damaged("{e}") }
+
+  // The program never saves such a book, but someone may have edited it.
+  for name, defect in book.defects {
+    if not defect.findings.all(it => it.scaffolds.all(way => book.scaffolds.has(way))) {
+      fail StorageError.damaged("{name} needs a scaffold that isn't listed")
+    }
+  }
+
+  book
 }
