@@ -8,6 +8,7 @@ import ./fund { Receipt }
 import ./offers
 import ./plan { Plan }
 import ./planner { best_plan }
+import ./report
 import ./samples { day, found }
 
 const purposes: List<Text> = ["glass", "roof"]
@@ -111,6 +112,21 @@ test "there's no shortfall if the money covers the urgent safety work" (seed: u6
   if every_plan(book, dangers).any(work => work.size == dangers.size) {
     expect best_plan(Backlog.of(book, 2026)).shortfall() == 0
   }
+}
+
+test "each urgent safety job is printed in a package, or else first as a shortfall" (seed: u64) {
+  book = small_world(seed)
+  backlog = Backlog.of(book, 2026)
+  printed = report.of(backlog, best_plan(backlog))
+  (top, some(rest)) = printed.cut_text("Work for 2026") else panic("a plan has this heading")
+  packages = rest.cut_text("Put off:").0
+  expect top.is_empty() or top.starts_with("SHORTFALL")
+  for name, defect in book.defects {
+    row = "\n  {name} "
+    expect top.contains(row) == (is_dangerous(defect.findings[0]) and not packages.contains(row))
+  }
+
+  for name, _ in book.scaffolds { expect (top + packages).count("\n  {name} ") <= 1 }
 }
 
 test "the shortfall is enough to fund all the urgent safety work" {
