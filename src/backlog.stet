@@ -14,7 +14,9 @@ pub data Job {
   trend: Trend,
   times_put_off: Size,
   ways_up: List<Size>,  // The scaffolds that reach it, cheapest first.
-  gifts: List<Size>,    // The restricted pots that may pay for it.
+  // Its own scaffold's cost, divided among all the jobs that need it. This is only for ranking.
+  access_share: Int = 0,
+  gifts: List<Size>,  // The restricted pots that may pay for it.
 }
 
 pub data Access { name: Text, description: Text, cost: Pence }
@@ -58,8 +60,20 @@ pub fn Backlog.of(book: Book, year: Year) -> Backlog {
     })
   }
 
+  share_access(edit jobs, scaffolds)
   urgent_safety = positions(jobs).filter(at => jobs[at].is_urgent_safety())
   Backlog { year, jobs, scaffolds, pots, urgent_safety }
+}
+
+fn share_access(edit jobs: List<Job>, scaffolds: [Access]) {
+  var owners = Map<Size, Int>()
+  for job in jobs {
+    if job.own_scaffold() is some(own) { owners.increment(own) }
+  }
+
+  for edit job in jobs {
+    if job.own_scaffold() is some(own) { job.access_share = scaffolds[own].cost / owners[own] }
+  }
 }
 
 fn cost_in(year: Year, name: Str, finding: Finding, trend: Trend) -> Pence {

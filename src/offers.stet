@@ -18,14 +18,16 @@ table priority_percent(priority: Priority) -> Int {
 
 const safety_percent = 20
 const percent_for_each_deferral = 10
+const access_percent = 10
 
-// What doing the job this year is worth, in pence: the rise that it avoids, and a part of its cost
-// that grows with its need. The extra penny makes a job that costs nothing worth doing.
+// What doing the job this year is worth, in pence: the rise that it avoids, a part of its cost that
+// grows with its need, and a part of the cost of coming back for it, which favors work that's hard
+// to reach while a scaffold is up. The extra penny makes a job that costs nothing worth doing.
 pub fn worth(job: Job) -> Int {
   percent = priority_percent(job.finding.priority)
     + percent_for_each_deferral * job.times_put_off
     + if job.finding.is_safety { safety_percent } else { 0 }
-  job.trend.yearly + job.cost * percent / 100 + 1
+  job.trend.yearly + (job.cost * percent + job.access_share * access_percent) / 100 + 1
 }
 
 // Jobs to fund together, with a scaffold to put up if they can't be reached already. An offer is

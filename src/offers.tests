@@ -17,9 +17,9 @@ test "jobs are ranked by tier, and then by need" {
 }
 
 test "a scaffold that's poor value for one job can be good value for several" {
-  ground = "door,routine,no,100,,"
-  expect order_of([ground, "a,soon,no,200,tower,"]) == "door a"
-  expect order_of([ground, "a,soon,no,200,tower,", "b,soon,no,200,tower,"]) == "a b door"
+  ground = "door,soon,no,100,,"
+  expect order_of([ground, "a,soon,yes,300,tower,"]) == "door a"
+  expect order_of([ground, "a,soon,yes,300,tower,", "b,soon,yes,300,tower,"]) == "a b door"
 }
 
 test "an urgent job is also offered with the cheapest job that brings a gift to its scaffold" {

@@ -37,6 +37,11 @@ test "a minor job shares a scaffold that it could never pay for" {
   expect planned(jobs, ["general,460,"]) == "gutter@tower pinnacle@tower"
 }
 
+test "while a scaffold is up, its jobs come before those that can be done any year" {
+  jobs = ["pinnacle,urgent,yes,50,tower,", "door,soon,no,30,,", "louvres,routine,no,30,tower,"]
+  expect planned(jobs, ["general,480,"]) == "louvres@tower pinnacle@tower"
+}
+
 test "a gift for a window puts up the scaffold that a dangerous pinnacle needs" {
   jobs = ["pinnacle,urgent,yes,50,tower,", "window,routine,no,30,tower,glass"]
   expect planned(jobs, ["general,150,", "smith,330,glass"]) == "pinnacle@tower window@tower"
