@@ -1,11 +1,26 @@
 #!/bin/sh
-# Runs the built program, $PROGRAM, in an empty folder.
+# Takes the built program, $PROGRAM, through README.md's example. It runs in an empty folder.
 set -e
 
-printf 'scaffold,description,cost\ntower,North tower,40000\n' > scaffolds.csv
-"$PROGRAM" add scaffolds.csv
-test -f fabric.json
+example="$(dirname "$0")/../example"
+expect_text() { grep -qF -- "$1" out || { echo "expected '$1' in:"; cat out; exit 1; }; }
 
+"$PROGRAM" add "$example"/*.csv > out
+expect_text 'Not in this survey, and still open: crypt-drain'
+
+"$PROGRAM" plan 2027 --adopt > out
+expect_text 'Work for 2027: 5 jobs, £118,025'
+expect_text 'Coming back adds £48,000 for north-tower.'
+
+"$PROGRAM" show louvres > out
+expect_text 'Put off'
+
+"$PROGRAM" close crypt-drain --reason "Cleared by the vergers"
+"$PROGRAM" backlog > out
+if grep -q crypt-drain out; then echo "crypt-drain is still open"; exit 1; fi
+
+# Another book, which has no money.
 mkdir records
-"$PROGRAM" --book records/book.json add scaffolds.csv
-"$PROGRAM" backlog --book records/book.json | grep -qF 'No defects are open.'
+"$PROGRAM" --book records/book.json add "$example"/s*.csv
+"$PROGRAM" plan 2027 --book records/book.json > out
+test "$(head -n 1 out)" = 'SHORTFALL: urgent safety work needs £65,400 more in 2027'

@@ -1,0 +1,31 @@
+#!/bin/sh
+# Plans a backlog far larger than a cathedral's: 10,000 defects, 300 scaffolds and 50 gifts.
+set -e
+
+awk 'BEGIN {
+  print "scaffold,description,cost" > "scaffolds.csv"
+  for (s = 0; s < 300; s++) print "s" s ",Scaffold," 2000 + s * 7919 % 78000 > "scaffolds.csv"
+
+  print "reference,date,fund,amount,purpose" > "money.csv"
+  print "budget,2026-01-01,general,15000000," > "money.csv"
+  for (g = 0; g < 50; g++) print "gift,2026-01-01,g" g "," g * 6007 ",p" g > "money.csv"
+
+  print "survey,date,defect,description,priority,safety,cost,scaffolds,purposes" > "survey.csv"
+  for (d = 0; d < 10000; d++) for (year = 2016; year <= 2026; year += 5) {
+    priority = d % 37 == 0 ? "urgent" : d % 3 == 0 ? "soon" : "routine"
+    cost = 200 + d * 104729 % 20000 + (year - 2016) * (d % 400)
+    ways = d % 5 == 0 ? "" : "s" d % 299 ";s" d * 7 % 300
+    printf "qi %d,%d-05-01,d%d,Worn,%s,%s,%d,%s,p%d;p%d\n",
+      year, year, d, priority, d % 2 ? "yes" : "no", cost, ways, d % 83, d % 97 > "survey.csv"
+  }
+}'
+
+"$PROGRAM" add scaffolds.csv survey.csv money.csv
+"$PROGRAM" plan 2027 --adopt > plan
+head -n 1 plan | grep -q '^Work for 2027'
+
+# Every defect is listed once, as funded or as put off.
+test "$(grep -c '^  d[0-9]' plan)" = 10000
+test "$("$PROGRAM" backlog | grep -c '^d[0-9]')" = 10000
+"$PROGRAM" show d9999 > /dev/null
+"$PROGRAM" funds > /dev/null
