@@ -89,6 +89,7 @@ failed, the program would stop, and print and save nothing.
 - Reading the sheets, and all that's printed, including that a shortfall comes first.
 - The rate of worsening (apart from its rounding, which is proved) and the count of deferrals.
 - That a recorded payment's purpose held on the day of the work, and which scaffold a gift paid for.
+- That the planner is given the right balances and scaffold prices, which the audit takes on trust.
 - That the search finds good plans, and reports no needless shortfall. It's compared with a model
   that tries every plan for six defects.
 - That a row counts once, that a failed or interrupted run changes nothing, and that two runs at

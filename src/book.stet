@@ -13,6 +13,12 @@ pub type Book {
   pub readonly defects: Map<Text, Defect> = Map(),
   pub readonly funds: Map<Text, Fund> = Map(),
 }
+  // No change drops a fund, or swaps it for one with another purpose.
+  claim every method {
+    every name, fund in old @funds {
+      @funds.get(name) is some(now) and now.purpose == fund.purpose
+    }
+  }
 
 pub Book is Json { is_saved = true }
 

@@ -54,7 +54,9 @@ pub fn Defect.new(take finding: Finding) -> Defect {
 
 // A defect is open unless it has been closed since it was last found.
 pub fn Defect.is_open(self) -> Bool {
-  claim if @closures.is_empty() { result }
+  claim result or any closure in @closures {
+    every it in @findings { it.date <= closure.date }
+  }
 
   @closures.all(closure => @is_found_after(closure.date))
 }
@@ -62,6 +64,8 @@ pub fn Defect.is_open(self) -> Bool {
 fn Defect.is_found_after(self, date: Date) -> Bool { @findings.any(finding => finding.date > date) }
 
 pub fn Defect.latest(self) -> read Finding {
+  claim @findings.has(result) and every finding in @findings { finding.date <= result.date }
+
   @findings.max_by(finding => finding.rank()) else panic("a defect has a finding")
 }
 
