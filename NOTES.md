@@ -1,10 +1,7 @@
 # Notes
 
 ## Open questions about the spec
-- **May a restricted gift pay for scaffolding?** We say yes, up to all of it, if that scaffold is the cheapest way to reach a job of the gift's purpose that's done from it. The gift would have paid as much for that job alone, and other jobs then share for nothing. A donor who expects the cost to be split would need another rule.
-- **May other work go ahead while urgent safety work is short of money?** We say only with money that the safety work can't use. The rest is held for it, even if that leaves an urgent leak unmended.
-- **Which urgent safety items come first, when the money won't cover them all?** Nothing ranks one danger above another, so the plan aims to fund as many as it can.
-- **How is worsening measured?** By the rise in the surveyor's estimate for the repair, in pounds a year. That includes inflation.
+None.
 
 ## Rules that must always hold
 1. A defect stays open until someone closes it or records its repair, even if a new survey leaves it out.
@@ -19,9 +16,13 @@
 - An amount is from £0 to a billion pounds. A date can't be later than tomorrow, in UTC.
 - The latest finding gives a defect's priority, price, scaffolds and purposes. Of two on one day, the graver counts.
 - A closed defect opens again if it's found on a later day, and its rate of worsening and count of deferrals then start afresh. Work that's dated before the latest finding is paid for, but leaves the defect open. Correcting a finding's date can therefore open or close its defect.
+- Worsening is the rise in the surveyor's estimate for the repair, in pounds a year. That includes inflation.
 - A defect's yearly rise is measured from the last finding that's at least 12 calendar months before its latest, in a straight line, rounded up to a pound and never below 0. With no such finding, it's 5% of the estimate, or the rise so far if that's more.
 - A plan prices a repair at its latest estimate, plus its yearly rise for each calendar year since. Scaffolds stay at their recorded price. A year before an open defect's latest finding can't be planned, and nor can one in which a repair would pass a billion pounds.
 - A job's worth is its yearly rise, plus 10% of its cost if it's routine, 30% if soon or 60% if urgent, 20% more for safety and 10% more for each deferral, plus 10% of its share of its cheapest scaffold. Of two equally cheap scaffolds, the first that's listed counts as the cheapest.
+- A restricted gift may pay for a scaffold, up to all of it, if that scaffold is the cheapest way to reach a job of the gift's purpose that's done from it. Other jobs then share it for nothing.
+- While urgent safety work is short of money, other work goes ahead only with money that the safety work can't use. The rest is held for it, even if that leaves an urgent leak unmended.
+- Nothing ranks one danger above another, so when the money won't cover all the urgent safety items, the plan aims to fund as many as it can.
 - A plan may spend all the money that's recorded and unspent, and uses gifts before unrestricted money. It keeps no reserve, and doesn't save up for next year.
 - Adopting a plan spends and commits nothing: only recorded work does. A plan can be adopted for next year at the latest, and adopting a year again replaces its decisions.
 - A defect has been put off once for each adopted plan that left it out, and once for each earlier year's plan that funded it if it's still open.
