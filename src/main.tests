@@ -328,6 +328,138 @@ test "a plan shares one scaffold, and prices what it puts off" with scenarios {
   })
 }
 
+// Runs a scene on a machine whose book has a tower that was paid for in July 2026.
+fn with_paid_tower(scene: fn()) {
+  scenarios.run(main, autostart: false, () => {
+    write_file("scaffolds.csv", "scaffold,description,cost\ntower,Tower,40000")
+    write_file(
+      "survey.csv",
+      survey_heading + """
+        qi,2026-05-01,pinnacle,Loose,urgent,yes,20000,tower,stone
+        qi,2026-05-01,louvres,Rotten,soon,no,6000,tower,bells
+        """,
+    )
+    write_file("money.csv", money_heading + "budget,2026-01-01,general,70000,")
+    write_file("work.csv", work_heading + "inv-1,2026-07-01,pinnacle,tower,general,40000")
+    _ = output_of("add scaffolds.csv survey.csv money.csv work.csv")
+    scene()
+  })
+}
+
+test "a scaffold that's paid for isn't costed again, that year or the next" with scenarios {
+  with_paid_tower(() => {
+    expect output_of("plan 2026") == """
+      Work for 2026: 2 jobs, £26,000
+
+      Package 1, on one scaffold: £26,000
+        Item      Priority          Cost  Paid by          Description
+        tower     scaffold            £0  -                Tower
+        pinnacle  urgent safety  £20,000  general £20,000  Loose
+        louvres   soon            £6,000  general £6,000   Rotten
+        Already paid for tower: £40,000.
+        Sharing saves £40,000 against reaching each job alone.
+
+      Nothing is put off.
+
+      Money
+        Fund     Purpose   Available  Planned  Held    Left
+        general  any work    £30,000  £26,000    £0  £4,000
+      """
+    expect output_of("plan 2027") == """
+      Work for 2027: 2 jobs, £27,300
+
+      Package 1, on one scaffold: £27,300
+        Item      Priority          Cost  Paid by          Description
+        tower     scaffold            £0  -                Tower
+        pinnacle  urgent safety  £21,000  general £21,000  Loose
+        louvres   soon            £6,300  general £6,300   Rotten
+        Already paid for tower: £40,000.
+        Sharing saves £40,000 against reaching each job alone.
+
+      Nothing is put off.
+
+      Money
+        Fund     Purpose   Available  Planned  Held    Left
+        general  any work    £30,000  £27,300    £0  £2,700
+      """
+  })
+}
+
+test "a scaffold that was paid for two years before is costed in full" with scenarios {
+  with_paid_tower(() => {
+    expect output_of("plan 2028") == """
+      SHORTFALL: urgent safety work needs £32,000 more in 2028
+        Item         Cost  Short by  Money held       Description
+        tower     £40,000   £10,000  general £30,000  Tower
+        pinnacle  £22,000   £22,000  -                Loose
+
+      Work for 2028: 0 jobs, £0
+
+      Put off: 2 jobs, likely to cost £1,300 more for each further year
+        Defect    Priority       Put off before  Repair now  Each further year  Description
+        pinnacle  urgent safety               0     £22,000            £1,000?  Loose
+        louvres   soon                        0      £6,600              £300?  Rotten
+        ? is assumed, since the defect hasn't been watched for a year.
+
+      Money
+        Fund     Purpose   Available  Planned     Held  Left
+        general  any work    £30,000       £0  £30,000    £0
+      """
+  })
+}
+
+test "part payments add up, and each counts until its own defect is closed" with scenarios {
+  with_paid_tower(() => {
+    write_file("money.csv", money_heading + "budget,2026-01-01,general,50000,")
+    write_file(
+      "work.csv",
+      work_heading + """
+        inv-1,2026-07-01,pinnacle,tower,general,10000
+        inv-2,2026-07-15,louvres,tower,general,5000
+        """,
+    )
+    _ = output_of("add money.csv work.csv --replace")
+    expect output_of("plan 2026") == """
+      SHORTFALL: urgent safety work needs £10,000 more in 2026
+        Item         Cost  Short by  Money held       Description
+        tower     £25,000        £0  general £25,000  Tower
+        pinnacle  £20,000   £10,000  general £10,000  Loose
+        Already paid for tower: £15,000.
+
+      Work for 2026: 0 jobs, £0
+
+      Put off: 2 jobs, likely to cost £1,300 more for each further year
+        Defect    Priority       Put off before  Repair now  Each further year  Description
+        pinnacle  urgent safety               0     £20,000            £1,000?  Loose
+        louvres   soon                        0      £6,000              £300?  Rotten
+        ? is assumed, since the defect hasn't been watched for a year.
+
+      Money
+        Fund     Purpose   Available  Planned     Held  Left
+        general  any work    £35,000       £0  £35,000    £0
+      """
+
+    write_file("money.csv", money_heading + "appeal,2026-08-01,general,30000,")
+    write_file("work.csv", work_heading + "inv-3,2026-09-01,pinnacle,,general,20000")
+    expect output_of("add money.csv work.csv").ends_with("\nClosed: pinnacle")
+    expect output_of("plan 2026") == """
+      Work for 2026: 1 job, £41,000
+
+      Package 1, on one scaffold: £41,000
+        Item     Priority     Cost  Paid by          Description
+        tower    scaffold  £35,000  general £35,000  Tower
+        louvres  soon       £6,000  general £6,000   Rotten
+        Already paid for tower: £5,000.
+
+      Nothing is put off.
+
+      Money
+        Fund     Purpose   Available  Planned  Held    Left
+        general  any work    £45,000  £41,000    £0  £4,000
+      """
+  })
+}
+
 test "adopting a plan remembers what it put off, once for each year" with scenarios {
   with_book(() => {
     proposal = output_of("plan 2017")
