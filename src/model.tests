@@ -1,10 +1,12 @@
 // Compares the planner with a model that tries every plan, in worlds small enough for that. The
 // model follows the rules in NOTES.md, and calls nothing of the planner's.
 import random
+import time { Date }
 import ./backlog { Backlog }
 import ./book { Book, Scaffold }
-import ./defect { Finding, Priority }
-import ./fund { Receipt }
+import ./defect { Closure, Defect, Finding, Priority }
+import ./fund { Payment, Receipt }
+import ./money { pounds }
 import ./offers
 import ./plan { Plan }
 import ./planner { best_plan }
@@ -14,7 +16,7 @@ import ./samples { day, found }
 const purposes: List<Text> = ["glass", "roof"]
 
 // Prices are in whole pounds from a short range, so that ties and exact fits are common.
-fn small_world(seed: u64) -> Book {
+fn small_world(seed: u64, has_past: Bool) -> Book {
   var rng = random.new(seed), book = Book.new()
   scaffolds: List<Text> = ["a", "b", "c"]
   for name in scaffolds {
@@ -35,12 +37,82 @@ fn small_world(seed: u64) -> Book {
 
   give(edit book, "general", none, rng.below(60) * 100)
   for purpose in purposes { give(edit book, purpose, purpose, rng.below(30) * 100) }
+  if has_past {
+    for at in 0..30 { add_event(edit book, edit rng, "event {at}") }
+  }
+
   book
+}
+
+// There are few, so that events often share a day. They lie on both sides of each limit for 2026.
+const days: List<Text> = [
+  "2024-12-31", "2025-01-01", "2025-01-02", "2026-05-01", "2026-05-02", "2027-01-01",
+]
+
+type Event = found_again | redated | closed | reopened | repaired | scaffold_paid
+
+// Events come in any order of date. One that the book refuses is left out, as it is for a user.
+fn add_event(edit book: Book, edit rng: random.Rng, reference: Str) {
+  (name, date) = ("job {rng.below(6)}", day(days[rng.below(days.size)]))
+  fund = book.funds.keys()[rng.below(3)]
+  finding = Finding { ..book.defects[name].findings[0], date: min(date, day("2026-12-31")) }
+  payment = Payment { reference, date, defect: name, scaffold: none, amount: rng.below(20) * 100 }
+  scaffold = book.scaffolds.keys()[rng.below(3)]
+  event = if rng.below(3) == 0 { Event.scaffold_paid } else { Event.all[rng.below(Event.all.size)] }
+  var changed = copy book
+  {
+    match event {
+      :found_again => _ = changed.add_finding(name, Finding { ..finding, survey: reference }, false)
+      :redated =>
+        _ = changed.add_finding(name, Finding { ..finding, date: day("2026-05-02") }, true)
+      :closed => changed.close(name, Closure { date, cause: :by_hand("Gone") })
+      :reopened => changed.reopen(name)
+      :repaired => raise_and_pay(edit changed, fund, payment)
+      :scaffold_paid => raise_and_pay(edit changed, fund, Payment { ..payment, scaffold })
+    }
+  } catch _ {
+    return
+  }
+
+  book = changed
+}
+
+// Leaves the fund's balance as it was.
+fn raise_and_pay(edit book: Book, fund: Str, payment: Payment) {
+  receipt = Receipt { reference: payment.reference, date: payment.date, amount: payment.amount }
+  _ = book.add_receipt(fund, book.funds[fund].purpose, receipt, false)
+  _ = book.add_payment(fund, payment, false)
 }
 
 fn give(edit book: Book, fund: Str, purpose: Text?, amount: Int) {
   receipt = Receipt { reference: "gift", date: day("2026-01-01"), amount }
   _ = book.add_receipt(fund, purpose, receipt, false)
+}
+
+// Goes through the days in order, with each day's findings before its closures.
+fn is_open_each_day_from(defect: Defect, first: Date) -> Bool {
+  dates = defect.findings.map(it => it.date) + defect.closures.map(it => it.date) + [first]
+  var is_open = false
+  for date in dates.sorted() {
+    if defect.findings.any(it => it.date == date) { is_open = true }
+    if defect.closures.any(it => it.date == date) { is_open = false }
+    if date >= first and not is_open { return false }
+  }
+
+  true
+}
+
+// Adds up the payments that count toward a scaffold in the plan for 2026.
+fn already_paid(book: Book, scaffold: Str) -> Int {
+  payments = book.funds.values().flat_map(fund => fund.payments)
+  payments
+    .filter(it => it.scaffold == scaffold and it.date >= day("2025-01-01"))
+    .filter(it => is_open_each_day_from(book.defects[it.defect], it.date))
+    .sum(it => it.amount)
+}
+
+fn still_due(book: Book, scaffold: Str) -> Int {
+  max(book.scaffolds[scaffold].cost - already_paid(book, scaffold), 0)
 }
 
 // Jobs, each with the scaffold that it's done from.
@@ -62,11 +134,11 @@ fn every_plan(book: Book, jobs: [Finding]) -> List<Work> {
 fn can_pay(book: Book, jobs: [Finding], work: Work) -> Bool {
   var bills: List<(Int, List<Text>)> =
     work.map(((at, _)) => (Int(jobs[at].cost), jobs[at].purposes))
-  for name, scaffold in book.scaffolds {
+  for name, _ in book.scaffolds {
     users = work.filter(((_, way)) => way == name).map(((at, _)) => jobs[at])
     owners = users.filter(job => job.scaffolds.min_by(way => book.scaffolds[way].cost) == name)
     if not users.is_empty() {
-      bills.push((scaffold.cost, owners.flat_map(job => job.purposes)))
+      bills.push((still_due(book, name), owners.flat_map(job => job.purposes)))
     }
   }
 
@@ -77,7 +149,9 @@ fn can_pay(book: Book, jobs: [Finding], work: Work) -> Bool {
   })
 }
 
-fn findings_of(book: Book) -> List<Finding> { book.defects.map((_, defect) => defect.findings[0]) }
+fn findings_of(book: Book) -> List<Finding> {
+  book.defects.values().filter(defect => defect.is_open()).map(defect => defect.findings[0])
+}
 
 fn is_dangerous(job: Finding) -> Bool { job.priority == :urgent and job.is_safety }
 
@@ -88,7 +162,7 @@ fn work_of(backlog: Backlog, plan: Plan) -> Work {
 }
 
 test "a plan can be paid for, and leaves out nothing that it could add" (seed: u64) {
-  book = small_world(seed)
+  book = small_world(seed, has_past: each(false, true))
   (jobs, backlog) = (findings_of(book), Backlog.of(book, 2026))
   plan = best_plan(backlog)
   work = work_of(backlog, plan)
@@ -107,7 +181,7 @@ test "a plan can be paid for, and leaves out nothing that it could add" (seed: u
 }
 
 test "there's no shortfall if the money covers the urgent safety work" (seed: u64) {
-  book = small_world(seed)
+  book = small_world(seed, has_past: each(false, true))
   dangers = findings_of(book).filter(job => is_dangerous(job))
   if every_plan(book, dangers).any(work => work.size == dangers.size) {
     expect best_plan(Backlog.of(book, 2026)).shortfall() == 0
@@ -115,7 +189,7 @@ test "there's no shortfall if the money covers the urgent safety work" (seed: u6
 }
 
 test "each urgent safety job is printed in a package, or else first as a shortfall" (seed: u64) {
-  book = small_world(seed)
+  book = small_world(seed, has_past: each(false, true))
   backlog = Backlog.of(book, 2026)
   printed = report.of(backlog, best_plan(backlog))
   (top, some(rest)) = printed.cut_text("Work for 2026") else panic("a plan has this heading")
@@ -123,15 +197,39 @@ test "each urgent safety job is printed in a package, or else first as a shortfa
   expect top.is_empty() or top.starts_with("SHORTFALL")
   for name, defect in book.defects {
     row = "\n  {name} "
-    expect top.contains(row) == (is_dangerous(defect.findings[0]) and not packages.contains(row))
+    is_danger = defect.is_open() and is_dangerous(defect.findings[0])
+    expect top.contains(row) == (is_danger and not packages.contains(row))
   }
 
   for name, _ in book.scaffolds { expect (top + packages).count("\n  {name} ") <= 1 }
 }
 
+test "a scaffold's row asks for just what's still due, and its table says what was paid" (
+  seed: u64,
+) {
+  book = small_world(seed, has_past: true)
+  backlog = Backlog.of(book, 2026)
+  for section in report.of(backlog, best_plan(backlog)).split_text("\n\n") {
+    var notes = List<Text>()
+    for line in section.lines() {
+      [name, ..] = line.words().list() else continue
+      if not book.scaffolds.has(name) { continue }
+      expect line.words().first_where(word => word.starts_with("£"))
+        == pounds(still_due(book, name))
+      paid = already_paid(book, name)
+      if paid > 0 { notes.push("  Already paid for {name}: {pounds(paid)}.") }
+    }
+
+    lines = section.lines().filter(line => not line.starts_with("  Sharing saves"))
+    expect lines.last_items(notes.size).join("\n") == notes.join("\n")
+    expect section.count("Already paid") == notes.size
+  }
+}
+
 test "the shortfall is enough to fund all the urgent safety work" {
+  has_past = each(false, true)
   for seed in 0..500 {
-    var book = small_world(u64(seed))
+    var book = small_world(u64(seed), has_past)
     give(edit book, "appeal", none, best_plan(Backlog.of(book, 2026)).shortfall())
     expect best_plan(Backlog.of(book, 2026)).shortfall() == 0
   }
@@ -139,9 +237,10 @@ test "the shortfall is enough to fund all the urgent safety work" {
 
 // The model doesn't hold money for a shortfall, so this leaves out worlds that must have one.
 test "the search nearly always finds the best plan there is" {
+  has_past = each(false, true)
   var worlds = 0, matched = 0
   for seed in 0..300 {
-    book = small_world(u64(seed))
+    book = small_world(u64(seed), has_past)
     (jobs, backlog) = (findings_of(book), Backlog.of(book, 2026))
     best = every_plan(book, jobs).map(work => rating(backlog, work)).max()
       else panic("doing nothing is a plan")
