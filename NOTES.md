@@ -10,6 +10,8 @@ None.
 4. An urgent safety item is either funded in full or shown first as a shortfall, and money that it could use never goes to lesser work while it waits.
 5. No fund spends more than it has.
 6. Nothing is counted twice or half saved: adding a file again, or adopting a year's plan again, counts once, and a run that fails changes nothing.
+7. While a payment for a scaffold counts, no plan asks for that money again. README.md says when one counts.
+8. A payment that doesn't count never lowers a cost or hides a shortfall.
 
 ## Other rules
 - Names ignore case and spacing, and are shown in lower case.
@@ -19,6 +21,8 @@ None.
 - Worsening is the rise in the surveyor's estimate for the repair, in pounds a year. That includes inflation.
 - A defect's yearly rise is measured from the last finding that's at least 12 calendar months before its latest, in a straight line, rounded up to a pound and never below 0. With no such finding, it's 5% of the estimate, or the rise so far if that's more.
 - A plan prices a repair at its latest estimate, plus its yearly rise for each calendar year since. Scaffolds stay at their recorded price. A year before an open defect's latest finding can't be planned, and nor can one in which a repair would pass a billion pounds.
+- "Already paid for" gives the whole sum of the payments that count, even if that's more than the price. It's printed once, below the table that has the scaffold's row, and not at all for a scaffold that the plan doesn't use.
+- A plan chooses among a job's scaffolds by what's left to pay, so it may use a tower that's paid for in place of a hoist. A gift may still pay only for the job's cheapest scaffold by full price.
 - A job's worth is its yearly rise, plus 10% of its cost if it's routine, 30% if soon or 60% if urgent, 20% more for safety and 10% more for each deferral, plus 10% of its share of its cheapest scaffold. Of two equally cheap scaffolds, the first that's listed counts as the cheapest.
 - A restricted gift may pay for a scaffold, up to all of it, if that scaffold is the cheapest way to reach a job of the gift's purpose that's done from it. Other jobs then share it for nothing.
 - While urgent safety work is short of money, other work goes ahead only with money that the safety work can't use. The rest is held for it, even if that leaves an urgent leak unmended.

@@ -51,12 +51,39 @@ Dates are written as 2026-05-31, and amounts in pounds. A row is known by its co
   kinds of gift that may pay for it, as in `glass;south aisle`.
 - **Money.** A fund with a `purpose` is a restricted gift. Leave it blank for unrestricted money.
 - **Work.** A row with `scaffold` blank pays for the repair, and closes the defect. Enter a
-  scaffold's bill once, on a row of its own, against any one defect that it was put up for. To split
-  a bill, give each fund a row.
+  scaffold's bill once, on a row of its own, against a defect that it was put up for, ideally the
+  one that will be finished last. To split a bill, give each fund a row.
 
 Adding a row again changes nothing. To correct one, or to give a scaffold a new price, add it with
 `--replace`. Replacing an amount with 0 withdraws a gift or a payment. One bad row stops the whole
 run. The exit code is 1 for a refusal, 2 for a bad command line or file, and 3 if output was lost.
+
+## A scaffold that's already paid for
+
+A payment for a scaffold counts toward that scaffold in a plan if both of these hold:
+
+- It's dated no earlier than the year before the plan's.
+- The defect that it's entered against was open on that day, and has stayed open ever since.
+
+The plan charges the price less all the payments that count, from any fund, and never less than £0.
+Below the scaffold's table it prints a line such as `Already paid for tower: £40,000.` The full
+price still decides which scaffold is a job's cheapest, what a job is worth, and the figures in
+"Sharing saves" and "Coming back adds".
+
+The book can't tell when a scaffold comes down, so this rule has limits:
+
+- **A scaffold that has come down can still count.** If its defect stays open, that year's plan and
+  the next take it as paid for, and may be too low or miss a shortfall.
+- **A scaffold that's still up can be costed again.** Its payment stops counting when its defect is
+  repaired or closed, even if other jobs still need it. You can move the payment to one of those
+  with `--replace`. It also stops in the second year after its date, so one from December 2026
+  doesn't count in the plan for 2028.
+- **It goes by the dates in the book,** in whatever order they were entered. A closure ends a payment
+  even if a later survey finds the defect again, and a bill that's dated while its defect was closed
+  never counts. A closure that's taken back, by `reopen` or by withdrawing the repair's payment, is
+  treated as never having happened.
+- **It doesn't know what a bill covered.** Extra weeks of hire count toward the price like any other
+  payment.
 
 ## How it chooses
 
@@ -81,7 +108,7 @@ defects, and up to about ten for 10,000.
 **Checked on every plan,** by an audit that's proved to pass before the planner returns one. If it
 failed, the program would stop, and print and save nothing.
 - Gifts pay only for their purpose, no fund is overspent, and funded work is paid in full.
-- Each scaffold that's used is costed exactly once, at its full price.
+- Each scaffold that's used is costed exactly once, at its price less what's already paid, or £0.
 - Each urgent safety job is funded or a shortfall, and money that a shortfall could use is all kept
   for urgent safety work.
 
@@ -89,7 +116,8 @@ failed, the program would stop, and print and save nothing.
 - Reading the sheets, and all that's printed, including that a shortfall comes first.
 - The rate of worsening (apart from its rounding, which is proved) and the count of deferrals.
 - That a recorded payment's purpose held on the day of the work, and which scaffold a gift paid for.
-- That the planner is given the right balances and scaffold prices, which the audit takes on trust.
+- That the planner is given the right balances, scaffold prices and sums already paid, which the
+  audit takes on trust.
 - That the search finds good plans, and reports no needless shortfall. It's compared with a model
   that tries every plan for six defects.
 - That a row counts once, that a failed or interrupted run changes nothing, and that two runs at

@@ -33,7 +33,9 @@ fn scaffolds_are_costed_once(backlog: Backlog, plan: Plan) -> Bool {
       return not plan.charges.any(charge => charge.item == :scaffold(at))
     }
 
-    is_charged(plan, :scaffold(at), backlog.scaffolds[at].cost, users.any(pick => pick.is_funded))
+    scaffold = backlog.scaffolds[at]
+    due = if scaffold.paid < scaffold.cost { scaffold.cost - scaffold.paid } else { 0 }
+    is_charged(plan, :scaffold(at), due, users.any(pick => pick.is_funded))
   })
 }
 

@@ -1,4 +1,5 @@
 // Each test spoils a sound plan in one way.
+import ./money { Pence }
 import ./plan { Choice, Grant, Pick }
 import ./samples { backlog_of }
 
@@ -37,6 +38,15 @@ test "a scaffold that's costed twice, too low or not at all is caught" {
   }
 
   expect not scaffolds_are_costed_once(backlog, plan)
+}
+
+test "a scaffold that's charged more or less than what's left to pay is caught" {
+  var (backlog, plan) = sample()
+  (paid, due) = each((500, 1_500), (2_000, 0), (9_000, 0))
+  error = each(-1, 0, 1)
+  backlog.scaffolds[1].paid = paid
+  plan.charges[plan.charge_for(:scaffold(1))].cost = Pence.of(due + error) else return
+  expect scaffolds_are_costed_once(backlog, plan) == (error == 0)
 }
 
 test "a job with no way up is caught" {

@@ -13,13 +13,21 @@ pub data Job {
   cost: Pence,
   trend: Trend,
   times_put_off: Size,
-  ways_up: List<Size>,  // The scaffolds that reach it, cheapest first.
+  ways_up: List<Size>,  // The scaffolds that reach it, cheapest first by their full prices.
   // Its own scaffold's cost, divided among all the jobs that need it. This is only for ranking.
   access_share: Int = 0,
   gifts: List<Size>,  // The restricted pots that may pay for it.
 }
 
-pub data Access { name: Text, description: Text, cost: Pence }
+pub data Access {
+  name: Text,
+  description: Text,
+  cost: Pence,  // The full price, whatever has been paid.
+  paid: Int,    // The sum of the payments that count toward it, which may be more than its price.
+}
+
+// What a plan that uses this scaffold has to pay for it.
+pub fn Access.due(self) -> Pence { max(@cost - @paid, 0) }
 
 pub data Pot { name: Text, purpose: Text?, balance: Int }
 
@@ -41,8 +49,13 @@ pub fn Backlog.of(book: Book, year: Year) -> Backlog {
     }
   }
 
-  scaffolds =
-    book.scaffolds.map((name, it) => Access { name, description: it.description, cost: it.cost })
+  scaffolds = book.scaffolds.map((name, it) => Access {
+    name,
+    description: it.description,
+    cost: it.cost,
+    paid: book.paid_toward(name, year),
+  })
+
   pots = book.funds.map((name, it) => Pot { name, purpose: it.purpose, balance: it.balance() })
   var jobs = List<Job>()
   for name, defect in book.defects {

@@ -1,6 +1,6 @@
 import ./book { Scaffold }
 import ./defect { Closure }
-import ./fund { Receipt }
+import ./fund { Payment, Receipt }
 import ./samples { day, found }
 
 fn sample_book() -> Book {
@@ -25,6 +25,27 @@ fn sample_book() -> Book {
 test "a job has the year's price, its scaffolds from the cheapest, and its gifts" {
   job = Backlog.of(sample_book(), 2024).jobs[0]
   expect job.cost == 980_000 and job.ways_up == [1, 0] and job.gifts == [2]
+}
+
+test "paying toward a scaffold changes neither a job's cheapest way up nor its worth" {
+  var book = sample_book()
+  unpaid = Backlog.of(book, 2024)
+  receipt = Receipt { reference: "b", date: day("2020-01-01"), amount: 400 }
+  _ = book.add_receipt("general", none, receipt, false)
+  for (scaffold, amount) in [("tower", 890), ("hoist", 10)] {
+    payment = Payment {
+      reference: "b",
+      date: day("2023-01-01"),
+      defect: "window",
+      scaffold,
+      amount,
+    }
+
+    _ = book.add_payment("general", payment, false)
+  }
+
+  backlog = Backlog.of(book, 2024)
+  expect backlog.scaffolds.map(it => it.due()) == [10, 90] and backlog.jobs == unpaid.jobs
 }
 
 test "a closed defect isn't planned" {

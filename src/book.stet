@@ -43,6 +43,25 @@ pub fn Book.ways_up(self, finding: Finding) -> List<Text> {
   finding.scaffolds.sorted_by(name => @scaffolds[name].cost)
 }
 
+// Adds up the payments, from any fund, that count toward a scaffold in that year's plan.
+pub fn Book.paid_toward(self, scaffold: Str, year: Year) -> Int {
+  var total = 0
+  for _, fund in @funds {
+    for payment in fund.payments {
+      if payment.scaffold == scaffold and @still_counts(payment, year) { total += payment.amount }
+    }
+  }
+
+  total
+}
+
+// The book can't tell when a scaffold comes down, so this stands in for knowing that it's still up.
+fn Book.still_counts(self, payment: Payment, year: Year) -> Bool {
+  payment.date.year >= year - 1
+    and @defects.get(payment.defect) is some(defect)
+    and defect.is_open_since(payment.date)
+}
+
 pub fn Book.add_scaffold(edit self, name: Str, scaffold: Scaffold, may_replace: Bool) -> Outcome {
   outcome = outcome_of(@scaffolds.get(name), scaffold, may_replace)
   @scaffolds[name] = scaffold

@@ -79,6 +79,11 @@ pub fn Defect.is_current(self, finding: Finding) -> Bool {
   @closures.all(closure => closure.date < finding.date)
 }
 
+// Says whether the defect was open on that day, and has stayed open ever since.
+pub fn Defect.is_open_since(self, date: Date) -> Bool {
+  @findings.any(finding => finding.date <= date and @is_current(finding))
+}
+
 pub fn Defect.finding_in(self, survey: Str) -> read Finding? {
   @findings.first_where(finding => finding.survey == survey)
 }

@@ -34,6 +34,16 @@ test "a closed defect opens again only if it's found on a later day" {
   expect defect.is_open()
 }
 
+test "a defect has stayed open since a day only if it was open then, and wasn't closed after" {
+  var defect = Defect.new(found("2021-05-01"))
+  expect defect.is_open_since(day("2021-05-01")) and not defect.is_open_since(day("2021-04-30"))
+
+  defect.close(closed_on("2023-06-01"))
+  defect.record(found("2024-05-01"))
+  expect not defect.is_open_since(day(each("2023-05-31", "2023-06-01", "2024-04-30")))
+  expect defect.is_open_since(day("2024-05-01"))
+}
+
 test "reopening keeps the closures that are only history" {
   var defect = Defect.new(found("2021-05-01"))
   defect.close(closed_on("2022-06-01"))

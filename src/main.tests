@@ -460,6 +460,61 @@ test "part payments add up, and each counts until its own defect is closed" with
   })
 }
 
+test "a job uses a scaffold that's paid for, though another has a lower price" with scenarios {
+  with_book(() => {
+    write_file("money.csv", money_heading + "budget,2016-01-01,general,42000,")
+    write_file("work.csv", work_heading + "inv-1,2016-07-01,pinnacle,tower,general,41000")
+    _ = output_of("add money.csv work.csv")
+    expect output_of("plan 2016 --adopt") == """
+      Work for 2016: 1 job, £1,000
+
+      Package 1, on one scaffold: £1,000
+        Item    Priority    Cost  Paid by         Description
+        tower   scaffold      £0  -               North tower
+        gutter  routine   £1,000  general £1,000  Split lead
+        Already paid for tower: £41,000.
+
+      Put off: 1 job, likely to cost £250 more for each further year
+        Defect    Priority     Put off before  Repair now  Each further year  Description
+        pinnacle  soon safety               0      £5,000              £250?  Cracked
+        ? is assumed, since the defect hasn't been watched for a year.
+        Left in reach of this year's scaffolding: pinnacle. Coming back adds £40,000 for tower.
+
+      Money
+        Fund     Purpose   Available  Planned  Held  Left
+        general  any work     £1,000   £1,000    £0    £0
+
+      Adopted as the plan for 2016.
+      """
+  })
+}
+
+test "a shortfall lists what's been paid from any fund, in the order of its rows" with scenarios {
+  with_book(() => {
+    write_file("door.csv", survey_heading + "x,2021-05-01,door,Rot,urgent,yes,9000,hoist,")
+    write_file("money.csv", receipts.replace("20000", "3000").replace("50,000", "500"))
+    write_file(
+      "work.csv",
+      work_heading + """
+        inv-1,2021-07-01,window,tower,smith,500
+        inv-1,2021-07-01,window,tower,general,1000
+        inv-2,2021-07-02,door,hoist,general,2000
+        """,
+    )
+    _ = output_of("add 2021.csv door.csv money.csv work.csv")
+    expect output_of("plan 2021").cut_text("\n\n").0 == """
+      SHORTFALL: urgent safety work needs £55,500 more in 2021
+        Item         Cost  Short by  Money held  Description
+        hoist          £0        £0  -           Mobile hoist
+        door       £9,000    £9,000  -           Rot
+        tower     £38,500   £38,500  -           North tower
+        pinnacle   £8,000    £8,000  -           Loose
+        Already paid for hoist: £2,000.
+        Already paid for tower: £1,500.
+      """
+  })
+}
+
 test "adopting a plan remembers what it put off, once for each year" with scenarios {
   with_book(() => {
     proposal = output_of("plan 2017")

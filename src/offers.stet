@@ -65,7 +65,7 @@ fn single_offers(backlog: Backlog, tier: Tier, jobs: [Size]) -> List<Offer> {
   for at in jobs {
     job = backlog.jobs[at]
     rated.push((merit(job), Offer { tier, jobs: [at], scaffold: none }))
-    for way in job.ways_up {
+    for way in job.ways_up.sorted_by(way => backlog.scaffolds[way].due()) {
       rated.push((min(merit(job), package_merits[way]), Offer { tier, jobs: [at], scaffold: way }))
     }
   }
@@ -75,7 +75,7 @@ fn single_offers(backlog: Backlog, tier: Tier, jobs: [Size]) -> List<Offer> {
 
 // The jobs are in order of merit, so the best package is some first few of those in reach.
 fn package_merit(backlog: Backlog, jobs: [Size], scaffold: Size) -> F64 {
-  var gained = 0.0, cost = backlog.scaffolds[scaffold].cost + 1, best = 0.0
+  var gained = 0.0, cost = backlog.scaffolds[scaffold].due() + 1, best = 0.0
   for at in jobs {
     job = backlog.jobs[at]
     if not job.ways_up.has(scaffold) { continue }

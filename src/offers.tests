@@ -27,3 +27,10 @@ test "an urgent job is also offered with the cheapest job that brings a gift to 
   offers = ranked(backlog_of(jobs, ["smith,500,glass"])).filter(offer => offer.jobs.size > 1)
   expect offers == [Offer { tier: :urgent_safety, jobs: [0, 2], scaffold: 0 }]
 }
+
+test "of a job's scaffolds that rank the same, the one with less to pay is offered first" {
+  var backlog = backlog_of(["a,routine,no,900,hoist;tower,", "b,soon,yes,900,hoist,"], [])
+  backlog.scaffolds[0].paid = 40_000
+  offers = ranked(backlog).filter(offer => offer.jobs == [0])
+  expect offers.filter_map(offer => offer.scaffold) == [0, 1]
+}

@@ -129,7 +129,7 @@ fn charges_for(backlog: Backlog, picks: [Pick]) -> List<Charge> {
     charges.push(Charge {
       item: :scaffold(scaffold),
       stage,
-      cost: backlog.scaffolds[scaffold].cost,
+      cost: backlog.scaffolds[scaffold].due(),
     })
   }
 

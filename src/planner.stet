@@ -90,7 +90,7 @@ fn cheapest_cover(backlog: Backlog) -> Set<Size> {
 
     // The last is tried first, and it's the cheapest for each job that it reaches.
     ways = backlog.jobs[next].ways_up.sorted_by(way => {
-      -backlog.scaffolds[way].cost / unreached.count(job => backlog.jobs[job].ways_up.has(way))
+      -backlog.scaffolds[way].due() / unreached.count(job => backlog.jobs[job].ways_up.has(way))
     })
 
     for way in ways { pending.push(scaffolds.union(Set.of([way]))) }

@@ -17,6 +17,7 @@ fn Report.shortfalls(self) -> Text {
   if waiting.is_empty() { return "" }
 
   var rows: List<List<Text>> = [["Item", "Cost", "Short by", "Money held", "Description"]]
+  var notes = ""
   for (scaffold, picks) in @by_scaffold(waiting) {
     for item in items_of(scaffold, picks) {
       at = @charge_for(item)
@@ -24,11 +25,13 @@ fn Report.shortfalls(self) -> Text {
       if charge.stage != :shortfall { continue }  // A scaffold that a package already pays for.
       (name, description) = @label(item)
       rows.push([name, pounds(charge.cost), pounds(@plan.unpaid[at]), @payers(at), description])
+      if item is :scaffold(way) { notes.add(@already_paid(way)) }
     }
   }
 
   "SHORTFALL: urgent safety work needs {pounds(@plan.shortfall())} more in {@backlog.year}\n"
     + indented(rows, [:left, :right, :right])
+    + notes
     + "\n"
 }
 
@@ -58,11 +61,18 @@ fn Report.package(self, scaffold: Size?, picks: [Pick]) -> Text {
   separately = picks.sum(pick => @own_scaffold_cost(@backlog.jobs[pick.job]))
   saving = separately - @backlog.scaffolds[shared].cost
   "on one scaffold: {pounds(total)}\n{lines}"
+    + @already_paid(shared)
     + if saving > 0 {
       "  Sharing saves {pounds(saving)} against reaching each job alone.\n"
     } else {
       ""
     }
+}
+
+fn Report.already_paid(self, at: Size) -> Text {
+  scaffold = @backlog.scaffolds[at]
+  if scaffold.paid == 0 { return "" }
+  "  Already paid for {scaffold.name}: {pounds(scaffold.paid)}.\n"
 }
 
 // Lists all that isn't funded, with the dearest to put off first.

@@ -1,5 +1,6 @@
 #!/bin/sh
-# Plans a backlog far larger than a cathedral's: 10,000 defects, 300 scaffolds and 50 gifts.
+# Plans a backlog far larger than a cathedral's: 10,000 defects, 300 scaffolds, 50 gifts and
+# 3,000 part payments for scaffolds.
 set -e
 
 awk 'BEGIN {
@@ -18,11 +19,17 @@ awk 'BEGIN {
     printf "qi %d,%d-05-01,d%d,Worn,%s,%s,%d,%s,p%d;p%d\n",
       year, year, d, priority, d % 2 ? "yes" : "no", cost, ways, d % 83, d % 97 > "survey.csv"
   }
+
+  print "reference,date,defect,scaffold,fund,amount" > "work.csv"
+  for (w = 0; w < 3000; w++) print "inv " w ",2026-07-01,d" w ",s" w % 300 ",general,100" > "work.csv"
 }'
 
-"$PROGRAM" add scaffolds.csv survey.csv money.csv
+"$PROGRAM" add scaffolds.csv survey.csv money.csv work.csv
 "$PROGRAM" plan 2027 --adopt > plan
 head -n 1 plan | grep -q '^Work for 2027'
+
+# Every scaffold that's used has had ten payments.
+test "$(grep -c '^  Already paid for s[0-9]*: £1,000\.$' plan)" = "$(grep -c '^  s[0-9]' plan)"
 
 # Every defect is listed once, as funded or as put off.
 test "$(grep -c '^  d[0-9]' plan)" = 10000
