@@ -103,6 +103,8 @@ defects, and up to about ten for 10,000.
   below the surveyor's estimate.
 - No fund is ever overdrawn, and a fund's purpose never changes. A payment from a gift is only
   recorded against a defect that some survey has listed under the gift's purpose.
+- The test that a defect has stayed open since a payment passes exactly when, by the book's dates, it
+  was open on that day and on every later one.
 - Adopting a plan leaves each defect that it covers with one decision for that year.
 
 **Checked on every plan,** by an audit that's proved to pass before the planner returns one. If it
@@ -118,6 +120,8 @@ failed, the program would stop, and print and save nothing.
 - That a recorded payment's purpose held on the day of the work, and which scaffold a gift paid for.
 - That the planner is given the right balances, scaffold prices and sums already paid, which the
   audit takes on trust.
+- The limit on a payment's age, and adding up the payments that count. Each scaffold's printed cost
+  is compared with a model, on drawn histories of findings, closures and bills.
 - That the search finds good plans, and reports no needless shortfall. It's compared with a model
   that tries every plan for six defects.
 - That a row counts once, that a failed or interrupted run changes nothing, and that two runs at

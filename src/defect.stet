@@ -81,7 +81,22 @@ pub fn Defect.is_current(self, finding: Finding) -> Bool {
 
 // Says whether the defect was open on that day, and has stayed open ever since.
 pub fn Defect.is_open_since(self, date: Date) -> Bool {
-  @findings.any(finding => finding.date <= date and @is_current(finding))
+  claim result == every day: Date { day < date or @is_open_on(day) }
+  claim if result { @is_open() }
+
+  prove every closure in @closures { not @is_open_on(closure.date) }
+  prove if not @is_open_on(date) {
+    not every day: Date { day < date or @is_open_on(day) }
+  }
+
+  @as_of(date) is some(finding) and @is_current(finding)
+}
+
+// It had been found by that day, and found again after each closure up to then.
+spec fn Defect.is_open_on(self, day: Date) -> Bool {
+  (any it in @findings { it.date <= day }) and every closure in @closures {
+    day < closure.date or any it in @findings { closure.date < it.date and it.date <= day }
+  }
 }
 
 pub fn Defect.finding_in(self, survey: Str) -> read Finding? {
