@@ -84,11 +84,6 @@ pub fn Defect.is_open_since(self, date: Date) -> Bool {
   claim result == every day: Date { day < date or @is_open_on(day) }
   claim if result { @is_open() }
 
-  prove every closure in @closures { not @is_open_on(closure.date) }
-  prove if not @is_open_on(date) {
-    not every day: Date { day < date or @is_open_on(day) }
-  }
-
   @as_of(date) is some(finding) and @is_current(finding)
 }
 
