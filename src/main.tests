@@ -515,6 +515,160 @@ test "a shortfall lists what's been paid from any fund, in the order of its rows
   })
 }
 
+test "the shortfall allows for a gift that another job would bring" with scenarios {
+  scenarios.run(main, autostart: false, () => {
+    write_file("scaffolds.csv", "scaffold,description,cost\ntower,Tower,23000")
+    write_file(
+      "survey.csv",
+      survey_heading + """
+        qi,2026-05-01,parapet,Loose,urgent,yes,4000,tower,
+        qi,2026-05-01,window,Bowed,soon,no,8000,tower,glass
+        """,
+    )
+    write_file(
+      "money.csv",
+      money_heading + """
+        budget,2026-01-01,general,5000,
+        gift,2026-01-01,glass,21000,glass
+        """,
+    )
+    _ = output_of("add scaffolds.csv survey.csv money.csv")
+    expect output_of("plan 2026") == """
+      SHORTFALL: urgent safety work needs £9,000 more in 2026
+        Item        Cost  Short by  Money held      Description
+        tower    £23,000   £18,000  general £5,000  Tower
+        parapet   £4,000    £4,000  -               Loose
+        These rows come to £22,000, but planning again with £9,000 more covers them.
+        That takes the gifts that come with: window.
+
+      Work for 2026: 0 jobs, £0
+
+      Put off: 2 jobs, likely to cost £600 more for each further year
+        Defect   Priority       Put off before  Repair now  Each further year  Description
+        parapet  urgent safety               0      £4,000              £200?  Loose
+        window   soon                        0      £8,000              £400?  Bowed
+        ? is assumed, since the defect hasn't been watched for a year.
+
+      Money
+        Fund     Purpose   Available  Planned    Held     Left
+        general  any work     £5,000       £0  £5,000       £0
+        glass    glass       £21,000       £0      £0  £21,000
+      """
+
+    write_file("appeal.csv", money_heading + "appeal,2026-06-01,general,9000,")
+    _ = output_of("add appeal.csv")
+    expect output_of("plan 2026") == """
+      Work for 2026: 2 jobs, £35,000
+
+      Package 1, on one scaffold: £35,000
+        Item     Priority          Cost  Paid by                         Description
+        tower    scaffold       £23,000  general £2,000 + glass £21,000  Tower
+        parapet  urgent safety   £4,000  general £4,000                  Loose
+        window   soon            £8,000  general £8,000                  Bowed
+        Sharing saves £23,000 against reaching each job alone.
+
+      Nothing is put off.
+
+      Money
+        Fund     Purpose   Available  Planned  Held  Left
+        general  any work    £14,000  £14,000    £0    £0
+        glass    glass       £21,000  £21,000    £0    £0
+      """
+  })
+}
+
+test "the shortfall names only the jobs whose gifts lower it" with scenarios {
+  scenarios.run(main, autostart: false, () => {
+    write_file("scaffolds.csv", "scaffold,description,cost\ntower,Tower,50000")
+    write_file(
+      "survey.csv",
+      survey_heading + """
+        qi,2026-05-01,parapet,Loose,urgent,yes,4000,tower,
+        qi,2026-05-01,window,Bowed,soon,no,8000,tower,glass
+        qi,2026-05-01,lancet,Cracked,routine,no,2000,tower,glass
+        qi,2026-05-01,louvres,Rotten,soon,no,3000,tower,bells
+        qi,2026-05-01,clock,Rusty,routine,no,6000,tower,clock
+        """,
+    )
+    write_file(
+      "money.csv",
+      money_heading + """
+        budget,2026-01-01,general,15000,
+        gift,2026-01-01,glass,12000,glass
+        gift,2026-01-01,bells,10000,bells
+        gift,2026-01-01,clock,6000,clock
+        """,
+    )
+    write_file("work.csv", work_heading + "inv-1,2026-07-01,parapet,tower,general,10000")
+    _ = output_of("add scaffolds.csv survey.csv money.csv work.csv")
+    expect output_of("plan 2026") == """
+      SHORTFALL: urgent safety work needs £22,000 more in 2026
+        Item        Cost  Short by  Money held      Description
+        tower    £40,000   £35,000  general £5,000  Tower
+        parapet   £4,000    £4,000  -               Loose
+        Already paid for tower: £10,000.
+        These rows come to £39,000, but planning again with £22,000 more covers them.
+        That takes the gifts that come with: lancet, louvres.
+
+      Work for 2026: 0 jobs, £0
+
+      Put off: 5 jobs, likely to cost £1,150 more for each further year
+        Defect   Priority       Put off before  Repair now  Each further year  Description
+        parapet  urgent safety               0      £4,000              £200?  Loose
+        window   soon                        0      £8,000              £400?  Bowed
+        louvres  soon                        0      £3,000              £150?  Rotten
+        clock    routine                     0      £6,000              £300?  Rusty
+        lancet   routine                     0      £2,000              £100?  Cracked
+        ? is assumed, since the defect hasn't been watched for a year.
+
+      Money
+        Fund     Purpose   Available  Planned    Held     Left
+        general  any work     £5,000       £0  £5,000       £0
+        glass    glass       £12,000       £0      £0  £12,000
+        bells    bells       £10,000       £0      £0  £10,000
+        clock    clock        £6,000       £0      £0   £6,000
+      """
+  })
+}
+
+test "the shortfall allows for a scaffold that the full plan wouldn't need" with scenarios {
+  scenarios.run(main, autostart: false, () => {
+    write_file("scaffolds.csv", "scaffold,description,cost\ntower,Tower,23000\nhoist,Hoist,3000")
+    write_file(
+      "survey.csv",
+      survey_heading + """
+        qi,2026-05-01,parapet,Loose,urgent,yes,4000,tower,
+        qi,2026-05-01,finial,Loose,urgent,yes,1000,hoist;tower,
+        """,
+    )
+    write_file("money.csv", money_heading + "budget,2026-01-01,general,5000,")
+    _ = output_of("add scaffolds.csv survey.csv money.csv")
+    expect output_of("plan 2026") == """
+      SHORTFALL: urgent safety work needs £23,000 more in 2026
+        Item        Cost  Short by  Money held      Description
+        tower    £23,000   £22,000  general £1,000  Tower
+        parapet   £4,000    £4,000  -               Loose
+        These rows come to £26,000, but planning again with £23,000 more covers them.
+
+      Work for 2026: 1 job, £4,000
+
+      Package 1, on one scaffold: £4,000
+        Item    Priority         Cost  Paid by         Description
+        hoist   scaffold       £3,000  general £3,000  Hoist
+        finial  urgent safety  £1,000  general £1,000  Loose
+
+      Put off: 1 job, likely to cost £200 more for each further year
+        Defect   Priority       Put off before  Repair now  Each further year  Description
+        parapet  urgent safety               0      £4,000              £200?  Loose
+        ? is assumed, since the defect hasn't been watched for a year.
+
+      Money
+        Fund     Purpose   Available  Planned    Held  Left
+        general  any work     £5,000   £4,000  £1,000    £0
+      """
+  })
+}
+
 test "adopting a plan remembers what it put off, once for each year" with scenarios {
   with_book(() => {
     proposal = output_of("plan 2017")
