@@ -6,7 +6,7 @@ import ./backlog { Backlog }
 import ./book { Book, Scaffold }
 import ./defect { Closure, Defect, Finding, Priority }
 import ./fund { Payment, Receipt }
-import ./money { pounds }
+import ./money { parse, pounds }
 import ./offers
 import ./plan { Plan }
 import ./planner { best_plan }
@@ -39,6 +39,38 @@ fn small_world(seed: u64, has_past: Bool) -> Book {
   for purpose in purposes { give(edit book, purpose, purpose, rng.below(30) * 100) }
   if has_past {
     for at in 0..30 { add_event(edit book, edit rng, "event {at}") }
+  }
+
+  book
+}
+
+// Scaffolds are dear and unrestricted money is scarce, so there's usually a shortfall, and other
+// jobs' gifts can often lower it.
+fn needy_world(seed: u64, defects: Size, scaffold_count: Size, has_past: Bool) -> Book {
+  var rng = random.new(seed), book = Book.new()
+  scaffolds = List.filled_by(scaffold_count, at => "s{at}")
+  gifts = purposes + ["bells"]
+  for name in scaffolds {
+    _ = book.add_scaffold(name, Scaffold { description: name, cost: rng.below(40) * 100 }, false)
+  }
+
+  for at in reverse 0..defects {
+    is_danger = rng.below(5) < 2
+    finding = Finding {
+      ..found("2026-05-01", rng.below(10) * 100),
+      priority: if is_danger { :urgent } else { Priority.all[rng.below(3)] },
+      is_safety: is_danger,
+      scaffolds: rng.sample(scaffolds, [0, 1, 1, 1, 2, 2, 3][rng.below(7)]),
+      purposes: gifts.filter(_ => rng.below(if is_danger { 8 } else { 2 }) == 0),
+    }
+
+    _ = book.add_finding("job {at}", finding, false)
+  }
+
+  give(edit book, "general", none, rng.below(4 * defects) * 100)
+  for gift in gifts { give(edit book, gift, gift, rng.below(6 * defects) * 100) }
+  if has_past {
+    for at in 0..10 { add_event(edit book, edit rng, "event {at}") }
   }
 
   book
@@ -119,6 +151,10 @@ fn still_due(book: Book, scaffold: Str) -> Int {
 type Work = List<(Size, Text?)>
 
 fn every_plan(book: Book, jobs: [Finding]) -> List<Work> {
+  every_work(jobs).filter(work => can_pay(book, jobs, work))
+}
+
+fn every_work(jobs: [Finding]) -> List<Work> {
   var plans: List<Work> = [[]]
   for at, job in jobs {
     var ways: List<Text?> = job.scaffolds.map(name => some(name))
@@ -126,12 +162,15 @@ fn every_plan(book: Book, jobs: [Finding]) -> List<Work> {
     plans += plans.flat_map(work => ways.map(way => work + [(at, way)]))
   }
 
-  plans.filter(work => can_pay(book, jobs, work))
+  plans
 }
 
-// By Hall's theorem, the bills can be paid if, for each set of gifts, those that no other gift may
-// pay come to no more than that set and the unrestricted money.
-fn can_pay(book: Book, jobs: [Finding], work: Work) -> Bool {
+fn can_pay(book: Book, jobs: [Finding], work: Work) -> Bool { lacking(book, jobs, work) == 0 }
+
+// The new unrestricted money that the work needs. By Hall's theorem, the bills can be paid if, for
+// each set of gifts, those that no other gift may pay come to no more than that set and the
+// unrestricted money.
+fn lacking(book: Book, jobs: [Finding], work: Work) -> Int {
   var bills: List<(Int, List<Text>)> =
     work.map(((at, _)) => (Int(jobs[at].cost), jobs[at].purposes))
   for name, _ in book.scaffolds {
@@ -142,10 +181,38 @@ fn can_pay(book: Book, jobs: [Finding], work: Work) -> Bool {
     }
   }
 
-  gift_sets: List<List<Text>> = [[], ["glass"], ["roof"], purposes]
-  gift_sets.all(gifts => {
+  var gift_sets: List<List<Text>> = [[]], unrestricted = 0, most = 0
+  for name, fund in book.funds {
+    if fund.purpose is none {
+      unrestricted += fund.balance()
+    } else {
+      gift_sets += gift_sets.map(gifts => gifts + [name])
+    }
+  }
+
+  for gifts in gift_sets {
     due = bills.sum(((cost, payers)) => if payers.all(it => gifts.has(it)) { cost } else { 0 })
-    due <= book.funds["general"].balance() + gifts.sum(gift => book.funds[gift].balance())
+    most = max(most, due - unrestricted - gifts.sum(gift => book.funds[gift].balance()))
+  }
+
+  most
+}
+
+// The least new money that funds every danger, in a plan whose other jobs are among `others`.
+fn least_sum(book: Book, others: [Text]) -> Int {
+  jobs = findings_of(book).filter(job => is_dangerous(job))
+    + others.map(name => book.defects[name].findings[0])
+  dangers = jobs.size - others.size
+  every_work(jobs)
+      .filter(work => work.count(((at, _)) => at < dangers) == dangers)
+      .map(work => lacking(book, jobs, work))
+      .min()
+    else panic("doing every job is a plan")
+}
+
+fn lesser_jobs(book: Book) -> List<Text> {
+  book.defects.filter_map((name, defect) => {
+    if defect.is_open() and not is_dangerous(defect.findings[0]) { some(name) } else { none }
   })
 }
 
@@ -233,6 +300,75 @@ test "the shortfall is enough to fund all the urgent safety work" {
     give(edit book, "appeal", none, best_plan(Backlog.of(book, 2026)).shortfall())
     expect best_plan(Backlog.of(book, 2026)).shortfall() == 0
   }
+}
+
+// What the top of a printed plan says. With no shortfall, the sums are 0.
+data Printed { sum: Int, table_total: Int, named: List<Text> }
+
+fn printed_for(book: Book) -> Printed {
+  backlog = Backlog.of(book, 2026)
+  text = report.of(backlog, best_plan(backlog))
+  [heading, ..] = text.cut_text("Work for 2026").0.lines()
+    else return Printed { sum: 0, table_total: 0, named: [] }
+
+  lines = text.cut_text("\n\n").0.lines()
+  sum = amounts_in(heading)[0]
+  table_total = lines.sum(line => {
+    if line.starts_with("  job ") or line.starts_with("  s") { amounts_in(line)[1] } else { 0 }
+  })
+
+  named = lines
+    .filter_map(line => line.strip_prefix("  That takes the gifts that come with: "))
+    .flat_map(names => names.trim_suffix(".").split_text(", ").map(name => "{name}"))
+  note = "  These rows come to {pounds(table_total)}, but planning again with {pounds(sum)} more"
+  expect text.contains(note) == (sum < table_total)
+  expect sum < table_total or named.is_empty()
+  Printed { sum, table_total, named }
+}
+
+fn amounts_in(line: Str) -> List<Int> {
+  line.words()
+    .filter(word => word.starts_with("£"))
+    .filter_map(word => parse(word))
+    .map(it => Int(it))
+}
+
+fn with_more(take book: Book, amount: Int) -> Book {
+  give(edit book, "appeal", none, amount)
+  book
+}
+
+test "with six defects, the shortfall is the least sum that any plan needs" {
+  (scaffolds, has_past) = (each(3, 6), each(false, true))
+  for seed in 0..300 {
+    book = needy_world(u64(seed), 6, scaffolds, has_past)
+    sum = printed_for(book).sum
+    expect sum == least_sum(book, lesser_jobs(book))
+    expect printed_for(with_more(book, sum)).sum == 0
+    if sum > 0 { expect printed_for(with_more(book, sum - 1)).sum == 1 }
+  }
+}
+
+test "a smaller sum names the jobs that it relies on, and none that it could do without" {
+  defects = each(6, 10)
+  var several = 0
+  for seed in 0..300 {
+    book = needy_world(u64(seed), defects, 3, has_past: false)
+    Printed { sum, table_total, named } = printed_for(book)
+    if sum == table_total { continue }
+    expect named.is_sorted() and least_sum(book, named) == sum
+    for name in named { expect least_sum(book, named.filter(it => it != name)) > sum }
+    if named.size > 1 { several += 1 }
+  }
+
+  expect several >= 5
+}
+
+test "on a larger backlog, the shortfall is enough, and never above its table's total" (seed: u64) {
+  book = needy_world(seed, 20, 8, has_past: each(false, true))
+  Printed { sum, table_total, .. } = printed_for(book)
+  expect sum <= table_total
+  expect printed_for(with_more(book, sum)).sum == 0
 }
 
 // The model doesn't hold money for a shortfall, so this leaves out worlds that must have one.
