@@ -40,12 +40,13 @@ pub type Draft {
   pub readonly score: Score,
   idle: Int,  // Money that's neither spent nor held.
   held: Int,
+  // It takes no choice with a smaller shortfall than this, unless it has none.
+  least_shortfall: Int,
   pub readonly effort: Int = 0,  // Roughly in proportion to the time spent on it.
 }
 
-// Starts with all the urgent safety work if that's affordable, and otherwise with nothing.
-pub fn Draft.new(backlog: Backlog, fallbacks: Set<Size>) -> Draft {
-  choice = Choice { fallbacks }
+// Starts with an affordable choice, and adds all the urgent safety work if that's affordable too.
+pub fn Draft.new(backlog: Backlog, take choice: Choice, least_shortfall: Int = 0) -> Draft {
   plan = Plan.of(backlog, choice)
   var draft = Draft {
     backlog,
@@ -53,6 +54,7 @@ pub fn Draft.new(backlog: Backlog, fallbacks: Set<Size>) -> Draft {
     score: Score.of(backlog, plan),
     idle: idle_money(backlog, plan),
     held: plan.held(),
+    least_shortfall,
   }
 
   draft.fund_shortfalls_if_covered()
@@ -110,7 +112,7 @@ pub fn Draft.drop_needless_scaffolds(edit self) {
 fn Draft.take_if_better(edit self, take choice: Choice, tier: Tier) {
   plan = Plan.of(@backlog, choice)
   @effort += plan.charges.size + @backlog.scaffolds.size + @backlog.pots.size
-  if not plan.is_affordable() { return }
+  if not plan.is_affordable() or 0 < plan.shortfall() < @least_shortfall { return }
   score = Score.of(@backlog, plan)
   if score.as_far_as(tier) > @score.as_far_as(tier) {
     @choice = Choice { ..choice, scaffolds: plan.scaffolds_up() }

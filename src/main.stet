@@ -72,7 +72,7 @@ fn run(command: Command, path: Path) -> Text {
     }
     :plan(year, _) => {
       backlog = Backlog.of(storage.load(path), year)
-      report.of(backlog, planner.best_plan(backlog))
+      report.of(backlog, planner.propose(backlog))
     }
     :backlog => listings.backlog(storage.load(path), today.year)
     :show(defect) => listings.history(storage.load(path), to_name(defect))
@@ -98,9 +98,9 @@ fn run(command: Command, path: Path) -> Text {
 
 fn adopt(edit book: Book, year: Year) -> Text {
   backlog = Backlog.of(book, year)
-  plan = planner.best_plan(backlog)
-  book.adopt(year, Set.of(plan.funded_jobs().map(job => backlog.jobs[job].name)))
-  report.of(backlog, plan) + "\nAdopted as the plan for {year}.\n"
+  proposal = planner.propose(backlog)
+  book.adopt(year, Set.of(proposal.plan.funded_jobs().map(job => backlog.jobs[job].name)))
+  report.of(backlog, proposal) + "\nAdopted as the plan for {year}.\n"
 }
 
 fn report_error(exit_code: u8, message: Str) -> u8 {

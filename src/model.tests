@@ -9,7 +9,7 @@ import ./fund { Payment, Receipt }
 import ./money { parse, pounds }
 import ./offers
 import ./plan { Plan }
-import ./planner { best_plan }
+import ./planner { propose }
 import ./report
 import ./samples { day, found }
 
@@ -231,7 +231,7 @@ fn work_of(backlog: Backlog, plan: Plan) -> Work {
 test "a plan can be paid for, and leaves out nothing that it could add" (seed: u64) {
   book = small_world(seed, has_past: each(false, true))
   (jobs, backlog) = (findings_of(book), Backlog.of(book, 2026))
-  plan = best_plan(backlog)
+  plan = propose(backlog).plan
   work = work_of(backlog, plan)
   expect can_pay(book, jobs, work)
 
@@ -251,14 +251,14 @@ test "there's no shortfall if the money covers the urgent safety work" (seed: u6
   book = small_world(seed, has_past: each(false, true))
   dangers = findings_of(book).filter(job => is_dangerous(job))
   if every_plan(book, dangers).any(work => work.size == dangers.size) {
-    expect best_plan(Backlog.of(book, 2026)).shortfall() == 0
+    expect propose(Backlog.of(book, 2026)).plan.shortfall() == 0
   }
 }
 
 test "each urgent safety job is printed in a package, or else first as a shortfall" (seed: u64) {
   book = small_world(seed, has_past: each(false, true))
   backlog = Backlog.of(book, 2026)
-  printed = report.of(backlog, best_plan(backlog))
+  printed = report.of(backlog, propose(backlog))
   (top, some(rest)) = printed.cut_text("Work for 2026") else panic("a plan has this heading")
   packages = rest.cut_text("Put off:").0
   expect top.is_empty() or top.starts_with("SHORTFALL")
@@ -276,7 +276,7 @@ test "a scaffold's row asks for just what's still due, and its table says what w
 ) {
   book = small_world(seed, has_past: true)
   backlog = Backlog.of(book, 2026)
-  for section in report.of(backlog, best_plan(backlog)).split_text("\n\n") {
+  for section in report.of(backlog, propose(backlog)).split_text("\n\n") {
     var notes = List<Text>()
     for line in section.lines() {
       [name, ..] = line.words().list() else continue
@@ -287,7 +287,9 @@ test "a scaffold's row asks for just what's still due, and its table says what w
       if paid > 0 { notes.push("  Already paid for {name}: {pounds(paid)}.") }
     }
 
-    lines = section.lines().filter(line => not line.starts_with("  Sharing saves"))
+    later: List<Text> = ["  Sharing saves", "  These rows come to", "  That takes the gifts"]
+    var lines = section.lines()
+    while lines.last() is some(last) and later.any(it => last.starts_with(it)) { _ = lines.pop() }
     expect lines.last_items(notes.size).join("\n") == notes.join("\n")
     expect section.count("Already paid") == notes.size
   }
@@ -297,8 +299,8 @@ test "the shortfall is enough to fund all the urgent safety work" {
   has_past = each(false, true)
   for seed in 0..500 {
     var book = small_world(u64(seed), has_past)
-    give(edit book, "appeal", none, best_plan(Backlog.of(book, 2026)).shortfall())
-    expect best_plan(Backlog.of(book, 2026)).shortfall() == 0
+    give(edit book, "appeal", none, propose(Backlog.of(book, 2026)).plan.shortfall())
+    expect propose(Backlog.of(book, 2026)).plan.shortfall() == 0
   }
 }
 
@@ -307,7 +309,7 @@ data Printed { sum: Int, table_total: Int, named: List<Text> }
 
 fn printed_for(book: Book) -> Printed {
   backlog = Backlog.of(book, 2026)
-  text = report.of(backlog, best_plan(backlog))
+  text = report.of(backlog, propose(backlog))
   [heading, ..] = text.cut_text("Work for 2026").0.lines()
     else return Printed { sum: 0, table_total: 0, named: [] }
 
@@ -350,9 +352,9 @@ test "with six defects, the shortfall is the least sum that any plan needs" {
 }
 
 test "a smaller sum names the jobs that it relies on, and none that it could do without" {
-  defects = each(6, 10)
+  (defects, worlds) = each((6, 1_000), (10, 300))
   var several = 0
-  for seed in 0..300 {
+  for seed in 0..worlds {
     book = needy_world(u64(seed), defects, 3, has_past: false)
     Printed { sum, table_total, named } = printed_for(book)
     if sum == table_total { continue }
@@ -382,7 +384,7 @@ test "the search nearly always finds the best plan there is" {
       else panic("doing nothing is a plan")
     if best.0 < jobs.count(job => is_dangerous(job)) { continue }
 
-    chosen = rating(backlog, work_of(backlog, best_plan(backlog)))
+    chosen = rating(backlog, work_of(backlog, propose(backlog).plan))
     expect chosen.0 == best.0
     worlds += 1
     if chosen == best { matched += 1 }

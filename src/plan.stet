@@ -59,7 +59,7 @@ pub fn Plan.of(backlog: Backlog, choice: Choice) -> Plan {
 
 pub fn Plan.is_affordable(self) -> Bool { @shortfall() == @unpaid.sum() }
 
-// The unrestricted money that would pay for the rest of the urgent safety work.
+// What this plan leaves unpaid of the urgent safety work. Planning again may take less than that.
 pub fn Plan.shortfall(self) -> Int {
   var total = 0
   for at, charge in @charges {

@@ -1,4 +1,5 @@
 // Chooses a year's work. The search only proposes a plan, and the audit has the last word.
+import ./appeal { Appeal, least_appeal }
 import ./audit
 import ./backlog { Backlog, positions }
 import ./draft { Draft }
@@ -11,12 +12,38 @@ const max_covers = 2_000
 // How long to look for a better plan. It's counted in steps and not seconds, so that the same book
 // always gets the same plan.
 const max_effort = 30_000_000
+const max_second_effort = max_effort / 5  // For a plan that has to be made again.
 
-pub fn best_plan(backlog: Backlog) -> Plan {
-  claim audit.is_sound(backlog, result)
+// There's an appeal if the plan has a shortfall.
+pub data Proposal { plan: Plan, appeal: Appeal? }
 
-  ranked = offers.ranked(backlog)
-  var draft = search(backlog, Draft.new(backlog, cheapest_cover(backlog)), ranked)
+pub fn propose(backlog: Backlog) -> Proposal {
+  claim audit.is_sound(backlog, result.plan)
+
+  (cover, ranked) = (cheapest_cover(backlog), offers.ranked(backlog))
+  start = Choice { fallbacks: cover }
+  var plan = best_from(backlog, Draft.new(backlog, start), ranked, max_effort)
+  var appeal: Appeal? = none
+  if plan.shortfall() > 0 {
+    least = least_appeal(backlog, cover)
+    if least.sum == 0 {
+      plan = best_from(backlog, Draft.new(backlog, least.work), ranked, max_second_effort)
+    } else if least.sum > plan.shortfall() {
+      // The plan's own search got lucky, and might not once the money had changed. So its total
+      // can't be promised, and this finds a plan whose total can.
+      cautious = Draft.new(backlog, start, least_shortfall: least.sum)
+      plan = best_from(backlog, cautious, ranked, max_second_effort)
+    }
+
+    if plan.shortfall() > 0 { appeal = least }
+  }
+
+  if not audit.is_sound(backlog, plan) { panic("the plan breaks one of the rules in audit.stet") }
+  Proposal { plan, appeal }
+}
+
+fn best_from(backlog: Backlog, start: Draft, ranked: [Offer], effort_limit: Int) -> Plan {
+  var draft = search(backlog, start, ranked, effort_limit)
 
   // One job can make room for another that was turned down, by bringing a scaffold or a gift.
   loop {
@@ -26,19 +53,17 @@ pub fn best_plan(backlog: Backlog) -> Plan {
     if draft.score == before { break }
   }
 
-  plan = Plan.of(backlog, draft.choice)
-  if not audit.is_sound(backlog, plan) { panic("the plan breaks one of the rules in audit.stet") }
-  plan
+  Plan.of(backlog, draft.choice)
 }
 
 // Taking the offers in order can go wrong, as when a cheap job uses up the money that a package
 // needed. So this tries giving one scaffold or job the first or the last turn, and keeps each
 // change of order that gives a better plan, until none does.
-fn search(backlog: Backlog, start: Draft, ranked: [Offer]) -> Draft {
+fn search(backlog: Backlog, start: Draft, ranked: [Offer], effort_limit: Int) -> Draft {
   subjects = positions(backlog.scaffolds).map(at => Item.scaffold(at))
     + positions(backlog.jobs).map(at => Item.repair(at))
   var order = copy ranked, best = drafted(start, order), effort = 0, turn = 0, turns_in_vain = 0
-  while turns_in_vain < subjects.size and effort < max_effort {
+  while turns_in_vain < subjects.size and effort < effort_limit {
     new_order = reordered(order, subjects[turn % subjects.size], best.choice)
     draft = drafted(start, new_order)
     effort += draft.effort
@@ -76,7 +101,9 @@ fn reordered(order: [Offer], subject: Item, choice: Choice) -> List<Offer> {
   })
 }
 
-// Returns scaffolds that reach every urgent safety job, and leave the least shortfall.
+// Returns scaffolds that reach every urgent safety job, and leave the least shortfall. As long as
+// they leave one, they're the same whatever unrestricted money there is, and the appeal relies on
+// it.
 fn cheapest_cover(backlog: Backlog) -> Set<Size> {
   var pending: List<Set<Size>> = [Set()], covers = List<Set<Size>>()
   while covers.size < max_covers and pending.pop() is some(scaffolds) {

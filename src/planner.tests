@@ -4,7 +4,7 @@ import ./samples { backlog_of }
 // Names the funded jobs with their scaffolds, and then any shortfall.
 fn planned(jobs: [Str], funds: [Str]) -> Text {
   backlog = backlog_of(jobs, funds)
-  plan = best_plan(backlog)
+  plan = propose(backlog).plan
   var parts = plan.picks
     .filter(pick => pick.is_funded)
     .map(pick => {

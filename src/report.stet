@@ -1,21 +1,22 @@
 // Writes a plan out for the committee.
 import unicode
+import ./appeal { Appeal }
 import ./backlog { Backlog, Job, positions }
 import ./money { pounds }
 import ./plan { Item, Pick, Plan }
+import ./planner { Proposal }
 import ./trend
 
 type Report { backlog: read Backlog, plan: read Plan }
 
-pub fn of(backlog: Backlog, plan: Plan) -> Text {
-  report = Report { backlog, plan }
-  report.shortfalls() + report.packages() + report.deferrals() + report.pots()
+pub fn of(backlog: Backlog, proposal: Proposal) -> Text {
+  report = Report { backlog, plan: proposal.plan }
+  shortfalls = if proposal.appeal is some(appeal) { report.shortfalls(appeal) } else { "" }
+  shortfalls + report.packages() + report.deferrals() + report.pots()
 }
 
-fn Report.shortfalls(self) -> Text {
+fn Report.shortfalls(self, appeal: Appeal) -> Text {
   waiting = @plan.picks.filter(pick => not pick.is_funded)
-  if waiting.is_empty() { return "" }
-
   var rows: List<List<Text>> = [["Item", "Cost", "Short by", "Money held", "Description"]]
   var notes = ""
   for (scaffold, picks) in @by_scaffold(waiting) {
@@ -29,10 +30,22 @@ fn Report.shortfalls(self) -> Text {
     }
   }
 
-  "SHORTFALL: urgent safety work needs {pounds(@plan.shortfall())} more in {@backlog.year}\n"
+  "SHORTFALL: urgent safety work needs {pounds(appeal.sum)} more in {@backlog.year}\n"
     + indented(rows, [:left, :right, :right])
     + notes
+    + @smaller_sum(appeal)
     + "\n"
+}
+
+// Explains a sum that's less than the table's total.
+fn Report.smaller_sum(self, appeal: Appeal) -> Text {
+  total = @plan.shortfall()
+  if appeal.sum == total { return "" }
+  sponsors = appeal.work.jobs.keys().filter(job => not @backlog.jobs[job].is_urgent_safety())
+  names = sponsors.map(job => @backlog.jobs[job].name).sorted().join(", ")
+  "  These rows come to {pounds(total)}, "
+    + "but planning again with {pounds(appeal.sum)} more covers them.\n"
+    + if names.is_empty() { "" } else { "  That takes the gifts that come with: {names}.\n" }
 }
 
 fn Report.packages(self) -> Text {

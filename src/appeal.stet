@@ -1,0 +1,62 @@
+// Finds the least new money that would fund all the urgent safety work.
+//
+// The search never looks at the unrestricted money. So once the sum has been added, it finds the
+// same work again, and the planner can fund it. Anything that steers or stops the search has to
+// keep to that.
+import ./backlog { Backlog }
+import ./plan { Choice, Plan }
+import ./scheme { Costing, Scheme }
+
+// With up to this many urgent safety jobs and possible sponsors, every scheme is tried.
+const max_jobs_for_exact = 6
+
+// `work` is all the urgent safety jobs and their sponsors, and `sum` is the new money that it
+// needs.
+pub data Appeal { sum: Int, work: Choice }
+
+// `cover` reaches every urgent safety job. The sum is never more than those scaffolds would need.
+pub fn least_appeal(backlog: Backlog, cover: Set<Size>) -> Appeal {
+  costing = Costing.new(backlog)
+  best = if backlog.urgent_safety.size + costing.sponsors.size <= max_jobs_for_exact {
+    best_of_all(costing)
+  } else {
+    used = Plan.of(backlog, Choice { jobs: Set.of(backlog.urgent_safety), scaffolds: cover })
+    Scheme { scaffolds: used.scaffolds_up() }
+  }
+
+  jobs = backlog.urgent_safety + best.sponsors.map(sponsor => sponsor.job)
+  work = Choice { jobs: Set.of(jobs), scaffolds: best.scaffolds }
+  Appeal { sum: Plan.of(backlog, work).unpaid.sum(), work }
+}
+
+// Of the cheapest schemes, this has the fewest sponsors, so it can't do without any of them.
+fn best_of_all(costing: Costing) -> Scheme {
+  var schemes = covers(costing, Set()).map(scaffolds => Scheme { scaffolds })
+  for sponsor in costing.sponsors {
+    schemes += schemes
+      .filter(scheme => scheme.scaffolds.has(sponsor.scaffold))
+      .map(scheme => scheme.with_sponsor(sponsor))
+  }
+
+  schemes.min_by(scheme => (costing.need(scheme), scheme.sponsors.size))
+    else panic("every job has a way up")
+}
+
+// Returns each way to reach the rest of the urgent safety jobs that could be the cheapest.
+fn covers(costing: Costing, scaffolds: Set<Size>) -> List<Set<Size>> {
+  backlog = costing.backlog
+  unreached = costing.unreached(scaffolds)
+  [next, ..] = unreached else return [scaffolds]
+
+  // Of the scaffolds that no gift could pay for and that reach the same jobs, one is enough to try.
+  alike = backlog.jobs[next].ways_up.group_by(
+    way => (
+      unreached.filter(job => backlog.jobs[job].ways_up.has(way)),
+      if costing.may_get_gifts(way) { some(way) } else { none },
+    )
+  )
+
+  alike
+    .filter_map((_, ways) => ways.min_by(way => backlog.scaffolds[way].due()))
+    .flat_map(way => covers(costing, Set.of(scaffolds.keys() + [way])))
+}
