@@ -8,9 +8,9 @@ pub data Share { bill: Size, amount: Int }
 pub type Allocation {
   pub readonly shares: List<List<Share>>,  // For each fund. A bill may have several, or one of 0.
   pub readonly unpaid: List<Int> = [],     // For each bill.
-  spare: List<Int>,
+  pub readonly spare: List<Int>,
   // A gift is spent out once it has nothing spare, and no other gift can take over a bill from it.
-  is_spent_out: List<Bool>,
+  pub readonly is_spent_out: List<Bool>,
   is_linked: List<Bool>,  // Marks the gifts that the current search has reached.
 }
 

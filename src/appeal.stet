@@ -6,6 +6,7 @@
 import ./backlog { Backlog }
 import ./plan { Choice, Plan }
 import ./scheme { Costing, Scheme }
+import ./scheme_search
 
 // With up to this many urgent safety jobs and possible sponsors, every scheme is tried.
 const max_jobs_for_exact = 6
@@ -15,13 +16,13 @@ const max_jobs_for_exact = 6
 pub data Appeal { sum: Int, work: Choice }
 
 // `cover` reaches every urgent safety job. The sum is never more than those scaffolds would need.
-pub fn least_appeal(backlog: Backlog, cover: Set<Size>) -> Appeal {
+pub fn least_appeal(backlog: Backlog, cover: Set<Size>, effort_limit: Int) -> Appeal {
   costing = Costing.new(backlog)
-  best = if backlog.urgent_safety.size + costing.sponsors.size <= max_jobs_for_exact {
+  best = if costing.job_count() <= max_jobs_for_exact {
     best_of_all(costing)
   } else {
     used = Plan.of(backlog, Choice { jobs: Set.of(backlog.urgent_safety), scaffolds: cover })
-    Scheme { scaffolds: used.scaffolds_up() }
+    scheme_search.best_found(costing, Scheme { scaffolds: used.scaffolds_up() }, effort_limit)
   }
 
   jobs = backlog.urgent_safety + best.sponsors.map(sponsor => sponsor.job)
@@ -35,11 +36,10 @@ fn best_of_all(costing: Costing) -> Scheme {
   for sponsor in costing.sponsors {
     schemes += schemes
       .filter(scheme => scheme.scaffolds.has(sponsor.scaffold))
-      .map(scheme => scheme.with_sponsor(sponsor))
+      .map(scheme => scheme.joined_by(sponsor))
   }
 
-  schemes.min_by(scheme => (costing.need(scheme), scheme.sponsors.size))
-    else panic("every job has a way up")
+  schemes.min_by(scheme => costing.cost(scheme).rank()) else panic("every job has a way up")
 }
 
 // Returns each way to reach the rest of the urgent safety jobs that could be the cheapest.

@@ -373,6 +373,34 @@ test "on a larger backlog, the shortfall is enough, and never above its table's 
   expect printed_for(with_more(book, sum)).sum == 0
 }
 
+test "with ten defects, the search finds the least sum too" {
+  has_past = each(false, true)
+  for seed in 0..100 {
+    book = needy_world(u64(seed), 10, 5, has_past)
+    expect printed_for(book).sum == least_sum(book, lesser_jobs(book))
+  }
+}
+
+// With no effort, the search for the sum does as badly as it might on a vast backlog.
+test "a sum that isn't the least is still enough, and still within its table's total" {
+  var replanned = 0
+  for seed in 0..300 {
+    book = needy_world(u64(seed), 14, 6, has_past: false)
+    backlog = Backlog.of(book, 2026)
+    hasty = propose(backlog, appeal_effort: 0)
+    appeal = hasty.appeal else continue
+    expect appeal.sum <= hasty.plan.shortfall()
+    for extra in [0, 1, 500] {
+      richer = Backlog.of(with_more(book, appeal.sum + extra), 2026)
+      expect propose(richer, appeal_effort: 0).plan.shortfall() == 0
+    }
+
+    if 0 < propose(backlog).plan.shortfall() < appeal.sum { replanned += 1 }
+  }
+
+  expect replanned > 0
+}
+
 // The model doesn't hold money for a shortfall, so this leaves out worlds that must have one.
 test "the search nearly always finds the best plan there is" {
   has_past = each(false, true)

@@ -13,11 +13,12 @@ const max_covers = 2_000
 // always gets the same plan.
 const max_effort = 30_000_000
 const max_second_effort = max_effort / 5  // For a plan that has to be made again.
+const max_appeal_effort = max_effort / 2
 
 // There's an appeal if the plan has a shortfall.
 pub data Proposal { plan: Plan, appeal: Appeal? }
 
-pub fn propose(backlog: Backlog) -> Proposal {
+pub fn propose(backlog: Backlog, appeal_effort: Int = max_appeal_effort) -> Proposal {
   claim audit.is_sound(backlog, result.plan)
 
   (cover, ranked) = (cheapest_cover(backlog), offers.ranked(backlog))
@@ -25,7 +26,7 @@ pub fn propose(backlog: Backlog) -> Proposal {
   var plan = best_from(backlog, Draft.new(backlog, start), ranked, max_effort)
   var appeal: Appeal? = none
   if plan.shortfall() > 0 {
-    least = least_appeal(backlog, cover)
+    least = least_appeal(backlog, cover, appeal_effort)
     if least.sum == 0 {
       plan = best_from(backlog, Draft.new(backlog, least.work), ranked, max_second_effort)
     } else if least.sum > plan.shortfall() {

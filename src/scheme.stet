@@ -9,11 +9,20 @@ pub data Sponsor { job: Size, scaffold: Size }
 // The scaffolds reach every urgent safety job, and include each sponsor's.
 pub data Scheme { scaffolds: Set<Size>, sponsors: List<Sponsor> = [] }
 
-pub fn Scheme.with_sponsor(self, sponsor: Sponsor) -> Scheme {
-  Scheme {
-    scaffolds: @scaffolds.union(Set.of([sponsor.scaffold])),
-    sponsors: @sponsors + [sponsor],
-  }
+pub fn Scheme.joined_by(take self, sponsor: Sponsor) -> Scheme {
+  @scaffolds.add(sponsor.scaffold)
+  _ = @sponsors.push_unique(sponsor)
+  self
+}
+
+pub fn Scheme.without(take self, sponsor: Sponsor) -> Scheme {
+  @sponsors.retain(it => it != sponsor)
+  self
+}
+
+pub fn Scheme.take_down(edit self, scaffold: Size) {
+  @scaffolds.swap_remove(scaffold)
+  @sponsors.retain(sponsor => sponsor.scaffold != scaffold)
 }
 
 // Holds what all schemes have in common, since a search costs thousands of them.
@@ -38,8 +47,9 @@ pub fn Costing.new(backlog: Backlog) -> Costing {
   Costing { backlog, sponsors: sponsors_worth_trying(backlog, gifts), repairs, gifts, balances }
 }
 
-// A sponsor has to bring new money to a scaffold that urgent safety work could use. Of those that
-// bring the same gifts to the same scaffold, this keeps the cheapest, and then the most pressing.
+// A sponsor has to bring money that no urgent safety job does, to a scaffold that one could use. Of
+// those that bring the same gifts to the same scaffold, this keeps the cheapest, and then the most
+// pressing.
 fn sponsors_worth_trying(backlog: Backlog, brought: [List<Size>]) -> List<Sponsor> {
   usable = Set.of(backlog.urgent_safety.flat_map(job => backlog.jobs[job].ways_up))
   var sponsors = List<Sponsor>()
@@ -55,6 +65,9 @@ fn sponsors_worth_trying(backlog: Backlog, brought: [List<Size>]) -> List<Sponso
   })
 }
 
+// How many jobs a scheme could include.
+pub fn Costing.job_count(self) -> Int { @backlog.urgent_safety.size + @sponsors.size }
+
 pub fn Costing.may_get_gifts(self, scaffold: Size) -> Bool {
   not @gifts[scaffold].is_empty() or @sponsors.any(sponsor => sponsor.scaffold == scaffold)
 }
@@ -63,8 +76,18 @@ pub fn Costing.unreached(self, scaffolds: Set<Size>) -> List<Size> {
   @backlog.urgent_safety.filter(job => not @backlog.jobs[job].is_reached_by(scaffolds))
 }
 
-// The unrestricted money that a scheme needs, including any that's already in hand.
-pub fn Costing.need(self, scheme: Scheme) -> Int {
+// A scheme, with what the gifts can do for it.
+pub type Costed {
+  pub readonly scheme: Scheme,
+  pub readonly need: Int,  // The unrestricted money that it needs, including any that's in hand.
+  spare: List<Int>,        // For each gift.
+  short: Set<Size>,        // The scaffolds for which a new gift would free unrestricted money.
+}
+
+// Lower is better. Of two schemes that need the same, the one that relies on fewer jobs wins.
+pub fn Costed.rank(self) -> (Int, Int) { (@need, @scheme.sponsors.size) }
+
+pub fn Costing.cost(self, take scheme: Scheme) -> Costed {
   var gifts = Map.of(scheme.scaffolds.keys(), at => (at, @gifts[at]))
   var bills = List<Bill>()
   for payers, amount in @repairs { bills.push(Bill { amount, gifts: payers }) }
@@ -78,5 +101,18 @@ pub fn Costing.need(self, scheme: Scheme) -> Int {
     bills.push(Bill { amount: @backlog.scaffolds[at].due(), gifts: payers })
   }
 
-  allocate(bills, @balances, []).unpaid.sum()
+  allocation = allocate(bills, @balances, [])
+  short = scheme.scaffolds.filter(at => gifts[at].all(gift => allocation.is_spent_out[gift]))
+  Costed { scheme, need: allocation.unpaid.sum(), spare: allocation.spare, short }
+}
+
+// Guesses what each sponsor would save if it joined, and returns those that look worth it.
+pub fn Costing.likely_savings(self, costed: Costed) -> List<(Sponsor, Int)> {
+  @sponsors.filter_map(sponsor => {
+    if not costed.short.has(sponsor.scaffold) { return none }
+    job = @backlog.jobs[sponsor.job]
+    left_over = job.gifts.sum(gift => costed.spare[gift]) - job.cost
+    saving = min(left_over, @backlog.scaffolds[sponsor.scaffold].due())
+    if saving > 0 { some((sponsor, saving)) } else { none }
+  })
 }
