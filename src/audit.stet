@@ -1,6 +1,7 @@
 // The rules that every plan has to meet before it's shown or adopted. They're worked out from the
 // findings and the pots, and share no helper with the costing or the search.
-import ./backlog { Backlog, positions }
+import ./appeal { Appeal }
+import ./backlog { Backlog, Pot, positions }
 import ./plan { Charge, Item, Plan }
 
 pub fn is_sound(backlog: Backlog, plan: Plan) -> Bool {
@@ -9,6 +10,17 @@ pub fn is_sound(backlog: Backlog, plan: Plan) -> Bool {
     and gifts_keep_their_purpose(backlog, plan)
     and money_adds_up(backlog, plan)
     and safety_comes_first(backlog, plan)
+}
+
+// A plan has an appeal just when it leaves something unpaid, and asks for no more than that. With
+// the sum added, the appeal's work makes a sound plan that leaves nothing unpaid. That plan comes
+// from the costing, but is audited like any other.
+pub fn appeal_is_sound(backlog: Backlog, plan: Plan, appeal: Appeal?) -> Bool {
+  asked = appeal else return plan.unpaid.sum() == 0
+  raised = Pot { name: "appeal", purpose: none, balance: asked.sum }
+  richer = Backlog { ..backlog, pots: backlog.pots + [raised] }
+  funded = Plan.of(richer, asked.work)
+  0 < asked.sum <= plan.unpaid.sum() and is_sound(richer, funded) and funded.unpaid.sum() == 0
 }
 
 fn jobs_are_reached_and_costed(backlog: Backlog, plan: Plan) -> Bool {

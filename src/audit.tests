@@ -86,3 +86,18 @@ test "money that's idle or spent on lesser work during a shortfall is caught" {
 
   expect money_adds_up(backlog, plan) and not safety_comes_first(backlog, plan)
 }
+
+test "an appeal that's too small, above the shortfall or missing is caught" {
+  (backlog, plan) = sample()
+  work = Choice { jobs: Set.of([1]), scaffolds: Set.of([0]) }
+  error = each(-1, 0, 1)
+  expect appeal_is_sound(backlog, plan, Appeal { sum: 35_000 + error, work }) == (error == 0)
+  expect not appeal_is_sound(backlog, plan, none)
+}
+
+test "an appeal that leaves out a danger, or counts on a gift that can't help, is caught" {
+  (backlog, plan) = sample()
+  work =
+    each(Choice { fallbacks: Set.of([0]) }, Choice { jobs: Set.of([0, 1]), scaffolds: Set.of([0]) })
+  expect not appeal_is_sound(backlog, plan, Appeal { sum: 5_000, work })
+}

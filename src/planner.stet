@@ -20,6 +20,7 @@ pub data Proposal { plan: Plan, appeal: Appeal? }
 
 pub fn propose(backlog: Backlog, appeal_effort: Int = max_appeal_effort) -> Proposal {
   claim audit.is_sound(backlog, result.plan)
+  claim audit.appeal_is_sound(backlog, result.plan, result.appeal)
 
   (cover, ranked) = (cheapest_cover(backlog), offers.ranked(backlog))
   start = Choice { fallbacks: cover }
@@ -39,7 +40,10 @@ pub fn propose(backlog: Backlog, appeal_effort: Int = max_appeal_effort) -> Prop
     if plan.shortfall() > 0 { appeal = least }
   }
 
-  if not audit.is_sound(backlog, plan) { panic("the plan breaks one of the rules in audit.stet") }
+  if not audit.is_sound(backlog, plan) or not audit.appeal_is_sound(backlog, plan, appeal) {
+    panic("the plan breaks one of the rules in audit.stet")
+  }
+
   Proposal { plan, appeal }
 }
 
