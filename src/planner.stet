@@ -12,7 +12,7 @@ const max_covers = 2_000
 // How long to look for a better plan. It's counted in steps and not seconds, so that the same book
 // always gets the same plan.
 const max_effort = 30_000_000
-const max_second_effort = max_effort / 5  // For a plan that has to be made again.
+const max_second_effort = max_effort / 10  // For a plan that has to be made again.
 const max_appeal_effort = max_effort / 2
 
 // There's an appeal if the plan has a shortfall.
