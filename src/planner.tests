@@ -1,3 +1,4 @@
+import ./backlog { Access }
 import ./money
 import ./samples { backlog_of }
 
@@ -60,4 +61,36 @@ test "a gift that can't help a shortfall is still spent" {
 test "a scaffold comes down when another reaches all its jobs" {
   jobs = ["a,urgent,no,10,hoist;tower,", "b,routine,no,10,tower,"]
   expect planned(jobs, ["general,999,"]) == "a@tower b@tower"
+}
+
+test "if only the less pressing sponsor makes the safety work affordable, it's chosen" {
+  jobs = [
+    "pinnacle,urgent,yes,50,tower,", "window,urgent,no,80,tower,glass",
+    "lancet,routine,no,10,tower,glass",
+  ]
+  expect planned(jobs, ["general,260,", "smith,200,glass"]) == "lancet@tower pinnacle@tower"
+}
+
+test "a sponsor isn't relied on if another scaffold would do as well without it" {
+  jobs = ["pinnacle,urgent,yes,50,tower;hoist,", "window,routine,no,10,tower,glass"]
+  (gift, sum, job_count) = each(("smith,390,glass", 7_000, 1), ("smith,390.01,glass", 6_999, 2))
+  appeal = propose(backlog_of(jobs, [gift])).appeal else panic("there's no unrestricted money")
+  expect appeal.sum == sum and appeal.work.jobs.size == job_count
+}
+
+test "six defects get the least sum, however many scaffolds reach them" {
+  jobs = List.filled_by(6, at => "job {at},urgent,yes,0,tower,")
+  var backlog = backlog_of(jobs.map(job => job[..]), [])
+
+  // Each has 50 hoists of its own at £70 or more, so the tower at £400 is just the best.
+  for edit job in backlog.jobs {
+    for at in reverse 0..50 {
+      job.ways_up.insert(0, backlog.scaffolds.size)
+      name = "{job.name} hoist {at}"
+      backlog.scaffolds.push(Access { name, description: "", cost: 7_000 + at, paid: 0 })
+      job.finding.scaffolds.push(name)
+    }
+  }
+
+  expect propose(backlog).appeal?.sum == 40_000
 }

@@ -1,6 +1,6 @@
 #!/bin/sh
 # Plans a backlog far larger than a cathedral's: 10,000 defects, 300 scaffolds, 50 gifts and
-# 3,000 part payments for scaffolds.
+# 3,000 part payments for scaffolds. Then it does so again, short of money.
 set -e
 
 awk 'BEGIN {
@@ -36,3 +36,17 @@ test "$(grep -c '^  d[0-9]' plan)" = 10000
 test "$("$PROGRAM" backlog | grep -c '^d[0-9]')" = 10000
 "$PROGRAM" show d9999 > /dev/null
 "$PROGRAM" funds > /dev/null
+
+# With most of the budget withdrawn, there's a shortfall that other jobs' gifts can lower.
+heading=reference,date,fund,amount,purpose
+printf '%s\n' $heading budget,2026-01-01,general,400000, > money.csv
+"$PROGRAM" add --replace money.csv
+"$PROGRAM" plan 2027 > plan
+grep -q '^  That takes the gifts that come with: d[0-9]' plan
+
+# Adding the sum that it asks for clears it.
+sum=$(sed -n '1s/^SHORTFALL: urgent safety work needs £\(.*\) more in 2027$/\1/p' plan | tr -d ,)
+printf '%s\n' $heading "appeal,2026-08-01,appeal,$sum," > money.csv
+"$PROGRAM" add money.csv
+"$PROGRAM" plan 2027 > plan
+head -n 1 plan | grep -q '^Work for 2027'
