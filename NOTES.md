@@ -1,7 +1,7 @@
 # Notes
 
 ## Open questions about the spec
-None.
+- On a large backlog, the table could in principle come to less than the best sum that's found, though no trial has shown it. Adding the table's total might then not clear the shortfall. Rules 9 and 10 are kept, and the table gives way: the plan is made again so that its rows come to at least the sum, even if it then funds less. Is that the right one to give up?
 
 ## Rules that must always hold
 1. A defect stays open until someone closes it or records its repair, even if a new survey leaves it out.
@@ -12,6 +12,8 @@ None.
 6. Nothing is counted twice or half saved: adding a file again, or adopting a year's plan again, counts once, and a run that fails changes nothing.
 7. While a payment for a scaffold counts, no plan asks for that money again. README.md says when one counts.
 8. A payment that doesn't count never lowers a cost or hides a shortfall.
+9. Adding the sum on the SHORTFALL line, as unrestricted money, always gives that year a plan with no shortfall.
+10. That sum is never above the table's "Short by" total. With up to six open defects, a penny less is never enough.
 
 ## Other rules
 - Names ignore case and spacing, and are shown in lower case.
@@ -26,6 +28,7 @@ None.
 - A job's worth is its yearly rise, plus 10% of its cost if it's routine, 30% if soon or 60% if urgent, 20% more for safety and 10% more for each deferral, plus 10% of its share of its cheapest scaffold. Of two equally cheap scaffolds, the first that's listed counts as the cheapest.
 - A restricted gift may pay for a scaffold, up to all of it, if that scaffold is the cheapest way to reach a job of the gift's purpose that's done from it. Other jobs then share it for nothing.
 - While urgent safety work is short of money, other work goes ahead only with money that the safety work can't use. The rest is held for it, even if that leaves an urgent leak unmended.
+- The jobs that a smaller sum relies on are named even if the plan already funds them. They're sorted by character, so "bay 10" comes before "bay 2". With more money than the sum, the plan may choose other jobs.
 - Nothing ranks one danger above another, so when the money won't cover all the urgent safety items, the plan aims to fund as many as it can.
 - A plan may spend all the money that's recorded and unspent, and uses gifts before unrestricted money. It keeps no reserve, and doesn't save up for next year.
 - Adopting a plan spends and commits nothing: only recorded work does. A plan can be adopted for next year at the latest, and adopting a year again replaces its decisions.

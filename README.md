@@ -85,13 +85,31 @@ The book can't tell when a scaffold comes down, so this rule has limits:
 - **It doesn't know what a bill covered.** Extra weeks of hire count toward the price like any other
   payment.
 
+## The sum to appeal for
+
+The `SHORTFALL` line gives the least new unrestricted money with which that year's plan would fund
+all the urgent safety work, if it came before any more work was recorded. Add that much, and the plan
+has no shortfall. If no new money is needed, the plan funds all that work.
+
+The sum is never above the table's "Short by" total. It can be less, since another job may bring its
+gift to a scaffold, or one scaffold may do for two. The plan then says so, and names any other jobs
+that the sum relies on:
+
+    These rows come to £22,000, but planning again with £9,000 more covers them.
+    That takes the gifts that come with: window.
+
+- **With up to six open defects, the sum is exactly the least.** A penny less isn't enough.
+- **With more, it's the best that a limited search finds.** It's always enough, but a smaller sum
+  might do, and a named job might be needless on other scaffolds. In over 1,000 trial backlogs of
+  12 to 120 defects it was the least every time. Expect it to miss more often among thousands.
+
 ## How it chooses
 
 It funds as many urgent safety jobs as it can, then as many other urgent ones, and then the work
 that's worth most. A job is worth more if it's worsening quickly, pressing, unsafe, hard to reach or
 often put off. NOTES.md has the figures. This is a search, and it can miss the very best plan: on
 small test backlogs it finds that at least 95 times in 100. A plan takes about a second for 2,000
-defects, and up to about ten for 10,000.
+defects, and up to about ten for 10,000. Looking for the sum to appeal for adds up to about a second.
 
 ## How far it's checked
 
@@ -113,6 +131,8 @@ failed, the program would stop, and print and save nothing.
 - Each scaffold that's used is costed exactly once, at its price less what's already paid, or £0.
 - Each urgent safety job is funded or a shortfall, and money that a shortfall could use is all kept
   for urgent safety work.
+- A shortfall has a sum to appeal for, which is no more than its table's total. With that sum added,
+  there's a way to fund all the urgent safety work that keeps the rules above.
 
 **Only tested**
 - Reading the sheets, and all that's printed, including that a shortfall comes first.
@@ -124,5 +144,7 @@ failed, the program would stop, and print and save nothing.
   is compared with a model, on drawn histories of findings, closures and bills.
 - That the search finds good plans, and reports no needless shortfall. It's compared with a model
   that tries every plan for six defects.
+- That the next plan does fund that work once the sum is added, that the sum is the least, and that
+  each named job is needed. The last two are compared with the same model, on six and ten defects.
 - That a row counts once, that a failed or interrupted run changes nothing, and that two runs at
   once lose nothing.
