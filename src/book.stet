@@ -40,7 +40,20 @@ pub fn Book.is_open(self, name: Str) -> Bool { @defects.get(name) is some(it) an
 // Returns the scaffolds that reach a defect, cheapest first. The first is the defect's own: the
 // one that it would need if it were mended alone.
 pub fn Book.ways_up(self, finding: Finding) -> List<Text> {
+  claim is_permutation(result, finding.scaffolds)
+  claim if result.first() is some(own) { @is_cheapest_way(own, finding) }
+
   finding.scaffolds.sorted_by(name => @scaffolds[name].cost)
+}
+
+// The scaffold reaches the defect, and none that does has a lower full price.
+pub spec fn Book.is_cheapest_way(self, scaffold: Str, finding: Finding) -> Bool {
+  (any way in finding.scaffolds { way == scaffold }) and every way in finding.scaffolds {
+    way == scaffold
+      or @scaffolds.get(scaffold) is some(chosen)
+        and @scaffolds.get(way) is some(other)
+        and chosen.cost <= other.cost
+  }
 }
 
 // Adds up the payments, from any fund, that count toward a scaffold in that year's plan.
@@ -133,11 +146,19 @@ pub fn Book.add_receipt(
 // Records completed work. Paying for a repair closes the defect, and withdrawing that payment
 // takes the closure back.
 pub fn Book.add_payment(edit self, fund_name: Str, payment: Payment, may_replace: Bool) -> Outcome {
-  // A gift only pays for a defect that a survey has listed under the gift's purpose.
   claim if succeeds and result != :unchanged and payment.amount > 0 {
-    (old @funds).get(fund_name) is some(fund)
-      and (old @defects).get(payment.defect) is some(defect)
-      and if fund.purpose is some(purpose) { defect.findings.any(it => it.purposes.has(purpose)) }
+    (old self).allows(fund_name, payment)
+  }
+
+  // What's recorded is the payment that was allowed, and only in that fund.
+  claim if succeeds and payment.amount > 0 {
+    @funds.get(fund_name) is some(fund) and fund.payments.has(payment)
+  }
+
+  claim every name, fund in @funds {
+    (old @funds).get(name) is some(before) and every it in fund.payments {
+      before.payments.has(it) or (name == fund_name and it == payment)
+    }
   }
 
   claim every other: Text {
@@ -161,6 +182,20 @@ pub fn Book.add_payment(edit self, fund_name: Str, payment: Payment, may_replace
   }
 
   outcome
+}
+
+// A gift only pays for a purpose that the defect had on the day of the work, and for no scaffold
+// but the cheapest that reached it then.
+spec fn Book.allows(self, fund_name: Str, payment: Payment) -> Bool {
+  fund = @funds.get(fund_name) else return false
+  defect = @defects.get(payment.defect) else return false
+  any finding in defect.findings {
+    defect.stood_on(payment.date, finding)
+      and if fund.purpose is some(purpose) {
+        finding.purposes.has(purpose)
+          and if payment.scaffold is some(scaffold) { @is_cheapest_way(scaffold, finding) }
+      }
+  }
 }
 
 fn Book.expect_allowed(self, fund: Str, restriction: Text?, defect: Defect, payment: Payment) {

@@ -1,4 +1,4 @@
-import ./samples { found }
+import ./samples { day, found }
 
 // Has a tower, and a gutter that was found in 2021.
 fn sample_book() -> Book {
@@ -36,4 +36,46 @@ test "a finding can only name scaffolds that have a price" {
   var book = sample_book()
   finding = Finding { ..found("2026-05-01"), scaffolds: ["tower", "spire"] }
   expect book.add_finding("vane", finding, false) fails :unknown_scaffold("spire")
+}
+
+// The window was under a gift for glass, from the tower, only between the surveys of 2021 and 2024.
+fn book_with_gift() -> Book {
+  var book = sample_book()
+  _ = book.add_scaffold("hoist", Scaffold { description: "Hoist", cost: 100 }, false)
+  receipt = Receipt { reference: "legacy", date: day("2016-01-01"), amount: 1_000 }
+  _ = book.add_receipt("smith", "glass", receipt, false)
+  glazing = Finding { ..found("2021-05-01"), scaffolds: ["tower"], purposes: ["glass"] }
+  for finding in [
+    Finding { ..found("2024-05-01"), scaffolds: ["hoist"] },
+    glazing,
+    found("2016-05-01"),
+  ] {
+    _ = book.add_finding("window", finding, false)
+  }
+
+  book
+}
+
+fn bill(date: Str, scaffold: Text?) -> Payment {
+  Payment { reference: "inv-1", date: day(date), defect: "window", scaffold, amount: 10 }
+}
+
+test "a gift pays only while the survey that lists its purpose is the latest" {
+  var book = book_with_gift()
+  scaffold: Text? = each(none, "tower")
+  expect book.add_payment(
+    "smith",
+    bill(each("2021-04-30", "2024-05-01"), scaffold),
+    false,
+  ) fails :outside_purpose("smith", "glass")
+  expect book.add_payment("smith", bill(each("2021-05-01", "2024-04-30"), scaffold), false)
+    == :added
+}
+
+test "a gift doesn't pay for a scaffold that only a later survey lists" {
+  var book = book_with_gift()
+  expect book.add_payment("smith", bill("2022-01-01", "hoist"), false) fails :not_own_scaffold(
+    "hoist",
+    "window",
+  )
 }

@@ -24,6 +24,16 @@ pub fn Finding.rank(self) -> (Date, Bool, Int, Int) {
   (@date, @is_urgent_safety(), -Int(@priority), @cost)
 }
 
+// The same order, spelled out for claims.
+pub spec fn Finding.supersedes(self, other: Finding) -> Bool {
+  if @date != other.date { return @date > other.date }
+  if @is_danger() != other.is_danger() { return @is_danger() }
+  if @priority != other.priority { return @priority == :urgent or other.priority == :routine }
+  @cost > other.cost
+}
+
+pub spec fn Finding.is_danger(self) -> Bool { @priority == :urgent and @is_safety }
+
 // Sorts the gravest first.
 pub fn Finding.gravity(self) -> (Int, Bool) { (Int(@priority), not @is_safety) }
 
@@ -65,13 +75,25 @@ fn Defect.is_found_after(self, date: Date) -> Bool { @findings.any(finding => fi
 
 pub fn Defect.latest(self) -> read Finding {
   claim @findings.has(result) and every finding in @findings { finding.date <= result.date }
+  claim every finding in @findings { not finding.supersedes(result) }
 
   @findings.max_by(finding => finding.rank()) else panic("a defect has a finding")
 }
 
 // Returns the finding that was the latest on that day.
 pub fn Defect.as_of(self, date: Date) -> Finding? {
+  claim match result {
+    some(finding) => @findings.has(finding) and @stood_on(date, finding)
+    none => every finding in @findings { finding.date > date }
+  }
+
   @findings.filter(finding => finding.date <= date).max_by(finding => finding.rank())
+}
+
+// The finding had been made by that day, and hadn't yet been superseded.
+pub spec fn Defect.stood_on(self, day: Date, finding: Finding) -> Bool {
+  finding.date <= day
+    and every other in @findings { other.date > day or not other.supersedes(finding) }
 }
 
 // Says whether the defect has stayed open ever since this finding.

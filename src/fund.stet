@@ -61,6 +61,10 @@ pub fn Fund.receive(edit self, receipt: Receipt) {
 
 // Adds a payment, or replaces the one with the same key. A payment of nothing withdraws that one.
 pub fn Fund.pay(edit self, payment: Payment) {
+  claim @receipts == old @receipts
+  claim every it in @payments { it == payment or (old @payments).has(it) }
+  claim if succeeds and payment.amount > 0 { @payments.has(payment) }
+
   key = payment.key()
   var payments = @payments.filter(it => it.key() != key)
   if payment.amount > 0 { payments.push(payment) }
