@@ -1,6 +1,6 @@
 // The fabric book: all that the committee has recorded, and the only ways to change it.
 import json { Json }
-import time { Year }
+import time { Date, Year }
 import ./defect { Cause, Closure, Decision, Defect, Finding }
 import ./fund { Fund, Payment, Receipt }
 import ./money { Pence }
@@ -58,6 +58,8 @@ pub spec fn Book.is_cheapest_way(self, scaffold: Str, finding: Finding) -> Bool 
 
 // Adds up the payments, from any fund, that count toward a scaffold in that year's plan.
 pub fn Book.paid_toward(self, scaffold: Str, year: Year) -> Int {
+  claim result == @already_paid(scaffold, year)
+
   var total = 0
   for _, fund in @funds {
     for payment in fund.payments {
@@ -66,6 +68,21 @@ pub fn Book.paid_toward(self, scaffold: Str, year: Year) -> Int {
   }
 
   total
+}
+
+pub spec fn Book.already_paid(self, scaffold: Str, year: Int) -> Int {
+  @funds.values().sum(fund => {
+    fund.payments.sum(it => if @counts_toward(scaffold, year, it) { it.amount } else { 0 })
+  })
+}
+
+// It's for that scaffold and no older than the year before, and its defect has been open on every
+// day since.
+pub spec fn Book.counts_toward(self, scaffold: Str, year: Int, payment: Payment) -> Bool {
+  payment.scaffold == scaffold
+    and year - payment.date.year <= 1
+    and @defects.get(payment.defect) is some(defect)
+    and every day: Date { day < payment.date or defect.is_open_on(day) }
 }
 
 // The book can't tell when a scaffold comes down, so this stands in for knowing that it's still up.

@@ -110,7 +110,7 @@ pub fn Defect.is_open_since(self, date: Date) -> Bool {
 }
 
 // It had been found by that day, and found again after each closure up to then.
-spec fn Defect.is_open_on(self, day: Date) -> Bool {
+pub spec fn Defect.is_open_on(self, day: Date) -> Bool {
   (any it in @findings { it.date <= day }) and every closure in @closures {
     day < closure.date or any it in @findings { closure.date < it.date and it.date <= day }
   }
