@@ -2,7 +2,7 @@
 // Jobs, scaffolds and pots refer to each other by their positions in the Backlog's lists.
 import time { Year }
 import ./book { Book }
-import ./defect { Finding }
+import ./defect { Defect, Finding }
 import ./money { Pence }
 import ./refusal { Refusal }
 import ./trend { Trend, trend_of }
@@ -49,6 +49,21 @@ pub fn Backlog.of(book: Book, year: Year) -> Backlog {
     }
   }
 
+  // Nothing else is, and none is there twice.
+  claim if succeeds {
+    result.jobs.map(job => job.name) == book.defects.keys().filter(name => book.is_open(name))
+  }
+
+  claim if succeeds {
+    every job in result.jobs {
+      book.defects.get(job.name) is some(defect) and job.stands_for(defect, year)
+    }
+  }
+
+  claim if succeeds {
+    result.year == year and result.has_scaffolds_of(book) and result.has_money_of(book)
+  }
+
   scaffolds = book.scaffolds.map((name, it) => Access {
     name,
     description: it.description,
@@ -76,6 +91,29 @@ pub fn Backlog.of(book: Book, year: Year) -> Backlog {
   share_access(edit jobs, scaffolds)
   urgent_safety = positions(jobs).filter(at => jobs[at].is_urgent_safety())
   Backlog { year, jobs, scaffolds, pots, urgent_safety }
+}
+
+// It's priced at the latest estimate, plus the yearly rise for each year since.
+spec fn Job.stands_for(self, defect: Defect, year: Int) -> Bool {
+  @finding == defect.latest()
+    and @trend == trend_of(defect)
+    and @cost == @finding.cost + @trend.yearly * (year - @finding.date.year)
+}
+
+spec fn Backlog.has_scaffolds_of(self, book: Book) -> Bool {
+  @scaffolds.map(it => it.name) == book.scaffolds.keys() and every it in @scaffolds {
+    book.scaffolds.get(it.name) is some(listed)
+      and it.cost == listed.cost
+      and it.paid == book.already_paid(it.name, @year)
+  }
+}
+
+spec fn Backlog.has_money_of(self, book: Book) -> Bool {
+  @pots.map(it => it.name) == book.funds.keys() and every pot in @pots {
+    book.funds.get(pot.name) is some(fund)
+      and pot.purpose == fund.purpose
+      and pot.balance == fund.receipts.sum(it => it.amount) - fund.payments.sum(it => it.amount)
+  }
 }
 
 fn share_access(edit jobs: List<Job>, scaffolds: [Access]) {
