@@ -17,6 +17,9 @@ pub type Allocation {
 // Pays as much of each bill as it can without taking anything from the bills before it. Gifts are
 // used first, since unrestricted money can do more in a later year.
 pub fn allocate(bills: [Bill], balances: [Int], unrestricted: [Size]) -> Allocation {
+  claim result.shares.size == balances.size and result.unpaid.size == bills.size
+  claim are_permitted(result.shares, bills, unrestricted)
+
   var allocation = Allocation {
     shares: List.filled(balances.size, []),
     spare: copy balances,
@@ -25,37 +28,62 @@ pub fn allocate(bills: [Bill], balances: [Int], unrestricted: [Size]) -> Allocat
   }
 
   for at, bill in bills {
+    invariant are_permitted(allocation.shares, bills, unrestricted)
+
     var due = bill.amount
-    while due > 0 and allocation.find_chain(bills, bill) is some(chain) {
-      due -= allocation.pay_by_chain(chain, at, due)
+    while due > 0 and allocation.find_chain(bills, at) is some(chain) {
+      invariant are_permitted(allocation.shares, bills, unrestricted)
+
+      due -= allocation.pay_by_chain(chain, due)
     }
 
-    for fund in unrestricted { due -= allocation.pay_from_spare(fund, at, due) }
+    for fund in unrestricted {
+      invariant are_permitted(allocation.shares, bills, unrestricted)
+
+      due -= allocation.pay_from_spare(fund, at, due)
+    }
+
     allocation.unpaid.push(due)
   }
 
   allocation
 }
 
+// A fund has shares only in the bills that it may pay.
+pub spec fn are_permitted(shares: [List<Share>], bills: [Bill], unrestricted: [Size]) -> Bool {
+  every fund in 0..shares.size {
+    every share in shares[fund] {
+      share.bill < bills.size and (unrestricted.has(fund) or bills[share.bill].gifts.has(fund))
+    }
+  }
+}
+
 // A link's gift pays the new bill or, if it `relieves` an earlier link, takes over one of that
 // gift's shares, which frees as much there.
-type Link { gift: Size, relieves: Relief? }
+type Link { gift: Size, bill: Size, relieves: Relief? }
 type Relief { link: Size, share: Size }
 
+spec fn Link.is_permitted(self, bills: [Bill]) -> Bool {
+  @bill < bills.size and bills[@bill].gifts.has(@gift)
+}
+
 // Searches breadth first, and stops when the last link is a gift with money to spare.
-fn Allocation.find_chain(edit self, bills: [Bill], bill: Bill) -> List<Link>? {
-  if bill.gifts.all(gift => @is_spent_out[gift]) { return none }
+fn Allocation.find_chain(edit self, bills: [Bill], bill: Size) -> List<Link>? {
+  claim @shares == old @shares and @spare == old @spare and @unpaid == old @unpaid
+  claim if result is some(links) {
+    every link in links { link.is_permitted(bills) }
+  }
+
+  if bills[bill].gifts.all(gift => @is_spent_out[gift]) { return none }
   for edit is_linked in @is_linked { is_linked = false }
   var links = List<Link>(), next = 0
-  if @add_links(edit links, bill.gifts, none) { return links }
+  if @add_links(edit links, bills, bill, none) { return links }
   while next < links.size {
     gift = links[next].gift
     for at in 0..@shares[gift].size {
       share = @shares[gift][at]
       relief = Relief { link: next, share: at }
-      if share.amount > 0 and @add_links(edit links, bills[share.bill].gifts, relief) {
-        return links
-      }
+      if share.amount > 0 and @add_links(edit links, bills, share.bill, relief) { return links }
     }
 
     next += 1
@@ -69,13 +97,14 @@ fn Allocation.find_chain(edit self, bills: [Bill], bill: Bill) -> List<Link>? {
 fn Allocation.add_links(
   edit self,
   edit links: List<Link>,
-  gifts: [Size],
+  bills: [Bill],
+  bill: Size,
   relieves: Relief?,
 ) -> Bool {
-  for gift in gifts {
+  for gift in bills[bill].gifts {
     if @is_spent_out[gift] or @is_linked[gift] { continue }
     @is_linked[gift] = true
-    links.push(Link { gift, relieves })
+    links.push(Link { gift, bill, relieves })
     if @spare[gift] > 0 { return true }
   }
 
@@ -94,18 +123,26 @@ fn Allocation.capacity(self, links: [Link]) -> Int {
 }
 
 // Works back from the last link, so that each gift is relieved before it pays.
-fn Allocation.pay_by_chain(edit self, links: [Link], bill: Size, due: Int) -> Int {
+fn Allocation.pay_by_chain(edit self, links: [Link], due: Int) -> Int {
+  claim @shares.size == (old @shares).size and @unpaid == old @unpaid
+  claim every fund in 0..@shares.size {
+    every share in @shares[fund] {
+      (any it in (old @shares)[fund] { it.bill == share.bill })
+        or any link in links { link.gift == fund and link.bill == share.bill }
+    }
+  }
+
   amount = min(due, @capacity(links))
   var link = links[links.size - 1]
   while link.relieves is some(relief) {
     relieved = links[relief.link]
-    _ = @pay_from_spare(link.gift, @shares[relieved.gift][relief.share].bill, amount)
+    _ = @pay_from_spare(link.gift, link.bill, amount)
     @shares[relieved.gift][relief.share].amount -= amount
     @spare[relieved.gift] += amount
     link = relieved
   }
 
-  @pay_from_spare(link.gift, bill, amount)
+  @pay_from_spare(link.gift, link.bill, amount)
 }
 
 fn Allocation.pay_from_spare(edit self, fund: Size, bill: Size, due: Int) -> Int {
