@@ -64,6 +64,8 @@ pub fn Backlog.of(book: Book, year: Year) -> Backlog {
     result.year == year and result.has_scaffolds_of(book) and result.has_money_of(book)
   }
 
+  claim if succeeds { result.is_consistent() }
+
   scaffolds = book.scaffolds.map((name, it) => Access {
     name,
     description: it.description,
@@ -74,6 +76,10 @@ pub fn Backlog.of(book: Book, year: Year) -> Backlog {
   pots = book.funds.map((name, it) => Pot { name, purpose: it.purpose, balance: it.balance() })
   var jobs = List<Job>()
   for name, defect in book.defects {
+    invariant every job in jobs {
+      are_ways_up(job.ways_up, job.finding, scaffolds) and are_gifts(job.gifts, job.finding, pots)
+    }
+
     if not defect.is_open() { continue }
     finding = defect.latest()
     trend = trend_of(defect)
@@ -83,13 +89,13 @@ pub fn Backlog.of(book: Book, year: Year) -> Backlog {
       cost: cost_in(year, name, finding, trend),
       trend,
       times_put_off: defect.times_put_off_before(year),
-      ways_up: book.ways_up(finding).map(way => position_of(way, scaffolds)),
+      ways_up: ways_up_for(finding, book, scaffolds),
       gifts: gifts_for(finding, pots),
     })
   }
 
   share_access(edit jobs, scaffolds)
-  urgent_safety = positions(jobs).filter(at => jobs[at].is_urgent_safety())
+  urgent_safety = urgent_safety_among(jobs)
   Backlog { year, jobs, scaffolds, pots, urgent_safety }
 }
 
@@ -116,7 +122,44 @@ spec fn Backlog.has_money_of(self, book: Book) -> Bool {
   }
 }
 
+// The positions that it keeps agree with the findings, which is what the costing relies on.
+pub spec fn Backlog.is_consistent(self) -> Bool {
+  (every job in @jobs { are_ways_up(job.ways_up, job.finding, @scaffolds) })
+    and (every job in @jobs { are_gifts(job.gifts, job.finding, @pots) })
+    and are_dangers(@urgent_safety, @jobs)
+    and every pot in @pots { pot.balance >= 0 }
+}
+
+// They're the scaffolds that the finding lists, and none is cheaper than the first.
+pub spec fn are_ways_up(ways: [Size], finding: Finding, scaffolds: [Access]) -> Bool {
+  (every way in ways {
+    way < scaffolds.size and finding.scaffolds.has(scaffolds[way].name)
+  })
+    and (every name in finding.scaffolds {
+      any way in ways { scaffolds[way].name == name }
+    })
+    and every way in ways { scaffolds[ways[0]].cost <= scaffolds[way].cost }
+}
+
+// They're just the pots that were given for one of the finding's purposes.
+pub spec fn are_gifts(gifts: [Size], finding: Finding, pots: [Pot]) -> Bool {
+  (every gift in gifts { gift < pots.size }) and every at, pot in pots {
+    gifts.has(at) == (pot.purpose is some(purpose) and finding.purposes.has(purpose))
+  }
+}
+
+// They're just the urgent safety jobs, each once.
+pub spec fn are_dangers(dangers: [Size], jobs: [Job]) -> Bool {
+  (every at in dangers { at < jobs.size }) and every at, job in jobs {
+    dangers.count_of(at) == if job.finding.is_danger() { 1 } else { 0 }
+  }
+}
+
 fn share_access(edit jobs: List<Job>, scaffolds: [Access]) {
+  claim jobs.size == (old jobs).size and every at, job in jobs {
+    job == Job { ..(old jobs)[at], access_share: job.access_share }
+  }
+
   var owners = Map<Size, Int>()
   for job in jobs {
     if job.own_scaffold() is some(own) { owners.increment(own) }
@@ -136,12 +179,27 @@ fn cost_in(year: Year, name: Str, finding: Finding, trend: Trend) -> Pence {
     else fail Refusal.too_costly(name, year)
 }
 
+fn ways_up_for(finding: Finding, book: Book, scaffolds: [Access]) -> List<Size> {
+  proved require every it in scaffolds { book.scaffolds.get(it.name)?.cost == it.cost }
+  claim are_ways_up(result, finding, scaffolds)
+
+  book.ways_up(finding).map(way => position_of(way, scaffolds))
+}
+
 fn position_of(name: Str, scaffolds: [Access]) -> Size {
   scaffolds.find_where(it => it.name == name) else panic("a finding's scaffolds are in the book")
 }
 
 fn gifts_for(finding: Finding, pots: [Pot]) -> List<Size> {
+  claim are_gifts(result, finding, pots)
+
   positions(pots).filter(at => pots[at].purpose is some(purpose) and finding.purposes.has(purpose))
+}
+
+fn urgent_safety_among(jobs: [Job]) -> List<Size> {
+  claim are_dangers(result, jobs)
+
+  positions(jobs).filter(at => jobs[at].is_urgent_safety())
 }
 
 pub fn positions<T>(items: [T]) -> List<Size> { List.filled_by(items.size, at => at) }
