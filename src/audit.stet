@@ -3,6 +3,7 @@
 import ./appeal { Appeal }
 import ./backlog { Backlog, Pot, positions }
 import ./plan { Charge, Item, Plan }
+import ./rules
 
 pub fn is_sound(backlog: Backlog, plan: Plan) -> Bool {
   jobs_are_reached_and_costed(backlog, plan)
@@ -39,6 +40,8 @@ fn jobs_are_reached_and_costed(backlog: Backlog, plan: Plan) -> Bool {
 }
 
 fn scaffolds_are_costed_once(backlog: Backlog, plan: Plan) -> Bool {
+  claim if rules.costs_each_scaffold_once(backlog, plan.picks, plan.charges) { result }
+
   positions(backlog.scaffolds).all(at => {
     users = plan.picks.filter(pick => pick.scaffold == at)
     if users.is_empty() {

@@ -2,6 +2,7 @@
 import ./allocation { Bill, allocate }
 import ./backlog { Backlog, Job, positions }
 import ./money { Pence }
+import ./rules
 
 pub data Choice {
   jobs: Set<Size> = Set(),
@@ -32,6 +33,8 @@ pub data Plan {
 
 // Costs a choice, whether or not it's affordable.
 pub fn Plan.of(backlog: Backlog, choice: Choice) -> Plan {
+  claim rules.costs_each_scaffold_once(backlog, result.picks, result.charges)
+
   picks = picks_for(backlog, choice)
   charges = charges_for(backlog, picks)
   sponsors = scaffold_gifts(backlog, picks)
@@ -86,6 +89,8 @@ fn scaffolds_used(picks: [Pick]) -> Set<Size> {
 }
 
 fn picks_for(backlog: Backlog, choice: Choice) -> List<Pick> {
+  claim are_funded_first(result)
+
   var picks = List<Pick>()
   for job in choice.jobs {
     picks.push(Pick {
@@ -106,6 +111,12 @@ fn picks_for(backlog: Backlog, choice: Choice) -> List<Pick> {
   picks
 }
 
+spec fn are_funded_first(picks: [Pick]) -> Bool {
+  every at, pick in picks {
+    not pick.is_funded or every earlier in picks[..at] { earlier.is_funded }
+  }
+}
+
 // Returns none for a job that's done from the ground.
 fn cheapest_way(job: Job, scaffolds: Set<Size>) -> Size? {
   if job.ways_up.is_empty() { return none }
@@ -113,8 +124,17 @@ fn cheapest_way(job: Job, scaffolds: Set<Size>) -> Size? {
 }
 
 fn charges_for(backlog: Backlog, picks: [Pick]) -> List<Charge> {
+  proved require are_funded_first(picks)
+  claim rules.costs_each_scaffold_once(backlog, picks, result)
+
   var charges = List<Charge>(), stages = Map<Size, Stage>()
-  for pick in picks {
+  for at, pick in picks {
+    invariant every charge in charges { charge.item is :repair(_) }
+    invariant every scaffold: Size { stages.has(scaffold) == rules.is_used(picks[..at], scaffold) }
+    invariant every scaffold, stage in stages {
+      (stage != :shortfall) == rules.is_up(picks[..at], scaffold)
+    }
+
     job = backlog.jobs[pick.job]
     stage = stage_of(job, pick)
     charges.push(Charge { item: :repair(pick.job), stage, cost: job.cost })

@@ -5,6 +5,7 @@ import ./backlog { Backlog, positions }
 import ./draft { Draft }
 import ./offers { Offer }
 import ./plan { Choice, Item, Plan }
+import ./rules
 
 // How many sets of scaffolds to compare for the urgent safety work.
 const max_covers = 2_000
@@ -48,6 +49,9 @@ pub fn propose(backlog: Backlog, appeal_effort: Int = max_appeal_effort) -> Prop
 }
 
 fn best_from(backlog: Backlog, start: Draft, ranked: [Offer], effort_limit: Int) -> Plan {
+  // These hold before the audit has looked.
+  claim rules.costs_each_scaffold_once(backlog, result.picks, result.charges)
+
   var draft = search(backlog, start, ranked, effort_limit)
 
   // One job can make room for another that was turned down, by bringing a scaffold or a gift.
