@@ -61,6 +61,8 @@ fn is_charged(plan: Plan, item: Item, cost: Int, is_funded: Bool) -> Bool {
 }
 
 fn gifts_keep_their_purpose(backlog: Backlog, plan: Plan) -> Bool {
+  claim if backlog.is_consistent() and rules.keeps_gifts_to_their_purpose(backlog, plan) { result }
+
   plan.grants.all(grant => may_pay(backlog, plan, grant.pot, plan.charges[grant.charge]))
 }
 

@@ -1,5 +1,5 @@
 // A year's plan, and how one is costed from a choice of jobs and scaffolds.
-import ./allocation { Bill, allocate }
+import ./allocation { Bill, Share, allocate }
 import ./backlog { Backlog, Job, positions }
 import ./money { Pence }
 import ./rules
@@ -34,6 +34,7 @@ pub data Plan {
 // Costs a choice, whether or not it's affordable.
 pub fn Plan.of(backlog: Backlog, choice: Choice) -> Plan {
   claim rules.costs_each_scaffold_once(backlog, result.picks, result.charges)
+  claim if backlog.is_consistent() { rules.keeps_gifts_to_their_purpose(backlog, result) }
 
   picks = picks_for(backlog, choice)
   charges = charges_for(backlog, picks)
@@ -48,16 +49,24 @@ pub fn Plan.of(backlog: Backlog, choice: Choice) -> Plan {
 
   unrestricted = positions(backlog.pots).filter(pot => backlog.pots[pot].purpose is none)
   allocation = allocate(bills, backlog.pots.map(pot => pot.balance), unrestricted)
+  Plan { picks, charges, grants: grants_of(allocation.shares), unpaid: allocation.unpaid }
+}
+
+fn grants_of(shares: [List<Share>]) -> List<Grant> {
+  claim every grant in result {
+    grant.pot < shares.size and any share in shares[grant.pot] { share.bill == grant.charge }
+  }
+
   var grants = List<Grant>()
-  for pot, shares in allocation.shares {
-    for share in shares {
+  for pot, its_shares in shares {
+    for share in its_shares {
       if share.amount > 0 {
         grants.push(Grant { charge: share.bill, pot, amount: share.amount })
       }
     }
   }
 
-  Plan { picks, charges, grants, unpaid: allocation.unpaid }
+  grants
 }
 
 pub fn Plan.is_affordable(self) -> Bool { @shortfall() == @unpaid.sum() }
@@ -85,6 +94,8 @@ pub fn Plan.funded_jobs(self) -> List<Size> {
 pub fn Plan.scaffolds_up(self) -> Set<Size> { scaffolds_used(@picks) }
 
 fn scaffolds_used(picks: [Pick]) -> Set<Size> {
+  claim every scaffold: Size { result.has(scaffold) == rules.is_up(picks, scaffold) }
+
   Set.of(picks.filter_map(pick => if pick.is_funded { pick.scaffold } else { none }))
 }
 
@@ -170,6 +181,18 @@ fn stage_of(job: Job, pick: Pick) -> Stage {
 // Returns the gifts that may pay for each scaffold. A job that isn't going ahead brings no gift to
 // a scaffold that is.
 fn scaffold_gifts(backlog: Backlog, picks: [Pick]) -> List<List<Size>> {
+  claim every scaffold in 0..result.size {
+    every gift in result[scaffold] {
+      any pick in picks {
+        pick.scaffold == scaffold
+          and (pick.is_funded or not rules.is_up(picks, scaffold))
+          and backlog.jobs.get(pick.job) is some(job)
+          and job.gifts.has(gift)
+          and job.ways_up.first() == scaffold
+      }
+    }
+  }
+
   up = scaffolds_used(picks)
   var gifts = List.filled(backlog.scaffolds.size, List<Size>())
   for pick in picks {

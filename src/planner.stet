@@ -20,6 +20,7 @@ const max_appeal_effort = max_effort / 2
 pub data Proposal { plan: Plan, appeal: Appeal? }
 
 pub fn propose(backlog: Backlog, appeal_effort: Int = max_appeal_effort) -> Proposal {
+  proved require backlog.is_consistent()
   claim audit.is_sound(backlog, result.plan)
   claim audit.appeal_is_sound(backlog, result.plan, result.appeal)
 
@@ -51,6 +52,7 @@ pub fn propose(backlog: Backlog, appeal_effort: Int = max_appeal_effort) -> Prop
 fn best_from(backlog: Backlog, start: Draft, ranked: [Offer], effort_limit: Int) -> Plan {
   // These hold before the audit has looked.
   claim rules.costs_each_scaffold_once(backlog, result.picks, result.charges)
+  claim if backlog.is_consistent() { rules.keeps_gifts_to_their_purpose(backlog, result) }
 
   var draft = search(backlog, start, ranked, effort_limit)
 

@@ -1,7 +1,7 @@
 // The rules that the costing is proved to keep, for any choice of work. They never run, and share
 // no helper with the costing or the audit.
 import ./backlog { Backlog }
-import ./plan { Charge, Pick }
+import ./plan { Charge, Pick, Plan }
 
 // A scaffold that's used has one charge, for what's left to pay, and one that isn't has none. That
 // charge is a shortfall only if no funded job uses the scaffold.
@@ -24,4 +24,27 @@ pub spec fn is_used(picks: [Pick], scaffold: Size) -> Bool {
 
 pub spec fn is_up(picks: [Pick], scaffold: Size) -> Bool {
   any pick in picks { pick.scaffold == scaffold and pick.is_funded }
+}
+
+pub spec fn keeps_gifts_to_their_purpose(backlog: Backlog, plan: Plan) -> Bool {
+  every grant in plan.grants {
+    backlog.pots.get(grant.pot) is some(pot)
+      and plan.charges.get(grant.charge) is some(charge)
+      and if pot.purpose is some(purpose) { serves(backlog, plan.picks, charge, purpose) }
+  }
+}
+
+// It's for a repair that has the purpose, or for a scaffold that such a repair is done from, if
+// that's its cheapest. A job that isn't funded brings no gift to a scaffold that is.
+pub spec fn serves(backlog: Backlog, picks: [Pick], charge: Charge, purpose: Text) -> Bool {
+  match charge.item {
+    :repair(at) => backlog.jobs.get(at) is some(job) and job.finding.purposes.has(purpose)
+    :scaffold(at) => any pick in picks {
+      pick.scaffold == at
+        and (pick.is_funded or charge.stage == :shortfall)
+        and backlog.jobs.get(pick.job) is some(job)
+        and job.finding.purposes.has(purpose)
+        and job.ways_up.first() == at
+    }
+  }
 }
