@@ -1,4 +1,5 @@
 // Decides which funds pay which bills. This is a maximum flow, found one bill at a time.
+part proofs/allocation
 
 // `gifts` are the restricted funds that may pay it. Any unrestricted fund may, too.
 pub data Bill { amount: Int, gifts: [Size] }
@@ -20,6 +21,10 @@ pub fn allocate(bills: [Bill], balances: [Int], unrestricted: [Size]) -> Allocat
   claim result.shares.size == balances.size and result.unpaid.size == bills.size
   claim are_permitted(result.shares, bills, unrestricted)
 
+  // No money is made or lost: each fund's goes to bills or is spare, and each bill is paid or
+  // unpaid.
+  claim if are_amounts(bills, balances) { result.accounts_for(balances) and result.settles(bills) }
+
   var allocation = Allocation {
     shares: List.filled(balances.size, []),
     spare: copy balances,
@@ -29,16 +34,26 @@ pub fn allocate(bills: [Bill], balances: [Int], unrestricted: [Size]) -> Allocat
 
   for at, bill in bills {
     invariant are_permitted(allocation.shares, bills, unrestricted)
+    invariant allocation.unpaid.size == at
+    invariant if are_amounts(bills, balances) {
+      allocation.accounts_for(balances) and allocation.settles(bills[..at])
+    }
 
     var due = bill.amount
     while due > 0 and allocation.find_chain(bills, at) is some(chain) {
       invariant are_permitted(allocation.shares, bills, unrestricted)
+      invariant if are_amounts(bills, balances) {
+        allocation.accounts_for(balances) and allocation.is_paying(bills, at, due)
+      }
 
-      due -= allocation.pay_by_chain(chain, due)
+      due -= allocation.pay_by_chain(chain, at, due)
     }
 
     for fund in unrestricted {
       invariant are_permitted(allocation.shares, bills, unrestricted)
+      invariant if are_amounts(bills, balances) {
+        allocation.accounts_for(balances) and allocation.is_paying(bills, at, due)
+      }
 
       due -= allocation.pay_from_spare(fund, at, due)
     }
@@ -58,14 +73,48 @@ pub spec fn are_permitted(shares: [List<Share>], bills: [Bill], unrestricted: [S
   }
 }
 
-// A link's gift pays the new bill or, if it `relieves` an earlier link, takes over one of that
-// gift's shares, which frees as much there.
+pub spec fn are_amounts(bills: [Bill], balances: [Int]) -> Bool {
+  (every bill in bills { bill.amount >= 0 }) and every balance in balances { balance >= 0 }
+}
+
+pub spec fn Allocation.accounts_for(self, balances: [Int]) -> Bool {
+  @shares.size == balances.size
+    and @is_solvent()
+    and every fund in 0..balances.size { @money_of(fund) == balances[fund] }
+}
+
+pub spec fn Allocation.is_solvent(self) -> Bool {
+  @spare.size == @shares.size and every fund in 0..@shares.size {
+    @spare[fund] >= 0 and every share in @shares[fund] { share.amount >= 0 }
+  }
+}
+
+pub spec fn Allocation.money_of(self, fund: Int) -> Int {
+  (@shares.get(fund) else []).sum(share => share.amount) + (@spare.get(fund) else 0)
+}
+
+pub spec fn Allocation.settles(self, bills: [Bill]) -> Bool {
+  @unpaid.size == bills.size and every at: Size {
+    if at < bills.size {
+      @unpaid[at] >= 0 and paid_on(@shares, at) + @unpaid[at] == bills[at].amount
+    } else {
+      paid_on(@shares, at) == 0
+    }
+  }
+}
+
+pub spec fn paid_on(shares: [List<Share>], bill: Size) -> Int {
+  shares.sum(its_shares => part_for(its_shares, bill))
+}
+
+pub spec fn part_for(shares: [Share], bill: Size) -> Int {
+  shares.sum(share => if share.bill == bill { share.amount } else { 0 })
+}
+
+// A link's gift pays its `bill`. That's the new one, unless it `relieves` an earlier link. Then it
+// takes over one of that gift's shares, which frees as much there.
 type Link { gift: Size, bill: Size, relieves: Relief? }
 type Relief { link: Size, share: Size }
-
-spec fn Link.is_permitted(self, bills: [Bill]) -> Bool {
-  @bill < bills.size and bills[@bill].gifts.has(@gift)
-}
 
 // Searches breadth first, and stops when the last link is a gift with money to spare.
 fn Allocation.find_chain(edit self, bills: [Bill], bill: Size) -> List<Link>? {
@@ -74,13 +123,22 @@ fn Allocation.find_chain(edit self, bills: [Bill], bill: Size) -> List<Link>? {
     every link in links { link.is_permitted(bills) }
   }
 
+  claim if result is some(links) { lead_to(links, bill, @shares) }
+
   if bills[bill].gifts.all(gift => @is_spent_out[gift]) { return none }
   for edit is_linked in @is_linked { is_linked = false }
   var links = List<Link>(), next = 0
   if @add_links(edit links, bills, bill, none) { return links }
   while next < links.size {
+    invariant lead_to(links, bill, @shares)
+      and every link in links { @is_linked.get(link.gift) == true }
+
     gift = links[next].gift
     for at in 0..@shares[gift].size {
+      invariant lead_to(links, bill, @shares)
+        and every link in links { @is_linked.get(link.gift) == true }
+      invariant next < links.size and links[next].gift == gift
+
       share = @shares[gift][at]
       relief = Relief { link: next, share: at }
       if share.amount > 0 and @add_links(edit links, bills, share.bill, relief) { return links }
@@ -101,6 +159,16 @@ fn Allocation.add_links(
   bill: Size,
   relieves: Relief?,
 ) -> Bool {
+  claim (old links).is_prefix_of(links) and @shares == old @shares
+  claim if every link in old links { (old @is_linked).get(link.gift) == true } {
+    (every link in links { @is_linked.get(link.gift) == true })
+      and every at in (old links).size..links.size {
+        links[at].bill == bill
+          and links[at].relieves == relieves
+          and every earlier in 0..at { links[earlier].gift != links[at].gift }
+      }
+  }
+
   for gift in bills[bill].gifts {
     if @is_spent_out[gift] or @is_linked[gift] { continue }
     @is_linked[gift] = true
@@ -113,17 +181,32 @@ fn Allocation.add_links(
 
 // Returns the most that can be passed along the chain that ends in the last link.
 fn Allocation.capacity(self, links: [Link]) -> Int {
-  var link = links[links.size - 1], amount = @spare[link.gift]
-  while link.relieves is some(relief) {
-    link = links[relief.link]
-    amount = min(amount, @shares[link.gift][relief.share].amount)
+  claim result <= @spare[links[links.size - 1].gift]
+  claim if @is_solvent() { result >= 0 }
+  claim every bill: Size, amount: Int {
+    if lead_to(links, bill, @shares) and amount <= result {
+      can_pass(links, links.size - 1, @shares, amount)
+    }
   }
 
-  amount
+  var at = links.size - 1, most = @spare[links[at].gift]
+  while links[at].relieves is some(relief) {
+    invariant every bill: Size, amount: Int {
+      if lead_to(links, bill, @shares) and amount <= most and can_pass(links, at, @shares, amount) {
+        can_pass(links, links.size - 1, @shares, amount)
+      }
+    }
+
+    at = relief.link
+    most = min(most, @shares[links[at].gift][relief.share].amount)
+  }
+
+  most
 }
 
 // Works back from the last link, so that each gift is relieved before it pays.
-fn Allocation.pay_by_chain(edit self, links: [Link], due: Int) -> Int {
+fn Allocation.pay_by_chain(edit self, links: [Link], bill: Size, due: Int) -> Int {
+  proved require lead_to(links, bill, @shares) and due > 0
   claim @shares.size == (old @shares).size and @unpaid == old @unpaid
   claim every fund in 0..@shares.size {
     every share in @shares[fund] {
@@ -132,20 +215,43 @@ fn Allocation.pay_by_chain(edit self, links: [Link], due: Int) -> Int {
     }
   }
 
+  claim if (old self).is_solvent() { 0 <= result <= due and @has_paid(old self, bill, result) }
+
   amount = min(due, @capacity(links))
-  var link = links[links.size - 1]
-  while link.relieves is some(relief) {
-    relieved = links[relief.link]
-    _ = @pay_from_spare(link.gift, link.bill, amount)
-    @shares[relieved.gift][relief.share].amount -= amount
-    @spare[relieved.gift] += amount
-    link = relieved
+  var at = links.size - 1
+  while links[at].relieves is some(relief) {
+    invariant 0 <= at < links.size and @shares.size == (old @shares).size
+    invariant every earlier in 0..at {
+      @shares.get(links[earlier].gift) == (old @shares).get(links[earlier].gift)
+    }
+
+    invariant can_pass(links, at, old @shares, amount)
+    invariant if (old self).is_solvent() {
+      @has_paid(old self, bill, 0) and @spare[links[at].gift] >= amount
+    }
+
+    _ = @pay_from_spare(links[at].gift, links[at].bill, amount)
+    at = relief.link
+    @take_back(links[at].gift, relief.share, amount)
   }
 
-  @pay_from_spare(link.gift, link.bill, amount)
+  @pay_from_spare(links[at].gift, bill, amount)
+}
+
+fn Allocation.take_back(edit self, fund: Size, share: Size, amount: Int) {
+  claim if (old self).is_solvent() and 0 <= amount <= (old @shares)[fund][share].amount {
+    @has_paid(old self, (old @shares)[fund][share].bill, -amount)
+  }
+
+  @shares[fund][share].amount -= amount
+  @spare[fund] += amount
 }
 
 fn Allocation.pay_from_spare(edit self, fund: Size, bill: Size, due: Int) -> Int {
+  claim if (old self).is_solvent() and due >= 0 {
+    0 <= result <= due and @has_paid(old self, bill, result)
+  }
+
   amount = min(due, @spare[fund])
   if amount > 0 {
     @spare[fund] -= amount
