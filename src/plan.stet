@@ -1,5 +1,5 @@
 // A year's plan, and how one is costed from a choice of jobs and scaffolds.
-import ./allocation { Bill, Share, allocate }
+import ./allocation { Bill, Share, allocate, paid_on, part_for }
 import ./backlog { Backlog, Job, positions }
 import ./money { Pence }
 import ./rules
@@ -35,6 +35,7 @@ pub data Plan {
 pub fn Plan.of(backlog: Backlog, choice: Choice) -> Plan {
   claim rules.costs_each_scaffold_once(backlog, result.picks, result.charges)
   claim if backlog.is_consistent() { rules.keeps_gifts_to_their_purpose(backlog, result) }
+  claim if backlog.is_consistent() { rules.accounts_for_the_money(backlog, result) }
 
   picks = picks_for(backlog, choice)
   charges = charges_for(backlog, picks)
@@ -57,9 +58,38 @@ fn grants_of(shares: [List<Share>]) -> List<Grant> {
     grant.pot < shares.size and any share in shares[grant.pot] { share.bill == grant.charge }
   }
 
+  claim every grant in result { grant.amount > 0 }
+  spec none_is_negative = every its_shares in shares {
+    every share in its_shares { share.amount >= 0 }
+  }
+
+  claim if none_is_negative {
+    (every pot, its_shares in shares {
+      rules.given_by(result, pot) == its_shares.sum(it => it.amount)
+    }) and every charge: Size { rules.given_to(result, charge) == paid_on(shares, charge) }
+  }
+
   var grants = List<Grant>()
   for pot, its_shares in shares {
-    for share in its_shares {
+    invariant if none_is_negative {
+      every it: Size {
+        rules.given_to(grants, it) == paid_on(shares[..pot], it)
+          and rules.given_by(grants, it)
+            == if it < pot { shares[it].sum(share => share.amount) } else { 0 }
+      }
+    }
+
+    spec before = grants
+    for at, share in its_shares {
+      invariant if none_is_negative {
+        every it: Size {
+          rules.given_to(grants, it) == rules.given_to(before, it) + part_for(its_shares[..at], it)
+            and rules.given_by(grants, it)
+              == rules.given_by(before, it)
+                + if it == pot { its_shares[..at].sum(done => done.amount) } else { 0 }
+        }
+      }
+
       if share.amount > 0 {
         grants.push(Grant { charge: share.bill, pot, amount: share.amount })
       }

@@ -53,6 +53,7 @@ fn best_from(backlog: Backlog, start: Draft, ranked: [Offer], effort_limit: Int)
   // These hold before the audit has looked.
   claim rules.costs_each_scaffold_once(backlog, result.picks, result.charges)
   claim if backlog.is_consistent() { rules.keeps_gifts_to_their_purpose(backlog, result) }
+  claim if backlog.is_consistent() { rules.accounts_for_the_money(backlog, result) }
 
   var draft = search(backlog, start, ranked, effort_limit)
 

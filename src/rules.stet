@@ -1,7 +1,7 @@
 // The rules that the costing is proved to keep, for any choice of work. They never run, and share
 // no helper with the costing or the audit.
 import ./backlog { Backlog }
-import ./plan { Charge, Pick, Plan }
+import ./plan { Charge, Grant, Pick, Plan }
 
 // A scaffold that's used has one charge, for what's left to pay, and one that isn't has none. That
 // charge is a shortfall only if no funded job uses the scaffold.
@@ -47,4 +47,22 @@ pub spec fn serves(backlog: Backlog, picks: [Pick], charge: Charge, purpose: Tex
         and job.ways_up.first() == at
     }
   }
+}
+
+// No pot gives more than it has, and all of each charge is either granted or shown as unpaid.
+pub spec fn accounts_for_the_money(backlog: Backlog, plan: Plan) -> Bool {
+  (every grant in plan.grants { grant.amount > 0 })
+    and (every at, pot in backlog.pots { given_by(plan.grants, at) <= pot.balance })
+    and plan.unpaid.size == plan.charges.size
+    and every at, charge in plan.charges {
+      plan.unpaid[at] >= 0 and given_to(plan.grants, at) + plan.unpaid[at] == charge.cost
+    }
+}
+
+pub spec fn given_by(grants: [Grant], pot: Int) -> Int {
+  grants.sum(grant => if grant.pot == pot { grant.amount } else { 0 })
+}
+
+pub spec fn given_to(grants: [Grant], charge: Int) -> Int {
+  grants.sum(grant => if grant.charge == charge { grant.amount } else { 0 })
 }
