@@ -33,7 +33,10 @@ pub data Plan {
 
 // Costs a choice, whether or not it's affordable.
 pub fn Plan.of(backlog: Backlog, choice: Choice) -> Plan {
+  claim rules.costs_each_job_once(backlog, result.picks, result.charges)
   claim rules.costs_each_scaffold_once(backlog, result.picks, result.charges)
+  claim if backlog.is_consistent() { rules.picks_every_danger(backlog, result.picks) }
+  claim if backlog.is_consistent() { rules.reaches_each_job(backlog, result.picks) }
   claim if backlog.is_consistent() { rules.keeps_gifts_to_their_purpose(backlog, result) }
   claim if backlog.is_consistent() { rules.accounts_for_the_money(backlog, result) }
 
@@ -131,9 +134,16 @@ fn scaffolds_used(picks: [Pick]) -> Set<Size> {
 
 fn picks_for(backlog: Backlog, choice: Choice) -> List<Pick> {
   claim are_funded_first(result)
+  claim if backlog.is_consistent() { rules.picks_every_danger(backlog, result) }
+  claim if backlog.is_consistent() { rules.reaches_each_job(backlog, result) }
 
   var picks = List<Pick>()
   for job in choice.jobs {
+    invariant every pick in picks { pick.is_funded and rules.is_reached(backlog, pick) }
+    invariant every it: Size {
+      picks.count(pick => pick.job == it) == Int(choice.jobs.has(it) and not _rest.has(it))
+    }
+
     picks.push(Pick {
       job,
       scaffold: cheapest_way(backlog.jobs[job], choice.scaffolds),
@@ -142,11 +152,25 @@ fn picks_for(backlog: Backlog, choice: Choice) -> List<Pick> {
   }
 
   up = scaffolds_used(picks)
-  for job in backlog.urgent_safety {
+  for at, job in backlog.urgent_safety {
+    invariant every pick in picks {
+      rules.is_reached(backlog, pick) and (pick.is_funded or backlog.urgent_safety.has(pick.job))
+    }
+
+    invariant every it: Size {
+      picks.count(pick => pick.job == it)
+        == if choice.jobs.has(it) { 1 } else { backlog.urgent_safety[..at].count_of(it) }
+    }
+
     if choice.jobs.has(job) { continue }
     waiting = backlog.jobs[job]
     scaffold = cheapest_way(waiting, if waiting.is_reached_by(up) { up } else { choice.fallbacks })
     picks.push(Pick { job, scaffold, is_funded: false })
+  }
+
+  prove every job in backlog.urgent_safety { picks.count(pick => pick.job == job) > 0 }
+  prove if backlog.is_consistent() {
+    every at, job in backlog.jobs { job.finding.is_danger() == backlog.urgent_safety.has(at) }
   }
 
   picks
@@ -167,6 +191,7 @@ fn cheapest_way(job: Job, scaffolds: Set<Size>) -> Size? {
 fn charges_for(backlog: Backlog, picks: [Pick]) -> List<Charge> {
   proved require are_funded_first(picks)
   claim rules.costs_each_scaffold_once(backlog, picks, result)
+  claim rules.costs_each_job_once(backlog, picks, result)
 
   var charges = List<Charge>(), stages = Map<Size, Stage>()
   for at, pick in picks {

@@ -50,10 +50,8 @@ pub fn propose(backlog: Backlog, appeal_effort: Int = max_appeal_effort) -> Prop
 }
 
 fn best_from(backlog: Backlog, start: Draft, ranked: [Offer], effort_limit: Int) -> Plan {
-  // These hold before the audit has looked.
-  claim rules.costs_each_scaffold_once(backlog, result.picks, result.charges)
-  claim if backlog.is_consistent() { rules.keeps_gifts_to_their_purpose(backlog, result) }
-  claim if backlog.is_consistent() { rules.accounts_for_the_money(backlog, result) }
+  // The rules hold before the audit has looked.
+  claim if backlog.is_consistent() { rules.hold(backlog, result) }
 
   var draft = search(backlog, start, ranked, effort_limit)
 

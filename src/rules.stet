@@ -3,6 +3,43 @@
 import ./backlog { Backlog }
 import ./plan { Charge, Grant, Pick, Plan }
 
+// Every urgent safety job is picked, and only such a job is picked without being funded.
+pub spec fn picks_every_danger(backlog: Backlog, picks: [Pick]) -> Bool {
+  (every at, job in backlog.jobs {
+    not job.finding.is_danger() or any pick in picks { pick.job == at }
+  }) and every pick in picks { pick.is_funded or is_danger(backlog, pick.job) }
+}
+
+pub spec fn is_danger(backlog: Backlog, at: Size) -> Bool {
+  backlog.jobs.get(at) is some(job) and job.finding.is_danger()
+}
+
+// No job is picked twice, and each is done from a scaffold that reaches it, if it needs one.
+pub spec fn reaches_each_job(backlog: Backlog, picks: [Pick]) -> Bool {
+  every pick in picks {
+    picks.count(it => it.job == pick.job) == 1 and is_reached(backlog, pick)
+  }
+}
+
+pub spec fn is_reached(backlog: Backlog, pick: Pick) -> Bool {
+  job = backlog.jobs.get(pick.job) else return false
+  if pick.scaffold is some(way) { job.ways_up.has(way) } else { job.ways_up.is_empty() }
+}
+
+// Each pick has one charge, at its job's price, which is a shortfall only if the job isn't funded.
+pub spec fn costs_each_job_once(backlog: Backlog, picks: [Pick], charges: [Charge]) -> Bool {
+  (every at: Size {
+    charges.count(it => it.item == :repair(at)) == picks.count(it => it.job == at)
+  })
+    and every charge in charges {
+      if charge.item is :repair(at) {
+        backlog.jobs.get(at) is some(job) and charge.cost == job.cost and any pick in picks {
+          pick.job == at and pick.is_funded == (charge.stage != :shortfall)
+        }
+      }
+    }
+}
+
 // A scaffold that's used has one charge, for what's left to pay, and one that isn't has none. That
 // charge is a shortfall only if no funded job uses the scaffold.
 pub spec fn costs_each_scaffold_once(backlog: Backlog, picks: [Pick], charges: [Charge]) -> Bool {
@@ -65,4 +102,14 @@ pub spec fn given_by(grants: [Grant], pot: Int) -> Int {
 
 pub spec fn given_to(grants: [Grant], charge: Int) -> Int {
   grants.sum(grant => if grant.charge == charge { grant.amount } else { 0 })
+}
+
+// All the rules above.
+pub spec fn hold(backlog: Backlog, plan: Plan) -> Bool {
+  picks_every_danger(backlog, plan.picks)
+    and reaches_each_job(backlog, plan.picks)
+    and costs_each_job_once(backlog, plan.picks, plan.charges)
+    and costs_each_scaffold_once(backlog, plan.picks, plan.charges)
+    and keeps_gifts_to_their_purpose(backlog, plan)
+    and accounts_for_the_money(backlog, plan)
 }
