@@ -25,6 +25,21 @@ pub fn allocate(bills: [Bill], balances: [Int], unrestricted: [Size]) -> Allocat
   // unpaid.
   claim if are_amounts(bills, balances) { result.accounts_for(balances) and result.settles(bills) }
 
+  // If a bill is left short, every fund that may pay it has run out, and gave nothing to a later
+  // one.
+  spec are_apart = every bill in bills {
+    every gift in bill.gifts { not unrestricted.has(gift) }
+  }
+
+  claim if are_apart and are_amounts(bills, balances) {
+    every at, bill in bills {
+      if result.unpaid[at] > 0 {
+        (every gift in bill.gifts { result.ran_out_by(gift, at) })
+          and every fund in unrestricted { result.ran_out_by(fund, at) }
+      }
+    }
+  }
+
   var allocation = Allocation {
     shares: List.filled(balances.size, []),
     spare: copy balances,
@@ -35,12 +50,20 @@ pub fn allocate(bills: [Bill], balances: [Int], unrestricted: [Size]) -> Allocat
   for at, bill in bills {
     invariant are_permitted(allocation.shares, bills, unrestricted)
     invariant allocation.unpaid.size == at
+    invariant if are_apart and are_amounts(bills, balances) {
+      allocation.keeps_order(bills, unrestricted)
+    }
+
     invariant if are_amounts(bills, balances) {
       allocation.accounts_for(balances) and allocation.settles(bills[..at])
     }
 
     var due = bill.amount
     while due > 0 and allocation.find_chain(bills, at) is some(chain) {
+      invariant if are_apart and are_amounts(bills, balances) {
+        allocation.keeps_order(bills, unrestricted)
+      }
+
       invariant are_permitted(allocation.shares, bills, unrestricted)
       invariant if are_amounts(bills, balances) {
         allocation.accounts_for(balances) and allocation.is_paying(bills, at, due)
@@ -49,7 +72,16 @@ pub fn allocate(bills: [Bill], balances: [Int], unrestricted: [Size]) -> Allocat
       due -= allocation.pay_by_chain(chain, at, due)
     }
 
-    for fund in unrestricted {
+    for turn, fund in unrestricted {
+      invariant if are_apart and are_amounts(bills, balances) {
+        allocation.keeps_order(bills, unrestricted)
+      }
+
+      invariant if due > 0 and are_amounts(bills, balances) {
+        (every gift in bill.gifts { allocation.is_spent_out.get(gift) == true })
+          and every earlier in unrestricted[..turn] { allocation.is_empty(earlier) }
+      }
+
       invariant are_permitted(allocation.shares, bills, unrestricted)
       invariant if are_amounts(bills, balances) {
         allocation.accounts_for(balances) and allocation.is_paying(bills, at, due)
@@ -103,6 +135,15 @@ pub spec fn Allocation.settles(self, bills: [Bill]) -> Bool {
   }
 }
 
+// The fund has nothing spare, and has no share in any bill after this one.
+pub spec fn Allocation.ran_out_by(self, fund: Size, bill: Int) -> Bool {
+  @is_empty(fund) and fund < @shares.size and every share in @shares[fund] { share.bill <= bill }
+}
+
+pub spec fn Allocation.is_empty(self, fund: Int) -> Bool {
+  @spare.get(fund) is some(spare) and spare <= 0
+}
+
 pub spec fn paid_on(shares: [List<Share>], bill: Size) -> Int {
   shares.sum(its_shares => part_for(its_shares, bill))
 }
@@ -124,12 +165,22 @@ fn Allocation.find_chain(edit self, bills: [Bill], bill: Size) -> List<Link>? {
   }
 
   claim if result is some(links) { lead_to(links, bill, @shares) }
+  claim match result {
+    some(links) => @is_spent_out == old @is_spent_out
+      and every link in links { @is_spent_out.get(link.gift) == false }
+    none => every gift in bills[bill].gifts { @is_spent_out.get(gift) == true }
+  }
+
+  claim @is_spent_out.size == (old @is_spent_out).size and every gift, was in old @is_spent_out {
+    if was { @is_spent_out[gift] } else { not @is_spent_out[gift] or @is_empty(gift) }
+  }
 
   if bills[bill].gifts.all(gift => @is_spent_out[gift]) { return none }
   for edit is_linked in @is_linked { is_linked = false }
   var links = List<Link>(), next = 0
   if @add_links(edit links, bills, bill, none) { return links }
   while next < links.size {
+    invariant @is_searching(links, bills[bill].gifts)
     invariant lead_to(links, bill, @shares)
       and every link in links { @is_linked.get(link.gift) == true }
 
@@ -137,6 +188,7 @@ fn Allocation.find_chain(edit self, bills: [Bill], bill: Size) -> List<Link>? {
     for at in 0..@shares[gift].size {
       invariant lead_to(links, bill, @shares)
         and every link in links { @is_linked.get(link.gift) == true }
+      invariant @is_searching(links, bills[bill].gifts)
       invariant next < links.size and links[next].gift == gift
 
       share = @shares[gift][at]
@@ -167,6 +219,17 @@ fn Allocation.add_links(
           and links[at].relieves == relieves
           and every earlier in 0..at { links[earlier].gift != links[at].gift }
       }
+  }
+
+  claim every link in links[(old links).size..] {
+    @is_spent_out.get(link.gift) == false and (result or @is_empty(link.gift))
+  }
+
+  claim if (old self).marks_only(old links) {
+    @marks_only(links)
+      and (result or every gift in bills[bill].gifts {
+        @is_spent_out.get(gift) == true or any link in links { link.gift == gift }
+      })
   }
 
   for gift in bills[bill].gifts {
@@ -216,6 +279,12 @@ fn Allocation.pay_by_chain(edit self, links: [Link], bill: Size, due: Int) -> In
   }
 
   claim if (old self).is_solvent() { 0 <= result <= due and @has_paid(old self, bill, result) }
+  claim every fund: Size {
+    (any link in links { link.gift == fund })
+      or @shares.get(fund) == (old @shares).get(fund) and @spare.get(fund) == (old @spare).get(fund)
+  }
+
+  claim if are_up_to(old @shares, bill) { are_up_to(@shares, bill) }
 
   amount = min(due, @capacity(links))
   var at = links.size - 1

@@ -61,3 +61,40 @@ spec fn Allocation.has_paid(self, before: Allocation, bill: Size, amount: Int) -
       paid_on(@shares, it) == paid_on(before.shares, it) + if it == bill { amount } else { 0 }
     }
 }
+
+// A fund that left a bill short stays out of the later ones. For a gift, that's because no search
+// goes through one that's spent out.
+spec fn Allocation.keeps_order(self, bills: [Bill], unrestricted: [Size]) -> Bool {
+  are_up_to(@shares, @unpaid.size)
+    and @unpaid.size <= bills.size
+    and @is_spent_out.size == @shares.size
+    and (every gift, is_spent_out in @is_spent_out { not is_spent_out or @is_empty(gift) })
+    and every at, unpaid in @unpaid {
+      if unpaid > 0 {
+        (every gift in bills[at].gifts { @ran_out_by(gift, at) and @is_spent_out[gift] })
+          and every fund in unrestricted { @ran_out_by(fund, at) }
+      }
+    }
+}
+
+spec fn are_up_to(shares: [List<Share>], bill: Int) -> Bool {
+  every fund in 0..shares.size {
+    every share in shares[fund] { share.bill <= bill }
+  }
+}
+
+// The search has linked each of the new bill's gifts that isn't spent out, and has found no money.
+spec fn Allocation.is_searching(self, links: [Link], gifts: [Size]) -> Bool {
+  (every link in links {
+    @is_spent_out.get(link.gift) == false and @is_empty(link.gift)
+  })
+    and every gift in gifts {
+      @is_spent_out.get(gift) == true or any link in links { link.gift == gift }
+    }
+}
+
+spec fn Allocation.marks_only(self, links: [Link]) -> Bool {
+  every gift, is_linked in @is_linked {
+    not is_linked or any link in links { link.gift == gift }
+  }
+}
