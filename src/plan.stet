@@ -1,4 +1,6 @@
 // A year's plan, and how one is costed from a choice of jobs and scaffolds.
+part proofs/plan
+
 import ./allocation { Bill, Share, allocate, paid_on, part_for }
 import ./backlog { Backlog, Job, positions }
 import ./money { Pence }
@@ -39,6 +41,7 @@ pub fn Plan.of(backlog: Backlog, choice: Choice) -> Plan {
   claim if backlog.is_consistent() { rules.reaches_each_job(backlog, result.picks) }
   claim if backlog.is_consistent() { rules.keeps_gifts_to_their_purpose(backlog, result) }
   claim if backlog.is_consistent() { rules.accounts_for_the_money(backlog, result) }
+  claim if backlog.is_consistent() { rules.holds_money_for_dangers(backlog, result) }
 
   picks = picks_for(backlog, choice)
   charges = charges_for(backlog, picks)
@@ -50,6 +53,16 @@ pub fn Plan.of(backlog: Backlog, choice: Choice) -> Plan {
       :repair(job) => backlog.jobs[job].gifts[..]
     },
   })
+
+  prove if backlog.is_consistent() {
+    every at, bill in bills {
+      every pot in 0..backlog.pots.size {
+        bill.gifts.has(pot)
+          == (backlog.pots[pot].purpose is not none
+            and rules.may_pay(backlog, picks, pot, charges[at]))
+      }
+    }
+  }
 
   unrestricted = positions(backlog.pots).filter(pot => backlog.pots[pot].purpose is none)
   allocation = allocate(bills, backlog.pots.map(pot => pot.balance), unrestricted)
@@ -176,12 +189,6 @@ fn picks_for(backlog: Backlog, choice: Choice) -> List<Pick> {
   picks
 }
 
-spec fn are_funded_first(picks: [Pick]) -> Bool {
-  every at, pick in picks {
-    not pick.is_funded or every earlier in picks[..at] { earlier.is_funded }
-  }
-}
-
 // Returns none for a job that's done from the ground.
 fn cheapest_way(job: Job, scaffolds: Set<Size>) -> Size? {
   if job.ways_up.is_empty() { return none }
@@ -193,25 +200,42 @@ fn charges_for(backlog: Backlog, picks: [Pick]) -> List<Charge> {
   claim rules.costs_each_scaffold_once(backlog, picks, result)
   claim rules.costs_each_job_once(backlog, picks, result)
 
-  var charges = List<Charge>(), stages = Map<Size, Stage>()
-  for at, pick in picks {
-    invariant every charge in charges { charge.item is :repair(_) }
-    invariant every scaffold: Size { stages.has(scaffold) == rules.is_used(picks[..at], scaffold) }
-    invariant every scaffold, stage in stages {
-      (stage != :shortfall) == rules.is_up(picks[..at], scaffold)
-    }
+  // Lesser work comes last, and all the rest is for urgent safety jobs.
+  claim every at, charge in result {
+    charge.stage == :lesser or every earlier in 0..at { result[earlier].stage != :lesser }
+  }
 
-    job = backlog.jobs[pick.job]
-    stage = stage_of(job, pick)
-    charges.push(Charge { item: :repair(pick.job), stage, cost: job.cost })
-
-    // The funded picks come first, so a scaffold is a shortfall only if none of them uses it.
-    if pick.scaffold is some(scaffold) and (stage == :urgent_safety or not stages.has(scaffold)) {
-      stages[scaffold] = stage
+  claim if every pick in picks { pick.is_funded or rules.is_danger(backlog, pick.job) } {
+    every charge in result {
+      charge.stage == :lesser or rules.is_for_danger(backlog, picks, charge.item)
     }
   }
 
+  var charges = picks.map(pick => {
+    job = backlog.jobs[pick.job]
+    Charge { item: :repair(pick.job), stage: stage_of(job, pick), cost: job.cost }
+  })
+
+  spec repairs = charges
+  stages = scaffold_stages(backlog, picks)
   for scaffold, stage in stages {
+    invariant every at: Size {
+      charges.count(it => it.item == :repair(at)) == picks.count(it => it.job == at)
+    }
+
+    invariant every at: Size {
+      charges.count(it => it.item == :scaffold(at)) == Int(stages.has(at) and not _rest.has(at))
+    }
+
+    invariant every charge in charges {
+      match charge.item {
+        :repair(_) => repairs.has(charge)
+        :scaffold(at) => stages.get(at) == charge.stage
+          and backlog.scaffolds.get(at) is some(it)
+          and charge.cost == it.due()
+      }
+    }
+
     charges.push(Charge {
       item: :scaffold(scaffold),
       stage,
@@ -221,6 +245,36 @@ fn charges_for(backlog: Backlog, picks: [Pick]) -> List<Charge> {
 
   charges.sort_by(charge => (Int(charge.stage), charge.item is :repair(_)))
   charges
+}
+
+// Returns the stage of each scaffold that's used.
+fn scaffold_stages(backlog: Backlog, picks: [Pick]) -> Map<Size, Stage> {
+  proved require are_funded_first(picks)
+  claim every scaffold: Size { result.has(scaffold) == rules.is_used(picks, scaffold) }
+  claim every scaffold, stage in result { (stage != :shortfall) == rules.is_up(picks, scaffold) }
+  claim every scaffold, stage in result {
+    any pick in picks {
+      pick.scaffold == scaffold
+        and backlog.jobs.get(pick.job) is some(job)
+        and stage == stage_of(job, pick)
+    }
+  }
+
+  var stages = Map<Size, Stage>()
+  for at, pick in picks {
+    invariant every scaffold: Size { stages.has(scaffold) == rules.is_used(picks[..at], scaffold) }
+    invariant every scaffold, stage in stages {
+      (stage != :shortfall) == rules.is_up(picks[..at], scaffold)
+    }
+
+    // The funded picks come first, so a scaffold is a shortfall only if none of them uses it.
+    stage = stage_of(backlog.jobs[pick.job], pick)
+    if pick.scaffold is some(scaffold) and (stage == :urgent_safety or not stages.has(scaffold)) {
+      stages[scaffold] = stage
+    }
+  }
+
+  stages
 }
 
 fn stage_of(job: Job, pick: Pick) -> Stage {
@@ -238,23 +292,28 @@ fn stage_of(job: Job, pick: Pick) -> Stage {
 fn scaffold_gifts(backlog: Backlog, picks: [Pick]) -> List<List<Size>> {
   claim every scaffold in 0..result.size {
     every gift in result[scaffold] {
-      any pick in picks {
-        pick.scaffold == scaffold
-          and (pick.is_funded or not rules.is_up(picks, scaffold))
-          and backlog.jobs.get(pick.job) is some(job)
-          and job.gifts.has(gift)
-          and job.ways_up.first() == scaffold
-      }
+      any pick in picks { brings(backlog, picks, pick, scaffold, gift) }
     }
   }
 
+  claim every pick in picks { is_counted(backlog, picks, pick, result) }
+
   up = scaffolds_used(picks)
   var gifts = List.filled(backlog.scaffolds.size, List<Size>())
-  for pick in picks {
+  for at, pick in picks {
+    invariant every earlier in picks[..at] { is_counted(backlog, picks, earlier, gifts) }
+
     job = backlog.jobs[pick.job]
     scaffold = pick.scaffold else continue
     if job.own_scaffold() == scaffold and (pick.is_funded or not up.has(scaffold)) {
-      for gift in job.gifts { _ = gifts[scaffold].push_unique(gift) }
+      for turn, gift in job.gifts {
+        invariant every earlier in picks[..at] { is_counted(backlog, picks, earlier, gifts) }
+        invariant every earlier in job.gifts[..turn] {
+          scaffold < gifts.size and gifts[scaffold].has(earlier)
+        }
+
+        _ = gifts[scaffold].push_unique(gift)
+      }
     }
   }
 

@@ -1,7 +1,7 @@
 // The rules that the costing is proved to keep, for any choice of work. They never run, and share
 // no helper with the costing or the audit.
 import ./backlog { Backlog }
-import ./plan { Charge, Grant, Pick, Plan }
+import ./plan { Charge, Grant, Item, Pick, Plan }
 
 // Every urgent safety job is picked, and only such a job is picked without being funded.
 pub spec fn picks_every_danger(backlog: Backlog, picks: [Pick]) -> Bool {
@@ -65,10 +65,15 @@ pub spec fn is_up(picks: [Pick], scaffold: Size) -> Bool {
 
 pub spec fn keeps_gifts_to_their_purpose(backlog: Backlog, plan: Plan) -> Bool {
   every grant in plan.grants {
-    backlog.pots.get(grant.pot) is some(pot)
-      and plan.charges.get(grant.charge) is some(charge)
-      and if pot.purpose is some(purpose) { serves(backlog, plan.picks, charge, purpose) }
+    plan.charges.get(grant.charge) is some(charge)
+      and may_pay(backlog, plan.picks, grant.pot, charge)
   }
+}
+
+pub spec fn may_pay(backlog: Backlog, picks: [Pick], at: Int, charge: Charge) -> Bool {
+  pot = backlog.pots.get(at) else return false
+  purpose = pot.purpose else return true
+  serves(backlog, picks, charge, purpose)
 }
 
 // It's for a repair that has the purpose, or for a scaffold that such a repair is done from, if
@@ -104,6 +109,37 @@ pub spec fn given_to(grants: [Grant], charge: Int) -> Int {
   grants.sum(grant => if grant.charge == charge { grant.amount } else { 0 })
 }
 
+// While a shortfall is unpaid, each pot that may pay it gives all it has to urgent safety work.
+pub spec fn holds_money_for_dangers(backlog: Backlog, plan: Plan) -> Bool {
+  every at, charge in plan.charges {
+    every pot in 0..backlog.pots.size {
+      if charge.stage == :shortfall
+          and plan.unpaid.get(at) != 0
+          and may_pay(backlog, plan.picks, pot, charge) {
+        is_all_for_dangers(backlog, plan, pot)
+      }
+    }
+  }
+}
+
+pub spec fn is_all_for_dangers(backlog: Backlog, plan: Plan, pot: Int) -> Bool {
+  backlog.pots.get(pot) is some(it)
+    and given_by(plan.grants, pot) == it.balance
+    and every grant in plan.grants {
+      if grant.pot == pot {
+        plan.charges.get(grant.charge) is some(charge)
+          and is_for_danger(backlog, plan.picks, charge.item)
+      }
+    }
+}
+
+pub spec fn is_for_danger(backlog: Backlog, picks: [Pick], item: Item) -> Bool {
+  match item {
+    :repair(job) => is_danger(backlog, job)
+    :scaffold(at) => any pick in picks { pick.scaffold == at and is_danger(backlog, pick.job) }
+  }
+}
+
 // All the rules above.
 pub spec fn hold(backlog: Backlog, plan: Plan) -> Bool {
   picks_every_danger(backlog, plan.picks)
@@ -112,4 +148,5 @@ pub spec fn hold(backlog: Backlog, plan: Plan) -> Bool {
     and costs_each_scaffold_once(backlog, plan.picks, plan.charges)
     and keeps_gifts_to_their_purpose(backlog, plan)
     and accounts_for_the_money(backlog, plan)
+    and holds_money_for_dangers(backlog, plan)
 }
