@@ -1,8 +1,7 @@
 // Finds the least new money that would fund all the urgent safety work.
 //
-// The search never looks at the unrestricted money. So once the sum has been added, it finds the
-// same work again, and the planner can fund it. Anything that steers or stops the search has to
-// keep to that.
+// The search is given a backlog that has only the gifts. So once the sum has been added, it finds
+// the same work again, and the planner can fund it.
 import ./backlog { Backlog }
 import ./plan { Choice, Plan }
 import ./scheme { Costing, Scheme }
@@ -15,8 +14,15 @@ const max_jobs_for_exact = 6
 // needs.
 pub data Appeal { sum: Int, work: Choice }
 
+pub fn Appeal.less(take self, in_hand: Int) -> Appeal {
+  @sum = max(@sum - in_hand, 0)
+  self
+}
+
 // `cover` reaches every urgent safety job. The sum is never more than those scaffolds would need.
 pub fn least_appeal(backlog: Backlog, cover: Set<Size>, effort_limit: Int) -> Appeal {
+  proved require every pot in backlog.pots { pot.purpose is not none }
+
   costing = Costing.new(backlog)
   best = if costing.job_count() <= max_jobs_for_exact {
     best_of_all(costing)

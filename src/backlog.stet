@@ -155,6 +155,17 @@ pub spec fn are_dangers(dangers: [Size], jobs: [Job]) -> Bool {
   }
 }
 
+// The same backlog, as if there were no unrestricted funds.
+pub fn Backlog.gifts_only(self) -> Backlog {
+  pots = @pots.filter(pot => pot.purpose is not none)
+  jobs = @jobs.map(job => Job { ..job, gifts: gifts_for(job.finding, pots) })
+  Backlog { year: @year, jobs, scaffolds: @scaffolds, pots, urgent_safety: @urgent_safety }
+}
+
+pub fn Backlog.unrestricted_money(self) -> Int {
+  @pots.sum(pot => if pot.purpose is none { pot.balance } else { 0 })
+}
+
 fn share_access(edit jobs: List<Job>, scaffolds: [Access]) {
   claim jobs.size == (old jobs).size and every at, job in jobs {
     job == Job { ..(old jobs)[at], access_share: job.access_share }

@@ -2,6 +2,7 @@
 // model follows the rules in NOTES.md, and calls nothing of the planner's.
 import random
 import time { Date }
+import ./appeal { Appeal }
 import ./backlog { Backlog }
 import ./book { Book, Scaffold }
 import ./defect { Closure, Defect, Finding, Priority }
@@ -378,6 +379,32 @@ test "with ten defects, the search finds the least sum too" {
   for seed in 0..100 {
     book = needy_world(u64(seed), 10, 5, has_past)
     expect printed_for(book).sum == least_sum(book, lesser_jobs(book))
+  }
+}
+
+test "unrestricted money changes the sum penny for penny, and never the work that it's for" (
+  seed: u64,
+) {
+  book = needy_world(seed, each(6, 20), 8, has_past: each(false, true))
+  before = propose(Backlog.of(book, 2026)).appeal else return
+  fund = each("general", "appeal")
+  for amount in [1, before.sum / 2, before.sum - 1, before.sum] {
+    var richer = copy book
+    _ = richer.add_receipt(
+      fund,
+      none,
+      Receipt { reference: "more", date: day("2026-06-01"), amount },
+      false,
+    )
+    backlog = Backlog.of(richer, 2026)
+    expect backlog.gifts_only() == Backlog.of(book, 2026).gifts_only()
+    expected = if amount < before.sum {
+      some(Appeal { ..before, sum: before.sum - amount })
+    } else {
+      none
+    }
+
+    expect propose(backlog).appeal == expected
   }
 }
 

@@ -24,12 +24,13 @@ pub fn propose(backlog: Backlog, appeal_effort: Int = max_appeal_effort) -> Prop
   claim audit.is_sound(backlog, result.plan)
   claim audit.appeal_is_sound(backlog, result.plan, result.appeal)
 
-  (cover, ranked) = (cheapest_cover(backlog), offers.ranked(backlog))
-  start = Choice { fallbacks: cover }
+  (gifts_only, in_hand) = (backlog.gifts_only(), backlog.unrestricted_money())
+  (covers, ranked) = (covers_of(gifts_only), offers.ranked(backlog))
+  start = Choice { fallbacks: cheapest_cover(covers, in_hand) }
   var plan = best_from(backlog, Draft.new(backlog, start), ranked, max_effort)
   var appeal: Appeal? = none
   if plan.shortfall() > 0 {
-    least = least_appeal(backlog, cover, appeal_effort)
+    least = least_appeal(gifts_only, cheapest_cover(covers, 0), appeal_effort).less(in_hand)
     if least.sum == 0 {
       plan = best_from(backlog, Draft.new(backlog, least.work), ranked, max_second_effort)
     } else if least.sum > plan.shortfall() {
@@ -111,10 +112,19 @@ fn reordered(order: [Offer], subject: Item, choice: Choice) -> List<Offer> {
   })
 }
 
-// Returns scaffolds that reach every urgent safety job, and leave the least shortfall. As long as
-// they leave one, they're the same whatever unrestricted money there is, and the appeal relies on
-// it.
-fn cheapest_cover(backlog: Backlog) -> Set<Size> {
+// Scaffolds that reach every urgent safety job. `need` is what the gifts leave of that work's cost.
+type Cover { scaffolds: Set<Size>, need: Int, cost: Int }
+
+// Returns the scaffolds that leave the least shortfall, given this much unrestricted money.
+fn cheapest_cover(covers: [Cover], in_hand: Int) -> Set<Size> {
+  cheapest = covers.min_by(cover => (max(cover.need - in_hand, 0), cover.cost))
+    else panic("the search ends in at least one cover")
+  cheapest.scaffolds
+}
+
+fn covers_of(backlog: Backlog) -> List<Cover> {
+  proved require every pot in backlog.pots { pot.purpose is not none }
+
   var pending: List<Set<Size>> = [Set()], covers = List<Set<Size>>()
   while covers.size < max_covers and pending.pop() is some(scaffolds) {
     unreached = backlog.urgent_safety.filter(job => not backlog.jobs[job].is_reached_by(scaffolds))
@@ -133,8 +143,8 @@ fn cheapest_cover(backlog: Backlog) -> Set<Size> {
     for way in ways { pending.push(scaffolds.union(Set.of([way]))) }
   }
 
-  covers.min_by(fallbacks => {
-    plan = Plan.of(backlog, Choice { fallbacks })
-    (plan.shortfall(), plan.charges.sum(charge => charge.cost))
-  }) else panic("the search ends in at least one cover")
+  covers.map(scaffolds => {
+    plan = Plan.of(backlog, Choice { fallbacks: scaffolds })
+    Cover { scaffolds, need: plan.shortfall(), cost: plan.charges.sum(charge => charge.cost) }
+  })
 }

@@ -31,10 +31,12 @@ pub type Costing {
   pub readonly sponsors: List<Sponsor>,  // All that are worth trying.
   repairs: Map<List<Size>, Int>,  // The urgent safety repairs, added up by the gifts that may pay.
   gifts: List<List<Size>>,  // The gifts that urgent safety jobs bring to each scaffold.
-  balances: List<Int>,  // For each pot, with 0 for an unrestricted one.
+  balances: List<Int>,  // For each gift.
 }
 
 pub fn Costing.new(backlog: Backlog) -> Costing {
+  proved require every pot in backlog.pots { pot.purpose is not none }
+
   var repairs = Map<List<Size>, Int>(), gifts = List.filled(backlog.scaffolds.size, List<Size>())
   for at in backlog.urgent_safety {
     job = backlog.jobs[at]
@@ -43,7 +45,7 @@ pub fn Costing.new(backlog: Backlog) -> Costing {
     for gift in job.gifts { _ = gifts[own].push_unique(gift) }
   }
 
-  balances = backlog.pots.map(pot => if pot.purpose is none { 0 } else { pot.balance })
+  balances = backlog.pots.map(pot => pot.balance)
   Costing { backlog, sponsors: sponsors_worth_trying(backlog, gifts), repairs, gifts, balances }
 }
 
