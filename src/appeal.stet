@@ -22,6 +22,7 @@ pub fn Appeal.less(take self, in_hand: Int) -> Appeal {
 // `cover` reaches every urgent safety job. The sum is never more than those scaffolds would need.
 pub fn least_appeal(backlog: Backlog, cover: Set<Size>, effort_limit: Int) -> Appeal {
   proved require every pot in backlog.pots { pot.purpose is not none }
+  claim every job in backlog.urgent_safety { result.work.jobs.has(job) }
 
   costing = Costing.new(backlog)
   best = if costing.job_count() <= max_jobs_for_exact {

@@ -162,6 +162,16 @@ pub fn Backlog.gifts_only(self) -> Backlog {
   Backlog { year: @year, jobs, scaffolds: @scaffolds, pots, urgent_safety: @urgent_safety }
 }
 
+// The two differ in nothing but their unrestricted funds.
+pub spec fn Backlog.has_same_work_and_gifts(self, other: Backlog) -> Bool {
+  @year == other.year
+    and @jobs == other.jobs
+    and @scaffolds == other.scaffolds
+    and @urgent_safety == other.urgent_safety
+    and @pots.filter(pot => pot.purpose is not none)
+      == other.pots.filter(pot => pot.purpose is not none)
+}
+
 pub fn Backlog.unrestricted_money(self) -> Int {
   @pots.sum(pot => if pot.purpose is none { pot.balance } else { 0 })
 }

@@ -44,9 +44,13 @@ pub type Draft {
   least_shortfall: Int,
   pub readonly effort: Int = 0,  // Roughly in proportion to the time spent on it.
 }
+  // A job that has been chosen is never dropped.
+  claim every method { @choice.jobs.has_all((old @choice).jobs) }
 
 // Starts with an affordable choice, and adds all the urgent safety work if that's affordable too.
 pub fn Draft.new(backlog: Backlog, take choice: Choice, least_shortfall: Int = 0) -> Draft {
+  claim result.choice.jobs.has_all((old choice).jobs)
+
   plan = Plan.of(backlog, choice)
   var draft = Draft {
     backlog,
@@ -110,6 +114,8 @@ pub fn Draft.drop_needless_scaffolds(edit self) {
 }
 
 fn Draft.take_if_better(edit self, take choice: Choice, tier: Tier) {
+  proved require choice.jobs.has_all(@choice.jobs)
+
   plan = Plan.of(@backlog, choice)
   @effort += plan.charges.size + @backlog.scaffolds.size + @backlog.pots.size
   if not plan.is_affordable() or 0 < plan.shortfall() < @least_shortfall { return }

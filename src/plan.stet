@@ -42,6 +42,9 @@ pub fn Plan.of(backlog: Backlog, choice: Choice) -> Plan {
   claim if backlog.is_consistent() { rules.keeps_gifts_to_their_purpose(backlog, result) }
   claim if backlog.is_consistent() { rules.accounts_for_the_money(backlog, result) }
   claim if backlog.is_consistent() { rules.holds_money_for_dangers(backlog, result) }
+  claim if every job in backlog.urgent_safety { choice.jobs.has(job) } {
+    every charge in result.charges { charge.stage != :shortfall }
+  }
 
   picks = picks_for(backlog, choice)
   charges = charges_for(backlog, picks)
@@ -119,6 +122,8 @@ pub fn Plan.is_affordable(self) -> Bool { @shortfall() == @unpaid.sum() }
 
 // What this plan leaves unpaid of the urgent safety work. Planning again may take less than that.
 pub fn Plan.shortfall(self) -> Int {
+  claim if every charge in @charges { charge.stage != :shortfall } { result == 0 }
+
   var total = 0
   for at, charge in @charges {
     if charge.stage == :shortfall { total += @unpaid[at] }
@@ -147,6 +152,11 @@ fn scaffolds_used(picks: [Pick]) -> Set<Size> {
 
 fn picks_for(backlog: Backlog, choice: Choice) -> List<Pick> {
   claim are_funded_first(result)
+  claim every pick in result {
+    pick.is_funded == choice.jobs.has(pick.job)
+      and (pick.is_funded or backlog.urgent_safety.has(pick.job))
+  }
+
   claim if backlog.is_consistent() { rules.picks_every_danger(backlog, result) }
   claim if backlog.is_consistent() { rules.reaches_each_job(backlog, result) }
 

@@ -23,6 +23,30 @@ pub fn propose(backlog: Backlog, appeal_effort: Int = max_appeal_effort) -> Prop
   proved require backlog.is_consistent()
   claim audit.is_sound(backlog, result.plan)
   claim audit.appeal_is_sound(backlog, result.plan, result.appeal)
+  claim identical(result, unaudited(backlog, appeal_effort))
+
+  proposal = unaudited(backlog, appeal_effort)
+  plan = proposal.plan
+  if not audit.is_sound(backlog, plan)
+      or not audit.appeal_is_sound(backlog, plan, proposal.appeal) {
+    panic("the plan breaks one of the rules in audit.stet")
+  }
+
+  proposal
+}
+
+// What's claimed here holds before the audit has looked.
+fn unaudited(backlog: Backlog, appeal_effort: Int) -> Proposal {
+  proved require backlog.is_consistent()
+  claim rules.hold(backlog, result.plan)
+  claim (result.appeal is not none) == (result.plan.shortfall() > 0)
+
+  // The sum is what the gifts leave unpaid, less the unrestricted money, and is never nothing.
+  claim if result.appeal is some(appeal) {
+    gifts_only = backlog.gifts_only()
+    need = least_appeal(gifts_only, cheapest_cover(covers_of(gifts_only), 0), appeal_effort).sum
+    0 < appeal.sum == need - backlog.unrestricted_money()
+  }
 
   (gifts_only, in_hand) = (backlog.gifts_only(), backlog.unrestricted_money())
   (covers, ranked) = (covers_of(gifts_only), offers.ranked(backlog))
@@ -43,27 +67,41 @@ pub fn propose(backlog: Backlog, appeal_effort: Int = max_appeal_effort) -> Prop
     if plan.shortfall() > 0 { appeal = least }
   }
 
-  if not audit.is_sound(backlog, plan) or not audit.appeal_is_sound(backlog, plan, appeal) {
-    panic("the plan breaks one of the rules in audit.stet")
-  }
-
   Proposal { plan, appeal }
 }
 
+// With at least the sum added as unrestricted money, in any fund, there's no shortfall. This is
+// only here to be proved.
+pub fn the_sum_clears_the_shortfall(backlog: Backlog, richer: Backlog, effort: Int) -> Bool {
+  proved require backlog.is_consistent() and richer.is_consistent()
+  proved require richer.has_same_work_and_gifts(backlog)
+  claim result
+
+  appeal = unaudited(backlog, effort).appeal else return true
+  if richer.unrestricted_money() < backlog.unrestricted_money() + appeal.sum { return true }
+  prove identical(richer.gifts_only(), backlog.gifts_only())
+  unaudited(richer, effort).appeal is none
+}
+
 fn best_from(backlog: Backlog, start: Draft, ranked: [Offer], effort_limit: Int) -> Plan {
-  // The rules hold before the audit has looked.
   claim if backlog.is_consistent() { rules.hold(backlog, result) }
+  claim if every job in backlog.urgent_safety { start.choice.jobs.has(job) } {
+    every charge in result.charges { charge.stage != :shortfall }
+  }
 
   var draft = search(backlog, start, ranked, effort_limit)
 
   // One job can make room for another that was turned down, by bringing a scaffold or a gift.
   loop {
+    invariant draft.choice.jobs.has_all(start.choice.jobs)
+
     before = draft.score
     draft.consider_all(ranked)
     draft.drop_needless_scaffolds()
     if draft.score == before { break }
   }
 
+  prove draft.choice.jobs.has_all(start.choice.jobs)
   Plan.of(backlog, draft.choice)
 }
 
@@ -71,6 +109,8 @@ fn best_from(backlog: Backlog, start: Draft, ranked: [Offer], effort_limit: Int)
 // needed. So this tries giving one scaffold or job the first or the last turn, and keeps each
 // change of order that gives a better plan, until none does.
 fn search(backlog: Backlog, start: Draft, ranked: [Offer], effort_limit: Int) -> Draft {
+  claim result.choice.jobs.has_all(start.choice.jobs)
+
   subjects = positions(backlog.scaffolds).map(at => Item.scaffold(at))
     + positions(backlog.jobs).map(at => Item.repair(at))
   var order = copy ranked, best = drafted(start, order), effort = 0, turn = 0, turns_in_vain = 0
@@ -88,6 +128,7 @@ fn search(backlog: Backlog, start: Draft, ranked: [Offer], effort_limit: Int) ->
 
 fn drafted(take draft: Draft, order: [Offer]) -> Draft {
   from draft
+  claim result.choice.jobs.has_all((old draft).choice.jobs)
 
   draft.consider_all(order)
   draft.drop_needless_scaffolds()
