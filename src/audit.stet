@@ -17,6 +17,8 @@ pub fn is_sound(backlog: Backlog, plan: Plan) -> Bool {
 // the sum added, the appeal's work makes a sound plan that leaves nothing unpaid. That plan comes
 // from the costing, but is audited like any other.
 pub fn appeal_is_sound(backlog: Backlog, plan: Plan, appeal: Appeal?) -> Bool {
+  claim if result and appeal is none { plan.unpaid.sum() == 0 }
+
   asked = appeal else return plan.unpaid.sum() == 0
   raised = Pot { name: "appeal", purpose: none, balance: asked.sum }
   richer = Backlog { ..backlog, pots: backlog.pots + [raised] }
@@ -98,6 +100,10 @@ fn granted_by(plan: Plan, pot: Size) -> Int {
 // Every urgent safety job is funded or a shortfall. Any pot that could help with a shortfall has
 // given all that it has to urgent safety work.
 fn safety_comes_first(backlog: Backlog, plan: Plan) -> Bool {
+  claim if result {
+    (every pick in plan.picks { pick.is_funded }) or any due in plan.unpaid { due > 0 }
+  }
+
   urgent = positions(backlog.jobs).filter(at => {
     backlog.jobs[at].finding.is_safety and backlog.jobs[at].finding.priority == :urgent
   })

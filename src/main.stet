@@ -57,6 +57,12 @@ Close is cli.Cli
 
 // Returns what to print.
 fn run(command: Command, path: Path) -> Text {
+  // Whether it's adopted or not, a plan that has a shortfall begins with it.
+  claim if succeeds and command is :plan(_, _) {
+    last planner.propose returned proposal
+      and (proposal.appeal is none or result.starts_with("SHORTFALL"))
+  }
+
   today = time.date(Clock.now())
   match command {
     :add(files, add) => {

@@ -25,11 +25,22 @@ pub fn propose(backlog: Backlog, appeal_effort: Int = max_appeal_effort) -> Prop
   claim audit.appeal_is_sound(backlog, result.plan, result.appeal)
   claim identical(result, unaudited(backlog, appeal_effort))
 
+  // No danger is put off in silence.
+  claim result.appeal is not none or every at, job in backlog.jobs {
+    not job.finding.is_danger()
+      or any pick in result.plan.picks { pick.job == at and pick.is_funded }
+  }
+
   proposal = unaudited(backlog, appeal_effort)
   plan = proposal.plan
   if not audit.is_sound(backlog, plan)
       or not audit.appeal_is_sound(backlog, plan, proposal.appeal) {
     panic("the plan breaks one of the rules in audit.stet")
+  }
+
+  prove every due in plan.unpaid { due >= 0 }
+  prove if proposal.appeal is none {
+    every due in plan.unpaid { due == 0 }
   }
 
   proposal

@@ -10,6 +10,12 @@ import ./trend
 type Report { backlog: read Backlog, plan: read Plan }
 
 pub fn of(backlog: Backlog, proposal: Proposal) -> Text {
+  claim match proposal.appeal {
+    some(appeal) =>
+      result.starts_with("SHORTFALL: urgent safety work needs {pounds(appeal.sum)} more")
+    none => result.starts_with("Work for ")
+  }
+
   report = Report { backlog, plan: proposal.plan }
   shortfalls = if proposal.appeal is some(appeal) { report.shortfalls(appeal) } else { "" }
   shortfalls + report.packages() + report.deferrals() + report.pots()
