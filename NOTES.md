@@ -32,6 +32,6 @@
 - Nothing ranks one danger above another, so when the money won't cover all the urgent safety items, the plan aims to fund as many as it can.
 - A plan may spend all the money that's recorded and unspent, and uses gifts before unrestricted money. It keeps no reserve, and doesn't save up for next year.
 - Adopting a plan spends and commits nothing: only recorded work does. A plan can be adopted for next year at the latest, and adopting a year again replaces its decisions.
-- A defect has been put off once for each adopted plan that left it out, and once for each earlier year's plan that funded it if it's still open.
+- A defect has been put off once for each adopted plan that left it out, and once for each earlier year's plan that funded it if it's still open. A plan stops counting once the defect is closed on or after the date of the finding that the plan went by. Older books don't say which that was, so their plans stop counting at a closure in the plan's year or later.
 - A fund's purpose can't be corrected. Withdraw its money, and add that to a fund with a new name.
 - Recorded work is held to the same rule on gifts as a plan, by the finding that was the latest on the day of the work and today's scaffold prices. A later change to a finding doesn't undo a payment. One reference can charge a fund for a scaffold only once.

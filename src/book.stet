@@ -1,7 +1,7 @@
 // The fabric book: all that the committee has recorded, and the only ways to change it.
 import json { Json }
 import time { Date, Year }
-import ./defect { Cause, Closure, Decision, Defect, Finding }
+import ./defect { Cause, Closure, Defect, Finding }
 import ./fund { Fund, Payment, Receipt }
 import ./money { Pence }
 import ./refusal { Refusal }
@@ -234,8 +234,6 @@ pub fn Book.adopt(edit self, year: Year, funded: Set<Text>) {
   claim every name: Text { @is_open(name) == (old self).is_open(name) }
 
   for name, edit defect in @defects {
-    if defect.is_open() {
-      defect.decide(Decision { year, is_funded: funded.has(name) })
-    }
+    if defect.is_open() { defect.decide(year, is_funded: funded.has(name)) }
   }
 }

@@ -46,7 +46,11 @@ pub data Closure { date: Date, cause: Cause }
 pub type Cause = by_hand(reason: Text) | repaired(fund: Text, reference: Text)
 
 // What an adopted plan did about a defect.
-pub data Decision { year: Year, is_funded: Bool }
+pub data Decision {
+  year: Year,
+  is_funded: Bool,
+  survey: Text? = none,  // The survey whose finding the plan went by. Older books don't have it.
+}
 
 pub type Defect {
   pub readonly findings: List<Finding>,
@@ -149,12 +153,12 @@ pub fn Defect.reopen(edit self) {
 }
 
 // Replaces any decision for the same year.
-pub fn Defect.decide(edit self, decision: Decision) {
-  claim @decisions.count(it => it.year == decision.year) == 1
+pub fn Defect.decide(edit self, year: Year, is_funded: Bool) {
+  claim @decisions.count(it => it.year == year) == 1
   claim @findings == old @findings and @closures == old @closures
 
-  @decisions.retain(it => it.year != decision.year)
-  @decisions.push(decision)
+  @decisions.retain(it => it.year != year)
+  @decisions.push(Decision { year, is_funded, survey: @latest().survey })
 }
 
 // Counts the plans before that year which the defect has outlasted since it was last closed. That
@@ -169,5 +173,10 @@ pub fn Defect.times_put_off_by(self, year: Int) -> Size {
 }
 
 fn Defect.is_since_last_closure(self, decision: Decision) -> Bool {
+  if decision.survey is some(survey) and @finding_in(survey) is some(finding) {
+    return @is_current(finding)
+  }
+
+  // The year alone can't say which came first, so this is only a guess.
   @closures.all(closure => closure.date.year < decision.year)
 }

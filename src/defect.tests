@@ -55,12 +55,23 @@ test "reopening keeps the closures that are only history" {
 
 test "a deferral counts once a year, as does planned work that wasn't done" {
   var defect = Defect.new(found("2021-05-01"))
-  for _ in 0..2 { defect.decide(Decision { year: 2022, is_funded: false }) }
-  defect.decide(Decision { year: 2023, is_funded: true })
+  for _ in 0..2 { defect.decide(2022, is_funded: false) }
+  defect.decide(2023, is_funded: true)
   expect defect.times_put_off_before(2022) == 0 and defect.times_put_off_by(2022) == 1
   expect defect.times_put_off_by(2023) == 1 and defect.times_put_off_by(2024) == 2
 
   defect.close(closed_on("2023-08-01"))
   defect.record(found("2026-05-01"))
   expect defect.times_put_off_before(2027) == 0
+}
+
+test "a decision from an older book counts unless there's a closure in its year or later" {
+  (date, count) = each(("2021-12-31", 1), ("2022-01-01", 0))
+  defect = Defect {
+    findings: [found("2020-05-01"), found("2026-05-01")],
+    closures: [closed_on(date)],
+    decisions: [Decision { year: 2022, is_funded: false }],
+  }
+
+  expect defect.times_put_off_before(2027) == count
 }

@@ -686,6 +686,31 @@ test "adopting a plan remembers what it put off, once for each year" with scenar
   })
 }
 
+test "a plan that's adopted after a defect has opened again counts, even in the same year"
+    with scenarios {
+  with_book(() => {
+    _ = output_of("plan 2021 --adopt")
+    _ = output_of("close pinnacle --reason Pinned --date 2021-03-01")
+    _ = output_of("add 2021.csv")
+    expect output_of("backlog").contains("?        0  Loose")
+
+    _ = output_of("plan 2021 --adopt")
+    expect output_of("backlog").contains("?        1  Loose")
+    expect output_of("plan 2022").contains("pinnacle  urgent safety               1")
+  })
+}
+
+test "a plan that was adopted before a closure doesn't count, even if it's for a later year"
+    with scenarios {
+  with_book(() => {
+    _ = output_of("plan 2021 --adopt")
+    _ = output_of("close pinnacle --reason Pinned --date 2020-12-01")
+    _ = output_of("add 2021.csv")
+    expect output_of("backlog").contains("?        0  Loose")
+    expect output_of("plan 2022").contains("pinnacle  urgent safety               0")
+  })
+}
+
 test "a job that keeps being put off overtakes a more pressing one" with scenarios {
   with_book(() => {
     for year in 2017..2020 { _ = output_of("plan {year} --adopt") }
