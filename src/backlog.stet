@@ -80,18 +80,11 @@ pub fn Backlog.of(book: Book, year: Year) -> Backlog {
       are_ways_up(job.ways_up, job.finding, scaffolds) and are_gifts(job.gifts, job.finding, pots)
     }
 
-    if not defect.is_open() { continue }
-    finding = defect.latest()
-    trend = trend_of(defect)
-    jobs.push(Job {
-      name,
-      finding,
-      cost: cost_in(year, name, finding, trend),
-      trend,
-      times_put_off: defect.times_put_off_before(year),
-      ways_up: ways_up_for(finding, book, scaffolds),
-      gifts: gifts_for(finding, pots),
-    })
+    invariant every job in jobs {
+      book.defects.get(job.name) is some(it) and job.stands_for(it, year)
+    }
+
+    if defect.is_open() { jobs.push(Job.of(book, name, defect, year, scaffolds, pots)) }
   }
 
   share_access(edit jobs, scaffolds)
@@ -99,11 +92,40 @@ pub fn Backlog.of(book: Book, year: Year) -> Backlog {
   Backlog { year, jobs, scaffolds, pots, urgent_safety }
 }
 
+fn Job.of(
+  book: Book,
+  name: Str,
+  defect: Defect,
+  year: Year,
+  scaffolds: [Access],
+  pots: [Pot],
+) -> Job {
+  proved require every it in scaffolds { book.scaffolds.get(it.name)?.cost == it.cost }
+  claim if succeeds { result.name == name and result.stands_for(defect, year) }
+  claim if succeeds {
+    are_ways_up(result.ways_up, result.finding, scaffolds)
+      and are_gifts(result.gifts, result.finding, pots)
+  }
+
+  finding = defect.latest()
+  trend = trend_of(defect)
+  Job {
+    name,
+    finding,
+    cost: cost_in(year, name, finding, trend),
+    trend,
+    times_put_off: defect.times_put_off_before(year),
+    ways_up: ways_up_for(finding, book, scaffolds),
+    gifts: gifts_for(finding, pots),
+  }
+}
+
 // It's priced at the latest estimate, plus the yearly rise for each year since.
 spec fn Job.stands_for(self, defect: Defect, year: Int) -> Bool {
   @finding == defect.latest()
     and @trend == trend_of(defect)
     and @cost == @finding.cost + @trend.yearly * (year - @finding.date.year)
+    and @times_put_off == defect.times_put_off_before(year)
 }
 
 spec fn Backlog.has_scaffolds_of(self, book: Book) -> Bool {

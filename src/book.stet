@@ -233,6 +233,14 @@ pub fn Book.adopt(edit self, year: Year, funded: Set<Text>) {
   // Being in a plan doesn't close a defect.
   claim every name: Text { @is_open(name) == (old self).is_open(name) }
 
+  // Each open defect gets the plan's decision, and only that, for the year.
+  claim every name, defect in @defects {
+    if defect.is_open() {
+      defect.decisions.count(it => it.year == year) == 1
+        and any it in defect.decisions { it.year == year and it.is_funded == funded.has(name) }
+    }
+  }
+
   for name, edit defect in @defects {
     if defect.is_open() { defect.decide(year, is_funded: funded.has(name)) }
   }

@@ -102,6 +102,10 @@ pub spec fn Defect.stood_on(self, day: Date, finding: Finding) -> Bool {
 
 // Says whether the defect has stayed open ever since this finding.
 pub fn Defect.is_current(self, finding: Finding) -> Bool {
+  claim if @findings.has(finding) {
+    result == every day: Date { day < finding.date or @is_open_on(day) }
+  }
+
   @closures.all(closure => closure.date < finding.date)
 }
 
@@ -155,6 +159,8 @@ pub fn Defect.reopen(edit self) {
 // Replaces any decision for the same year.
 pub fn Defect.decide(edit self, year: Year, is_funded: Bool) {
   claim @decisions.count(it => it.year == year) == 1
+  claim @decisions.has(Decision { year, is_funded, survey: @latest().survey })
+  claim @decisions.filter(it => it.year != year) == (old @decisions).filter(it => it.year != year)
   claim @findings == old @findings and @closures == old @closures
 
   @decisions.retain(it => it.year != year)
@@ -164,15 +170,33 @@ pub fn Defect.decide(edit self, year: Year, is_funded: Bool) {
 // Counts the plans before that year which the defect has outlasted since it was last closed. That
 // includes a plan that funded it, since the work wasn't done.
 pub fn Defect.times_put_off_before(self, year: Int) -> Size {
+  claim result == @decisions.count(it => it.year < year and @has_outlasted(it))
+
   @decisions.count(it => it.year < year and @is_since_last_closure(it))
 }
 
 // The same as things stand in that year, when a plan that leaves it out has put it off already.
 pub fn Defect.times_put_off_by(self, year: Int) -> Size {
+  claim result
+    == @decisions.count(it => not it.is_funded and @has_outlasted(it))
+      + @decisions.count(it => it.is_funded and it.year < year and @has_outlasted(it))
+
   @decisions.count(it => (it.year < year or not it.is_funded) and @is_since_last_closure(it))
 }
 
+// It has been open on every day since the finding that the plan went by.
+pub spec fn Defect.has_outlasted(self, decision: Decision) -> Bool {
+  if decision.survey is some(survey)
+      and @findings.first_where(it => it.survey == survey) is some(finding) {
+    every day: Date { day < finding.date or @is_open_on(day) }
+  } else {
+    every closure in @closures { closure.date.year < decision.year }
+  }
+}
+
 fn Defect.is_since_last_closure(self, decision: Decision) -> Bool {
+  claim result == @has_outlasted(decision)
+
   if decision.survey is some(survey) and @finding_in(survey) is some(finding) {
     return @is_current(finding)
   }

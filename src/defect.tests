@@ -75,3 +75,32 @@ test "a decision from an older book counts unless there's a closure in its year 
 
   expect defect.times_put_off_before(2027) == count
 }
+
+type Step = surveyed | mended | left_out | planned | year_passes
+
+test "the count of deferrals matches a tally that's cleared at each closure" (
+  steps: List<(Step, Bool)>,
+) {
+  var year = 2000, days = 0, defect = Defect.new(found("2000-01-01")), tally = Map<Int, Bool>()
+  for (step, is_for_next_year) in steps.first_items(300) {
+    days += 1
+    today = day("{year}-01-01").plus_days(days) else panic("it's in the same year")
+    match step {
+      :surveyed => defect.record(found("{today}"))
+      :mended => {
+        defect.close(closed_on("{today}"))
+        tally.clear()
+      }
+      :left_out | :planned => if defect.is_open() {
+        plan_year = year + Int(is_for_next_year)
+        defect.decide(plan_year, is_funded: step == :planned)
+        tally[plan_year] = step == :planned
+      }
+      :year_passes => (year, days) = (year + 1, 0)
+    }
+
+    expect defect.times_put_off_before(year) == tally.count((it, _) => it < year)
+    expect defect.times_put_off_by(year)
+      == tally.count((it, is_funded) => it < year or not is_funded)
+  }
+}
