@@ -168,20 +168,38 @@ fn every_work(jobs: [Finding]) -> List<Work> {
 
 fn can_pay(book: Book, jobs: [Finding], work: Work) -> Bool { lacking(book, jobs, work) == 0 }
 
-// The new unrestricted money that the work needs. By Hall's theorem, the bills can be paid if, for
-// each set of gifts, those that no other gift may pay come to no more than that set and the
-// unrestricted money.
+// The new unrestricted money that the work needs.
 fn lacking(book: Book, jobs: [Finding], work: Work) -> Int {
-  var bills: List<(Int, List<Text>)> =
-    work.map(((at, _)) => (Int(jobs[at].cost), jobs[at].purposes))
+  unpayable(book, bills_for(book, jobs, work))
+}
+
+// `payers` are the purposes whose gifts may pay it.
+data Due { cost: Int, payers: List<Text>, is_for_danger: Bool }
+
+fn bills_for(book: Book, jobs: [Finding], work: Work) -> List<Due> {
+  var bills = work.map(((at, _)) => Due {
+    cost: jobs[at].cost,
+    payers: jobs[at].purposes,
+    is_for_danger: is_dangerous(jobs[at]),
+  })
+
   for name, _ in book.scaffolds {
     users = work.filter(((_, way)) => way == name).map(((at, _)) => jobs[at])
+    if users.is_empty() { continue }
     owners = users.filter(job => job.scaffolds.min_by(way => book.scaffolds[way].cost) == name)
-    if not users.is_empty() {
-      bills.push((still_due(book, name), owners.flat_map(job => job.purposes)))
-    }
+    bills.push(Due {
+      cost: still_due(book, name),
+      payers: owners.flat_map(job => job.purposes),
+      is_for_danger: users.any(job => is_dangerous(job)),
+    })
   }
 
+  bills
+}
+
+// By Hall's theorem, the bills can be paid if, for each set of gifts, those that no other gift may
+// pay come to no more than that set and the unrestricted money.
+fn unpayable(book: Book, bills: [Due]) -> Int {
   var gift_sets: List<List<Text>> = [[]], unrestricted = 0, most = 0
   for name, fund in book.funds {
     if fund.purpose is none {
@@ -192,7 +210,7 @@ fn lacking(book: Book, jobs: [Finding], work: Work) -> Int {
   }
 
   for gifts in gift_sets {
-    due = bills.sum(((cost, payers)) => if payers.all(it => gifts.has(it)) { cost } else { 0 })
+    due = bills.sum(bill => if bill.payers.all(it => gifts.has(it)) { bill.cost } else { 0 })
     most = max(most, due - unrestricted - gifts.sum(gift => book.funds[gift].balance()))
   }
 
@@ -223,9 +241,9 @@ fn findings_of(book: Book) -> List<Finding> {
 
 fn is_dangerous(job: Finding) -> Bool { job.priority == :urgent and job.is_safety }
 
-fn work_of(backlog: Backlog, plan: Plan) -> Work {
+fn work_of(backlog: Backlog, plan: Plan, is_funded: Bool = true) -> Work {
   plan.picks
-    .filter(pick => pick.is_funded)
+    .filter(pick => pick.is_funded == is_funded)
     .map(pick => (pick.job, pick.scaffold.map(at => backlog.scaffolds[at].name)))
 }
 
@@ -428,7 +446,7 @@ test "a sum that isn't the least is still enough, and still within its table's t
   expect replanned > 0
 }
 
-// The model doesn't hold money for a shortfall, so this leaves out worlds that must have one.
+// The worlds that must have a shortfall have their own test, below.
 test "the search nearly always finds the best plan there is" {
   has_past = each(false, true)
   var worlds = 0, matched = 0
@@ -446,6 +464,81 @@ test "the search nearly always finds the best plan there is" {
   }
 
   expect worlds > 200 and matched * 100 >= worlds * 95
+}
+
+// What's short if the work goes ahead and the other dangers wait on these scaffolds. It's none if
+// the work can't be paid for, or takes money that those dangers could use.
+fn shortfall_of(book: Book, jobs: [Finding], work: Work, waiting: Work) -> Int? {
+  // A job that waits pays nothing toward a scaffold that's up, and brings it no gift.
+  unshared =
+    waiting.map(((at, way)) => (at, if work.any(done => done.1 == way) { none } else { way }))
+  (funded, held) = (bills_for(book, jobs, work), bills_for(book, jobs, unshared))
+  short = unpayable(book, funded.filter(bill => bill.is_for_danger) + held)
+  if unpayable(book, funded) == 0 and unpayable(book, funded + held) == short {
+    short
+  } else {
+    none
+  }
+}
+
+// Each way to give a scaffold to the dangers that the work leaves out. One that's up is always
+// used.
+fn every_wait(jobs: [Finding], work: Work) -> List<Work> {
+  var waits: List<Work> = [[]]
+  for at, job in jobs {
+    if not is_dangerous(job) or work.any(done => done.0 == at) { continue }
+    up = job.scaffolds.filter(name => work.any(done => done.1 == name))
+    var ways: List<Text?> = (if up.is_empty() { job.scaffolds } else { up }).map(name => some(name))
+    if ways.is_empty() { ways.push(none) }
+    waits = waits.flat_map(wait => ways.map(way => wait + [(at, way)]))
+  }
+
+  waits
+}
+
+// Higher is better: the dangers funded, less shortfall, the urgent jobs funded, and then the worth.
+fn rating_with(backlog: Backlog, work: Work, shortfall: Int) -> (Int, Int, Int, Int) {
+  (dangers, urgent, worth) = rating(backlog, work)
+  (dangers, -shortfall, urgent, worth)
+}
+
+fn best_rating(book: Book, backlog: Backlog) -> (Int, Int, Int, Int) {
+  jobs = findings_of(book)
+  ratings = every_plan(book, jobs).flat_map(work => {
+    every_wait(jobs, work)
+      .filter_map(waiting => shortfall_of(book, jobs, work, waiting))
+      .map(shortfall => rating_with(backlog, work, shortfall))
+  })
+
+  ratings.max() else panic("doing nothing is a plan")
+}
+
+// It can miss a danger that takes three particular jobs to fund, as in the needy world 1898.
+test "with a shortfall too, the search nearly always finds the best plan there is" {
+  set_time_limit(120s)
+  (is_needy, has_past) = (each(false, true), each(false, true))
+  var worlds = 0, matched = 0, fewer_dangers = 0
+  for seed in 0..2_000 {
+    book = if is_needy {
+      needy_world(u64(seed), 6, 3, has_past)
+    } else {
+      small_world(u64(seed), has_past)
+    }
+
+    if least_sum(book, lesser_jobs(book)) == 0 { continue }
+    backlog = Backlog.of(book, 2026)
+    plan = propose(backlog).plan
+    (work, waiting) = (work_of(backlog, plan), work_of(backlog, plan, is_funded: false))
+    expect shortfall_of(book, findings_of(book), work, waiting) == plan.shortfall()
+
+    (chosen, best) = (rating_with(backlog, work, plan.shortfall()), best_rating(book, backlog))
+    expect chosen <= best
+    worlds += 1
+    if chosen == best { matched += 1 }
+    if chosen.0 < best.0 { fewer_dangers += 1 }
+  }
+
+  expect worlds > 200 and matched * 100 >= worlds * 97 and fewer_dangers * 500 <= worlds
 }
 
 // Only the weight of each job is taken from the planner.
