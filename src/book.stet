@@ -19,6 +19,20 @@ pub type Book {
       @funds.get(name) is some(now) and now.purpose == fund.purpose
     }
   }
+  // Money is only spent by add_payment, which holds a gift to its purpose.
+  claim every method except [add_payment] {
+    every name, fund in @funds {
+      if (old @funds).get(name) is some(before) {
+        fund.payments == before.payments
+      } else {
+        fund.payments.is_empty()
+      }
+    }
+  }
+  // No other change closes a defect. These three each say when they may.
+  claim every method except [add_finding, add_payment, close] {
+    every name: Text { @is_open(name) or not (old self).is_open(name) }
+  }
 
 pub Book is Json { is_saved = true }
 
@@ -27,7 +41,8 @@ pub fn Book.new() -> Book { Book {} }
 // What adding a row did to the book.
 pub type Outcome = added | replaced | unchanged
 
-// A row that's added twice counts once, and one that contradicts the book has to be meant to.
+// A row that's added twice counts once, and one that contradicts the book has to be meant to. So
+// each `add_` method claims that it records its row, and changes nothing if that's there already.
 fn outcome_of<T: Equal>(recorded: read T?, given: T, may_replace: Bool) -> Outcome {
   earlier = recorded else return :added
   if earlier == given { return :unchanged }
@@ -93,12 +108,18 @@ fn Book.still_counts(self, payment: Payment, year: Year) -> Bool {
 }
 
 pub fn Book.add_scaffold(edit self, name: Str, scaffold: Scaffold, may_replace: Bool) -> Outcome {
+  claim if (old @scaffolds).get(name) == scaffold { succeeds and @scaffolds == old @scaffolds }
+  claim if succeeds { @scaffolds.get(name) == scaffold }
+
   outcome = outcome_of(@scaffolds.get(name), scaffold, may_replace)
   @scaffolds[name] = scaffold
   outcome
 }
 
 pub fn Book.add_finding(edit self, name: Str, finding: Finding, may_replace: Bool) -> Outcome {
+  claim if (old self).has_finding(name, finding) { identical(self, old self) }
+  claim if succeeds { @has_finding(name, finding) }
+
   // A survey leaves alone every defect that it doesn't mention.
   claim every other: Text {
     other == name or @defects.get(other) == (old @defects).get(other)
@@ -119,6 +140,10 @@ pub fn Book.add_finding(edit self, name: Str, finding: Finding, may_replace: Boo
   outcome = outcome_of(defect.finding_in(finding.survey), finding, may_replace)
   if outcome != :unchanged { defect.record(finding) }
   outcome
+}
+
+spec fn Book.has_finding(self, name: Str, finding: Finding) -> Bool {
+  @defects.get(name) is some(defect) and defect.finding_in(finding.survey) == finding
 }
 
 pub fn Book.close(edit self, name: Str, closure: Closure) {
@@ -148,6 +173,9 @@ pub fn Book.add_receipt(
   receipt: Receipt,
   may_replace: Bool,
 ) -> Outcome {
+  claim if (old self).has_receipt(fund_name, receipt) { identical(self, old self) }
+  claim if succeeds { @has_receipt(fund_name, receipt) }
+
   // Money only goes into a fund that has the purpose that it was given for.
   claim if succeeds {
     @funds.get(fund_name) is some(fund) and fund.purpose == purpose
@@ -160,9 +188,17 @@ pub fn Book.add_receipt(
   outcome
 }
 
+spec fn Book.has_receipt(self, fund_name: Str, receipt: Receipt) -> Bool {
+  @funds.get(fund_name) is some(fund) and fund.receipt(receipt.reference) == receipt
+}
+
 // Records completed work. Paying for a repair closes the defect, and withdrawing that payment
 // takes the closure back.
 pub fn Book.add_payment(edit self, fund_name: Str, payment: Payment, may_replace: Bool) -> Outcome {
+  claim if (old @funds).get(fund_name) is some(fund) and fund.payment(payment.key()) == payment {
+    identical(self, old self)
+  }
+
   claim if succeeds and result != :unchanged and payment.amount > 0 {
     (old self).allows(fund_name, payment)
   }
@@ -181,6 +217,9 @@ pub fn Book.add_payment(edit self, fund_name: Str, payment: Payment, may_replace
   claim every other: Text {
     other == payment.defect or @defects.get(other) == (old @defects).get(other)
   }
+
+  // Paying for a scaffold mends nothing.
+  claim if payment.scaffold is not none { identical(@defects, old @defects) }
 
   fund = @funds.get(fund_name) else fail Refusal.unknown_fund(fund_name)
   defect = @defects.get(payment.defect) else fail Refusal.unknown_defect(payment.defect)

@@ -18,6 +18,12 @@ pub fn Payment.key(self) -> List<Text> {
   }
 }
 
+pub spec fn Payment.is_same_bill(self, other: Payment) -> Bool {
+  @reference == other.reference
+    and @scaffold == other.scaffold
+    and (@scaffold is not none or @defect == other.defect)
+}
+
 // A fund with a purpose is a restricted gift.
 pub type Fund {
   pub readonly purpose: Text?,
@@ -53,6 +59,10 @@ pub fn Fund.payment(self, key: [Text]) -> read Payment? {
 
 // Adds a receipt, or replaces the one with the same reference.
 pub fn Fund.receive(edit self, receipt: Receipt) {
+  claim if succeeds {
+    @receipts.count(it => it.reference == receipt.reference) == 1
+  }
+
   var receipts = @receipts.filter(it => it.reference != receipt.reference)
   receipts.push(receipt)
   expect_covered(receipts, @payments)
@@ -64,6 +74,11 @@ pub fn Fund.pay(edit self, payment: Payment) {
   claim @receipts == old @receipts
   claim every it in @payments { it == payment or (old @payments).has(it) }
   claim if succeeds and payment.amount > 0 { @payments.has(payment) }
+
+  // A bill is never paid twice.
+  claim if succeeds {
+    @payments.count(it => it.is_same_bill(payment)) == if payment.amount > 0 { 1 } else { 0 }
+  }
 
   key = payment.key()
   var payments = @payments.filter(it => it.key() != key)
