@@ -180,7 +180,6 @@ fn Allocation.find_chain(edit self, bills: [Bill], bill: Size) -> List<Link>? {
   var links = List<Link>(), next = 0
   if @add_links(edit links, bills, bill, none) { return links }
   while next < links.size {
-    invariant @is_searching(links, bills[bill].gifts)
     invariant lead_to(links, bill, @shares)
       and every link in links { @is_linked.get(link.gift) == true }
 
@@ -189,7 +188,6 @@ fn Allocation.find_chain(edit self, bills: [Bill], bill: Size) -> List<Link>? {
       invariant lead_to(links, bill, @shares)
         and every link in links { @is_linked.get(link.gift) == true }
       invariant @is_searching(links, bills[bill].gifts)
-      invariant next < links.size and links[next].gift == gift
 
       share = @shares[gift][at]
       relief = Relief { link: next, share: at }

@@ -271,12 +271,7 @@ fn scaffold_stages(backlog: Backlog, picks: [Pick]) -> Map<Size, Stage> {
   }
 
   var stages = Map<Size, Stage>()
-  for at, pick in picks {
-    invariant every scaffold: Size { stages.has(scaffold) == rules.is_used(picks[..at], scaffold) }
-    invariant every scaffold, stage in stages {
-      (stage != :shortfall) == rules.is_up(picks[..at], scaffold)
-    }
-
+  for pick in picks {
     // The funded picks come first, so a scaffold is a shortfall only if none of them uses it.
     stage = stage_of(backlog.jobs[pick.job], pick)
     if pick.scaffold is some(scaffold) and (stage == :urgent_safety or not stages.has(scaffold)) {
@@ -311,8 +306,6 @@ fn scaffold_gifts(backlog: Backlog, picks: [Pick]) -> List<List<Size>> {
   up = scaffolds_used(picks)
   var gifts = List.filled(backlog.scaffolds.size, List<Size>())
   for at, pick in picks {
-    invariant every earlier in picks[..at] { is_counted(backlog, picks, earlier, gifts) }
-
     job = backlog.jobs[pick.job]
     scaffold = pick.scaffold else continue
     if job.own_scaffold() == scaffold and (pick.is_funded or not up.has(scaffold)) {

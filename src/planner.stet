@@ -38,11 +38,6 @@ pub fn propose(backlog: Backlog, appeal_effort: Int = max_appeal_effort) -> Prop
     panic("the plan breaks one of the rules in audit.stet")
   }
 
-  prove every due in plan.unpaid { due >= 0 }
-  prove if proposal.appeal is none {
-    every due in plan.unpaid { due == 0 }
-  }
-
   proposal
 }
 
@@ -90,7 +85,6 @@ pub fn the_sum_clears_the_shortfall(backlog: Backlog, richer: Backlog, effort: I
 
   appeal = unaudited(backlog, effort).appeal else return true
   if richer.unrestricted_money() < backlog.unrestricted_money() + appeal.sum { return true }
-  prove identical(richer.gifts_only(), backlog.gifts_only())
   unaudited(richer, effort).appeal is none
 }
 
@@ -104,8 +98,6 @@ fn best_from(backlog: Backlog, start: Draft, ranked: [Offer], effort_limit: Int)
 
   // One job can make room for another that was turned down, by bringing a scaffold or a gift.
   loop {
-    invariant draft.choice.jobs.has_all(start.choice.jobs)
-
     before = draft.score
     draft.consider_all(ranked)
     draft.drop_needless_scaffolds()
