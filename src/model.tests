@@ -404,7 +404,8 @@ test "unrestricted money changes the sum penny for penny, and never the work tha
   seed: u64,
 ) {
   book = needy_world(seed, each(6, 20), 8, has_past: each(false, true))
-  before = propose(Backlog.of(book, 2026)).appeal else return
+  poorer = Backlog.of(book, 2026)
+  before = propose(poorer).appeal else return
   fund = each("general", "appeal")
   for amount in [1, before.sum / 2, before.sum - 1, before.sum] {
     var richer = copy book
@@ -415,7 +416,8 @@ test "unrestricted money changes the sum penny for penny, and never the work tha
       false,
     )
     backlog = Backlog.of(richer, 2026)
-    expect backlog.gifts_only() == Backlog.of(book, 2026).gifts_only()
+    expect backlog.jobs == poorer.jobs and backlog.gifts_only() == poorer.gifts_only()
+    expect backlog.unrestricted_money() == poorer.unrestricted_money() + amount
     expected = if amount < before.sum {
       some(Appeal { ..before, sum: before.sum - amount })
     } else {
