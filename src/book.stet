@@ -29,7 +29,8 @@ pub type Book {
       }
     }
   }
-  // No other change closes a defect. These three each say when they may.
+  // Only these three can close a defect, and each claims that it touches just the one that it
+  // names.
   claim every method except [add_finding, add_payment, close] {
     every name: Text { @is_open(name) or not (old self).is_open(name) }
   }
@@ -199,8 +200,12 @@ pub fn Book.add_payment(edit self, fund_name: Str, payment: Payment, may_replace
     identical(self, old self)
   }
 
-  claim if succeeds and result != :unchanged and payment.amount > 0 {
-    (old self).allows(fund_name, payment)
+  claim if succeeds and payment.amount > 0 {
+    if result == :unchanged {
+      identical(self, old self)
+    } else {
+      (old self).allows(fund_name, payment)
+    }
   }
 
   // What's recorded is the payment that was allowed, and only in that fund.
