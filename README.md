@@ -108,43 +108,70 @@ that the sum relies on:
 It funds as many urgent safety jobs as it can, then as many other urgent ones, and then the work
 that's worth most. A job is worth more if it's worsening quickly, pressing, unsafe, hard to reach or
 often put off. NOTES.md has the figures. This is a search, and it can miss the very best plan: on
-small test backlogs it finds that at least 95 times in 100. A plan takes about a second for 2,000
-defects, and up to about ten for 10,000. Looking for the sum to appeal for adds up to about a second.
+small test backlogs it finds that at least 95 times in 100. Of those that must have a shortfall,
+about 1 in 1,000 gets a plan with fewer urgent safety jobs than it could have. The jobs that it
+misses are still shown as a shortfall.
+
+A plan takes a few seconds for 2,000 defects. For 10,000 it takes from a few seconds to a minute,
+and far longer if many gifts share a few scaffolds. Looking for the sum to appeal for adds up to
+about a second.
 
 ## How far it's checked
 
-**Proved**
-- Recording a finding, a payment or a closure for one defect changes no other, so a defect that a
-  survey leaves out stays as it was. Without `--replace`, a finding never closes its own defect, and
-  adopting a plan closes none.
-- Every open defect is handed to the planner with its latest finding, and no price is projected
-  below the surveyor's estimate.
-- No fund is ever overdrawn, and a fund's purpose never changes. A payment from a gift is only
-  recorded against a defect that some survey has listed under the gift's purpose.
-- The test that a defect has stayed open since a payment passes exactly when, by the book's dates, it
-  was open on that day and on every later one.
-- Adopting a plan leaves each defect that it covers with one decision for that year.
+A proof says that an answer is right, and not that there is one. That the program doesn't crash, or
+refuse a fair request, is only tested.
+
+**Proved of the book**
+- Only a finding, a payment for a repair or a closure can close a defect, and each changes no defect
+  but its own. So one that a survey leaves out stays as it was. Without `--replace`, a finding never
+  closes its own defect.
+- No fund is ever overdrawn, and a fund's purpose never changes.
+- A payment from a gift is only recorded if the finding that was the latest on the day of the work
+  lists the gift's purpose. If it's for a scaffold, that finding lists the scaffold, and no cheaper
+  one.
+- A row that's already in the book changes nothing, and a corrected receipt or payment isn't
+  counted beside the old one.
+- What's already paid for a scaffold is the sum of just the payments that count, by the rule above.
+- Adopting a plan leaves each open defect with one decision for that year. The count of deferrals
+  follows from those decisions by the rule in NOTES.md.
+- A measured rate of worsening follows the rule in NOTES.md, and an assumed one is at least 5%.
+
+**Proved of what the planner is given**
+- It has each open defect once, and no closed one. Each has its latest finding, that finding's
+  scaffolds and gifts, its count of deferrals, and its estimate plus its yearly rise for each year.
+- It has each fund's purpose and balance, and each scaffold's price and sum already paid.
+
+**Proved of every plan,** whatever work the search chooses, and without the audit's help. These rules
+are spelled out in src/rules.stet.
+- Each scaffold that's used is costed exactly once, at its price less what's already paid, or £0.
+  No other is costed. Each job is costed once, at its price, and done from a scaffold that reaches it.
+- A gift pays only for a job of its purpose, or for that job's cheapest scaffold if it's done from it.
+- No fund gives more than it has, and every penny of a cost is either given or counted as unpaid.
+- Each urgent safety job is funded or a shortfall. While a shortfall is unpaid, every fund that may
+  pay it gives all that it has to urgent safety work.
+- If a shortfall leaves anything unpaid, the plan's text begins with `SHORTFALL` and the sum.
+- With that sum or more added as unrestricted money, the plan has no shortfall. The proof supposes
+  that the planner is given the same jobs, scaffolds and gifts as before, which is tested.
 
 **Checked on every plan,** by an audit that's proved to pass before the planner returns one. If it
-failed, the program would stop, and print and save nothing.
-- Gifts pay only for their purpose, no fund is overspent, and funded work is paid in full.
-- Each scaffold that's used is costed exactly once, at its price less what's already paid, or £0.
-- Each urgent safety job is funded or a shortfall, and money that a shortfall could use is all kept
-  for urgent safety work.
-- A shortfall has a sum to appeal for, which is no more than its table's total. With that sum added,
-  there's a way to fund all the urgent safety work that keeps the rules above.
+failed, the program would stop, and print and save nothing. It checks the first four rules again, and
+these, which aren't proved of the search:
+- Funded work is paid in full. That includes the plan that's made once the sum has been added.
+- No urgent safety job is left unfunded unless the plan has a `SHORTFALL` line.
+- The sum is no more than its table's total. With it added, there's a way to fund all the urgent
+  safety work that keeps the rules above.
 
 **Only tested**
-- Reading the sheets, and all that's printed, including that a shortfall comes first.
-- The rate of worsening (apart from its rounding, which is proved) and the count of deferrals.
-- That a recorded payment's purpose held on the day of the work, and which scaffold a gift paid for.
-- That the planner is given the right balances, scaffold prices and sums already paid, which the
-  audit takes on trust.
-- The limit on a payment's age, and adding up the payments that count. Each scaffold's printed cost
-  is compared with a model, on drawn histories of findings, closures and bills.
+- Reading the sheets, and passing each command to the right part of the program. That includes which
+  jobs `--adopt` records as funded.
+- All that's printed after a plan's first words, including the shortfall's rows and the "Already paid
+  for" lines. Each scaffold's printed cost is compared with a model, on drawn histories of findings,
+  closures and bills.
+- The last step of every command, which replaces control characters and writes the text out.
+- The exact figure for an assumed rate of worsening, and which of two equally cheap scaffolds counts
+  as the cheapest.
 - That the search finds good plans, and reports no needless shortfall. It's compared with a model
-  that tries every plan for six defects.
-- That the next plan does fund that work once the sum is added, that the sum is the least, and that
-  each named job is needed. The last two are compared with the same model, on six and ten defects.
-- That a row counts once, that a failed or interrupted run changes nothing, and that two runs at
-  once lose nothing.
+  that tries every plan for six defects, both with and without a shortfall.
+- That the sum is the least, and that each named job is needed. Both are compared with the same
+  model, on six and ten defects.
+- That a failed or interrupted run changes nothing, and that two runs at once lose nothing.
