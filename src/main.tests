@@ -233,6 +233,24 @@ test "withdrawing a payment returns its money and opens its defect" with scenari
   })
 }
 
+test "a withdrawal can be added again, and the old sheet doesn't undo it" with scenarios {
+  with_book(() => {
+    write_file("old.csv", work_heading + "inv-8,2018-09-30,gutter,,general,1100")
+    write_file("new.csv", work_heading + "inv-8,2018-09-30,gutter,,general,0")
+    _ = output_of("add money.csv")
+    funds = output_of("funds")
+    _ = output_of("add old.csv")
+    _ = output_of("add --replace new.csv")
+    expect_refusal(
+      "add old.csv",
+      "old.csv, line 2: this differs from what's already recorded; use --replace if it's right",
+    )
+    expect output_of("add new.csv") == "new.csv (work): 0 added, 0 replaced, 1 unchanged"
+    expect output_of("funds") == funds
+    expect output_of("add --replace old.csv").ends_with("\nClosed: gutter")
+  })
+}
+
 test "a scaffold's bill, or a late one for a defect found since, closes nothing" with scenarios {
   with_book(() => {
     _ = output_of("add money.csv 2021.csv")
