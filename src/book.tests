@@ -79,3 +79,54 @@ test "a gift doesn't pay for a scaffold that only a later survey lists" {
     "window",
   )
 }
+
+type Entry = scaffold | finding | receipt | repair | scaffold_bill
+type Few = Int where 0 <= it <= 2
+
+// There are few names, days and amounts, so that rows often correct or withdraw each other.
+data DrawnRow { entry: Entry, name: Few, day: Few, amount: Few }
+
+fn Book.enter(edit self, row: DrawnRow, may_replace: Bool) -> Outcome {
+  (name, date, amount) = ("row {row.name}", "202{row.day + 1}-05-01", row.amount)
+  payment = Payment { reference: name, date: day(date), defect: "gutter", scaffold: none, amount }
+  match row.entry {
+    :scaffold => @add_scaffold(name, Scaffold { description: date, cost: amount }, may_replace)
+    :finding => @add_finding("gutter", Finding { ..found(date, amount), survey: name }, may_replace)
+    :receipt => @add_receipt(
+      "general",
+      none,
+      Receipt { reference: name, date: day(date), amount },
+      may_replace,
+    )
+    :repair => @add_payment("general", payment, may_replace)
+    :scaffold_bill => @add_payment("general", Payment { ..payment, scaffold: "tower" }, may_replace)
+  }
+}
+
+fn book_with_money() -> Book {
+  var book = sample_book()
+  receipt = Receipt { reference: "budget", date: day("2016-01-01"), amount: 1_000 }
+  _ = book.add_receipt("general", none, receipt, false)
+  book
+}
+
+test "a row that was ever accepted is either unchanged, or refused as since corrected" (
+  rows: List<DrawnRow>,
+) {
+  var book = book_with_money(), accepted = List<DrawnRow>()
+  for row in rows.first_items(40) {
+    _ = book.enter(row, may_replace: true) catch :nothing_paid { continue }
+    accepted.push(row)
+    for earlier in accepted {
+      var again = copy book
+      newest = accepted.last_where(it => it.entry == earlier.entry and it.name == earlier.name)
+      if newest == earlier {
+        expect again.enter(earlier, may_replace: false) == :unchanged
+      } else {
+        expect again.enter(earlier, may_replace: false) fails :differs
+      }
+
+      expect again == book
+    }
+  }
+}
