@@ -55,8 +55,9 @@ Dates are written as 2026-05-31, and amounts in pounds. A row is known by its co
   one that will be finished last. To split a bill, give each fund a row.
 
 Adding a row again changes nothing. To correct one, or to give a scaffold a new price, add it with
-`--replace`. Replacing an amount with 0 withdraws a gift or a payment. One bad row stops the whole
-run. The exit code is 1 for a refusal, 2 for a bad command line or file, and 3 if output was lost.
+`--replace`. Replacing an amount with 0 withdraws a gift or a payment, and it takes `--replace`
+to bring that row back. One bad row stops the whole run. The exit code is 1 for a refusal, 2 for a
+bad command line or file, and 3 if output was lost.
 
 ## A scaffold that's already paid for
 

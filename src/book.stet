@@ -196,8 +196,9 @@ spec fn Book.has_receipt(self, fund_name: Str, receipt: Receipt) -> Bool {
 // Records completed work. Paying for a repair closes the defect, and withdrawing that payment
 // takes the closure back.
 pub fn Book.add_payment(edit self, fund_name: Str, payment: Payment, may_replace: Bool) -> Outcome {
-  claim if (old self).has_payment(fund_name, payment) { identical(self, old self) }
-  claim if succeeds { @has_payment(fund_name, payment) }
+  claim if (old @funds).get(fund_name) is some(fund) and fund.payment(payment.key()) == payment {
+    identical(self, old self)
+  }
 
   claim if succeeds and payment.amount > 0 {
     if result == :unchanged {
@@ -208,6 +209,10 @@ pub fn Book.add_payment(edit self, fund_name: Str, payment: Payment, may_replace
   }
 
   // What's recorded is the payment that was allowed, and only in that fund.
+  claim if succeeds {
+    @funds.get(fund_name) is some(fund) and fund.payments.has(payment)
+  }
+
   claim every name, fund in @funds {
     (old @funds).get(name) is some(before) and every it in fund.payments {
       before.payments.has(it) or (name == fund_name and it == payment)
@@ -238,10 +243,6 @@ pub fn Book.add_payment(edit self, fund_name: Str, payment: Payment, may_replace
   }
 
   outcome
-}
-
-spec fn Book.has_payment(self, fund_name: Str, payment: Payment) -> Bool {
-  @funds.get(fund_name) is some(fund) and fund.payment(payment.key()) == payment
 }
 
 // A gift only pays for a purpose that the defect had on the day of the work, and for no scaffold

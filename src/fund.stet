@@ -69,20 +69,19 @@ pub fn Fund.receive(edit self, receipt: Receipt) {
   @receipts = receipts
 }
 
-// Adds a payment, or replaces the one with the same key. A payment of nothing withdraws that one.
+// Adds a payment, or replaces the one with the same key. A payment of nothing withdraws that one,
+// and is kept in its place, so that the old row isn't taken for a new one if it's added again.
 pub fn Fund.pay(edit self, payment: Payment) {
   claim @receipts == old @receipts
   claim every it in @payments { it == payment or (old @payments).has(it) }
-  claim if succeeds and payment.amount > 0 { @payments.has(payment) }
+  claim if succeeds { @payments.has(payment) }
 
   // A bill is never paid twice.
-  claim if succeeds {
-    @payments.count(it => it.is_same_bill(payment)) == if payment.amount > 0 { 1 } else { 0 }
-  }
+  claim if succeeds { @payments.count(it => it.is_same_bill(payment)) == 1 }
 
   key = payment.key()
   var payments = @payments.filter(it => it.key() != key)
-  if payment.amount > 0 { payments.push(payment) }
+  payments.push(payment)
   expect_covered(@receipts, payments)
   @payments = payments
 }

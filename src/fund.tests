@@ -36,7 +36,7 @@ test "a payment is corrected or withdrawn, and never doubled" {
   fund.pay(repair("gutter", 70))
   expect fund.balance() == 30
   fund.pay(repair("gutter", 0))
-  expect fund.payments.is_empty()
+  expect fund.payments == [repair("gutter", 0)] and fund.balance() == 100
 }
 
 test "one invoice pays for a scaffold once, whichever job it's put against" {

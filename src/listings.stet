@@ -79,6 +79,7 @@ fn statement(name: Str, fund: Fund) -> Text {
   var rows = List<List<Text>>()
   for it in fund.receipts { rows.push(["  {it.date}", it.reference, pounds(it.amount)]) }
   for it in fund.payments {
+    if it.amount == 0 { continue }  // It was withdrawn.
     item = if it.scaffold is some(scaffold) {
       "{scaffold}, to reach {it.defect}"
     } else {
