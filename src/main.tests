@@ -251,6 +251,23 @@ test "a withdrawal can be added again, and the old sheet doesn't undo it" with s
   })
 }
 
+test "correcting a payment doesn't close a danger that was reopened" with scenarios {
+  with_book(() => {
+    write_file("work.csv", work_heading + "deposit,2021-09-30,pinnacle,,general,1000")
+    _ = output_of("add 2021.csv money.csv work.csv")
+    _ = output_of("reopen pinnacle")
+    write_file("work.csv", work_heading + "deposit,2021-09-30,pinnacle,,general,1100")
+    expect output_of("add --replace work.csv") == """
+      work.csv (work): 0 added, 1 replaced, 0 unchanged
+      Paid for, but still open: pinnacle
+      """
+    expect output_of("plan 2022").contains("pinnacle  urgent safety")
+
+    write_file("work.csv", work_heading + "balance,2022-03-01,pinnacle,,general,7000")
+    expect output_of("add work.csv").ends_with("\nClosed: pinnacle")
+  })
+}
+
 test "a scaffold's bill, or a late one for a defect found since, closes nothing" with scenarios {
   with_book(() => {
     _ = output_of("add money.csv 2021.csv")
