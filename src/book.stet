@@ -223,6 +223,15 @@ pub fn Book.add_payment(edit self, fund_name: Str, payment: Payment, may_replace
     other == payment.defect or @defects.get(other) == (old @defects).get(other)
   }
 
+  // Correcting a payment is no new repair, so it brings back no closure that was taken back.
+  claim if (old self).has_paid(fund_name, payment) {
+    if @defects.get(payment.defect) is some(now) {
+      (old @defects).get(payment.defect) is some(before) and every closure in now.closures {
+        any it in before.closures { it.cause == closure.cause }
+      }
+    }
+  }
+
   // Paying for a scaffold mends nothing.
   claim if payment.scaffold is not none { identical(@defects, old @defects) }
 
@@ -243,6 +252,11 @@ pub fn Book.add_payment(edit self, fund_name: Str, payment: Payment, may_replace
   }
 
   outcome
+}
+
+// The fund has already paid something on that bill.
+spec fn Book.has_paid(self, fund_name: Str, bill: Payment) -> Bool {
+  @funds.get(fund_name) is some(fund) and fund.payment(bill.key()) is some(it) and it.amount > 0
 }
 
 // A gift only pays for a purpose that the defect had on the day of the work, and for no scaffold

@@ -130,3 +130,23 @@ test "a row that was ever accepted is either unchanged, or refused as since corr
     }
   }
 }
+
+// A step of none reopens the gutter.
+test "whatever has happened, correcting an amount neither opens nor closes a defect" (
+  steps: List<DrawnRow?>,
+) {
+  var book = book_with_money()
+  for step in steps.first_items(40) {
+    if step is some(row) {
+      _ = book.enter(row, may_replace: true) catch :nothing_paid { continue }
+    } else if not book.is_open("gutter") {
+      book.reopen("gutter")
+    }
+
+    for payment in book.funds["general"].payments.filter(it => it.amount > 0) {
+      var corrected = copy book
+      _ = corrected.add_payment("general", Payment { ..payment, amount: 9 }, true)
+      expect corrected.is_open("gutter") == book.is_open("gutter")
+    }
+  }
+}
