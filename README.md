@@ -50,7 +50,8 @@ Dates are written as 2026-05-31, and amounts in pounds. A row is known by its co
   reach it, as in `hoist;north-tower`, and is blank for work from the ground. `purposes` lists the
   kinds of gift that may pay for it, as in `glass;south aisle`.
 - **Money.** A fund with a `purpose` is a restricted gift. Leave it blank for unrestricted money.
-- **Work.** A row with `scaffold` blank pays for the repair, and closes the defect. Enter a
+- **Work.** A row with `scaffold` blank pays for the repair, and closes the defect. So does a
+  deposit, so `reopen` the defect after one. Correcting that row then leaves it open. Enter a
   scaffold's bill once, on a row of its own, against a defect that it was put up for, ideally the
   one that will be finished last. To split a bill, give each fund a row.
 
@@ -125,7 +126,7 @@ refuse a fair request, is only tested.
 **Proved of the book**
 - Only a finding, a payment for a repair or a closure can close a defect, and each changes no defect
   but its own. So one that a survey leaves out stays as it was. Without `--replace`, a finding never
-  closes its own defect.
+  closes its own defect. Correcting a payment never brings back a closure that was taken back.
 - No fund is ever overdrawn, and a fund's purpose never changes.
 - A payment from a gift is only recorded if the finding that was the latest on the day of the work
   lists the gift's purpose. If it's for a scaffold, that finding lists the scaffold, and no cheaper

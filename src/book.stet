@@ -242,13 +242,19 @@ pub fn Book.add_payment(edit self, fund_name: Str, payment: Payment, may_replace
   outcome = outcome_of(recorded, payment, may_replace)
   if outcome == :unchanged { return outcome }
 
+  is_correction = recorded is some(earlier) and earlier.amount > 0
   if payment.amount > 0 { @expect_allowed(fund_name, fund.purpose, defect, payment) }
   @funds[fund_name].pay(payment)
   if payment.scaffold is none {
     cause = Cause.repaired(fund_name, payment.reference)
     edit repaired = @defects[payment.defect]
-    repaired.withdraw_closure(cause)
-    if payment.amount > 0 { repaired.close(Closure { date: payment.date, cause }) }
+    if payment.amount == 0 {
+      repaired.withdraw_closure(cause)
+    } else if is_correction {
+      repaired.redate_closure(cause, payment.date)
+    } else {
+      repaired.close(Closure { date: payment.date, cause })
+    }
   }
 
   outcome

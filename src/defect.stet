@@ -149,6 +149,15 @@ pub fn Defect.withdraw_closure(edit self, cause: Cause) {
   @closures.retain(closure => closure.cause != cause)
 }
 
+// Does nothing if that closure has been taken back.
+pub fn Defect.redate_closure(edit self, cause: Cause, date: Date) {
+  claim every closure in @closures {
+    any it in old @closures { it.cause == closure.cause }
+  }
+
+  @closures = @closures.map(it => if it.cause == cause { Closure { date, cause } } else { it })
+}
+
 // Takes back the closures that keep it closed.
 pub fn Defect.reopen(edit self) {
   claim @is_open()

@@ -268,6 +268,16 @@ test "correcting a payment doesn't close a danger that was reopened" with scenar
   })
 }
 
+test "correcting a repair's date moves its closure" with scenarios {
+  with_book(() => {
+    write_file("work.csv", work_heading + "inv-8,2018-09-30,pinnacle,,general,1000")
+    _ = output_of("add 2021.csv money.csv work.csv")
+    write_file("work.csv", work_heading + "inv-8,2021-09-30,pinnacle,,general,1000")
+    expect output_of("add --replace work.csv").ends_with("\nClosed: pinnacle")
+    expect not output_of("show pinnacle").contains("2018")
+  })
+}
+
 test "a scaffold's bill, or a late one for a defect found since, closes nothing" with scenarios {
   with_book(() => {
     _ = output_of("add money.csv 2021.csv")
