@@ -112,6 +112,21 @@ test "one bad row stops the whole run" with scenarios {
   })
 }
 
+test "a work sheet with a wrong heading isn't taken for money" with scenarios {
+  with_book(() => {
+    heading = "reference,date,item,scaffold,fund,amount,purpose\n"
+    write_file("work.csv", heading + "inv-1,2018-09-30,gutter,hoist,general,2000,")
+    expect_refusal("add money.csv work.csv", "work.csv, line 1: there's no column called defect")
+  })
+}
+
+test "a work sheet may have a column that names the survey" with scenarios {
+  with_book(() => {
+    write_file("work.csv", "survey," + work_heading + "QI 2016,a,2018-09-30,gutter,,general,1100")
+    expect output_of("add money.csv work.csv").contains("work.csv (work): 1 added")
+  })
+}
+
 test "a missing or damaged file is reported, and a damaged book is left alone" with scenarios {
   with_book(() => {
     expect_refusal("add x.csv", `"x.csv": no such file or folder`, 2)
