@@ -36,6 +36,7 @@ If urgent safety work can't be funded, the plan begins with `SHORTFALL` and the 
 ## What you add
 
 Save each sheet as CSV in UTF-8. Its headings say which kind it is, and other columns are ignored.
+But no two may have the same heading, and a money sheet can't have a `defect` or `scaffold` column.
 Dates are written as 2026-05-31, and amounts in pounds. A row is known by its columns in bold.
 
 | Sheet | Columns |

@@ -7,14 +7,30 @@ import ./refusal { Refusal }
 import ./sheet { Row, Sheet }
 
 // Sheets are entered in this order, since each kind refers to those before it.
-type Kind = scaffolds | survey | money | work
+table Kind  | headings: Str {
+  scaffolds | "scaffold description cost"
+  survey    | "survey date defect description priority safety cost scaffolds purposes"
+  money     | "reference date fund amount purpose"
+  work      | "reference date defect scaffold fund amount"
+}
 
+// Returns the kind that the sheet is most like. If it lacks one of that kind's columns, reading a
+// row says which.
 fn kind_of(sheet: Sheet) -> Kind {
-  if sheet.has_column("survey") { return :survey }
-  if sheet.has_column("fund") and sheet.has_column("defect") { return :work }
-  if sheet.has_column("fund") { return :money }
-  if sheet.has_column("scaffold") { return :scaffolds }
-  fail sheet.header_error("expected the headings of scaffolds, a survey, money or work")
+  // A survey wins a tie with scaffolds, since it has most of their headings.
+  kind = Kind.all.max_by(kind => (likeness(sheet, kind), Int(kind))) else panic("there are kinds")
+  if likeness(sheet, kind) <= 0 {
+    fail sheet.header_error("expected the headings of scaffolds, a survey, money or work")
+  }
+
+  // Work has most of money's headings too, and bills must never be taken for receipts.
+  may_be_work = sheet.has_column("defect") or sheet.has_column("scaffold")
+  if kind == :money and may_be_work { :work } else { kind }
+}
+
+// How many of that kind's headings the sheet has, less how many it lacks.
+fn likeness(sheet: Sheet, kind: Kind) -> Int {
+  kind.headings.words().list().sum(heading => if sheet.has_column(heading) { 1 } else { -1 })
 }
 
 // What one run has entered so far.
