@@ -17,6 +17,15 @@ test "of two findings on one day, the urgent safety one counts" {
   expect defect.latest() == grave
 }
 
+test "of two findings on one day with the same priority, the safety one counts" {
+  dearer = Finding { ..found("2026-05-01", 101), priority: :soon }
+  unsafe = Finding { ..dearer, survey: "engineer", is_safety: true, cost: 100 }
+  (first, second) = each((dearer, unsafe), (unsafe, dearer))
+  var defect = Defect.new(first)
+  defect.record(second)
+  expect defect.latest() == unsafe
+}
+
 test "a survey has one finding for each defect" {
   var defect = Defect.new(found("2026-05-01", 300))
   defect.record(found("2026-05-01", 400))
