@@ -81,6 +81,14 @@ pub fn Defect.latest(self) -> read Finding {
   claim @findings.has(result) and every finding in @findings { finding.date <= result.date }
   claim every finding in @findings { not finding.supersedes(result) }
 
+  // No warning is lost, except to a later finding or a more pressing one.
+  claim every finding in @findings {
+    if finding.date == result.date {
+      Int(result.priority) <= Int(finding.priority)
+        and if finding.is_safety and finding.priority == result.priority { result.is_safety }
+    }
+  }
+
   @findings.max_by(finding => finding.rank()) else panic("a defect has a finding")
 }
 
