@@ -18,7 +18,7 @@
 ## Other rules
 - Names ignore case and spacing, and are shown in lower case.
 - An amount is from £0 to a billion pounds. A date can't be later than tomorrow, in UTC.
-- The latest finding gives a defect's priority, price, scaffolds and purposes. Of two on one day, the graver counts: an urgent safety one, then the higher priority, then the higher estimate.
+- The latest finding gives a defect's priority, price, scaffolds and purposes. Of two on one day, the graver counts: the higher priority, then a safety one, then the higher estimate. If they tie on all three, the one that was entered first counts.
 - A closed defect opens again if it's found on a later day, and its rate of worsening and count of deferrals then start afresh. Work that's dated before the latest finding is paid for, but leaves the defect open. Correcting a finding's date can therefore open or close its defect.
 - Worsening is the rise in the surveyor's estimate for the repair, in pounds a year. That includes inflation.
 - A defect's yearly rise is measured from the last finding that's at least 12 calendar months before its latest, in a straight line, rounded up to a pound and never below 0. With no such finding, it's 5% of the estimate, or the rise so far if that's more.

@@ -20,15 +20,13 @@ pub data Finding {
 pub fn Finding.is_urgent_safety(self) -> Bool { @is_safety and @priority == :urgent }
 
 // A later finding outranks an earlier one. On the same day, the graver opinion does.
-pub fn Finding.rank(self) -> (Date, Bool, Int, Int) {
-  (@date, @is_urgent_safety(), -Int(@priority), @cost)
-}
+pub fn Finding.rank(self) -> (Date, Int, Bool, Int) { (@date, -Int(@priority), @is_safety, @cost) }
 
 // The same order, spelled out for claims.
 pub spec fn Finding.supersedes(self, other: Finding) -> Bool {
   if @date != other.date { return @date > other.date }
-  if @is_danger() != other.is_danger() { return @is_danger() }
   if @priority != other.priority { return @priority == :urgent or other.priority == :routine }
+  if @is_safety != other.is_safety { return @is_safety }
   @cost > other.cost
 }
 
