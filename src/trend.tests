@@ -30,6 +30,16 @@ test "a defect that's been watched for under a year gets an assumed rate" {
   expect yearly([("2026-05-01", 5000), ("2026-05-08", 6000)]) == "£1,000?"
 }
 
+test "the rise so far starts from the graver of the first day's findings" {
+  low = found("2026-05-01", 100_000)
+  high = Finding { ..low, survey: "engineer", cost: 500_000 }
+  (first, second) = each((low, high), (high, low))
+  var defect = Defect.new(first)
+  defect.record(second)
+  defect.record(found("2026-06-01", 500_000))
+  expect trend_of(defect).describe() == "£250?"
+}
+
 test "a defect that comes back after a repair starts a new trend" {
   var defect = surveyed([("2016-05-01", 9000), ("2026-05-01", 1000)])
   defect.close(Closure { date: day("2018-01-01"), cause: :by_hand("Mended") })
