@@ -1,9 +1,12 @@
-import ./defect { Closure }
+import ./defect { Closure, Priority }
 import ./samples { day, found }
 
 // Each pair is a survey's date, and its estimate in pounds.
 fn surveyed(estimates: [(Str, Int)]) -> Defect {
-  findings = estimates.map(((date, cost)) => found(date, cost * 100))
+  found_in(estimates.map(((date, cost)) => found(date, cost * 100)))
+}
+
+fn found_in(findings: [Finding]) -> Defect {
   var defect = Defect.new(findings[0])
   for finding in findings[1..] { defect.record(finding) }
   defect
@@ -47,3 +50,24 @@ test "a defect that comes back after a repair starts a new trend" {
 }
 
 test "any history has a trend" (defect: Defect) { _ = trend_of(defect) }
+
+// There are few, so that findings often share a day. Some are a year apart, and some aren't.
+const days: List<Text> = ["2025-05-01", "2026-04-01", "2026-05-01", "2026-06-01"]
+
+test "the trend goes by each day's gravest finding, in whatever order they were entered" (
+  opinions: List<(u8, Priority, Bool, u8)>,
+) {
+  findings = opinions.first_items(8).map(((at, priority, is_safety, pounds)) => Finding {
+    ..found(days[Int(at) % days.size], Int(pounds) * 100),
+    survey: "{at} {priority} {is_safety} {pounds}",
+    priority,
+    is_safety,
+  })
+
+  if findings.is_empty() { return }
+  gravest = findings.filter(it => {
+    findings.all(other => other.date != it.date or other.rank() <= it.rank())
+  })
+
+  expect trend_of(found_in(findings)) == trend_of(found_in(gravest.reversed()))
+}
