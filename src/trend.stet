@@ -40,7 +40,8 @@ pub fn trend_of(defect: Defect) -> Trend {
     return Trend { yearly, is_measured: true }
   }
 
-  first = findings.min_by(finding => finding.date) else latest
+  first_day = findings.map(finding => finding.date).min() else latest.date
+  first = defect.as_of(first_day) else panic("it was found on that day")
   rise_so_far = if first.date < latest.date { yearly_rise(first.cost, latest.cost, 12) } else { 0 }
   assumed = (latest.cost * assumed_percent).ceil_div(100).round_up(100)
   Trend { yearly: max(assumed, rise_so_far), is_measured: false }
