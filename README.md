@@ -133,7 +133,8 @@ refuse a fair request, is only tested.
   lists the gift's purpose. If it's for a scaffold, that finding lists the scaffold, and no cheaper
   one.
 - A row that's already in the book changes nothing, and a corrected receipt or payment isn't
-  counted beside the old one.
+  counted beside the old one. Recording one loses no other from its fund, and recording a finding
+  loses nothing else of that defect's history.
 - What's already paid for a scaffold is the sum of just the payments that count, by the rule above.
 - Adopting a plan leaves each open defect with one decision for that year. The count of deferrals
   follows from those decisions by the rule in NOTES.md.

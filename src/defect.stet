@@ -141,6 +141,10 @@ pub fn Defect.record(edit self, take finding: Finding) {
     @is_open()
   }
 
+  // The rest of its history is kept.
+  claim every it in old @findings { it.survey == (old finding).survey or @findings.has(it) }
+  claim @closures == old @closures and @decisions == old @decisions
+
   if @findings.find_where(earlier => earlier.survey == finding.survey) is some(at) {
     @findings[at] = finding
   } else {

@@ -63,6 +63,11 @@ pub fn Fund.receive(edit self, receipt: Receipt) {
     @receipts.count(it => it.reference == receipt.reference) == 1
   }
 
+  // Nothing else is lost or changed.
+  claim @payments == old @payments
+  claim @receipts.filter(it => it.reference != receipt.reference)
+    == (old @receipts).filter(it => it.reference != receipt.reference)
+
   var receipts = @receipts.filter(it => it.reference != receipt.reference)
   receipts.push(receipt)
   expect_covered(receipts, @payments)
@@ -78,6 +83,9 @@ pub fn Fund.pay(edit self, payment: Payment) {
 
   // A bill is never paid twice.
   claim if succeeds { @payments.count(it => it.is_same_bill(payment)) == 1 }
+
+  // No other bill is forgotten, which would let its money be spent again.
+  claim every it in old @payments { it.is_same_bill(payment) or @payments.has(it) }
 
   key = payment.key()
   var payments = @payments.filter(it => it.key() != key)

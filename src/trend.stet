@@ -57,10 +57,10 @@ spec fn months_apart(earlier: Finding, later: Finding) -> Int {
   (later.date.year - earlier.date.year) * 12 + later.date.month - earlier.date.month
 }
 
-// It's the straight-line rise in a year, rounded up by less than a pound, or 0 if there's none.
+// It's the straight-line rise in a year, rounded up to a whole pound, or 0 if there's none.
 spec fn is_rise(yearly: Int, from: Int, to: Int, months: Int) -> Bool {
   if to <= from { return yearly == 0 }
-  (yearly - 100) * months < (to - from) * 12 <= yearly * months
+  yearly % 100 == 0 and (yearly - 100) * months < (to - from) * 12 <= yearly * months
 }
 
 fn months_between(earlier: Finding, later: Finding) -> Int {
@@ -76,7 +76,7 @@ fn yearly_rise(from: Pence, to: Pence, months: Int) -> Pence {
   // Any rise is noticed, and a lower estimate doesn't make waiting look like a saving.
   claim (result > 0) == (to > from)
   claim if to > from {
-    (result - 100) * months < (to - from) * 12 <= result * months
+    result % 100 == 0 and (result - 100) * months < (to - from) * 12 <= result * months
   }
 
   if to <= from { return 0 }
