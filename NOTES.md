@@ -1,6 +1,9 @@
 # Notes
 
 ## Open questions about the spec
+- Should a gift be held back if the sum on the SHORTFALL line relies on it? Today it isn't. Take a £23,000 tower that reaches a dangerous parapet (£4,000) and a window (£8,000), with £5,000 in hand and £21,000 for glass. The plan asks for £9,000, relying on that gift, and also spends all the gift on routine glass elsewhere. Once that's done, £22,000 is needed. The packages were to stay as they were when the sum was brought in, but this strains rule 4. Holding the gift would keep the sum good, and put off the other glass.
+- May a gift pay for a scaffold against a defect that's already closed? Today it may, however long ago that was, since a scaffolder's last bill can follow the repair. So a glass gift can be charged for this year's tower against a window that was mended years ago, which strains rule 2. The alternative is to refuse it after some time, such as a year.
+- Is a search good enough for choosing which dangers to fund when money is short? With 12 to 25 of them, it funded one fewer than it could have in 2 to 4 of every 100 trials. They're still shown as a shortfall. Trying every set of scaffolds would find more where there are few, but would change some plans and take longer.
 - On a large backlog, the table could in principle come to less than the best sum that's found, though no trial has shown it. Adding the table's total might then not clear the shortfall. Rules 9 and 10 are kept, and the table gives way: the plan is made again so that its rows come to at least the sum, even if it then funds less. Is that the right one to give up?
 
 ## Rules that must always hold
@@ -9,7 +12,7 @@
 3. A scaffold that several jobs share is costed exactly once.
 4. An urgent safety item is either funded in full or shown first as a shortfall, and money that it could use never goes to lesser work while it waits.
 5. No fund spends more than it has.
-6. Nothing is counted twice or half saved: adding a file again, or adopting a year's plan again, counts once, and a run that fails changes nothing.
+6. Nothing is counted twice or half saved: adding a file again, or adopting a year's plan again, counts once, and a run that fails changes nothing, unless all that failed was printing its output.
 7. While a payment for a scaffold counts, no plan asks for that money again. README.md says when one counts.
 8. A payment that doesn't count never lowers a cost or hides a shortfall.
 9. Adding the sum on the SHORTFALL line, as unrestricted money, always gives that year a plan with no shortfall.
@@ -27,11 +30,13 @@
 - A plan chooses among a job's scaffolds by what's left to pay, so it may use a tower that's paid for in place of a hoist. A gift may still pay only for the job's cheapest scaffold by full price.
 - A job's worth is its yearly rise, plus 10% of its cost if it's routine, 30% if soon or 60% if urgent, 20% more for safety and 10% more for each deferral, plus 10% of its share of its cheapest scaffold. Of two equally cheap scaffolds, the first that's listed counts as the cheapest.
 - A restricted gift may pay for a scaffold, up to all of it, if that scaffold is the cheapest way to reach a job of the gift's purpose that's done from it. Other jobs then share it for nothing.
-- While urgent safety work is short of money, other work goes ahead only with money that the safety work can't use. The rest is held for it, even if that leaves an urgent leak unmended.
+- While urgent safety work is short of money, other work goes ahead only with money that the safety work can't use. The rest is held for it, even if that leaves an urgent leak unmended. A gift that could only help by way of another job isn't held.
 - The jobs that a smaller sum relies on are named even if the plan already funds them. They're sorted by character, so "bay 10" comes before "bay 2". With more money than the sum, the plan may choose other jobs.
 - Nothing ranks one danger above another, so when the money won't cover all the urgent safety items, the plan aims to fund as many as it can.
 - A plan may spend all the money that's recorded and unspent, and uses gifts before unrestricted money. It keeps no reserve, and doesn't save up for next year.
 - Adopting a plan spends and commits nothing: only recorded work does. A plan can be adopted for next year at the latest, and adopting a year again replaces its decisions.
 - A defect has been put off once for each adopted plan that left it out, and once for each earlier year's plan that funded it if it's still open. A plan stops counting once the defect is closed on or after the date of the finding that the plan went by. Older books don't say which that was, so their plans stop counting at a closure in the plan's year or later.
 - A fund's purpose can't be corrected. Withdraw its money, and add that to a fund with a new name.
+- A run enters scaffolds, then surveys, money and work, and a fund can't be overdrawn after any row. So to withdraw a gift along with its payments, withdraw the payments in an earlier run.
+- A payment that's been withdrawn isn't listed by `funds`. A payment of 0 is refused unless the book has that row, and older books didn't keep the rows that were withdrawn.
 - Recorded work is held to the same rule on gifts as a plan, by the finding that was the latest on the day of the work and today's scaffold prices. A later change to a finding doesn't undo a payment. One reference can charge a fund for a scaffold only once.

@@ -59,7 +59,7 @@ Dates are written as 2026-05-31, and amounts in pounds. A row is known by its co
 Adding a row again changes nothing. To correct one, or to give a scaffold a new price, add it with
 `--replace`. Replacing an amount with 0 withdraws a gift or a payment, and it takes `--replace`
 to bring that row back. One bad row stops the whole run. The exit code is 1 for a refusal, 2 for a
-bad command line or file, and 3 if output was lost.
+bad command line or file, and 3 if output was lost. With 3, any change has still been saved.
 
 ## A scaffold that's already paid for
 
@@ -101,6 +101,9 @@ that the sum relies on:
     These rows come to £22,000, but planning again with £9,000 more covers them.
     That takes the gifts that come with: window.
 
+Those gifts aren't held back. If the plan's packages spend them, and that work is recorded before the
+appeal's money comes, the sum may no longer be enough.
+
 - **With up to six open defects, the sum is exactly the least.** A penny less isn't enough.
 - **With more, it's the best that a limited search finds.** It's always enough, but a smaller sum
   might do, and a named job might be needless on other scaffolds. In over 1,000 trial backlogs of
@@ -108,16 +111,16 @@ that the sum relies on:
 
 ## How it chooses
 
-It funds as many urgent safety jobs as it can, then as many other urgent ones, and then the work
-that's worth most. A job is worth more if it's worsening quickly, pressing, unsafe, hard to reach or
-often put off. NOTES.md has the figures. This is a search, and it can miss the very best plan: on
-small test backlogs it finds that at least 95 times in 100. Of those that must have a shortfall,
-about 1 in 1,000 gets a plan with fewer urgent safety jobs than it could have. The jobs that it
-misses are still shown as a shortfall.
+It aims to fund as many urgent safety jobs as it can, then as many other urgent ones, and then the
+work that's worth most. A job is worth more if it's worsening quickly, pressing, unsafe, hard to
+reach or often put off. NOTES.md has the figures. This is a search, and it can miss the very best
+plan: on small test backlogs it finds that at least 95 times in 100. When money is short, it can fund
+fewer urgent safety jobs than it could have. That happened in about 1 trial in 1,000 with six of
+them, 2 in 100 with 12, and 4 in 100 with 25. The jobs that it misses are still shown as a shortfall.
 
-A plan takes a few seconds for 2,000 defects. For 10,000 it takes from a few seconds to a minute,
-and far longer if many gifts share a few scaffolds. Looking for the sum to appeal for adds up to
-about a second.
+A plan takes up to about 15 seconds for 2,000 defects. For 10,000 it takes from a few seconds to a
+minute, and far longer if many gifts share a few scaffolds. Looking for the sum to appeal for adds up
+to about a second.
 
 ## How far it's checked
 
@@ -138,6 +141,8 @@ refuse a fair request, is only tested.
 - What's already paid for a scaffold is the sum of just the payments that count, by the rule above.
 - Adopting a plan leaves each open defect with one decision for that year. The count of deferrals
   follows from those decisions by the rule in NOTES.md.
+- Of two findings on one day, the graver counts, so a defect only loses its safety mark to a later
+  finding or a more pressing one.
 - A measured rate of worsening follows the rule in NOTES.md, and an assumed one is at least 5%.
 
 **Proved of what the planner is given**
@@ -172,6 +177,7 @@ these, which aren't proved of the search:
   for" lines. Each scaffold's printed cost is compared with a model, on drawn histories of findings,
   closures and bills.
 - The last step of every command, which replaces control characters and writes the text out.
+- That a new payment for a repair closes its defect, and that withdrawing it takes that back.
 - The exact figure for an assumed rate of worsening, and which of two equally cheap scaffolds counts
   as the cheapest.
 - That the search finds good plans, and reports no needless shortfall. It's compared with a model
