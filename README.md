@@ -130,7 +130,8 @@ refuse a fair request, is only tested.
 **Proved of the book**
 - Only a finding, a payment for a repair or a closure can close a defect, and each changes no defect
   but its own. So one that a survey leaves out stays as it was. Without `--replace`, a finding never
-  closes its own defect. Correcting a payment never brings back a closure that was taken back.
+  closes its own defect. Correcting a payment never brings back a closure that was taken back,
+  unless that payment had been withdrawn.
 - No fund is ever overdrawn, and a fund's purpose never changes.
 - A payment from a gift is only recorded if the finding that was the latest on the day of the work
   lists the gift's purpose. If it's for a scaffold, that finding lists the scaffold, and no cheaper
