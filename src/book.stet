@@ -266,7 +266,8 @@ spec fn Book.has_paid(self, fund_name: Str, bill: Payment) -> Bool {
 }
 
 // A gift only pays for a purpose that the defect had on the day of the work, and for no scaffold
-// but the cheapest that reached it then.
+// but the cheapest that reached it then. A scaffold also has to be for a defect that was open that
+// day, or had been closed in the 365 days before.
 spec fn Book.allows(self, fund_name: Str, payment: Payment) -> Bool {
   fund = @funds.get(fund_name) else return false
   defect = @defects.get(payment.defect) else return false
@@ -274,7 +275,10 @@ spec fn Book.allows(self, fund_name: Str, payment: Payment) -> Bool {
     defect.stood_on(payment.date, finding)
       and if fund.purpose is some(purpose) {
         finding.purposes.has(purpose)
-          and if payment.scaffold is some(scaffold) { @is_cheapest_way(scaffold, finding) }
+          and if payment.scaffold is some(scaffold) {
+            @is_cheapest_way(scaffold, finding)
+              and (defect.is_open_on(payment.date) or defect.has_closure_within(365, payment.date))
+          }
       }
   }
 }

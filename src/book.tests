@@ -150,3 +150,59 @@ test "whatever has happened, correcting an amount neither opens nor closes a def
     }
   }
 }
+
+// The days lie on both sides of the limit from each other, with and without a 29 February between.
+table Day | date: Str {
+  first   | "2022-07-01"
+  second  | "2023-06-30"
+  third   | "2023-07-01"
+  fourth  | "2023-07-02"
+  fifth   | "2024-06-30"
+  sixth   | "2024-07-01"
+}
+
+data Event { on: Day, is_closure: Bool }
+
+test "a gift pays for a scaffold unless its defect had then been closed for over 365 days" (
+  events: List<Event>,
+  billed: Day,
+) {
+  var book = book_with_money()
+  gift = Receipt { reference: "legacy", date: day("2016-01-01"), amount: 1_000 }
+  _ = book.add_receipt("smith", "glass", gift, false)
+  glazing = Finding { ..found("2021-05-01"), scaffolds: ["tower"], purposes: ["glass"] }
+  _ = book.add_finding("window", glazing, false)
+  history = events.first_items(5)
+  for at, event in history {
+    (reference, date) = ("event {at}", event.on.date)
+    _ = if event.is_closure {
+      book.add_payment("general", Payment { ..bill(date, none), reference }, false)
+    } else {
+      book.add_finding("window", Finding { ..glazing, survey: reference, date: day(date) }, false)
+    }
+  }
+
+  expect book.add_payment("general", bill(billed.date, "tower"), false) == :added
+
+  // Of one day's events, a closure comes last.
+  last = history
+    .filter(it => day(it.on.date) <= day(billed.date))
+    .max_by(it => (day(it.on.date), it.is_closure))
+  is_late = last is some(event)
+    and event.is_closure
+    and day(event.on.date).through(day(billed.date)).size > 366
+  before = copy book
+  is_refused = {
+    _ = book.add_payment("smith", bill(billed.date, "tower"), false)
+    false
+  } catch Refusal(refusal) {
+    closed = last?.on else panic("the window has never been closed")
+    expect refusal.message()
+      == "smith can't pay for tower, since window was closed on {closed.date}"
+    expect book == before
+    true
+  }
+
+  expect is_refused == is_late
+  expect book.add_payment("smith", bill(billed.date, none), false) == :added
+}

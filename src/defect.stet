@@ -130,6 +130,11 @@ pub spec fn Defect.is_open_on(self, day: Date) -> Bool {
   }
 }
 
+// It has a closure on that day, or at most that many days before.
+pub spec fn Defect.has_closure_within(self, days: Int, day: Date) -> Bool {
+  any it in @closures { it.date <= day and day.day_number() - it.date.day_number() <= days }
+}
+
 pub fn Defect.finding_in(self, survey: Str) -> read Finding? {
   @findings.first_where(finding => finding.survey == survey)
 }
