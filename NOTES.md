@@ -2,7 +2,6 @@
 
 ## Open questions about the spec
 - Should a gift be held back if the sum on the SHORTFALL line relies on it? Today it isn't. Take a £23,000 tower that reaches a dangerous parapet (£4,000) and a window (£8,000), with £5,000 in hand and £21,000 for glass. The plan asks for £9,000, relying on that gift, and also spends all the gift on routine glass elsewhere. Once that's done, £22,000 is needed. The packages were to stay as they were when the sum was brought in, but this strains rule 4. Holding the gift would keep the sum good, and put off the other glass.
-- May a gift pay for a scaffold against a defect that's already closed? Today it may, however long ago that was, since a scaffolder's last bill can follow the repair. So a glass gift can be charged for this year's tower against a window that was mended years ago, which strains rule 2. The alternative is to refuse it after some time, such as a year.
 - Is a search good enough for choosing which dangers to fund when money is short? With 12 to 25 of them, it funded one fewer than it could have in 2 to 4 of every 100 trials. They're still shown as a shortfall. Trying every set of scaffolds would find more where there are few, but would change some plans and take longer.
 - On a large backlog, the table could in principle come to less than the best sum that's found, though no trial has shown it. Adding the table's total might then not clear the shortfall. Rules 9 and 10 are kept, and the table gives way: the plan is made again so that its rows come to at least the sum, even if it then funds less. Is that the right one to give up?
 
@@ -17,6 +16,7 @@
 8. A payment that doesn't count never lowers a cost or hides a shortfall.
 9. Adding the sum on the SHORTFALL line, as unrestricted money, always gives that year a plan with no shortfall.
 10. That sum is never above the table's "Short by" total. With up to six open defects, a penny less is never enough.
+11. No payment from a gift is accepted for a scaffold against a defect that's closed on its date, more than 365 days after it was last closed.
 
 ## Other rules
 - Names ignore case and spacing, and are shown in lower case.
@@ -39,4 +39,5 @@
 - A fund's purpose can't be corrected. Withdraw its money, and add that to a fund with a new name.
 - A run enters scaffolds, then surveys, money and work, and a fund can't be overdrawn after any row. So to withdraw a gift along with its payments, withdraw the payments in an earlier run.
 - A payment that's been withdrawn isn't listed by `funds`. A payment of 0 is refused unless the book has that row, and older books didn't keep the rows that were withdrawn.
-- Recorded work is held to the same rule on gifts as a plan, by the finding that was the latest on the day of the work and today's scaffold prices. A later change to a finding doesn't undo a payment. One reference can charge a fund for a scaffold only once.
+- A gift's bill for a scaffold is refused as too late only if there's no other reason to refuse it, such as an overdraft. Bringing back one that was withdrawn is checked like a new row.
+- Recorded work is held to the same rule on gifts as a plan, by the finding that was the latest on the day of the work and today's scaffold prices. A later change to a finding or a closure doesn't undo a payment. One reference can charge a fund for a scaffold only once.

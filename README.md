@@ -61,6 +61,23 @@ Adding a row again changes nothing. To correct one, or to give a scaffold a new 
 to bring that row back. One bad row stops the whole run. The exit code is 1 for a refusal, 2 for a
 bad command line or file, and 3 if output was lost. With 3, any change has still been saved.
 
+## A scaffold's bill that follows the repair
+
+A gift can't pay for a scaffold if the defect was closed on the bill's date, and its latest closure
+by then is more than 365 days before that date. The run is refused:
+
+    glass can't pay for tower, since window was closed on 2019-07-01
+
+Unrestricted money can still pay that bill, and a payment for a repair has no such limit. The book
+can't tell what a scaffold served, so this rule has limits:
+
+- **Within the 365 days, a bill is accepted** even if the scaffold went up for something else. After
+  them it's refused, even if it really is the last bill for that repair.
+- **Each payment for a repair is a closure,** so a late one starts the 365 days again.
+- **It goes by the book as it stands when the row is entered,** so put a repair's row above any later
+  bills. A correction is checked like a new row. A payment that's already in the book stays: adding
+  it again changes nothing, and it can be withdrawn.
+
 ## A scaffold that's already paid for
 
 A payment for a scaffold counts toward that scaffold in a plan if both of these hold:
@@ -135,7 +152,7 @@ refuse a fair request, is only tested.
 - No fund is ever overdrawn, and a fund's purpose never changes.
 - A payment from a gift is only recorded if the finding that was the latest on the day of the work
   lists the gift's purpose. If it's for a scaffold, that finding lists the scaffold, and no cheaper
-  one.
+  one. And the defect was open that day, or had been closed in the 365 days before.
 - A row that's already in the book changes nothing, and a corrected receipt or payment isn't
   counted beside the old one. Recording one loses no other from its fund, and recording a finding
   loses nothing else of that defect's history.

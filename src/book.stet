@@ -6,6 +6,9 @@ import ./fund { Fund, Payment, Receipt }
 import ./money { Pence }
 import ./refusal { Refusal }
 
+// A scaffolder's last bill can follow the repair, so a gift may pay it for this long afterward.
+const max_days_after_closure = 365
+
 pub data Scaffold { description: Text, cost: Pence }
 
 pub type Book {
@@ -243,7 +246,7 @@ pub fn Book.add_payment(edit self, fund_name: Str, payment: Payment, may_replace
   if outcome == :unchanged { return outcome }
 
   is_correction = recorded is some(earlier) and earlier.amount > 0
-  if payment.amount > 0 { @expect_allowed(fund_name, fund.purpose, defect, payment) }
+  if payment.amount > 0 { @expect_allowed(fund_name, fund, defect, payment) }
   @funds[fund_name].pay(payment)
   if payment.scaffold is none {
     cause = Cause.repaired(fund_name, payment.reference)
@@ -283,16 +286,23 @@ spec fn Book.allows(self, fund_name: Str, payment: Payment) -> Bool {
   }
 }
 
-fn Book.expect_allowed(self, fund: Str, restriction: Text?, defect: Defect, payment: Payment) {
+fn Book.expect_allowed(self, fund_name: Str, fund: Fund, defect: Defect, payment: Payment) {
   finding = defect.as_of(payment.date) else fail Refusal.not_yet_found(payment.defect, payment.date)
   if payment.scaffold is some(scaffold) and not @scaffolds.has(scaffold) {
     fail Refusal.unknown_scaffold(scaffold)
   }
 
-  purpose = restriction else return
-  if not finding.purposes.has(purpose) { fail Refusal.outside_purpose(fund, purpose) }
-  if payment.scaffold is some(scaffold) and @ways_up(finding).first() != scaffold {
+  purpose = fund.purpose else return
+  if not finding.purposes.has(purpose) { fail Refusal.outside_purpose(fund_name, purpose) }
+  scaffold = payment.scaffold else return
+  if @ways_up(finding).first() != scaffold {
     fail Refusal.not_own_scaffold(scaffold, payment.defect)
+  }
+
+  closed = defect.closed_as_of(payment.date) else return
+  if payment.date.day_number() - closed.day_number() > max_days_after_closure {
+    fund.expect_money_for(payment)  // Every other refusal comes first, even an overdraft.
+    fail Refusal.closed_too_long(fund_name, scaffold, payment.defect, closed)
   }
 }
 

@@ -130,9 +130,24 @@ pub spec fn Defect.is_open_on(self, day: Date) -> Bool {
   }
 }
 
+// If the defect was closed on that day, this returns the date of its latest closure by then.
+pub fn Defect.closed_as_of(self, day: Date) -> Date? {
+  claim if any it in @findings { it.date <= day } { (result is none) == @is_open_on(day) }
+  claim if result is some(closed) {
+    (any it in @closures { it.date == closed })
+      and closed <= day
+      and every it in @closures { it.date <= closed or it.date > day }
+  }
+
+  latest = try @closures.filter(it => it.date <= day).max_by(it => it.date)
+  if @findings.any(it => latest.date < it.date <= day) { none } else { latest.date }
+}
+
 // It has a closure on that day, or at most that many days before.
 pub spec fn Defect.has_closure_within(self, days: Int, day: Date) -> Bool {
-  any it in @closures { it.date <= day and day.day_number() - it.date.day_number() <= days }
+  any it in @closures {
+    it.date <= day and day.day_number() - it.date.day_number() <= days
+  }
 }
 
 pub fn Defect.finding_in(self, survey: Str) -> read Finding? {

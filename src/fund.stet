@@ -87,11 +87,21 @@ pub fn Fund.pay(edit self, payment: Payment) {
   // No other bill is forgotten, which would let its money be spent again.
   claim every it in old @payments { it.is_same_bill(payment) or @payments.has(it) }
 
+  payments = @payments_with(payment)
+  expect_covered(@receipts, payments)
+  @payments = payments
+}
+
+// Fails as `pay` would, and changes nothing.
+pub fn Fund.expect_money_for(self, payment: Payment) {
+  expect_covered(@receipts, @payments_with(payment))
+}
+
+fn Fund.payments_with(self, payment: Payment) -> List<Payment> {
   key = payment.key()
   var payments = @payments.filter(it => it.key() != key)
   payments.push(payment)
-  expect_covered(@receipts, payments)
-  @payments = payments
+  payments
 }
 
 fn expect_covered(receipts: [Receipt], payments: [Payment]) {

@@ -15,6 +15,7 @@ pub type Refusal =
   | not_yet_found(name: Text, date: Date)
   | outside_purpose(fund: Text, purpose: Text)
   | not_own_scaffold(scaffold: Text, defect: Text)
+  | closed_too_long(fund: Text, scaffold: Text, defect: Text, date: Date)
   | nothing_paid
   | too_early_to_adopt(Int)
   | year_is_past(name: Text, date: Date)
@@ -36,6 +37,8 @@ pub fn Refusal.message(self) -> Text {
     :outside_purpose(fund, purpose) => "{fund} may only pay for {purpose}"
     :not_own_scaffold(scaffold, defect) =>
       "a gift can't pay for {scaffold}, which isn't the cheapest way to reach {defect}"
+    :closed_too_long(fund, scaffold, defect, date) =>
+      "{fund} can't pay for {scaffold}, since {defect} was closed on {date}"
     :nothing_paid => "the amount is 0; use close for work that cost nothing"
     :too_early_to_adopt(year) => "it's too early to adopt a plan for {year}"
     :year_is_past(name, date) =>
