@@ -695,9 +695,9 @@ test "the shortfall allows for a gift that another job would bring" with scenari
         ? is assumed, since the defect hasn't been watched for a year.
 
       Money
-        Fund     Purpose   Available  Planned    Held     Left
-        general  any work     £5,000       £0  £5,000       £0
-        glass    glass       £21,000       £0      £0  £21,000
+        Fund     Purpose   Available  Planned     Held  Left
+        general  any work     £5,000       £0   £5,000    £0
+        glass    glass       £21,000       £0  £21,000    £0
       """
 
     write_file("appeal.csv", money_heading + "appeal,2026-06-01,general,9000,")
@@ -718,6 +718,98 @@ test "the shortfall allows for a gift that another job would bring" with scenari
         Fund     Purpose   Available  Planned  Held  Left
         general  any work    £14,000  £14,000    £0    £0
         glass    glass       £21,000  £21,000    £0    £0
+      """
+  })
+}
+
+test "a gift that the sum relies on is held, and the rest goes to other work" with scenarios {
+  scenarios.run(main, autostart: false, () => {
+    write_file("scaffolds.csv", "scaffold,description,cost\ntower,Tower,23000")
+    write_file(
+      "survey.csv",
+      survey_heading + """
+        qi,2026-05-01,parapet,Loose,urgent,yes,4000,tower,
+        qi,2026-05-01,step,Broken,urgent,yes,1000,,
+        qi,2026-05-01,window,Bowed,soon,no,8000,tower,glass
+        qi,2026-05-01,porch,Cracked,routine,no,21000,,glass
+        qi,2026-05-01,pipes,Dented,routine,no,3000,,organ
+        """,
+    )
+    write_file(
+      "money.csv",
+      money_heading + """
+        budget,2026-01-01,general,6000,
+        gift,2026-01-01,glass,21000,glass
+        gift,2026-01-01,organ,5000,organ
+        """,
+    )
+    _ = output_of("add scaffolds.csv survey.csv money.csv")
+    expect output_of("plan 2026") == """
+      SHORTFALL: urgent safety work needs £9,000 more in 2026
+        Item        Cost  Short by  Money held      Description
+        tower    £23,000   £18,000  general £5,000  Tower
+        parapet   £4,000    £4,000  -               Loose
+        These rows come to £22,000, but planning again with £9,000 more covers them.
+        That takes the gifts that come with: window.
+
+      Work for 2026: 2 jobs, £4,000
+
+      Package 1, from the ground: £4,000
+        Item   Priority         Cost  Paid by         Description
+        step   urgent safety  £1,000  general £1,000  Broken
+        pipes  routine        £3,000  organ £3,000    Dented
+
+      Put off: 3 jobs, likely to cost £1,650 more for each further year
+        Defect   Priority       Put off before  Repair now  Each further year  Description
+        parapet  urgent safety               0      £4,000              £200?  Loose
+        window   soon                        0      £8,000              £400?  Bowed
+        porch    routine                     0     £21,000            £1,050?  Cracked
+        ? is assumed, since the defect hasn't been watched for a year.
+
+      Money
+        Fund     Purpose   Available  Planned     Held    Left
+        general  any work     £6,000   £1,000   £5,000      £0
+        glass    glass       £21,000       £0  £21,000      £0
+        organ    organ        £5,000   £3,000       £0  £2,000
+      """
+
+    write_file(
+      "money.csv",
+      money_heading + """
+        budget,2026-01-01,general,2000,
+        gift,2026-01-01,glass,52000,glass
+        """,
+    )
+    _ = output_of("add money.csv --replace")
+    expect output_of("plan 2026") == """
+      SHORTFALL: urgent safety work needs £3,000 more in 2026
+        Item       Cost  Short by  Money held      Description
+        parapet  £4,000    £3,000  general £1,000  Loose
+
+      Work for 2026: 4 jobs, £56,000
+
+      Package 1, from the ground: £25,000
+        Item   Priority          Cost  Paid by         Description
+        step   urgent safety   £1,000  general £1,000  Broken
+        pipes  routine         £3,000  organ £3,000    Dented
+        porch  routine        £21,000  glass £21,000   Cracked
+
+      Package 2, on one scaffold: £31,000
+        Item    Priority     Cost  Paid by        Description
+        tower   scaffold  £23,000  glass £23,000  Tower
+        window  soon       £8,000  glass £8,000   Bowed
+
+      Put off: 1 job, likely to cost £200 more for each further year
+        Defect   Priority       Put off before  Repair now  Each further year  Description
+        parapet  urgent safety               0      £4,000              £200?  Loose
+        ? is assumed, since the defect hasn't been watched for a year.
+        Left in reach of this year's scaffolding: parapet. Coming back adds £23,000 for tower.
+
+      Money
+        Fund     Purpose   Available  Planned    Held    Left
+        general  any work     £2,000   £1,000  £1,000      £0
+        glass    glass       £52,000  £52,000      £0      £0
+        organ    organ        £5,000   £3,000      £0  £2,000
       """
   })
 }
@@ -767,11 +859,11 @@ test "the shortfall names only the jobs whose gifts lower it" with scenarios {
         ? is assumed, since the defect hasn't been watched for a year.
 
       Money
-        Fund     Purpose   Available  Planned    Held     Left
-        general  any work     £5,000       £0  £5,000       £0
-        glass    glass       £12,000       £0      £0  £12,000
-        bells    bells       £10,000       £0      £0  £10,000
-        clock    clock        £6,000       £0      £0   £6,000
+        Fund     Purpose   Available  Planned     Held    Left
+        general  any work     £5,000       £0   £5,000      £0
+        glass    glass       £12,000       £0  £12,000      £0
+        bells    bells       £10,000       £0  £10,000      £0
+        clock    clock        £6,000       £0       £0  £6,000
       """
   })
 }
