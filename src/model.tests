@@ -3,14 +3,14 @@
 import random
 import time { Date }
 import ./appeal { Appeal }
-import ./backlog { Backlog }
+import ./backlog { Backlog, positions }
 import ./book { Book, Scaffold }
 import ./defect { Closure, Defect, Finding, Priority }
 import ./fund { Payment, Receipt }
 import ./money { parse, pounds }
 import ./offers
 import ./plan { Plan }
-import ./planner { propose }
+import ./planner { Proposal, propose }
 import ./report
 import ./samples { day, found }
 
@@ -541,6 +541,142 @@ test "with a shortfall too, the search nearly always finds the best plan there i
   }
 
   expect worlds > 200 and matched * 100 >= worlds * 97 and fewer_dangers * 500 <= worlds
+}
+
+// The last two columns of the Money table.
+data Unspent { held: Int, left: Int }
+
+fn unspent_in(printed: Str) -> List<Unspent> {
+  (_, some(rows)) = printed.cut_text("\nMoney\n") else panic("every world has funds")
+  rows.lines()[1..].map(row => Unspent { held: amounts_in(row)[2], left: amounts_in(row)[3] })
+}
+
+// The sets of these names that are enough, and have no smaller set within them that is.
+fn least_sets(names: [Text], is_enough: fn([Text]) -> Bool) -> List<List<Text>> {
+  var sets: List<List<Text>> = [[]]
+  for name in names { sets += sets.map(set => set + [name]) }
+  enough = sets.filter(set => is_enough(set))
+  enough.filter(set => not enough.any(it => it.size < set.size and Set.of(set).has_all(Set.of(it))))
+}
+
+// The part of the work that's urgent safety work, or is named.
+fn part_of(backlog: Backlog, work: Work, names: [Text]) -> Work {
+  work.filter(
+    ((at, _)) => is_dangerous(backlog.jobs[at].finding) or names.has(backlog.jobs[at].name)
+  )
+}
+
+// Each way to pick the jobs whose gifts are needed for the work's dangers, beside the sponsors.
+fn every_helpers(book: Book, backlog: Backlog, work: Work, sponsors: [Text]) -> List<List<Text>> {
+  jobs = findings_of(book)
+  lesser =
+    work.filter(((at, _)) => not is_dangerous(jobs[at])).map(((at, _)) => backlog.jobs[at].name)
+  enough = least_sets(lesser, names => {
+    part = part_of(backlog, work, names)
+    every_wait(jobs, part).any(waiting => shortfall_of(book, jobs, part, waiting) is not none)
+  })
+
+  helpers = enough.map(names => names.filter(name => not sponsors.has(name)))
+  least_sets(lesser, names => helpers.any(it => it == names))
+}
+
+// The book as it would be if only this much were left in each fund.
+fn with_balances(take book: Book, balances: [Int]) -> Book {
+  for at, fund in book.funds.keys() {
+    receipt = Receipt { reference: "gift", date: day("2026-01-01"), amount: balances[at] }
+    _ = book.add_receipt(fund, book.funds[fund].purpose, receipt, true)
+  }
+
+  book
+}
+
+// What each fund has once all but the named jobs and the dangers are paid for, and Left is spent.
+fn kept_for(backlog: Backlog, plan: Plan, unspent: [Unspent], names: [Text]) -> List<Int> {
+  part = part_of(backlog, work_of(backlog, plan), names)
+  var kept = unspent.map(it => it.held)
+  for grant in plan.grants {
+    is_in_part = match plan.charges[grant.charge].item {
+      :repair(job) => part.any(((at, _)) => at == job)
+      :scaffold(at) => part.any(((_, way)) => way == backlog.scaffolds[at].name)
+    }
+
+    if is_in_part { kept[grant.pot] += grant.amount }
+  }
+
+  kept
+}
+
+// The sum is enough with what's kept, and wouldn't be with a penny less of any fund, unless that
+// penny is held for the shortfall's rows.
+fn holds_just_enough(book: Book, backlog: Backlog, proposal: Proposal, sponsors: [Text]) -> Bool {
+  (plan, sum) = (proposal.plan, proposal.appeal?.sum)
+  unspent = unspent_in(report.of(backlog, proposal))
+  every_helpers(book, backlog, work_of(backlog, plan), sponsors).any(helpers => {
+    kept = kept_for(backlog, plan, unspent, sponsors + helpers)
+    least_sum(with_balances(book, kept), sponsors) == sum and positions(kept).all(pot => {
+      for_rows =
+        plan.grants.filter(it => it.pot == pot and plan.charges[it.charge].stage == :shortfall)
+      if unspent[pot].held == for_rows.sum(it => it.amount) { return true }
+      var less = copy kept
+      less[pot] -= 1
+      least_sum(with_balances(book, less), sponsors) != sum
+    })
+  })
+}
+
+// If the plan names no jobs because its table gives the sum, they're among those that it funds.
+fn every_sponsors(book: Book, backlog: Backlog, plan: Plan) -> List<List<Text>> {
+  Printed { sum, table_total, named } = printed_for(book)
+  if sum < table_total { return [named] }
+  funded = plan.funded_jobs().map(at => backlog.jobs[at].name)
+  least_sets(
+    lesser_jobs(book).filter(name => funded.has(name)),
+    names => least_sum(book, names) == sum,
+  )
+}
+
+// Gifts are larger here, so that they often have more than the sum needs.
+fn gifted_world(seed: u64, defects: Size, has_past: Bool) -> Book {
+  book = needy_world(seed, defects, 3, has_past)
+  with_balances(
+    book,
+    book.funds.values().map(it => it.balance() * if it.purpose is none { 1 } else { 3 }),
+  )
+}
+
+test "once other work is paid for and all that's Left is spent, the sum is just enough" {
+  set_time_limit(120s)
+  ((defects, worlds), has_past) = (each((6, 600), (9, 150)), each(false, true))
+  has_large_gifts = each(false, true)
+  var relying = 0
+  for seed in 0..worlds {
+    book = if has_large_gifts {
+      gifted_world(u64(seed), defects, has_past)
+    } else {
+      needy_world(u64(seed), defects, 3, has_past)
+    }
+
+    backlog = Backlog.of(book, 2026)
+    proposal = propose(backlog)
+    if proposal.appeal is none { continue }
+    choices = every_sponsors(book, backlog, proposal.plan)
+    expect choices.any(sponsors => holds_just_enough(book, backlog, proposal, sponsors))
+    if choices.any(sponsors => not sponsors.is_empty()) { relying += 1 }
+  }
+
+  expect relying >= 20
+}
+
+test "no job is put off that what's Left could pay for" (seed: u64) {
+  book = gifted_world(seed, each(6, 20), has_past: each(false, true))
+  backlog = Backlog.of(book, 2026)
+  proposal = propose(backlog)
+  unspent = unspent_in(report.of(backlog, proposal))
+  for at, job in backlog.jobs {
+    if proposal.plan.funded_jobs().has(at) { continue }
+    if not job.is_reached_by(proposal.plan.scaffolds_up()) or is_dangerous(job.finding) { continue }
+    expect job.cost > job.gifts.sum(gift => unspent[gift].left)
+  }
 }
 
 // Only the weight of each job is taken from the planner.
