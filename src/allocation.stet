@@ -96,6 +96,43 @@ pub fn allocate(bills: [Bill], balances: [Int], unrestricted: [Size]) -> Allocat
   allocation
 }
 
+// The same, but `reserved` is a part of each gift that only the `favored` bills may use. They use
+// it first. Each such part is allocated as a fund of its own, and then joined to the rest.
+pub fn allocate_with_reserve(
+  bills: [Bill],
+  balances: [Int],
+  unrestricted: [Size],
+  reserved: [Int],
+  favored: [Bool],
+) -> Allocation {
+  require reserved.size == balances.size and favored.size == bills.size
+  require every fund, amount in reserved { 0 <= amount <= balances[fund] }
+  require every fund in unrestricted { reserved.get(fund) == 0 }
+
+  count = balances.size
+  payers = List.filled_by(bills.size, at => {
+    gifts = bills[at].gifts
+    if favored[at] { gifts.map(gift => Size(count + gift)) + gifts } else { copy gifts }
+  })
+
+  parts = allocate(
+    List.filled_by(bills.size, at => Bill { amount: bills[at].amount, gifts: payers[at] }),
+    List.filled_by(count, fund => balances[fund] - reserved[fund]) + reserved,
+    unrestricted,
+  )
+
+  Allocation {
+    shares: List.filled_by(count, fund => parts.shares[fund] + parts.shares[count + fund]),
+    unpaid: parts.unpaid,
+    spare: List.filled_by(count, fund => parts.spare[fund] + parts.spare[count + fund]),
+    is_spent_out: List.filled_by(
+      count,
+      fund => parts.is_spent_out[fund] and parts.is_spent_out[count + fund],
+    ),
+    is_linked: List.filled(count, false),
+  }
+}
+
 // A fund has shares only in the bills that it may pay.
 pub spec fn are_permitted(shares: [List<Share>], bills: [Bill], unrestricted: [Size]) -> Bool {
   every fund in 0..shares.size {

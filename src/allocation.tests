@@ -56,3 +56,23 @@ test "each bill gets all that those before it leave, from funds that may pay it"
   from_gifts = paid.sum() - allocation.shares[4].sum(share => share.amount)
   expect from_gifts == most_payable(drawn, balances, 0)
 }
+
+test "a reserve is kept from the other bills, and the favored ones have all that they had" (
+  drawn: List<(Small, GiftMask)>,
+  money: [(Small, Small); 4],
+  favored_count: Small,
+) {
+  all_gifts: List<Size> = [0, 1, 2, 3]
+  gifts = drawn.map(bill => all_gifts.filter(gift => (bill.1 & (1 << gift)) != 0))
+  bills = List.filled_by(drawn.size, at => Bill { amount: drawn[at].0, gifts: gifts[at] })
+  (balances, reserved) = (money.map(it => it.0 + it.1), money.map(it => Int(it.1)))
+  favored = List.filled_by(bills.size, at => at < favored_count)
+  allocation = allocate_with_reserve(bills, balances, [], reserved, favored)
+
+  expect allocation.unpaid.first_items(favored_count)
+    == allocate(bills, balances, []).unpaid.first_items(favored_count)
+  for fund, shares in allocation.shares {
+    expect shares.sum(it => it.amount) + allocation.spare[fund] == balances[fund]
+    expect shares.sum(it => if favored[it.bill] { 0 } else { it.amount }) <= money[fund].0
+  }
+}

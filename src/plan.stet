@@ -1,7 +1,7 @@
 // A year's plan, and how one is costed from a choice of jobs and scaffolds.
 part proofs/plan
 
-import ./allocation { Bill, Share, allocate, paid_on, part_for }
+import ./allocation { Bill, Share, allocate, allocate_with_reserve, paid_on, part_for }
 import ./backlog { Backlog, Job, positions }
 import ./money { Pence }
 import ./rules
@@ -11,6 +11,13 @@ pub data Choice {
   scaffolds: Set<Size> = Set(),
   // These reach every urgent safety job. A shortfall is costed with them.
   fallbacks: Set<Size> = Set(),
+  reserve: Reserve? = none,
+}
+
+// A part of each gift that only goes to urgent safety jobs, to these jobs, and to their scaffolds.
+pub data Reserve {
+  amounts: List<Int>,  // For each pot.
+  jobs: Set<Size>,
 }
 
 // A job that isn't funded is a shortfall. A job with no pick is put off.
@@ -68,8 +75,27 @@ pub fn Plan.of(backlog: Backlog, choice: Choice) -> Plan {
   }
 
   unrestricted = positions(backlog.pots).filter(pot => backlog.pots[pot].purpose is none)
-  allocation = allocate(bills, backlog.pots.map(pot => pot.balance), unrestricted)
+  balances = backlog.pots.map(pot => pot.balance)
+  allocation = if choice.reserve is some(reserve) {
+    favored = may_use_reserve(picks, charges, reserve.jobs)
+    allocate_with_reserve(bills, balances, unrestricted, reserve.amounts, favored)
+  } else {
+    allocate(bills, balances, unrestricted)
+  }
+
   Plan { picks, charges, grants: grants_of(allocation.shares), unpaid: allocation.unpaid }
+}
+
+// Says of each charge whether it's for urgent safety work, or for one of these jobs or its
+// scaffold.
+pub fn may_use_reserve(picks: [Pick], charges: [Charge], jobs: Set<Size>) -> List<Bool> {
+  scaffolds = scaffolds_used(picks.filter(pick => jobs.has(pick.job)))
+  charges.map(
+    charge => charge.stage != :lesser or match charge.item {
+      :scaffold(scaffold) => scaffolds.has(scaffold)
+      :repair(job) => jobs.has(job)
+    }
+  )
 }
 
 fn grants_of(shares: [List<Share>]) -> List<Grant> {

@@ -43,3 +43,20 @@ test "a shortfall shares a scaffold that's up, and brings it no gift" {
   expect not costed(backlog_of(jobs, ["jones,10,roof", "smith,999,glass"]), [1], [tower])
     .is_affordable()
 }
+
+test "a reserve only goes to urgent safety work, to its own jobs, and to their scaffolds" {
+  jobs = ["finial,urgent,yes,5,,glass", "window,soon,no,10,hoist,glass", "porch,urgent,no,7,,glass"]
+  backlog = backlog_of(jobs, ["smith,42,glass"])
+  (reserved, spared, is_affordable) =
+    each((3_500, 1, true), (3_501, 1, false), (1_200, 2, true), (1_201, 2, false))
+  reserve = Reserve { amounts: [reserved], jobs: Set.of([Size(spared)]) }
+  choice = Choice { jobs: Set.of([0, 1, 2]), scaffolds: Set.of([hoist]), reserve }
+  expect Plan.of(backlog, choice).is_affordable() == is_affordable
+}
+
+test "other work turns to a second gift if the first is reserved" {
+  backlog = backlog_of(["porch,soon,no,10,,glass"], ["smith,14,glass", "jones,9,glass"])
+  reserve = Reserve { amounts: [1_000, 0], jobs: Set() }
+  plan = Plan.of(backlog, Choice { jobs: Set.of([0]), reserve })
+  expect plan.grants.map(grant => (grant.pot, grant.amount)) == [(0, 400), (1, 600)]
+}
