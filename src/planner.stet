@@ -2,13 +2,11 @@
 import ./appeal { Appeal, least_appeal }
 import ./audit
 import ./backlog { Backlog, positions }
+import ./cover { cheapest_cover, covers_of }
 import ./draft { Draft }
 import ./offers { Offer }
 import ./plan { Choice, Item, Plan }
 import ./rules
-
-// How many sets of scaffolds to compare for the urgent safety work.
-const max_covers = 2_000
 
 // How long to look for a better plan. It's counted in steps and not seconds, so that the same book
 // always gets the same plan.
@@ -153,42 +151,5 @@ fn reordered(order: [Offer], subject: Item, choice: Choice) -> List<Offer> {
     }
 
     (is_about_it and is_chosen, Int(offer.tier), not is_about_it)
-  })
-}
-
-// Scaffolds that reach every urgent safety job. `need` is what the gifts leave of that work's cost.
-type Cover { scaffolds: Set<Size>, need: Int, cost: Int }
-
-// Returns the scaffolds that leave the least shortfall, given this much unrestricted money.
-fn cheapest_cover(covers: [Cover], in_hand: Int) -> Set<Size> {
-  cheapest = covers.min_by(cover => (max(cover.need - in_hand, 0), cover.cost))
-    else panic("the search ends in at least one cover")
-  cheapest.scaffolds
-}
-
-fn covers_of(backlog: Backlog) -> List<Cover> {
-  proved require every pot in backlog.pots { pot.purpose is not none }
-
-  var pending: List<Set<Size>> = [Set()], covers = List<Set<Size>>()
-  while covers.size < max_covers and pending.pop() is some(scaffolds) {
-    unreached = backlog.urgent_safety.filter(job => not backlog.jobs[job].is_reached_by(scaffolds))
-
-    // A job with few ways up leaves little choice, so it's settled first.
-    next = unreached.min_by(job => backlog.jobs[job].ways_up.size) else {
-      covers.push(scaffolds)
-      continue
-    }
-
-    // The last is tried first, and it's the cheapest for each job that it reaches.
-    ways = backlog.jobs[next].ways_up.sorted_by(way => {
-      -backlog.scaffolds[way].due() / unreached.count(job => backlog.jobs[job].ways_up.has(way))
-    })
-
-    for way in ways { pending.push(scaffolds.union(Set.of([way]))) }
-  }
-
-  covers.map(scaffolds => {
-    plan = Plan.of(backlog, Choice { fallbacks: scaffolds })
-    Cover { scaffolds, need: plan.shortfall(), cost: plan.charges.sum(charge => charge.cost) }
   })
 }
