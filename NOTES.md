@@ -1,9 +1,8 @@
 # Notes
 
 ## Open questions about the spec
-- Should a gift be held back if the sum on the SHORTFALL line relies on it? Today it isn't. Take a £23,000 tower that reaches a dangerous parapet (£4,000) and a window (£8,000), with £5,000 in hand and £21,000 for glass. The plan asks for £9,000, relying on that gift, and also spends all the gift on routine glass elsewhere. Once that's done, £22,000 is needed. The packages were to stay as they were when the sum was brought in, but this strains rule 4. Holding the gift would keep the sum good, and put off the other glass.
-- Is a search good enough for choosing which dangers to fund when money is short? With 12 to 25 of them, it funded one fewer than it could have in 2 to 4 of every 100 trials. They're still shown as a shortfall. Trying every set of scaffolds would find more where there are few, but would change some plans and take longer.
-- On a large backlog, the table could in principle come to less than the best sum that's found, though no trial has shown it. Adding the table's total might then not clear the shortfall. Rules 9 and 10 are kept, and the table gives way: the plan is made again so that its rows come to at least the sum, even if it then funds less. Is that the right one to give up?
+- Should other work wait if a scaffold's payment is entered against it, and the sum counts on that payment? Today it goes ahead, since it takes none of the money that the sum relies on. But recording it closes its defect, so the payment stops counting, and the next plan costs that scaffold again. Rule 12 holds at this plan's prices, and not after that.
+- Should a job whose gift the sum relies on wait for the appeal? Today it's funded if its gift covers it and its scaffold, as the ticket's case has it. If it's finished before the appeal's money comes, its gift is spent and the scaffold is costed again for the danger, so the sum can rise by the whole price.
 
 ## Rules that must always hold
 1. A defect stays open until someone closes it or records its repair, even if a new survey leaves it out.
@@ -17,6 +16,7 @@
 9. Adding the sum on the SHORTFALL line, as unrestricted money, always gives that year a plan with no shortfall.
 10. That sum is never above the table's "Short by" total. With up to six open defects, a penny less is never enough.
 11. No payment from a gift is accepted for a scaffold against a defect that's closed on its date, more than 365 days after it was last closed.
+12. Even after a plan's other work is paid for, and all that it shows as Left is spent, the sum is enough to pay for all the urgent safety work. README.md says what other work is.
 
 ## Other rules
 - Names ignore case and spacing, and are shown in lower case.
@@ -30,8 +30,11 @@
 - A plan chooses among a job's scaffolds by what's left to pay, so it may use a tower that's paid for in place of a hoist. A gift may still pay only for the job's cheapest scaffold by full price.
 - A job's worth is its yearly rise, plus 10% of its cost if it's routine, 30% if soon or 60% if urgent, 20% more for safety and 10% more for each deferral, plus 10% of its share of its cheapest scaffold. Of two equally cheap scaffolds, the first that's listed counts as the cheapest.
 - A restricted gift may pay for a scaffold, up to all of it, if that scaffold is the cheapest way to reach a job of the gift's purpose that's done from it. Other jobs then share it for nothing.
-- While urgent safety work is short of money, other work goes ahead only with money that the safety work can't use. The rest is held for it, even if that leaves an urgent leak unmended. A gift that could only help by way of another job isn't held.
+- While urgent safety work is short of money, other work goes ahead only with money that the safety work can't use. The rest is held for it, even if that leaves an urgent leak unmended. A gift that could only help by way of another job is held as far as the sum relies on it.
 - The jobs that a smaller sum relies on are named even if the plan already funds them. They're sorted by character, so "bay 10" comes before "bay 2". With more money than the sum, the plan may choose other jobs.
+- What a plan spends of a gift on work that isn't other work counts toward what the sum needs of it, so that much less is held. A scaffold is other work unless a funded job that isn't other work is done from it.
+- If the table comes to the sum, no jobs are named, and the sum relies on as few of the plan's own jobs as it can.
+- If the table would ever come to less than the best sum that's found, the table gives way, so that rules 9 and 10 are kept: the plan is made again so that its rows come to at least the sum, even if it then funds less.
 - Nothing ranks one danger above another, so when the money won't cover all the urgent safety items, the plan aims to fund as many as it can.
 - A plan may spend all the money that's recorded and unspent, and uses gifts before unrestricted money. It keeps no reserve, and doesn't save up for next year.
 - Adopting a plan spends and commits nothing: only recorded work does. A plan can be adopted for next year at the latest, and adopting a year again replaces its decisions.

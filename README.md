@@ -118,13 +118,31 @@ that the sum relies on:
     These rows come to £22,000, but planning again with £9,000 more covers them.
     That takes the gifts that come with: window.
 
-Those gifts aren't held back. If the plan's packages spend them, and that work is recorded before the
-appeal's money comes, the sum may no longer be enough.
-
 - **With up to six open defects, the sum is exactly the least.** A penny less isn't enough.
 - **With more, it's the best that a limited search finds.** It's always enough, but a smaller sum
   might do, and a named job might be needless on other scaffolds. In over 1,000 trial backlogs of
   12 to 120 defects it was the least every time. Expect it to miss more often among thousands.
+
+## Gifts that the sum relies on
+
+While there's a shortfall, no money that the sum relies on goes to other work, even if that's urgent.
+So the sum is still enough after the plan's other work is paid for, and all that it shows as Left is
+spent. Other work is every job except these, along with any scaffold that none of these uses:
+
+- an urgent safety job;
+- a job whose gift the sum relies on;
+- a job whose gift is needed to fund an urgent safety job in this plan.
+
+The plan holds what the sum needs, and the rest of a gift still goes to other work. Where either of
+two gifts would do, it may hold either. The `Money` table counts what's kept back as Held. The
+shortfall's own table shows only the money that's held for its rows.
+
+- **Mending a danger now still comes first, and that can raise what the rest will need.** It may take
+  a gift that the sum relies on, or a hoist where the sum counted on one tower for everything.
+- **So can doing the other two kinds of job early.** If a window's gift puts up the tower and the
+  window is finished before the appeal's money comes, the tower is costed again for the parapet.
+- **The sum supposes that what's already paid for a scaffold still counts.** If that payment is
+  entered against other work, it stops counting when that work is recorded, as above.
 
 ## How it chooses
 
@@ -137,7 +155,7 @@ them, 2 in 100 with 12, and 4 in 100 with 25. The jobs that it misses are still 
 
 A plan takes up to about 15 seconds for 2,000 defects. For 10,000 it takes from a few seconds to a
 minute, and far longer if many gifts share a few scaffolds. Looking for the sum to appeal for adds up
-to about a second.
+to about a second. If other work has to make way for it, a large plan takes up to half as long again.
 
 ## How far it's checked
 
@@ -187,6 +205,8 @@ these, which aren't proved of the search:
 - No urgent safety job is left unfunded unless the plan has a `SHORTFALL` line.
 - The sum is no more than its table's total. With it added, there's a way to fund all the urgent
   safety work that keeps the rules above.
+- There's still such a way once the other work is paid for and all that's left is spent. Which jobs
+  count as other work is only tested.
 
 **Only tested**
 - Reading the sheets, and passing each command to the right part of the program. That includes which
@@ -202,4 +222,8 @@ these, which aren't proved of the search:
   that tries every plan for six defects, both with and without a shortfall.
 - That the sum is the least, and that each named job is needed. Both are compared with the same
   model, on six and ten defects.
+- Which jobs are other work, and that no more is held than the sum needs. Both are compared with the
+  same model, on six and nine defects. In about 1 trial in 20,000, it held money for a named job when
+  a job that the plan funds would have done.
+- That holding gifts back leaves out no danger, and no job that what's Left could pay for.
 - That a failed or interrupted run changes nothing, and that two runs at once lose nothing.

@@ -2,7 +2,8 @@
 // findings and the pots, and share no helper with the costing or the search.
 import ./appeal { Appeal }
 import ./backlog { Backlog, Pot, positions }
-import ./plan { Charge, Item, Plan }
+import ./hold { Hold }
+import ./plan { Charge, Choice, Item, Plan }
 import ./rules
 
 pub fn is_sound(backlog: Backlog, plan: Plan) -> Bool {
@@ -20,10 +21,39 @@ pub fn appeal_is_sound(backlog: Backlog, plan: Plan, appeal: Appeal?) -> Bool {
   claim if result and appeal is none { plan.unpaid.sum() == 0 }
 
   asked = appeal else return plan.unpaid.sum() == 0
-  raised = Pot { name: "appeal", purpose: none, balance: asked.sum }
-  richer = Backlog { ..backlog, pots: backlog.pots + [raised] }
-  funded = Plan.of(richer, asked.work)
-  0 < asked.sum <= plan.unpaid.sum() and is_sound(richer, funded) and funded.unpaid.sum() == 0
+  0 < asked.sum <= plan.unpaid.sum() and is_enough(backlog, backlog.pots, asked.sum, asked.work)
+}
+
+// The sum is still enough once the plan's other work is paid for, and all that's left is spent.
+pub fn hold_is_sound(backlog: Backlog, plan: Plan, appeal: Appeal?, hold: Hold) -> Bool {
+  asked = appeal else return hold.amounts.all(amount => amount == 0)
+  spared = hold.spared.union(
+    Set.of(positions(backlog.jobs).filter(at => backlog.jobs[at].is_urgent_safety()))
+  )
+  var pots = copy backlog.pots
+  for at, edit pot in pots {
+    if not (0 <= hold.amounts[at] <= pot.balance - granted_by(plan, at)) { return false }
+    pot.balance = hold.amounts[at]
+  }
+
+  for grant in plan.grants {
+    charge = plan.charges[grant.charge]
+    is_spared = charge.stage == :shortfall or match charge.item {
+      :repair(job) => spared.has(job)
+      :scaffold(at) =>
+        plan.picks.any(it => it.scaffold == at and it.is_funded and spared.has(it.job))
+    }
+
+    if is_spared { pots[grant.pot].balance += grant.amount }
+  }
+
+  spared.has_all(hold.work.jobs) and is_enough(backlog, pots, asked.sum, hold.work)
+}
+
+fn is_enough(backlog: Backlog, pots: [Pot], sum: Int, work: Choice) -> Bool {
+  richer = Backlog { ..backlog, pots: pots + [Pot { name: "appeal", purpose: none, balance: sum }] }
+  funded = Plan.of(richer, work)
+  is_sound(richer, funded) and funded.unpaid.sum() == 0
 }
 
 fn jobs_are_reached_and_costed(backlog: Backlog, plan: Plan) -> Bool {

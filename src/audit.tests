@@ -101,3 +101,16 @@ test "an appeal that leaves out a danger, or counts on a gift that can't help, i
     each(Choice { fallbacks: Set.of([0]) }, Choice { jobs: Set.of([0, 1]), scaffolds: Set.of([0]) })
   expect not appeal_is_sound(backlog, plan, Appeal { sum: 5_000, work })
 }
+
+test "a hold that's too small, or takes money that's spent, is caught" {
+  jobs = [
+    "pinnacle,urgent,yes,50,tower,", "window,soon,no,30,tower,glass", "porch,soon,no,70,,glass",
+  ]
+  backlog = backlog_of(jobs, ["smith,500,glass"])
+  plan = Plan.of(backlog, Choice { jobs: Set.of([2]), fallbacks: Set.of([0]) })
+  work = Choice { jobs: Set.of([0, 1]), scaffolds: Set.of([0]) }
+  error = each(-1, 0, 1)
+  hold = Hold { amounts: [43_000 + error], work, spared: work.jobs }
+  expect hold_is_sound(backlog, plan, Appeal { sum: 5_000, work }, hold) == (error == 0)
+  expect not hold_is_sound(backlog, plan, none, hold)
+}

@@ -6,7 +6,7 @@ import ./plan { Choice, Plan }
 const max_covers = 2_000
 
 // Scaffolds that reach every urgent safety job. `need` is what the gifts leave of that work's cost.
-type Cover { scaffolds: Set<Size>, need: Int, cost: Int }
+pub data Cover { scaffolds: Set<Size>, need: Int, cost: Int }
 
 // Returns the scaffolds that leave the least shortfall, given this much unrestricted money.
 pub fn cheapest_cover(covers: [Cover], in_hand: Int) -> Set<Size> {
@@ -15,10 +15,12 @@ pub fn cheapest_cover(covers: [Cover], in_hand: Int) -> Set<Size> {
   cheapest.scaffolds
 }
 
-pub fn covers_of(backlog: Backlog) -> List<Cover> {
+// With sponsors, each cover includes their own scaffolds, and the work includes their repairs.
+pub fn covers_of(backlog: Backlog, sponsors: [Size] = []) -> List<Cover> {
   proved require every pot in backlog.pots { pot.purpose is not none }
 
-  var pending: List<Set<Size>> = [Set()], covers = List<Set<Size>>()
+  own = Set.of(sponsors.filter_map(job => backlog.jobs[job].own_scaffold()))
+  var pending: List<Set<Size>> = [own], covers = List<Set<Size>>()
   while covers.size < max_covers and pending.pop() is some(scaffolds) {
     unreached = backlog.urgent_safety.filter(job => not backlog.jobs[job].is_reached_by(scaffolds))
 
@@ -36,8 +38,9 @@ pub fn covers_of(backlog: Backlog) -> List<Cover> {
     for way in ways { pending.push(scaffolds.union(Set.of([way]))) }
   }
 
+  jobs = backlog.urgent_safety + sponsors
   covers.map(scaffolds => {
-    plan = Plan.of(backlog, Choice { fallbacks: scaffolds })
-    Cover { scaffolds, need: plan.shortfall(), cost: plan.charges.sum(charge => charge.cost) }
+    plan = Plan.of(backlog, Choice { jobs: Set.of(jobs), scaffolds })
+    Cover { scaffolds, need: plan.unpaid.sum(), cost: plan.charges.sum(charge => charge.cost) }
   })
 }

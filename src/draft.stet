@@ -1,7 +1,7 @@
 // An affordable choice of work, which only changes for the better.
 import ./backlog { Backlog }
 import ./offers { Offer, Tier, tier_of, worth }
-import ./plan { Choice, Plan }
+import ./plan { Choice, Plan, may_use_reserve }
 
 // The fields are compared in order, and higher is better.
 pub data Score {
@@ -40,6 +40,7 @@ pub type Draft {
   pub readonly score: Score,
   idle: Int,  // Money that's neither spent nor held.
   held: Int,
+  reserved: Int,  // The part of the idle money that other work can't have.
   // It takes no choice with a smaller shortfall than this, unless it has none.
   least_shortfall: Int,
   pub readonly effort: Int = 0,  // Roughly in proportion to the time spent on it.
@@ -54,10 +55,11 @@ pub fn Draft.new(backlog: Backlog, take choice: Choice, least_shortfall: Int = 0
   plan = Plan.of(backlog, choice)
   var draft = Draft {
     backlog,
-    choice,
     score: Score.of(backlog, plan),
     idle: idle_money(backlog, plan),
     held: plan.held(),
+    reserved: idle_reserve(choice, plan),
+    choice,
     least_shortfall,
   }
 
@@ -74,7 +76,7 @@ fn Draft.consider(edit self, offer: Offer) {
   if offer.jobs.all(job => @choice.jobs.has(job)) { return }
   in_reach = offer.jobs.all(job => @backlog.jobs[job].is_reached_by(@choice.scaffolds))
   if not in_reach and offer.scaffold is none { return }
-  if @is_plainly_too_dear(offer) { return }
+  if @is_plainly_too_dear(offer, in_reach) { return }
 
   var larger = copy @choice
   larger.jobs.extend(offer.jobs)
@@ -84,9 +86,19 @@ fn Draft.consider(edit self, offer: Offer) {
 }
 
 // Most offers come after the money has run out, and this spares costing them in full.
-fn Draft.is_plainly_too_dear(self, offer: Offer) -> Bool {
+fn Draft.is_plainly_too_dear(self, offer: Offer, in_reach: Bool) -> Bool {
   repairs = offer.jobs.sum(job => if @choice.jobs.has(job) { 0 } else { @backlog.jobs[job].cost })
-  repairs > @idle + if offer.tier == :urgent_safety { @held } else { 0 }
+  if repairs > @idle + if offer.tier == :urgent_safety { @held } else { 0 } { return true }
+
+  // Other work only has what's unreserved of its gifts, and what may be held for its scaffold.
+  reserve = @choice.reserve else return false
+  if offer.tier == :urgent_safety or offer.jobs.any(job => reserve.jobs.has(job)) { return false }
+  due = if not in_reach and offer.scaffold is some(at) { @backlog.scaffolds[at].due() } else { 0 }
+  unreserved = offer.jobs.sum(job => {
+    @backlog.jobs[job].gifts.sum(gift => @backlog.pots[gift].balance - reserve.amounts[gift])
+  })
+
+  repairs + max(due - @held, 0) > min(@idle - @reserved, unreserved)
 }
 
 fn Draft.fund_shortfalls_if_covered(edit self) {
@@ -125,9 +137,21 @@ fn Draft.take_if_better(edit self, take choice: Choice, tier: Tier) {
     @score = score
     @idle = idle_money(@backlog, plan)
     @held = plan.held()
+    @reserved = idle_reserve(@choice, plan)
   }
 }
 
 fn idle_money(backlog: Backlog, plan: Plan) -> Int {
   backlog.pots.sum(pot => pot.balance) - plan.grants.sum(grant => grant.amount)
+}
+
+fn idle_reserve(choice: Choice, plan: Plan) -> Int {
+  reserve = choice.reserve else return 0
+  may_use = may_use_reserve(plan.picks, plan.charges, reserve.jobs)
+  var unused = copy reserve.amounts
+  for grant in plan.grants {
+    if may_use[grant.charge] { unused[grant.pot] -= grant.amount }
+  }
+
+  unused.filter(amount => amount > 0).sum()
 }

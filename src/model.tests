@@ -504,15 +504,37 @@ fn rating_with(backlog: Backlog, work: Work, shortfall: Int) -> (Int, Int, Int, 
   (dangers, -shortfall, urgent, worth)
 }
 
-fn best_rating(book: Book, backlog: Backlog) -> (Int, Int, Int, Int) {
+// The best of the plans that keep back what the sum needs, if it relies on these sponsors.
+fn best_rating(book: Book, backlog: Backlog, sponsors: [Text]) -> (Int, Int, Int, Int) {
   jobs = findings_of(book)
-  ratings = every_plan(book, jobs).flat_map(work => {
+  rated = every_plan(book, jobs).flat_map(work => {
     every_wait(jobs, work)
       .filter_map(waiting => shortfall_of(book, jobs, work, waiting))
-      .map(shortfall => rating_with(backlog, work, shortfall))
+      .map(shortfall => (rating_with(backlog, work, shortfall), copy work))
   })
 
-  ratings.max() else panic("doing nothing is a plan")
+  sorted = rated.sorted_by(pair => pair.0)
+  best = sorted.last_where(pair => leaves_enough(book, backlog, pair.1, sponsors))
+    else panic("doing nothing is a plan")
+  best.0
+}
+
+// The gifts could pay for the other work, and still do their part for the sum.
+fn leaves_enough(book: Book, backlog: Backlog, work: Work, sponsors: [Text]) -> Bool {
+  (jobs, sum) = (findings_of(book), least_sum(book, sponsors))
+  dangers = jobs.count(job => is_dangerous(job))
+  ways = every_work(jobs)
+    .filter(way => way.size == dangers + sponsors.size and part_of(backlog, way, sponsors) == way)
+  every_helpers(book, backlog, work, sponsors).any(helpers => {
+    spared = part_of(backlog, work, sponsors + helpers)
+    other = work.filter(it => not spared.has(it)).map(((at, way)) => {
+      (at, if spared.any(it => it.1 == way) { none } else { way })
+    })
+
+    ways.any(
+      way => unpayable(book, bills_for(book, jobs, way) + bills_for(book, jobs, other)) == sum
+    )
+  })
 }
 
 // It can miss a danger that takes three particular jobs to fund, as in the needy world 1898.
@@ -529,11 +551,14 @@ test "with a shortfall too, the search nearly always finds the best plan there i
 
     if least_sum(book, lesser_jobs(book)) == 0 { continue }
     backlog = Backlog.of(book, 2026)
-    plan = propose(backlog).plan
+    Proposal { plan, hold, .. } = propose(backlog)
+    sponsors =
+      hold.work.jobs.map(at => backlog.jobs[at]).filter(job => not is_dangerous(job.finding))
     (work, waiting) = (work_of(backlog, plan), work_of(backlog, plan, is_funded: false))
     expect shortfall_of(book, findings_of(book), work, waiting) == plan.shortfall()
 
-    (chosen, best) = (rating_with(backlog, work, plan.shortfall()), best_rating(book, backlog))
+    chosen = rating_with(backlog, work, plan.shortfall())
+    best = best_rating(book, backlog, sponsors.map(job => job.name))
     expect chosen <= best
     worlds += 1
     if chosen == best { matched += 1 }
@@ -612,14 +637,15 @@ fn holds_just_enough(book: Book, backlog: Backlog, proposal: Proposal, sponsors:
   (plan, sum) = (proposal.plan, proposal.appeal?.sum)
   unspent = unspent_in(report.of(backlog, proposal))
   every_helpers(book, backlog, work_of(backlog, plan), sponsors).any(helpers => {
-    kept = kept_for(backlog, plan, unspent, sponsors + helpers)
-    least_sum(with_balances(book, kept), sponsors) == sum and positions(kept).all(pot => {
+    spared = sponsors + helpers
+    kept = kept_for(backlog, plan, unspent, spared)
+    least_sum(with_balances(book, kept), spared) == sum and positions(kept).all(pot => {
       for_rows =
         plan.grants.filter(it => it.pot == pot and plan.charges[it.charge].stage == :shortfall)
       if unspent[pot].held == for_rows.sum(it => it.amount) { return true }
       var less = copy kept
       less[pot] -= 1
-      least_sum(with_balances(book, less), sponsors) != sum
+      least_sum(with_balances(book, less), spared) != sum
     })
   })
 }
@@ -636,7 +662,7 @@ fn every_sponsors(book: Book, backlog: Backlog, plan: Plan) -> List<List<Text>> 
 }
 
 // Gifts are larger here, so that they often have more than the sum needs.
-fn gifted_world(seed: u64, defects: Size, has_past: Bool) -> Book {
+pub fn gifted_world(seed: u64, defects: Size, has_past: Bool) -> Book {
   book = needy_world(seed, defects, 3, has_past)
   with_balances(
     book,
@@ -665,6 +691,25 @@ test "once other work is paid for and all that's Left is spent, the sum is just 
   }
 
   expect relying >= 20
+}
+
+test "after the other work is recorded, planning again with the sum leaves no shortfall" {
+  defects = each(6, 14, 30)
+  for seed in 0..100 {
+    book = gifted_world(u64(seed), defects, has_past: false)
+    backlog = Backlog.of(book, 2026)
+    proposal = propose(backlog)
+    appeal = proposal.appeal else continue
+    spared = proposal.hold.spared.map(at => backlog.jobs[at].name)
+    kept = kept_for(backlog, proposal.plan, unspent_in(report.of(backlog, proposal)), spared)
+    var later = with_more(with_balances(book, kept), appeal.sum)
+    for name in proposal.plan.funded_jobs().map(at => backlog.jobs[at].name) {
+      if spared.has(name) { continue }
+      later.close(name, Closure { date: day("2026-09-01"), cause: :by_hand("Mended") })
+    }
+
+    expect printed_for(later).sum == 0
+  }
 }
 
 test "no job is put off that what's Left could pay for" (seed: u64) {

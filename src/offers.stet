@@ -1,6 +1,7 @@
 // Ranks the ways in which work could be added to a plan.
 import ./backlog { Backlog, Job, positions }
 import ./defect { Priority }
+import ./plan { Choice }
 
 // No amount of work in one tier makes up for a job in the tier before it.
 pub type Tier = urgent_safety | urgent | other
@@ -33,6 +34,10 @@ pub fn worth(job: Job) -> Int {
 // Jobs to fund together, with a scaffold to put up if they can't be reached already. An offer is
 // taken only if it does some good in its tier.
 pub data Offer { tier: Tier, jobs: List<Size>, scaffold: Size? }
+
+pub fn Offer.is_part_of(self, choice: Choice) -> Bool {
+  @jobs.all(job => choice.jobs.has(job)) and (@scaffold is not some(it) or choice.scaffolds.has(it))
+}
 
 // Returns the offers by tier, and in each tier with the best value for money first.
 pub fn ranked(backlog: Backlog) -> List<Offer> {

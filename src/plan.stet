@@ -56,14 +56,7 @@ pub fn Plan.of(backlog: Backlog, choice: Choice) -> Plan {
   picks = picks_for(backlog, choice)
   charges = charges_for(backlog, picks)
   sponsors = scaffold_gifts(backlog, picks)
-  bills = charges.map(charge => Bill {
-    amount: charge.cost,
-    gifts: match charge.item {
-      :scaffold(scaffold) => sponsors[scaffold][..]
-      :repair(job) => backlog.jobs[job].gifts[..]
-    },
-  })
-
+  bills = bills_for(backlog, charges, sponsors)
   prove if backlog.is_consistent() {
     every at, bill in bills {
       every pot in 0..backlog.pots.size {
@@ -84,6 +77,17 @@ pub fn Plan.of(backlog: Backlog, choice: Choice) -> Plan {
   }
 
   Plan { picks, charges, grants: grants_of(allocation.shares), unpaid: allocation.unpaid }
+}
+
+// `sponsors` are the gifts that may pay for each scaffold.
+pub fn bills_for(backlog: Backlog, charges: [Charge], sponsors: [List<Size>]) -> List<Bill> {
+  charges.map(charge => Bill {
+    amount: charge.cost,
+    gifts: match charge.item {
+      :scaffold(scaffold) => sponsors[scaffold][..]
+      :repair(job) => backlog.jobs[job].gifts[..]
+    },
+  })
 }
 
 // Says of each charge whether it's for urgent safety work, or for one of these jobs or its
@@ -145,6 +149,15 @@ fn grants_of(shares: [List<Share>]) -> List<Grant> {
 }
 
 pub fn Plan.is_affordable(self) -> Bool { @shortfall() == @unpaid.sum() }
+
+// Returns the first charge of the funded work that isn't paid in full.
+pub fn Plan.first_unpaid(self) -> Charge? {
+  for at, charge in @charges {
+    if charge.stage != :shortfall and @unpaid[at] > 0 { return charge }
+  }
+
+  none
+}
 
 // What this plan leaves unpaid of the urgent safety work. Planning again may take less than that.
 pub fn Plan.shortfall(self) -> Int {
@@ -320,7 +333,7 @@ fn stage_of(job: Job, pick: Pick) -> Stage {
 
 // Returns the gifts that may pay for each scaffold. A job that isn't going ahead brings no gift to
 // a scaffold that is.
-fn scaffold_gifts(backlog: Backlog, picks: [Pick]) -> List<List<Size>> {
+pub fn scaffold_gifts(backlog: Backlog, picks: [Pick]) -> List<List<Size>> {
   claim every scaffold in 0..result.size {
     every gift in result[scaffold] {
       any pick in picks { brings(backlog, picks, pick, scaffold, gift) }

@@ -4,6 +4,7 @@ import ./audit
 import ./backlog { Backlog, positions }
 import ./cover { cheapest_cover, covers_of }
 import ./draft { Draft }
+import ./hold { Hold, Reliance }
 import ./offers { Offer }
 import ./plan { Choice, Item, Plan }
 import ./rules
@@ -14,13 +15,14 @@ const max_effort = 30_000_000
 const max_second_effort = max_effort / 10  // For a plan that has to be made again.
 const max_appeal_effort = max_effort / 2
 
-// There's an appeal if the plan has a shortfall.
-pub data Proposal { plan: Plan, appeal: Appeal? }
+// There's an appeal if the plan has a shortfall, and `hold` is what's kept back for that.
+pub data Proposal { plan: Plan, appeal: Appeal?, hold: Hold }
 
 pub fn propose(backlog: Backlog, appeal_effort: Int = max_appeal_effort) -> Proposal {
   proved require backlog.is_consistent()
   claim audit.is_sound(backlog, result.plan)
   claim audit.appeal_is_sound(backlog, result.plan, result.appeal)
+  claim audit.hold_is_sound(backlog, result.plan, result.appeal, result.hold)
   claim identical(result, unaudited(backlog, appeal_effort))
 
   // No danger is put off in silence.
@@ -32,7 +34,8 @@ pub fn propose(backlog: Backlog, appeal_effort: Int = max_appeal_effort) -> Prop
   proposal = unaudited(backlog, appeal_effort)
   plan = proposal.plan
   if not audit.is_sound(backlog, plan)
-      or not audit.appeal_is_sound(backlog, plan, proposal.appeal) {
+      or not audit.appeal_is_sound(backlog, plan, proposal.appeal)
+      or not audit.hold_is_sound(backlog, plan, proposal.appeal, proposal.hold) {
     panic("the plan breaks one of the rules in audit.stet")
   }
 
@@ -56,7 +59,6 @@ fn unaudited(backlog: Backlog, appeal_effort: Int) -> Proposal {
   (covers, ranked) = (covers_of(gifts_only), offers.ranked(backlog))
   start = Choice { fallbacks: cheapest_cover(covers, in_hand) }
   var plan = best_from(backlog, Draft.new(backlog, start), ranked, max_effort)
-  var appeal: Appeal? = none
   if plan.shortfall() > 0 {
     least = least_appeal(gifts_only, cheapest_cover(covers, 0), appeal_effort).less(in_hand)
     if least.sum == 0 {
@@ -68,10 +70,48 @@ fn unaudited(backlog: Backlog, appeal_effort: Int) -> Proposal {
       plan = best_from(backlog, cautious, ranked, max_second_effort)
     }
 
-    if plan.shortfall() > 0 { appeal = least }
+    if plan.shortfall() > 0 {
+      return holding_back(backlog, plan, start.fallbacks, least, ranked)
+    }
   }
 
-  Proposal { plan, appeal }
+  Proposal { plan, appeal: none, hold: Hold.nothing(backlog) }
+}
+
+// Keeps what the sum relies on from other work. The dangers that the plan funds stay funded.
+fn holding_back(
+  backlog: Backlog,
+  take plan: Plan,
+  fallbacks: Set<Size>,
+  appeal: Appeal,
+  ranked: [Offer],
+) -> Proposal {
+  choice = Choice { jobs: Set.of(plan.funded_jobs()), scaffolds: plan.scaffolds_up(), fallbacks }
+  reliance = Reliance.of(backlog, choice, appeal)
+  if reliance.reserve_for(plan) is some(reserve) {
+    plan = Plan.of(backlog, Choice { ..choice, reserve })
+    if not plan.is_affordable() {
+      core = Draft.new(backlog, Choice { ..reliance.core, reserve }, least_shortfall: appeal.sum)
+      plan = with_other_work(backlog, core, ranked, choice)
+    }
+  }
+
+  if plan.shortfall() == 0 {
+    return Proposal { plan, appeal: none, hold: Hold.nothing(backlog) }
+  }
+
+  Proposal { plan, appeal, hold: reliance.hold_for(plan) }
+}
+
+// Chooses the other work again. What was chosen before gets the first turn, so that little changes.
+fn with_other_work(backlog: Backlog, core: Draft, ranked: [Offer], before: Choice) -> Plan {
+  order = ranked
+    .filter(offer => offer.tier != :urgent_safety or offer.scaffold is none)  // Those were settled.
+    .sorted_by(offer => (Int(offer.tier), not offer.is_part_of(before)))
+
+  // A search always takes one turn, and on a large backlog even that would be over the limit.
+  is_large = order.size * before.jobs.size > max_second_effort
+  best_from(backlog, core, order, if is_large { 0 } else { max_second_effort })
 }
 
 // With at least the sum added as unrestricted money, in any fund, there's no shortfall. This is

@@ -1,4 +1,5 @@
 import ./backlog { Access }
+import ./model { gifted_world }
 import ./money
 import ./samples { backlog_of }
 
@@ -93,4 +94,85 @@ test "six defects get the least sum, however many scaffolds reach them" {
   }
 
   expect propose(backlog).appeal?.sum == 40_000
+}
+
+// What's held of each fund besides the shortfall's rows, in pounds.
+fn held(jobs: [Str], funds: [Str]) -> List<Int> {
+  propose(backlog_of(jobs, funds)).hold.amounts.map(amount => amount / 100)
+}
+
+const pinnacle = "pinnacle,urgent,yes,50,tower,"
+const window = "window,routine,no,30,tower,glass"
+
+test "even urgent work waits, if it would take money that the sum relies on" {
+  jobs = [pinnacle, window, "leak,urgent,no,10,,glass"]
+  expect planned(jobs, ["smith,300,glass"]) == "short £450"
+  expect held(jobs, ["smith,300,glass"]) == [300]
+}
+
+test "what the sum doesn't need of a gift goes to other work, or is left" {
+  jobs = [pinnacle, "window,routine,no,30,tower,glass;roof", "porch,soon,no,10,,glass"]
+  funds = ["smith,500,glass", "jones,0,roof"]
+  expect planned(jobs, funds) == "porch window@tower short £50"
+  expect held(jobs, funds) == [0, 0]
+}
+
+test "other work is paid from a gift that the sum doesn't rely on, if it can be" {
+  jobs = [pinnacle, window, "porch,soon,no,10,,glass;porch"]
+  funds = ["smith,300,glass", "jones,15,porch"]
+  expect planned(jobs, funds) == "porch short £450"
+  expect held(jobs, funds) == [300, 0]
+}
+
+test "a danger is mended now, even with a gift that the sum relies on" {
+  finial = "finial,urgent,yes,5,hoist;tower,glass"
+  expect planned([pinnacle, window, finial], ["smith,300,glass"]) == "finial@hoist short £450"
+  expect held([pinnacle, window, finial], ["smith,300,glass"]) == [275]
+}
+
+test "a job whose gift funds a danger now isn't other work" {
+  jobs = [
+    pinnacle,
+    window,
+    "finial,urgent,yes,5,hoist;tower,",
+    "lancet,routine,no,2,hoist,glass",
+    "quarry,urgent,no,3,hoist,glass",
+  ]
+  funds = ["general,5,", "smith,300,glass"]
+  expect planned(jobs, funds) == "finial@hoist lancet@hoist short £450"
+  expect held(jobs, funds) == [0, 278]
+}
+
+test "nothing is held for a scaffold that the sum can do without" {
+  jobs = [
+    "finial,urgent,yes,50,hoist;tower,roof",
+    "vane,urgent,yes,50,hoist;tower,",
+    pinnacle,
+    window,
+  ]
+  funds = ["smith,300,glass", "jones,20,roof"]
+  expect held(jobs, funds) == [300, 0]
+}
+
+test "if either of two gifts can pay for the tower, the other isn't held as well" {
+  jobs = [
+    pinnacle,
+    each(window, "window,routine,no,10,tower,glass"),
+    "louvres,soon,no,20,tower,bells",
+  ]
+  funds = ["smith,500,glass", "jones,500,bells"]
+  expect planned(jobs, funds) == "louvres@tower window@tower short £50"
+  expect held(jobs, funds) == [0, 0]
+}
+
+test "holding gifts back leaves out no danger that would have been funded" (seed: u64) {
+  backlog = Backlog.of(gifted_world(seed, each(6, 20), has_past: each(false, true)), 2026)
+  fallbacks = cheapest_cover(covers_of(backlog.gifts_only()), backlog.unrestricted_money())
+  start = Draft.new(backlog, Choice { fallbacks })
+  before = best_from(backlog, start, offers.ranked(backlog), max_effort).funded_jobs()
+  proposal = propose(backlog)
+  if proposal.appeal is none { return }
+  for job in backlog.urgent_safety {
+    expect proposal.plan.funded_jobs().has(job) or not before.has(job)
+  }
 }

@@ -2,12 +2,13 @@
 import unicode
 import ./appeal { Appeal }
 import ./backlog { Backlog, Job, positions }
+import ./hold { Hold }
 import ./money { pounds }
 import ./plan { Item, Pick, Plan }
 import ./planner { Proposal }
 import ./trend
 
-type Report { backlog: read Backlog, plan: read Plan }
+type Report { backlog: read Backlog, plan: read Plan, hold: read Hold }
 
 pub fn of(backlog: Backlog, proposal: Proposal) -> Text {
   claim match proposal.appeal {
@@ -16,7 +17,7 @@ pub fn of(backlog: Backlog, proposal: Proposal) -> Text {
     none => result.starts_with("Work for ")
   }
 
-  report = Report { backlog, plan: proposal.plan }
+  report = Report { backlog, plan: proposal.plan, hold: proposal.hold }
   shortfalls = if proposal.appeal is some(appeal) { report.shortfalls(appeal) } else { "" }
   shortfalls + report.packages() + report.deferrals() + report.pots()
 }
@@ -47,7 +48,7 @@ fn Report.shortfalls(self, appeal: Appeal) -> Text {
 fn Report.smaller_sum(self, appeal: Appeal) -> Text {
   total = @plan.shortfall()
   if appeal.sum == total { return "" }
-  sponsors = appeal.work.jobs.keys().filter(job => not @backlog.jobs[job].is_urgent_safety())
+  sponsors = @hold.work.jobs.keys().filter(job => not @backlog.jobs[job].is_urgent_safety())
   names = sponsors.map(job => @backlog.jobs[job].name).sorted().join(", ")
   "  These rows come to {pounds(total)}, "
     + "but planning again with {pounds(appeal.sum)} more covers them.\n"
@@ -145,9 +146,9 @@ fn Report.pots(self) -> Text {
   var rows: List<List<Text>> = [["Fund", "Purpose", "Available", "Planned", "Held", "Left"]]
   for at, pot in @backlog.pots {
     grants = @plan.grants.filter(grant => grant.pot == at)
-    held =
+    for_rows =
       grants.sum(it => if @plan.charges[it.charge].stage == :shortfall { it.amount } else { 0 })
-    planned = grants.sum(it => it.amount) - held
+    (planned, held) = (grants.sum(it => it.amount) - for_rows, for_rows + @hold.amounts[at])
     amounts: List<Int> = [pot.balance, planned, held, pot.balance - planned - held]
     rows.push([pot.name, pot.purpose else "any work"] + amounts.map(amount => pounds(amount)))
   }
