@@ -108,6 +108,27 @@ pub fn allocate_with_reserve(
   require reserved.size == balances.size and favored.size == bills.size
   require every fund, amount in reserved { 0 <= amount <= balances[fund] }
   require every fund in unrestricted { reserved.get(fund) == 0 }
+  require every bill in bills {
+    every gift in bill.gifts { gift < balances.size }
+  }
+
+  claim result.shares.size == balances.size and result.unpaid.size == bills.size
+  claim are_permitted(result.shares, bills, unrestricted)
+  claim if are_amounts(bills, balances) { result.accounts_for(balances) and result.settles(bills) }
+
+  // A favored bill is only left short if every fund that may pay it has run out, reserve and all.
+  spec are_apart = every bill in bills {
+    every gift in bill.gifts { not unrestricted.has(gift) }
+  }
+
+  claim if are_apart and are_amounts(bills, balances) {
+    every at, bill in bills {
+      if favored[at] and result.unpaid[at] > 0 {
+        (every gift in bill.gifts { result.ran_out_by(gift, at) })
+          and every fund in unrestricted { result.ran_out_by(fund, at) }
+      }
+    }
+  }
 
   count = balances.size
   payers = List.filled_by(bills.size, at => {
@@ -121,8 +142,18 @@ pub fn allocate_with_reserve(
     unrestricted,
   )
 
+  shares = List.filled_by(count, fund => parts.shares[fund] + parts.shares[count + fund])
+  prove every bill: Size { paid_on(shares, bill) == paid_on(parts.shares, bill) } by {
+    joining_keeps_payments(parts.shares[..count], parts.shares[count..], shares, bill)
+    prove parts.shares == parts.shares[..count] + parts.shares[count..]
+  }
+
+  prove if are_apart {
+    every fund in unrestricted { parts.shares[count + fund].is_empty() }
+  }
+
   Allocation {
-    shares: List.filled_by(count, fund => parts.shares[fund] + parts.shares[count + fund]),
+    shares,
     unpaid: parts.unpaid,
     spare: List.filled_by(count, fund => parts.spare[fund] + parts.spare[count + fund]),
     is_spent_out: List.filled_by(

@@ -86,6 +86,13 @@ fn holding_back(
   appeal: Appeal,
   ranked: [Offer],
 ) -> Proposal {
+  claim if backlog.is_consistent() and rules.hold(backlog, old plan) {
+    rules.hold(backlog, result.plan)
+  }
+
+  claim (result.appeal is not none) == (result.plan.shortfall() > 0)
+  claim if result.appeal is some(it) { it.sum == appeal.sum }
+
   choice = Choice { jobs: Set.of(plan.funded_jobs()), scaffolds: plan.scaffolds_up(), fallbacks }
   reliance = Reliance.of(backlog, choice, appeal)
   if reliance.reserve_for(plan) is some(reserve) {
@@ -96,11 +103,11 @@ fn holding_back(
     }
   }
 
-  if plan.shortfall() == 0 {
-    return Proposal { plan, appeal: none, hold: Hold.nothing(backlog) }
+  if plan.shortfall() > 0 {
+    return Proposal { plan, appeal, hold: reliance.hold_for(plan) }
   }
 
-  Proposal { plan, appeal, hold: reliance.hold_for(plan) }
+  Proposal { plan, appeal: none, hold: Hold.nothing(backlog) }
 }
 
 // Chooses the other work again. What was chosen before gets the first turn, so that little changes.

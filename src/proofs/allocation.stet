@@ -98,3 +98,20 @@ spec fn Allocation.marks_only(self, links: [Link]) -> Bool {
     not is_linked or any link in links { link.gift == gift }
   }
 }
+
+// Joining each fund's two parts leaves every bill with what it had.
+proof fn joining_keeps_payments(
+  free: [List<Share>],
+  reserved: [List<Share>],
+  joined: [List<Share>],
+  bill: Size,
+) {
+  require free.size == joined.size and reserved.size == joined.size
+  require every fund, shares in joined { shares == free[fund] + reserved[fund] }
+  claim paid_on(joined, bill) == paid_on(free, bill) + paid_on(reserved, bill)
+
+  if joined.size > 0 {
+    last = joined.size - 1
+    joining_keeps_payments(free[..last], reserved[..last], joined[..last], bill)
+  }
+}
