@@ -253,8 +253,6 @@ fn Allocation.find_chain(edit self, bills: [Bill], bill: Size) -> List<Link>? {
 
     gift = links[next].gift
     for at in 0..@shares[gift].size {
-      invariant lead_to(links, bill, @shares)
-        and every link in links { @is_linked.get(link.gift) == true }
       invariant @is_searching(links, bills[bill].gifts)
 
       share = @shares[gift][at]

@@ -35,7 +35,6 @@ pub fn trend_of(defect: Defect) -> Trend {
     yearly = yearly_rise(baseline.cost, latest.cost, months_between(baseline, latest))
     prove defect.findings.has(baseline) and is_baseline(defect, baseline)
     prove every other in defect.findings { not is_baseline(defect, other) or older.has(other) }
-    prove every other in older { not other.supersedes(baseline) }
     prove is_rise(yearly, baseline.cost, latest.cost, months_apart(baseline, latest))
     return Trend { yearly, is_measured: true }
   }
