@@ -34,7 +34,7 @@
 - The jobs that a smaller sum relies on are named even if the plan already funds them. They're sorted by character, so "bay 10" comes before "bay 2". With more money than the sum, the plan may choose other jobs.
 - What a plan spends of a gift on work that isn't other work counts toward what the sum needs of it, so that much less is held. A scaffold is other work unless a funded job that isn't other work is done from it.
 - If the table comes to the sum, no jobs are named, and the sum relies on as few of the plan's own jobs as it can.
-- If the table would ever come to less than the best sum that's found, the table gives way, so that rules 9 and 10 are kept: the plan is made again so that its rows come to at least the sum, even if it then funds less.
+- If the table would ever come to less than the best sum that's found, the table gives way, so that rules 9 and 10 are kept: the plan is made again so that its rows come to at least the sum, even if it then funds less. A job that can't be dropped without taking the table below the sum doesn't count as other work.
 - Nothing ranks one danger above another, so when the money won't cover all the urgent safety items, the plan aims to fund as many as it can.
 - A plan may spend all the money that's recorded and unspent, and uses gifts before unrestricted money. It keeps no reserve, and doesn't save up for next year.
 - Adopting a plan spends and commits nothing: only recorded work does. A plan can be adopted for next year at the latest, and adopting a year again replaces its decisions.

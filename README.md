@@ -211,10 +211,11 @@ these, which aren't proved of the search:
 **Only tested**
 - Reading the sheets, and passing each command to the right part of the program. That includes which
   jobs `--adopt` records as funded.
-- All that's printed after a plan's first words, including the shortfall's rows and the "Already paid
-  for" lines. Each scaffold's printed cost is compared with a model, on drawn histories of findings,
-  closures and bills.
+- All that's printed after a plan's first words, including the shortfall's rows, the `Money` table
+  and the "Already paid for" lines. Each scaffold's printed cost is compared with a model, on drawn
+  histories of findings, closures and bills.
 - The last step of every command, which replaces control characters and writes the text out.
+- That a late bill for a scaffold is refused only as described, and after any other reason.
 - That a new payment for a repair closes its defect, and that withdrawing it takes that back.
 - The exact figure for an assumed rate of worsening, and which of two equally cheap scaffolds counts
   as the cheapest.
@@ -223,7 +224,6 @@ these, which aren't proved of the search:
 - That the sum is the least, and that each named job is needed. Both are compared with the same
   model, on six and ten defects.
 - Which jobs are other work, and that no more is held than the sum needs. Both are compared with the
-  same model, on six and nine defects. In about 1 trial in 20,000, it held money for a named job when
-  a job that the plan funds would have done.
-- That holding gifts back leaves out no danger, and no job that what's Left could pay for.
+  same model, on six and nine defects. In about 1 trial in 20,000, it held more than it had to.
+- That holding gifts back leaves out no danger, and no job in reach that what's Left could pay for.
 - That a failed or interrupted run changes nothing, and that two runs at once lose nothing.

@@ -1,6 +1,6 @@
 // Decides which jobs may use the money that the sum relies on. They're the urgent safety jobs, the
 // sum's sponsors, and the jobs whose gifts are needed to fund a danger now. The rest is other work.
-import ./backlog { Backlog, positions }
+import ./backlog { Backlog }
 import ./plan { Choice, Plan }
 
 // Returns all the urgent safety work on the plan's scaffolds, with as few of its other jobs as it
