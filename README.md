@@ -205,8 +205,8 @@ these, which aren't proved of the search:
 - No urgent safety job is left unfunded unless the plan has a `SHORTFALL` line.
 - The sum is no more than its table's total. With it added, there's a way to fund all the urgent
   safety work that keeps the rules above.
-- There's still such a way once the other work is paid for and all that's left is spent. Which jobs
-  count as other work is only tested.
+- There's still such a way once the other work is paid for and all that's left is spent. That planning
+  again then finds it is only tested, on up to 30 defects.
 
 **Only tested**
 - Reading the sheets, and passing each command to the right part of the program. That includes which
