@@ -1,22 +1,24 @@
 # Notes
 
 ## Open questions about the spec
-- Should other work wait if a scaffold's payment is entered against it, and the sum counts on that payment? Today it goes ahead, since it takes none of the money that the sum relies on. But recording it closes its defect, so the payment stops counting, and the next plan costs that scaffold again. Rule 12 holds at this plan's prices, and not after that.
-- Should a job whose gift the sum relies on wait for the appeal? Today it's funded if its gift covers it and its scaffold, as the ticket's case has it. If it's finished before the appeal's money comes, its gift is spent and the scaffold is costed again for the danger, so the sum can rise by the whole price.
+None.
 
 ## Rules that must always hold
-1. A defect stays open until someone closes it or records its repair, even if a new survey leaves it out.
+1. A defect stays open until someone closes it, records its repair or finishes its contract, even if a new survey leaves it out.
 2. A restricted gift pays only for its stated purpose.
 3. A scaffold that several jobs share is costed exactly once.
 4. An urgent safety item is either funded in full or shown first as a shortfall, and money that it could use never goes to lesser work while it waits.
-5. No fund spends more than it has.
+5. No fund spends more than it has, and what it owes on contracts counts as spent.
 6. Nothing is counted twice or half saved: adding a file again, or adopting a year's plan again, counts once, and a run that fails changes nothing, unless all that failed was printing its output.
 7. While a payment for a scaffold counts, no plan asks for that money again. README.md says when one counts.
 8. A payment that doesn't count never lowers a cost or hides a shortfall.
 9. Adding the sum on the SHORTFALL line, as unrestricted money, always gives that year a plan with no shortfall.
 10. That sum is never above the table's "Short by" total. With up to six open defects, a penny less is never enough.
 11. No payment from a gift is accepted for a scaffold against a defect that's closed on its date, more than 365 days after it was last closed.
-12. Even after a plan's other work is paid for, and all that it shows as Left is spent, the sum is enough to pay for all the urgent safety work. README.md says what other work is.
+12. Even after a plan's other work is paid for, and all that it shows as Left is spent, the sum is enough to pay for all the urgent safety work. README.md says what other work is. That's at the plan's own prices: no work waits because recording it would have a scaffold costed again.
+13. Money that's owed on a contract is never spent on anything else, or offered by a plan.
+14. No plan charges for an item that a live contract covers.
+15. No contract row or stage payment ever closes a defect.
 
 ## Other rules
 - Names ignore case and spacing, and are shown in lower case.
@@ -36,11 +38,19 @@
 - If the table comes to the sum, no jobs are named, and the sum relies on as few of the plan's own jobs as it can.
 - If the table would ever come to less than the best sum that's found, the table gives way, so that rules 9 and 10 are kept: the plan is made again so that its rows come to at least the sum, even if it then funds less. A job that can't be dropped without taking the table below the sum doesn't count as other work.
 - Nothing ranks one danger above another, so when the money won't cover all the urgent safety items, the plan aims to fund as many as it can.
-- A plan may spend all the money that's recorded and unspent, and uses gifts before unrestricted money. It keeps no reserve, and doesn't save up for next year.
-- Adopting a plan spends and commits nothing: only recorded work does. A plan can be adopted for next year at the latest, and adopting a year again replaces its decisions.
+- A plan may spend all the money that's recorded and is neither spent nor owed, and uses gifts before unrestricted money. It keeps no reserve, and doesn't save up for next year.
+- Adopting a plan spends and commits nothing: only recorded work and contracts do. A plan can be adopted for next year at the latest, and adopting a year again replaces its decisions.
 - A defect has been put off once for each adopted plan that left it out, and once for each earlier year's plan that funded it if it's still open. A plan stops counting once the defect is closed on or after the date of the finding that the plan went by. Older books don't say which that was, so their plans stop counting at a closure in the plan's year or later.
 - A fund's purpose can't be corrected. Withdraw its money, and add that to a fund with a new name.
-- A run enters scaffolds, then surveys, money and work, and a fund can't be overdrawn after any row. So to withdraw a gift along with its payments, withdraw the payments in an earlier run.
+- A run enters scaffolds, then surveys, money, contracts and work, and a fund can't be overdrawn after any row. So to withdraw a gift along with its payments, withdraw the payments in an earlier run. The same goes for its contracts' rows.
 - A payment that's been withdrawn isn't listed by `funds`. A payment of 0 is refused unless the book has that row, and older books didn't keep the rows that were withdrawn.
 - A gift's bill for a scaffold is refused as too late only if there's no other reason to refuse it, such as an overdraft. Bringing back one that was withdrawn is checked like a new row.
 - Recorded work is held to the same rule on gifts as a plan, by the finding that was the latest on the day of the work and today's scaffold prices. A later change to a finding or a closure doesn't undo a payment. One reference can charge a fund for a scaffold only once.
+- A contract's row can be corrected or withdrawn after its defect is closed or its contract is finished. Withdrawing it leaves its stage payments as they are, and they can still be withdrawn.
+- A stage payment for a scaffold may name another defect than the contract's row does. A gift's checks go by the defect that the payment names.
+- A payment's contract isn't part of what it's known by, so `--replace` can add, change or remove it. A repair's payment that becomes a stage payment takes its closure back, and one that stops being one closes the defect like a new payment.
+- A contract can't be finished before the date of its latest row, even a withdrawn one. The dates of its stage payments don't matter. Finishing can't be taken back, though its closures can, by `reopen`.
+- A contract is live in every year's plan until it's finished, whatever its dates. It still covers a repair whose defect has been closed and found again.
+- A job whose repair isn't under contract is done from its cheapest scaffold that's up, whether that's under contract or not. A danger that waits is never costed with a new scaffold if one under contract reaches it.
+- A scaffold under contract has a row in a plan only if a funded job or a waiting danger uses it.
+- A repair under contract brings its gifts to its cheapest scaffold like any job, but only if it's done from it.
