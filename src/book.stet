@@ -2,7 +2,7 @@
 import json { Json }
 import time { Date, Year }
 import ./defect { Cause, Closure, Defect, Finding }
-import ./fund { Fund, Payment, Receipt }
+import ./fund { Commitment, Fund, Item, Payment, Receipt }
 import ./money { Pence }
 import ./refusal { Refusal }
 
@@ -29,6 +29,16 @@ pub type Book {
         fund.payments == before.payments
       } else {
         fund.payments.is_empty()
+      }
+    }
+  }
+  // Money is only promised, or freed from a promise, by add_commitment.
+  claim every method except [add_commitment] {
+    every name, fund in @funds {
+      if (old @funds).get(name) is some(before) {
+        fund.commitments == before.commitments
+      } else {
+        fund.commitments.is_empty()
       }
     }
   }
@@ -196,6 +206,79 @@ spec fn Book.has_receipt(self, fund_name: Str, receipt: Receipt) -> Bool {
   @funds.get(fund_name) is some(fund) and fund.receipt(receipt.reference) == receipt
 }
 
+// Returns the contract that covers the item.
+pub fn Book.contract_for(self, item: Item) -> Text? {
+  for _, fund in @funds {
+    for row in fund.commitments {
+      if row.amount > 0 and row.item() == item { return row.contract }
+    }
+  }
+
+  none
+}
+
+// Records one row of a contract.
+pub fn Book.add_commitment(
+  edit self,
+  fund_name: Str,
+  row: Commitment,
+  may_replace: Bool,
+) -> Outcome {
+  // Signing mends nothing.
+  claim identical(@defects, old @defects)
+
+  claim if (old @funds).get(fund_name) is some(fund)
+      and fund.commitment(row.contract, row.item()) == row {
+    identical(self, old self)
+  }
+
+  // A gift is only promised for what it could pay.
+  claim if succeeds and row.amount > 0 and result != :unchanged {
+    (old self).allows(fund_name, row.as_payment())
+  }
+
+  // What's recorded is the row that was allowed, and only in that fund.
+  claim if succeeds {
+    @funds.get(fund_name) is some(fund) and fund.commitments.has(row)
+  }
+
+  claim every name, fund in @funds {
+    (old @funds).get(name) is some(before) and every it in fund.commitments {
+      before.commitments.has(it) or (name == fund_name and it == row)
+    }
+  }
+
+  fund = @funds.get(fund_name) else fail Refusal.unknown_fund(fund_name)
+  defect = @defects.get(row.defect) else fail Refusal.unknown_defect(row.defect)
+  recorded = fund.commitment(row.contract, row.item())
+  if recorded is none and row.amount == 0 { fail Refusal.nothing_paid }
+  outcome = outcome_of(recorded, row, may_replace)
+  if outcome == :unchanged { return outcome }
+
+  if row.amount > 0 {
+    is_correction = recorded is some(earlier) and earlier.amount > 0
+    if not is_correction { @expect_may_join(row) }
+    @expect_allowed(
+      fund_name,
+      fund,
+      defect,
+      row.as_payment(),
+      () => fund.expect_money_to_commit(row),
+    )
+  }
+
+  @funds[fund_name].commit(row)
+  outcome
+}
+
+// The checks on a row that's new, or is brought back after it was withdrawn.
+fn Book.expect_may_join(self, row: Commitment) {
+  if not @is_open(row.defect) { fail Refusal.contract_needs_open_defect(row.defect) }
+  if @contract_for(row.item()) is some(other) and other != row.contract {
+    fail Refusal.already_covered(row.item().label(), other)
+  }
+}
+
 // Records completed work. Paying for a repair closes the defect, and withdrawing that payment
 // takes the closure back.
 pub fn Book.add_payment(edit self, fund_name: Str, payment: Payment, may_replace: Bool) -> Outcome {
@@ -246,7 +329,10 @@ pub fn Book.add_payment(edit self, fund_name: Str, payment: Payment, may_replace
   if outcome == :unchanged { return outcome }
 
   is_correction = recorded is some(earlier) and earlier.amount > 0
-  if payment.amount > 0 { @expect_allowed(fund_name, fund, defect, payment) }
+  if payment.amount > 0 {
+    @expect_allowed(fund_name, fund, defect, payment, () => fund.expect_money_for(payment))
+  }
+
   @funds[fund_name].pay(payment)
   if payment.scaffold is none {
     cause = Cause.repaired(fund_name, payment.reference)
@@ -286,7 +372,14 @@ spec fn Book.allows(self, fund_name: Str, payment: Payment) -> Bool {
   }
 }
 
-fn Book.expect_allowed(self, fund_name: Str, fund: Fund, defect: Defect, payment: Payment) {
+fn Book.expect_allowed(
+  self,
+  fund_name: Str,
+  fund: Fund,
+  defect: Defect,
+  payment: Payment,
+  expect_money: fn() fails Refusal,
+) {
   finding = defect.as_of(payment.date) else fail Refusal.not_yet_found(payment.defect, payment.date)
   if payment.scaffold is some(scaffold) and not @scaffolds.has(scaffold) {
     fail Refusal.unknown_scaffold(scaffold)
@@ -301,7 +394,7 @@ fn Book.expect_allowed(self, fund_name: Str, fund: Fund, defect: Defect, payment
 
   closed = defect.closed_as_of(payment.date) else return
   if payment.date.day_number() - closed.day_number() > max_days_after_closure {
-    fund.expect_money_for(payment)  // Every other refusal comes first, even an overdraft.
+    expect_money()  // Every other refusal comes first, even an overdraft.
     fail Refusal.closed_too_long(fund_name, scaffold, payment.defect, closed)
   }
 }

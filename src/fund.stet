@@ -1,4 +1,4 @@
-// One pot of money: what has been paid in, and what has been spent from it.
+// One pot of money: what has been paid in, what has been spent from it, and what it has promised.
 import json { Json }
 import time { Date }
 import ./money { Pence }
@@ -24,14 +24,50 @@ pub spec fn Payment.is_same_bill(self, other: Payment) -> Bool {
     and (@scaffold is not none or @defect == other.defect)
 }
 
+// What a payment or a contract's row is for. A scaffold is one item, whichever job it's put
+// against.
+pub type Item = scaffold(Str) | repair(defect: Str)
+
+pub fn Item.label(self) -> Str {
+  match self {
+    :scaffold(name) | :repair(name) => name
+  }
+}
+
+// One row of a contract, which promises a fund's money for an item. With 0, it's withdrawn.
+pub data Commitment { contract: Text, date: Date, defect: Text, scaffold: Text?, amount: Pence }
+
+pub fn Commitment.item(self) -> Item {
+  if @scaffold is some(name) { :scaffold(name) } else { :repair(@defect) }
+}
+
+pub fn Commitment.is_for(self, contract: Str, item: Item) -> Bool {
+  @contract == contract and @item() == item
+}
+
+// The payment that would settle it on its own date.
+pub fn Commitment.as_payment(self) -> Payment {
+  Payment {
+    reference: @contract,
+    date: @date,
+    defect: @defect,
+    scaffold: @scaffold,
+    amount: @amount,
+  }
+}
+
 // A fund with a purpose is a restricted gift.
 pub type Fund {
   pub readonly purpose: Text?,
   pub readonly receipts: List<Receipt> = [],
   pub readonly payments: List<Payment> = [],
+  pub readonly commitments: List<Commitment> = [],
 }
   // No fund has spent more than it was given.
   claim @payments.sum(it => it.amount) <= @receipts.sum(it => it.amount)
+  // It still has all that it owes.
+  claim @commitments.sum(it => it.amount)
+    <= @receipts.sum(it => it.amount) - @payments.sum(it => it.amount)
   // A restriction is never lifted or changed.
   claim every method { @purpose == old @purpose }
 
@@ -49,12 +85,18 @@ pub fn Fund.balance(self) -> Int {
   @received() - @spent()
 }
 
+pub fn Fund.owed(self) -> Int { @commitments.sum(it => it.amount) }
+
 pub fn Fund.receipt(self, reference: Str) -> read Receipt? {
   @receipts.first_where(it => it.reference == reference)
 }
 
 pub fn Fund.payment(self, key: [Text]) -> read Payment? {
   @payments.first_where(it => it.key() == key)
+}
+
+pub fn Fund.commitment(self, contract: Str, item: Item) -> read Commitment? {
+  @commitments.first_where(it => it.is_for(contract, item))
 }
 
 // Adds a receipt, or replaces the one with the same reference.
@@ -64,20 +106,20 @@ pub fn Fund.receive(edit self, receipt: Receipt) {
   }
 
   // Nothing else is lost or changed.
-  claim @payments == old @payments
+  claim @payments == old @payments and @commitments == old @commitments
   claim @receipts.filter(it => it.reference != receipt.reference)
     == (old @receipts).filter(it => it.reference != receipt.reference)
 
   var receipts = @receipts.filter(it => it.reference != receipt.reference)
   receipts.push(receipt)
-  expect_covered(receipts, @payments)
+  expect_covered(receipts, @payments, @commitments)
   @receipts = receipts
 }
 
 // Adds a payment, or replaces the one with the same key. A payment of nothing withdraws that one,
 // and is kept in its place, so that the old row isn't taken for a new one if it's added again.
 pub fn Fund.pay(edit self, payment: Payment) {
-  claim @receipts == old @receipts
+  claim @receipts == old @receipts and @commitments == old @commitments
   claim every it in @payments { it == payment or (old @payments).has(it) }
   claim if succeeds { @payments.has(payment) }
 
@@ -88,13 +130,13 @@ pub fn Fund.pay(edit self, payment: Payment) {
   claim every it in old @payments { it.is_same_bill(payment) or @payments.has(it) }
 
   payments = @payments_with(payment)
-  expect_covered(@receipts, payments)
+  expect_covered(@receipts, payments, @commitments)
   @payments = payments
 }
 
 // Fails as `pay` would, and changes nothing.
 pub fn Fund.expect_money_for(self, payment: Payment) {
-  expect_covered(@receipts, @payments_with(payment))
+  expect_covered(@receipts, @payments_with(payment), @commitments)
 }
 
 fn Fund.payments_with(self, payment: Payment) -> List<Payment> {
@@ -104,7 +146,38 @@ fn Fund.payments_with(self, payment: Payment) -> List<Payment> {
   payments
 }
 
-fn expect_covered(receipts: [Receipt], payments: [Payment]) {
-  excess = payments.sum(it => it.amount) - receipts.sum(it => it.amount)
+// Adds a contract's row, or replaces the one for the same contract and item.
+pub fn Fund.commit(edit self, row: Commitment) {
+  claim @receipts == old @receipts and @payments == old @payments
+  claim every it in @commitments { it == row or (old @commitments).has(it) }
+  claim if succeeds { @commitments.has(row) }
+
+  // Nothing is promised twice, and no other promise is forgotten.
+  claim if succeeds {
+    @commitments.count(it => it.is_for(row.contract, row.item())) == 1
+  }
+
+  claim every it in old @commitments { it.is_for(row.contract, row.item()) or @commitments.has(it) }
+
+  commitments = @commitments_with(row)
+  expect_covered(@receipts, @payments, commitments)
+  @commitments = commitments
+}
+
+// Fails as `commit` would, and changes nothing.
+pub fn Fund.expect_money_to_commit(self, row: Commitment) {
+  expect_covered(@receipts, @payments, @commitments_with(row))
+}
+
+fn Fund.commitments_with(self, row: Commitment) -> List<Commitment> {
+  var commitments = @commitments.filter(it => not it.is_for(row.contract, row.item()))
+  commitments.push(row)
+  commitments
+}
+
+// What's owed counts as spent.
+fn expect_covered(receipts: [Receipt], payments: [Payment], commitments: [Commitment]) {
+  owed = commitments.sum(it => it.amount)
+  excess = payments.sum(it => it.amount) + owed - receipts.sum(it => it.amount)
   if excess > 0 { fail Refusal.overdrawn(excess) }
 }

@@ -2,7 +2,7 @@
 import time { Date }
 import ./book { Book, Outcome, Scaffold }
 import ./defect { Defect, Finding, Priority }
-import ./fund { Payment, Receipt }
+import ./fund { Commitment, Payment, Receipt }
 import ./refusal { Refusal }
 import ./sheet { Row, Sheet }
 
@@ -11,16 +11,20 @@ table Kind  | headings: Str {
   scaffolds | "scaffold description cost"
   survey    | "survey date defect description priority safety cost scaffolds purposes"
   money     | "reference date fund amount purpose"
+  contracts | "contract date defect scaffold fund amount"
   work      | "reference date defect scaffold fund amount"
 }
 
 // Returns the kind that the sheet is most like. If it lacks one of that kind's columns, reading a
 // row says which.
 fn kind_of(sheet: Sheet) -> Kind {
-  // A survey wins a tie with scaffolds, since it has most of their headings.
+  // A survey wins a tie with scaffolds, since it has most of their headings. Work wins one with
+  // contracts, which have no reference.
   kind = Kind.all.max_by(kind => (likeness(sheet, kind), Int(kind))) else panic("there are kinds")
   if likeness(sheet, kind) <= 0 {
-    fail sheet.header_error("expected the headings of scaffolds, a survey, money or work")
+    fail sheet.header_error(
+      "expected the headings of scaffolds, a survey, money, contracts or work"
+    )
   }
 
   // Work has most of money's headings too, and bills must never be taken for receipts.
@@ -64,6 +68,7 @@ fn Intake.add_sheet(edit self, edit book: Book, kind: Kind, sheet: Sheet) -> Tex
       :scaffolds => @add_scaffold(edit book, row)
       :survey => @add_finding(edit book, row)
       :money => @add_receipt(edit book, row)
+      :contracts => @add_commitment(edit book, row)
       :work => @add_payment(edit book, row)
     } catch Refusal(refusal) {
       fail row.error(refusal.message())
@@ -123,6 +128,20 @@ fn Intake.add_receipt(edit self, edit book: Book, row: Row) -> Outcome {
   @expect_first(row, :money, [fund, receipt.reference])
   _ = @credited.add(fund)
   book.add_receipt(fund, row.optional_name("purpose"), receipt, @may_replace)
+}
+
+fn Intake.add_commitment(edit self, edit book: Book, row: Row) -> Outcome {
+  fund = row.name("fund")
+  commitment = Commitment {
+    contract: row.name("contract"),
+    date: row.date("date", @today),
+    defect: row.name("defect"),
+    scaffold: row.optional_name("scaffold"),
+    amount: row.amount("amount"),
+  }
+
+  @expect_first(row, :contracts, [fund] + commitment.as_payment().key())
+  book.add_commitment(fund, commitment, @may_replace)
 }
 
 fn Intake.add_payment(edit self, edit book: Book, row: Row) -> Outcome {

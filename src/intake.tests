@@ -10,6 +10,8 @@ fn sample(kind: Kind) -> List<(Text, Text)> {
       "qi,2026-05-01,vane,Bent,urgent,yes,50,tower,",
     )
     :money => ("reference,date,fund,amount,purpose", "budget,2026-01-01,general,900,")
+    :contracts =>
+      ("contract,date,defect,scaffold,fund,amount", "c1,2026-06-01,vane,tower,general,400")
     :work => ("reference,date,defect,scaffold,fund,amount", "a,2026-07-01,vane,tower,general,400")
   }
 
@@ -19,12 +21,15 @@ fn sample(kind: Kind) -> List<(Text, Text)> {
   columns
 }
 
+fn sheet_of(kind: Kind, columns: List<(Text, Text)>) -> Sheet {
+  (headings, cells) = (columns.map(column => column.0), columns.map(column => column.1))
+  Sheet.parse(kind.name, headings.join(",") + "\n" + cells.join(","))
+}
+
 // The book that the samples make, with these columns in place of that kind's.
 fn book_with(kind: Kind, columns: List<(Text, Text)>) -> Book {
   sheets = Kind.all.filter(it => Int(it) <= Int(kind)).map(it => {
-    chosen = if it == kind { columns } else { sample(it) }
-    (headings, cells) = (chosen.map(column => column.0), chosen.map(column => column.1))
-    Sheet.parse(it.name, headings.join(",") + "\n" + cells.join(","))
+    sheet_of(it, if it == kind { columns } else { sample(it) })
   })
 
   var book = Book.new()
@@ -42,11 +47,13 @@ fn strays_for(kind: Kind, cell: Str) -> List<List<(Text, Text)>> {
   })
 }
 
-test "other kinds' columns are ignored, unless they make money look like work" {
+test "other kinds' columns are ignored, unless they make money or contracts look like work" {
   kind = each(Kind.all)
   for strays in strays_for(kind, each("", "x")) {
     if kind == :money and strays.any(it => it.0 == "defect" or it.0 == "scaffold") {
       expect book_with(kind, sample(kind) + strays) fails SheetError { .. }
+    } else if kind == :contracts and strays.any(it => it.0 == "reference") {
+      expect kind_of(sheet_of(kind, sample(kind) + strays)) == :work
     } else {
       expect book_with(kind, sample(kind) + strays) == book_with(kind, sample(kind))
     }
@@ -56,8 +63,16 @@ test "other kinds' columns are ignored, unless they make money look like work" {
 test "a sheet with a misspelled heading is refused, whatever other columns it has" {
   kind = each(Kind.all)
   var columns = sample(kind)
-  columns[each(0..columns.size)].0 = "misspelled"
+  at = each(0..columns.size)
+  columns[at].0 = "misspelled"
   for strays in strays_for(kind, each("", "x")) {
-    expect book_with(kind, columns + strays) fails SheetError { .. }
+    // Contracts and work differ only in their first heading, so a stray can make one the other.
+    if at == 0 and kind == :work and strays.any(it => it.0 == "contract") {
+      expect kind_of(sheet_of(kind, columns + strays)) == :contracts
+    } else if at == 0 and kind == :contracts and strays.any(it => it.0 == "reference") {
+      expect kind_of(sheet_of(kind, columns + strays)) == :work
+    } else {
+      expect book_with(kind, columns + strays) fails SheetError { .. }
+    }
   }
 }

@@ -90,6 +90,7 @@ fn statement(name: Str, fund: Fund) -> Text {
   }
 
   heading = "{name} (for {fund.purpose else "any work"}): {pounds(fund.balance())} left"
+    + if fund.owed() > 0 { ", of which {pounds(fund.owed())} is owed" } else { "" }
   unicode.format_table([[heading]], [])
     + unicode.format_table(rows.sorted_by(row => row[0][..]), [:left, :left, :right])
 }

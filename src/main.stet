@@ -25,7 +25,7 @@ data Options {
 }
 
 type Command =
-  | add(files: Files, Add)      // record CSV files of scaffolds, findings, money or work
+  | add(files: Files, Add)      // record CSV files of scaffolds, findings, money, contracts or work
   | plan(year: Year, Planning)  // propose a year's work
   | backlog                     // list the open defects
   | show(defect: Text)          // print one defect's history

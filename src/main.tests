@@ -906,6 +906,131 @@ test "the shortfall allows for a scaffold that the full plan wouldn't need" with
   })
 }
 
+const contracts_heading = "contract,date,defect,scaffold,fund,amount\n"
+
+// Runs a scene on a machine whose book has signed for the parapet and its tower. That leaves £2,500
+// of the general fund, and a gift of £8,000 for glass.
+fn with_contract(scene: fn()) {
+  scenarios.run(main, autostart: false, () => {
+    write_file("scaffolds.csv", "scaffold,description,cost\ntower,Tower scaffold,23000")
+    write_file(
+      "survey.csv",
+      survey_heading + """
+        qi,2026-05-18,parapet,Loose coping,urgent,yes,4000,tower,stone
+        qi,2026-05-18,window,Bowed panels,soon,no,8000,tower,glass
+        qi,2026-05-18,finial,Split finial,routine,no,1000,tower,stone
+        qi,2026-05-18,louvres,Rotten louvres,routine,no,9000,tower,bells
+        qi,2026-05-18,drain,Slow drain,routine,no,1200,,
+        """,
+    )
+    write_file(
+      "money.csv",
+      money_heading + "budget,2026-01-10,general,28000,\nlegacy,2026-02-01,glass,8000,glass",
+    )
+    write_file(
+      "contracts.csv",
+      contracts_heading + """
+        c1,2026-06-01,parapet,,general,4500
+        c1,2026-06-01,parapet,tower,general,21000
+        """,
+    )
+    expect output_of("add contracts.csv scaffolds.csv survey.csv money.csv") == """
+      scaffolds.csv (scaffolds): 1 added, 0 replaced, 0 unchanged
+      survey.csv (survey): 5 added, 0 replaced, 0 unchanged
+      money.csv (money): 2 added, 0 replaced, 0 unchanged
+      contracts.csv (contracts): 2 added, 0 replaced, 0 unchanged
+      """
+    scene()
+  })
+}
+
+test "a contract counts once, closes nothing, and leaves its fund owing" with scenarios {
+  with_contract(() => {
+    expect output_of("add contracts.csv")
+      == "contracts.csv (contracts): 0 added, 0 replaced, 2 unchanged"
+    expect output_of("show parapet").contains("parapet (open)")
+    expect output_of("funds") == """
+      general (for any work): £28,000 left, of which £25,500 is owed
+        2026-01-10  budget  £28,000
+
+      glass (for glass): £8,000 left
+        2026-02-01  legacy  £8,000
+      """
+  })
+}
+
+test "a contract's row that breaks a rule is refused" with scenarios {
+  (rows, reason) = each(
+    ("c2,2026-06-01,drain,,general,2500.01", "2: this would overdraw the fund by £0.01"),
+    ("c2,2026-06-01,drain,,glass,1", "2: glass may only pay for glass"),
+    ("c2,2026-06-01,drain,,jones,1", "2: no fund is called jones"),
+    ("c2,2026-06-01,vane,,general,1", "2: no defect is called vane"),
+    ("c2,2026-06-01,drain,spire,general,1", "2: no scaffold is called spire"),
+    ("c2,2026-05-17,drain,,general,1", "2: drain hadn't been found by 2026-05-17"),
+    ("c2,2026-06-01,drain,,general,0", "2: the amount is 0; use close for work that cost nothing"),
+    (",2026-06-01,drain,,general,1", "2: contract is blank"),
+    ("c2,2026-06-01,parapet,,general,1", "2: parapet is already covered by contract c1"),
+    ("c2,2026-06-01,window,tower,glass,1", "2: tower is already covered by contract c1"),
+    (
+      "c1,2026-06-01,window,tower,general,21000",
+      "2: this differs from what's already recorded; use --replace if it's right",
+    ),
+    (
+      "c1,2026-06-01,window,tower,glass,1\nc1,2026-06-01,finial,tower,glass,1",
+      "3: glass, c1, scaffold tower is listed twice",
+    ),
+  )
+  with_contract(() => {
+    write_file("more.csv", contracts_heading + rows)
+    expect_refusal("add more.csv", "more.csv, line {reason}")
+  })
+}
+
+test "money that's owed can't be spent on other work, or withdrawn" with scenarios {
+  with_contract(() => {
+    write_file(
+      "more.csv",
+      each(
+        work_heading + "inv-2,2026-07-15,drain,,general,2500.01",
+        money_heading + "budget,2026-01-10,general,25499.99,",
+      ),
+    )
+    expect_refusal(
+      "add --replace more.csv",
+      "more.csv, line 2: this would overdraw the fund by £0.01",
+    )
+  })
+}
+
+test "a row can be corrected after its defect is closed, but not brought back" with scenarios {
+  with_contract(() => {
+    _ = output_of("close parapet --reason Gone --date 2026-07-01")
+    for amount in [4_000, 0] {
+      write_file("more.csv", contracts_heading + "c1,2026-06-01,parapet,,general,{amount}")
+      expect output_of("add --replace more.csv").ends_with("0 added, 1 replaced, 0 unchanged")
+    }
+
+    expect_refusal(
+      "add --replace contracts.csv",
+      "contracts.csv, line 2: parapet is closed, and a contract needs an open defect",
+    )
+  })
+}
+
+test "a withdrawn row frees its money and its item" with scenarios {
+  with_contract(() => {
+    write_file(
+      "more.csv",
+      contracts_heading + "c1,2026-06-01,parapet,,general,0\nc2,2026-06-02,parapet,,general,7000",
+    )
+    _ = output_of("add --replace more.csv")
+    expect_refusal(
+      "add --replace contracts.csv",
+      "contracts.csv, line 2: parapet is already covered by contract c2",
+    )
+  })
+}
+
 test "adopting a plan remembers what it put off, once for each year" with scenarios {
   with_book(() => {
     proposal = output_of("plan 2017")

@@ -17,6 +17,8 @@ pub type Refusal =
   | not_own_scaffold(scaffold: Text, defect: Text)
   | closed_too_long(fund: Text, scaffold: Text, defect: Text, date: Date)
   | nothing_paid
+  | contract_needs_open_defect(Text)
+  | already_covered(item: Text, contract: Text)
   | too_early_to_adopt(Int)
   | year_is_past(name: Text, date: Date)
   | too_costly(name: Text, year: Int)
@@ -40,6 +42,8 @@ pub fn Refusal.message(self) -> Text {
     :closed_too_long(fund, scaffold, defect, date) =>
       "{fund} can't pay for {scaffold}, since {defect} was closed on {date}"
     :nothing_paid => "the amount is 0; use close for work that cost nothing"
+    :contract_needs_open_defect(name) => "{name} is closed, and a contract needs an open defect"
+    :already_covered(item, contract) => "{item} is already covered by contract {contract}"
     :too_early_to_adopt(year) => "it's too early to adopt a plan for {year}"
     :year_is_past(name, date) =>
       "{name} was surveyed on {date}, so an earlier year can't be planned"
