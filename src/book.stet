@@ -105,10 +105,11 @@ pub spec fn Book.already_paid(self, scaffold: Str, year: Int) -> Int {
   })
 }
 
-// It's for that scaffold and no older than the year before, and its defect has been open on every
-// day since.
+// It's for that scaffold, isn't a stage payment, and is no older than the year before, and its
+// defect has been open on every day since.
 pub spec fn Book.counts_toward(self, scaffold: Str, year: Int, payment: Payment) -> Bool {
   payment.scaffold == scaffold
+    and payment.contract is none
     and year - payment.date.year <= 1
     and @defects.get(payment.defect) is some(defect)
     and every day: Date { day < payment.date or defect.is_open_on(day) }
@@ -116,7 +117,8 @@ pub spec fn Book.counts_toward(self, scaffold: Str, year: Int, payment: Payment)
 
 // The book can't tell when a scaffold comes down, so this stands in for knowing that it's still up.
 fn Book.still_counts(self, payment: Payment, year: Year) -> Bool {
-  payment.date.year >= year - 1
+  payment.contract is none
+    and payment.date.year >= year - 1
     and @defects.get(payment.defect) is some(defect)
     and defect.is_open_since(payment.date)
 }
@@ -256,8 +258,7 @@ pub fn Book.add_commitment(
   if outcome == :unchanged { return outcome }
 
   if row.amount > 0 {
-    is_correction = recorded is some(earlier) and earlier.amount > 0
-    if not is_correction { @expect_may_join(row) }
+    if not fund.covers(row.contract, row.item()) { @expect_may_join(row) }
     @expect_allowed(
       fund_name,
       fund,
@@ -279,8 +280,8 @@ fn Book.expect_may_join(self, row: Commitment) {
   }
 }
 
-// Records completed work. Paying for a repair closes the defect, and withdrawing that payment
-// takes the closure back.
+// Records completed work, or a stage payment. Paying for a repair outside a contract closes the
+// defect. Withdrawing that payment, or making it a stage payment, takes the closure back.
 pub fn Book.add_payment(edit self, fund_name: Str, payment: Payment, may_replace: Bool) -> Outcome {
   claim if (old @funds).get(fund_name) is some(fund) and fund.payment(payment.key()) == payment {
     identical(self, old self)
@@ -318,6 +319,20 @@ pub fn Book.add_payment(edit self, fund_name: Str, payment: Payment, may_replace
     }
   }
 
+  // A stage payment is only made on a row of its contract, in its own fund.
+  claim if succeeds
+      and payment.contract is not none
+      and payment.amount > 0
+      and result != :unchanged {
+    (old @funds).get(fund_name) is some(fund)
+      and any row in fund.commitments { row.amount > 0 and row.is_paid_by(payment) }
+  }
+
+  // And it closes nothing.
+  claim if payment.contract is not none {
+    every name: Text { @is_open(name) or not (old self).is_open(name) }
+  }
+
   // Paying for a scaffold mends nothing.
   claim if payment.scaffold is not none { identical(@defects, old @defects) }
 
@@ -328,8 +343,12 @@ pub fn Book.add_payment(edit self, fund_name: Str, payment: Payment, may_replace
   outcome = outcome_of(recorded, payment, may_replace)
   if outcome == :unchanged { return outcome }
 
-  is_correction = recorded is some(earlier) and earlier.amount > 0
+  is_correction = recorded is some(earlier) and earlier.is_closing()
   if payment.amount > 0 {
+    if payment.contract is some(contract) and not fund.covers(contract, payment.item()) {
+      fail Refusal.not_covered(contract, payment.item().label(), fund_name)
+    }
+
     @expect_allowed(fund_name, fund, defect, payment, () => fund.expect_money_for(payment))
   }
 
@@ -337,7 +356,7 @@ pub fn Book.add_payment(edit self, fund_name: Str, payment: Payment, may_replace
   if payment.scaffold is none {
     cause = Cause.repaired(fund_name, payment.reference)
     edit repaired = @defects[payment.defect]
-    if payment.amount == 0 {
+    if not payment.is_closing() {
       repaired.withdraw_closure(cause)
     } else if is_correction {
       repaired.redate_closure(cause, payment.date)
@@ -349,9 +368,12 @@ pub fn Book.add_payment(edit self, fund_name: Str, payment: Payment, may_replace
   outcome
 }
 
-// The fund has already paid something on that bill.
+// The fund has already paid something on that bill, and not as a stage payment.
 spec fn Book.has_paid(self, fund_name: Str, bill: Payment) -> Bool {
-  @funds.get(fund_name) is some(fund) and fund.payment(bill.key()) is some(it) and it.amount > 0
+  @funds.get(fund_name) is some(fund)
+    and fund.payment(bill.key()) is some(it)
+    and it.amount > 0
+    and it.contract is none
 }
 
 // A gift only pays for a purpose that the defect had on the day of the work, and for no scaffold

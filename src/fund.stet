@@ -7,7 +7,21 @@ import ./refusal { Refusal }
 pub data Receipt { reference: Text, date: Date, amount: Pence }
 
 // A payment is for a defect's repair or, if it names one, for a scaffold that was put up for it.
-pub data Payment { reference: Text, date: Date, defect: Text, scaffold: Text?, amount: Pence }
+pub data Payment {
+  reference: Text,
+  date: Date,
+  defect: Text,
+  scaffold: Text?,
+  amount: Pence,
+  contract: Text? = none,  // With one, it's a stage payment.
+}
+
+pub fn Payment.item(self) -> Item {
+  if @scaffold is some(name) { :scaffold(name) } else { :repair(@defect) }
+}
+
+// Only a repair's own payment closes its defect, and a stage payment never does.
+pub fn Payment.is_closing(self) -> Bool { @scaffold is none and @contract is none and @amount > 0 }
 
 // An invoice charges for a scaffold once, whichever of its jobs the row names.
 pub fn Payment.key(self) -> List<Text> {
@@ -45,6 +59,24 @@ pub fn Commitment.is_for(self, contract: Str, item: Item) -> Bool {
   @contract == contract and @item() == item
 }
 
+pub spec fn Commitment.is_paid_by(self, payment: Payment) -> Bool {
+  payment.contract == @contract
+    and payment.scaffold == @scaffold
+    and (@scaffold is not none or payment.defect == @defect)
+}
+
+// Each row owes its amount less its stage payments, and never less than nothing.
+pub spec fn still_owed(commitments: [Commitment], payments: [Payment]) -> Int {
+  commitments.sum(row => {
+    max(row.amount - payments.sum(it => if row.is_paid_by(it) { it.amount } else { 0 }), 0)
+  })
+}
+
+// How far a contract's row has been paid.
+pub data Account { row: read Commitment, paid: Int }
+
+pub fn Account.owed(self) -> Int { max(@row.amount - @paid, 0) }
+
 // The payment that would settle it on its own date.
 pub fn Commitment.as_payment(self) -> Payment {
   Payment {
@@ -53,6 +85,7 @@ pub fn Commitment.as_payment(self) -> Payment {
     defect: @defect,
     scaffold: @scaffold,
     amount: @amount,
+    contract: @contract,
   }
 }
 
@@ -66,7 +99,8 @@ pub type Fund {
   // No fund has spent more than it was given.
   claim @payments.sum(it => it.amount) <= @receipts.sum(it => it.amount)
   // It still has all that it owes.
-  claim @commitments.sum(it => it.amount)
+  // allow(slow-guard): a fund has some thousands of rows at most, and a run reads the book once.
+  claim still_owed(@commitments, @payments)
     <= @receipts.sum(it => it.amount) - @payments.sum(it => it.amount)
   // A restriction is never lifted or changed.
   claim every method { @purpose == old @purpose }
@@ -85,7 +119,13 @@ pub fn Fund.balance(self) -> Int {
   @received() - @spent()
 }
 
-pub fn Fund.owed(self) -> Int { @commitments.sum(it => it.amount) }
+pub fn Fund.accounts(self) -> List<Account> { accounts_of(@commitments, @payments) }
+
+pub fn Fund.owed(self) -> Int {
+  claim result == still_owed(@commitments, @payments)
+
+  @accounts().sum(it => it.owed())
+}
 
 pub fn Fund.receipt(self, reference: Str) -> read Receipt? {
   @receipts.first_where(it => it.reference == reference)
@@ -97,6 +137,10 @@ pub fn Fund.payment(self, key: [Text]) -> read Payment? {
 
 pub fn Fund.commitment(self, contract: Str, item: Item) -> read Commitment? {
   @commitments.first_where(it => it.is_for(contract, item))
+}
+
+pub fn Fund.covers(self, contract: Str, item: Item) -> Bool {
+  @commitment(contract, item) is some(row) and row.amount > 0
 }
 
 // Adds a receipt, or replaces the one with the same reference.
@@ -175,9 +219,20 @@ fn Fund.commitments_with(self, row: Commitment) -> List<Commitment> {
   commitments
 }
 
+fn accounts_of(commitments: [Commitment], payments: [Payment]) -> List<Account> {
+  var paid = Map<(Str, Item), Int>()
+  for it in payments {
+    if it.contract is some(contract) {
+      paid.get_or_insert((contract[..], it.item()), 0) += it.amount
+    }
+  }
+
+  commitments.map(row => Account { row, paid: paid.get((row.contract[..], row.item())) else 0 })
+}
+
 // What's owed counts as spent.
 fn expect_covered(receipts: [Receipt], payments: [Payment], commitments: [Commitment]) {
-  owed = commitments.sum(it => it.amount)
+  owed = accounts_of(commitments, payments).sum(it => it.owed())
   excess = payments.sum(it => it.amount) + owed - receipts.sum(it => it.amount)
   if excess > 0 { fail Refusal.overdrawn(excess) }
 }

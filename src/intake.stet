@@ -152,10 +152,11 @@ fn Intake.add_payment(edit self, edit book: Book, row: Row) -> Outcome {
     defect: row.name("defect"),
     scaffold: row.optional_name("scaffold"),
     amount: row.amount("amount"),
+    contract: if row.has_column("contract") { row.optional_name("contract") } else { none },
   }
 
   @expect_first(row, :work, [fund] + payment.key())
-  if payment.scaffold is none and payment.amount > 0 { _ = @repaired.add(payment.defect) }
+  if payment.is_closing() { _ = @repaired.add(payment.defect) }
   book.add_payment(fund, payment, @may_replace)
 }
 

@@ -54,6 +54,11 @@ test "other kinds' columns are ignored, unless they make money or contracts look
       expect book_with(kind, sample(kind) + strays) fails SheetError { .. }
     } else if kind == :contracts and strays.any(it => it.0 == "reference") {
       expect kind_of(sheet_of(kind, sample(kind) + strays)) == :work
+    } else if kind == :work and strays.any(it => it.0 == "contract" and it.1 == "x") {
+      expect book_with(kind, sample(kind) + strays) fails SheetError {
+        reason: "contract x doesn't cover tower from general",
+        ..,
+      }
     } else {
       expect book_with(kind, sample(kind) + strays) == book_with(kind, sample(kind))
     }

@@ -1031,6 +1031,79 @@ test "a withdrawn row frees its money and its item" with scenarios {
   })
 }
 
+const stages_heading = "reference,date,defect,scaffold,fund,amount,contract\n"
+
+// The same, once £11,500 has been paid in deposits.
+fn with_deposits(scene: fn()) {
+  with_contract(() => {
+    write_file(
+      "work.csv",
+      stages_heading + """
+        inv-1,2026-07-01,parapet,tower,general,10000,c1
+        inv-1,2026-07-01,parapet,,general,1500,c1
+        """,
+    )
+    expect output_of("add work.csv") == "work.csv (work): 2 added, 0 replaced, 0 unchanged"
+    scene()
+  })
+}
+
+test "a stage payment lowers what's owed, closes nothing and frees no money" with scenarios {
+  with_deposits(() => {
+    expect output_of("show parapet").contains("parapet (open)")
+    expect output_of("funds").cut_text("\n\n").0 == """
+      general (for any work): £16,500 left, of which £14,000 is owed
+        2026-01-10  budget   £28,000
+        2026-07-01  inv-1   -£10,000  tower, to reach parapet
+        2026-07-01  inv-1    -£1,500  parapet
+      """
+    write_file("drain.csv", stages_heading + "inv-2,2026-07-15,drain,,general,2500.01,")
+    expect_refusal("add drain.csv", "drain.csv, line 2: this would overdraw the fund by £0.01")
+    write_file("drain.csv", stages_heading + "inv-2,2026-07-15,drain,,general,2500,")
+    expect output_of("add drain.csv").ends_with("\nClosed: drain")
+  })
+}
+
+test "a stage payment that breaks a rule is refused" with scenarios {
+  (row, reason) = each(
+    ("a,2026-08-01,parapet,,general,1,c2", "contract c2 doesn't cover parapet from general"),
+    ("a,2026-08-01,drain,,general,1,c1", "contract c1 doesn't cover drain from general"),
+    ("a,2026-08-01,window,tower,glass,1,c1", "contract c1 doesn't cover tower from glass"),
+    ("a,2026-05-17,parapet,,general,1,c1", "parapet hadn't been found by 2026-05-17"),
+    // This row owes £3,000, and the tower's £11,000 isn't for it to take.
+    ("a,2026-08-01,parapet,,general,5501,c1", "this would overdraw the fund by £1"),
+  )
+  with_deposits(() => {
+    write_file("more.csv", stages_heading + row)
+    expect_refusal("add more.csv", "more.csv, line 2: {reason}")
+  })
+}
+
+test "a withdrawn row takes no more stage payments, but they can be withdrawn" with scenarios {
+  with_deposits(() => {
+    write_file("more.csv", contracts_heading + "c1,2026-06-01,parapet,,general,0")
+    expect output_of("add --replace more.csv work.csv").ends_with("0 replaced, 2 unchanged")
+    write_file("more.csv", stages_heading + "inv-1,2026-07-01,parapet,,general,1400,c1")
+    expect_refusal(
+      "add --replace more.csv",
+      "more.csv, line 2: contract c1 doesn't cover parapet from general",
+    )
+    write_file("more.csv", stages_heading + "inv-1,2026-07-01,parapet,,general,0,c1")
+    _ = output_of("add --replace more.csv")
+    expect output_of("funds").contains("£18,000 left, of which £11,000 is owed")
+  })
+}
+
+test "a repair's payment closes its defect only while it names no contract" with scenarios {
+  with_deposits(() => {
+    write_file("more.csv", work_heading + "inv-1,2026-07-01,parapet,,general,1500")
+    expect output_of("add --replace more.csv").ends_with("\nClosed: parapet")
+    expect output_of("funds").contains("£16,500 left, of which £15,500 is owed")
+    expect output_of("add --replace work.csv").ends_with("\nOpen again: parapet")
+    expect output_of("funds").contains("£16,500 left, of which £14,000 is owed")
+  })
+}
+
 test "adopting a plan remembers what it put off, once for each year" with scenarios {
   with_book(() => {
     proposal = output_of("plan 2017")

@@ -19,6 +19,7 @@ pub type Refusal =
   | nothing_paid
   | contract_needs_open_defect(Text)
   | already_covered(item: Text, contract: Text)
+  | not_covered(contract: Text, item: Text, fund: Text)
   | too_early_to_adopt(Int)
   | year_is_past(name: Text, date: Date)
   | too_costly(name: Text, year: Int)
@@ -44,6 +45,7 @@ pub fn Refusal.message(self) -> Text {
     :nothing_paid => "the amount is 0; use close for work that cost nothing"
     :contract_needs_open_defect(name) => "{name} is closed, and a contract needs an open defect"
     :already_covered(item, contract) => "{item} is already covered by contract {contract}"
+    :not_covered(contract, item, fund) => "contract {contract} doesn't cover {item} from {fund}"
     :too_early_to_adopt(year) => "it's too early to adopt a plan for {year}"
     :year_is_past(name, date) =>
       "{name} was surveyed on {date}, so an earlier year can't be planned"

@@ -37,6 +37,8 @@ pub fn Sheet.each_row<E>(self, visit: fn(Row) fails E) {
 
 pub type Row { sheet: read Sheet, line: Int, cells: [Text] }
 
+pub fn Row.has_column(self, column: Str) -> Bool { @sheet.has_column(column) }
+
 pub fn Row.error(self, reason: Str) -> SheetError {
   SheetError { file: @sheet.file, line: @line, reason }
 }
