@@ -15,6 +15,8 @@ pub type Book {
   pub readonly scaffolds: Map<Text, Scaffold> = Map(),
   pub readonly defects: Map<Text, Defect> = Map(),
   pub readonly funds: Map<Text, Fund> = Map(),
+  // A contract's rows are in the funds that pay for them. It's live unless it has a date here.
+  pub readonly finished: Map<Text, Date> = Map(),
 }
   // No change drops a fund, or swaps it for one with another purpose.
   claim every method {
@@ -42,9 +44,10 @@ pub type Book {
       }
     }
   }
-  // Only these three can close a defect, and each claims that it touches just the one that it
+  claim every method except [finish] { @finished == old @finished }
+  // Only these four can close a defect, and each claims that it touches just the ones that it
   // names.
-  claim every method except [add_finding, add_payment, close] {
+  claim every method except [add_finding, add_payment, close, finish] {
     every name: Text { @is_open(name) or not (old self).is_open(name) }
   }
 
@@ -208,11 +211,13 @@ spec fn Book.has_receipt(self, fund_name: Str, receipt: Receipt) -> Bool {
   @funds.get(fund_name) is some(fund) and fund.receipt(receipt.reference) == receipt
 }
 
-// Returns the contract that covers the item.
+// Returns the live contract that covers the item.
 pub fn Book.contract_for(self, item: Item) -> Text? {
   for _, fund in @funds {
     for row in fund.commitments {
-      if row.amount > 0 and row.item() == item { return row.contract }
+      if row.amount > 0 and row.item() == item and not @finished.has(row.contract) {
+        return row.contract
+      }
     }
   }
 
@@ -272,8 +277,61 @@ pub fn Book.add_commitment(
   outcome
 }
 
+// Ends a contract, and returns the defects that this closes. What it still owes stays owed.
+pub fn Book.finish(edit self, contract: Str, date: Date) -> List<Text> {
+  claim if succeeds {
+    not (old @finished).has(contract) and @finished.get(contract) == date
+  }
+
+  claim every other: Text {
+    other == contract or @finished.get(other) == (old @finished).get(other)
+  }
+
+  // It closes just the defects whose repairs it covers, unless they've been found since.
+  claim if succeeds {
+    every name, defect in old @defects {
+      if (old self).covers_repair(contract, name)
+          and every it in defect.findings { it.date <= date } {
+        not @is_open(name)
+      } else {
+        @defects.get(name) == defect
+      }
+    }
+  }
+
+  rows = @funds.values().flat_map(fund => fund.commitments.filter(it => it.contract == contract))
+  latest = rows.max_by(row => row.date) else fail Refusal.unknown_contract(contract)
+  @expect_live(contract)
+  if date < latest.date { fail Refusal.signed_since(contract, latest.date) }
+
+  repairs = Set.of(rows.filter(it => it.amount > 0 and it.scaffold is none).map(it => it.defect))
+  var closed = List<Text>()
+  for name, edit defect in @defects {
+    if repairs.has(name) and defect.is_open() and defect.latest().date <= date {
+      defect.close(Closure { date, cause: :by_hand("contract {contract} finished") })
+      closed.push(name)
+    }
+  }
+
+  @finished[contract] = date
+  closed
+}
+
+spec fn Book.covers_repair(self, contract: Str, defect: Str) -> Bool {
+  any _, fund in @funds {
+    any row in fund.commitments {
+      row.contract == contract and row.amount > 0 and row.scaffold is none and row.defect == defect
+    }
+  }
+}
+
+fn Book.expect_live(self, contract: Str) {
+  if @finished.get(contract) is some(date) { fail Refusal.already_finished(contract, date) }
+}
+
 // The checks on a row that's new, or is brought back after it was withdrawn.
 fn Book.expect_may_join(self, row: Commitment) {
+  @expect_live(row.contract)
   if not @is_open(row.defect) { fail Refusal.contract_needs_open_defect(row.defect) }
   if @contract_for(row.item()) is some(other) and other != row.contract {
     fail Refusal.already_covered(row.item().label(), other)

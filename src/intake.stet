@@ -186,6 +186,6 @@ fn Intake.is_left_out(self, defect: Defect) -> Bool {
   defect.finding_in(newest.survey) is none and defect.as_of(newest.date) is not none
 }
 
-fn remark(heading: Str, names: [Text]) -> Text {
+pub fn remark(heading: Str, names: [Text]) -> Text {
   if names.is_empty() { "" } else { "{heading}: {names.join(", ")}\n" }
 }

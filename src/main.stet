@@ -25,13 +25,14 @@ data Options {
 }
 
 type Command =
-  | add(files: Files, Add)      // record CSV files of scaffolds, findings, money, contracts or work
+  | add(files: Files, Add)  // record CSV files of scaffolds, findings, money, contracts or work
   | plan(year: Year, Planning)  // propose a year's work
-  | backlog                     // list the open defects
-  | show(defect: Text)          // print one defect's history
-  | funds                       // list the money in each fund
+  | backlog  // list the open defects
+  | show(defect: Text)  // print one defect's history
+  | funds  // list the money in each fund
   | close(defect: Text, Close)  // close a defect that needs no paid work
-  | reopen(defect: Text)        // take back a closure that was a mistake
+  | reopen(defect: Text)  // take back a closure that was a mistake
+  | finish(contract: Text, Finish)  // end a contract, and close the defects that it repaired
 
 type Files = List<cli.File> where it.size > 0
 
@@ -48,12 +49,17 @@ data Close {
   date: Date?,     // when, as 2026-05-31 (default: today)
 }
 
+data Finish {
+  date: Date?,  // when, as 2026-05-31 (default: today)
+}
+
 type Reason = Text where not it.is_blank(), "can't be blank"
 
 Options is cli.Cli { book as "--book FILE", command as "COMMAND" }
 Add is cli.Cli
 Planning is cli.Cli
 Close is cli.Cli
+Finish is cli.Cli
 
 // Returns what to print.
 fn run(command: Command, path: Path) -> Text {
@@ -99,6 +105,14 @@ fn run(command: Command, path: Path) -> Text {
       book.reopen(to_name(defect))
       "Open again: {to_name(defect)}\n"
     })
+    :finish(contract, finish) => {
+      date = finish.date else today
+      if sheet.is_in_future(date, today) { fail Refusal.future_date(date) }
+      storage.update(path, (edit book) => {
+        closed = book.finish(to_name(contract), date)
+        "Finished: {to_name(contract)}\n" + intake.remark("Closed", closed)
+      })
+    }
   }
 }
 

@@ -1104,6 +1104,78 @@ test "a repair's payment closes its defect only while it names no contract" with
   })
 }
 
+test "finishing a contract closes its repairs, and what's unpaid stays owed" with scenarios {
+  with_deposits(() => {
+    funds = output_of("funds")
+    expect output_of("finish C1 --date 2026-09-30") == "Finished: c1\nClosed: parapet"
+    expect output_of("show parapet").ends_with("\n2026-09-30    Closed: contract c1 finished")
+    expect output_of("funds") == funds
+
+    write_file("more.csv", stages_heading + "inv-2,2026-10-01,parapet,tower,general,11000,c1")
+    expect output_of("add more.csv") == "more.csv (work): 1 added, 0 replaced, 0 unchanged"
+    write_file("more.csv", contracts_heading + "c1,2026-06-01,parapet,,general,1500")
+    _ = output_of("add --replace more.csv")
+    expect output_of("funds").starts_with("general (for any work): £5,500 left\n")
+  })
+}
+
+test "finishing closes no defect that's closed, was found later, or wasn't for it to repair"
+    with scenarios {
+  with_contract(() => {
+    write_file(
+      "more.csv",
+      contracts_heading + """
+        c1,2026-06-01,drain,,general,1
+        c1,2026-06-01,window,,general,1
+        c1,2026-06-01,window,,glass,1
+        c1,2026-06-01,finial,,general,1
+        c1,2026-06-01,louvres,,general,1
+        """,
+    )
+    write_file(
+      "later.csv",
+      survey_heading + """
+        storm,2026-10-01,finial,Loose,soon,no,1000,tower,stone
+        storm,2026-09-30,drain,Blocked,soon,no,1000,,
+        """,
+    )
+    _ = output_of("add more.csv later.csv")
+    _ = output_of("close louvres --reason Gone --date 2026-07-01")
+    write_file("more.csv", contracts_heading + "c1,2026-06-01,parapet,,general,0")
+    _ = output_of("add --replace more.csv")
+    expect output_of("finish c1 --date 2026-09-30") == "Finished: c1\nClosed: window, drain"
+    expect output_of("show window").count("finished") == 1
+    expect not output_of("show louvres").contains("finished")
+  })
+}
+
+test "finishing needs a live contract and a possible date" with scenarios {
+  with_contract(() => {
+    write_file("more.csv", contracts_heading + "c1,2026-07-01,drain,,general,1")
+    _ = output_of("add more.csv")
+    expect_refusal("finish c2", "no contract is called c2")
+    expect_refusal("finish c1 --date 2999-01-01", "2999-01-01 is in the future")
+    expect_refusal(
+      "finish c1 --date 2026-06-30",
+      "contract c1 has a row dated 2026-07-01, so it can't be finished earlier",
+    )
+    _ = output_of("finish c1 --date 2026-07-01")
+    expect_refusal("finish c1", "contract c1 was finished on 2026-07-01")
+  })
+}
+
+test "a finished contract takes no new row, and leaves its items to another" with scenarios {
+  with_contract(() => {
+    _ = output_of("finish c1 --date 2026-09-30")
+    expect output_of("add contracts.csv").ends_with("2 unchanged")
+    write_file("more.csv", contracts_heading + "c1,2026-07-01,drain,,general,1")
+    expect_refusal("add more.csv", "more.csv, line 2: contract c1 was finished on 2026-09-30")
+    write_file("more.csv", contracts_heading + "c2,2026-10-01,window,tower,glass,1")
+    _ = output_of("add more.csv")
+    expect output_of("finish c2") == "Finished: c2"
+  })
+}
+
 test "adopting a plan remembers what it put off, once for each year" with scenarios {
   with_book(() => {
     proposal = output_of("plan 2017")

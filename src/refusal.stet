@@ -20,6 +20,9 @@ pub type Refusal =
   | contract_needs_open_defect(Text)
   | already_covered(item: Text, contract: Text)
   | not_covered(contract: Text, item: Text, fund: Text)
+  | unknown_contract(Text)
+  | already_finished(contract: Text, date: Date)
+  | signed_since(contract: Text, date: Date)
   | too_early_to_adopt(Int)
   | year_is_past(name: Text, date: Date)
   | too_costly(name: Text, year: Int)
@@ -46,6 +49,10 @@ pub fn Refusal.message(self) -> Text {
     :contract_needs_open_defect(name) => "{name} is closed, and a contract needs an open defect"
     :already_covered(item, contract) => "{item} is already covered by contract {contract}"
     :not_covered(contract, item, fund) => "contract {contract} doesn't cover {item} from {fund}"
+    :unknown_contract(name) => "no contract is called {name}"
+    :already_finished(contract, date) => "contract {contract} was finished on {date}"
+    :signed_since(contract, date) =>
+      "contract {contract} has a row dated {date}, so it can't be finished earlier"
     :too_early_to_adopt(year) => "it's too early to adopt a plan for {year}"
     :year_is_past(name, date) =>
       "{name} was surveyed on {date}, so an earlier year can't be planned"
