@@ -1,7 +1,7 @@
 // Shows what's in the book.
 import unicode
 import ./book { Book }
-import ./fund { Fund }
+import ./fund { Account, Fund }
 import ./money { pounds }
 import ./refusal { Refusal }
 import ./trend { trend_of }
@@ -93,4 +93,36 @@ fn statement(name: Str, fund: Fund) -> Text {
     + if fund.owed() > 0 { ", of which {pounds(fund.owed())} is owed" } else { "" }
   unicode.format_table([[heading]], [])
     + unicode.format_table(rows.sorted_by(row => row[0][..]), [:left, :left, :right])
+}
+
+// Lists each contract, and how far each of its rows has been paid.
+pub fn contracts(book: Book) -> Text {
+  var entries = Map<Str, List<(Str, Account)>>()
+  for name, fund in book.funds {
+    for account in fund.accounts() {
+      entries.get_or_insert(account.row.contract, []).push((name, account))
+    }
+  }
+
+  if entries.is_empty() { return "No contracts have been recorded.\n" }
+  entries.keys().sorted().map(name => schedule(book, name, entries[name])).join("\n")
+}
+
+// Each entry is one of the contract's rows, with the name of its fund.
+fn schedule(book: Book, name: Str, entries: [(Str, Account)]) -> Text {
+  sorted = entries.sorted_by(((fund, it)) => (it.row.scaffold is none, it.row.item().label(), fund))
+  var rows: List<List<Text>> = [["  Item", "Fund", "Agreed", "Paid", "Owed"]]
+  for (fund, it) in sorted {
+    rows.push([
+      "  {it.row.item().label()}",
+      fund,
+      pounds(it.row.amount),
+      pounds(it.paid),
+      pounds(it.owed()),
+    ])
+  }
+
+  state = if book.finished.get(name) is some(date) { "finished {date}" } else { "live" }
+  "{name} ({state}): {pounds(entries.sum(((_, it)) => it.owed()))} owed\n"
+    + unicode.format_table(rows, [:left, :left, :right, :right, :right])
 }

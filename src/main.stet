@@ -30,6 +30,7 @@ type Command =
   | backlog  // list the open defects
   | show(defect: Text)  // print one defect's history
   | funds  // list the money in each fund
+  | contracts  // list the contracts, and what's owed on them
   | close(defect: Text, Close)  // close a defect that needs no paid work
   | reopen(defect: Text)  // take back a closure that was a mistake
   | finish(contract: Text, Finish)  // end a contract, and close the defects that it repaired
@@ -89,6 +90,7 @@ fn run(command: Command, path: Path) -> Text {
     :backlog => listings.backlog(storage.load(path), today.year)
     :show(defect) => listings.history(storage.load(path), to_name(defect))
     :funds => listings.funds(storage.load(path))
+    :contracts => listings.contracts(storage.load(path))
     :close(defect, close) => {
       closure = Closure {
         date: close.date else today,

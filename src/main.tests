@@ -1176,6 +1176,103 @@ test "a finished contract takes no new row, and leaves its items to another" wit
   })
 }
 
+// The same, once the parapet is finished, and a storm has led to a second contract.
+fn with_second_contract(scene: fn()) {
+  with_deposits(() => {
+    _ = output_of("finish c1 --date 2026-09-30")
+    write_file(
+      "survey2.csv",
+      survey_heading + "storm,2026-10-20,finial,Hanging by its dowel,urgent,yes,1000,tower,stone",
+    )
+    write_file("money2.csv", money_heading + "collection,2026-10-25,general,1300,")
+    write_file(
+      "contracts2.csv",
+      contracts_heading + """
+        c2,2026-11-02,finial,,general,1100
+        c2,2026-11-02,drain,,general,1150
+        """,
+    )
+    write_file(
+      "work2.csv",
+      stages_heading + """
+        inv-3,2026-11-05,parapet,tower,general,11500,c1
+        inv-3,2026-11-05,parapet,,general,2800,c1
+        """,
+    )
+    expect output_of("add survey2.csv money2.csv contracts2.csv work2.csv") == """
+      survey2.csv (survey): 1 added, 0 replaced, 0 unchanged
+      money2.csv (money): 1 added, 0 replaced, 0 unchanged
+      contracts2.csv (contracts): 2 added, 0 replaced, 0 unchanged
+      work2.csv (work): 2 added, 0 replaced, 0 unchanged
+      Not in this survey, and still open: window, louvres, drain
+      """
+    scene()
+  })
+}
+
+test "contracts are listed with what's agreed, paid and owed" with scenarios {
+  with_second_contract(() => {
+    expect output_of("contracts") == """
+      c1 (finished 2026-09-30): £200 owed
+        Item     Fund      Agreed     Paid  Owed
+        tower    general  £21,000  £21,500    £0
+        parapet  general   £4,500   £4,300  £200
+
+      c2 (live): £2,250 owed
+        Item    Fund     Agreed  Paid    Owed
+        drain   general  £1,150    £0  £1,150
+        finial  general  £1,100    £0  £1,100
+      """
+    write_file("contracts3.csv", contracts_heading + "c3,2026-11-10,finial,,general,500")
+    expect_refusal(
+      "add contracts3.csv",
+      "contracts3.csv, line 2: finial is already covered by contract c2",
+    )
+  })
+}
+
+test "the list is sorted, keeps withdrawn rows, and tells a scaffold from a repair of its name"
+    with scenarios {
+  with_deposits(() => {
+    write_file("tower.csv", survey_heading + "qi,2026-05-18,tower,Leaning,soon,no,1,,")
+    write_file("gift.csv", money_heading + "gift,2026-01-01,appeal,50,")
+    write_file(
+      "more.csv",
+      contracts_heading + """
+        c1,2026-06-01,parapet,,general,0
+        c1,2026-06-01,window,tower,appeal,20
+        b,2026-06-01,tower,,general,30
+        """,
+    )
+    _ = output_of("add --replace tower.csv gift.csv more.csv")
+    expect output_of("contracts") == """
+      b (live): £30 owed
+        Item   Fund     Agreed  Paid  Owed
+        tower  general     £30    £0   £30
+
+      c1 (live): £11,020 owed
+        Item     Fund      Agreed     Paid     Owed
+        tower    appeal       £20       £0      £20
+        tower    general  £21,000  £10,000  £11,000
+        parapet  general       £0   £1,500       £0
+      """
+  })
+}
+
+test "a book that was saved before there were contracts has none" with scenarios {
+  with_book(() => {
+    write_file(
+      "fabric.json",
+      `{"funds": {"general": {"purpose": null, `
+        + `"receipts": [{"reference": "a", "date": "2026-01-01", "amount": 900}], `
+        + `"payments": [{"reference": "b", "date": "2026-02-01", "defect": "vane", `
+        + `"scaffold": null, "amount": 400}]}}}`,
+    )
+    expect output_of("contracts") == "No contracts have been recorded."
+    expect output_of("funds").starts_with("general (for any work): £5 left\n")
+  })
+}
+
 test "adopting a plan remembers what it put off, once for each year" with scenarios {
   with_book(() => {
     proposal = output_of("plan 2017")
