@@ -3,6 +3,7 @@
 import time { Year }
 import ./book { Book }
 import ./defect { Defect, Finding }
+import ./fund { still_owed }
 import ./money { Pence }
 import ./refusal { Refusal }
 import ./trend { Trend, trend_of }
@@ -29,7 +30,12 @@ pub data Access {
 // What a plan that uses this scaffold has to pay for it.
 pub fn Access.due(self) -> Pence { max(@cost - @paid, 0) }
 
-pub data Pot { name: Text, purpose: Text?, balance: Int }
+pub data Pot {
+  name: Text,
+  purpose: Text?,
+  balance: Int,  // What a plan may use, which leaves out what's owed on contracts.
+  owed: Int = 0,
+}
 
 pub data Backlog {
   year: Year,
@@ -73,7 +79,13 @@ pub fn Backlog.of(book: Book, year: Year) -> Backlog {
     paid: book.paid_toward(name, year),
   })
 
-  pots = book.funds.map((name, it) => Pot { name, purpose: it.purpose, balance: it.balance() })
+  pots = book.funds.map((name, it) => Pot {
+    name,
+    purpose: it.purpose,
+    balance: it.balance() - it.owed(),
+    owed: it.owed(),
+  })
+
   var jobs = List<Job>()
   for name, defect in book.defects {
     invariant every job in jobs {
@@ -140,7 +152,9 @@ spec fn Backlog.has_money_of(self, book: Book) -> Bool {
   @pots.map(it => it.name) == book.funds.keys() and every pot in @pots {
     book.funds.get(pot.name) is some(fund)
       and pot.purpose == fund.purpose
-      and pot.balance == fund.receipts.sum(it => it.amount) - fund.payments.sum(it => it.amount)
+      and pot.owed == still_owed(fund.commitments, fund.payments)
+      and pot.balance + pot.owed
+        == fund.receipts.sum(it => it.amount) - fund.payments.sum(it => it.amount)
   }
 }
 

@@ -1273,6 +1273,23 @@ test "a book that was saved before there were contracts has none" with scenarios
   })
 }
 
+test "a plan offers no money that's owed, and counts no stage payment as already paid"
+    with scenarios {
+  with_deposits(() => {
+    _ = output_of("finish c1 --date 2026-09-30")
+    _ = output_of("reopen parapet")
+    plan = output_of("plan 2026")
+    expect plan.contains("\n  tower    £23,000   £20,500  general £2,500  Tower scaffold\n")
+    expect not plan.contains("Already paid")
+    expect plan.cut_text("\nMoney\n").1 == """
+        Fund     Purpose   Available  Planned    Held    Left
+        general  any work     £2,500       £0  £2,500      £0
+        glass    glass        £8,000       £0      £0  £8,000
+        Available leaves out £14,000 that's owed on contracts.
+      """
+  })
+}
+
 test "adopting a plan remembers what it put off, once for each year" with scenarios {
   with_book(() => {
     proposal = output_of("plan 2017")

@@ -153,7 +153,14 @@ fn Report.pots(self) -> Text {
     rows.push([pot.name, pot.purpose else "any work"] + amounts.map(amount => pounds(amount)))
   }
 
-  "Money\n" + indented(rows, [:left, :left, :right, :right, :right, :right])
+  owed = @backlog.pots.sum(pot => pot.owed)
+  "Money\n"
+    + indented(rows, [:left, :left, :right, :right, :right, :right])
+    + if owed > 0 {
+      "  Available leaves out {pounds(owed)} that's owed on contracts.\n"
+    } else {
+      ""
+    }
 }
 
 // Groups the picks, with the gravest first.
