@@ -81,7 +81,8 @@ fn scaffolds_are_costed_once(backlog: Backlog, plan: Plan) -> Bool {
     }
 
     scaffold = backlog.scaffolds[at]
-    due = if scaffold.paid < scaffold.cost { scaffold.cost - scaffold.paid } else { 0 }
+    is_due = scaffold.contract is none and scaffold.paid < scaffold.cost
+    due = if is_due { scaffold.cost - scaffold.paid } else { 0 }
     is_charged(plan, :scaffold(at), due, users.any(pick => pick.is_funded))
   })
 }

@@ -14,7 +14,8 @@ pub data Job {
   cost: Pence,
   trend: Trend,
   times_put_off: Size,
-  ways_up: List<Size>,  // The scaffolds that reach it, cheapest first by their full prices.
+  ways_up: List<Size>,     // The scaffolds that reach it, cheapest first by their full prices.
+  standing: Size? = none,  // The first of those that's under a live contract, and so always up.
   // Its own scaffold's cost, divided among all the jobs that need it. This is only for ranking.
   access_share: Int = 0,
   gifts: List<Size>,  // The restricted pots that may pay for it.
@@ -24,11 +25,14 @@ pub data Access {
   name: Text,
   description: Text,
   cost: Pence,  // The full price, whatever has been paid.
-  paid: Int,    // The sum of the payments that count toward it, which may be more than its price.
+  paid: Int,  // The sum of the payments that count toward it, which may be more than its price.
+  contract: Text? = none,  // The live contract that covers it.
 }
 
 // What a plan that uses this scaffold has to pay for it.
-pub fn Access.due(self) -> Pence { max(@cost - @paid, 0) }
+pub fn Access.due(self) -> Pence {
+  if @contract is none { max(@cost - @paid, 0) } else { 0 }
+}
 
 pub data Pot {
   name: Text,
@@ -77,6 +81,7 @@ pub fn Backlog.of(book: Book, year: Year) -> Backlog {
     description: it.description,
     cost: it.cost,
     paid: book.paid_toward(name, year),
+    contract: book.contract_for(:scaffold(name)),
   })
 
   pots = book.funds.map((name, it) => Pot {
@@ -121,13 +126,15 @@ fn Job.of(
 
   finding = defect.latest()
   trend = trend_of(defect)
+  ways_up = ways_up_for(finding, book, scaffolds)
   Job {
     name,
     finding,
     cost: cost_in(year, name, finding, trend),
     trend,
     times_put_off: defect.times_put_off_before(year),
-    ways_up: ways_up_for(finding, book, scaffolds),
+    standing: ways_up.first_where(way => scaffolds[way].contract is not none),
+    ways_up,
     gifts: gifts_for(finding, pots),
   }
 }
@@ -267,5 +274,8 @@ pub fn Job.is_urgent_safety(self) -> Bool { @finding.is_urgent_safety() }
 pub fn Job.own_scaffold(self) -> Size? { @ways_up.first() }
 
 pub fn Job.is_reached_by(self, scaffolds: Set<Size>) -> Bool {
-  @ways_up.is_empty() or @ways_up.any(way => scaffolds.has(way))
+  @is_always_in_reach() or @ways_up.any(way => scaffolds.has(way))
 }
+
+// It needs no scaffold, or has one that's under contract.
+pub fn Job.is_always_in_reach(self) -> Bool { @ways_up.is_empty() or @standing is not none }

@@ -1290,6 +1290,51 @@ test "a plan offers no money that's owed, and counts no stage payment as already
   })
 }
 
+test "a scaffold under contract is up in any year, even after its defect is closed" with scenarios {
+  with_deposits(() => {
+    _ = output_of("close parapet --reason Gone --date 2026-07-01")
+    write_file("more.csv", work_heading + "inv-2,2026-07-02,finial,tower,general,100")
+    _ = output_of("add more.csv")
+    year = each(2026, 2030)
+    plan = output_of("plan {year}")
+    expect plan.lines().any(line => {
+      line.words().list().join(" ") == "tower scaffold £0 contract c1 Tower scaffold"
+    })
+
+    expect not plan.contains("Already paid")
+  })
+}
+
+test "a scaffold under contract leaves jobs in reach, even if none uses it" with scenarios {
+  with_deposits(() => {
+    for name in ["parapet", "window", "finial"] {
+      _ = output_of("close {name} --reason Gone --date 2026-07-01")
+    }
+
+    plan = output_of("plan 2026")
+    expect plan.starts_with("Work for 2026: 1 job, £1,200\n\nPackage 1, from the ground")
+    expect plan.contains(
+      "Left in reach of this year's scaffolding: louvres. Coming back adds £23,000 for tower."
+    )
+  })
+}
+
+test "a danger waits on a scaffold under contract, and not on a cheaper one" with scenarios {
+  with_deposits(() => {
+    _ = output_of("close parapet --reason Gone --date 2026-07-01")
+    write_file("hoist.csv", "scaffold,description,cost\nhoist,Hoist,100")
+    write_file("vane.csv", survey_heading + "qi,2026-05-18,vane,Loose,urgent,yes,3000,hoist;tower,")
+    _ = output_of("add hoist.csv vane.csv")
+    _ = output_of("close window --reason Gone --date 2026-07-01")
+    expect output_of("plan 2026").cut_text("\n\n").0 == """
+      SHORTFALL: urgent safety work needs £500 more in 2026
+        Item     Cost  Short by  Money held      Description
+        tower      £0        £0  contract c1     Tower scaffold
+        vane   £3,000      £500  general £2,500  Loose
+      """
+  })
+}
+
 test "adopting a plan remembers what it put off, once for each year" with scenarios {
   with_book(() => {
     proposal = output_of("plan 2017")

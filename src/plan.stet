@@ -8,7 +8,7 @@ import ./rules
 
 pub data Choice {
   jobs: Set<Size> = Set(),
-  scaffolds: Set<Size> = Set(),
+  scaffolds: Set<Size> = Set(),  // Any that's under contract is up too.
   // These reach every urgent safety job. A shortfall is costed with them.
   fallbacks: Set<Size> = Set(),
   reserve: Reserve? = none,
@@ -241,7 +241,8 @@ fn picks_for(backlog: Backlog, choice: Choice) -> List<Pick> {
 // Returns none for a job that's done from the ground.
 fn cheapest_way(job: Job, scaffolds: Set<Size>) -> Size? {
   if job.ways_up.is_empty() { return none }
-  job.ways_up.first_where(way => scaffolds.has(way)) else panic("a choice reaches its jobs")
+  job.ways_up.first_where(way => scaffolds.has(way) or job.standing == way)
+    else panic("a choice reaches its jobs")
 }
 
 fn charges_for(backlog: Backlog, picks: [Pick]) -> List<Charge> {

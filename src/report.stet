@@ -91,7 +91,7 @@ fn Report.package(self, scaffold: Size?, picks: [Pick]) -> Text {
 
 fn Report.already_paid(self, at: Size) -> Text {
   scaffold = @backlog.scaffolds[at]
-  if scaffold.paid == 0 { return "" }
+  if scaffold.paid == 0 or scaffold.contract is not none { return "" }
   "  Already paid for {scaffold.name}: {pounds(scaffold.paid)}.\n"
 }
 
@@ -191,6 +191,10 @@ fn Report.label(self, item: Item) -> (Text, Text) {
 }
 
 fn Report.payers(self, charge: Size) -> Text {
+  if @plan.charges[charge].item is :scaffold(at) and @backlog.scaffolds[at].contract is some(name) {
+    return "contract {name}"
+  }
+
   by_pot = @plan.grants.filter(grant => grant.charge == charge).group_by(grant => grant.pot)
   parts =
     by_pot.map((pot, grants) => "{@backlog.pots[pot].name} {pounds(grants.sum(it => it.amount))}")

@@ -40,8 +40,8 @@ pub spec fn costs_each_job_once(backlog: Backlog, picks: [Pick], charges: [Charg
     }
 }
 
-// A scaffold that's used has one charge, for what's left to pay, and one that isn't has none. That
-// charge is a shortfall only if no funded job uses the scaffold.
+// A scaffold that's used has one charge, for what's left to pay outside a contract, and one that
+// isn't has none. That charge is a shortfall only if no funded job uses the scaffold.
 pub spec fn costs_each_scaffold_once(backlog: Backlog, picks: [Pick], charges: [Charge]) -> Bool {
   (every at: Size {
     charges.count(it => it.item == :scaffold(at)) == if is_used(picks, at) { 1 } else { 0 }
@@ -49,7 +49,8 @@ pub spec fn costs_each_scaffold_once(backlog: Backlog, picks: [Pick], charges: [
     and every charge in charges {
       if charge.item is :scaffold(at) {
         backlog.scaffolds.get(at) is some(scaffold)
-          and charge.cost == max(scaffold.cost - scaffold.paid, 0)
+          and charge.cost
+            == (if scaffold.contract is none { max(scaffold.cost - scaffold.paid, 0) } else { 0 })
           and (charge.stage != :shortfall) == is_up(picks, at)
       }
     }

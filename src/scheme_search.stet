@@ -8,7 +8,7 @@ const turns_for_each_job = 100
 
 type Search {
   costing: read Costing,
-  reach: List<List<Size>>,  // The urgent safety jobs that each scaffold reaches.
+  reach: List<List<Size>>,  // The urgent safety jobs that each scaffold reaches, if they need one.
   rng: random.Rng,
   costings: Int = 0,  // How many schemes it has costed.
 }
@@ -17,7 +17,7 @@ type Search {
 pub fn best_found(costing: Costing, start: Scheme, effort_limit: Int) -> Scheme {
   backlog = costing.backlog
   var reach = List.filled(backlog.scaffolds.size, List<Size>())
-  for job in backlog.urgent_safety {
+  for job in costing.unreached(Set()) {
     for way in backlog.jobs[job].ways_up { reach[way].push(job) }
   }
 
