@@ -65,9 +65,10 @@ fn jobs_are_reached_and_costed(backlog: Backlog, plan: Plan) -> Bool {
       none => job.finding.scaffolds.is_empty()
     }
 
+    due = if job.contract is none { job.cost } else { 0 }
     is_reached
       and plan.picks.count(other => other.job == pick.job) == 1
-      and is_charged(plan, :repair(pick.job), job.cost, pick.is_funded)
+      and is_charged(plan, :repair(pick.job), due, pick.is_funded)
   })
 }
 

@@ -11,14 +11,23 @@ import ./trend { Trend, trend_of }
 pub data Job {
   name: Text,
   finding: Finding,
-  cost: Pence,
+  cost: Pence,      // The full price, even if it's under contract.
+  contract: Text?,  // The live contract that covers the repair.
   trend: Trend,
   times_put_off: Size,
-  ways_up: List<Size>,     // The scaffolds that reach it, cheapest first by their full prices.
-  standing: Size? = none,  // The first of those that's under a live contract, and so always up.
-  // Its own scaffold's cost, divided among all the jobs that need it. This is only for ranking.
+  // The scaffolds that it may be done from, cheapest first by their full prices. That's all that
+  // reach it, unless its repair and one of those are both under contract. Then it's only that one.
+  ways_up: List<Size>,
+  standing: Size?,  // The first of those that's under a live contract, and so always up.
+  cheapest: Size?,  // The scaffold that it would need alone, if there were no contracts.
+  // That scaffold's cost, divided among all the jobs that need it. This is only for ranking.
   access_share: Int = 0,
   gifts: List<Size>,  // The restricted pots that may pay for it.
+}
+
+// What a plan that does this job has to pay for the repair.
+pub fn Job.due(self) -> Pence {
+  if @contract is none { @cost } else { 0 }
 }
 
 pub data Access {
@@ -126,14 +135,24 @@ fn Job.of(
 
   finding = defect.latest()
   trend = trend_of(defect)
-  ways_up = ways_up_for(finding, book, scaffolds)
+  contract = book.contract_for(:repair(name))
+  reaching = ways_up_for(finding, book, scaffolds)
+  ways_up: List<Size> = if contract is not none
+      and first_under_contract(finding, scaffolds) is some(way) {
+    [way]
+  } else {
+    reaching
+  }
+
   Job {
     name,
     finding,
     cost: cost_in(year, name, finding, trend),
+    contract,
     trend,
     times_put_off: defect.times_put_off_before(year),
     standing: ways_up.first_where(way => scaffolds[way].contract is not none),
+    cheapest: reaching.first(),
     ways_up,
     gifts: gifts_for(finding, pots),
   }
@@ -215,6 +234,11 @@ pub spec fn Backlog.has_same_work_and_gifts(self, other: Backlog) -> Bool {
       == other.pots.filter(pot => pot.purpose is not none)
 }
 
+// The repairs under contract that need no new scaffold. Every plan funds these.
+pub fn Backlog.settled_jobs(self) -> List<Size> {
+  positions(@jobs).filter(at => @jobs[at].contract is not none and @jobs[at].is_always_in_reach())
+}
+
 pub fn Backlog.unrestricted_money(self) -> Int {
   @pots.sum(pot => if pot.purpose is none { pot.balance } else { 0 })
 }
@@ -226,11 +250,11 @@ fn share_access(edit jobs: List<Job>, scaffolds: [Access]) {
 
   var owners = Map<Size, Int>()
   for job in jobs {
-    if job.own_scaffold() is some(own) { owners.increment(own) }
+    if job.cheapest is some(own) { owners.increment(own) }
   }
 
   for edit job in jobs {
-    if job.own_scaffold() is some(own) { job.access_share = scaffolds[own].cost / owners[own] }
+    if job.cheapest is some(own) { job.access_share = scaffolds[own].cost / owners[own] }
   }
 }
 
@@ -248,6 +272,12 @@ fn ways_up_for(finding: Finding, book: Book, scaffolds: [Access]) -> List<Size> 
   claim are_ways_up(result, finding, scaffolds)
 
   book.ways_up(finding).map(way => position_of(way, scaffolds))
+}
+
+// Goes by the order in which the finding lists its scaffolds.
+fn first_under_contract(finding: Finding, scaffolds: [Access]) -> Size? {
+  listed = finding.scaffolds.map(name => position_of(name, scaffolds))
+  listed.first_where(way => scaffolds[way].contract is not none)
 }
 
 fn position_of(name: Str, scaffolds: [Access]) -> Size {
@@ -270,7 +300,7 @@ pub fn positions<T>(items: [T]) -> List<Size> { List.filled_by(items.size, at =>
 
 pub fn Job.is_urgent_safety(self) -> Bool { @finding.is_urgent_safety() }
 
-// The scaffold that this job would need if it were done alone. Its gifts may pay for no other.
+// The cheapest scaffold that this job may be done from. Its gifts may pay for no other.
 pub fn Job.own_scaffold(self) -> Size? { @ways_up.first() }
 
 pub fn Job.is_reached_by(self, scaffolds: Set<Size>) -> Bool {

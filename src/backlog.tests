@@ -1,6 +1,7 @@
 import ./book { Scaffold }
 import ./defect { Closure }
-import ./fund { Payment, Receipt }
+import ./fund { Commitment, Payment, Receipt }
+import ./offers { worth }
 import ./samples { day, found }
 
 fn sample_book() -> Book {
@@ -46,6 +47,25 @@ test "paying toward a scaffold changes neither a job's cheapest way up nor its w
 
   backlog = Backlog.of(book, 2024)
   expect backlog.scaffolds.map(it => it.due()) == [10, 90] and backlog.jobs == unpaid.jobs
+}
+
+test "a contract changes what's due, and neither a job's cheapest scaffold nor its worth" {
+  var book = sample_book()
+  before = Backlog.of(book, 2024).jobs[0]
+  row = Commitment {
+    contract: "c1",
+    date: day("2022-01-01"),
+    defect: "window",
+    scaffold: none,
+    amount: 1,
+  }
+
+  _ = book.add_commitment("general", row, false)
+  _ = book.add_commitment("general", Commitment { ..row, scaffold: "tower" }, false)
+  backlog = Backlog.of(book, 2024)
+  job = backlog.jobs[0]
+  expect job.due() == 0 and backlog.scaffolds.map(it => it.due()) == [0, 100]
+  expect job.ways_up == [0] and job.cheapest == 1 and worth(job) == worth(before)
 }
 
 test "a closed defect isn't planned" {

@@ -48,10 +48,12 @@ pub type Draft {
   // A job that has been chosen is never dropped.
   claim every method { @choice.jobs.has_all((old @choice).jobs) }
 
-// Starts with an affordable choice, and adds all the urgent safety work if that's affordable too.
+// Starts with an affordable choice, and adds the jobs that contracts have settled, which cost
+// nothing. Then it adds all the urgent safety work, if that's affordable too.
 pub fn Draft.new(backlog: Backlog, take choice: Choice, least_shortfall: Int = 0) -> Draft {
   claim result.choice.jobs.has_all((old choice).jobs)
 
+  choice.jobs.extend(backlog.settled_jobs())
   plan = Plan.of(backlog, choice)
   var draft = Draft {
     backlog,
@@ -87,7 +89,7 @@ fn Draft.consider(edit self, offer: Offer) {
 
 // Most offers come after the money has run out, and this spares costing them in full.
 fn Draft.is_plainly_too_dear(self, offer: Offer, in_reach: Bool) -> Bool {
-  repairs = offer.jobs.sum(job => if @choice.jobs.has(job) { 0 } else { @backlog.jobs[job].cost })
+  repairs = offer.jobs.sum(job => if @choice.jobs.has(job) { 0 } else { @backlog.jobs[job].due() })
   if repairs > @idle + if offer.tier == :urgent_safety { @held } else { 0 } { return true }
 
   // Other work only has what's unreserved of its gifts, and what may be held for its scaffold.

@@ -1335,6 +1335,102 @@ test "a danger waits on a scaffold under contract, and not on a cheaper one" wit
   })
 }
 
+test "a plan does the work that's under contract, and charges nothing for it" with scenarios {
+  with_deposits(() => {
+    expect output_of("plan 2026") == """
+      Work for 2026: 4 jobs, £10,200
+
+      Package 1, on one scaffold: £9,000
+        Item     Priority         Cost  Paid by         Description
+        tower    scaffold           £0  contract c1     Tower scaffold
+        parapet  urgent safety      £0  contract c1     Loose coping
+        window   soon           £8,000  glass £8,000    Bowed panels
+        finial   routine        £1,000  general £1,000  Split finial
+        Sharing saves £46,000 against reaching each job alone.
+
+      Package 2, from the ground: £1,200
+        Item   Priority    Cost  Paid by         Description
+        drain  routine   £1,200  general £1,200  Slow drain
+
+      Put off: 1 job, likely to cost £450 more for each further year
+        Defect   Priority  Put off before  Repair now  Each further year  Description
+        louvres  routine                0      £9,000              £450?  Rotten louvres
+        ? is assumed, since the defect hasn't been watched for a year.
+        Left in reach of this year's scaffolding: louvres. Coming back adds £23,000 for tower.
+
+      Money
+        Fund     Purpose   Available  Planned  Held  Left
+        general  any work     £2,500   £2,200    £0  £300
+        glass    glass        £8,000   £8,000    £0    £0
+        Available leaves out £14,000 that's owed on contracts.
+      """
+  })
+}
+
+test "a repair under contract can be a shortfall, if its scaffold isn't" with scenarios {
+  with_second_contract(() => {
+    expect output_of("plan 2026") == """
+      SHORTFALL: urgent safety work needs £21,950 more in 2026
+        Item       Cost  Short by  Money held      Description
+        tower   £23,000   £21,950  general £1,050  Tower scaffold
+        finial       £0        £0  contract c2     Hanging by its dowel
+
+      Work for 2026: 1 job, £0
+
+      Package 1, from the ground: £0
+        Item   Priority  Cost  Paid by      Description
+        drain  routine     £0  contract c2  Slow drain
+
+      Put off: 3 jobs, likely to cost £900 more for each further year
+        Defect   Priority       Put off before  Repair now  Each further year  Description
+        finial   urgent safety               0          £0               £50?  Hanging by its dowel
+        window   soon                        0      £8,000              £400?  Bowed panels
+        louvres  routine                     0      £9,000              £450?  Rotten louvres
+        ? is assumed, since the defect hasn't been watched for a year.
+
+      Money
+        Fund     Purpose   Available  Planned    Held    Left
+        general  any work     £1,050       £0  £1,050      £0
+        glass    glass        £8,000       £0      £0  £8,000
+        Available leaves out £2,450 that's owed on contracts.
+      """
+  })
+}
+
+test "a repair under contract is done from the first such scaffold that it lists" with scenarios {
+  with_deposits(() => {
+    write_file("lifts.csv", "scaffold,description,cost\nhoist,Hoist,100\nlift,Lift,30000")
+    write_file(
+      "vane.csv",
+      survey_heading + """
+        qi,2026-05-18,vane,Bent,routine,no,700,hoist;lift;tower,
+        qi,2026-05-18,cross,Bent,routine,no,700,lift,
+        qi,2026-05-18,door,Rot,urgent,no,10,hoist,
+        """,
+    )
+    write_file(
+      "more.csv",
+      contracts_heading + """
+        c2,2026-06-01,vane,,general,1
+        c2,2026-06-01,cross,,general,1
+        c3,2026-06-01,vane,lift,general,1
+        """,
+    )
+    _ = output_of("add lifts.csv vane.csv more.csv")
+    plan = output_of("plan 2026 --adopt")
+    expect plan.contains("\n  hoist  scaffold  £100  general £100  Hoist\n")
+    expect plan.contains("""
+      on one scaffold: £0
+        Item   Priority  Cost  Paid by      Description
+        lift   scaffold    £0  contract c3  Lift
+        cross  routine     £0  contract c2  Bent
+        vane   routine     £0  contract c2  Bent
+        Sharing saves £100 against reaching each job alone.
+      """)
+    expect output_of("show vane").contains("Planned")
+  })
+}
+
 test "adopting a plan remembers what it put off, once for each year" with scenarios {
   with_book(() => {
     proposal = output_of("plan 2017")

@@ -60,7 +60,7 @@ fn gain(job: Job) -> F64 {
   if tier_of(job) == :other { F64(worth(job)) } else { 1.0 }
 }
 
-fn merit(job: Job) -> F64 { gain(job) / F64(job.cost + 1) }
+fn merit(job: Job) -> F64 { gain(job) / F64(job.due() + 1) }
 
 // Offers each job as things stand, and with each scaffold that reaches it. With a scaffold, it's
 // ranked no higher than the best package that could share that scaffold.
@@ -85,7 +85,7 @@ fn package_merit(backlog: Backlog, jobs: [Size], scaffold: Size) -> F64 {
     job = backlog.jobs[at]
     if not job.ways_up.has(scaffold) { continue }
     gained += gain(job)
-    cost += job.cost
+    cost += job.due()
     best = max(best, gained / F64(cost))
   }
 
@@ -118,7 +118,7 @@ fn sponsors_of(backlog: Backlog, scaffold: Size) -> List<Size> {
   var sponsors = List<Size>()
   for pot in positions(backlog.pots) {
     eligible = owners.filter(job => backlog.jobs[job].gifts.has(pot))
-    best = eligible.min_by(job => (Int(tier_of(backlog.jobs[job])), backlog.jobs[job].cost))
+    best = eligible.min_by(job => (Int(tier_of(backlog.jobs[job])), backlog.jobs[job].due()))
     if best is some(job) and backlog.pots[pot].balance > 0 { _ = sponsors.push_unique(job) }
   }
 

@@ -263,7 +263,7 @@ fn charges_for(backlog: Backlog, picks: [Pick]) -> List<Charge> {
 
   var charges = picks.map(pick => {
     job = backlog.jobs[pick.job]
-    Charge { item: :repair(pick.job), stage: stage_of(job, pick), cost: job.cost }
+    Charge { item: :repair(pick.job), stage: stage_of(job, pick), cost: job.due() }
   })
 
   spec repairs = charges

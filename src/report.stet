@@ -110,7 +110,7 @@ fn Report.deferrals(self) -> Text {
       job.name,
       job.finding.grade(),
       "{job.times_put_off}",
-      pounds(job.cost),
+      pounds(job.due()),
       job.trend.describe(),
       job.finding.description,
     ])
@@ -191,10 +191,12 @@ fn Report.label(self, item: Item) -> (Text, Text) {
 }
 
 fn Report.payers(self, charge: Size) -> Text {
-  if @plan.charges[charge].item is :scaffold(at) and @backlog.scaffolds[at].contract is some(name) {
-    return "contract {name}"
+  contract = match @plan.charges[charge].item {
+    :scaffold(at) => @backlog.scaffolds[at].contract
+    :repair(at) => @backlog.jobs[at].contract
   }
 
+  if contract is some(name) { return "contract {name}" }
   by_pot = @plan.grants.filter(grant => grant.charge == charge).group_by(grant => grant.pot)
   parts =
     by_pot.map((pot, grants) => "{@backlog.pots[pot].name} {pounds(grants.sum(it => it.amount))}")
@@ -202,7 +204,7 @@ fn Report.payers(self, charge: Size) -> Text {
 }
 
 fn Report.own_scaffold_cost(self, job: Job) -> Int {
-  if job.own_scaffold() is some(own) { @backlog.scaffolds[own].cost } else { 0 }
+  if job.cheapest is some(own) { @backlog.scaffolds[own].cost } else { 0 }
 }
 
 fn indented(rows: [List<Text>], alignments: [unicode.Align]) -> Text {

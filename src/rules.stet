@@ -26,16 +26,19 @@ pub spec fn is_reached(backlog: Backlog, pick: Pick) -> Bool {
   if pick.scaffold is some(way) { job.ways_up.has(way) } else { job.ways_up.is_empty() }
 }
 
-// Each pick has one charge, at its job's price, which is a shortfall only if the job isn't funded.
+// Each pick has one charge, at its job's price unless that's under contract, which is a shortfall
+// only if the job isn't funded.
 pub spec fn costs_each_job_once(backlog: Backlog, picks: [Pick], charges: [Charge]) -> Bool {
   (every at: Size {
     charges.count(it => it.item == :repair(at)) == picks.count(it => it.job == at)
   })
     and every charge in charges {
       if charge.item is :repair(at) {
-        backlog.jobs.get(at) is some(job) and charge.cost == job.cost and any pick in picks {
-          pick.job == at and pick.is_funded == (charge.stage != :shortfall)
-        }
+        backlog.jobs.get(at) is some(job)
+          and charge.cost == (if job.contract is none { job.cost } else { 0 })
+          and any pick in picks {
+            pick.job == at and pick.is_funded == (charge.stage != :shortfall)
+          }
       }
     }
 }

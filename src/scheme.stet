@@ -40,7 +40,7 @@ pub fn Costing.new(backlog: Backlog) -> Costing {
   var repairs = Map<List<Size>, Int>(), gifts = List.filled(backlog.scaffolds.size, List<Size>())
   for at in backlog.urgent_safety {
     job = backlog.jobs[at]
-    repairs.get_or_insert(job.gifts, 0) += job.cost
+    repairs.get_or_insert(job.gifts, 0) += job.due()
     own = job.own_scaffold() else continue
     for gift in job.gifts { _ = gifts[own].push_unique(gift) }
   }
@@ -63,7 +63,7 @@ fn sponsors_worth_trying(backlog: Backlog, brought: [List<Size>]) -> List<Sponso
   }
 
   sponsors.group_by(it => (it.scaffold, backlog.jobs[it.job].gifts)).filter_map((_, alike) => {
-    alike.min_by(it => (backlog.jobs[it.job].cost, Int(tier_of(backlog.jobs[it.job]))))
+    alike.min_by(it => (backlog.jobs[it.job].due(), Int(tier_of(backlog.jobs[it.job]))))
   })
 }
 
@@ -95,7 +95,7 @@ pub fn Costing.cost(self, take scheme: Scheme) -> Costed {
   for payers, amount in @repairs { bills.push(Bill { amount, gifts: payers }) }
   for sponsor in scheme.sponsors {
     job = @backlog.jobs[sponsor.job]
-    bills.push(Bill { amount: job.cost, gifts: job.gifts })
+    bills.push(Bill { amount: job.due(), gifts: job.gifts })
     gifts[sponsor.scaffold].extend(job.gifts)
   }
 
@@ -113,7 +113,7 @@ pub fn Costing.likely_savings(self, costed: Costed) -> List<(Sponsor, Int)> {
   @sponsors.filter_map(sponsor => {
     if not costed.short.has(sponsor.scaffold) { return none }
     job = @backlog.jobs[sponsor.job]
-    left_over = job.gifts.sum(gift => costed.spare[gift]) - job.cost
+    left_over = job.gifts.sum(gift => costed.spare[gift]) - job.due()
     saving = min(left_over, @backlog.scaffolds[sponsor.scaffold].due())
     if saving > 0 { some((sponsor, saving)) } else { none }
   })

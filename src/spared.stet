@@ -25,7 +25,7 @@ pub fn core_of(backlog: Backlog, choice: Choice, sponsors: [Size], sum: Int) -> 
   var core = payable_part(backlog, Choice { ..choice, jobs }, sum) else choice
   helpers = core.jobs.keys()
     .filter(job => not backlog.jobs[job].is_urgent_safety() and not sponsors.has(job))
-    .sorted_by(job => -backlog.jobs[job].cost)
+    .sorted_by(job => -backlog.jobs[job].due())
   core = without_needless(core, helpers, smaller => payable_part(backlog, smaller, sum))
 
   // A sponsor that's funded later could make one of the helpers needless, so that's settled now.
@@ -99,7 +99,7 @@ fn gift_bringers(backlog: Backlog, plan: Plan) -> List<Size> {
 
   bringers
     .group_by(pick => (pick.scaffold, backlog.jobs[pick.job].gifts))
-    .filter_map((_, alike) => alike.min_by(pick => backlog.jobs[pick.job].cost)?.job)
+    .filter_map((_, alike) => alike.min_by(pick => backlog.jobs[pick.job].due())?.job)
 }
 
 // What the plan has this job's gifts pay toward its own scaffold.
