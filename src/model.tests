@@ -6,7 +6,7 @@ import ./appeal { Appeal }
 import ./backlog { Backlog, positions }
 import ./book { Book, Scaffold }
 import ./defect { Closure, Defect, Finding, Priority }
-import ./fund { Payment, Receipt }
+import ./fund { Commitment, Payment, Receipt }
 import ./money { parse, pounds }
 import ./offers
 import ./plan { Plan }
@@ -16,8 +16,11 @@ import ./samples { day, found }
 
 const purposes: List<Text> = ["glass", "roof"]
 
+// What has happened since the survey. A world with contracts has the other events too.
+pub type Past = nothing | events | contracts
+
 // Prices are in whole pounds from a short range, so that ties and exact fits are common.
-fn small_world(seed: u64, has_past: Bool) -> Book {
+fn small_world(seed: u64, past: Past) -> Book {
   var rng = random.new(seed), book = Book.new()
   scaffolds: List<Text> = ["a", "b", "c"]
   for name in scaffolds {
@@ -38,16 +41,17 @@ fn small_world(seed: u64, has_past: Bool) -> Book {
 
   give(edit book, "general", none, rng.below(60) * 100)
   for purpose in purposes { give(edit book, purpose, purpose, rng.below(30) * 100) }
-  if has_past {
+  if past != :nothing {
     for at in 0..30 { add_event(edit book, edit rng, "event {at}") }
   }
 
+  if past == :contracts { add_contracts(edit book, edit rng) }
   book
 }
 
 // Scaffolds are dear and unrestricted money is scarce, so there's usually a shortfall, and other
 // jobs' gifts can often lower it.
-fn needy_world(seed: u64, defects: Size, scaffold_count: Size, has_past: Bool) -> Book {
+fn needy_world(seed: u64, defects: Size, scaffold_count: Size, past: Past) -> Book {
   var rng = random.new(seed), book = Book.new()
   scaffolds = List.filled_by(scaffold_count, at => "s{at}")
   gifts = purposes + ["bells"]
@@ -70,10 +74,11 @@ fn needy_world(seed: u64, defects: Size, scaffold_count: Size, has_past: Bool) -
 
   give(edit book, "general", none, rng.below(4 * defects) * 100)
   for gift in gifts { give(edit book, gift, gift, rng.below(6 * defects) * 100) }
-  if has_past {
+  if past != :nothing {
     for at in 0..10 { add_event(edit book, edit rng, "event {at}") }
   }
 
+  if past == :contracts { add_contracts(edit book, edit rng) }
   book
 }
 
@@ -110,6 +115,36 @@ fn add_event(edit book: Book, edit rng: random.Rng, reference: Str) {
   book = changed
 }
 
+// Each row brings its own money, and is paid in part. A refused one is left out.
+fn add_contracts(edit book: Book, edit rng: random.Rng) {
+  date = day("2026-12-31")
+  for at in 0..=rng.below(book.defects.size) {
+    (contract, defect) = ("c{rng.below(4)}", "job {rng.below(book.defects.size)}")
+    (reference, amount) = ("stage {at}", 200 + rng.below(20) * 100)
+    scaffold: Text? = if rng.below(3) == 0 {
+      book.scaffolds.keys()[rng.below(book.scaffolds.size)]
+    } else {
+      none
+    }
+
+    fund = if rng.below(3) == 0 { book.funds.keys()[rng.below(3)] } else { "general" }
+    var changed = copy book
+    {
+      receipt = Receipt { reference, date, amount }
+      _ = changed.add_receipt(fund, book.funds[fund].purpose, receipt, false)
+      row = Commitment { contract, date, defect, scaffold, amount }
+      if changed.add_commitment(fund, row, false) != :added { continue }
+      stage = Payment { reference, date, defect, scaffold, amount: 100, contract }
+      _ = changed.add_payment(fund, stage, false)
+      if rng.below(8) == 0 { _ = changed.finish(contract, date) }
+    } catch _ {
+      continue
+    }
+
+    book = changed
+  }
+}
+
 // Leaves the fund's balance as it was.
 fn raise_and_pay(edit book: Book, fund: Str, payment: Payment) {
   receipt = Receipt { reference: payment.reference, date: payment.date, amount: payment.amount }
@@ -139,17 +174,55 @@ fn is_open_each_day_from(defect: Defect, first: Date) -> Bool {
 fn already_paid(book: Book, scaffold: Str) -> Int {
   payments = book.funds.values().flat_map(fund => fund.payments)
   payments
-    .filter(it => it.scaffold == scaffold and it.date >= day("2025-01-01"))
+    .filter(it => it.scaffold == scaffold and it.contract is none and it.date >= day("2025-01-01"))
     .filter(it => is_open_each_day_from(book.defects[it.defect], it.date))
     .sum(it => it.amount)
 }
 
+fn live_rows(book: Book) -> List<Commitment> {
+  rows = book.funds.values().flat_map(fund => fund.commitments)
+  rows.filter(row => row.amount > 0 and not book.finished.has(row.contract))
+}
+
+fn is_hired(book: Book, scaffold: Str) -> Bool {
+  live_rows(book).any(it => it.scaffold == scaffold)
+}
+
+fn is_signed(book: Book, defect: Str) -> Bool {
+  live_rows(book).any(it => it.scaffold is none and it.defect == defect)
+}
+
+// In these worlds no row is overpaid, so what's promised leaves a fund as soon as it's signed.
+fn available(book: Book, name: Str) -> Int {
+  fund = book.funds[name]
+  fund.receipts.sum(it => it.amount)
+    - fund.commitments.sum(it => it.amount)
+    - fund.payments.filter(it => it.contract is none).sum(it => it.amount)
+}
+
+// A repair under contract is free, and is done from the first hired scaffold that it lists.
+fn job_of(book: Book, name: Str) -> Finding {
+  finding = book.defects[name].findings[0]
+  if not is_signed(book, name) { return finding }
+  hired = finding.scaffolds.filter(it => is_hired(book, it))
+  Finding {
+    ..finding,
+    cost: 0,
+    scaffolds: if hired.is_empty() { finding.scaffolds } else { hired[..1] },
+  }
+}
+
 fn still_due(book: Book, scaffold: Str) -> Int {
+  if is_hired(book, scaffold) { return 0 }
   max(book.scaffolds[scaffold].cost - already_paid(book, scaffold), 0)
 }
 
 // Jobs, each with the scaffold that it's done from.
 type Work = List<(Size, Text?)>
+
+fn is_up(book: Book, work: Work, scaffold: Str) -> Bool {
+  work.any(done => done.1 == scaffold) or is_hired(book, scaffold)
+}
 
 fn every_plan(book: Book, jobs: [Finding]) -> List<Work> {
   every_work(jobs).filter(work => can_pay(book, jobs, work))
@@ -203,7 +276,7 @@ fn unpayable(book: Book, bills: [Due]) -> Int {
   var gift_sets: List<List<Text>> = [[]], unrestricted = 0, most = 0
   for name, fund in book.funds {
     if fund.purpose is none {
-      unrestricted += fund.balance()
+      unrestricted += available(book, name)
     } else {
       gift_sets += gift_sets.map(gifts => gifts + [name])
     }
@@ -211,7 +284,7 @@ fn unpayable(book: Book, bills: [Due]) -> Int {
 
   for gifts in gift_sets {
     due = bills.sum(bill => if bill.payers.all(it => gifts.has(it)) { bill.cost } else { 0 })
-    most = max(most, due - unrestricted - gifts.sum(gift => book.funds[gift].balance()))
+    most = max(most, due - unrestricted - gifts.sum(gift => available(book, gift)))
   }
 
   most
@@ -219,8 +292,7 @@ fn unpayable(book: Book, bills: [Due]) -> Int {
 
 // The least new money that funds every danger, in a plan whose other jobs are among `others`.
 fn least_sum(book: Book, others: [Text]) -> Int {
-  jobs = findings_of(book).filter(job => is_dangerous(job))
-    + others.map(name => book.defects[name].findings[0])
+  jobs = findings_of(book).filter(job => is_dangerous(job)) + others.map(name => job_of(book, name))
   dangers = jobs.size - others.size
   every_work(jobs)
       .filter(work => work.count(((at, _)) => at < dangers) == dangers)
@@ -236,7 +308,7 @@ fn lesser_jobs(book: Book) -> List<Text> {
 }
 
 fn findings_of(book: Book) -> List<Finding> {
-  book.defects.values().filter(defect => defect.is_open()).map(defect => defect.findings[0])
+  book.defects.keys().filter(name => book.is_open(name)).map(name => job_of(book, name))
 }
 
 fn is_dangerous(job: Finding) -> Bool { job.priority == :urgent and job.is_safety }
@@ -248,7 +320,7 @@ fn work_of(backlog: Backlog, plan: Plan, is_funded: Bool = true) -> Work {
 }
 
 test "a plan can be paid for, and leaves out nothing that it could add" (seed: u64) {
-  book = small_world(seed, has_past: each(false, true))
+  book = small_world(seed, past: each(Past.all))
   (jobs, backlog) = (findings_of(book), Backlog.of(book, 2026))
   plan = propose(backlog).plan
   work = work_of(backlog, plan)
@@ -258,16 +330,14 @@ test "a plan can be paid for, and leaves out nothing that it could add" (seed: u
     is_held_back = plan.shortfall() > 0 and not is_dangerous(job)
     if is_held_back or work.any(done => done.0 == at) { continue }
     if job.scaffolds.is_empty() { expect not can_pay(book, jobs, work + [(at, none)]) }
-    for (_, way) in work {
-      if way is some(up) and job.scaffolds.has(up) {
-        expect not can_pay(book, jobs, work + [(at, way)])
-      }
+    for way in job.scaffolds {
+      if is_up(book, work, way) { expect not can_pay(book, jobs, work + [(at, some(way))]) }
     }
   }
 }
 
 test "there's no shortfall if the money covers the urgent safety work" (seed: u64) {
-  book = small_world(seed, has_past: each(false, true))
+  book = small_world(seed, past: each(Past.all))
   dangers = findings_of(book).filter(job => is_dangerous(job))
   if every_plan(book, dangers).any(work => work.size == dangers.size) {
     expect propose(Backlog.of(book, 2026)).plan.shortfall() == 0
@@ -275,7 +345,7 @@ test "there's no shortfall if the money covers the urgent safety work" (seed: u6
 }
 
 test "each urgent safety job is printed in a package, or else first as a shortfall" (seed: u64) {
-  book = small_world(seed, has_past: each(false, true))
+  book = small_world(seed, past: each(Past.all))
   backlog = Backlog.of(book, 2026)
   printed = report.of(backlog, propose(backlog))
   (top, some(rest)) = printed.cut_text("Work for 2026") else panic("a plan has this heading")
@@ -293,7 +363,7 @@ test "each urgent safety job is printed in a package, or else first as a shortfa
 test "a scaffold's row asks for just what's still due, and its table says what was paid" (
   seed: u64,
 ) {
-  book = small_world(seed, has_past: true)
+  book = small_world(seed, past: each(Past.events, Past.contracts))
   backlog = Backlog.of(book, 2026)
   for section in report.of(backlog, propose(backlog)).split_text("\n\n") {
     var notes = List<Text>()
@@ -303,7 +373,9 @@ test "a scaffold's row asks for just what's still due, and its table says what w
       expect line.words().first_where(word => word.starts_with("£"))
         == pounds(still_due(book, name))
       paid = already_paid(book, name)
-      if paid > 0 { notes.push("  Already paid for {name}: {pounds(paid)}.") }
+      if paid > 0 and not is_hired(book, name) {
+        notes.push("  Already paid for {name}: {pounds(paid)}.")
+      }
     }
 
     later: List<Text> = ["  Sharing saves", "  These rows come to", "  That takes the gifts"]
@@ -314,10 +386,46 @@ test "a scaffold's row asks for just what's still due, and its table says what w
   }
 }
 
+test "what's under contract is free, and a repair that needs no new scaffold is funded" {
+  var settled = 0
+  for seed in 0..300 {
+    book = if seed % 2 == 0 {
+      small_world(u64(seed), :contracts)
+    } else {
+      gifted_world(u64(seed), 20, :contracts)
+    }
+
+    backlog = Backlog.of(book, 2026)
+    proposal = propose(backlog)
+    for at, job in findings_of(book) {
+      way = job.scaffolds.first().map(it => "{it}")
+      if is_signed(book, backlog.jobs[at].name) and (way is not some(it) or is_hired(book, it)) {
+        expect work_of(backlog, proposal.plan).has((at, way))
+        settled += 1
+      }
+    }
+
+    printed = report.of(backlog, proposal)
+    tables = printed.cut_text("Put off:").0
+    for row in live_rows(book) {
+      for line in tables.lines().filter(it => it.starts_with("  {row.scaffold else row.defect} ")) {
+        expect amounts_in(line).sum() == 0 and line.contains(" contract {row.contract} ")
+      }
+    }
+
+    money = printed.cut_text("\nMoney\n").1 else panic("every world has funds")
+    for at, name in book.funds.keys() {
+      expect amounts_in(money.lines()[at + 1])[0] == available(book, name)
+    }
+  }
+
+  expect settled >= 200
+}
+
 test "the shortfall is enough to fund all the urgent safety work" {
-  has_past = each(false, true)
+  past = each(Past.all)
   for seed in 0..500 {
-    var book = small_world(u64(seed), has_past)
+    var book = small_world(u64(seed), past)
     give(edit book, "appeal", none, propose(Backlog.of(book, 2026)).plan.shortfall())
     expect propose(Backlog.of(book, 2026)).plan.shortfall() == 0
   }
@@ -360,9 +468,9 @@ fn with_more(take book: Book, amount: Int) -> Book {
 }
 
 test "with six defects, the shortfall is the least sum that any plan needs" {
-  (scaffolds, has_past) = (each(3, 6), each(false, true))
+  (scaffolds, past) = (each(3, 6), each(Past.all))
   for seed in 0..300 {
-    book = needy_world(u64(seed), 6, scaffolds, has_past)
+    book = needy_world(u64(seed), 6, scaffolds, past)
     sum = printed_for(book).sum
     expect sum == least_sum(book, lesser_jobs(book))
     expect printed_for(with_more(book, sum)).sum == 0
@@ -374,7 +482,7 @@ test "a smaller sum names the jobs that it relies on, and none that it could do 
   (defects, worlds) = each((6, 1_000), (10, 300))
   var several = 0
   for seed in 0..worlds {
-    book = needy_world(u64(seed), defects, 3, has_past: false)
+    book = needy_world(u64(seed), defects, 3, past: :nothing)
     Printed { sum, table_total, named } = printed_for(book)
     if sum == table_total { continue }
     expect named.is_sorted() and least_sum(book, named) == sum
@@ -386,16 +494,16 @@ test "a smaller sum names the jobs that it relies on, and none that it could do 
 }
 
 test "on a larger backlog, the shortfall is enough, and never above its table's total" (seed: u64) {
-  book = needy_world(seed, 20, 8, has_past: each(false, true))
+  book = needy_world(seed, 20, 8, past: each(Past.all))
   Printed { sum, table_total, .. } = printed_for(book)
   expect sum <= table_total
   expect printed_for(with_more(book, sum)).sum == 0
 }
 
 test "with ten defects, the search finds the least sum too" {
-  has_past = each(false, true)
+  past = each(Past.all)
   for seed in 0..100 {
-    book = needy_world(u64(seed), 10, 5, has_past)
+    book = needy_world(u64(seed), 10, 5, past)
     expect printed_for(book).sum == least_sum(book, lesser_jobs(book))
   }
 }
@@ -403,7 +511,7 @@ test "with ten defects, the search finds the least sum too" {
 test "unrestricted money changes the sum penny for penny, and never the work that it's for" (
   seed: u64,
 ) {
-  book = needy_world(seed, each(6, 20), 8, has_past: each(false, true))
+  book = needy_world(seed, each(6, 20), 8, past: each(Past.all))
   poorer = Backlog.of(book, 2026)
   before = propose(poorer).appeal else return
   fund = each("general", "appeal")
@@ -432,7 +540,7 @@ test "unrestricted money changes the sum penny for penny, and never the work tha
 test "a sum that isn't the least is still enough, and still within its table's total" {
   var replanned = 0
   for seed in 0..300 {
-    book = needy_world(u64(seed), 14, 6, has_past: false)
+    book = needy_world(u64(seed), 14, 6, past: :nothing)
     backlog = Backlog.of(book, 2026)
     hasty = propose(backlog, appeal_effort: 0)
     appeal = hasty.appeal else continue
@@ -450,10 +558,10 @@ test "a sum that isn't the least is still enough, and still within its table's t
 
 // The worlds that must have a shortfall have their own test, below.
 test "the search nearly always finds the best plan there is" {
-  has_past = each(false, true)
+  past = each(Past.all)
   var worlds = 0, matched = 0
   for seed in 0..300 {
-    book = small_world(u64(seed), has_past)
+    book = small_world(u64(seed), past)
     (jobs, backlog) = (findings_of(book), Backlog.of(book, 2026))
     best = every_plan(book, jobs).map(work => rating(backlog, work)).max()
       else panic("doing nothing is a plan")
@@ -485,11 +593,11 @@ fn shortfall_of(book: Book, jobs: [Finding], work: Work, waiting: Work) -> Int? 
 
 // Each way to give a scaffold to the dangers that the work leaves out. One that's up is always
 // used.
-fn every_wait(jobs: [Finding], work: Work) -> List<Work> {
+fn every_wait(book: Book, jobs: [Finding], work: Work) -> List<Work> {
   var waits: List<Work> = [[]]
   for at, job in jobs {
     if not is_dangerous(job) or work.any(done => done.0 == at) { continue }
-    up = job.scaffolds.filter(name => work.any(done => done.1 == name))
+    up = job.scaffolds.filter(name => is_up(book, work, name))
     var ways: List<Text?> = (if up.is_empty() { job.scaffolds } else { up }).map(name => some(name))
     if ways.is_empty() { ways.push(none) }
     waits = waits.flat_map(wait => ways.map(way => wait + [(at, way)]))
@@ -508,7 +616,7 @@ fn rating_with(backlog: Backlog, work: Work, shortfall: Int) -> (Int, Int, Int, 
 fn best_rating(book: Book, backlog: Backlog, sponsors: [Text]) -> (Int, Int, Int, Int) {
   jobs = findings_of(book)
   rated = every_plan(book, jobs).flat_map(work => {
-    every_wait(jobs, work)
+    every_wait(book, jobs, work)
       .filter_map(waiting => shortfall_of(book, jobs, work, waiting))
       .map(shortfall => (rating_with(backlog, work, shortfall), copy work))
   })
@@ -540,14 +648,10 @@ fn leaves_enough(book: Book, backlog: Backlog, work: Work, sponsors: [Text]) -> 
 // It can miss a danger that takes three particular jobs to fund, as in the needy world 1898.
 test "with a shortfall too, the search nearly always finds the best plan there is" {
   set_time_limit(120s)
-  (is_needy, has_past) = (each(false, true), each(false, true))
+  (is_needy, past) = (each(false, true), each(Past.all))
   var worlds = 0, matched = 0, fewer_dangers = 0
-  for seed in 0..2_000 {
-    book = if is_needy {
-      needy_world(u64(seed), 6, 3, has_past)
-    } else {
-      small_world(u64(seed), has_past)
-    }
+  for seed in 0..2_500 {
+    book = if is_needy { needy_world(u64(seed), 6, 3, past) } else { small_world(u64(seed), past) }
 
     if least_sum(book, lesser_jobs(book)) == 0 { continue }
     backlog = Backlog.of(book, 2026)
@@ -573,7 +677,9 @@ data Unspent { held: Int, left: Int }
 
 fn unspent_in(printed: Str) -> List<Unspent> {
   (_, some(rows)) = printed.cut_text("\nMoney\n") else panic("every world has funds")
-  rows.lines()[1..].map(row => Unspent { held: amounts_in(row)[2], left: amounts_in(row)[3] })
+  rows.lines()[1..]
+    .filter(row => not row.contains("owed"))
+    .map(row => Unspent { held: amounts_in(row)[2], left: amounts_in(row)[3] })
 }
 
 // The sets of these names that are enough, and have no smaller set within them that is.
@@ -598,7 +704,7 @@ fn every_helpers(book: Book, backlog: Backlog, work: Work, sponsors: [Text]) -> 
     work.filter(((at, _)) => not is_dangerous(jobs[at])).map(((at, _)) => backlog.jobs[at].name)
   enough = least_sets(lesser, names => {
     part = part_of(backlog, work, names)
-    every_wait(jobs, part).any(waiting => shortfall_of(book, jobs, part, waiting) is not none)
+    every_wait(book, jobs, part).any(waiting => shortfall_of(book, jobs, part, waiting) is not none)
   })
 
   helpers = enough.map(names => names.filter(name => not sponsors.has(name)))
@@ -662,24 +768,24 @@ fn every_sponsors(book: Book, backlog: Backlog, plan: Plan) -> List<List<Text>> 
 }
 
 // Gifts are larger here, so that they often have more than the sum needs.
-pub fn gifted_world(seed: u64, defects: Size, has_past: Bool) -> Book {
-  book = needy_world(seed, defects, 3, has_past)
+pub fn gifted_world(seed: u64, defects: Size, past: Past) -> Book {
+  book = needy_world(seed, defects, 3, past)
   with_balances(
     book,
-    book.funds.values().map(it => it.balance() * if it.purpose is none { 1 } else { 3 }),
+    book.funds.map((name, it) => available(book, name) * if it.purpose is none { 1 } else { 3 }),
   )
 }
 
 test "once other work is paid for and all that's Left is spent, the sum is just enough" {
   set_time_limit(120s)
-  ((defects, worlds), has_past) = (each((6, 600), (9, 150)), each(false, true))
+  ((defects, worlds), past) = (each((6, 600), (9, 200)), each(Past.all))
   has_large_gifts = each(false, true)
   var relying = 0
   for seed in 0..worlds {
     book = if has_large_gifts {
-      gifted_world(u64(seed), defects, has_past)
+      gifted_world(u64(seed), defects, past)
     } else {
-      needy_world(u64(seed), defects, 3, has_past)
+      needy_world(u64(seed), defects, 3, past)
     }
 
     backlog = Backlog.of(book, 2026)
@@ -696,7 +802,7 @@ test "once other work is paid for and all that's Left is spent, the sum is just 
 test "after the other work is recorded, planning again with the sum leaves no shortfall" {
   defects = each(6, 14, 30)
   for seed in 0..100 {
-    book = gifted_world(u64(seed), defects, has_past: false)
+    book = gifted_world(u64(seed), defects, past: :nothing)
     backlog = Backlog.of(book, 2026)
     proposal = propose(backlog)
     appeal = proposal.appeal else continue
@@ -713,14 +819,14 @@ test "after the other work is recorded, planning again with the sum leaves no sh
 }
 
 test "no job is put off that what's Left could pay for" (seed: u64) {
-  book = gifted_world(seed, each(6, 20), has_past: each(false, true))
+  book = gifted_world(seed, each(6, 20), past: each(Past.all))
   backlog = Backlog.of(book, 2026)
   proposal = propose(backlog)
   unspent = unspent_in(report.of(backlog, proposal))
   for at, job in backlog.jobs {
     if proposal.plan.funded_jobs().has(at) { continue }
     if not job.is_reached_by(proposal.plan.scaffolds_up()) or is_dangerous(job.finding) { continue }
-    expect job.cost > job.gifts.sum(gift => unspent[gift].left)
+    expect findings_of(book)[at].cost > job.gifts.sum(gift => unspent[gift].left)
   }
 }
 

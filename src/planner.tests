@@ -1,5 +1,5 @@
 import ./backlog { Access }
-import ./model { gifted_world }
+import ./model { Past, gifted_world }
 import ./money
 import ./samples { backlog_of }
 
@@ -166,7 +166,7 @@ test "if either of two gifts can pay for the tower, the other isn't held as well
 }
 
 test "holding gifts back leaves out no danger that would have been funded" (seed: u64) {
-  backlog = Backlog.of(gifted_world(seed, each(6, 20), has_past: each(false, true)), 2026)
+  backlog = Backlog.of(gifted_world(seed, each(6, 20), past: each(Past.all)), 2026)
   fallbacks = cheapest_cover(covers_of(backlog.gifts_only()), backlog.unrestricted_money())
   start = Draft.new(backlog, Choice { fallbacks })
   before = best_from(backlog, start, offers.ranked(backlog), max_effort).funded_jobs()
