@@ -206,3 +206,64 @@ test "a gift pays for a scaffold unless its defect had then been closed for over
   expect is_refused == is_late
   expect book.add_payment("smith", bill(billed.date, none), false) == :added
 }
+
+type Act = sign | pay_stage | pay_plainly | receive | finish | reopen
+
+// There are two contracts, funds and defects, so that steps often correct or get in each other's
+// way.
+data Step { act: Act, contract: Bool, fund: Bool, defect: Bool, is_scaffold: Bool, amount: Few }
+
+fn Book.take_step(edit self, step: Step) {
+  (contract, fund) = (if step.contract { "c1" } else { "c2" }, if step.fund { "a" } else { "b" })
+  (defect, date) = (if step.defect { "gutter" } else { "vane" }, day("2022-01-01"))
+  scaffold: Text? = if step.is_scaffold { "tower" } else { none }
+  payment = Payment { reference: "inv", date, defect, scaffold, amount: step.amount }
+  row = Commitment { contract, date, defect, scaffold, amount: step.amount }
+  receipt = Receipt { reference: "budget", date, amount: 2 * step.amount }
+  match step.act {
+    :sign => _ = @add_commitment(fund, row, true)
+    :pay_stage => _ = @add_payment(fund, Payment { ..payment, contract }, true)
+    :pay_plainly => _ = @add_payment(fund, payment, true)
+    :receive => _ = @add_receipt(fund, none, receipt, true)
+    :finish => _ = @finish(contract, date)
+    :reopen => @reopen(defect)
+  }
+}
+
+// Pays what each of the fund's rows still owes, which has to leave the fund owing nothing.
+fn Book.expect_able_to_settle(take self, name: Str) {
+  before = copy @funds[name]
+  for at, row in before.commitments {
+    stages = before.payments.filter(it => {
+      it.contract == row.contract and (it.scaffold else it.defect) == (row.scaffold else row.defect)
+    })
+
+    amount = row.amount - stages.sum(it => it.amount)
+    if amount <= 0 { continue }
+    _ = @add_payment(name, Payment { ..row.as_payment(), reference: "last {at}", amount }, false)
+  }
+
+  expect @funds[name].owed() == 0 and @funds[name].spent() == before.spent() + before.owed()
+}
+
+test "whatever has happened, every builder can be paid, and no item has two live contracts" (
+  steps: List<Step>,
+) {
+  var book = sample_book()
+  _ = book.add_finding("vane", found("2021-05-01"), false)
+  budget = Receipt { reference: "budget", date: day("2016-01-01"), amount: 4 }
+  for fund in ["a", "b"] { _ = book.add_receipt(fund, none, budget, false) }
+  for step in steps.first_items(60) {
+    before = copy book
+    book.take_step(step) catch _ { expect book == before }
+    for fund in ["a", "b"] { book.expect_able_to_settle(fund) }
+
+    live = book.funds.values()
+      .flat_map(fund => fund.commitments)
+      .filter(row => row.amount > 0 and not book.finished.has(row.contract))
+    for row in live { expect book.contract_for(row.item()) == row.contract }
+    if step.act is :sign | :pay_stage {
+      for name in ["gutter", "vane"] { expect book.is_open(name) or not before.is_open(name) }
+    }
+  }
+}

@@ -1548,3 +1548,20 @@ test "two commands at once act as if one ran after the other" with scenarios {
 test "whatever fails, the book is the old one or the new one" with scenarios {
   with_book(() => check_all_or_nothing("add 2021.csv", reads: ["backlog"]))
 }
+
+table Rival | arguments: Str {
+  sign      | "add sign.csv"
+  rival     | "add rival.csv"
+  pay       | "add pay.csv"
+  finish    | "finish c1 --date 2026-09-30"
+}
+
+test "two runs at once can't both take the same money, item or contract" with scenarios {
+  (first, second) = (each(Rival.all), each(Rival.all))
+  with_contract(() => {
+    write_file("sign.csv", contracts_heading + "c1,2026-06-01,drain,,general,2000")
+    write_file("rival.csv", contracts_heading + "c2,2026-06-01,drain,,general,100")
+    write_file("pay.csv", work_heading + "inv-1,2026-07-01,finial,,general,2000")
+    check_concurrent(first.arguments, second.arguments)
+  })
+}

@@ -1,6 +1,6 @@
 #!/bin/sh
 # Plans a backlog far larger than a cathedral's: 10,000 defects, 300 scaffolds, 50 gifts and
-# 3,000 part payments for scaffolds. Then it does so again, short of money.
+# 3,000 part payments for scaffolds. Then it does so again, short of money, and with contracts.
 set -e
 
 awk 'BEGIN {
@@ -50,3 +50,23 @@ printf '%s\n' $heading "appeal,2026-08-01,appeal,$sum," > money.csv
 "$PROGRAM" add money.csv
 "$PROGRAM" plan 2027 > plan
 head -n 1 plan | grep -q '^Work for 2027'
+
+# Sign 100 contracts for 2,000 repairs and 100 scaffolds, and pay a deposit on each row.
+awk 'BEGIN {
+  print "contract,date,defect,scaffold,fund,amount" > "contracts.csv"
+  print "reference,date,defect,scaffold,fund,amount,contract" > "work.csv"
+  for (r = 0; r < 2100; r++) {
+    item = "2026-09-01,d" r "," (r < 2000 ? "" : "s" r - 2000) ",general"
+    print "c" r % 100 "," item ",30" > "contracts.csv"
+    print "deposit " r "," item ",10,c" r % 100 > "work.csv"
+  }
+}'
+
+"$PROGRAM" add contracts.csv work.csv
+test "$("$PROGRAM" contracts | grep -c '^c[0-9]* (live): £420 owed$')" = 100
+"$PROGRAM" finish c0 | grep -q '^Closed: d0, d100, '
+"$PROGRAM" plan 2027 > plan
+grep -q "^  Available leaves out £42,000 that's owed on contracts" plan
+
+# Every fifth defect is reached from the ground, and all of those that are signed for go ahead.
+test "$(grep -cE '^  d[0-9]*[05] .* £0  contract c' plan)" = 380
