@@ -80,6 +80,10 @@ pub fn Backlog.of(book: Book, year: Year) -> Backlog {
   }
 
   claim if succeeds {
+    every job in result.jobs { book.is_contract_for(:repair(job.name), job.contract) }
+  }
+
+  claim if succeeds {
     result.year == year and result.has_scaffolds_of(book) and result.has_money_of(book)
   }
 
@@ -103,8 +107,10 @@ pub fn Backlog.of(book: Book, year: Year) -> Backlog {
   var jobs = List<Job>()
   for name, defect in book.defects {
     invariant every job in jobs {
-      are_ways_up(job.ways_up, job.finding, scaffolds) and are_gifts(job.gifts, job.finding, pots)
+      job.has_its_ways(scaffolds) and are_gifts(job.gifts, job.finding, pots)
     }
+
+    invariant every job in jobs { book.is_contract_for(:repair(job.name), job.contract) }
 
     invariant every job in jobs {
       book.defects.get(job.name) is some(it) and job.stands_for(it, year)
@@ -129,16 +135,17 @@ fn Job.of(
   proved require every it in scaffolds { book.scaffolds.get(it.name)?.cost == it.cost }
   claim if succeeds { result.name == name and result.stands_for(defect, year) }
   claim if succeeds {
-    are_ways_up(result.ways_up, result.finding, scaffolds)
-      and are_gifts(result.gifts, result.finding, pots)
+    result.has_its_ways(scaffolds) and are_gifts(result.gifts, result.finding, pots)
   }
+
+  claim if succeeds { book.is_contract_for(:repair(name), result.contract) }
 
   finding = defect.latest()
   trend = trend_of(defect)
   contract = book.contract_for(:repair(name))
   reaching = ways_up_for(finding, book, scaffolds)
   ways_up: List<Size> = if contract is not none
-      and first_under_contract(finding, scaffolds) is some(way) {
+      and first_under_contract(reaching, finding, scaffolds) is some(way) {
     [way]
   } else {
     reaching
@@ -171,6 +178,7 @@ spec fn Backlog.has_scaffolds_of(self, book: Book) -> Bool {
     book.scaffolds.get(it.name) is some(listed)
       and it.cost == listed.cost
       and it.paid == book.already_paid(it.name, @year)
+      and book.is_contract_for(:scaffold(it.name), it.contract)
   }
 }
 
@@ -186,10 +194,33 @@ spec fn Backlog.has_money_of(self, book: Book) -> Bool {
 
 // The positions that it keeps agree with the findings, which is what the costing relies on.
 pub spec fn Backlog.is_consistent(self) -> Bool {
-  (every job in @jobs { are_ways_up(job.ways_up, job.finding, @scaffolds) })
+  (every job in @jobs { job.has_its_ways(@scaffolds) })
     and (every job in @jobs { are_gifts(job.gifts, job.finding, @pots) })
     and are_dangers(@urgent_safety, @jobs)
     and every pot in @pots { pot.balance >= 0 }
+}
+
+// A repair under contract has just the first scaffold under contract that its finding lists, if
+// there is one. Any other job has them all.
+pub spec fn Job.has_its_ways(self, scaffolds: [Access]) -> Bool {
+  if @contract is not none and @standing is some(way) {
+    @ways_up == [way] and is_first_under_contract(way, @finding, scaffolds)
+  } else {
+    are_ways_up(@ways_up, @finding, scaffolds) and match @standing {
+      some(way) => @ways_up.has(way) and scaffolds[way].contract is not none
+      none => every way in @ways_up { scaffolds[way].contract is none }
+    }
+  }
+}
+
+pub spec fn is_first_under_contract(way: Size, finding: Finding, scaffolds: [Access]) -> Bool {
+  scaffolds.get(way) is some(chosen)
+    and chosen.contract is not none
+    and any at, name in finding.scaffolds {
+      name == chosen.name and every earlier in finding.scaffolds[..at] {
+        any it in scaffolds { it.name == earlier and it.contract is none }
+      }
+    }
 }
 
 // They're the scaffolds that the finding lists, and none is cheaper than the first.
@@ -275,9 +306,19 @@ fn ways_up_for(finding: Finding, book: Book, scaffolds: [Access]) -> List<Size> 
 }
 
 // Goes by the order in which the finding lists its scaffolds.
-fn first_under_contract(finding: Finding, scaffolds: [Access]) -> Size? {
-  listed = finding.scaffolds.map(name => position_of(name, scaffolds))
-  listed.first_where(way => scaffolds[way].contract is not none)
+fn first_under_contract(ways: [Size], finding: Finding, scaffolds: [Access]) -> Size? {
+  proved require are_ways_up(ways, finding, scaffolds)
+  claim match result {
+    some(way) => is_first_under_contract(way, finding, scaffolds)
+    none => every way in ways { scaffolds[way].contract is none }
+  }
+
+  hired = ways.filter(way => scaffolds[way].contract is not none)
+  for name in finding.scaffolds {
+    if hired.first_where(way => scaffolds[way].name == name) is some(way) { return way }
+  }
+
+  none
 }
 
 fn position_of(name: Str, scaffolds: [Access]) -> Size {

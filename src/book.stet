@@ -213,6 +213,8 @@ spec fn Book.has_receipt(self, fund_name: Str, receipt: Receipt) -> Bool {
 
 // Returns the live contract that covers the item.
 pub fn Book.contract_for(self, item: Item) -> Text? {
+  claim @is_contract_for(item, result)
+
   for _, fund in @funds {
     for row in fund.commitments {
       if row.amount > 0 and row.item() == item and not @finished.has(row.contract) {
@@ -222,6 +224,20 @@ pub fn Book.contract_for(self, item: Item) -> Text? {
   }
 
   none
+}
+
+// It's a live contract that covers the item, and is none only if there's no such contract.
+pub spec fn Book.is_contract_for(self, item: Item, contract: Text?) -> Bool {
+  if contract is some(name) { return @covers(name, item) and not @finished.has(name) }
+  every _, fund in @funds {
+    every row in fund.commitments { not row.covers(item) or @finished.has(row.contract) }
+  }
+}
+
+spec fn Book.covers(self, contract: Str, item: Item) -> Bool {
+  any _, fund in @funds {
+    any row in fund.commitments { row.contract == contract and row.covers(item) }
+  }
 }
 
 // Records one row of a contract.
@@ -237,6 +253,14 @@ pub fn Book.add_commitment(
   claim if (old @funds).get(fund_name) is some(fund)
       and fund.commitment(row.contract, row.item()) == row {
     identical(self, old self)
+  }
+
+  // A contract only takes on an item while it's live, the defect is open, and no live contract
+  // covers that item.
+  claim if succeeds and row.amount > 0 and not (old self).covers(row.contract, row.item()) {
+    (old self).is_open(row.defect)
+      and not @finished.has(row.contract)
+      and (old self).is_contract_for(row.item(), none)
   }
 
   // A gift is only promised for what it could pay.
@@ -290,7 +314,7 @@ pub fn Book.finish(edit self, contract: Str, date: Date) -> List<Text> {
   // It closes just the defects whose repairs it covers, unless they've been found since.
   claim if succeeds {
     every name, defect in old @defects {
-      if (old self).covers_repair(contract, name)
+      if (old self).covers(contract, :repair(name))
           and every it in defect.findings { it.date <= date } {
         not @is_open(name)
       } else {
@@ -299,30 +323,48 @@ pub fn Book.finish(edit self, contract: Str, date: Date) -> List<Text> {
     }
   }
 
-  rows = @funds.values().flat_map(fund => fund.commitments.filter(it => it.contract == contract))
+  rows = @rows_of(contract)
   latest = rows.max_by(row => row.date) else fail Refusal.unknown_contract(contract)
   @expect_live(contract)
   if date < latest.date { fail Refusal.signed_since(contract, latest.date) }
 
   repairs = Set.of(rows.filter(it => it.amount > 0 and it.scaffold is none).map(it => it.defect))
+  closure = Closure { date, cause: :by_hand("contract {contract} finished") }
   var closed = List<Text>()
+  prove every name: Text { repairs.has(name) == @covers(contract, :repair(name)) }
   for name, edit defect in @defects {
-    if repairs.has(name) and defect.is_open() and defect.latest().date <= date {
-      defect.close(Closure { date, cause: :by_hand("contract {contract} finished") })
-      closed.push(name)
+    invariant every it, before in old @defects {
+      if repairs.has(it)
+          and not _rest.has(it)
+          and every found in before.findings { found.date <= date } {
+        not @is_open(it)
+      } else {
+        @defects.get(it) == before
+      }
     }
+
+    if repairs.has(name) and defect.close_if_gone(closure) { closed.push(name) }
   }
 
   @finished[contract] = date
   closed
 }
 
-spec fn Book.covers_repair(self, contract: Str, defect: Str) -> Bool {
-  any _, fund in @funds {
-    any row in fund.commitments {
-      row.contract == contract and row.amount > 0 and row.scaffold is none and row.defect == defect
-    }
+fn Book.rows_of(self, contract: Str) -> List<Commitment> {
+  claim every row in result {
+    row.contract == contract and any _, fund in @funds { fund.commitments.has(row) }
   }
+
+  claim every _, fund in @funds {
+    every row in fund.commitments { row.contract != contract or result.has(row) }
+  }
+
+  var rows = List<Commitment>()
+  for _, fund in @funds {
+    rows.append(fund.commitments.filter(it => it.contract == contract))
+  }
+
+  rows
 }
 
 fn Book.expect_live(self, contract: Str) {

@@ -175,6 +175,21 @@ pub fn Defect.record(edit self, take finding: Finding) {
 // A closure that's older than the latest finding is only history, and leaves the defect open.
 pub fn Defect.close(edit self, take closure: Closure) { @closures.push(closure) }
 
+// Returns false if it's closed already, or was found after the closure's date.
+pub fn Defect.close_if_gone(edit self, closure: Closure) -> Bool {
+  claim if every it in old @findings { it.date <= closure.date } {
+    not @is_open() and result == (old self).is_open()
+  } else {
+    not result
+  }
+
+  claim result or identical(self, old self)
+
+  if not @is_open() or @is_found_after(closure.date) { return false }
+  @close(closure)
+  true
+}
+
 pub fn Defect.withdraw_closure(edit self, cause: Cause) {
   @closures.retain(closure => closure.cause != cause)
 }

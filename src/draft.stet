@@ -2,6 +2,7 @@
 import ./backlog { Backlog }
 import ./offers { Offer, Tier, tier_of, worth }
 import ./plan { Choice, Plan, may_use_reserve }
+import ./rules
 
 // The fields are compared in order, and higher is better.
 pub data Score {
@@ -52,6 +53,11 @@ pub type Draft {
 // nothing. Then it adds all the urgent safety work, if that's affordable too.
 pub fn Draft.new(backlog: Backlog, take choice: Choice, least_shortfall: Int = 0) -> Draft {
   claim result.choice.jobs.has_all((old choice).jobs)
+  claim if backlog.is_consistent() {
+    every job: Size {
+      if rules.is_settled(backlog, job) { result.choice.jobs.has(job) }
+    }
+  }
 
   choice.jobs.extend(backlog.settled_jobs())
   plan = Plan.of(backlog, choice)

@@ -65,6 +65,13 @@ pub spec fn Commitment.is_paid_by(self, payment: Payment) -> Bool {
     and (@scaffold is not none or payment.defect == @defect)
 }
 
+pub spec fn Commitment.covers(self, item: Item) -> Bool {
+  @amount > 0 and match item {
+    :scaffold(name) => @scaffold == name
+    :repair(name) => @scaffold is none and @defect == name
+  }
+}
+
 // Each row owes its amount less its stage payments, and never less than nothing.
 pub spec fn still_owed(commitments: [Commitment], payments: [Payment]) -> Int {
   commitments.sum(row => {
@@ -220,8 +227,15 @@ fn Fund.commitments_with(self, row: Commitment) -> List<Commitment> {
 }
 
 fn accounts_of(commitments: [Commitment], payments: [Payment]) -> List<Account> {
+  claim result.sum(it => it.owed()) == still_owed(commitments, payments)
+
   var paid = Map<(Str, Item), Int>()
-  for it in payments {
+  for at, it in payments {
+    invariant every row in commitments {
+      (paid.get((row.contract[..], row.item())) else 0)
+        == payments[..at].sum(done => if row.is_paid_by(done) { done.amount } else { 0 })
+    }
+
     if it.contract is some(contract) {
       paid.get_or_insert((contract[..], it.item()), 0) += it.amount
     }

@@ -45,6 +45,10 @@ pub fn Plan.of(backlog: Backlog, choice: Choice) -> Plan {
   claim rules.costs_each_job_once(backlog, result.picks, result.charges)
   claim rules.costs_each_scaffold_once(backlog, result.picks, result.charges)
   claim if backlog.is_consistent() { rules.picks_every_danger(backlog, result.picks) }
+  claim every job in choice.jobs {
+    any pick in result.picks { pick.job == job and pick.is_funded }
+  }
+
   claim if backlog.is_consistent() { rules.reaches_each_job(backlog, result.picks) }
   claim if backlog.is_consistent() { rules.keeps_gifts_to_their_purpose(backlog, result) }
   claim if backlog.is_consistent() { rules.accounts_for_the_money(backlog, result) }
@@ -191,6 +195,10 @@ fn scaffolds_used(picks: [Pick]) -> Set<Size> {
 
 fn picks_for(backlog: Backlog, choice: Choice) -> List<Pick> {
   claim are_funded_first(result)
+  claim every job in choice.jobs {
+    any pick in result { pick.job == job }
+  }
+
   claim every pick in result {
     pick.is_funded == choice.jobs.has(pick.job)
       and (pick.is_funded or backlog.urgent_safety.has(pick.job))

@@ -46,6 +46,7 @@ pub fn propose(backlog: Backlog, appeal_effort: Int = max_appeal_effort) -> Prop
 fn unaudited(backlog: Backlog, appeal_effort: Int) -> Proposal {
   proved require backlog.is_consistent()
   claim rules.hold(backlog, result.plan)
+  claim rules.funds_settled_repairs(backlog, result.plan.picks)
   claim (result.appeal is not none) == (result.plan.shortfall() > 0)
 
   // The sum is what the gifts leave unpaid, less the unrestricted money, and is never nothing.
@@ -90,6 +91,10 @@ fn holding_back(
     rules.hold(backlog, result.plan)
   }
 
+  claim if backlog.is_consistent() and rules.funds_settled_repairs(backlog, (old plan).picks) {
+    rules.funds_settled_repairs(backlog, result.plan.picks)
+  }
+
   claim (result.appeal is not none) == (result.plan.shortfall() > 0)
   claim if result.appeal is some(it) { it.sum == appeal.sum }
 
@@ -112,6 +117,10 @@ fn holding_back(
 
 // Chooses the other work again. What was chosen before gets the first turn, so that little changes.
 fn with_other_work(backlog: Backlog, core: Draft, ranked: [Offer], before: Choice) -> Plan {
+  claim every job in core.choice.jobs {
+    any pick in result.picks { pick.job == job and pick.is_funded }
+  }
+
   order = ranked
     .filter(offer => offer.tier != :urgent_safety or offer.scaffold is none)  // Those were settled.
     .sorted_by(offer => (Int(offer.tier), not offer.is_part_of(before)))
@@ -135,6 +144,10 @@ pub fn the_sum_clears_the_shortfall(backlog: Backlog, richer: Backlog, effort: I
 
 fn best_from(backlog: Backlog, start: Draft, ranked: [Offer], effort_limit: Int) -> Plan {
   claim if backlog.is_consistent() { rules.hold(backlog, result) }
+  claim every job in start.choice.jobs {
+    any pick in result.picks { pick.job == job and pick.is_funded }
+  }
+
   claim if every job in backlog.urgent_safety { start.choice.jobs.has(job) } {
     every charge in result.charges { charge.stage != :shortfall }
   }

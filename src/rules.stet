@@ -14,6 +14,23 @@ pub spec fn is_danger(backlog: Backlog, at: Size) -> Bool {
   backlog.jobs.get(at) is some(job) and job.finding.is_danger()
 }
 
+pub spec fn funds_settled_repairs(backlog: Backlog, picks: [Pick]) -> Bool {
+  every at: Size {
+    if is_settled(backlog, at) {
+      any pick in picks { pick.job == at and pick.is_funded }
+    }
+  }
+}
+
+// It's a repair under contract that's from the ground, or has a scaffold under contract.
+pub spec fn is_settled(backlog: Backlog, at: Size) -> Bool {
+  job = backlog.jobs.get(at) else return false
+  job.contract is not none
+    and (job.finding.scaffolds.is_empty() or any way in job.ways_up {
+      backlog.scaffolds.get(way) is some(it) and it.contract is not none
+    })
+}
+
 // No job is picked twice, and each is done from a scaffold that reaches it, if it needs one.
 pub spec fn reaches_each_job(backlog: Backlog, picks: [Pick]) -> Bool {
   every pick in picks {
