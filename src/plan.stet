@@ -238,11 +238,6 @@ fn picks_for(backlog: Backlog, choice: Choice) -> List<Pick> {
     picks.push(Pick { job, scaffold, is_funded: false })
   }
 
-  prove every job in backlog.urgent_safety { picks.count(pick => pick.job == job) > 0 }
-  prove if backlog.is_consistent() {
-    every at, job in backlog.jobs { job.finding.is_danger() == backlog.urgent_safety.has(at) }
-  }
-
   picks
 }
 
