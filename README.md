@@ -13,6 +13,7 @@ Build it with `stet release -o out/scaffold`. Then, from this folder:
     out/scaffold backlog              # list the open defects
     out/scaffold show louvres         # print one defect's history
     out/scaffold funds                # list the money in each fund
+    out/scaffold contracts            # list the contracts, and what's owed on them
     out/scaffold close crypt-drain --reason "Cleared by the vergers"
     out/scaffold reopen crypt-drain
 
@@ -44,22 +45,64 @@ Dates are written as 2026-05-31, and amounts in pounds. A row is known by its co
 | Scaffolds | **scaffold**, description, cost |
 | Survey | **survey**, date, **defect**, description, priority, safety, cost, scaffolds, purposes |
 | Money | **reference**, date, **fund**, amount, purpose |
-| Work | **reference**, date, **defect**, **scaffold**, **fund**, amount |
+| Contracts | **contract**, date, **defect**, **scaffold**, **fund**, amount |
+| Work | **reference**, date, **defect**, **scaffold**, **fund**, amount, and optionally contract |
 
 - **Survey.** Give a defect the same name in every survey. `priority` is urgent, soon or routine,
   `safety` is yes or no, and `cost` is for the repair alone. `scaffolds` lists each one that could
   reach it, as in `hoist;north-tower`, and is blank for work from the ground. `purposes` lists the
   kinds of gift that may pay for it, as in `glass;south aisle`.
 - **Money.** A fund with a `purpose` is a restricted gift. Leave it blank for unrestricted money.
-- **Work.** A row with `scaffold` blank pays for the repair, and closes the defect. So does a
-  deposit, so `reopen` the defect after one. Correcting that row then leaves it open. Enter a
-  scaffold's bill once, on a row of its own, against a defect that it was put up for, ideally the
-  one that will be finished last. To split a bill, give each fund a row.
+- **Contracts.** Each row promises a fund's money for one item: the scaffold or, if that's blank, the
+  defect's repair. A sheet with a `reference` column is work, and one with `contract` and no
+  `reference` is contracts, so take care over those two headings.
+- **Work.** A row with `scaffold` and `contract` blank pays for the repair, and closes the defect.
+  So record a deposit under a contract. If you `reopen` a defect, correcting its payment leaves it
+  open. Enter a scaffold's bill once, on a row of its own, against a defect that it was put up for,
+  ideally the one that will be finished last. To split a bill, give each fund a row.
 
 Adding a row again changes nothing. To correct one, or to give a scaffold a new price, add it with
-`--replace`. Replacing an amount with 0 withdraws a gift or a payment, and it takes `--replace`
-to bring that row back. One bad row stops the whole run. The exit code is 1 for a refusal, 2 for a
-bad command line or file, and 3 if output was lost. With 3, any change has still been saved.
+`--replace`. Replacing an amount with 0 withdraws a gift, a payment or a contract's row, and it
+takes `--replace` to bring that row back. One bad row stops the whole run. The exit code is 1 for a
+refusal, 2 for a bad command line or file, and 3 if output was lost. With 3, any change has still
+been saved.
+
+## Work that's under contract
+
+**Signing.** A contract is live from its first row until it's finished. A row is checked like a
+payment, but closes nothing. A new or restored row needs an open defect and can't join a finished
+contract, and only one live contract can cover an item. A withdrawn row covers nothing. A shortfall
+doesn't stop a contract being recorded.
+
+**Paying.** A work row that names a contract is a stage payment. That contract, live or not, has to
+cover its item from its fund. It never closes a defect, and never counts as "Already paid". A
+contract's row owes its amount less its stage payments, and never less than £0. What's owed counts as
+spent in every check for an overdraft, and `contracts` and `funds` show it.
+
+**Finishing.** `scaffold finish c1 --date 2026-09-30` closes each open defect whose repair c1 covers,
+unless it was last found after that date. The date is today by default, and can't be in the future or
+before any of the contract's rows. What's still owed, such as a retention, stays owed until it's paid
+or corrected.
+
+**Planning.** A fund's Available leaves out what it owes. An item under a live contract costs £0 in
+any year's plan, with the contract as its payer. Full prices still decide worth, cheapest scaffolds,
+and the figures for sharing and coming back.
+
+- A scaffold under contract is up for any job, even after its own defect is closed. So **a contract
+  is the way to keep a scaffold up.** Give it one of its own, and finish that when it comes down.
+- A repair under contract is always funded if it's from the ground, or a scaffold under live contract
+  reaches it. It's then done from the first of those that it lists. Otherwise it needs a scaffold
+  like any job, so it can be put off or be a shortfall.
+
+This has limits:
+
+- **A contract is taken as its item's whole price.** If it's for only part of a repair, or the price
+  has risen since, the plan asks for nothing more, and may miss a shortfall. Correct the row, or add
+  one from another fund.
+- **It counts until you finish it,** even if its scaffold has come down, or its defect was closed and
+  has been found again.
+- **A deposit that's already in the book stays a plain payment.** To put it under a contract, withdraw
+  it, add the contract, and then bring it back by `--replace` with its `contract` filled in.
 
 ## A scaffold's bill that follows the repair
 
@@ -73,14 +116,15 @@ can't tell what a scaffold served, so this rule has limits:
 
 - **Within the 365 days, a bill is accepted** even if the scaffold went up for something else. After
   them it's refused, even if it really is the last bill for that repair.
-- **Each payment for a repair is a closure,** so a late one starts the 365 days again.
+- **Each payment for a repair is a closure,** unless it's a stage payment, so a late one starts the
+  365 days again. Finishing a contract is a closure too, of the defects that it closes.
 - **It goes by the book as it stands when the row is entered,** so put a repair's row above any later
   bills. A correction is checked like a new row. A payment that's already in the book stays: adding
   it again changes nothing, and it can be withdrawn.
 
 ## A scaffold that's already paid for
 
-A payment for a scaffold counts toward that scaffold in a plan if both of these hold:
+A payment for a scaffold, other than a stage payment, counts toward it in a plan if both of these hold:
 
 - It's dated no earlier than the year before the plan's.
 - The defect that it's entered against was open on that day, and has stayed open ever since.
@@ -95,9 +139,9 @@ The book can't tell when a scaffold comes down, so this rule has limits:
 - **A scaffold that has come down can still count.** If its defect stays open, that year's plan and
   the next take it as paid for, and may be too low or miss a shortfall.
 - **A scaffold that's still up can be costed again.** Its payment stops counting when its defect is
-  repaired or closed, even if other jobs still need it. You can move the payment to one of those
-  with `--replace`. It also stops in the second year after its date, so one from December 2026
-  doesn't count in the plan for 2028.
+  repaired or closed, even if other jobs still need it. It also stops in the second year after its
+  date, so one from December 2026 doesn't count in the plan for 2028. To keep a scaffold up, record a
+  contract for it.
 - **It goes by the dates in the book,** in whatever order they were entered. A closure ends a payment
   even if a later survey finds the defect again, and a bill that's dated while its defect was closed
   never counts. A closure that's taken back, by `reopen` or by withdrawing the repair's payment, is
@@ -144,6 +188,8 @@ shortfall's own table shows only the money that's held for its rows.
 - **The sum supposes that what's already paid for a scaffold still counts.** If that payment is
   entered against other work, it stops counting when that work is recorded, as above.
 
+That work doesn't wait. To keep its scaffold up for the danger, put the scaffold under a contract.
+
 ## How it chooses
 
 It aims to fund as many urgent safety jobs as it can, then as many other urgent ones, and then the
@@ -156,6 +202,7 @@ them, 2 in 100 with 12, and 4 in 100 with 25. The jobs that it misses are still 
 A plan takes up to about 15 seconds for 2,000 defects. For 10,000 it takes from a few seconds to a
 minute, and far longer if many gifts share a few scaffolds. Looking for the sum to appeal for adds up
 to about a second. If other work has to make way for it, a large plan takes up to half as long again.
+Adding 10,000 contract rows and a stage payment on each takes about 10 seconds.
 
 ## How far it's checked
 
@@ -163,17 +210,22 @@ A proof says that an answer is right, and not that there is one. That the progra
 refuse a fair request, is only tested.
 
 **Proved of the book**
-- Only a finding, a payment for a repair or a closure can close a defect, and each changes no defect
-  but its own. So one that a survey leaves out stays as it was. Without `--replace`, a finding never
-  closes its own defect. Correcting a payment never brings back a closure that was taken back,
-  unless that payment had been withdrawn.
-- No fund is ever overdrawn, and a fund's purpose never changes.
+- Only a finding, a payment for a repair, a closure or finishing a contract can close a defect, and
+  each changes no defect but its own. So one that a survey leaves out stays as it was. Without
+  `--replace`, a finding never closes its own defect. Correcting a payment never brings back a closure
+  that was taken back, unless that payment had been withdrawn or was a stage payment.
+- No contract's row or stage payment closes a defect. Finishing a contract closes just the defects
+  whose repairs it covers, and that haven't been found since. No contract is finished twice.
+- No fund is ever overdrawn, and each always has all that it owes. A fund's purpose never changes.
+- A contract only takes on an item if it's live, the defect is open, and no live contract covers that
+  item. A stage payment is only recorded if its contract covers its item from its fund.
 - A payment from a gift is only recorded if the finding that was the latest on the day of the work
   lists the gift's purpose. If it's for a scaffold, that finding lists the scaffold, and no cheaper
-  one. And the defect was open that day, or had been closed in the 365 days before.
-- A row that's already in the book changes nothing, and a corrected receipt or payment isn't
-  counted beside the old one. Recording one loses no other from its fund, and recording a finding
-  loses nothing else of that defect's history.
+  one. And the defect was open that day, or had been closed in the 365 days before. The same goes for
+  a contract's row.
+- A row that's already in the book changes nothing, and a corrected receipt, payment or contract's
+  row isn't counted beside the old one. Recording one loses no other from its fund, and recording a
+  finding loses nothing else of that defect's history.
 - What's already paid for a scaffold is the sum of just the payments that count, by the rule above.
 - Adopting a plan leaves each open defect with one decision for that year. The count of deferrals
   follows from those decisions by the rule in NOTES.md.
@@ -184,16 +236,21 @@ refuse a fair request, is only tested.
 **Proved of what the planner is given**
 - It has each open defect once, and no closed one. Each has its latest finding, that finding's
   scaffolds and gifts, its count of deferrals, and its estimate plus its yearly rise for each year.
-- It has each fund's purpose and balance, and each scaffold's price and sum already paid.
+- It has each fund's purpose and its balance less what it owes, and each scaffold's price and sum
+  already paid.
+- An item is marked as under contract just if a live contract covers it. If a repair is, and so are
+  some of its scaffolds, it's given only the first of those that it lists.
 
 **Proved of every plan,** whatever work the search chooses, and without the audit's help. These rules
 are spelled out in src/rules.stet.
 - Each scaffold that's used is costed exactly once, at its price less what's already paid, or £0.
   No other is costed. Each job is costed once, at its price, and done from a scaffold that reaches it.
+  A scaffold or a repair that's under a live contract is costed at £0.
 - A gift pays only for a job of its purpose, or for that job's cheapest scaffold if it's done from it.
-- No fund gives more than it has, and every penny of a cost is either given or counted as unpaid.
+- No fund gives more than it has free, and every penny of a cost is either given or counted as unpaid.
 - Each urgent safety job is funded or a shortfall. While a shortfall is unpaid, every fund that may
   pay it gives all that it has to urgent safety work.
+- A repair under contract is funded if it's from the ground, or a scaffold under contract reaches it.
 - If a shortfall leaves anything unpaid, the plan's text begins with `SHORTFALL` and the sum.
 - With that sum or more added as unrestricted money, the plan has no shortfall. The proof supposes
   that the planner is given the same jobs, scaffolds and gifts as before, which is tested.
@@ -215,6 +272,10 @@ these, which aren't proved of the search:
   and the "Already paid for" lines. Each scaffold's printed cost is compared with a model, on drawn
   histories of findings, closures and bills.
 - The last step of every command, which replaces control characters and writes the text out.
+- What `contracts`, `funds` and `finish` print, and which dates `finish` refuses. That a second
+  fund's row for an item needs an open defect and a live contract too.
+- That a scaffold under contract is up for other jobs, and that full prices still decide worth and the
+  figures for sharing. The comparisons with a model, below, include books with contracts.
 - That a late bill for a scaffold is refused only as described, and after any other reason.
 - That a new payment for a repair closes its defect, and that withdrawing it takes that back.
 - The exact figure for an assumed rate of worsening, and which of two equally cheap scaffolds counts
