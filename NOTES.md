@@ -1,7 +1,7 @@
 # Notes
 
 ## Open questions about the spec
-None.
+- Should the committee be able to leave out an urgent safety job? The ticket for `plan --without` makes no exception for one, but the spec says that it's always funded or shown first as a shortfall (rule 4). So that request is refused, even if the job would be a shortfall anyway. Allowing it needs a new rule for how such a job is shown, and whether money is held for it.
 
 ## Rules that must always hold
 1. A defect stays open until someone closes it, records its repair or finishes its contract, even if a new survey leaves it out.
@@ -19,6 +19,8 @@ None.
 13. Money that's owed on a contract is never spent on anything else, or offered by a plan.
 14. No plan charges for an item that a live contract covers.
 15. No contract row or stage payment ever closes a defect.
+16. A plan never funds a job that it was asked to leave out.
+17. Leaving a job out never closes its defect, or drops it from the printed plan.
 
 ## Other rules
 - Names ignore case and spacing, and are shown in lower case.
@@ -54,3 +56,6 @@ None.
 - A job whose repair isn't under contract is done from its cheapest scaffold that's up, whether that's under contract or not. A danger that waits is never costed with a new scaffold if one under contract reaches it.
 - A scaffold under contract has a row in a plan only if a funded job or a waiting danger uses it.
 - A repair under contract brings its gifts to its cheapest scaffold like any job, but only if it's done from it.
+- With `--without`, the sum to appeal for and the gifts that are held are worked out from the other jobs. So rules 9, 10 and 12 are about planning again with the same jobs left out.
+- A job that's left out still counts among those that share its cheapest scaffold, for their worth, and a payment for a scaffold that's entered against it still counts.
+- A job can be left out if only its scaffold is under contract. An urgent safety repair that's under contract is refused for its contract. If several names would be refused, the message is about the first that was given.
