@@ -56,6 +56,8 @@ pub data Backlog {
   scaffolds: List<Access>,
   pots: List<Pot>,
   urgent_safety: List<Size>,
+  // These are put off on request. They aren't among `jobs`, so no plan can choose them.
+  left_out: List<Job> = [],
 }
 
 pub fn Backlog.of(book: Book, year: Year) -> Backlog {
@@ -246,6 +248,22 @@ pub spec fn are_dangers(dangers: [Size], jobs: [Job]) -> Bool {
   (every at in dangers { at < jobs.size }) and every at, job in jobs {
     dangers.count_of(at) == if job.finding.is_danger() { 1 } else { 0 }
   }
+}
+
+// Sets the named jobs aside. Every job keeps the price and worth that it has in the whole backlog.
+pub fn Backlog.without(take self, names: Set<Text>) -> Backlog {
+  if names.is_empty() { return self }
+  named = @jobs.filter(job => names.has(job.name))
+  for name in names {
+    job = named.first_where(it => it.name == name) else fail Refusal.no_open_defect(name)
+    if job.contract is some(contract) { fail Refusal.cant_leave_out_contract(name, contract) }
+    if job.is_urgent_safety() { fail Refusal.cant_leave_out_danger(name) }
+  }
+
+  @left_out.append(named)
+  @jobs.retain(job => not names.has(job.name))
+  @urgent_safety = urgent_safety_among(@jobs)
+  self
 }
 
 // The same backlog, as if there were no unrestricted funds.

@@ -2,7 +2,7 @@ import ./book { Scaffold }
 import ./defect { Closure }
 import ./fund { Commitment, Payment, Receipt }
 import ./offers { worth }
-import ./samples { day, found }
+import ./samples { backlog_of, day, found }
 
 fn sample_book() -> Book {
   var book = Book.new()
@@ -79,4 +79,28 @@ test "a year before the latest finding, or one whose prices are out of range, is
   expect Backlog.of(book, 2020) fails :year_is_past("window", _)
   _ = book.add_finding("spire", found("2021-05-01", money.max_pence), false)
   expect Backlog.of(book, 2022) fails :too_costly("spire", 2022)
+}
+
+const tower_jobs: List<Str> = [
+  "louvres,soon,no,30,tower,", "pinnacle,urgent,yes,50,tower,", "leak,urgent,no,10,tower,",
+  "rail,soon,yes,10,tower,",
+]
+
+test "jobs that are left out are set aside, and the others keep their price and worth" {
+  whole = backlog_of(tower_jobs, [])
+  [louvres, pinnacle, leak, rail] = whole.jobs else panic("there are four")
+  rest = whole.without(Set.of(["rail", "louvres"]))
+  expect rest.jobs == [pinnacle, leak] and rest.left_out == [louvres, rail]
+  expect rest.urgent_safety == [0]
+  expect whole.without(Set()) == whole
+}
+
+test "only an open defect can be left out, and not if it's a danger or under contract" {
+  var backlog = backlog_of(tower_jobs, [])
+  expect backlog.without(Set.of(["leak", "spire", "pinnacle"])) fails :no_open_defect("spire")
+  expect backlog.without(Set.of(["leak", "pinnacle"])) fails :cant_leave_out_danger("pinnacle")
+
+  (at, name) = each((0, "louvres"), (1, "pinnacle"))
+  backlog.jobs[at].contract = "c1"
+  expect backlog.without(Set.of([name])) fails :cant_leave_out_contract(_, "c1")
 }

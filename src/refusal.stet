@@ -27,6 +27,9 @@ pub type Refusal =
   | year_is_past(name: Text, date: Date)
   | too_costly(name: Text, year: Int)
   | purpose_is_fixed(fund: Text, purpose: Text?)
+  | no_open_defect(Text)
+  | cant_leave_out_contract(name: Text, contract: Text)
+  | cant_leave_out_danger(Text)
 
 pub fn Refusal.message(self) -> Text {
   match self {
@@ -59,5 +62,10 @@ pub fn Refusal.message(self) -> Text {
     :too_costly(name, year) => "{name} would cost over a billion pounds in {year}"
     :purpose_is_fixed(fund, purpose) =>
       "{fund} is for {purpose else "any work"}, and that can't change; use another fund"
+    :no_open_defect(name) => "no open defect is called {name}"
+    :cant_leave_out_contract(name, contract) =>
+      "{name} can't be left out, since contract {contract} covers its repair"
+    :cant_leave_out_danger(name) =>
+      "{name} can't be left out, since urgent safety work is always funded or shown as a shortfall"
   }
 }
