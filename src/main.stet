@@ -42,7 +42,8 @@ data Add {
 }
 
 data Planning {
-  adopt: Bool,  // remember what this plan puts off
+  adopt: Bool,          // remember what this plan puts off
+  without: List<Text>,  // put this job off, and plan from the others
 }
 
 data Close {
@@ -58,7 +59,7 @@ type Reason = Text where not it.is_blank(), "can't be blank"
 
 Options is cli.Cli { book as "--book FILE", command as "COMMAND" }
 Add is cli.Cli
-Planning is cli.Cli
+Planning is cli.Cli { without as "--without DEFECT" }
 Close is cli.Cli
 Finish is cli.Cli
 
@@ -81,10 +82,10 @@ fn run(command: Command, path: Path) -> Text {
     }
     :plan(year, planning) if planning.adopt => {
       if year > today.year + 1 { fail Refusal.too_early_to_adopt(year) }
-      storage.update(path, (edit book) => adopt(edit book, year))
+      storage.update(path, (edit book) => adopt(edit book, year, planning.left_out()))
     }
-    :plan(year, _) => {
-      backlog = Backlog.of(storage.load(path), year)
+    :plan(year, planning) => {
+      backlog = Backlog.of(storage.load(path), year).without(planning.left_out())
       report.of(backlog, planner.propose(backlog))
     }
     :backlog => listings.backlog(storage.load(path), today.year)
@@ -118,8 +119,10 @@ fn run(command: Command, path: Path) -> Text {
   }
 }
 
-fn adopt(edit book: Book, year: Year) -> Text {
-  backlog = Backlog.of(book, year)
+fn Planning.left_out(self) -> Set<Text> { Set.of(@without.map(name => to_name(name))) }
+
+fn adopt(edit book: Book, year: Year, left_out: Set<Text>) -> Text {
+  backlog = Backlog.of(book, year).without(left_out)
   proposal = planner.propose(backlog)
   book.adopt(year, Set.of(proposal.plan.funded_jobs().map(job => backlog.jobs[job].name)))
   report.of(backlog, proposal) + "\nAdopted as the plan for {year}.\n"

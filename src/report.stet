@@ -95,12 +95,18 @@ fn Report.already_paid(self, at: Size) -> Text {
   "  Already paid for {scaffold.name}: {pounds(scaffold.paid)}.\n"
 }
 
-// Lists all that isn't funded, with the dearest to put off first.
-fn Report.deferrals(self) -> Text {
+// Returns all that isn't funded, with the dearest to put off first.
+fn Report.put_off(self) -> List<Job> {
   funded = Set.of(@plan.funded_jobs())
   var jobs = positions(@backlog.jobs).filter(at => not funded.has(at)).map(at => @backlog.jobs[at])
-  if jobs.is_empty() { return "Nothing is put off.\n\n" }
+  jobs.extend(@backlog.left_out)
   jobs.sort_by(job => (job.finding.gravity(), -job.trend.yearly, job.name[..]))
+  jobs
+}
+
+fn Report.deferrals(self) -> Text {
+  jobs = @put_off()
+  if jobs.is_empty() { return "Nothing is put off.\n\n" }
 
   var rows: List<List<Text>> = [
     ["Defect", "Priority", "Put off before", "Repair now", "Each further year", "Description"],
@@ -120,7 +126,13 @@ fn Report.deferrals(self) -> Text {
     + "{pounds(jobs.sum(job => job.trend.yearly))} more for each further year\n"
     + indented(rows, [:left, :left, :right, :right, :right])
     + indent(trend.legend(jobs.map(job => job.trend)) + @missed_scaffolds(jobs))
+    + @left_out_on_request()
     + "\n"
+}
+
+fn Report.left_out_on_request(self) -> Text {
+  if @backlog.left_out.is_empty() { return "" }
+  "  Left out on request: {@backlog.left_out.map(job => job.name).sorted().join(", ")}.\n"
 }
 
 // Jobs that could have shared this year's scaffolding will need their own. That's counted once for
