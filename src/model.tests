@@ -434,8 +434,8 @@ test "the shortfall is enough to fund all the urgent safety work" {
 // What the top of a printed plan says. With no shortfall, the sums are 0.
 data Printed { sum: Int, table_total: Int, named: List<Text> }
 
-fn printed_for(book: Book) -> Printed {
-  backlog = Backlog.of(book, 2026)
+fn printed_for(book: Book, left_out: [Text] = []) -> Printed {
+  backlog = Backlog.of(book, 2026).without(Set.of(left_out))
   text = report.of(backlog, propose(backlog))
   [heading, ..] = text.cut_text("Work for 2026").0.lines()
     else return Printed { sum: 0, table_total: 0, named: [] }
@@ -828,6 +828,84 @@ test "no job is put off that what's Left could pay for" (seed: u64) {
     if not job.is_reached_by(proposal.plan.scaffolds_up()) or is_dangerous(job.finding) { continue }
     expect findings_of(book)[at].cost > job.gifts.sum(gift => unspent[gift].left)
   }
+}
+
+// About a third of the jobs that the committee may leave out.
+fn drawn_request(book: Book, seed: u64) -> List<Text> {
+  var rng = random.new(~seed)
+  lesser_jobs(book).filter(name => not is_signed(book, name) and rng.below(3) == 0)
+}
+
+test "a job that's left out is printed once, as put off, and no other is lost" (seed: u64) {
+  book = gifted_world(seed, each(6, 20), past: each(Past.all))
+  left_out = drawn_request(book, seed)
+  backlog = Backlog.of(book, 2026).without(Set.of(left_out))
+  printed = report.of(backlog, propose(backlog))
+  (above, below) = printed.cut_text("Put off:")
+  put_off = (below else "").cut_text("\n\n").0
+  for name, defect in book.defects {
+    row = "\n  {name} "
+    expect (above.contains(row) or put_off.contains(row)) == defect.is_open()
+    if left_out.has(name) { expect printed.count(row) == 1 and put_off.contains(row) }
+  }
+
+  note = "\n  Left out on request: {left_out.sorted().join(", ")}."
+  expect if left_out.is_empty() {
+    not printed.contains("Left out")
+  } else {
+    put_off.ends_with(note)
+  }
+}
+
+test "with jobs left out, the sum is the least that the others need" {
+  past = each(Past.all)
+  var raised = 0
+  for seed in 0..300 {
+    book = needy_world(u64(seed), 6, 3, past)
+    left_out = drawn_request(book, u64(seed))
+    Printed { sum, named, .. } = printed_for(book, left_out)
+    expect sum == least_sum(book, lesser_jobs(book).filter(name => not left_out.has(name)))
+    expect not named.any(name => left_out.has(name))
+    if sum > 0 {
+      expect printed_for(with_more(book, sum - 1), left_out).sum == 1
+    }
+
+    if sum > least_sum(book, lesser_jobs(book)) { raised += 1 }
+  }
+
+  expect raised >= 5
+}
+
+test "that sum is enough, whether or not the next plan leaves the same jobs out" (seed: u64) {
+  book = needy_world(seed, each(6, 20), 8, past: each(Past.all))
+  left_out = drawn_request(book, seed)
+  Printed { sum, table_total, .. } = printed_for(book, left_out)
+  richer = with_more(book, sum)
+  expect sum <= table_total
+  expect printed_for(richer, left_out).sum == 0 and printed_for(richer).sum == 0
+}
+
+test "with jobs left out, the search nearly always finds the best plan of the others" {
+  past = each(Past.all)
+  var worlds = 0, matched = 0
+  for seed in 0..300 {
+    book = small_world(u64(seed), past)
+    left_out = drawn_request(book, u64(seed))
+    if left_out.is_empty() { continue }
+    (jobs, whole) = (findings_of(book), Backlog.of(book, 2026))
+    allowed = every_plan(book, jobs)
+      .filter(work => not work.any(((at, _)) => left_out.has(whole.jobs[at].name)))
+    best = allowed.map(work => rating(whole, work)).max() else panic("doing nothing is a plan")
+    if best.0 < jobs.count(job => is_dangerous(job)) { continue }
+
+    rest = whole.without(Set.of(left_out))
+    chosen = rating(rest, work_of(rest, propose(rest).plan))
+    expect chosen.0 == best.0 and chosen <= best
+    worlds += 1
+    if chosen == best { matched += 1 }
+  }
+
+  expect worlds > 100 and matched * 100 >= worlds * 95
 }
 
 // Only the weight of each job is taken from the planner.

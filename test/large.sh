@@ -37,6 +37,13 @@ test "$("$PROGRAM" backlog | grep -c '^d[0-9]')" = 10000
 "$PROGRAM" show d9999 > /dev/null
 "$PROGRAM" funds > /dev/null
 
+# Leave out every job that can be, which is all but the 135 urgent safety ones.
+requests=$(awk 'BEGIN { for (d = 0; d < 10000; d++) if (d % 74 != 37) print "--without d" d }')
+"$PROGRAM" plan 2027 $requests > plan
+grep -q '^Put off: 9,865 jobs' plan
+test "$(grep -c '^  d[0-9]' plan)" = 10000
+test "$(grep '^  Left out on request: d0, d1, d10, ' plan | tr -cd , | wc -c)" = 9864
+
 # With most of the budget withdrawn, there's a shortfall that other jobs' gifts can lower.
 heading=reference,date,fund,amount,purpose
 printf '%s\n' $heading budget,2026-01-01,general,400000, > money.csv
