@@ -58,4 +58,4 @@
 - A repair under contract brings its gifts to its cheapest scaffold like any job, but only if it's done from it.
 - With `--without`, the sum to appeal for and the gifts that are held are worked out from the other jobs. So rules 9, 10 and 12 are about planning again with the same jobs left out.
 - A job that's left out still counts among those that share its cheapest scaffold, for their worth, and a payment for a scaffold that's entered against it still counts.
-- A job can be left out if only its scaffold is under contract. An urgent safety repair that's under contract is refused for its contract. If several names would be refused, the message is about the first that was given.
+- A job can be left out if only its scaffold is under contract. If a request has several faults, the message gives one: a name that isn't an open defect's, then a repair under contract, then an urgent safety job.

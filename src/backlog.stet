@@ -89,7 +89,7 @@ pub fn Backlog.of(book: Book, year: Year) -> Backlog {
     result.year == year and result.has_scaffolds_of(book) and result.has_money_of(book)
   }
 
-  claim if succeeds { result.is_consistent() }
+  claim if succeeds { result.is_consistent() and result.left_out.is_empty() }
 
   scaffolds = book.scaffolds.map((name, it) => Access {
     name,
@@ -252,12 +252,52 @@ pub spec fn are_dangers(dangers: [Size], jobs: [Job]) -> Bool {
 
 // Sets the named jobs aside. Every job keeps the price and worth that it has in the whole backlog.
 pub fn Backlog.without(take self, names: Set<Text>) -> Backlog {
+  // Just the named jobs move, each as it was, and the money and the scaffolds stay the same.
+  claim if succeeds {
+    result.jobs == (old @jobs).filter(job => not names.has(job.name))
+      and result.left_out == old @left_out + (old @jobs).filter(job => names.has(job.name))
+      and result.year == old @year
+      and result.scaffolds == old @scaffolds
+      and result.pots == old @pots
+  }
+
+  // Every name is a job's, and no request keeps a danger or a contract's repair from the planner.
+  claim if succeeds {
+    every name in names {
+      any job in result.left_out { job.name == name }
+    }
+  }
+
+  claim if succeeds {
+    every job in old @jobs {
+      if job.finding.is_danger() or job.contract is not none { result.jobs.has(job) }
+    }
+  }
+
+  // No other request is refused.
+  claim if fails {
+    any name in names {
+      (every job in old @jobs { job.name != name }) or any job in old @jobs {
+        job.name == name and (job.finding.is_danger() or job.contract is not none)
+      }
+    }
+  }
+
+  claim if succeeds and (old self).is_consistent() { result.is_consistent() }
+
   if names.is_empty() { return self }
   named = @jobs.filter(job => names.has(job.name))
+  known = Set.of(named.map(job => job.name))
   for name in names {
-    job = named.first_where(it => it.name == name) else fail Refusal.no_open_defect(name)
-    if job.contract is some(contract) { fail Refusal.cant_leave_out_contract(name, contract) }
-    if job.is_urgent_safety() { fail Refusal.cant_leave_out_danger(name) }
+    if not known.has(name) { fail Refusal.no_open_defect(name) }
+  }
+
+  for job in named {
+    if job.contract is some(contract) { fail Refusal.cant_leave_out_contract(job.name, contract) }
+  }
+
+  if named.first_where(job => job.is_urgent_safety()) is some(danger) {
+    fail Refusal.cant_leave_out_danger(danger.name)
   }
 
   @left_out.append(named)

@@ -71,6 +71,12 @@ fn run(command: Command, path: Path) -> Text {
       and (proposal.appeal is none or result.starts_with("SHORTFALL"))
   }
 
+  // No job that's left out is among those that the planner chooses from.
+  claim before planner.propose(backlog, _) {
+    command is :plan(_, planning)
+      and every job in backlog.jobs { not planning.left_out().has(job.name) }
+  }
+
   today = time.date(Clock.now())
   match command {
     :add(files, add) => {
@@ -122,6 +128,15 @@ fn run(command: Command, path: Path) -> Text {
 fn Planning.left_out(self) -> Set<Text> { Set.of(@without.map(name => to_name(name))) }
 
 fn adopt(edit book: Book, year: Year, left_out: Set<Text>) -> Text {
+  // A job that's left out stays open, and is recorded as put off.
+  claim if succeeds {
+    every name in left_out {
+      book.defects.get(name) is some(defect)
+        and defect.is_open()
+        and any it in defect.decisions { it.year == year and not it.is_funded }
+    }
+  }
+
   backlog = Backlog.of(book, year).without(left_out)
   proposal = planner.propose(backlog)
   book.adopt(year, Set.of(proposal.plan.funded_jobs().map(job => backlog.jobs[job].name)))

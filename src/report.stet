@@ -97,6 +97,8 @@ fn Report.already_paid(self, at: Size) -> Text {
 
 // Returns all that isn't funded, with the dearest to put off first.
 fn Report.put_off(self) -> List<Job> {
+  claim every job in @backlog.left_out { result.has(job) }
+
   funded = Set.of(@plan.funded_jobs())
   var jobs = positions(@backlog.jobs).filter(at => not funded.has(at)).map(at => @backlog.jobs[at])
   jobs.extend(@backlog.left_out)
