@@ -14,6 +14,7 @@ Build it with `stet release -o out/scaffold`. Then, from this folder:
     out/scaffold show louvres         # print one defect's history
     out/scaffold funds                # list the money in each fund
     out/scaffold contracts            # list the contracts, and what's owed on them
+    out/scaffold plan 2027 --without rose-window
     out/scaffold close crypt-drain --reason "Cleared by the vergers"
     out/scaffold reopen crypt-drain
 
@@ -66,6 +67,29 @@ Adding a row again changes nothing. To correct one, or to give a scaffold a new 
 takes `--replace` to bring that row back. One bad row stops the whole run. The exit code is 1 for a
 refusal, 2 for a bad command line or file, and 3 if output was lost. With 3, any change has still
 been saved.
+
+## Leaving a job out
+
+If a job can't go ahead this year, `scaffold plan 2027 --without rose-window` chooses the plan from
+the other jobs. Give `--without` once for each job. Every job's price and worth stay as they were.
+
+The job isn't funded, and brings no gift to a scaffold. Its defect stays open, and it's listed and
+counted under `Put off` like any other. That section then ends with a line such as:
+
+    Left out on request: louvres, rose-window.
+
+With `--adopt`, it's recorded as put off that year. The request isn't remembered, so the next plan may
+choose the job.
+
+The run is refused, and no plan is printed or adopted, if:
+
+- a name isn't an open defect's;
+- a live contract covers the repair; or
+- **it's an urgent safety job,** since that's always either funded or shown first as a shortfall.
+
+Leaving out a job whose gift would have paid for a danger's scaffold can cause a shortfall, or raise
+it. The sum to appeal for then does without that job, and its gift may go to other work. What's said
+below of that sum supposes that you plan again with the same jobs left out.
 
 ## Work that's under contract
 
@@ -229,13 +253,18 @@ refuse a fair request, is only tested.
 - What's already paid for a scaffold is the sum of just the payments that count, by the rule above.
 - Adopting a plan leaves each open defect with one decision for that year. The count of deferrals
   follows from those decisions by the rule in NOTES.md.
+- A job that's left out of an adopted plan stays open, and is recorded as put off that year.
 - Of two findings on one day, the graver counts, so a defect only loses its safety mark to a later
   finding or a more pressing one.
 - A measured rate of worsening follows the rule in NOTES.md, and an assumed one is at least 5%.
 
 **Proved of what the planner is given**
-- It has each open defect once, and no closed one. Each has its latest finding, that finding's
-  scaffolds and gifts, its count of deferrals, and its estimate plus its yearly rise for each year.
+- It has each open defect once, unless that's left out, and no closed one. Each has its latest finding,
+  that finding's scaffolds and gifts, its count of deferrals, and its estimate plus its yearly rise for
+  each year.
+- It has no job that's left out, so no plan funds one. Leaving jobs out changes no job's figures,
+  and no scaffold or fund.
+- No urgent safety job or repair under live contract is ever left out.
 - It has each fund's purpose and its balance less what it owes, and each scaffold's price and sum
   already paid.
 - An item is marked as under contract just if a live contract covers it. If a repair is, and so are
@@ -267,7 +296,9 @@ these, which aren't proved of the search:
 
 **Only tested**
 - Reading the sheets, and passing each command to the right part of the program. That includes which
-  jobs `--adopt` records as funded.
+  of the planner's jobs `--adopt` records as funded, and that names ignore case and spacing.
+- That a job that's left out is printed. It's proved to be in the list that the `Put off` table is made
+  from. With jobs left out, the plan and the sum are compared with the model on six defects.
 - All that's printed after a plan's first words, including the shortfall's rows, the `Money` table
   and the "Already paid for" lines. Each scaffold's printed cost is compared with a model, on drawn
   histories of findings, closures and bills.
