@@ -1,0 +1,83 @@
+# Reviews
+
+## 2027-01-09, of commit 19ae003
+
+**Tried.** I ran the built program on about 130,000 drawn books of 2 to 40 defects, with contracts,
+part-paid scaffolds and `--without`. None crashed, the money always added up, and the sum to appeal for
+was always enough, and a penny less never was. On 96,000 more, of up to nine defects, the sum matched
+a separate search of every plan. I also tried odd CSV and names, a book that's cut short or reached
+through a link, 40 runs at once, lost output, 2,000 defects with up to 100 gifts (under 10 s), and
+test/large.sh. I found two bugs, both in plans that have a shortfall.
+
+Both use a scaffold, `tower`, at £20,000, and `plan 2026`. Every finding is dated 2026-05-01.
+
+### Bug 1. A danger that the money covers isn't mended, if another danger is short of money
+
+| Defect | Priority | Cost | Scaffolds | Purposes |
+|-|-|-|-|-|
+| parapet | urgent safety | £1,000 | tower | |
+| window | routine | £8,000 | tower | glass |
+| vault | urgent safety | £50,000 | | |
+
+There's £11,000 of unrestricted money, and an £18,000 gift for glass.
+
+- **Right:** mend the parapet and the window. The gift pays for the window and half the tower, and the
+  unrestricted money for the other half and the parapet. The sum for the vault is still £50,000. No
+  money that may pay for the vault goes to lesser work, and `add` accepts those four payments.
+  README.md says "Mending a danger now still comes first", and that a job whose gift is needed to fund
+  a danger isn't other work.
+- **It did:** `Work for 2026: 0 jobs, £0`, with both dangers put off and all £29,000 held. Without
+  the vault, it funds both jobs.
+
+README.md allows that the search now and then misses a danger, so the owner may choose to bear this.
+But here there's no choice among dangers, and it isn't chance. I tried 45 pairs of amounts that cover
+the two jobs, where the gift is under £28,000 and the unrestricted money under £21,000. It left the
+parapet out every time. Among the drawn books, about 2 in 1,000 plans with a shortfall funded fewer
+dangers than they could have.
+
+### Bug 2. Urgent work on a scaffold that's up is put off, while its own gift is shown as Left
+
+| Defect | Priority | Cost | Scaffolds | Purposes |
+|-|-|-|-|-|
+| parapet | urgent safety | £1,000 | tower | |
+| leak | urgent | £8,000 | tower | roof |
+| vault | urgent safety | £50,000 | | |
+
+There's £21,000 of unrestricted money, and an £8,000 gift for the roof.
+
+- **Right:** mend the leak from the gift, while the tower is up for the parapet. The sum is £50,000
+  either way. README.md says that what the sum doesn't need of a gift "still goes to other work", and
+  that no job in reach is left out that what's Left could pay for.
+- **It did:** funded only the parapet, showed the gift as £0 Held and £8,000 Left, and printed `Left in
+  reach of this year's scaffolding: leak. Coming back adds £20,000 for tower.` If the leak needs no
+  scaffold, it's funded.
+
+In nearly every drawn case, what was left of the gift was just the job's price, as when a donor gives
+the estimate.
+
+### For the owner to decide
+
+These follow from the rules as they're written, but each could hurt. I saw each of them happen.
+
+1. **An old contract hides a new danger, and then closes it.** A £5,000 contract mends a pinnacle in
+   2025, and stays live for its retention. In October 2026 the pinnacle is found again, as urgent
+   safety work of £90,000. `plan 2027` shows it as funded for £0, with no shortfall or warning. Then
+   `finish c1`, with no date, prints `Closed: pinnacle`, and it's in no later plan.
+2. **So does a late bill, with no contract.** A £250 retention for the 2025 repair, dated November
+   2026, closes that same new danger. The only sign is `Closed: pinnacle`.
+3. **A wrong heading changes what a deposit means.** Under `contract no` in place of `contract`, a
+   £1,000 deposit closes an urgent safety defect, and the contract still owes its whole £10,000. Under
+   `invoice` in place of `reference`, `add --replace` cuts that contract to £1,000 and records no payment.
+4. **A contract's bill with `contract` left blank counts twice.** £10,000 is spent, and is still owed.
+   Nothing warns of it, and the next plan showed a £5,000 shortfall that wasn't real.
+5. **A scaffold that has come down still counts as paid for.** A tower that was paid for in February
+   2026, against a gutter that's still open, costs £0 in the plan for 2027. That hid a shortfall.
+6. **A gift can be barred from paying what it owes.** It's under contract for a window's tower. A later
+   survey adds a cheaper hoist, and the tower's stage payment is then refused.
+7. **Leaving out a job can give away a danger's scaffold.** With `--without window`, the £28,000 gift
+   that would have put up the parapet's tower goes to a routine porch. The plan asks for £20,000, and
+   doesn't say that the request caused it.
+8. **An urgent safety job can't be left out,** though the ticket makes no exception. That's the open
+   question in NOTES.md.
+9. **Two findings on one day can lose a safety mark.** "Soon, safety" and "urgent, not safety" count as
+   urgent and not safety, so the job can be put off with no shortfall.
