@@ -230,8 +230,9 @@ Adding 10,000 contract rows and a stage payment on each takes about 10 seconds.
 
 ## How far it's checked
 
-A proof says that an answer is right, and not that there is one. That the program doesn't crash, or
-refuse a fair request, is only tested.
+The proofs say that the book and each plan keep the rules below. They don't say that a plan funds all
+that it could, even of the urgent safety work, and REVIEWS.md has two cases where it doesn't. That the
+program doesn't crash, or refuse a fair request, is only tested.
 
 **Proved of the book**
 - Only a finding, a payment for a repair, a closure or finishing a contract can close a defect, and
@@ -239,7 +240,8 @@ refuse a fair request, is only tested.
   `--replace`, a finding never closes its own defect. Correcting a payment never brings back a closure
   that was taken back, unless that payment had been withdrawn or was a stage payment.
 - No contract's row or stage payment closes a defect. Finishing a contract closes just the defects
-  whose repairs it covers, and that haven't been found since. No contract is finished twice.
+  whose repairs it covers, except any that was found after the finishing date. No contract is finished
+  twice.
 - No fund is ever overdrawn, and each always has all that it owes. A fund's purpose never changes.
 - A contract only takes on an item if it's live, the defect is open, and no live contract covers that
   item. A stage payment is only recorded if its contract covers its item from its fund.
@@ -253,55 +255,57 @@ refuse a fair request, is only tested.
 - What's already paid for a scaffold is the sum of just the payments that count, by the rule above.
 - Adopting a plan leaves each open defect with one decision for that year. The count of deferrals
   follows from those decisions by the rule in NOTES.md.
-- A job that's left out of an adopted plan stays open, and is recorded as put off that year.
+- With `--adopt`, a job that `--without` names stays open, and is recorded as put off that year.
 - Of two findings on one day, the graver counts, so a defect only loses its safety mark to a later
   finding or a more pressing one.
 - A measured rate of worsening follows the rule in NOTES.md, and an assumed one is at least 5%.
 
 **Proved of what the planner is given**
-- It has each open defect once, unless that's left out, and no closed one. Each has its latest finding,
-  that finding's scaffolds and gifts, its count of deferrals, and its estimate plus its yearly rise for
-  each year.
-- It has no job that's left out, so no plan funds one. Leaving jobs out changes no job's figures,
-  and no scaffold or fund.
-- No urgent safety job or repair under live contract is ever left out.
+- It has each open defect once, except those that `--without` names, and no closed one. Each has its
+  latest finding, that finding's scaffolds and gifts, and its count of deferrals. Its price is its
+  estimate, plus its yearly rise for each year since.
+- So no plan funds a job that `--without` names. That option changes no job's figures, and no scaffold
+  or fund.
+- `--without` is refused for an urgent safety job, or a repair under live contract.
 - It has each fund's purpose and its balance less what it owes, and each scaffold's price and sum
   already paid.
-- An item is marked as under contract just if a live contract covers it. If a repair is, and so are
-  some of its scaffolds, it's given only the first of those that it lists.
+- A repair or a scaffold counts as under contract when a live contract covers it, and only then. If a
+  repair and some of its scaffolds are under contract, it may only use the first of those that it lists.
 
-**Proved of every plan,** whatever work the search chooses, and without the audit's help. These rules
-are spelled out in src/rules.stet.
+**Proved of every plan,** whatever work the search chooses. Most of these rules are spelled out in
+src/rules.stet.
 - Each scaffold that's used is costed exactly once, at its price less what's already paid, or £0.
-  No other is costed. Each job is costed once, at its price, and done from a scaffold that reaches it.
-  A scaffold or a repair that's under a live contract is costed at £0.
+  No other is costed. Each job that's funded or a shortfall is costed once, at its price, with a
+  scaffold that reaches it if it needs one. A scaffold or a repair under a live contract costs £0.
 - A gift pays only for a job of its purpose, or for that job's cheapest scaffold if it's done from it.
 - No fund gives more than it has free, and every penny of a cost is either given or counted as unpaid.
 - Each urgent safety job is funded or a shortfall. While a shortfall is unpaid, every fund that may
   pay it gives all that it has to urgent safety work.
 - A repair under contract is funded if it's from the ground, or a scaffold under contract reaches it.
 - If a shortfall leaves anything unpaid, the plan's text begins with `SHORTFALL` and the sum.
-- With that sum or more added as unrestricted money, the plan has no shortfall. The proof supposes
-  that the planner is given the same jobs, scaffolds and gifts as before, which is tested.
+- With that sum or more added as unrestricted money, planning again shows no shortfall. That the money
+  really covers the work isn't proved, but is checked as below. The proof supposes that adding the
+  money changes no job, scaffold or gift, which is tested.
 
-**Checked on every plan,** by an audit that's proved to pass before the planner returns one. If it
-failed, the program would stop, and print and save nothing. It checks the first four rules again, and
-these, which aren't proved of the search:
+**Checked on every plan,** but not proved. An audit checks each plan before it's shown, and if it
+found a fault, the program would stop, and print and save no plan. It checks the first four rules
+above again, and these:
 - Funded work is paid in full. That includes the plan that's made once the sum has been added.
 - No urgent safety job is left unfunded unless the plan has a `SHORTFALL` line.
 - The sum is no more than its table's total. With it added, there's a way to fund all the urgent
   safety work that keeps the rules above.
-- There's still such a way once the other work is paid for and all that's left is spent. That planning
-  again then finds it is only tested, on up to 30 defects.
+- There's still such a way once the other work is paid for and all that's Left is spent. The audit
+  takes the planner's word for which jobs are other work. That planning again then finds the way is
+  only tested, on up to 30 defects.
 
 **Only tested**
 - Reading the sheets, and passing each command to the right part of the program. That includes which
   of the planner's jobs `--adopt` records as funded, and that names ignore case and spacing.
-- That a job that's left out is printed. It's proved to be in the list that the `Put off` table is made
-  from. With jobs left out, the plan and the sum are compared with the model on six defects.
-- All that's printed after a plan's first words, including the shortfall's rows, the `Money` table
-  and the "Already paid for" lines. Each scaffold's printed cost is compared with a model, on drawn
-  histories of findings, closures and bills.
+- That a job that `--without` names is printed under `Put off`. With that option, the plan and the sum
+  are compared with a model that tries every plan for six defects.
+- How amounts are written, and all that's printed after a plan's first words. That includes the
+  shortfall's rows, the `Money` table and the "Already paid for" lines. Each scaffold's printed cost
+  is compared with a model, on drawn histories of findings, closures and bills.
 - The last step of every command, which replaces control characters and writes the text out.
 - What `contracts`, `funds` and `finish` print, and which dates `finish` refuses. That a second
   fund's row for an item needs an open defect and a live contract too.
@@ -312,10 +316,12 @@ these, which aren't proved of the search:
 - The exact figure for an assumed rate of worsening, and which of two equally cheap scaffolds counts
   as the cheapest.
 - That the search finds good plans, and reports no needless shortfall. It's compared with a model
-  that tries every plan for six defects, both with and without a shortfall.
+  that tries every plan for six defects, both with and without a shortfall. That model doesn't count
+  bug 1 in REVIEWS.md as a miss.
 - That the sum is the least, and that each named job is needed. Both are compared with the same
   model, on six and ten defects.
 - Which jobs are other work, and that no more is held than the sum needs. Both are compared with the
   same model, on six and nine defects. In about 1 trial in 20,000, it held more than it had to.
 - That holding gifts back leaves out no danger, and no job in reach that what's Left could pay for.
+  But such a job can be put off, as in bug 2 in REVIEWS.md.
 - That a failed or interrupted run changes nothing, and that two runs at once lose nothing.
