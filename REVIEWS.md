@@ -81,3 +81,91 @@ These follow from the rules as they're written, but each could hurt. I saw each 
    question in NOTES.md.
 9. **Two findings on one day can lose a safety mark.** "Soon, safety" and "urgent, not safety" count as
    urgent and not safety, so the job can be put off with no shortfall.
+
+## 2027-01-09, of commit a02726c
+
+The review above looked hardest at shortfalls. This one looked at plans that have none, and at books
+that are kept for years. Its bugs and cases are numbered on from those above.
+
+**Tried.** I ran the built program through 2,000 drawn histories of 90 commands each, with corrections,
+withdrawals, closures, contracts and 21,000 adopted plans. A separate model agreed on what's refused,
+what's open, the rates of worsening, the counts of deferrals, the balances and the plans' costs. I
+compared 27,000 plans that have no shortfall, of up to nine defects, with a search of every plan. 97 in
+100 were the best, which meets README.md's figure. I also tried 200 runs that were killed at random, a
+save that fails, another file given as the book, and piping the program into itself. Nothing was lost.
+The slowest of 40 awkward backlogs, with 2,000 defects and 100 gifts on five scaffolds, took 23 s.
+
+I found two bugs. README.md allows that the search can miss the very best plan, so the owner may choose
+to bear them. But each takes only two jobs, is plain to anyone who reads the plan, and is about sharing
+or choosing a scaffold, which is what the program is for.
+
+Both use a `hoist` at £3,500, a `tower` at £20,000, only unrestricted money, and `plan 2026`. Every
+finding is dated 2026-05-01.
+
+### Bug 3. Urgent work is put off, though the money covers it on a scaffold shared with a danger
+
+| Defect | Priority | Cost | Scaffolds |
+|-|-|-|-|
+| parapet | urgent safety | £1,000 | hoist;tower |
+| leak | urgent | £8,000 | tower |
+
+There's £32,000.
+
+- **Right:** mend both from the tower, for £29,000. SPEC.md asks for packages that share scaffolding,
+  and README.md says that after the dangers it aims to fund as many urgent jobs as it can.
+- **It did:** `Work for 2026: 1 job, £4,500`. It mended the parapet from the hoist, put off the leak,
+  and showed £27,500 as Left.
+
+It did so at every £500 step from £29,000 to £32,000. With £32,500 it prints the £29,000 plan, and
+leaves the other £3,500 unspent. It also finds that plan at every step if the parapet isn't marked as
+safety work, or lists only the tower.
+
+### Bug 4. A plan pays for a dear scaffold when a cheap one reaches the same work
+
+| Defect | Priority | Cost | Scaffolds |
+|-|-|-|-|
+| gutter | routine | £18,000 | hoist |
+| window | routine | £30,000 | hoist;tower |
+
+There's £50,000, which isn't enough for both.
+
+- **Right:** mend the window from the hoist, for £33,500, and leave £16,500. NOTES.md says that a plan
+  chooses among a job's scaffolds by what's left to pay, and nothing has been paid for either.
+- **It did:** `Work for 2026: 1 job, £50,000`, with the tower put up for the window alone and £0 Left.
+  That's £16,500 for nothing, and the plan doesn't mention the hoist.
+
+It did the same with £51,000 and £51,499. With £49,999, or `--without gutter`, it prints the right plan.
+
+It also overpays when there's money to spare. Take £500,000, a `hoist` at £3,500, a `nave` at £20,000,
+a `tower` at £30,000, and these:
+
+| Defect | Priority | Cost | Scaffolds |
+|-|-|-|-|
+| parapet | urgent safety | £1,000 | nave;tower |
+| gutter | soon | £2,000 | hoist;nave |
+| louvres | routine | £7,000 | tower |
+
+The tower and the hoist do for all three, at £43,500. It put up the tower and the nave, at £60,000, and
+printed `Sharing saves £3,500`. In 133 of 33,600 drawn plans, of 3 to 60 defects and with no gifts, the
+same jobs could have been reached for less, by up to £34,000.
+
+### For the owner to decide
+
+These can be read as following the written rules, but each could hurt. I saw each of them happen.
+
+10. **Correcting a bill's defect pays it twice, and leaves a danger closed.** An £8,000 bill for the
+    gutter is entered against an urgent safety parapet. The cell is put right, and the sheet is added
+    with `--replace`. That prints `Closed: gutter`, but both payments stay, £16,000 is spent, and
+    `backlog` says `No defects are open.` The old row has to be withdrawn, and nothing says so.
+11. **Correcting a gift's fund counts it twice.** A £10,000 gift for glass is entered under `general`,
+    and then added with `--replace` under its own fund. Both funds keep it. The plan holds the copy in
+    `general` for a £15,000 parapet, and appeals for £5,000 where £15,000 is needed.
+12. **Sudden damage is taken as a yearly rise.** A parapet is £2,000 in May 2026, and £50,000 after a
+    storm on 20 December. `plan 2027` prices it at £98,000, so with £60,000 in hand it isn't mended, and
+    there's a shortfall of £38,000.
+13. **Making a danger safe closes it.** A £200 bill for that, dated the day of the finding, closes a
+    £9,000 urgent safety defect. The only sign is `Closed: parapet`.
+14. **A contract can be overpaid without a warning.** A £25,000 stage payment on a £9,000 row is
+    accepted. Only the figures in `contracts` show that it's over.
+15. **"Names ignore spacing" only covers extra spaces.** A bill that's entered as `INV-311`, and again as
+    `INV - 311`, is paid twice.
