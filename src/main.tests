@@ -1431,6 +1431,54 @@ test "a repair under contract is done from the first such scaffold that it lists
   })
 }
 
+// Runs a scene on a machine whose pinnacle was mended under a contract that's still live for its
+// retention, and has since been found again as a far dearer danger.
+fn with_outgrown_contract(scene: fn()) {
+  scenarios.run(main, autostart: false, () => {
+    write_file("qi.csv", survey_heading + "qi,2025-03-01,pinnacle,Open joints,soon,no,5000,,")
+    write_file("money.csv", money_heading + "budget,2025-01-01,general,10000,")
+    write_file("contracts.csv", contracts_heading + "c1,2025-04-01,pinnacle,,general,5000")
+    write_file("work.csv", stages_heading + "inv-1,2025-08-01,pinnacle,,general,4750,c1")
+    write_file("storm.csv", survey_heading + "storm,2026-10-01,pinnacle,Split,urgent,yes,90000,,")
+    _ = output_of("add qi.csv money.csv contracts.csv work.csv")
+    _ = output_of("add storm.csv")
+    scene()
+  })
+}
+
+test "a plan asks for a danger's price once it has outgrown its contract" with scenarios {
+  with_outgrown_contract(() => {
+    expect output_of("plan 2026") == """
+      SHORTFALL: urgent safety work needs £85,000 more in 2026
+        Item         Cost  Short by  Money held      Description
+        pinnacle  £90,000   £85,000  general £5,000  Split
+
+      Work for 2026: 0 jobs, £0
+
+      Put off: 1 job, likely to cost £53,685 more for each further year
+        Defect    Priority       Put off before  Repair now  Each further year  Description
+        pinnacle  urgent safety               0     £90,000            £53,685  Split
+
+      Money
+        Fund     Purpose   Available  Planned    Held  Left
+        general  any work     £5,000       £0  £5,000    £0
+        Available leaves out £250 that's owed on contracts.
+      """
+  })
+}
+
+test "an outgrown contract keeps its item until it's finished, which leaves the danger open"
+    with scenarios {
+  with_outgrown_contract(() => {
+    write_file("more.csv", contracts_heading + "c2,2026-11-01,pinnacle,,general,5000")
+    expect_refusal("add more.csv", "more.csv, line 2: pinnacle is already covered by contract c1")
+    expect output_of("finish c1 --date 2026-11-01") == "Finished: c1"
+    expect output_of("show pinnacle").contains("pinnacle (open)")
+    expect output_of("contracts").starts_with("c1 (finished 2026-11-01): £250 owed\n")
+    expect output_of("add more.csv") == "more.csv (contracts): 1 added, 0 replaced, 0 unchanged"
+  })
+}
+
 test "adopting a plan remembers what it put off, once for each year" with scenarios {
   with_book(() => {
     proposal = output_of("plan 2017")
