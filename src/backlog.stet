@@ -81,8 +81,9 @@ pub fn Backlog.of(book: Book, year: Year) -> Backlog {
     }
   }
 
+  // No contract hides a danger that has outgrown it, and no other is overlooked.
   claim if succeeds {
-    every job in result.jobs { book.is_contract_for(:repair(job.name), job.contract) }
+    every job in result.jobs { book.is_paying_for(job.name, job.contract) }
   }
 
   claim if succeeds {
@@ -112,7 +113,7 @@ pub fn Backlog.of(book: Book, year: Year) -> Backlog {
       job.has_its_ways(scaffolds) and are_gifts(job.gifts, job.finding, pots)
     }
 
-    invariant every job in jobs { book.is_contract_for(:repair(job.name), job.contract) }
+    invariant every job in jobs { book.is_paying_for(job.name, job.contract) }
 
     invariant every job in jobs {
       book.defects.get(job.name) is some(it) and job.stands_for(it, year)
@@ -140,7 +141,7 @@ fn Job.of(
     result.has_its_ways(scaffolds) and are_gifts(result.gifts, result.finding, pots)
   }
 
-  claim if succeeds { book.is_contract_for(:repair(name), result.contract) }
+  claim if succeeds { book.is_paying_for(name, result.contract) }
 
   finding = defect.latest()
   trend = trend_of(defect)

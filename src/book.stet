@@ -240,6 +240,36 @@ spec fn Book.covers(self, contract: Str, item: Item) -> Bool {
   }
 }
 
+// The contract is one that a plan may count on for the repair. It's none only if no live contract
+// covers that, or the repair has outgrown the one that does.
+pub spec fn Book.is_paying_for(self, name: Str, contract: Text?) -> Bool {
+  if contract is some(it) {
+    return @is_contract_for(:repair(name), contract) and not @has_outgrown(name, it)
+  }
+
+  @is_contract_for(:repair(name), none) or any _, fund in @funds {
+    any row in fund.commitments {
+      row.covers(:repair(name))
+        and not @finished.has(row.contract)
+        and @has_outgrown(name, row.contract)
+    }
+  }
+}
+
+// The latest finding is a danger that came after all the contract's rows for the repair, and
+// estimates more than their total. A withdrawn row covers nothing, so it doesn't count.
+spec fn Book.has_outgrown(self, name: Str, contract: Str) -> Bool {
+  defect = @defects.get(name) else return false
+  finding = defect.latest()
+  agreed = @funds.values().sum(fund => {
+    fund.commitments.sum(it => if it.is_to_repair(contract, name) { it.amount } else { 0 })
+  })
+
+  finding.is_danger() and finding.cost > agreed and every _, fund in @funds {
+    every it in fund.commitments { not it.is_to_repair(contract, name) or it.date < finding.date }
+  }
+}
+
 // Records one row of a contract.
 pub fn Book.add_commitment(
   edit self,
@@ -311,10 +341,12 @@ pub fn Book.finish(edit self, contract: Str, date: Date) -> List<Text> {
     other == contract or @finished.get(other) == (old @finished).get(other)
   }
 
-  // It closes just the defects whose repairs it covers, unless they've been found since.
+  // It closes just the defects whose repairs it covers, unless they've been found since or
+  // have outgrown it.
   claim if succeeds {
     every name, defect in old @defects {
       if (old self).covers(contract, :repair(name))
+          and not (old self).has_outgrown(name, contract)
           and every it in defect.findings { it.date <= date } {
         not @is_open(name)
       } else {

@@ -72,6 +72,10 @@ pub spec fn Commitment.covers(self, item: Item) -> Bool {
   }
 }
 
+pub spec fn Commitment.is_to_repair(self, contract: Str, defect: Str) -> Bool {
+  @contract == contract and @covers(:repair(defect))
+}
+
 // Each row owes its amount less its stage payments, and never less than nothing.
 pub spec fn still_owed(commitments: [Commitment], payments: [Payment]) -> Int {
   commitments.sum(row => {

@@ -115,10 +115,11 @@ fn add_event(edit book: Book, edit rng: random.Rng, reference: Str) {
   book = changed
 }
 
-// Each row brings its own money, and is paid in part. A refused one is left out.
+// Each row brings its own money, and is paid in part. A refused one is left out. Every other row is
+// early enough for a later finding to outgrow it.
 fn add_contracts(edit book: Book, edit rng: random.Rng) {
-  date = day("2026-12-31")
   for at in 0..=rng.below(book.defects.size) {
+    date = day(if at % 2 == 0 { "2026-05-01" } else { "2026-12-31" })
     (contract, defect) = ("c{rng.below(4)}", "job {rng.below(book.defects.size)}")
     (reference, amount) = ("stage {at}", 200 + rng.below(20) * 100)
     scaffold: Text? = if rng.below(3) == 0 {
@@ -136,7 +137,7 @@ fn add_contracts(edit book: Book, edit rng: random.Rng) {
       if changed.add_commitment(fund, row, false) != :added { continue }
       stage = Payment { reference, date, defect, scaffold, amount: 100, contract }
       _ = changed.add_payment(fund, stage, false)
-      if rng.below(8) == 0 { _ = changed.finish(contract, date) }
+      if rng.below(8) == 0 { _ = changed.finish(contract, day("2026-12-31")) }
     } catch _ {
       continue
     }
@@ -184,12 +185,29 @@ fn live_rows(book: Book) -> List<Commitment> {
   rows.filter(row => row.amount > 0 and not book.finished.has(row.contract))
 }
 
+// The rows that a plan counts on, which leaves out those of a repair that has outgrown them. In
+// these worlds a defect's findings differ only in their dates.
+fn paying_rows(book: Book) -> List<Commitment> {
+  live = live_rows(book)
+  live.filter(row => {
+    if row.scaffold is not none { return true }
+    rows = live.filter(it => it.scaffold is none and it.defect == row.defect)
+    is_outgrown = book.defects[row.defect].findings.any(finding => {
+      is_dangerous(finding)
+        and rows.all(it => it.date < finding.date)
+        and finding.cost > rows.sum(it => it.amount)
+    })
+
+    not is_outgrown
+  })
+}
+
 fn is_hired(book: Book, scaffold: Str) -> Bool {
   live_rows(book).any(it => it.scaffold == scaffold)
 }
 
 fn is_signed(book: Book, defect: Str) -> Bool {
-  live_rows(book).any(it => it.scaffold is none and it.defect == defect)
+  paying_rows(book).any(it => it.scaffold is none and it.defect == defect)
 }
 
 // In these worlds no row is overpaid, so what's promised leaves a fund as soon as it's signed.
@@ -407,7 +425,7 @@ test "what's under contract is free, and a repair that needs no new scaffold is 
 
     printed = report.of(backlog, proposal)
     tables = printed.cut_text("Put off:").0
-    for row in live_rows(book) {
+    for row in paying_rows(book) {
       for line in tables.lines().filter(it => it.starts_with("  {row.scaffold else row.defect} ")) {
         expect amounts_in(line).sum() == 0 and line.contains(" contract {row.contract} ")
       }
@@ -420,6 +438,26 @@ test "what's under contract is free, and a repair that needs no new scaffold is 
   }
 
   expect settled >= 200
+}
+
+test "no contract hides or closes a danger that has outgrown it" {
+  var outgrown = 0
+  for seed in 0..2_000 {
+    var book = small_world(u64(seed), :contracts)
+    expect Backlog.of(book, 2026).jobs.map(job => job.due())
+      == findings_of(book).map(job => job.cost)
+
+    repairs = live_rows(book).filter(row => row.scaffold is none and book.is_open(row.defect))
+    paying = paying_rows(book)
+    for contract in Set.of(repairs.map(row => row.contract)) {
+      _ = book.finish(contract, day("2026-12-31"))
+    }
+
+    for row in repairs { expect book.is_open(row.defect) != paying.has(row) }
+    outgrown += repairs.count(row => not paying.has(row))
+  }
+
+  expect outgrown >= 20
 }
 
 test "the shortfall is enough to fund all the urgent safety work" {
