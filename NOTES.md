@@ -1,7 +1,7 @@
 # Notes
 
 ## Open questions about the spec
-- Should the committee be able to leave out an urgent safety job? The ticket for `plan --without` makes no exception for one, but the spec says that it's always funded or shown first as a shortfall (rule 4). So that request is refused, even if the job would be a shortfall anyway. Allowing it needs a new rule for how such a job is shown, and whether money is held for it.
+- Should a survey that's entered late take back a finished contract's closure? `finish` goes by the book as it stands. If a danger that would have outgrown the contract is entered afterward, with a date up to the finishing date, the defect stays closed. `add` says "In this survey, but closed since", and it takes `reopen`.
 
 ## Rules that must always hold
 1. A defect stays open until someone closes it, records its repair or finishes its contract, even if a new survey leaves it out.
@@ -17,10 +17,11 @@
 11. No payment from a gift is accepted for a scaffold against a defect that's closed on its date, more than 365 days after it was last closed.
 12. Even after a plan's other work is paid for, and all that it shows as Left is spent, the sum is enough to pay for all the urgent safety work. README.md says what other work is. That's at the plan's own prices: no work waits because recording it would have a scaffold costed again.
 13. Money that's owed on a contract is never spent on anything else, or offered by a plan.
-14. No plan charges for an item that a live contract covers.
+14. No plan charges for an item that a live contract covers, unless it's a repair that has outgrown that contract.
 15. No contract row or stage payment ever closes a defect.
 16. A plan never funds a job that it was asked to leave out.
 17. Leaving a job out never closes its defect, or drops it from the printed plan.
+18. No contract hides or closes a danger that has outgrown it. README.md says when one has.
 
 ## Other rules
 - Names ignore case and spacing, and are shown in lower case.
@@ -52,7 +53,8 @@
 - A stage payment for a scaffold may name another defect than the contract's row does. A gift's checks go by the defect that the payment names.
 - A payment's contract isn't part of what it's known by, so `--replace` can add, change or remove it. A repair's payment that becomes a stage payment takes its closure back, and one that stops being one closes the defect like a new payment.
 - A contract can't be finished before the date of its latest row, even a withdrawn one. The dates of its stage payments don't matter. Finishing can't be taken back, though its closures can, by `reopen`.
-- A contract is live in every year's plan until it's finished, whatever its dates. It still covers a repair whose defect has been closed and found again.
+- A contract is live in every year's plan until it's finished, whatever its dates. It still covers a repair whose defect has been closed and found again, though that repair may have outgrown it.
+- An urgent safety job can't be left out, even if it would be a shortfall anyway.
 - A job whose repair isn't under contract is done from its cheapest scaffold that's up, whether that's under contract or not. A danger that waits is never costed with a new scaffold if one under contract reaches it.
 - A scaffold under contract has a row in a plan only if a funded job or a waiting danger uses it.
 - A repair under contract brings its gifts to its cheapest scaffold like any job, but only if it's done from it.

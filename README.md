@@ -84,7 +84,7 @@ choose the job.
 The run is refused, and no plan is printed or adopted, if:
 
 - a name isn't an open defect's;
-- a live contract covers the repair; or
+- a live contract covers the repair, and hasn't been outgrown; or
 - **it's an urgent safety job,** since that's always either funded or shown first as a shortfall.
 
 Leaving out a job whose gift would have paid for a danger's scaffold can cause a shortfall, or raise
@@ -104,9 +104,9 @@ contract's row owes its amount less its stage payments, and never less than £0.
 spent in every check for an overdraft, and `contracts` and `funds` show it.
 
 **Finishing.** `scaffold finish c1 --date 2026-09-30` closes each open defect whose repair c1 covers,
-unless it was last found after that date. The date is today by default, and can't be in the future or
-before any of the contract's rows. What's still owed, such as a retention, stays owed until it's paid
-or corrected.
+unless it was last found after that date, or has outgrown the contract, as below. The date is today by
+default, and can't be in the future or before any of the contract's rows. What's still owed, such as a
+retention, stays owed until it's paid or corrected.
 
 **Planning.** A fund's Available leaves out what it owes. An item under a live contract costs £0 in
 any year's plan, with the contract as its payer. Full prices still decide worth, cheapest scaffolds,
@@ -121,12 +121,39 @@ and the figures for sharing and coming back.
 This has limits:
 
 - **A contract is taken as its item's whole price.** If it's for only part of a repair, or the price
-  has risen since, the plan asks for nothing more, and may miss a shortfall. Correct the row, or add
-  one from another fund.
+  has risen since, the plan asks for nothing more, and may miss a shortfall, unless the repair has
+  outgrown it. Correct the row, or add one from another fund.
 - **It counts until you finish it,** even if its scaffold has come down, or its defect was closed and
-  has been found again.
+  has been found again, unless that finding outgrows it.
 - **A deposit that's already in the book stays a plain payment.** To put it under a contract, withdraw
   it, add the contract, and then bring it back by `--replace` with its `contract` filled in.
+
+## A danger that has outgrown its contract
+
+A repair has outgrown its contract if its latest finding:
+
+- is urgent safety work;
+- is dated after all that contract's rows for the repair; and
+- estimates more than their total, from all funds.
+
+Withdrawn rows don't count, and nor do rows for scaffolds. Plans then treat the repair as under no
+contract, and `finish` leaves it open. All else about the contract is as before. It owes what it owed,
+takes stage payments, keeps its scaffolds up, and stops another contract from covering that repair.
+So finish it before you sign a new one.
+
+The book can't tell new damage from a new price for the same work, so this rule has limits:
+
+- **Any other finding is still taken as paid for,** and `finish` closes it. That includes work that's
+  urgent but not safety, however dear. It also includes a new danger that's estimated at no more than
+  the rows' total, even if all that money has been spent.
+- **One row on or after the finding's date covers the danger again,** however small it is. So does
+  correcting a row's date to then, or raising the total to the estimate.
+- **A penny over is enough, and the plan then asks for the whole price.** What the contract has paid
+  or still owes doesn't count toward it, so the shortfall can be too high. If the contract does cover
+  the work, correct its row.
+- **`finish` goes by the book as it stands,** so add any new survey first. A finding that's entered
+  later, and dated no later than the finishing date, leaves the defect closed until you `reopen` it.
+- **A bill that names no contract still closes the defect,** so name it on a retention's row too.
 
 ## A scaffold's bill that follows the repair
 
@@ -240,8 +267,8 @@ program doesn't crash, or refuse a fair request, is only tested.
   `--replace`, a finding never closes its own defect. Correcting a payment never brings back a closure
   that was taken back, unless that payment had been withdrawn or was a stage payment.
 - No contract's row or stage payment closes a defect. Finishing a contract closes just the defects
-  whose repairs it covers, except any that was found after the finishing date. No contract is finished
-  twice.
+  whose repairs it covers, except any that was found after the finishing date or has outgrown it. No
+  contract is finished twice.
 - No fund is ever overdrawn, and each always has all that it owes. A fund's purpose never changes.
 - A contract only takes on an item if it's live, the defect is open, and no live contract covers that
   item. A stage payment is only recorded if its contract covers its item from its fund.
@@ -266,17 +293,18 @@ program doesn't crash, or refuse a fair request, is only tested.
   estimate, plus its yearly rise for each year since.
 - So no plan funds a job that `--without` names. That option changes no job's figures, and no scaffold
   or fund.
-- `--without` is refused for an urgent safety job, or a repair under live contract.
+- `--without` is refused for an urgent safety job, or a repair that counts as under contract.
 - It has each fund's purpose and its balance less what it owes, and each scaffold's price and sum
   already paid.
-- A repair or a scaffold counts as under contract when a live contract covers it, and only then. If a
-  repair and some of its scaffolds are under contract, it may only use the first of those that it lists.
+- A repair or a scaffold counts as under contract when a live contract covers it, and only then. But a
+  repair that has outgrown its contract doesn't. If a repair and some of its scaffolds are under
+  contract, it may only use the first of those that it lists.
 
 **Proved of every plan,** whatever work the search chooses. Most of these rules are spelled out in
 src/rules.stet.
 - Each scaffold that's used is costed exactly once, at its price less what's already paid, or £0.
   No other is costed. Each job that's funded or a shortfall is costed once, at its price, with a
-  scaffold that reaches it if it needs one. A scaffold or a repair under a live contract costs £0.
+  scaffold that reaches it if it needs one. What counts as under contract costs £0.
 - A gift pays only for a job of its purpose, or for that job's cheapest scaffold if it's done from it.
 - No fund gives more than it has free, and every penny of a cost is either given or counted as unpaid.
 - Each urgent safety job is funded or a shortfall. While a shortfall is unpaid, every fund that may

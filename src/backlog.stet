@@ -12,7 +12,7 @@ pub data Job {
   name: Text,
   finding: Finding,
   cost: Pence,      // The full price, even if it's under contract.
-  contract: Text?,  // The live contract that covers the repair.
+  contract: Text?,  // The live contract that covers the repair, unless it has been outgrown.
   trend: Trend,
   times_put_off: Size,
   // The scaffolds that it may be done from, cheapest first by their full prices. That's all that
@@ -145,7 +145,7 @@ fn Job.of(
 
   finding = defect.latest()
   trend = trend_of(defect)
-  contract = book.contract_for(:repair(name))
+  contract = book.contract_paying_for(name)
   reaching = ways_up_for(finding, book, scaffolds)
   ways_up: List<Size> = if contract is not none
       and first_under_contract(reaching, finding, scaffolds) is some(way) {

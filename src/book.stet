@@ -240,6 +240,14 @@ spec fn Book.covers(self, contract: Str, item: Item) -> Bool {
   }
 }
 
+// Returns the live contract that covers the repair, unless the repair has outgrown it.
+pub fn Book.contract_paying_for(self, name: Str) -> Text? {
+  claim @is_paying_for(name, result)
+
+  contract = try @contract_for(:repair(name))
+  if @is_outgrown(contract, name) { none } else { contract }
+}
+
 // The contract is one that a plan may count on for the repair. It's none only if no live contract
 // covers that, or the repair has outgrown the one that does.
 pub spec fn Book.is_paying_for(self, name: Str, contract: Text?) -> Bool {
@@ -256,17 +264,45 @@ pub spec fn Book.is_paying_for(self, name: Str, contract: Text?) -> Bool {
   }
 }
 
+fn Book.is_outgrown(self, contract: Str, name: Str) -> Bool {
+  claim result == @has_outgrown(name, contract)
+
+  defect = @defects.get(name) else return false
+  finding = defect.latest()
+  if not finding.is_urgent_safety() { return false }
+  finding.cost > @agreed_for(contract, name) and not @funds.any((_, fund) => {
+    fund.commitments.any(it => it.is_to_repair(contract, name) and it.date >= finding.date)
+  })
+}
+
+fn Book.agreed_for(self, contract: Str, name: Str) -> Int {
+  claim result == @total_agreed(contract, name)
+
+  var total = 0
+  for _, fund in @funds {
+    for row in fund.commitments {
+      if row.is_to_repair(contract, name) { total += row.amount }
+    }
+  }
+
+  total
+}
+
+spec fn Book.total_agreed(self, contract: Str, name: Str) -> Int {
+  @funds.values().sum(fund => {
+    fund.commitments.sum(it => if it.is_to_repair(contract, name) { it.amount } else { 0 })
+  })
+}
+
 // The latest finding is a danger that came after all the contract's rows for the repair, and
 // estimates more than their total. A withdrawn row covers nothing, so it doesn't count.
 spec fn Book.has_outgrown(self, name: Str, contract: Str) -> Bool {
   defect = @defects.get(name) else return false
   finding = defect.latest()
-  agreed = @funds.values().sum(fund => {
-    fund.commitments.sum(it => if it.is_to_repair(contract, name) { it.amount } else { 0 })
-  })
-
-  finding.is_danger() and finding.cost > agreed and every _, fund in @funds {
-    every it in fund.commitments { not it.is_to_repair(contract, name) or it.date < finding.date }
+  finding.is_danger() and finding.cost > @total_agreed(contract, name) and every _, fund in @funds {
+    every it in fund.commitments {
+      not it.is_to_repair(contract, name) or it.date < finding.date
+    }
   }
 }
 
@@ -360,10 +396,14 @@ pub fn Book.finish(edit self, contract: Str, date: Date) -> List<Text> {
   @expect_live(contract)
   if date < latest.date { fail Refusal.signed_since(contract, latest.date) }
 
-  repairs = Set.of(rows.filter(it => it.amount > 0 and it.scaffold is none).map(it => it.defect))
+  covered = rows.filter(it => it.amount > 0 and it.scaffold is none).map(it => it.defect)
+  repairs = Set.of(covered.filter(name => not @is_outgrown(contract, name)))
   closure = Closure { date, cause: :by_hand("contract {contract} finished") }
   var closed = List<Text>()
-  prove every name: Text { repairs.has(name) == @covers(contract, :repair(name)) }
+  prove every name: Text {
+    repairs.has(name) == (@covers(contract, :repair(name)) and not @has_outgrown(name, contract))
+  }
+
   for name, edit defect in @defects {
     invariant every it, before in old @defects {
       if repairs.has(it)

@@ -207,6 +207,44 @@ test "a gift pays for a scaffold unless its defect had then been closed for over
   expect book.add_payment("smith", bill(billed.date, none), false) == :added
 }
 
+test "only a later, dearer danger outgrows a contract, and only its rows for that repair count" {
+  var book = book_with_money()
+  _ = book.add_finding("vane", found("2021-05-01"), false)
+  gift = Receipt { reference: "gift", date: day("2016-01-01"), amount: 1_000 }
+  for fund in ["second", "third"] { _ = book.add_receipt(fund, none, gift, false) }
+  row = Commitment {
+    contract: "c1",
+    date: day("2022-01-01"),
+    defect: "gutter",
+    scaffold: none,
+    amount: 300,
+  }
+
+  late = Commitment { ..row, date: day("2024-01-01") }
+  for (fund, it) in [
+    ("general", row),
+    ("second", Commitment { ..row, date: day("2022-06-01"), amount: 200 }),
+    ("third", late),
+    ("third", Commitment { ..late, amount: 0 }),
+    ("general", Commitment { ..late, scaffold: "tower" }),
+    ("general", Commitment { ..late, defect: "vane" }),
+  ] {
+    _ = book.add_commitment(fund, it, true)
+  }
+
+  danger = Finding { ..found("2022-06-02", 501), priority: :urgent, is_safety: true }
+  (finding, is_outgrown) = each(
+    (danger, true),
+    (Finding { ..danger, cost: 500 }, false),
+    (Finding { ..danger, date: day("2022-06-01") }, false),
+    (Finding { ..danger, priority: :soon }, false),
+    (Finding { ..danger, is_safety: false }, false),
+  )
+  _ = book.add_finding("gutter", finding, false)
+  expect (book.contract_paying_for("gutter") is none) == is_outgrown
+  expect book.finish("c1", day("2025-01-01")).has("gutter") != is_outgrown
+}
+
 type Act = sign | pay_stage | pay_plainly | receive | finish | reopen
 
 // There are two contracts, funds and defects, so that steps often correct or get in each other's

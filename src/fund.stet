@@ -72,8 +72,10 @@ pub spec fn Commitment.covers(self, item: Item) -> Bool {
   }
 }
 
-pub spec fn Commitment.is_to_repair(self, contract: Str, defect: Str) -> Bool {
-  @contract == contract and @covers(:repair(defect))
+pub fn Commitment.is_to_repair(self, contract: Str, defect: Str) -> Bool {
+  claim result == (@contract == contract and @covers(:repair(defect)))
+
+  @amount > 0 and @is_for(contract, :repair(defect))
 }
 
 // Each row owes its amount less its stage payments, and never less than nothing.

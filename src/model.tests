@@ -444,6 +444,11 @@ test "no contract hides or closes a danger that has outgrown it" {
   var outgrown = 0
   for seed in 0..2_000 {
     var book = small_world(u64(seed), :contracts)
+    for name in book.defects.keys() {
+      again = Finding { ..book.defects[name].findings[0], survey: "storm", date: day("2026-06-01") }
+      _ = book.add_finding(name, again, false)
+    }
+
     expect Backlog.of(book, 2026).jobs.map(job => job.due())
       == findings_of(book).map(job => job.cost)
 
