@@ -1,6 +1,7 @@
 # Notes
 
 ## Open questions about the spec
+- Should a correction be refused too, if it makes a row match one that the run doesn't list? Only new and restored rows are, as the ticket says. But say that inv-1 has £3,000 from one fund and £8,000 from another. Changing the second row's fund to the first's then replaces the £3,000, and the £8,000 counts twice. The book can't tell that from correcting the £3,000, so rule 19 leaves it out. Refusing it would also stop a fair correction that makes two rows equal, until both are listed.
 - Should a survey that's entered late take back a finished contract's closure? `finish` goes by the book as it stands. If a danger that would have outgrown the contract is entered afterward, with a date up to the finishing date, the defect stays closed. `add` says "In this survey, but closed since", and it takes `reopen`.
 
 ## Rules that must always hold
@@ -22,6 +23,7 @@
 16. A plan never funds a job that it was asked to leave out.
 17. Leaving a job out never closes its defect, or drops it from the printed plan.
 18. No contract hides or closes a danger that has outgrown it. README.md says when one has.
+19. Changing only a row's fund, defect or scaffold never counts its money twice, unless the run lists both rows. A change that gives it the name of another recorded row is a correction of that one.
 
 ## Other rules
 - Names ignore case and spacing, and are shown in lower case.
@@ -46,6 +48,7 @@
 - A defect has been put off once for each adopted plan that left it out, and once for each earlier year's plan that funded it if it's still open. A plan stops counting once the defect is closed on or after the date of the finding that the plan went by. Older books don't say which that was, so their plans stop counting at a closure in the plan's year or later.
 - A fund's purpose can't be corrected. Withdraw its money, and add that to a fund with a new name.
 - A run enters scaffolds, then surveys, money, contracts and work, and a fund can't be overdrawn after any row. So to withdraw a gift along with its payments, withdraw the payments in an earlier run. The same goes for its contracts' rows.
+- A row that matches an unlisted one is refused for that before any reason of the book's, such as an overdraft or a missing `--replace`. If it matches several, the message names the first.
 - A payment that's been withdrawn isn't listed by `funds`. A payment of 0 is refused unless the book has that row, and older books didn't keep the rows that were withdrawn.
 - A gift's bill for a scaffold is refused as too late only if there's no other reason to refuse it, such as an overdraft. Bringing back one that was withdrawn is checked like a new row.
 - Recorded work is held to the same rule on gifts as a plan, by the finding that was the latest on the day of the work and today's scaffold prices. A later change to a finding or a closure doesn't undo a payment. One reference can charge a fund for a scaffold only once.

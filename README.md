@@ -68,6 +68,27 @@ takes `--replace` to bring that row back. One bad row stops the whole run. The e
 refusal, 2 for a bad command line or file, and 3 if output was lost. With 3, any change has still
 been saved.
 
+## Correcting a row's fund, defect or scaffold
+
+A row is known by those cells, so changing one makes a new row. To move a receipt, a contract's row or
+a payment, list the old row with 0 beside the new one, and add them with `--replace`.
+
+With or without `--replace`, a new or restored row is refused if the book already had another of its
+kind with the same reference, date and amount, which the run doesn't list in any of its sheets. For a
+contract's row, the contract is its reference. Rows of 0 match nothing. The message names the other
+row's fund and any defect. If both rows are right, as when a bill is split equally, list the other one
+unchanged.
+
+This has limits:
+
+- **If you change the reference, date or amount too, nothing matches,** and both rows count.
+- **A run that lists both rows keeps both.** So do rows that are added together, and rows that were
+  doubled before this check. Withdraw the wrong one.
+- **A correction of a row that's in the book isn't checked.** If a bill is split between two funds,
+  and you change one row's fund to the other's, that replaces the other row, and the old one stays.
+- **Rows are still entered in order.** Put the withdrawal first, or the new row may overdraw its fund.
+  Money is entered before work, so a gift that's been spent can't move until its payments are withdrawn.
+
 ## Leaving a job out
 
 If a job can't go ahead this year, `scaffold plan 2027 --without rose-window` chooses the plan from
@@ -329,6 +350,8 @@ above again, and these:
 **Only tested**
 - Reading the sheets, and passing each command to the right part of the program. That includes which
   of the planner's jobs `--adopt` records as funded, and that names ignore case and spacing.
+- That changing a row's fund, defect or scaffold doesn't count it twice. The refusals are compared
+  with a model, on drawn runs of all three kinds of row.
 - That a job that `--without` names is printed under `Put off`. With that option, the plan and the sum
   are compared with a model that tries every plan for six defects.
 - How amounts are written, and all that's printed after a plan's first words. That includes the

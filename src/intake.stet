@@ -4,7 +4,8 @@ import ./book { Book, Outcome, Scaffold }
 import ./defect { Defect, Finding, Priority }
 import ./fund { Commitment, Payment, Receipt }
 import ./refusal { Refusal }
-import ./sheet { Row, Sheet }
+import ./sheet { Row, Sheet, SheetError }
+import ./twins { Entry, Twins }
 
 // Sheets are entered in this order, since each kind refers to those before it.
 table Kind  | headings: Str {
@@ -42,6 +43,7 @@ type Intake {
   today: Date,
   may_replace: Bool,
   keys: Set<(Kind, List<Text>)> = Set(),
+  twins: Twins = Twins.new(),  // For the kind that's being entered.
   surveyed: Set<Text> = Set(),
   newest_finding: Finding? = none,
   credited: Set<Text> = Set(),
@@ -53,12 +55,48 @@ pub fn add_sheets(edit book: Book, sheets: [Sheet], today: Date, may_replace: Bo
   closed_before = book.defects.keys().filter(name => not book.is_open(name))
   var intake = Intake { today, may_replace }, summary = ""
   for kind in Kind.all {
+    intake.twins = Twins.new(recorded_entries(book, kind), listed_entries(sheets, kind, today))
     for sheet in sheets {
       if kind_of(sheet) == kind { summary.add(intake.add_sheet(edit book, kind, sheet)) }
     }
   }
 
   summary + intake.remarks(book, Set.of(closed_before))
+}
+
+fn recorded_entries(book: Book, kind: Kind) -> List<Entry> {
+  var entries = List<Entry>()
+  for name, fund in book.funds {
+    entries.append(match kind {
+      :scaffolds | :survey => []
+      :money => fund.receipts.map(it => Entry.of_receipt(name, it))
+      :contracts => fund.commitments.map(it => Entry.of_payment(name, it.as_payment()))
+      :work => fund.payments.map(it => Entry.of_payment(name, it))
+    })
+  }
+
+  entries
+}
+
+fn listed_entries(sheets: [Sheet], kind: Kind, today: Date) -> List<Entry> {
+  var entries = List<Entry>()
+  for sheet in sheets {
+    if kind_of(sheet) != kind { continue }
+    sheet.each_row(row => {
+      entry = match kind {
+        :scaffolds | :survey => return
+        :money => Entry.of_receipt(row.name("fund"), receipt_in(row, today))
+        :contracts => Entry.of_payment(row.name("fund"), commitment_in(row, today).as_payment())
+        :work => Entry.of_payment(row.name("fund"), payment_in(row, today))
+      } catch SheetError(_) {
+        return  // It stops the run when its turn comes, so that mistakes are reported in order.
+      }
+
+      entries.push(entry)
+    })
+  }
+
+  entries
 }
 
 fn Intake.add_sheet(edit self, edit book: Book, kind: Kind, sheet: Sheet) -> Text {
@@ -117,47 +155,59 @@ fn Intake.add_finding(edit self, edit book: Book, row: Row) -> Outcome {
   book.add_finding(name, finding, @may_replace)
 }
 
-fn Intake.add_receipt(edit self, edit book: Book, row: Row) -> Outcome {
-  fund = row.name("fund")
-  receipt = Receipt {
-    reference: row.name("reference"),
-    date: row.date("date", @today),
-    amount: row.amount("amount"),
-  }
+// A twin is looked for before the book's own checks, since it may be the cause of an overdraft.
+fn Intake.expect_only_once(edit self, row: Row, kind: Kind, entry: Entry) {
+  @expect_first(row, kind, entry.key)
+  @twins.expect_none_of(entry)
+}
 
-  @expect_first(row, :money, [fund, receipt.reference])
+fn Intake.add_receipt(edit self, edit book: Book, row: Row) -> Outcome {
+  (fund, receipt) = (row.name("fund"), receipt_in(row, @today))
+  @expect_only_once(row, :money, Entry.of_receipt(fund, receipt))
   _ = @credited.add(fund)
   book.add_receipt(fund, row.optional_name("purpose"), receipt, @may_replace)
 }
 
 fn Intake.add_commitment(edit self, edit book: Book, row: Row) -> Outcome {
-  fund = row.name("fund")
-  commitment = Commitment {
-    contract: row.name("contract"),
-    date: row.date("date", @today),
-    defect: row.name("defect"),
-    scaffold: row.optional_name("scaffold"),
-    amount: row.amount("amount"),
-  }
-
-  @expect_first(row, :contracts, [fund] + commitment.as_payment().key())
+  (fund, commitment) = (row.name("fund"), commitment_in(row, @today))
+  @expect_only_once(row, :contracts, Entry.of_payment(fund, commitment.as_payment()))
   book.add_commitment(fund, commitment, @may_replace)
 }
 
 fn Intake.add_payment(edit self, edit book: Book, row: Row) -> Outcome {
-  fund = row.name("fund")
-  payment = Payment {
+  (fund, payment) = (row.name("fund"), payment_in(row, @today))
+  @expect_only_once(row, :work, Entry.of_payment(fund, payment))
+  if payment.is_closing() { _ = @repaired.add(payment.defect) }
+  book.add_payment(fund, payment, @may_replace)
+}
+
+fn receipt_in(row: Row, today: Date) -> Receipt {
+  Receipt {
     reference: row.name("reference"),
-    date: row.date("date", @today),
+    date: row.date("date", today),
+    amount: row.amount("amount"),
+  }
+}
+
+fn commitment_in(row: Row, today: Date) -> Commitment {
+  Commitment {
+    contract: row.name("contract"),
+    date: row.date("date", today),
+    defect: row.name("defect"),
+    scaffold: row.optional_name("scaffold"),
+    amount: row.amount("amount"),
+  }
+}
+
+fn payment_in(row: Row, today: Date) -> Payment {
+  Payment {
+    reference: row.name("reference"),
+    date: row.date("date", today),
     defect: row.name("defect"),
     scaffold: row.optional_name("scaffold"),
     amount: row.amount("amount"),
     contract: if row.has_column("contract") { row.optional_name("contract") } else { none },
   }
-
-  @expect_first(row, :work, [fund] + payment.key())
-  if payment.is_closing() { _ = @repaired.add(payment.defect) }
-  book.add_payment(fund, payment, @may_replace)
 }
 
 // Points out what the user may not expect.

@@ -1519,6 +1519,16 @@ test "a row whose fund, defect or scaffold is changed isn't taken for a new one"
   })
 }
 
+test "the row that's matched is named, even if the two would overdraw their fund" with scenarios {
+  with_misplaced_bill(() => {
+    write_file("more.csv", work_heading + "inv-2,2026-07-01,vane,tower,general,20000")
+    _ = output_of("add more.csv")
+    write_file("more.csv", work_heading + "inv-2,2026-07-01,vane,hoist,general,20000")
+    place = "in general, for tower to reach vane"
+    expect_refusal("add more.csv", "more.csv, line 2: {twin_of(place)}")
+  })
+}
+
 test "a bill is moved by listing its old row with 0, and moved back the same way" with scenarios {
   with_misplaced_bill(() => {
     write_file(

@@ -4,6 +4,7 @@ import ./money { pounds }
 
 pub type Refusal =
   | differs
+  | unlisted_twin(fund: Text, purchase: Text?)
   | unknown_scaffold(Text)
   | unknown_defect(Text)
   | already_closed(Text)
@@ -34,6 +35,10 @@ pub type Refusal =
 pub fn Refusal.message(self) -> Text {
   match self {
     :differs => "this differs from what's already recorded; use --replace if it's right"
+    :unlisted_twin(fund, purchase) =>
+      "the book has a row with the same reference, date and amount, in {fund}"
+        + (if purchase is some(it) { ", for {it}" } else { "" })
+        + "; list that row too, with 0 and --replace to withdraw it, or unchanged to keep both"
     :unknown_scaffold(name) => "no scaffold is called {name}"
     :unknown_defect(name) => "no defect is called {name}"
     :already_closed(name) => "{name} is already closed"
