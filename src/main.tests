@@ -1554,6 +1554,70 @@ test "a bill is moved by listing its old row with 0, and moved back the same way
   })
 }
 
+// Returns the plan for 2026. A scaffold is "name,description,cost", a job is its row of the survey
+// from the defect on, and a fund is "name,amount,purpose".
+fn plan_of(ways: [Str], jobs: [Str], funds: [Str]) -> Text {
+  write_file("scaffolds.csv", "scaffold,description,cost\n" + ways.join("\n"))
+  write_file("survey.csv", survey_heading + jobs.map(it => "qi,2026-05-01,{it}\n").join(""))
+  write_file("money.csv", money_heading + funds.map(it => "gift,2025-01-01,{it}\n").join(""))
+  _ = output_of("add scaffolds.csv survey.csv money.csv")
+  output_of("plan 2026")
+}
+
+test "a gift pays for its job and part of a danger's tower, though another danger waits"
+    with scenarios {
+  jobs = [
+    "parapet,Loose,urgent,yes,1000,tower,",
+    "window,Bowed,routine,no,8000,tower,glass",
+    "vault,Cracked,urgent,yes,50000,,",
+  ]
+  scenarios.run(main, autostart: false, () => {
+    expect plan_of(["tower,Tower,20000"], jobs, ["general,11000,", "glass,18000,glass"]) == """
+      SHORTFALL: urgent safety work needs £50,000 more in 2026
+        Item      Cost  Short by  Money held  Description
+        vault  £50,000   £50,000  -           Cracked
+
+      Work for 2026: 2 jobs, £29,000
+
+      Package 1, on one scaffold: £29,000
+        Item     Priority          Cost  Paid by                          Description
+        tower    scaffold       £20,000  general £10,000 + glass £10,000  Tower
+        parapet  urgent safety   £1,000  general £1,000                   Loose
+        window   routine         £8,000  glass £8,000                     Bowed
+        Sharing saves £20,000 against reaching each job alone.
+
+      Put off: 1 job, likely to cost £2,500 more for each further year
+        Defect  Priority       Put off before  Repair now  Each further year  Description
+        vault   urgent safety               0     £50,000            £2,500?  Cracked
+        ? is assumed, since the defect hasn't been watched for a year.
+
+      Money
+        Fund     Purpose   Available  Planned  Held  Left
+        general  any work    £11,000  £11,000    £0    £0
+        glass    glass       £18,000  £18,000    £0    £0
+      """
+  })
+}
+
+test "the cheaper of two dangers is mended from a tower that a gift helps to pay for"
+    with scenarios {
+  jobs = [
+    "coping,Loose,urgent,yes,4000,tower,",
+    "finial,Split,urgent,yes,1000,tower,",
+    "window,Bowed,routine,no,8000,tower,glass",
+  ]
+  scenarios.run(main, autostart: false, () => {
+    printed = plan_of(["tower,Tower,23000"], jobs, ["general,13000,", "glass,21000,glass"])
+    expect printed.starts_with("""
+      SHORTFALL: urgent safety work needs £2,000 more in 2026
+        Item      Cost  Short by  Money held      Description
+        coping  £4,000    £2,000  general £2,000  Loose
+
+      Work for 2026: 2 jobs, £32,000
+      """)
+  })
+}
+
 test "adopting a plan remembers what it put off, once for each year" with scenarios {
   with_book(() => {
     proposal = output_of("plan 2017")
