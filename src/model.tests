@@ -290,11 +290,11 @@ fn bills_for(book: Book, jobs: [Finding], work: Work) -> List<Due> {
 
 // By Hall's theorem, the bills can be paid if, for each set of gifts, those that no other gift may
 // pay come to no more than that set and the unrestricted money.
-fn unpayable(book: Book, bills: [Due]) -> Int {
+fn unpayable(book: Book, bills: [Due], is_for_gifts_only: Bool = false) -> Int {
   var gift_sets: List<List<Text>> = [[]], unrestricted = 0, most = 0
   for name, fund in book.funds {
     if fund.purpose is none {
-      unrestricted += available(book, name)
+      if not is_for_gifts_only { unrestricted += available(book, name) }
     } else {
       gift_sets += gift_sets.map(gifts => gifts + [name])
     }
@@ -626,12 +626,29 @@ fn shortfall_of(book: Book, jobs: [Finding], work: Work, waiting: Work) -> Int? 
   unshared =
     waiting.map(((at, way)) => (at, if work.any(done => done.1 == way) { none } else { way }))
   (funded, held) = (bills_for(book, jobs, work), bills_for(book, jobs, unshared))
-  short = unpayable(book, funded.filter(bill => bill.is_for_danger) + held)
-  if unpayable(book, funded) == 0 and unpayable(book, funded + held) == short {
-    short
-  } else {
-    none
+  if unpayable(book, funded) > 0 { return none }
+  (grave, lesser) =
+    (funded.filter(it => it.is_for_danger), funded.filter(it => not it.is_for_danger))
+  short = unpayable(book, grave + held)
+  if unpayable(book, funded + held) == short { return short }
+
+  // Lesser work may still have the gifts that no bill that's left short could use.
+  if unpayable(book, lesser, is_for_gifts_only: true) > 0 { return none }
+  var choices: List<List<Text>> = [[]]
+  for purpose in Set.of(held.flat_map(it => it.payers)) {
+    choices += choices.map(barred => barred + [purpose])
   }
+
+  shortfalls = choices.filter_map(barred => {
+    limited =
+      lesser.map(bill => Due { ..bill, payers: bill.payers.filter(it => not barred.has(it)) })
+    in_full = held.filter(bill => bill.payers.any(it => not barred.has(it)))
+    is_paid = unpayable(book, limited, is_for_gifts_only: true) == 0
+      and unpayable(book, grave + limited + in_full) == 0
+    if is_paid { some(unpayable(book, grave + limited + held)) } else { none }
+  })
+
+  shortfalls.min()
 }
 
 // Each way to give a scaffold to the dangers that the work leaves out. One that's up is always
@@ -713,6 +730,48 @@ test "with a shortfall too, the search nearly always finds the best plan there i
   }
 
   expect worlds > 200 and matched * 100 >= worlds * 97 and fewer_dangers * 500 <= worlds
+}
+
+// With no effort, the search does as badly as it might on a vast backlog.
+fn proposal_for(backlog: Backlog, is_hasty: Bool) -> Proposal {
+  if is_hasty { propose(backlog, effort: 0) } else { propose(backlog) }
+}
+
+// The ways to add a job to the work, by itself or beside one more on the same scaffold.
+fn additions_of(jobs: [Finding], work: Work, at: Size) -> List<Work> {
+  if jobs[at].scaffolds.is_empty() { return [[(at, none)]] }
+  var additions = List<Work>()
+  for way in jobs[at].scaffolds {
+    additions.push([(at, some(way))])
+    for other, job in jobs {
+      if other != at and job.scaffolds.has(way) and not work.any(done => done.0 == other) {
+        additions.push([(at, some(way)), (other, some(way))])
+      }
+    }
+  }
+
+  additions
+}
+
+test "no danger waits that could join the plan, by itself or beside a job that has a gift" {
+  set_time_limit(120s)
+  ((defects, worlds), is_hasty) = (each((6, 1_500), (14, 300)), each(false, true))
+  var missed = Set<Int>()
+  for seed in 0..worlds {
+    book = needy_world(u64(seed), defects, 3, past: Past.all[seed % 3])
+    (jobs, backlog) = (findings_of(book), Backlog.of(book, 2026))
+    plan = proposal_for(backlog, is_hasty).plan
+    work = work_of(backlog, plan)
+    for (at, _) in work_of(backlog, plan, is_funded: false) {
+      for larger in additions_of(jobs, work, at).map(it => work + it) {
+        if not can_pay(book, jobs, larger) { continue }
+        waits = every_wait(book, jobs, larger)
+        if waits.any(it => shortfall_of(book, jobs, larger, it) is not none) { missed.add(seed) }
+      }
+    }
+  }
+
+  expect missed.keys() == []
 }
 
 // The last two columns of the Money table.

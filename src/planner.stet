@@ -12,18 +12,17 @@ import ./rules
 // How long to look for a better plan. It's counted in steps and not seconds, so that the same book
 // always gets the same plan.
 const max_effort = 30_000_000
-const max_second_effort = max_effort / 10  // For a plan that has to be made again.
 const max_appeal_effort = max_effort / 2
 
 // There's an appeal if the plan has a shortfall, and `hold` is what's kept back for that.
 pub data Proposal { plan: Plan, appeal: Appeal?, hold: Hold }
 
-pub fn propose(backlog: Backlog, appeal_effort: Int = max_appeal_effort) -> Proposal {
+pub fn propose(backlog: Backlog, appeal_effort: Int = max_appeal_effort, effort: Int = max_effort) -> Proposal {
   proved require backlog.is_consistent()
   claim audit.is_sound(backlog, result.plan)
   claim audit.appeal_is_sound(backlog, result.plan, result.appeal)
   claim audit.hold_is_sound(backlog, result.plan, result.appeal, result.hold)
-  claim identical(result, unaudited(backlog, appeal_effort))
+  claim identical(result, unaudited(backlog, appeal_effort, effort))
 
   // No danger is put off in silence.
   claim result.appeal is not none or every at, job in backlog.jobs {
@@ -31,7 +30,7 @@ pub fn propose(backlog: Backlog, appeal_effort: Int = max_appeal_effort) -> Prop
       or any pick in result.plan.picks { pick.job == at and pick.is_funded }
   }
 
-  proposal = unaudited(backlog, appeal_effort)
+  proposal = unaudited(backlog, appeal_effort, effort)
   plan = proposal.plan
   if not audit.is_sound(backlog, plan)
       or not audit.appeal_is_sound(backlog, plan, proposal.appeal)
@@ -43,7 +42,7 @@ pub fn propose(backlog: Backlog, appeal_effort: Int = max_appeal_effort) -> Prop
 }
 
 // What's claimed here holds before the audit has looked.
-fn unaudited(backlog: Backlog, appeal_effort: Int) -> Proposal {
+fn unaudited(backlog: Backlog, appeal_effort: Int, effort: Int) -> Proposal {
   proved require backlog.is_consistent()
   claim rules.hold(backlog, result.plan)
   claim rules.funds_settled_repairs(backlog, result.plan.picks)
@@ -59,20 +58,21 @@ fn unaudited(backlog: Backlog, appeal_effort: Int) -> Proposal {
   (gifts_only, in_hand) = (backlog.gifts_only(), backlog.unrestricted_money())
   (covers, ranked) = (covers_of(gifts_only), offers.ranked(backlog))
   start = Choice { fallbacks: cheapest_cover(covers, in_hand) }
-  var plan = best_from(backlog, Draft.new(backlog, start), ranked, max_effort)
+  var plan = best_from(backlog, Draft.new(backlog, start), ranked, effort)
   if plan.shortfall() > 0 {
+    second_effort = effort / 10  // For a plan that has to be made again.
     least = least_appeal(gifts_only, cheapest_cover(covers, 0), appeal_effort).less(in_hand)
     if least.sum == 0 {
-      plan = best_from(backlog, Draft.new(backlog, least.work), ranked, max_second_effort)
+      plan = best_from(backlog, Draft.new(backlog, least.work), ranked, second_effort)
     } else if least.sum > plan.shortfall() {
       // The plan's own search got lucky, and might not once the money had changed. So its total
       // can't be promised, and this finds a plan whose total can.
       cautious = Draft.new(backlog, start, least_shortfall: least.sum)
-      plan = best_from(backlog, cautious, ranked, max_second_effort)
+      plan = best_from(backlog, cautious, ranked, second_effort)
     }
 
     if plan.shortfall() > 0 {
-      return holding_back(backlog, plan, start.fallbacks, least, ranked)
+      return holding_back(backlog, plan, start.fallbacks, least, ranked, second_effort)
     }
   }
 
@@ -86,6 +86,7 @@ fn holding_back(
   fallbacks: Set<Size>,
   appeal: Appeal,
   ranked: [Offer],
+  effort: Int,
 ) -> Proposal {
   claim if backlog.is_consistent() and rules.hold(backlog, old plan) {
     rules.hold(backlog, result.plan)
@@ -104,7 +105,7 @@ fn holding_back(
     plan = Plan.of(backlog, Choice { ..choice, reserve })
     if not plan.is_affordable() {
       core = Draft.new(backlog, Choice { ..reliance.core, reserve }, least_shortfall: appeal.sum)
-      plan = with_other_work(backlog, core, ranked, choice)
+      plan = with_other_work(backlog, core, ranked, choice, effort)
     }
   }
 
@@ -116,7 +117,7 @@ fn holding_back(
 }
 
 // Chooses the other work again. What was chosen before gets the first turn, so that little changes.
-fn with_other_work(backlog: Backlog, core: Draft, ranked: [Offer], before: Choice) -> Plan {
+fn with_other_work(backlog: Backlog, core: Draft, ranked: [Offer], before: Choice, effort: Int) -> Plan {
   claim every job in core.choice.jobs {
     any pick in result.picks { pick.job == job and pick.is_funded }
   }
@@ -126,20 +127,20 @@ fn with_other_work(backlog: Backlog, core: Draft, ranked: [Offer], before: Choic
     .sorted_by(offer => (Int(offer.tier), not offer.is_part_of(before)))
 
   // A search always takes one turn, and on a large backlog even that would be over the limit.
-  is_large = order.size * before.jobs.size > max_second_effort
-  best_from(backlog, core, order, if is_large { 0 } else { max_second_effort })
+  is_large = order.size * before.jobs.size > effort
+  best_from(backlog, core, order, if is_large { 0 } else { effort })
 }
 
 // With at least the sum added as unrestricted money, in any fund, there's no shortfall. This is
 // only here to be proved.
-pub fn the_sum_clears_the_shortfall(backlog: Backlog, richer: Backlog, effort: Int) -> Bool {
+pub fn the_sum_clears_the_shortfall(backlog: Backlog, richer: Backlog, appeal_effort: Int, effort: Int) -> Bool {
   proved require backlog.is_consistent() and richer.is_consistent()
   proved require richer.has_same_work_and_gifts(backlog)
   claim result
 
-  appeal = unaudited(backlog, effort).appeal else return true
+  appeal = unaudited(backlog, appeal_effort, effort).appeal else return true
   if richer.unrestricted_money() < backlog.unrestricted_money() + appeal.sum { return true }
-  unaudited(richer, effort).appeal is none
+  unaudited(richer, appeal_effort, effort).appeal is none
 }
 
 fn best_from(backlog: Backlog, start: Draft, ranked: [Offer], effort_limit: Int) -> Plan {
