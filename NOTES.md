@@ -38,6 +38,7 @@
 - A job's worth is its yearly rise, plus 10% of its cost if it's routine, 30% if soon or 60% if urgent, 20% more for safety and 10% more for each deferral, plus 10% of its share of its cheapest scaffold. Of two equally cheap scaffolds, the first that's listed counts as the cheapest.
 - A restricted gift may pay for a scaffold, up to all of it, if that scaffold is the cheapest way to reach a job of the gift's purpose that's done from it. Other jobs then share it for nothing.
 - While urgent safety work is short of money, other work goes ahead only with money that the safety work can't use. The rest is held for it, even if that leaves an urgent leak unmended. A gift that could only help by way of another job is held as far as the sum relies on it.
+- While a danger waits, a gift pays for its own job before a danger's scaffold, if the job couldn't be paid for otherwise and no waiting danger could use that gift. Unrestricted money then pays more of the scaffold, so less is held. A plan only raises its table's total that way to mend another danger.
 - The jobs that a smaller sum relies on are named even if the plan already funds them. They're sorted by character, so "bay 10" comes before "bay 2". With more money than the sum, the plan may choose other jobs.
 - What a plan spends of a gift on work that isn't other work counts toward what the sum needs of it, so that much less is held. A scaffold is other work unless a funded job that isn't other work is done from it.
 - If the table comes to the sum, no jobs are named, and the sum relies on as few of the plan's own jobs as it can.

@@ -279,8 +279,8 @@ Adding 10,000 contract rows and a stage payment on each takes about 10 seconds.
 ## How far it's checked
 
 The proofs say that the book and each plan keep the rules below. They don't say that a plan funds all
-that it could, even of the urgent safety work, and REVIEWS.md has two cases where it doesn't. That the
-program doesn't crash, or refuse a fair request, is only tested.
+that it could, even of the urgent safety work. That the program doesn't crash, or refuse a fair
+request, is only tested.
 
 **Proved of the book**
 - Only a finding, a payment for a repair, a closure or finishing a contract can close a defect, and
@@ -367,12 +367,12 @@ above again, and these:
 - The exact figure for an assumed rate of worsening, and which of two equally cheap scaffolds counts
   as the cheapest.
 - That the search finds good plans, and reports no needless shortfall. It's compared with a model
-  that tries every plan for six defects, both with and without a shortfall. That model doesn't count
-  bug 1 in REVIEWS.md as a miss.
+  that tries every plan for six defects, both with and without a shortfall.
+- That no danger waits that could join the plan, by itself or beside one job that has a gift. That's
+  tried on up to 14 defects, also with the search cut short as it is on a large backlog.
 - That the sum is the least, and that each named job is needed. Both are compared with the same
   model, on six and ten defects.
 - Which jobs are other work, and that no more is held than the sum needs. Both are compared with the
   same model, on six and nine defects. In about 1 trial in 20,000, it held more than it had to.
 - That holding gifts back leaves out no danger, and no job in reach that what's Left could pay for.
-  But such a job can be put off, as in bug 2 in REVIEWS.md.
 - That a failed or interrupted run changes nothing, and that two runs at once lose nothing.

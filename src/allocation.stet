@@ -1,8 +1,9 @@
 // Decides which funds pay which bills. This is a maximum flow, found one bill at a time.
 part proofs/allocation
 
-// `gifts` are the restricted funds that may pay it. Any unrestricted fund may, too.
-pub data Bill { amount: Int, gifts: [Size] }
+// `gifts` are the restricted funds that may pay it. Any unrestricted fund may too, unless it's for
+// gifts only.
+pub data Bill { amount: Int, gifts: [Size], is_for_gifts_only: Bool = false }
 
 pub data Share { bill: Size, amount: Int }
 
@@ -33,7 +34,7 @@ pub fn allocate(bills: [Bill], balances: [Int], unrestricted: [Size]) -> Allocat
 
   claim if are_apart and are_amounts(bills, balances) {
     every at, bill in bills {
-      if result.unpaid[at] > 0 {
+      if result.unpaid[at] > 0 and not bill.is_for_gifts_only {
         (every gift in bill.gifts { result.ran_out_by(gift, at) })
           and every fund in unrestricted { result.ran_out_by(fund, at) }
       }
@@ -70,6 +71,11 @@ pub fn allocate(bills: [Bill], balances: [Int], unrestricted: [Size]) -> Allocat
       }
 
       due -= allocation.pay_by_chain(chain, at, due)
+    }
+
+    if bill.is_for_gifts_only {
+      allocation.unpaid.push(due)
+      continue
     }
 
     for turn, fund in unrestricted {
@@ -123,7 +129,7 @@ pub fn allocate_with_reserve(
 
   claim if are_apart and are_amounts(bills, balances) {
     every at, bill in bills {
-      if favored[at] and result.unpaid[at] > 0 {
+      if favored[at] and result.unpaid[at] > 0 and not bill.is_for_gifts_only {
         (every gift in bill.gifts { result.ran_out_by(gift, at) })
           and every fund in unrestricted { result.ran_out_by(fund, at) }
       }
@@ -137,7 +143,7 @@ pub fn allocate_with_reserve(
   })
 
   parts = allocate(
-    List.filled_by(bills.size, at => Bill { amount: bills[at].amount, gifts: payers[at] }),
+    List.filled_by(bills.size, at => Bill { ..bills[at], gifts: payers[at] }),
     List.filled_by(count, fund => balances[fund] - reserved[fund]) + reserved,
     unrestricted,
   )
@@ -168,7 +174,8 @@ pub fn allocate_with_reserve(
 pub spec fn are_permitted(shares: [List<Share>], bills: [Bill], unrestricted: [Size]) -> Bool {
   every fund in 0..shares.size {
     every share in shares[fund] {
-      share.bill < bills.size and (unrestricted.has(fund) or bills[share.bill].gifts.has(fund))
+      bills.get(share.bill) is some(bill)
+        and (bill.gifts.has(fund) or (unrestricted.has(fund) and not bill.is_for_gifts_only))
     }
   }
 }

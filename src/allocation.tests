@@ -8,6 +8,11 @@ test "a bill moves to another gift, to make room for one that has no choice" {
   expect allocate(bills, [10, 10], []).unpaid == [0, 0]
 }
 
+test "a bill for gifts only gets no unrestricted money, and later bills still do" {
+  bills = [Bill { amount: 70, gifts: [1], is_for_gifts_only: true }, Bill { amount: 9, gifts: [] }]
+  expect allocate(bills, [100, 50], [0]).unpaid == [20, 0]
+}
+
 type Small = Int where 0 <= it <= 12
 type GiftMask = Int where 0 <= it < 16
 

@@ -15,11 +15,12 @@ pub data Score {
 
 pub Score is Ordered
 
+// If the plan isn't affordable, it's the most that it could score by paying in another order.
 fn Score.of(backlog: Backlog, plan: Plan) -> Score {
   funded = plan.funded_jobs()
   Score {
     safety_jobs: funded.count(job => tier_of(backlog.jobs[job]) == :urgent_safety),
-    minus_shortfall: -plan.shortfall(),
+    minus_shortfall: -plan.unpaid.sum(),
     urgent_jobs: funded.count(job => tier_of(backlog.jobs[job]) == :urgent),
     worth: funded.sum(job => worth(backlog.jobs[job])),
     minus_cost: -plan.charges.sum(charge => charge.cost),
@@ -76,8 +77,17 @@ pub fn Draft.new(backlog: Backlog, take choice: Choice, least_shortfall: Int = 0
 }
 
 pub fn Draft.consider_all(edit self, offers: [Offer]) {
-  @effort += offers.size
-  for offer in offers { @consider(offer) }
+  for batch in offers.chunks_by(offer => offer.tier) {
+    loop {
+      before = @score
+      @effort += batch.size
+      for offer in batch { @consider(offer) }
+
+      // A sponsor can free money for a danger that was turned down, and lesser work mustn't take
+      // its gift first.
+      if batch[0].tier != :urgent_safety or @score == before { break }
+    }
+  }
 }
 
 fn Draft.consider(edit self, offer: Offer) {
@@ -136,16 +146,25 @@ pub fn Draft.drop_needless_scaffolds(edit self) {
 fn Draft.take_if_better(edit self, take choice: Choice, tier: Tier) {
   proved require choice.jobs.has_all(@choice.jobs)
 
-  plan = Plan.of(@backlog, choice)
-  @effort += plan.charges.size + @backlog.scaffolds.size + @backlog.pots.size
-  if not plan.is_affordable() or 0 < plan.shortfall() < @least_shortfall { return }
-  score = Score.of(@backlog, plan)
-  if score.as_far_as(tier) > @score.as_far_as(tier) {
+  loop {
+    plan = Plan.of(@backlog, choice)
+    @effort += plan.charges.size + @backlog.scaffolds.size + @backlog.pots.size
+    crowded_out = plan.crowded_out() else return
+    score = Score.of(@backlog, plan)
+    if score.as_far_as(tier) <= @score.as_far_as(tier) { return }
+    if not crowded_out.is_empty() {
+      choice.paid_first.extend(crowded_out)
+      continue
+    }
+
+    if 0 < plan.shortfall() < @least_shortfall { return }
     @choice = Choice { ..choice, scaffolds: plan.scaffolds_up() }
+    if score.safety_jobs == @backlog.urgent_safety.size { @choice.paid_first.clear() }
     @score = score
     @idle = idle_money(@backlog, plan)
     @held = plan.held()
     @reserved = idle_reserve(@choice, plan)
+    return
   }
 }
 

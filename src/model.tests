@@ -522,7 +522,7 @@ test "with six defects, the shortfall is the least sum that any plan needs" {
 }
 
 test "a smaller sum names the jobs that it relies on, and none that it could do without" {
-  (defects, worlds) = each((6, 1_000), (10, 300))
+  (defects, worlds) = each((6, 1_000), (10, 500))
   var several = 0
   for seed in 0..worlds {
     book = needy_world(u64(seed), defects, 3, past: :nothing)
@@ -705,7 +705,7 @@ fn leaves_enough(book: Book, backlog: Backlog, work: Work, sponsors: [Text]) -> 
   })
 }
 
-// It can miss a danger that takes three particular jobs to fund, as in the needy world 1898.
+// It can miss a danger that takes three particular jobs to fund.
 test "with a shortfall too, the search nearly always finds the best plan there is" {
   set_time_limit(120s)
   (is_needy, past) = (each(false, true), each(Past.all))

@@ -95,30 +95,42 @@ fn package_merit(backlog: Backlog, jobs: [Size], scaffold: Size) -> F64 {
 // A job that can't pay for its scaffold alone may still go ahead beside a sponsor: a job, however
 // minor, whose gift can pay for that scaffold.
 fn sponsored_offers(backlog: Backlog, tier: Tier, jobs: [Size], scaffold: Size) -> List<Offer> {
-  sponsors = sponsors_of(backlog, scaffold)
+  pressing = sponsors_of(backlog, scaffold, job => (Int(tier_of(job)), job.due()))
   if tier == :other {
-    return if sponsors.size > 1 { [Offer { tier, jobs: sponsors, scaffold }] } else { [] }
+    return if pressing.size > 1 { [Offer { tier, jobs: pressing, scaffold }] } else { [] }
   }
 
-  var offers = List<Offer>()
-  for job in jobs {
-    if not backlog.jobs[job].ways_up.has(scaffold) { continue }
-    for sponsor in sponsors { offers.push(Offer { tier, jobs: [job, sponsor], scaffold }) }
-    if sponsors.size > 1 {
-      offers.push(Offer { tier, jobs: [job] + sponsors, scaffold })
-    }
+  var teams = teams_of(pressing)
+  if tier == :urgent_safety {
+    // The cheapest sponsor leaves the most of its gift, and a danger may need all of that.
+    cheapest = sponsors_of(backlog, scaffold, job => (job.due(), Int(tier_of(job))))
+      .filter(job => has_money_over(backlog, backlog.jobs[job]))
+    for team in teams_of(cheapest) { _ = teams.push_unique(team) }
   }
 
-  offers
+  jobs
+    .filter(job => backlog.jobs[job].ways_up.has(scaffold))
+    .flat_map(job => teams.map(team => Offer { tier, jobs: [job] + team, scaffold }))
 }
 
-// For each gift, the most pressing job that would bring it to this scaffold, and then the cheapest.
-fn sponsors_of(backlog: Backlog, scaffold: Size) -> List<Size> {
+fn has_money_over(backlog: Backlog, job: Job) -> Bool {
+  job.gifts.sum(gift => backlog.pots[gift].balance) > job.due()
+}
+
+// Each sponsor alone, and then all of them together.
+fn teams_of(sponsors: [Size]) -> List<List<Size>> {
+  var teams = sponsors.map(sponsor => List.filled(1, sponsor))
+  if sponsors.size > 1 { teams.push(sponsors) }
+  teams
+}
+
+// For each gift, the job with the lowest rank that would bring it to this scaffold.
+fn sponsors_of(backlog: Backlog, scaffold: Size, rank: fn(Job) -> (Int, Int)) -> List<Size> {
   owners = positions(backlog.jobs).filter(job => backlog.jobs[job].own_scaffold() == scaffold)
   var sponsors = List<Size>()
   for pot in positions(backlog.pots) {
     eligible = owners.filter(job => backlog.jobs[job].gifts.has(pot))
-    best = eligible.min_by(job => (Int(tier_of(backlog.jobs[job])), backlog.jobs[job].due()))
+    best = eligible.min_by(job => rank(backlog.jobs[job]))
     if best is some(job) and backlog.pots[pot].balance > 0 { _ = sponsors.push_unique(job) }
   }
 

@@ -12,6 +12,10 @@ pub data Choice {
   // These reach every urgent safety job. A shortfall is costed with them.
   fallbacks: Set<Size> = Set(),
   reserve: Reserve? = none,
+  // Lesser jobs whose gifts would otherwise all go to dangers' scaffolds, so that more is held for
+  // a shortfall. Their repairs are paid before anything else, from gifts that no shortfall could
+  // use.
+  paid_first: Set<Size> = Set(),
 }
 
 // A part of each gift that only goes to urgent safety jobs, to these jobs, and to their scaffolds.
@@ -25,8 +29,8 @@ pub data Pick { job: Size, scaffold: Size?, is_funded: Bool }
 
 pub type Item = scaffold(Size) | repair(Size)
 
-// Charges are paid in this order, so money is held for a shortfall before lesser work gets any.
-pub type Stage = urgent_safety | shortfall | lesser
+// Charges are paid in this order, so lesser work gets no money that a shortfall needs.
+pub type Stage = paid_first | urgent_safety | shortfall | lesser
 
 pub data Charge { item: Item, stage: Stage, cost: Pence }
 
@@ -58,17 +62,34 @@ pub fn Plan.of(backlog: Backlog, choice: Choice) -> Plan {
   }
 
   picks = picks_for(backlog, choice)
-  charges = charges_for(backlog, picks)
+  charges = charges_for(backlog, picks, choice.paid_first)
   sponsors = scaffold_gifts(backlog, picks)
-  bills = bills_for(backlog, charges, sponsors)
+  full_bills = bills_for(backlog, charges, sponsors)
   prove if backlog.is_consistent() {
-    every at, bill in bills {
+    every at, bill in full_bills {
       every pot in 0..backlog.pots.size {
         bill.gifts.has(pot)
           == (backlog.pots[pot].purpose is not none
             and rules.may_pay(backlog, picks, pot, charges[at]))
       }
     }
+  }
+
+  unclaimed = unclaimed_gifts(charges, full_bills)
+  bills = List.filled_by(charges.size, at => {
+    gifts = unclaimed.get(at) else return full_bills[at]
+    Bill { amount: charges[at].cost, gifts, is_for_gifts_only: true }
+  })
+
+  prove every at, bill in bills {
+    bill.amount == charges[at].cost
+      and if charges[at].stage == :paid_first {
+        bill.is_for_gifts_only and every gift in bill.gifts {
+          full_bills[at].gifts.has(gift) and not is_claimed(gift, charges, full_bills)
+        }
+      } else {
+        not bill.is_for_gifts_only and bill.gifts == full_bills[at].gifts
+      }
   }
 
   unrestricted = positions(backlog.pots).filter(pot => backlog.pots[pot].purpose is none)
@@ -78,6 +99,23 @@ pub fn Plan.of(backlog: Backlog, choice: Choice) -> Plan {
     allocate_with_reserve(bills, balances, unrestricted, reserve.amounts, favored)
   } else {
     allocate(bills, balances, unrestricted)
+  }
+
+  // A pot that could pay what's short has run out, and only on urgent safety work.
+  prove if backlog.is_consistent() {
+    every at, charge in charges {
+      every pot in 0..backlog.pots.size {
+        if charge.stage == :shortfall
+            and allocation.unpaid[at] > 0
+            and rules.may_pay(backlog, picks, pot, charge) {
+          (unrestricted.has(pot) or is_claimed(pot, charges, full_bills))
+            and allocation.ran_out_by(pot, at)
+            and every share in allocation.shares[pot] {
+              charges[share.bill].stage is :urgent_safety | :shortfall
+            }
+        }
+      }
+    }
   }
 
   Plan { picks, charges, grants: grants_of(allocation.shares), unpaid: allocation.unpaid }
@@ -94,12 +132,37 @@ pub fn bills_for(backlog: Backlog, charges: [Charge], sponsors: [List<Size>]) ->
   })
 }
 
+// For each charge that's paid first, this returns those of its gifts that no shortfall could use.
+fn unclaimed_gifts(charges: [Charge], bills: [Bill]) -> List<List<Size>> {
+  proved require bills.size == charges.size and are_in_order(charges)
+  claim result.size <= charges.size
+  claim every at, charge in charges { (charge.stage == :paid_first) == (at < result.size) }
+  claim every at, gifts in result {
+    every gift in gifts {
+      bills[at].gifts.has(gift) and not is_claimed(gift, charges, bills)
+    }
+  }
+
+  count = charges.find_where(charge => charge.stage != :paid_first) else charges.size
+  if count == 0 { return [] }
+  var claimed = Set<Size>()
+  for at, charge in charges {
+    invariant every earlier in 0..at {
+      charges[earlier].stage != :shortfall or every it in bills[earlier].gifts { claimed.has(it) }
+    }
+
+    if charge.stage == :shortfall { claimed.extend(bills[at].gifts) }
+  }
+
+  bills[..count].map(bill => bill.gifts.filter(gift => not claimed.has(gift)))
+}
+
 // Says of each charge whether it's for urgent safety work, or for one of these jobs or its
 // scaffold.
 pub fn may_use_reserve(picks: [Pick], charges: [Charge], jobs: Set<Size>) -> List<Bool> {
   scaffolds = scaffolds_used(picks.filter(pick => jobs.has(pick.job)))
   charges.map(
-    charge => charge.stage != :lesser or match charge.item {
+    charge => charge.stage is :urgent_safety | :shortfall or match charge.item {
       :scaffold(scaffold) => scaffolds.has(scaffold)
       :repair(job) => jobs.has(job)
     }
@@ -163,6 +226,20 @@ pub fn Plan.first_unpaid(self) -> Charge? {
   none
 }
 
+// Returns the lesser jobs that aren't paid in full, if the money that's held would cover them and
+// all the other funded work is paid. Paying them first may then make the plan affordable.
+pub fn Plan.crowded_out(self) -> List<Size>? {
+  if @unpaid.sum() - @shortfall() > @held() { return none }
+  var jobs = List<Size>()
+  for at, charge in @charges {
+    if @unpaid[at] == 0 or charge.stage == :shortfall { continue }
+    (:lesser, :repair(job)) = (charge.stage, charge.item) else return none
+    jobs.push(job)
+  }
+
+  jobs
+}
+
 // What this plan leaves unpaid of the urgent safety work. Planning again may take less than that.
 pub fn Plan.shortfall(self) -> Int {
   claim if every charge in @charges { charge.stage != :shortfall } { result == 0 }
@@ -182,6 +259,12 @@ pub fn Plan.held(self) -> Int {
 
 pub fn Plan.funded_jobs(self) -> List<Size> {
   @picks.filter(pick => pick.is_funded).map(pick => pick.job)
+}
+
+pub fn Plan.paid_first(self) -> Set<Size> {
+  Set.of(@charges.filter_map(charge => {
+    if charge.stage == :paid_first and charge.item is :repair(job) { job } else { none }
+  }))
 }
 
 // The scaffolds that the funded jobs use.
@@ -248,25 +331,28 @@ fn cheapest_way(job: Job, scaffolds: Set<Size>) -> Size? {
     else panic("a choice reaches its jobs")
 }
 
-fn charges_for(backlog: Backlog, picks: [Pick]) -> List<Charge> {
+fn charges_for(backlog: Backlog, picks: [Pick], paid_first: Set<Size>) -> List<Charge> {
   proved require are_funded_first(picks)
   claim rules.costs_each_scaffold_once(backlog, picks, result)
   claim rules.costs_each_job_once(backlog, picks, result)
 
-  // Lesser work comes last, and all the rest is for urgent safety jobs.
-  claim every at, charge in result {
-    charge.stage == :lesser or every earlier in 0..at { result[earlier].stage != :lesser }
-  }
-
+  // They're in order of stage, and the two in the middle are for urgent safety jobs.
+  claim are_in_order(result)
   claim if every pick in picks { pick.is_funded or rules.is_danger(backlog, pick.job) } {
     every charge in result {
-      charge.stage == :lesser or rules.is_for_danger(backlog, picks, charge.item)
+      charge.stage is :paid_first | :lesser or rules.is_for_danger(backlog, picks, charge.item)
     }
   }
 
   var charges = picks.map(pick => {
     job = backlog.jobs[pick.job]
-    Charge { item: :repair(pick.job), stage: stage_of(job, pick), cost: job.due() }
+    stage = stage_of(job, pick)
+    is_first = stage == :lesser and paid_first.has(pick.job)
+    Charge {
+      item: :repair(pick.job),
+      stage: if is_first { :paid_first } else { stage },
+      cost: job.due(),
+    }
   })
 
   spec repairs = charges

@@ -17,7 +17,11 @@ const max_appeal_effort = max_effort / 2
 // There's an appeal if the plan has a shortfall, and `hold` is what's kept back for that.
 pub data Proposal { plan: Plan, appeal: Appeal?, hold: Hold }
 
-pub fn propose(backlog: Backlog, appeal_effort: Int = max_appeal_effort, effort: Int = max_effort) -> Proposal {
+pub fn propose(
+  backlog: Backlog,
+  appeal_effort: Int = max_appeal_effort,
+  effort: Int = max_effort,
+) -> Proposal {
   proved require backlog.is_consistent()
   claim audit.is_sound(backlog, result.plan)
   claim audit.appeal_is_sound(backlog, result.plan, result.appeal)
@@ -99,7 +103,18 @@ fn holding_back(
   claim (result.appeal is not none) == (result.plan.shortfall() > 0)
   claim if result.appeal is some(it) { it.sum == appeal.sum }
 
-  choice = Choice { jobs: Set.of(plan.funded_jobs()), scaffolds: plan.scaffolds_up(), fallbacks }
+  choice = Choice {
+    jobs: Set.of(plan.funded_jobs()),
+    scaffolds: plan.scaffolds_up(),
+    fallbacks,
+    paid_first: plan.paid_first(),
+  }
+
+  prove every pick in plan.picks { not pick.is_funded or choice.jobs.has(pick.job) }
+  prove if rules.funds_settled_repairs(backlog, plan.picks) {
+    every job: Size { not rules.is_settled(backlog, job) or choice.jobs.has(job) }
+  }
+
   reliance = Reliance.of(backlog, choice, appeal)
   if reliance.reserve_for(plan) is some(reserve) {
     plan = Plan.of(backlog, Choice { ..choice, reserve })
@@ -117,7 +132,13 @@ fn holding_back(
 }
 
 // Chooses the other work again. What was chosen before gets the first turn, so that little changes.
-fn with_other_work(backlog: Backlog, core: Draft, ranked: [Offer], before: Choice, effort: Int) -> Plan {
+fn with_other_work(
+  backlog: Backlog,
+  core: Draft,
+  ranked: [Offer],
+  before: Choice,
+  effort: Int,
+) -> Plan {
   claim every job in core.choice.jobs {
     any pick in result.picks { pick.job == job and pick.is_funded }
   }
@@ -133,7 +154,12 @@ fn with_other_work(backlog: Backlog, core: Draft, ranked: [Offer], before: Choic
 
 // With at least the sum added as unrestricted money, in any fund, there's no shortfall. This is
 // only here to be proved.
-pub fn the_sum_clears_the_shortfall(backlog: Backlog, richer: Backlog, appeal_effort: Int, effort: Int) -> Bool {
+pub fn the_sum_clears_the_shortfall(
+  backlog: Backlog,
+  richer: Backlog,
+  appeal_effort: Int,
+  effort: Int,
+) -> Bool {
   proved require backlog.is_consistent() and richer.is_consistent()
   proved require richer.has_same_work_and_gifts(backlog)
   claim result

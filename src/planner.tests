@@ -72,6 +72,31 @@ test "if only the less pressing sponsor makes the safety work affordable, it's c
   expect planned(jobs, ["general,260,", "smith,200,glass"]) == "lancet@tower pinnacle@tower"
 }
 
+const vault = "vault,urgent,yes,900,,"
+
+test "while a danger waits, another is mended beside whichever sponsor leaves enough" {
+  jobs = [
+    "pinnacle,urgent,yes,50,tower,",
+    "window,urgent,no,80,tower,glass",
+    "lancet,routine,no,10,tower,glass",
+    vault,
+  ]
+  backlog = backlog_of(jobs, ["general,260,", "smith,200,glass"])
+  expect propose(backlog, effort: 0).plan.funded_jobs() == [0, 2]
+}
+
+test "a sponsor isn't paid from money that a waiting danger could use" {
+  jobs = ["pinnacle,urgent,yes,50,tower,", "window,routine,no,10,tower,glass"]
+  funds = ["general,260,", "smith,200,glass"]
+  expect planned(jobs + [vault], funds) == "pinnacle@tower window@tower short £900"
+  expect planned(jobs + ["vault,urgent,yes,900,,glass"], funds) == "short £890"
+}
+
+test "while a danger waits, a job in reach is still paid for by its own gift" {
+  jobs = ["pinnacle,urgent,yes,50,tower,", "leak,urgent,no,80,tower,roof", vault]
+  expect planned(jobs, ["general,450,", "jones,80,roof"]) == "leak@tower pinnacle@tower short £900"
+}
+
 test "a sponsor isn't relied on if another scaffold would do as well without it" {
   jobs = ["pinnacle,urgent,yes,50,tower;hoist,", "window,routine,no,10,tower,glass"]
   (gift, sum, job_count) = each(("smith,390,glass", 7_000, 1), ("smith,390.01,glass", 6_999, 2))

@@ -70,7 +70,7 @@ spec fn Allocation.keeps_order(self, bills: [Bill], unrestricted: [Size]) -> Boo
     and @is_spent_out.size == @shares.size
     and (every gift, is_spent_out in @is_spent_out { not is_spent_out or @is_empty(gift) })
     and every at, unpaid in @unpaid {
-      if unpaid > 0 {
+      if unpaid > 0 and not bills[at].is_for_gifts_only {
         (every gift in bills[at].gifts { @ran_out_by(gift, at) and @is_spent_out[gift] })
           and every fund in unrestricted { @ran_out_by(fund, at) }
       }
