@@ -1618,6 +1618,42 @@ test "the cheaper of two dangers is mended from a tower that a gift helps to pay
   })
 }
 
+const hoist_and_tower: List<Str> = ["hoist,Hoist,3500", "tower,Tower,20000"]
+
+const parapet_and_leak: List<Str> = [
+  "parapet,Loose,urgent,yes,1000,hoist;tower,",
+  "leak,Split lead,urgent,no,8000,tower,",
+]
+
+test "a danger moves to the tower that an urgent job needs" with scenarios {
+  scenarios.run(main, autostart: false, () => {
+    expect plan_of(hoist_and_tower, parapet_and_leak, ["general,32000,"]) == """
+      Work for 2026: 2 jobs, £29,000
+
+      Package 1, on one scaffold: £29,000
+        Item     Priority          Cost  Paid by          Description
+        tower    scaffold       £20,000  general £20,000  Tower
+        parapet  urgent safety   £1,000  general £1,000   Loose
+        leak     urgent          £8,000  general £8,000   Split lead
+        Sharing saves £3,500 against reaching each job alone.
+
+      Nothing is put off.
+
+      Money
+        Fund     Purpose   Available  Planned  Held    Left
+        general  any work    £32,000  £29,000    £0  £3,000
+      """
+  })
+}
+
+test "that takes just the price of the tower and both jobs" with scenarios {
+  (money, work) = each(("29000", "2 jobs, £29,000"), ("28999.99", "1 job, £4,500"))
+  scenarios.run(main, autostart: false, () => {
+    printed = plan_of(hoist_and_tower, parapet_and_leak, ["general,{money},"])
+    expect printed.starts_with("Work for 2026: {work}\n")
+  })
+}
+
 test "adopting a plan remembers what it put off, once for each year" with scenarios {
   with_book(() => {
     proposal = output_of("plan 2017")
