@@ -774,6 +774,60 @@ test "no danger waits that could join the plan, by itself or beside a job that h
   expect missed.keys() == []
 }
 
+// There's money for the dangers, and for anything from none of the other work to all of it.
+fn funded_world(seed: u64, defects: Size, past: Past) -> Book {
+  var rng = random.new(~seed)
+  book = needy_world(seed, defects, 5, past)
+  with_more(book, printed_for(book).sum + rng.below(6 * defects + 60) * 100)
+}
+
+// Does each job from the cheapest of these scaffolds that reaches it, which loses it no gift.
+fn work_from(book: Book, jobs: [Finding], chosen: [Size], scaffolds: [Text]) -> Work? {
+  var work = Work()
+  for at in chosen {
+    way = jobs[at].scaffolds
+      .filter(name => scaffolds.has(name) or is_hired(book, name))
+      .min_by(name => book.scaffolds[name].cost)
+    if way is none and not jobs[at].scaffolds.is_empty() { return none }
+    work.push((at, way))
+  }
+
+  work
+}
+
+fn scaffolds_of(work: Work) -> List<Text> { Set.of(work.filter_map(done => done.1)).keys() }
+
+// The funds could pay for the jobs on one new scaffold and some of those that are up.
+fn could_share(book: Book, jobs: [Finding], work: Work, at: Size) -> Bool {
+  var kept: List<List<Text>> = [[]]
+  for name in scaffolds_of(work) { kept += kept.map(names => names + [name]) }
+  chosen = work.map(done => done.0) + [at]
+  kept.any(names => jobs[at].scaffolds.any(way => {
+    work_from(book, jobs, chosen, names + [way]) is some(it) and can_pay(book, jobs, it)
+  }))
+}
+
+test "no job is put off that the money would cover, if the others shared its scaffold" {
+  set_time_limit(120s)
+  ((defects, worlds), is_hasty) = (each((6, 900), (14, 150)), each(false, true))
+  var missed = Set<Int>()
+  for seed in 0..worlds {
+    book = funded_world(u64(seed), defects, past: Past.all[seed % 3])
+    (jobs, backlog) = (findings_of(book), Backlog.of(book, 2026))
+    work = work_of(backlog, proposal_for(backlog, is_hasty).plan)
+    pressing = work.filter(((at, _)) => jobs[at].priority == :urgent)
+    for at, job in jobs {
+      if work.any(done => done.0 == at) { continue }
+      if could_share(book, jobs, work, at) { missed.add(seed) }
+
+      // An urgent job doesn't give way to lesser ones, either.
+      if job.priority == :urgent and could_share(book, jobs, pressing, at) { missed.add(seed) }
+    }
+  }
+
+  expect missed.keys() == []
+}
+
 // The last two columns of the Money table.
 data Unspent { held: Int, left: Int }
 
