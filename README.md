@@ -370,6 +370,8 @@ above again, and these:
   that tries every plan for six defects, both with and without a shortfall.
 - That no danger waits that could join the plan, by itself or beside one job that has a gift. That's
   tried on up to 14 defects, also with the search cut short as it is on a large backlog.
+- That no job is put off that the money would cover if other jobs moved to its scaffold. That's tried
+  in the same way, on plans with no shortfall.
 - That the sum is the least, and that each named job is needed. Both are compared with the same
   model, on six and ten defects.
 - Which jobs are other work, and that no more is held than the sum needs. Both are compared with the

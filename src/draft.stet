@@ -2,6 +2,7 @@
 import ./backlog { Backlog }
 import ./offers { Offer, Tier, tier_of, worth }
 import ./plan { Choice, Plan, may_use_reserve }
+import ./reach { Reach }
 import ./rules
 
 // The fields are compared in order, and higher is better.
@@ -38,6 +39,7 @@ fn Score.as_far_as(self, tier: Tier) -> Score {
 
 pub type Draft {
   backlog: read Backlog,
+  reach: Reach,
   pub readonly choice: Choice,
   pub readonly score: Score,
   idle: Int,  // Money that's neither spent nor held.
@@ -64,6 +66,7 @@ pub fn Draft.new(backlog: Backlog, take choice: Choice, least_shortfall: Int = 0
   plan = Plan.of(backlog, choice)
   var draft = Draft {
     backlog,
+    reach: Reach.new(backlog),
     score: Score.of(backlog, plan),
     idle: idle_money(backlog, plan),
     held: plan.held(),
@@ -98,7 +101,14 @@ fn Draft.consider(edit self, offer: Offer) {
 
   var larger = copy @choice
   larger.jobs.extend(offer.jobs)
-  if not in_reach and offer.scaffold is some(scaffold) { _ = larger.scaffolds.add(scaffold) }
+  if not in_reach and offer.scaffold is some(scaffold) {
+    larger.scaffolds.add(scaffold)
+
+    // Other jobs may move to the new scaffold, and what that saves may be what pays for it.
+    scaffolds = @reach.sharing(larger, scaffold)
+    if scaffolds != larger.scaffolds { @take_if_better(Choice { ..larger, scaffolds }, offer.tier) }
+  }
+
   @take_if_better(larger, offer.tier)
   @fund_shortfalls_if_covered()
 }
