@@ -1654,6 +1654,62 @@ test "that takes just the price of the tower and both jobs" with scenarios {
   })
 }
 
+test "no dear scaffold goes up for a job that a cheap one reaches" with scenarios {
+  jobs = ["gutter,Split,routine,no,18000,hoist,", "window,Bowed,routine,no,30000,hoist;tower,"]
+  scenarios.run(main, autostart: false, () => {
+    expect plan_of(hoist_and_tower, jobs, ["general,50000,"]) == """
+      Work for 2026: 1 job, £33,500
+
+      Package 1, on one scaffold: £33,500
+        Item    Priority     Cost  Paid by          Description
+        hoist   scaffold   £3,500  general £3,500   Hoist
+        window  routine   £30,000  general £30,000  Bowed
+
+      Put off: 1 job, likely to cost £900 more for each further year
+        Defect  Priority  Put off before  Repair now  Each further year  Description
+        gutter  routine                0     £18,000              £900?  Split
+        ? is assumed, since the defect hasn't been watched for a year.
+        Left in reach of this year's scaffolding: gutter. Coming back adds £3,500 for hoist.
+
+      Money
+        Fund     Purpose   Available  Planned  Held     Left
+        general  any work    £50,000  £33,500    £0  £16,500
+      """
+  })
+}
+
+test "no dear scaffold stays up once its other jobs have moved to another" with scenarios {
+  ways = ["hoist,Hoist,3500", "nave,Nave,20000", "tower,Tower,30000"]
+  jobs = [
+    "parapet,Loose,urgent,yes,1000,nave;tower,",
+    "gutter,Split,soon,no,2000,hoist;nave,",
+    "louvres,Rotten,routine,no,7000,tower,",
+  ]
+  scenarios.run(main, autostart: false, () => {
+    expect plan_of(ways, jobs, ["general,500000,"]) == """
+      Work for 2026: 3 jobs, £43,500
+
+      Package 1, on one scaffold: £38,000
+        Item     Priority          Cost  Paid by          Description
+        tower    scaffold       £30,000  general £30,000  Tower
+        parapet  urgent safety   £1,000  general £1,000   Loose
+        louvres  routine         £7,000  general £7,000   Rotten
+        Sharing saves £20,000 against reaching each job alone.
+
+      Package 2, on one scaffold: £5,500
+        Item    Priority    Cost  Paid by         Description
+        hoist   scaffold  £3,500  general £3,500  Hoist
+        gutter  soon      £2,000  general £2,000  Split
+
+      Nothing is put off.
+
+      Money
+        Fund     Purpose   Available  Planned  Held      Left
+        general  any work   £500,000  £43,500    £0  £456,500
+      """
+  })
+}
+
 test "adopting a plan remembers what it put off, once for each year" with scenarios {
   with_book(() => {
     proposal = output_of("plan 2017")
