@@ -828,6 +828,42 @@ test "no job is put off that the money would cover, if the others shared its sca
   expect missed.keys() == []
 }
 
+fn cost_of(book: Book, jobs: [Finding], work: Work) -> Int {
+  bills_for(book, jobs, work).sum(bill => bill.cost)
+}
+
+// Swapping one scaffold for another would do the same jobs for less, and the funds could pay.
+fn overpays(book: Book, jobs: [Finding], work: Work) -> Bool {
+  (chosen, up) = (work.map(done => done.0), scaffolds_of(work))
+  up.any(kept => book.scaffolds.keys().any(other => {
+    work_from(book, jobs, chosen, up.filter(it => it != kept) + [other]) is some(swapped)
+      and cost_of(book, jobs, swapped) < cost_of(book, jobs, work)
+      and can_pay(book, jobs, swapped)
+  }))
+}
+
+test "a plan with no shortfall keeps no scaffold that it could swap for a cheaper one" {
+  set_time_limit(120s)
+  ((defects, worlds), is_hasty) = (each((6, 900), (14, 150), (40, 15)), each(false, true))
+  var missed = Set<Int>()
+  for seed in 0..worlds {
+    book = funded_world(u64(seed), defects, past: Past.all[seed % 3])
+    backlog = Backlog.of(book, 2026)
+    work = work_of(backlog, proposal_for(backlog, is_hasty).plan)
+    if overpays(book, findings_of(book), work) { missed.add(seed) }
+  }
+
+  expect missed.keys() == []
+}
+
+test "nor does one that's made with no effort, or with jobs left out" (seed: u64) {
+  book = funded_world(seed, each(6, 20), past: each(Past.all))
+  backlog = Backlog.of(book, 2026).without(Set.of(drawn_request(book, seed)))
+  Proposal { plan, appeal, .. } = propose(backlog, appeal_effort: 0, effort: 0)
+  jobs = backlog.jobs.map(job => job_of(book, job.name))
+  expect appeal is not none or not overpays(book, jobs, work_of(backlog, plan))
+}
+
 // The last two columns of the Money table.
 data Unspent { held: Int, left: Int }
 
