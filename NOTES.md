@@ -24,6 +24,7 @@
 17. Leaving a job out never closes its defect, or drops it from the printed plan.
 18. No contract hides or closes a danger that has outgrown it. README.md says when one has.
 19. Changing only a row's fund, defect or scaffold never counts its money twice, unless the run lists both rows. A change that gives it the name of another recorded row is a correction of that one.
+20. A plan with no shortfall never keeps a scaffold if swapping it for another would do the same jobs for less, and the funds could pay that way.
 
 ## Other rules
 - Names ignore case and spacing, and are shown in lower case.

@@ -271,6 +271,14 @@ plan: on small test backlogs it finds that at least 95 times in 100. When money 
 fewer urgent safety jobs than it could have. That happened in about 1 trial in 1,000 with six of
 them, 2 in 100 with 12, and 4 in 100 with 25. The jobs that it misses are still shown as a shortfall.
 
+However large the backlog, it tries these as it goes:
+
+- **A danger is tried beside a job whose gift could pay toward its scaffold,** even if another danger
+  has to wait. But that job can't be paid from a gift that a waiting danger could use.
+- **A job that needs a new scaffold is costed with other jobs moved to it,** if that saves another.
+- **A plan with no shortfall never keeps a scaffold that it could swap** for one that does the same
+  jobs for less, if the funds could pay that way. Changing several at once might still save more.
+
 A plan takes up to about 15 seconds for 2,000 defects. For 10,000 it takes from a few seconds to a
 minute, and far longer if many gifts share a few scaffolds. Looking for the sum to appeal for adds up
 to about a second. If other work has to make way for it, a large plan takes up to half as long again.
@@ -372,6 +380,8 @@ above again, and these:
   tried on up to 14 defects, also with the search cut short as it is on a large backlog.
 - That no job is put off that the money would cover if other jobs moved to its scaffold. That's tried
   in the same way, on plans with no shortfall.
+- That a plan with no shortfall keeps no scaffold that it could swap for less. A model tries every
+  swap, on up to 40 defects. A script tries cases of this and the two above on over 2,000 defects.
 - That the sum is the least, and that each named job is needed. Both are compared with the same
   model, on six and ten defects.
 - Which jobs are other work, and that no more is held than the sum needs. Both are compared with the

@@ -1,5 +1,8 @@
 # Reviews
 
+Bugs 1 to 4, and cases 1, 10 and 11, have since been mended. The owner has settled case 8: an urgent
+safety job still can't be left out.
+
 ## 2027-01-09, of commit 19ae003
 
 **Tried.** I ran the built program on about 130,000 drawn books of 2 to 40 defects, with contracts,

@@ -47,6 +47,7 @@ pub type Draft {
   reserved: Int,  // The part of the idle money that other work can't have.
   // It takes no choice with a smaller shortfall than this, unless it has none.
   least_shortfall: Int,
+  tried: Set<Offer> = Set(),     // What has been turned down since the choice last changed.
   pub readonly effort: Int = 0,  // Roughly in proportion to the time spent on it.
 }
   // A job that has been chosen is never dropped.
@@ -64,6 +65,7 @@ pub fn Draft.new(backlog: Backlog, take choice: Choice, least_shortfall: Int = 0
 
   choice.jobs.extend(backlog.settled_jobs())
   plan = Plan.of(backlog, choice)
+  choice.scaffolds = plan.scaffolds_up()
   var draft = Draft {
     backlog,
     reach: Reach.new(backlog),
@@ -79,6 +81,7 @@ pub fn Draft.new(backlog: Backlog, take choice: Choice, least_shortfall: Int = 0
   draft
 }
 
+// A tier has another turn if it has saved money, so that lesser work doesn't get that first.
 pub fn Draft.consider_all(edit self, offers: [Offer]) {
   for batch in offers.chunks_by(offer => offer.tier) {
     loop {
@@ -86,9 +89,11 @@ pub fn Draft.consider_all(edit self, offers: [Offer]) {
       @effort += batch.size
       for offer in batch { @consider(offer) }
 
-      // A sponsor can free money for a danger that was turned down, and lesser work mustn't take
-      // its gift first.
-      if batch[0].tier != :urgent_safety or @score == before { break }
+      // What a sponsor frees may be enough for a danger that was turned down.
+      has_freed_money = batch[0].tier == :urgent_safety and @score != before
+      unswapped = @score
+      @swap_scaffolds()
+      if not has_freed_money and @score == unswapped { break }
     }
   }
 }
@@ -99,18 +104,41 @@ fn Draft.consider(edit self, offer: Offer) {
   if not in_reach and offer.scaffold is none { return }
   if @is_plainly_too_dear(offer, in_reach) { return }
 
-  var larger = copy @choice
-  larger.jobs.extend(offer.jobs)
-  if not in_reach and offer.scaffold is some(scaffold) {
-    larger.scaffolds.add(scaffold)
-
-    // Other jobs may move to the new scaffold, and what that saves may be what pays for it.
-    scaffolds = @reach.sharing(larger, scaffold)
-    if scaffolds != larger.scaffolds { @take_if_better(Choice { ..larger, scaffolds }, offer.tier) }
+  // Many offers come to the same thing, once some of their jobs are chosen or in reach.
+  addition = Offer {
+    tier: offer.tier,
+    jobs: offer.jobs.filter(job => not @choice.jobs.has(job)),
+    scaffold: if in_reach { none } else { offer.scaffold },
   }
 
-  @take_if_better(larger, offer.tier)
+  if not @tried.add(addition) { return }
+  var larger = copy @choice
+  larger.jobs.extend(addition.jobs)
+  if addition.scaffold is some(scaffold) {
+    larger.scaffolds.add(scaffold)
+    @take_with_scaffold(larger, scaffold, offer.tier)
+  } else {
+    @take_if_better(larger, offer.tier)
+  }
+
   @fund_shortfalls_if_covered()
+}
+
+// Other jobs may move to a new scaffold, and what that saves may be what pays for it.
+fn Draft.take_with_scaffold(edit self, choice: Choice, scaffold: Size, tier: Tier) {
+  proved require choice.jobs.has_all(@choice.jobs)
+
+  before = @score
+  shared = @reach.sharing(choice.jobs, choice.scaffolds, scaffold)
+  if shared != choice.scaffolds {
+    @take_if_better(Choice { ..choice, scaffolds: shared }, tier)
+  }
+
+  // A scaffold that these jobs can do without may still lower a shortfall.
+  @take_if_better(choice, tier)
+  if @score != before { return }
+  scaffolds = @reach.rearranged(choice.jobs, shared, scaffold)
+  if scaffolds != shared { @take_if_better(Choice { ..choice, scaffolds }, tier) }
 }
 
 // Most offers come after the money has run out, and this spares costing them in full.
@@ -140,13 +168,13 @@ fn Draft.fund_shortfalls_if_covered(edit self) {
   @take_if_better(larger, :urgent_safety)
 }
 
-// A scaffold that was put up early may have been made needless by a later one.
-pub fn Draft.drop_needless_scaffolds(edit self) {
+// Takes down each scaffold whose jobs can be reached for less, if the funds can pay that way.
+fn Draft.swap_scaffolds(edit self) {
   for scaffold in @choice.scaffolds.keys() {
-    var smaller = copy @choice
-    _ = smaller.scaffolds.swap_remove(scaffold)
-    if smaller.jobs.all(job => @backlog.jobs[job].is_reached_by(smaller.scaffolds)) {
-      @take_if_better(smaller, :other)
+    if not @choice.scaffolds.has(scaffold) { continue }
+    for scaffolds in @reach.swaps(@choice.jobs, @choice.scaffolds, scaffold) {
+      @take_if_better(Choice { ..@choice, scaffolds }, :other)
+      if not @choice.scaffolds.has(scaffold) { break }
     }
   }
 
@@ -169,8 +197,14 @@ fn Draft.take_if_better(edit self, take choice: Choice, tier: Tier) {
 
     if 0 < plan.shortfall() < @least_shortfall { return }
     @choice = Choice { ..choice, scaffolds: plan.scaffolds_up() }
-    if score.safety_jobs == @backlog.urgent_safety.size { @choice.paid_first.clear() }
+    if score.safety_jobs == @backlog.urgent_safety.size {
+      // These only matter while a danger waits.
+      @choice.reserve = none
+      @choice.paid_first.clear()
+    }
+
     @score = score
+    @tried.clear()
     @idle = idle_money(@backlog, plan)
     @held = plan.held()
     @reserved = idle_reserve(@choice, plan)

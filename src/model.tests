@@ -856,7 +856,7 @@ test "a plan with no shortfall keeps no scaffold that it could swap for a cheape
   expect missed.keys() == []
 }
 
-test "nor does one that's made with no effort, or with jobs left out" (seed: u64) {
+test "a hasty plan that leaves jobs out keeps no scaffold that it could swap for less" (seed: u64) {
   book = funded_world(seed, each(6, 20), past: each(Past.all))
   backlog = Backlog.of(book, 2026).without(Set.of(drawn_request(book, seed)))
   Proposal { plan, appeal, .. } = propose(backlog, appeal_effort: 0, effort: 0)

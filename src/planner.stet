@@ -185,7 +185,6 @@ fn best_from(backlog: Backlog, start: Draft, ranked: [Offer], effort_limit: Int)
   loop {
     before = draft.score
     draft.consider_all(ranked)
-    draft.drop_needless_scaffolds()
     if draft.score == before { break }
   }
 
@@ -219,7 +218,6 @@ fn drafted(take draft: Draft, order: [Offer]) -> Draft {
   claim result.choice.jobs.has_all((old draft).choice.jobs)
 
   draft.consider_all(order)
-  draft.drop_needless_scaffolds()
   draft
 }
 

@@ -64,6 +64,13 @@ test "a scaffold comes down when another reaches all its jobs" {
   expect planned(jobs, ["general,999,"]) == "a@tower b@tower"
 }
 
+test "a scaffold is swapped for one with less to pay, unless only a gift could pay" {
+  (general, scaffold) = each(("general,10,", 0), ("general,9.99,", 1))
+  var backlog = backlog_of(["window,soon,no,5,hoist;tower,glass"], [general, "smith,25,glass"])
+  backlog.scaffolds[0].paid = 39_000
+  expect propose(backlog, effort: 0).plan.picks[0].scaffold == scaffold
+}
+
 test "if only the less pressing sponsor makes the safety work affordable, it's chosen" {
   jobs = [
     "pinnacle,urgent,yes,50,tower,", "window,urgent,no,80,tower,glass",

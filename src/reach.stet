@@ -1,7 +1,6 @@
 // Finds cheaper sets of scaffolds for the same jobs. It goes by what's left to pay for each, and
 // leaves it to the costing to say whether the funds could pay that way.
 import ./backlog { Backlog }
-import ./plan { Choice }
 
 pub type Reach {
   backlog: read Backlog,
@@ -18,16 +17,60 @@ pub fn Reach.new(backlog: Backlog) -> Reach {
   Reach { backlog, jobs }
 }
 
-// Returns the choice's scaffolds, without those that this one has made needless.
-pub fn Reach.sharing(self, choice: Choice, scaffold: Size) -> Set<Size> {
-  var up = copy choice.scaffolds
-  for other in @overlapping(choice.jobs, up, scaffold) {
-    if not @jobs[other].any(job => choice.jobs.has(job) and @relies_on(job, other, up)) {
+// Returns those that are up, without any that this one has made needless.
+pub fn Reach.sharing(self, jobs: Set<Size>, take up: Set<Size>, scaffold: Size) -> Set<Size> {
+  for other in @overlapping(jobs, up, scaffold) {
+    if not @jobs[other].any(job => jobs.has(job) and @relies_on(job, other, up)) {
       up.swap_remove(other)
     }
   }
 
   up
+}
+
+// The same, but one that's still needed for a few jobs is swapped if they can be reached for less.
+pub fn Reach.rearranged(self, jobs: Set<Size>, take up: Set<Size>, scaffold: Size) -> Set<Size> {
+  for other in @overlapping(jobs, up, scaffold) {
+    if up.has(other) and @swaps(jobs, up, other).first() is some(cheapest) { up = cheapest }
+  }
+
+  up
+}
+
+// Returns ways to reach the jobs for less without this scaffold, cheapest first. There's one for
+// each cheaper scaffold that could take its place, with any that that makes needless taken down.
+pub fn Reach.swaps(self, jobs: Set<Size>, up: Set<Size>, scaffold: Size) -> List<Set<Size>> {
+  stranded = @jobs[scaffold].filter(job => jobs.has(job) and @relies_on(job, scaffold, up))
+  if stranded.any(job => @backlog.jobs[job].ways_up.size == 1) { return [] }
+  var rest = copy up
+  rest.swap_remove(scaffold)
+  sets: List<Set<Size>> = if stranded.first() is some(job) {
+    @other_ways(job, scaffold).map(way => {
+      var swapped = @with_scaffold(jobs, rest, way)
+      for it in stranded {
+        if @backlog.jobs[it].is_reached_by(swapped) { continue }
+        cheapest =
+          @other_ways(it, scaffold).min_by(other => @due(other)) else panic("it has another way up")
+        swapped = @with_scaffold(jobs, swapped, cheapest)
+      }
+
+      swapped
+    })
+  } else {
+    [rest]
+  }
+
+  limit = @cost(up)
+  sets.filter(set => @cost(set) < limit).sorted_by(set => @cost(set))
+}
+
+fn Reach.other_ways(self, job: Size, scaffold: Size) -> List<Size> {
+  @backlog.jobs[job].ways_up.filter(way => way != scaffold)
+}
+
+fn Reach.with_scaffold(self, jobs: Set<Size>, take up: Set<Size>, scaffold: Size) -> Set<Size> {
+  up.add(scaffold)
+  @sharing(jobs, up, scaffold)
 }
 
 // The other scaffolds that are up, cost something and reach one of its jobs, dearest first.
@@ -48,3 +91,5 @@ fn Reach.relies_on(self, job: Size, scaffold: Size, up: Set<Size>) -> Bool {
 }
 
 fn Reach.due(self, scaffold: Size) -> Int { @backlog.scaffolds[scaffold].due() }
+
+fn Reach.cost(self, scaffolds: Set<Size>) -> Int { scaffolds.keys().sum(it => @due(it)) }
