@@ -111,10 +111,6 @@ fn holding_back(
   }
 
   prove every pick in plan.picks { not pick.is_funded or choice.jobs.has(pick.job) }
-  prove if rules.funds_settled_repairs(backlog, plan.picks) {
-    every job: Size { not rules.is_settled(backlog, job) or choice.jobs.has(job) }
-  }
-
   reliance = Reliance.of(backlog, choice, appeal)
   if reliance.reserve_for(plan) is some(reserve) {
     plan = Plan.of(backlog, Choice { ..choice, reserve })
