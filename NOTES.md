@@ -1,7 +1,7 @@
 # Notes
 
 ## Open questions about the spec
-- Should a correction be refused too, if it makes a row match one that the run doesn't list? Only new and restored rows are, as the ticket says. But say that inv-1 has £3,000 from one fund and £8,000 from another. Changing the second row's fund to the first's then replaces the £3,000, and the £8,000 counts twice. The book can't tell that from correcting the £3,000, so rule 19 leaves it out. Refusing it would also stop a fair correction that makes two rows equal, until both are listed.
+- Should a correction be refused too, if it makes a row match one that the run doesn't list? Only new and restored rows are, as the ticket says. But say that inv-1 has £3,000 from one fund and £8,000 from another. Changing the second row's fund to the first's then replaces the £3,000, and the £8,000 counts twice. The book can't tell that from correcting the £3,000, so it's a gap in rule 19. Refusing it would also stop a fair correction that makes two rows equal, until both are listed.
 - Should a survey that's entered late take back a finished contract's closure? `finish` goes by the book as it stands. If a danger that would have outgrown the contract is entered afterward, with a date up to the finishing date, the defect stays closed. `add` says "In this survey, but closed since", and it takes `reopen`.
 
 ## Rules that must always hold
@@ -23,7 +23,7 @@
 16. A plan never funds a job that it was asked to leave out.
 17. Leaving a job out never closes its defect, or drops it from the printed plan.
 18. No contract hides or closes a danger that has outgrown it. README.md says when one has.
-19. Changing only a row's fund, defect or scaffold never counts its money twice, unless the run lists both rows. A change that gives it the name of another recorded row is a correction of that one.
+19. Changing only a row's fund, defect or scaffold never counts its money twice, unless the run lists both rows. The first open question has the one known gap.
 20. A plan with no shortfall never keeps a scaffold if swapping it for another would do the same jobs for less, and the funds could pay that way.
 
 ## Other rules

@@ -358,8 +358,8 @@ above again, and these:
 **Only tested**
 - Reading the sheets, and passing each command to the right part of the program. That includes which
   of the planner's jobs `--adopt` records as funded, and that names ignore case and spacing.
-- That changing a row's fund, defect or scaffold doesn't count it twice. The refusals are compared
-  with a model, on drawn runs of all three kinds of row.
+- That changing a row's fund, defect or scaffold doesn't count it twice, within the limits above. The
+  refusals are compared with a model, on drawn runs of all three kinds of row.
 - That a job that `--without` names is printed under `Put off`. With that option, the plan and the sum
   are compared with a model that tries every plan for six defects.
 - How amounts are written, and all that's printed after a plan's first words. That includes the

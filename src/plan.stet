@@ -12,9 +12,8 @@ pub data Choice {
   // These reach every urgent safety job. A shortfall is costed with them.
   fallbacks: Set<Size> = Set(),
   reserve: Reserve? = none,
-  // Lesser jobs whose gifts would otherwise all go to dangers' scaffolds, so that more is held for
-  // a shortfall. Their repairs are paid before anything else, from gifts that no shortfall could
-  // use.
+  // Lesser jobs whose repairs are paid before anything else, from gifts that no shortfall could
+  // use. Otherwise the funded dangers and their scaffolds would use those gifts up.
   paid_first: Set<Size> = Set(),
 }
 
