@@ -1,30 +1,19 @@
 # Notes
 
-## Open questions about the spec
-- Should a correction be refused too, if it makes a row match one that the run doesn't list? Only new and restored rows are, as the ticket says. But say that inv-1 has £3,000 from one fund and £8,000 from another. Changing the second row's fund to the first's then replaces the £3,000, and the £8,000 counts twice. The book can't tell that from correcting the £3,000, so it's a gap in rule 19. Refusing it would also stop a fair correction that makes two rows equal, until both are listed.
-- Should a survey that's entered late take back a finished contract's closure? `finish` goes by the book as it stands. If a danger that would have outgrown the contract is entered afterward, with a date up to the finishing date, the defect stays closed. `add` says "In this survey, but closed since", and it takes `reopen`.
-
 ## Rules that must always hold
-1. A defect stays open until someone closes it, records its repair or finishes its contract, even if a new survey leaves it out.
-2. A restricted gift pays only for its stated purpose.
+1. A defect stays open until someone closes it, records its repair or finishes its contract. A survey that leaves it out never closes it, and nor does a contract's row, a stage payment or leaving it out of a plan.
+2. A restricted gift pays only for its stated purpose. It never pays for a scaffold against a defect that's closed on the bill's date, more than 365 days after it was last closed.
 3. A scaffold that several jobs share is costed exactly once.
 4. An urgent safety item is either funded in full or shown first as a shortfall, and money that it could use never goes to lesser work while it waits.
-5. No fund spends more than it has, and what it owes on contracts counts as spent.
+5. No fund spends more than it has. What it owes on contracts counts as spent, so that's never spent on anything else, or offered by a plan.
 6. Nothing is counted twice or half saved: adding a file again, or adopting a year's plan again, counts once, and a run that fails changes nothing, unless all that failed was printing its output.
-7. While a payment for a scaffold counts, no plan asks for that money again. README.md says when one counts.
-8. A payment that doesn't count never lowers a cost or hides a shortfall.
-9. Adding the sum on the SHORTFALL line, as unrestricted money, always gives that year a plan with no shortfall.
-10. That sum is never above the table's "Short by" total. With up to six open defects, a penny less is never enough.
-11. No payment from a gift is accepted for a scaffold against a defect that's closed on its date, more than 365 days after it was last closed.
-12. Even after a plan's other work is paid for, and all that it shows as Left is spent, the sum is enough to pay for all the urgent safety work. README.md says what other work is. That's at the plan's own prices: no work waits because recording it would have a scaffold costed again.
-13. Money that's owed on a contract is never spent on anything else, or offered by a plan.
-14. No plan charges for an item that a live contract covers, unless it's a repair that has outgrown that contract.
-15. No contract row or stage payment ever closes a defect.
-16. A plan never funds a job that it was asked to leave out.
-17. Leaving a job out never closes its defect, or drops it from the printed plan.
-18. No contract hides or closes a danger that has outgrown it. README.md says when one has.
-19. Changing only a row's fund, defect or scaffold never counts its money twice, unless the run lists both rows. The first open question has the one known gap.
-20. A plan with no shortfall never keeps a scaffold if swapping it for another would do the same jobs for less, and the funds could pay that way.
+7. Changing only a row's fund, defect or scaffold never counts its money twice, unless the run lists both rows, or the changed row lands on another that's already recorded. That's accepted as a correction of the other row, and the old row stays.
+8. While a payment for a scaffold counts, no plan asks for that money again, and one that doesn't count never lowers a cost or hides a shortfall. README.md says when one counts.
+9. Adding the sum on the SHORTFALL line, as unrestricted money, always gives that year a plan with no shortfall, if the same jobs are left out. The sum is never above the table's "Short by" total, and with up to six open defects, a penny less is never enough.
+10. Even after a plan's other work is paid for, and all that it shows as Left is spent, the sum is enough to pay for all the urgent safety work. README.md says what other work is. That's at the plan's own prices: no work waits because recording it would have a scaffold costed again.
+11. No plan charges for an item that a live contract covers, unless it's a danger that has outgrown that contract. No contract hides or closes such a danger. README.md says when one has outgrown it.
+12. A plan never funds a job that it was asked to leave out, and never drops it from what's printed.
+13. A plan with no shortfall never keeps a scaffold if swapping it for another would do the same jobs for less, and the funds could pay that way.
 
 ## Other rules
 - Names ignore case and spacing, and are shown in lower case.
@@ -43,7 +32,7 @@
 - The jobs that a smaller sum relies on are named even if the plan already funds them. They're sorted by character, so "bay 10" comes before "bay 2". With more money than the sum, the plan may choose other jobs.
 - What a plan spends of a gift on work that isn't other work counts toward what the sum needs of it, so that much less is held. A scaffold is other work unless a funded job that isn't other work is done from it.
 - If the table comes to the sum, no jobs are named, and the sum relies on as few of the plan's own jobs as it can.
-- If the table would ever come to less than the best sum that's found, the table gives way, so that rules 9 and 10 are kept: the plan is made again so that its rows come to at least the sum, even if it then funds less. A job that can't be dropped without taking the table below the sum doesn't count as other work.
+- If the table would ever come to less than the best sum that's found, the table gives way, so that rule 9 is kept: the plan is made again so that its rows come to at least the sum, even if it then funds less. A job that can't be dropped without taking the table below the sum doesn't count as other work.
 - Nothing ranks one danger above another, so when the money won't cover all the urgent safety items, the plan aims to fund as many as it can.
 - A plan may spend all the money that's recorded and is neither spent nor owed, and uses gifts before unrestricted money. It keeps no reserve, and doesn't save up for next year.
 - Adopting a plan spends and commits nothing: only recorded work and contracts do. A plan can be adopted for next year at the latest, and adopting a year again replaces its decisions.
@@ -63,6 +52,6 @@
 - A job whose repair isn't under contract is done from its cheapest scaffold that's up, whether that's under contract or not. A danger that waits is never costed with a new scaffold if one under contract reaches it.
 - A scaffold under contract has a row in a plan only if a funded job or a waiting danger uses it.
 - A repair under contract brings its gifts to its cheapest scaffold like any job, but only if it's done from it.
-- With `--without`, the sum to appeal for and the gifts that are held are worked out from the other jobs. So rules 9, 10 and 12 are about planning again with the same jobs left out.
+- With `--without`, the sum to appeal for and the gifts that are held are worked out from the other jobs. So rules 9 and 10 are about planning again with the same jobs left out.
 - A job that's left out still counts among those that share its cheapest scaffold, for their worth, and a payment for a scaffold that's entered against it still counts.
 - A job can be left out if only its scaffold is under contract. If a request has several faults, the message gives one: a name that isn't an open defect's, then a repair under contract, then an urgent safety job.
