@@ -7,11 +7,11 @@ import ./rules
 
 // The fields are compared in order, and higher is better.
 pub data Score {
-  safety_jobs: Int,
-  minus_shortfall: Int,
-  urgent_jobs: Int,
-  worth: Int,
-  minus_cost: Int,
+  safety_jobs: Int = 0,
+  minus_shortfall: Int = 0,
+  urgent_jobs: Int = 0,
+  worth: Int = 0,
+  minus_cost: Int = 0,
 }
 
 pub Score is Ordered
@@ -40,11 +40,11 @@ fn Score.as_far_as(self, tier: Tier) -> Score {
 pub type Draft {
   backlog: read Backlog,
   reach: Reach,
-  pub readonly choice: Choice,
-  pub readonly score: Score,
-  idle: Int,  // Money that's neither spent nor held.
-  held: Int,
-  reserved: Int,  // The part of the idle money that other work can't have.
+  pub readonly choice: Choice = Choice {},
+  pub readonly score: Score = Score {},
+  idle: Int = 0,  // Money that's neither spent nor held.
+  held: Int = 0,
+  reserved: Int = 0,  // The part of the idle money that other work can't have.
   // It takes no choice with a smaller shortfall than this, unless it has none.
   least_shortfall: Int,
   tried: Set<Offer> = Set(),     // What has been turned down since the choice last changed.
@@ -65,18 +65,8 @@ pub fn Draft.new(backlog: Backlog, take choice: Choice, least_shortfall: Int = 0
 
   choice.jobs.extend(backlog.settled_jobs())
   plan = Plan.of(backlog, choice)
-  choice.scaffolds = plan.scaffolds_up()
-  var draft = Draft {
-    backlog,
-    reach: Reach.new(backlog),
-    score: Score.of(backlog, plan),
-    idle: idle_money(backlog, plan),
-    held: plan.held(),
-    reserved: idle_reserve(choice, plan),
-    choice,
-    least_shortfall,
-  }
-
+  var draft = Draft { backlog, reach: Reach.new(backlog), least_shortfall }
+  draft.accept(choice, plan, Score.of(backlog, plan))
   draft.fund_shortfalls_if_covered()
   draft
 }
@@ -181,35 +171,50 @@ fn Draft.swap_scaffolds(edit self) {
   @fund_shortfalls_if_covered()
 }
 
+// Takes the choice if it's affordable, and does some good in that tier.
 fn Draft.take_if_better(edit self, take choice: Choice, tier: Tier) {
   proved require choice.jobs.has_all(@choice.jobs)
+  claim (old choice).jobs.has_all(@choice.jobs)
 
-  loop {
-    plan = Plan.of(@backlog, choice)
-    @effort += plan.charges.size + @backlog.scaffolds.size + @backlog.pots.size
-    crowded_out = plan.crowded_out() else return
-    score = Score.of(@backlog, plan)
-    if score.as_far_as(tier) <= @score.as_far_as(tier) { return }
-    if not crowded_out.is_empty() {
-      choice.paid_first.extend(crowded_out)
-      continue
+  plan = Plan.of(@backlog, choice)
+  @effort += plan.charges.size + @backlog.scaffolds.size + @backlog.pots.size
+  match plan.verdict() {
+    :affordable => if @better_score(plan, tier) is some(score) {
+      is_below_least = 0 < plan.shortfall() < @least_shortfall
+      if not is_below_least { @accept(choice, plan, score) }
     }
-
-    if 0 < plan.shortfall() < @least_shortfall { return }
-    @choice = Choice { ..choice, scaffolds: plan.scaffolds_up() }
-    if score.safety_jobs == @backlog.urgent_safety.size {
-      // These only matter while a danger waits.
-      @choice.reserve = none
-      @choice.paid_first.clear()
+    :crowds_out(jobs) => if @better_score(plan, tier) is not none {
+      // The retries end, since a job that's paid first is never crowded out again.
+      choice.paid_first.extend(jobs)
+      @take_if_better(choice, tier)
     }
-
-    @score = score
-    @tried.clear()
-    @idle = idle_money(@backlog, plan)
-    @held = plan.held()
-    @reserved = idle_reserve(@choice, plan)
-    return
+    :too_dear => {}
   }
+}
+
+// Returns the plan's score, if that beats the draft's in this tier or an earlier one.
+fn Draft.better_score(self, plan: Plan, tier: Tier) -> Score? {
+  score = Score.of(@backlog, plan)
+  if score.as_far_as(tier) > @score.as_far_as(tier) { score } else { none }
+}
+
+// Makes this the draft's choice. The plan and the score have to be that choice's.
+fn Draft.accept(edit self, take choice: Choice, plan: Plan, score: Score) {
+  proved require choice.jobs.has_all(@choice.jobs)
+  claim @choice.jobs == (old choice).jobs
+
+  @choice = Choice { ..choice, scaffolds: plan.scaffolds_up() }
+  if score.safety_jobs == @backlog.urgent_safety.size {
+    // These only matter while a danger waits.
+    @choice.reserve = none
+    @choice.paid_first.clear()
+  }
+
+  @score = score
+  @tried.clear()
+  @idle = idle_money(@backlog, plan)
+  @held = plan.held()
+  @reserved = idle_reserve(@choice, plan)
 }
 
 fn idle_money(backlog: Backlog, plan: Plan) -> Int {

@@ -225,18 +225,26 @@ pub fn Plan.first_unpaid(self) -> Charge? {
   none
 }
 
-// Returns the lesser jobs that aren't paid in full, if the money that's held would cover them and
-// all the other funded work is paid. Paying them first may then make the plan affordable.
-pub fn Plan.crowded_out(self) -> List<Size>? {
-  if @unpaid.sum() - @shortfall() > @held() { return none }
+// Whether the money pays for a plan's funded work.
+pub type Verdict =
+  | affordable
+  // Only these lesser repairs are unpaid, and the money that's held would cover them. Paying them
+  // first may make the plan affordable.
+  | crowds_out(jobs: List<Size>)
+  | too_dear
+
+pub fn Plan.verdict(self) -> Verdict {
+  lacking = @unpaid.sum() - @shortfall()
+  if lacking == 0 { return :affordable }
+  if lacking > @held() { return :too_dear }
   var jobs = List<Size>()
   for at, charge in @charges {
     if @unpaid[at] == 0 or charge.stage == :shortfall { continue }
-    (:lesser, :repair(job)) = (charge.stage, charge.item) else return none
+    (:lesser, :repair(job)) = (charge.stage, charge.item) else return :too_dear
     jobs.push(job)
   }
 
-  jobs
+  :crowds_out(jobs)
 }
 
 // What this plan leaves unpaid of the urgent safety work. Planning again may take less than that.

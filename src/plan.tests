@@ -44,6 +44,17 @@ test "a shortfall shares a scaffold that's up, and brings it no gift" {
     .is_affordable()
 }
 
+test "a job that a danger's scaffold crowds out of its gift is affordable once it's paid first" {
+  jobs = ["pinnacle,urgent,yes,50,tower,", "leak,urgent,no,80,tower,roof", "vault,urgent,yes,900,,"]
+  backlog = backlog_of(jobs, ["general,450,", "jones,80,roof"])
+  choice = Choice { jobs: Set.of([0, 1]), scaffolds: Set.of([tower]) }
+  expect Plan.of(backlog, choice).verdict() == :crowds_out([1])
+  expect Plan.of(backlog, Choice { ..choice, paid_first: Set.of([1]) }).verdict() == :affordable
+
+  poorer = backlog_of(jobs, ["general,449,", "jones,80,roof"])
+  expect Plan.of(poorer, choice).verdict() == :too_dear
+}
+
 test "a reserve only goes to urgent safety work, to its own jobs, and to their scaffolds" {
   jobs = ["finial,urgent,yes,5,,glass", "window,soon,no,10,hoist,glass", "porch,urgent,no,7,,glass"]
   backlog = backlog_of(jobs, ["smith,42,glass"])
