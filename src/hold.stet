@@ -3,7 +3,8 @@ import ./allocation { Bill, allocate }
 import ./appeal { Appeal }
 import ./backlog { Backlog, positions }
 import ./cover { covers_of }
-import ./plan { Choice, Plan, Reserve, bills_for, may_use_reserve, scaffold_gifts }
+import ./payers { Payers }
+import ./plan { Choice, Plan, Reserve, may_use_reserve }
 import ./spared { completion_of, core_of }
 
 // How many sets of scaffolds to compare, of those on which the sum is enough.
@@ -100,15 +101,15 @@ fn Reliance.least_need(self, plan: Plan) -> (Choice, Layers) {
 // so here the money plays the part of the bills, and the work's costs that of the funds.
 fn Reliance.need_of(self, work: Choice, money: Layers) -> Layers {
   plan = Plan.of(@backlog, work)
-  brought = scaffold_gifts(@backlog, plan.picks)
+  payers = Payers.of(@backlog, plan.picks, plan.charges)
   var costs = Map<List<Size>, Int>()  // Added up by the gifts that may pay them.
-  for bill in bills_for(@backlog, plan.charges, brought) {
+  for bill in payers.bills(@backlog, plan.charges) {
     costs.get_or_insert(bill.gifts, 0) += bill.amount
   }
 
-  (payers, count) = (costs.keys(), @backlog.pots.size)
-  all_costs = positions(payers)
-  uses = positions(@backlog.pots).map(pot => all_costs.filter(at => payers[at].has(pot)))
+  (gift_lists, count) = (costs.keys(), @backlog.pots.size)
+  all_costs = positions(gift_lists)
+  uses = positions(@backlog.pots).map(pot => all_costs.filter(at => gift_lists[at].has(pot)))
   offered = money.kept + money.left + money.spent
   var sources: List<Bill> = [
     Bill { amount: @sum + @backlog.unrestricted_money(), gifts: all_costs },

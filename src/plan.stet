@@ -1,9 +1,10 @@
 // A year's plan, and how one is costed from a choice of jobs and scaffolds.
 part proofs/plan
 
-import ./allocation { Bill, Share, allocate, allocate_with_reserve, paid_on, part_for }
+import ./allocation { Share, allocate, allocate_with_reserve, paid_on, part_for }
 import ./backlog { Backlog, Job, positions }
 import ./money { Pence }
+import ./payers { Payers, is_claimed }
 import ./rules
 
 pub data Choice {
@@ -60,37 +61,12 @@ pub fn Plan.of(backlog: Backlog, choice: Choice) -> Plan {
     every charge in result.charges { charge.stage != :shortfall }
   }
 
+  claim are_in_order(result.charges)
+
   picks = picks_for(backlog, choice)
   charges = charges_for(backlog, picks, choice.paid_first)
-  sponsors = scaffold_gifts(backlog, picks)
-  full_bills = bills_for(backlog, charges, sponsors)
-  prove if backlog.is_consistent() {
-    every at, bill in full_bills {
-      every pot in 0..backlog.pots.size {
-        bill.gifts.has(pot)
-          == (backlog.pots[pot].purpose is not none
-            and rules.may_pay(backlog, picks, pot, charges[at]))
-      }
-    }
-  }
-
-  unclaimed = unclaimed_gifts(charges, full_bills)
-  bills = List.filled_by(charges.size, at => {
-    gifts = unclaimed.get(at) else return full_bills[at]
-    Bill { amount: charges[at].cost, gifts, is_for_gifts_only: true }
-  })
-
-  prove every at, bill in bills {
-    bill.amount == charges[at].cost
-      and if charges[at].stage == :paid_first {
-        bill.is_for_gifts_only and every gift in bill.gifts {
-          full_bills[at].gifts.has(gift) and not is_claimed(gift, charges, full_bills)
-        }
-      } else {
-        not bill.is_for_gifts_only and bill.gifts == full_bills[at].gifts
-      }
-  }
-
+  payers = Payers.of(backlog, picks, charges)
+  bills = payers.bills(backlog, charges)
   unrestricted = positions(backlog.pots).filter(pot => backlog.pots[pot].purpose is none)
   balances = backlog.pots.map(pot => pot.balance)
   allocation = if choice.reserve is some(reserve) {
@@ -107,7 +83,7 @@ pub fn Plan.of(backlog: Backlog, choice: Choice) -> Plan {
         if charge.stage == :shortfall
             and allocation.unpaid[at] > 0
             and rules.may_pay(backlog, picks, pot, charge) {
-          (unrestricted.has(pot) or is_claimed(pot, charges, full_bills))
+          (unrestricted.has(pot) or is_claimed(backlog, picks, charges, pot))
             and allocation.ran_out_by(pot, at)
             and every share in allocation.shares[pot] {
               charges[share.bill].stage is :urgent_safety | :shortfall
@@ -118,42 +94,6 @@ pub fn Plan.of(backlog: Backlog, choice: Choice) -> Plan {
   }
 
   Plan { picks, charges, grants: grants_of(allocation.shares), unpaid: allocation.unpaid }
-}
-
-// `sponsors` are the gifts that may pay for each scaffold.
-pub fn bills_for(backlog: Backlog, charges: [Charge], sponsors: [List<Size>]) -> List<Bill> {
-  charges.map(charge => Bill {
-    amount: charge.cost,
-    gifts: match charge.item {
-      :scaffold(scaffold) => sponsors[scaffold][..]
-      :repair(job) => backlog.jobs[job].gifts[..]
-    },
-  })
-}
-
-// For each charge that's paid first, this returns those of its gifts that no shortfall could use.
-fn unclaimed_gifts(charges: [Charge], bills: [Bill]) -> List<List<Size>> {
-  proved require bills.size == charges.size and are_in_order(charges)
-  claim result.size <= charges.size
-  claim every at, charge in charges { (charge.stage == :paid_first) == (at < result.size) }
-  claim every at, gifts in result {
-    every gift in gifts {
-      bills[at].gifts.has(gift) and not is_claimed(gift, charges, bills)
-    }
-  }
-
-  count = charges.find_where(charge => charge.stage != :paid_first) else charges.size
-  if count == 0 { return [] }
-  var claimed = Set<Size>()
-  for at, charge in charges {
-    invariant every earlier in 0..at {
-      charges[earlier].stage != :shortfall or every it in bills[earlier].gifts { claimed.has(it) }
-    }
-
-    if charge.stage == :shortfall { claimed.extend(bills[at].gifts) }
-  }
-
-  bills[..count].map(bill => bill.gifts.filter(gift => not claimed.has(gift)))
 }
 
 // Says of each charge whether it's for urgent safety work, or for one of these jobs or its
@@ -277,7 +217,7 @@ pub fn Plan.paid_first(self) -> Set<Size> {
 // The scaffolds that the funded jobs use.
 pub fn Plan.scaffolds_up(self) -> Set<Size> { scaffolds_used(@picks) }
 
-fn scaffolds_used(picks: [Pick]) -> Set<Size> {
+pub fn scaffolds_used(picks: [Pick]) -> Set<Size> {
   claim every scaffold: Size { result.has(scaffold) == rules.is_up(picks, scaffold) }
 
   Set.of(picks.filter_map(pick => if pick.is_funded { pick.scaffold } else { none }))
@@ -426,35 +366,4 @@ fn stage_of(job: Job, pick: Pick) -> Stage {
   } else {
     :lesser
   }
-}
-
-// Returns the gifts that may pay for each scaffold. A job that isn't going ahead brings no gift to
-// a scaffold that is.
-pub fn scaffold_gifts(backlog: Backlog, picks: [Pick]) -> List<List<Size>> {
-  claim every scaffold in 0..result.size {
-    every gift in result[scaffold] {
-      any pick in picks { brings(backlog, picks, pick, scaffold, gift) }
-    }
-  }
-
-  claim every pick in picks { is_counted(backlog, picks, pick, result) }
-
-  up = scaffolds_used(picks)
-  var gifts = List.filled(backlog.scaffolds.size, List<Size>())
-  for at, pick in picks {
-    job = backlog.jobs[pick.job]
-    scaffold = pick.scaffold else continue
-    if job.own_scaffold() == scaffold and (pick.is_funded or not up.has(scaffold)) {
-      for turn, gift in job.gifts {
-        invariant every earlier in picks[..at] { is_counted(backlog, picks, earlier, gifts) }
-        invariant every earlier in job.gifts[..turn] {
-          scaffold < gifts.size and gifts[scaffold].has(earlier)
-        }
-
-        _ = gifts[scaffold].push_unique(gift)
-      }
-    }
-  }
-
-  gifts
 }
