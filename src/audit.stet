@@ -1,5 +1,5 @@
 // The rules that every plan has to meet before it's shown or adopted. They're worked out from the
-// findings and the pots, and share no helper with the costing or the search.
+// findings and the pots, and share no helper with Plan.of or the search.
 import ./appeal { Appeal }
 import ./backlog { Backlog, Pot, positions }
 import ./hold { Hold }
@@ -16,7 +16,7 @@ pub fn is_sound(backlog: Backlog, plan: Plan) -> Bool {
 
 // A plan has an appeal just when it leaves something unpaid, and asks for no more than that. With
 // the sum added, the appeal's work makes a sound plan that leaves nothing unpaid. That plan comes
-// from the costing, but is audited like any other.
+// from Plan.of, but is audited like any other.
 pub fn appeal_is_sound(backlog: Backlog, plan: Plan, appeal: Appeal?) -> Bool {
   claim if result and appeal is none { plan.unpaid.sum() == 0 }
 
@@ -26,14 +26,14 @@ pub fn appeal_is_sound(backlog: Backlog, plan: Plan, appeal: Appeal?) -> Bool {
 
 // The sum is still enough once the plan's other work is paid for, and all that's left is spent.
 pub fn hold_is_sound(backlog: Backlog, plan: Plan, appeal: Appeal?, hold: Hold) -> Bool {
-  asked = appeal else return hold.amounts.all(amount => amount == 0)
+  asked = appeal else return hold.beyond_rows.all(amount => amount == 0)
   spared = hold.spared.union(
     Set.of(positions(backlog.jobs).filter(at => backlog.jobs[at].is_urgent_safety()))
   )
   var pots = copy backlog.pots
   for at, edit pot in pots {
-    if not (0 <= hold.amounts[at] <= pot.balance - granted_by(plan, at)) { return false }
-    pot.balance = hold.amounts[at]
+    if not (0 <= hold.beyond_rows[at] <= pot.balance - granted_by(plan, at)) { return false }
+    pot.balance = hold.beyond_rows[at]
   }
 
   for grant in plan.grants {

@@ -110,7 +110,7 @@ test "a hold that's too small, or takes money that's spent, is caught" {
   plan = Plan.of(backlog, Choice { jobs: Set.of([2]), fallbacks: Set.of([0]) })
   work = Choice { jobs: Set.of([0, 1]), scaffolds: Set.of([0]) }
   error = each(-1, 0, 1)
-  hold = Hold { amounts: [43_000 + error], work, spared: work.jobs }
+  hold = Hold { beyond_rows: [43_000 + error], work, spared: work.jobs }
   expect hold_is_sound(backlog, plan, Appeal { sum: 5_000, work }, hold) == (error == 0)
   expect not hold_is_sound(backlog, plan, none, hold)
 }

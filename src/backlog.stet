@@ -18,8 +18,8 @@ pub data Job {
   // The scaffolds that it may be done from, cheapest first by their full prices. That's all that
   // reach it, unless its repair and one of those are both under contract. Then it's only that one.
   ways_up: List<Size>,
-  standing: Size?,  // The first of those that's under a live contract, and so always up.
-  cheapest: Size?,  // The scaffold that it would need alone, if there were no contracts.
+  standing: Size?,           // The first of those that's under a live contract, and so always up.
+  cheapest_scaffold: Size?,  // The one that it would need alone, whatever is under contract.
   // That scaffold's cost, divided among all the jobs that need it. This is only for ranking.
   access_share: Int = 0,
   gifts: List<Size>,  // The restricted pots that may pay for it.
@@ -162,7 +162,7 @@ fn Job.of(
     trend,
     times_put_off: defect.times_put_off_before(year),
     standing: ways_up.first_where(way => scaffolds[way].contract is not none),
-    cheapest: reaching.first(),
+    cheapest_scaffold: reaching.first(),
     ways_up,
     gifts: gifts_for(finding, pots),
   }
@@ -195,7 +195,7 @@ spec fn Backlog.has_money_of(self, book: Book) -> Bool {
   }
 }
 
-// The positions that it keeps agree with the findings, which is what the costing relies on.
+// The positions that it keeps agree with the findings, which is what Plan.of relies on.
 pub spec fn Backlog.is_consistent(self) -> Bool {
   (every job in @jobs { job.has_its_ways(@scaffolds) })
     and (every job in @jobs { are_gifts(job.gifts, job.finding, @pots) })
@@ -338,13 +338,13 @@ fn share_access(edit jobs: List<Job>, scaffolds: [Access]) {
     job == Job { ..(old jobs)[at], access_share: job.access_share }
   }
 
-  var owners = Map<Size, Int>()
+  var sharers = Map<Size, Int>()
   for job in jobs {
-    if job.cheapest is some(own) { owners.increment(own) }
+    if job.cheapest_scaffold is some(at) { sharers.increment(at) }
   }
 
   for edit job in jobs {
-    if job.cheapest is some(own) { job.access_share = scaffolds[own].cost / owners[own] }
+    if job.cheapest_scaffold is some(at) { job.access_share = scaffolds[at].cost / sharers[at] }
   }
 }
 
@@ -400,8 +400,9 @@ pub fn positions<T>(items: [T]) -> List<Size> { List.filled_by(items.size, at =>
 
 pub fn Job.is_urgent_safety(self) -> Bool { @finding.is_urgent_safety() }
 
-// The cheapest scaffold that this job may be done from. Its gifts may pay for no other.
-pub fn Job.own_scaffold(self) -> Size? { @ways_up.first() }
+// The one scaffold that this job's gifts may pay for, which is the cheapest that it may be done
+// from. That's its `cheapest_scaffold`, unless contracts tie the repair to another.
+pub fn Job.gift_scaffold(self) -> Size? { @ways_up.first() }
 
 pub fn Job.is_reached_by(self, scaffolds: Set<Size>) -> Bool {
   @is_always_in_reach() or @ways_up.any(way => scaffolds.has(way))

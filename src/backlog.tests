@@ -65,7 +65,7 @@ test "a contract changes what's due, and neither a job's cheapest scaffold nor i
   backlog = Backlog.of(book, 2024)
   job = backlog.jobs[0]
   expect job.due() == 0 and backlog.scaffolds.map(it => it.due()) == [0, 100]
-  expect job.ways_up == [0] and job.cheapest == 1 and worth(job) == worth(before)
+  expect job.ways_up == [0] and job.cheapest_scaffold == 1 and worth(job) == worth(before)
 }
 
 test "a closed defect isn't planned" {

@@ -69,11 +69,11 @@ fn outcome_of<T: Equal>(recorded: read T?, given: T, may_replace: Bool) -> Outco
 
 pub fn Book.is_open(self, name: Str) -> Bool { @defects.get(name) is some(it) and it.is_open() }
 
-// Returns the scaffolds that reach a defect, cheapest first. The first is the defect's own: the
-// one that it would need if it were mended alone.
+// Returns the scaffolds that reach a defect, cheapest first. The first is the one that it would
+// need if it were mended alone.
 pub fn Book.ways_up(self, finding: Finding) -> List<Text> {
   claim is_permutation(result, finding.scaffolds)
-  claim if result.first() is some(own) { @is_cheapest_way(own, finding) }
+  claim if result.first() is some(first) { @is_cheapest_way(first, finding) }
 
   finding.scaffolds.sorted_by(name => @scaffolds[name].cost)
 }
@@ -583,7 +583,7 @@ fn Book.expect_allowed(
   if not finding.purposes.has(purpose) { fail Refusal.outside_purpose(fund_name, purpose) }
   scaffold = payment.scaffold else return
   if @ways_up(finding).first() != scaffold {
-    fail Refusal.not_own_scaffold(scaffold, payment.defect)
+    fail Refusal.not_cheapest_scaffold(scaffold, payment.defect)
   }
 
   closed = defect.closed_as_of(payment.date) else return

@@ -74,7 +74,7 @@ test "a gift pays only while the survey that lists its purpose is the latest" {
 
 test "a gift doesn't pay for a scaffold that only a later survey lists" {
   var book = book_with_gift()
-  expect book.add_payment("smith", bill("2022-01-01", "hoist"), false) fails :not_own_scaffold(
+  expect book.add_payment("smith", bill("2022-01-01", "hoist"), false) fails :not_cheapest_scaffold(
     "hoist",
     "window",
   )

@@ -15,12 +15,12 @@ pub fn cheapest_cover(covers: [Cover], in_hand: Int) -> Set<Size> {
   cheapest.scaffolds
 }
 
-// With sponsors, each cover includes their own scaffolds, and the work includes their repairs.
+// With sponsors, each cover includes their gift scaffolds, and the work includes their repairs.
 pub fn covers_of(backlog: Backlog, sponsors: [Size] = []) -> List<Cover> {
   proved require every pot in backlog.pots { pot.purpose is not none }
 
-  own = Set.of(sponsors.filter_map(job => backlog.jobs[job].own_scaffold()))
-  var pending: List<Set<Size>> = [own], covers = List<Set<Size>>()
+  sponsored = Set.of(sponsors.filter_map(job => backlog.jobs[job].gift_scaffold()))
+  var pending: List<Set<Size>> = [sponsored], covers = List<Set<Size>>()
   while covers.size < max_covers and pending.pop() is some(scaffolds) {
     unreached = backlog.urgent_safety.filter(job => not backlog.jobs[job].is_reached_by(scaffolds))
 

@@ -42,8 +42,8 @@ pub type Draft {
   reach: Reach,
   pub readonly choice: Choice = Choice {},
   pub readonly score: Score = Score {},
-  idle: Int = 0,  // Money that's neither spent nor held.
-  held: Int = 0,
+  idle: Int = 0,  // Money that's neither spent nor held for the shortfall's rows.
+  held_for_rows: Int = 0,
   reserved: Int = 0,  // The part of the idle money that other work can't have.
   // It takes no choice with a smaller shortfall than this, unless it has none.
   least_shortfall: Int,
@@ -134,7 +134,7 @@ fn Draft.take_with_scaffold(edit self, choice: Choice, scaffold: Size, tier: Tie
 // Most offers come after the money has run out, and this spares costing them in full.
 fn Draft.is_plainly_too_dear(self, offer: Offer, in_reach: Bool) -> Bool {
   repairs = offer.jobs.sum(job => if @choice.jobs.has(job) { 0 } else { @backlog.jobs[job].due() })
-  if repairs > @idle + if offer.tier == :urgent_safety { @held } else { 0 } { return true }
+  if repairs > @idle + if offer.tier == :urgent_safety { @held_for_rows } else { 0 } { return true }
 
   // Other work only has what's unreserved of its gifts, and what may be held for its scaffold.
   reserve = @choice.reserve else return false
@@ -144,7 +144,7 @@ fn Draft.is_plainly_too_dear(self, offer: Offer, in_reach: Bool) -> Bool {
     @backlog.jobs[job].gifts.sum(gift => @backlog.pots[gift].balance - reserve.amounts[gift])
   })
 
-  repairs + max(due - @held, 0) > min(@idle - @reserved, unreserved)
+  repairs + max(due - @held_for_rows, 0) > min(@idle - @reserved, unreserved)
 }
 
 fn Draft.fund_shortfalls_if_covered(edit self) {
@@ -213,7 +213,7 @@ fn Draft.accept(edit self, take choice: Choice, plan: Plan, score: Score) {
   @score = score
   @tried.clear()
   @idle = idle_money(@backlog, plan)
-  @held = plan.held()
+  @held_for_rows = plan.held_for_rows()
   @reserved = idle_reserve(@choice, plan)
 }
 

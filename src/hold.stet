@@ -10,16 +10,18 @@ import ./spared { completion_of, core_of }
 // How many sets of scaffolds to compare, of those on which the sum is enough.
 const max_ways = 20
 
+// What a finished plan keeps back for the sum, besides what it grants to the shortfall's rows.
 pub data Hold {
-  amounts: List<Int>,  // For each pot, what's held besides its grants to the shortfall's rows.
+  beyond_rows: List<Int>,  // For each pot.
   // The urgent safety jobs and the sponsors, which the sum is then enough for.
   work: Choice = Choice {},
   spared: Set<Size> = Set(),  // The jobs that aren't other work.
 }
 
-pub fn Hold.nothing(backlog: Backlog) -> Hold { Hold { amounts: backlog.pots.map(_ => 0) } }
+pub fn Hold.nothing(backlog: Backlog) -> Hold { Hold { beyond_rows: backlog.pots.map(_ => 0) } }
 
-// What the sum relies on.
+// The work that the sum is for, from which this finds what the sum needs of each gift. It gives
+// that as a Reserve while the other work is being chosen, and as a Hold once the plan is final.
 pub type Reliance {
   backlog: read Backlog,
   sum: Int,
@@ -65,7 +67,7 @@ pub fn Reliance.reserve_for(self, plan: Plan) -> Reserve? {
 // The plan has to have kept to the reserve, if there was one.
 pub fn Reliance.hold_for(self, plan: Plan) -> Hold {
   (work, need) = @least_need(plan)
-  Hold { amounts: need.left, work, spared: @spared }
+  Hold { beyond_rows: need.left, work, spared: @spared }
 }
 
 // An amount for each pot, divided by what a plan does with that money.

@@ -126,10 +126,10 @@ fn teams_of(sponsors: [Size]) -> List<List<Size>> {
 
 // For each gift, the job with the lowest rank that would bring it to this scaffold.
 fn sponsors_of(backlog: Backlog, scaffold: Size, rank: fn(Job) -> (Int, Int)) -> List<Size> {
-  owners = positions(backlog.jobs).filter(job => backlog.jobs[job].own_scaffold() == scaffold)
+  bringers = positions(backlog.jobs).filter(job => backlog.jobs[job].gift_scaffold() == scaffold)
   var sponsors = List<Size>()
   for pot in positions(backlog.pots) {
-    eligible = owners.filter(job => backlog.jobs[job].gifts.has(pot))
+    eligible = bringers.filter(job => backlog.jobs[job].gifts.has(pot))
     best = eligible.min_by(job => rank(backlog.jobs[job]))
     if best is some(job) and backlog.pots[pot].balance > 0 { _ = sponsors.push_unique(job) }
   }

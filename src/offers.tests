@@ -4,7 +4,7 @@ import ./samples { backlog_of }
 fn order_of(jobs: [Str]) -> Text {
   backlog = backlog_of(jobs, [])
   usable =
-    ranked(backlog).filter(offer => offer.scaffold == backlog.jobs[offer.jobs[0]].own_scaffold())
+    ranked(backlog).filter(offer => offer.scaffold == backlog.jobs[offer.jobs[0]].gift_scaffold())
   usable.map(offer => backlog.jobs[offer.jobs[0]].name).join(" ")
 }
 

@@ -89,7 +89,7 @@ fn brought_gifts(backlog: Backlog, picks: [Pick]) -> List<List<Size>> {
   for at, pick in picks {
     job = backlog.jobs[pick.job]
     scaffold = pick.scaffold else continue
-    if job.own_scaffold() == scaffold and (pick.is_funded or not up.has(scaffold)) {
+    if job.gift_scaffold() == scaffold and (pick.is_funded or not up.has(scaffold)) {
       for turn, gift in job.gifts {
         invariant every earlier in picks[..at] { is_counted(backlog, picks, earlier, gifts) }
         invariant every earlier in job.gifts[..turn] {

@@ -19,6 +19,7 @@ pub data Choice {
 }
 
 // A part of each gift that only goes to urgent safety jobs, to these jobs, and to their scaffolds.
+// It limits how a choice is paid for, so a plan may spend it on those or leave it unspent.
 pub data Reserve {
   amounts: List<Int>,  // For each pot.
   jobs: Set<Size>,
@@ -176,7 +177,7 @@ pub type Verdict =
 pub fn Plan.verdict(self) -> Verdict {
   lacking = @unpaid.sum() - @shortfall()
   if lacking == 0 { return :affordable }
-  if lacking > @held() { return :too_dear }
+  if lacking > @held_for_rows() { return :too_dear }
   var jobs = List<Size>()
   for at, charge in @charges {
     if @unpaid[at] == 0 or charge.stage == :shortfall { continue }
@@ -199,8 +200,8 @@ pub fn Plan.shortfall(self) -> Int {
   total
 }
 
-// The money that's kept back for the urgent safety work that isn't funded.
-pub fn Plan.held(self) -> Int {
+// The money that's granted to the shortfall's rows. A Hold has the rest of what's shown as Held.
+pub fn Plan.held_for_rows(self) -> Int {
   @grants.sum(grant => if @charges[grant.charge].stage == :shortfall { grant.amount } else { 0 })
 }
 

@@ -1,4 +1,5 @@
 // Chooses a year's work. The search only proposes a plan, and the audit has the last word.
+// DESIGN.md says how the planner's files fit together, and what their words mean.
 import ./appeal { Appeal, least_appeal }
 import ./audit
 import ./backlog { Backlog, positions }
@@ -48,7 +49,7 @@ pub fn propose(
 // What's claimed here holds before the audit has looked.
 fn unaudited(backlog: Backlog, appeal_effort: Int, effort: Int) -> Proposal {
   proved require backlog.is_consistent()
-  claim rules.hold(backlog, result.plan)
+  claim rules.are_kept(backlog, result.plan)
   claim rules.funds_settled_repairs(backlog, result.plan.picks)
   claim (result.appeal is not none) == (result.plan.shortfall() > 0)
 
@@ -92,8 +93,8 @@ fn holding_back(
   ranked: [Offer],
   effort: Int,
 ) -> Proposal {
-  claim if backlog.is_consistent() and rules.hold(backlog, old plan) {
-    rules.hold(backlog, result.plan)
+  claim if backlog.is_consistent() and rules.are_kept(backlog, old plan) {
+    rules.are_kept(backlog, result.plan)
   }
 
   claim if backlog.is_consistent() and rules.funds_settled_repairs(backlog, (old plan).picks) {
@@ -166,7 +167,7 @@ pub fn the_sum_clears_the_shortfall(
 }
 
 fn best_from(backlog: Backlog, start: Draft, ranked: [Offer], effort_limit: Int) -> Plan {
-  claim if backlog.is_consistent() { rules.hold(backlog, result) }
+  claim if backlog.is_consistent() { rules.are_kept(backlog, result) }
   claim every job in start.choice.jobs {
     any pick in result.picks { pick.job == job and pick.is_funded }
   }

@@ -130,7 +130,7 @@ test "six defects get the least sum, however many scaffolds reach them" {
 
 // What's held of each fund besides the shortfall's rows, in pounds.
 fn held(jobs: [Str], funds: [Str]) -> List<Int> {
-  propose(backlog_of(jobs, funds)).hold.amounts.map(amount => amount / 100)
+  propose(backlog_of(jobs, funds)).hold.beyond_rows.map(amount => amount / 100)
 }
 
 const pinnacle = "pinnacle,urgent,yes,50,tower,"

@@ -1,5 +1,5 @@
 // Finds cheaper sets of scaffolds for the same jobs. It goes by what's left to pay for each, and
-// leaves it to the costing to say whether the funds could pay that way.
+// leaves it to Plan.of to say whether the funds could pay that way.
 import ./backlog { Backlog }
 
 pub type Reach {

@@ -15,7 +15,7 @@ pub type Refusal =
   | unknown_fund(Text)
   | not_yet_found(name: Text, date: Date)
   | outside_purpose(fund: Text, purpose: Text)
-  | not_own_scaffold(scaffold: Text, defect: Text)
+  | not_cheapest_scaffold(scaffold: Text, defect: Text)
   | closed_too_long(fund: Text, scaffold: Text, defect: Text, date: Date)
   | nothing_paid
   | contract_needs_open_defect(Text)
@@ -49,7 +49,7 @@ pub fn Refusal.message(self) -> Text {
     :unknown_fund(name) => "no fund is called {name}"
     :not_yet_found(name, date) => "{name} hadn't been found by {date}"
     :outside_purpose(fund, purpose) => "{fund} may only pay for {purpose}"
-    :not_own_scaffold(scaffold, defect) =>
+    :not_cheapest_scaffold(scaffold, defect) =>
       "a gift can't pay for {scaffold}, which isn't the cheapest way to reach {defect}"
     :closed_too_long(fund, scaffold, defect, date) =>
       "{fund} can't pay for {scaffold}, since {defect} was closed on {date}"

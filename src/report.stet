@@ -78,7 +78,7 @@ fn Report.package(self, scaffold: Size?, picks: [Pick]) -> Text {
 
   lines = indented(rows, [:left, :left, :right])
   shared = scaffold else return "from the ground: {pounds(total)}\n{lines}"
-  separately = picks.sum(pick => @own_scaffold_cost(@backlog.jobs[pick.job]))
+  separately = picks.sum(pick => @cost_to_reach_alone(@backlog.jobs[pick.job]))
   saving = separately - @backlog.scaffolds[shared].cost
   "on one scaffold: {pounds(total)}\n{lines}"
     + @already_paid(shared)
@@ -144,7 +144,7 @@ fn Report.missed_scaffolds(self, deferred: [Job]) -> Text {
   in_reach = deferred.filter(job => job.is_reached_by(up))
   var text = ""
   for at, scaffold in @backlog.scaffolds {
-    names = in_reach.filter(job => job.own_scaffold() == at).map(job => job.name).join(", ")
+    names = in_reach.filter(job => job.cheapest_scaffold == at).map(job => job.name).join(", ")
     if names.is_empty() { continue }
     text.add(
       "Left in reach of this year's scaffolding: {names}. "
@@ -162,7 +162,7 @@ fn Report.pots(self) -> Text {
     grants = @plan.grants.filter(grant => grant.pot == at)
     for_rows =
       grants.sum(it => if @plan.charges[it.charge].stage == :shortfall { it.amount } else { 0 })
-    (planned, held) = (grants.sum(it => it.amount) - for_rows, for_rows + @hold.amounts[at])
+    (planned, held) = (grants.sum(it => it.amount) - for_rows, for_rows + @hold.beyond_rows[at])
     amounts: List<Int> = [pot.balance, planned, held, pot.balance - planned - held]
     rows.push([pot.name, pot.purpose else "any work"] + amounts.map(amount => pounds(amount)))
   }
@@ -217,8 +217,8 @@ fn Report.payers(self, charge: Size) -> Text {
   if parts.is_empty() { "-" } else { parts.join(" + ") }
 }
 
-fn Report.own_scaffold_cost(self, job: Job) -> Int {
-  if job.cheapest is some(own) { @backlog.scaffolds[own].cost } else { 0 }
+fn Report.cost_to_reach_alone(self, job: Job) -> Int {
+  if job.cheapest_scaffold is some(at) { @backlog.scaffolds[at].cost } else { 0 }
 }
 
 fn indented(rows: [List<Text>], alignments: [unicode.Align]) -> Text {

@@ -1,5 +1,5 @@
-// The rules that the costing is proved to keep, for any choice of work. They never run, and share
-// no helper with the costing or the audit.
+// The rules that Plan.of is proved to keep, for any choice of work. They never run, and share
+// no helper with Plan.of or the audit.
 import ./backlog { Backlog }
 import ./plan { Charge, Grant, Item, Pick, Plan }
 
@@ -162,7 +162,7 @@ pub spec fn is_for_danger(backlog: Backlog, picks: [Pick], item: Item) -> Bool {
 }
 
 // All the rules above.
-pub spec fn hold(backlog: Backlog, plan: Plan) -> Bool {
+pub spec fn are_kept(backlog: Backlog, plan: Plan) -> Bool {
   picks_every_danger(backlog, plan.picks)
     and reaches_each_job(backlog, plan.picks)
     and costs_each_job_once(backlog, plan.picks, plan.charges)

@@ -25,8 +25,9 @@ pub fn Scheme.take_down(edit self, scaffold: Size) {
   @sponsors.retain(sponsor => sponsor.scaffold != scaffold)
 }
 
-// Holds what all schemes have in common, since a search costs thousands of them.
-pub type Costing {
+// Works out what a scheme needs. It's far quicker than Plan.of, which matters since a search tries
+// thousands, because it adds up just once what they all have in common.
+pub type Appraiser {
   pub readonly backlog: read Backlog,
   pub readonly sponsors: List<Sponsor>,  // All that are worth trying.
   repairs: Map<List<Size>, Int>,  // The urgent safety repairs, added up by the gifts that may pay.
@@ -34,19 +35,19 @@ pub type Costing {
   balances: List<Int>,  // For each gift.
 }
 
-pub fn Costing.new(backlog: Backlog) -> Costing {
+pub fn Appraiser.new(backlog: Backlog) -> Appraiser {
   proved require every pot in backlog.pots { pot.purpose is not none }
 
   var repairs = Map<List<Size>, Int>(), gifts = List.filled(backlog.scaffolds.size, List<Size>())
   for at in backlog.urgent_safety {
     job = backlog.jobs[at]
     repairs.get_or_insert(job.gifts, 0) += job.due()
-    own = job.own_scaffold() else continue
-    for gift in job.gifts { _ = gifts[own].push_unique(gift) }
+    scaffold = job.gift_scaffold() else continue
+    for gift in job.gifts { _ = gifts[scaffold].push_unique(gift) }
   }
 
   balances = backlog.pots.map(pot => pot.balance)
-  Costing { backlog, sponsors: sponsors_worth_trying(backlog, gifts), repairs, gifts, balances }
+  Appraiser { backlog, sponsors: sponsors_worth_trying(backlog, gifts), repairs, gifts, balances }
 }
 
 // A sponsor has to bring money that no urgent safety job does, to a scaffold that one could use. Of
@@ -56,7 +57,7 @@ fn sponsors_worth_trying(backlog: Backlog, brought: [List<Size>]) -> List<Sponso
   usable = Set.of(backlog.urgent_safety.flat_map(job => backlog.jobs[job].ways_up))
   var sponsors = List<Sponsor>()
   for at, job in backlog.jobs {
-    scaffold = job.own_scaffold() else continue
+    scaffold = job.gift_scaffold() else continue
     is_new =
       job.gifts.any(gift => backlog.pots[gift].balance > 0 and not brought[scaffold].has(gift))
     if is_new and usable.has(scaffold) { sponsors.push(Sponsor { job: at, scaffold }) }
@@ -68,18 +69,18 @@ fn sponsors_worth_trying(backlog: Backlog, brought: [List<Size>]) -> List<Sponso
 }
 
 // How many jobs a scheme could include.
-pub fn Costing.job_count(self) -> Int { @backlog.urgent_safety.size + @sponsors.size }
+pub fn Appraiser.job_count(self) -> Int { @backlog.urgent_safety.size + @sponsors.size }
 
-pub fn Costing.may_get_gifts(self, scaffold: Size) -> Bool {
+pub fn Appraiser.may_get_gifts(self, scaffold: Size) -> Bool {
   not @gifts[scaffold].is_empty() or @sponsors.any(sponsor => sponsor.scaffold == scaffold)
 }
 
-pub fn Costing.unreached(self, scaffolds: Set<Size>) -> List<Size> {
+pub fn Appraiser.unreached(self, scaffolds: Set<Size>) -> List<Size> {
   @backlog.urgent_safety.filter(job => not @backlog.jobs[job].is_reached_by(scaffolds))
 }
 
 // A scheme, with what the gifts can do for it.
-pub type Costed {
+pub type Appraisal {
   pub readonly scheme: Scheme,
   pub readonly need: Int,  // The unrestricted money that it needs, including any that's in hand.
   spare: List<Int>,        // For each gift.
@@ -87,9 +88,9 @@ pub type Costed {
 }
 
 // Lower is better. Of two schemes that need the same, the one that relies on fewer jobs wins.
-pub fn Costed.rank(self) -> (Int, Int) { (@need, @scheme.sponsors.size) }
+pub fn Appraisal.rank(self) -> (Int, Int) { (@need, @scheme.sponsors.size) }
 
-pub fn Costing.cost(self, take scheme: Scheme) -> Costed {
+pub fn Appraiser.appraise(self, take scheme: Scheme) -> Appraisal {
   var gifts = Map.of(scheme.scaffolds.keys(), at => (at, @gifts[at]))
   var bills = List<Bill>()
   for payers, amount in @repairs { bills.push(Bill { amount, gifts: payers }) }
@@ -105,15 +106,15 @@ pub fn Costing.cost(self, take scheme: Scheme) -> Costed {
 
   allocation = allocate(bills, @balances, [])
   short = scheme.scaffolds.filter(at => gifts[at].all(gift => allocation.is_spent_out[gift]))
-  Costed { scheme, need: allocation.unpaid.sum(), spare: allocation.spare, short }
+  Appraisal { scheme, need: allocation.unpaid.sum(), spare: allocation.spare, short }
 }
 
 // Guesses what each sponsor would save if it joined, and returns those that look worth it.
-pub fn Costing.likely_savings(self, costed: Costed) -> List<(Sponsor, Int)> {
+pub fn Appraiser.likely_savings(self, appraisal: Appraisal) -> List<(Sponsor, Int)> {
   @sponsors.filter_map(sponsor => {
-    if not costed.short.has(sponsor.scaffold) { return none }
+    if not appraisal.short.has(sponsor.scaffold) { return none }
     job = @backlog.jobs[sponsor.job]
-    left_over = job.gifts.sum(gift => costed.spare[gift]) - job.due()
+    left_over = job.gifts.sum(gift => appraisal.spare[gift]) - job.due()
     saving = min(left_over, @backlog.scaffolds[sponsor.scaffold].due())
     if saving > 0 { some((sponsor, saving)) } else { none }
   })

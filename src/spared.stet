@@ -90,9 +90,9 @@ fn gift_bringers(backlog: Backlog, plan: Plan) -> List<Size> {
   scaffolds = scaffolds_for_dangers(backlog, plan)
   bringers = plan.picks.filter(pick => {
     job = backlog.jobs[pick.job]
-    own = job.own_scaffold() else return false
-    pick.scaffold == own
-      and scaffolds.has(own)
+    scaffold = job.gift_scaffold() else return false
+    pick.scaffold == scaffold
+      and scaffolds.has(scaffold)
       and not job.gifts.is_empty()
       and not job.is_urgent_safety()
   })
@@ -102,12 +102,12 @@ fn gift_bringers(backlog: Backlog, plan: Plan) -> List<Size> {
     .filter_map((_, alike) => alike.min_by(pick => backlog.jobs[pick.job].due())?.job)
 }
 
-// What the plan has this job's gifts pay toward its own scaffold.
+// What the plan has this job's gifts pay toward its gift scaffold.
 fn brought_by(backlog: Backlog, plan: Plan, at: Size) -> Int {
   job = backlog.jobs[at]
   plan.grants.sum(grant => {
     is_brought = plan.charges[grant.charge].item is :scaffold(scaffold)
-      and job.own_scaffold() == scaffold
+      and job.gift_scaffold() == scaffold
       and job.gifts.has(grant.pot)
     if is_brought { grant.amount } else { 0 }
   })

@@ -1,4 +1,4 @@
-// Terms that the costing's proofs use.
+// Terms that the proofs in plan.stet use.
 part of plan
 
 spec fn are_funded_first(picks: [Pick]) -> Bool {
