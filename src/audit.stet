@@ -3,7 +3,8 @@
 import ./appeal { Appeal }
 import ./backlog { Backlog, Pot, positions }
 import ./hold { Hold }
-import ./plan { Charge, Choice, Item, Plan }
+import ./item { Item }
+import ./plan { Charge, Choice, Plan }
 import ./rules
 
 pub fn is_sound(backlog: Backlog, plan: Plan) -> Bool {
@@ -88,7 +89,7 @@ fn scaffolds_are_costed_once(backlog: Backlog, plan: Plan) -> Bool {
   })
 }
 
-fn is_charged(plan: Plan, item: Item, cost: Int, is_funded: Bool) -> Bool {
+fn is_charged(plan: Plan, item: Item<Size>, cost: Int, is_funded: Bool) -> Bool {
   plan.charges.filter(charge => charge.item == item) is [only]
     and only.cost == cost
     and (only.stage != :shortfall) == is_funded

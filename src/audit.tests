@@ -13,7 +13,7 @@ fn sample() -> (Backlog, Plan) {
   (backlog, Plan.of(backlog, choice))
 }
 
-fn Plan.charge_for(self, item: Item) -> Size {
+fn Plan.charge_for(self, item: Item<Size>) -> Size {
   @charges.find_where(charge => charge.item == item) else panic("the sample has this charge")
 }
 

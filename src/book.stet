@@ -2,7 +2,8 @@
 import json { Json }
 import time { Date, Year }
 import ./defect { Cause, Closure, Defect, Finding }
-import ./fund { Commitment, Fund, Item, Payment, Receipt }
+import ./fund { Commitment, Fund, Payment, Receipt }
+import ./item { Item }
 import ./money { Pence }
 import ./refusal { Refusal }
 
@@ -212,7 +213,7 @@ spec fn Book.has_receipt(self, fund_name: Str, receipt: Receipt) -> Bool {
 }
 
 // Returns the live contract that covers the item.
-pub fn Book.contract_for(self, item: Item) -> Text? {
+pub fn Book.contract_for(self, item: Item<Str>) -> Text? {
   claim @is_contract_for(item, result)
 
   for _, fund in @funds {
@@ -227,14 +228,14 @@ pub fn Book.contract_for(self, item: Item) -> Text? {
 }
 
 // It's a live contract that covers the item, and is none only if there's no such contract.
-pub spec fn Book.is_contract_for(self, item: Item, contract: Text?) -> Bool {
+pub spec fn Book.is_contract_for(self, item: Item<Str>, contract: Text?) -> Bool {
   if contract is some(name) { return @covers(name, item) and not @finished.has(name) }
   every _, fund in @funds {
     every row in fund.commitments { not row.covers(item) or @finished.has(row.contract) }
   }
 }
 
-spec fn Book.covers(self, contract: Str, item: Item) -> Bool {
+spec fn Book.covers(self, contract: Str, item: Item<Str>) -> Bool {
   any _, fund in @funds {
     any row in fund.commitments { row.contract == contract and row.covers(item) }
   }
@@ -448,14 +449,15 @@ fn Book.expect_may_join(self, row: Commitment) {
   @expect_live(row.contract)
   if not @is_open(row.defect) { fail Refusal.contract_needs_open_defect(row.defect) }
   if @contract_for(row.item()) is some(other) and other != row.contract {
-    fail Refusal.already_covered(row.item().label(), other)
+    fail Refusal.already_covered(row.item().id(), other)
   }
 }
 
 // Records completed work, or a stage payment. Paying for a repair outside a contract closes the
 // defect. Withdrawing that payment, or making it a stage payment, takes the closure back.
 pub fn Book.add_payment(edit self, fund_name: Str, payment: Payment, may_replace: Bool) -> Outcome {
-  claim if (old @funds).get(fund_name) is some(fund) and fund.payment(payment.key()) == payment {
+  claim if (old @funds).get(fund_name) is some(fund)
+      and fund.payment(payment.reference, payment.item()) == payment {
     identical(self, old self)
   }
 
@@ -510,7 +512,7 @@ pub fn Book.add_payment(edit self, fund_name: Str, payment: Payment, may_replace
 
   fund = @funds.get(fund_name) else fail Refusal.unknown_fund(fund_name)
   defect = @defects.get(payment.defect) else fail Refusal.unknown_defect(payment.defect)
-  recorded = fund.payment(payment.key())
+  recorded = fund.payment(payment.reference, payment.item())
   if recorded is none and payment.amount == 0 { fail Refusal.nothing_paid }
   outcome = outcome_of(recorded, payment, may_replace)
   if outcome == :unchanged { return outcome }
@@ -518,7 +520,7 @@ pub fn Book.add_payment(edit self, fund_name: Str, payment: Payment, may_replace
   is_correction = recorded is some(earlier) and earlier.is_closing()
   if payment.amount > 0 {
     if payment.contract is some(contract) and not fund.covers(contract, payment.item()) {
-      fail Refusal.not_covered(contract, payment.item().label(), fund_name)
+      fail Refusal.not_covered(contract, payment.item().id(), fund_name)
     }
 
     @expect_allowed(fund_name, fund, defect, payment, () => fund.expect_money_for(payment))
@@ -543,7 +545,7 @@ pub fn Book.add_payment(edit self, fund_name: Str, payment: Payment, may_replace
 // The fund has already paid something on that bill, and not as a stage payment.
 spec fn Book.has_paid(self, fund_name: Str, bill: Payment) -> Bool {
   @funds.get(fund_name) is some(fund)
-    and fund.payment(bill.key()) is some(it)
+    and fund.payment(bill.reference, bill.item()) is some(it)
     and it.amount > 0
     and it.contract is none
 }

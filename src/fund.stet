@@ -1,6 +1,7 @@
 // One pot of money: what has been paid in, what has been spent from it, and what it has promised.
 import json { Json }
 import time { Date }
+import ./item { Item }
 import ./money { Pence }
 import ./refusal { Refusal }
 
@@ -16,20 +17,14 @@ pub data Payment {
   contract: Text? = none,  // With one, it's a stage payment.
 }
 
-pub fn Payment.item(self) -> Item {
-  if @scaffold is some(name) { :scaffold(name) } else { :repair(@defect) }
-}
+pub fn Payment.item(self) -> Item<Str> { Item.of<Str>(@defect, @scaffold) }
 
 // Only a repair's own payment closes its defect, and a stage payment never does.
 pub fn Payment.is_closing(self) -> Bool { @scaffold is none and @contract is none and @amount > 0 }
 
 // An invoice charges for a scaffold once, whichever of its jobs the row names.
-pub fn Payment.key(self) -> List<Text> {
-  if @scaffold is some(name) {
-    [@reference, "scaffold {name}"]
-  } else {
-    [@reference, "defect {@defect}"]
-  }
+pub fn Payment.is_for(self, reference: Str, item: Item<Str>) -> Bool {
+  @reference == reference and @item() == item
 }
 
 pub spec fn Payment.is_same_bill(self, other: Payment) -> Bool {
@@ -38,24 +33,12 @@ pub spec fn Payment.is_same_bill(self, other: Payment) -> Bool {
     and (@scaffold is not none or @defect == other.defect)
 }
 
-// What a payment or a contract's row is for. A scaffold is one item, whichever job it's put
-// against.
-pub type Item = scaffold(Str) | repair(defect: Str)
-
-pub fn Item.label(self) -> Str {
-  match self {
-    :scaffold(name) | :repair(name) => name
-  }
-}
-
 // One row of a contract, which promises a fund's money for an item. With 0, it's withdrawn.
 pub data Commitment { contract: Text, date: Date, defect: Text, scaffold: Text?, amount: Pence }
 
-pub fn Commitment.item(self) -> Item {
-  if @scaffold is some(name) { :scaffold(name) } else { :repair(@defect) }
-}
+pub fn Commitment.item(self) -> Item<Str> { Item.of<Str>(@defect, @scaffold) }
 
-pub fn Commitment.is_for(self, contract: Str, item: Item) -> Bool {
+pub fn Commitment.is_for(self, contract: Str, item: Item<Str>) -> Bool {
   @contract == contract and @item() == item
 }
 
@@ -65,7 +48,7 @@ pub spec fn Commitment.is_paid_by(self, payment: Payment) -> Bool {
     and (@scaffold is not none or payment.defect == @defect)
 }
 
-pub spec fn Commitment.covers(self, item: Item) -> Bool {
+pub spec fn Commitment.covers(self, item: Item<Str>) -> Bool {
   @amount > 0 and match item {
     :scaffold(name) => @scaffold == name
     :repair(name) => @scaffold is none and @defect == name
@@ -144,15 +127,15 @@ pub fn Fund.receipt(self, reference: Str) -> read Receipt? {
   @receipts.first_where(it => it.reference == reference)
 }
 
-pub fn Fund.payment(self, key: [Text]) -> read Payment? {
-  @payments.first_where(it => it.key() == key)
+pub fn Fund.payment(self, reference: Str, item: Item<Str>) -> read Payment? {
+  @payments.first_where(it => it.is_for(reference, item))
 }
 
-pub fn Fund.commitment(self, contract: Str, item: Item) -> read Commitment? {
+pub fn Fund.commitment(self, contract: Str, item: Item<Str>) -> read Commitment? {
   @commitments.first_where(it => it.is_for(contract, item))
 }
 
-pub fn Fund.covers(self, contract: Str, item: Item) -> Bool {
+pub fn Fund.covers(self, contract: Str, item: Item<Str>) -> Bool {
   @commitment(contract, item) is some(row) and row.amount > 0
 }
 
@@ -173,8 +156,9 @@ pub fn Fund.receive(edit self, receipt: Receipt) {
   @receipts = receipts
 }
 
-// Adds a payment, or replaces the one with the same key. A payment of nothing withdraws that one,
-// and is kept in its place, so that the old row isn't taken for a new one if it's added again.
+// Adds a payment, or replaces the one for the same reference and item. A payment of nothing
+// withdraws that one, and is kept in its place, so that the old row isn't taken for a new one if
+// it's added again.
 pub fn Fund.pay(edit self, payment: Payment) {
   claim @receipts == old @receipts and @commitments == old @commitments
   claim every it in @payments { it == payment or (old @payments).has(it) }
@@ -197,8 +181,7 @@ pub fn Fund.expect_money_for(self, payment: Payment) {
 }
 
 fn Fund.payments_with(self, payment: Payment) -> List<Payment> {
-  key = payment.key()
-  var payments = @payments.filter(it => it.key() != key)
+  var payments = @payments.filter(it => not it.is_for(payment.reference, payment.item()))
   payments.push(payment)
   payments
 }
@@ -235,7 +218,7 @@ fn Fund.commitments_with(self, row: Commitment) -> List<Commitment> {
 fn accounts_of(commitments: [Commitment], payments: [Payment]) -> List<Account> {
   claim result.sum(it => it.owed()) == still_owed(commitments, payments)
 
-  var paid = Map<(Str, Item), Int>()
+  var paid = Map<(Str, Item<Str>), Int>()
   for at, it in payments {
     invariant every row in commitments {
       (paid.get((row.contract[..], row.item())) else 0)

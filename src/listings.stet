@@ -110,11 +110,11 @@ pub fn contracts(book: Book) -> Text {
 
 // Each entry is one of the contract's rows, with the name of its fund.
 fn schedule(book: Book, name: Str, entries: [(Str, Account)]) -> Text {
-  sorted = entries.sorted_by(((fund, it)) => (it.row.scaffold is none, it.row.item().label(), fund))
+  sorted = entries.sorted_by(((fund, it)) => (it.row.scaffold is none, it.row.item().id(), fund))
   var rows: List<List<Text>> = [["  Item", "Fund", "Agreed", "Paid", "Owed"]]
   for (fund, it) in sorted {
     rows.push([
-      "  {it.row.item().label()}",
+      "  {it.row.item().id()}",
       fund,
       pounds(it.row.amount),
       pounds(it.paid),

@@ -4,7 +4,8 @@ part proofs/payers
 
 import ./allocation { Bill }
 import ./backlog { Backlog }
-import ./plan { Charge, Item, Pick, are_in_order, scaffolds_used }
+import ./item { Item }
+import ./plan { Charge, Pick, are_in_order, scaffolds_used }
 import ./rules
 
 // A bill only borrows its list of gifts, so this keeps the lists that the backlog doesn't have.
@@ -38,7 +39,7 @@ pub fn Payers.bills(self, backlog: Backlog, charges: [Charge]) -> List<Bill> {
   })
 }
 
-fn all_gifts(backlog: Backlog, brought: [List<Size>], item: Item) -> [Size] {
+fn all_gifts(backlog: Backlog, brought: [List<Size>], item: Item<Size>) -> [Size] {
   match item {
     :scaffold(at) => brought[at][..]
     :repair(at) => backlog.jobs[at].gifts[..]

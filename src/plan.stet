@@ -3,6 +3,7 @@ part proofs/plan
 
 import ./allocation { Share, allocate, allocate_with_reserve, paid_on, part_for }
 import ./backlog { Backlog, Job, positions }
+import ./item { Item }
 import ./money { Pence }
 import ./payers { Payers, is_claimed }
 import ./rules
@@ -28,12 +29,10 @@ pub data Reserve {
 // A job that isn't funded is a shortfall. A job with no pick is put off.
 pub data Pick { job: Size, scaffold: Size?, is_funded: Bool }
 
-pub type Item = scaffold(Size) | repair(Size)
-
 // Charges are paid in this order, so lesser work gets no money that a shortfall needs.
 pub type Stage = paid_first | urgent_safety | shortfall | lesser
 
-pub data Charge { item: Item, stage: Stage, cost: Pence }
+pub data Charge { item: Item<Size>, stage: Stage, cost: Pence }
 
 // Money that a pot gives to a charge, or holds for it if it's a shortfall.
 pub data Grant { charge: Size, pot: Size, amount: Int }

@@ -6,8 +6,9 @@ import ./backlog { Backlog, positions }
 import ./cover { cheapest_cover, covers_of }
 import ./draft { Draft }
 import ./hold { Hold, Reliance }
+import ./item { Item }
 import ./offers { Offer }
-import ./plan { Choice, Item, Plan }
+import ./plan { Choice, Plan }
 import ./rules
 
 // How long to look for a better plan. It's counted in steps and not seconds, so that the same book
@@ -220,7 +221,7 @@ fn drafted(take draft: Draft, order: [Offer]) -> Draft {
 
 // Moves the subject's offers to the end if it's been chosen, and otherwise to the front of their
 // tier.
-fn reordered(order: [Offer], subject: Item, choice: Choice) -> List<Offer> {
+fn reordered(order: [Offer], subject: Item<Size>, choice: Choice) -> List<Offer> {
   is_chosen = match subject {
     :scaffold(at) => choice.scaffolds.has(at)
     :repair(at) => choice.jobs.has(at)

@@ -3,8 +3,9 @@ import unicode
 import ./appeal { Appeal }
 import ./backlog { Backlog, Job, positions }
 import ./hold { Hold }
+import ./item { Item }
 import ./money { pounds }
-import ./plan { Item, Pick, Plan }
+import ./plan { Pick, Plan }
 import ./planner { Proposal }
 import ./trend
 
@@ -187,17 +188,17 @@ fn Report.by_scaffold(self, picks: [Pick]) -> List<(Size?, List<Pick>)> {
     .map((scaffold, group) => (scaffold, group))
 }
 
-fn items_of(scaffold: Size?, picks: [Pick]) -> List<Item> {
+fn items_of(scaffold: Size?, picks: [Pick]) -> List<Item<Size>> {
   var items = picks.map(pick => Item.repair(pick.job))
   if scaffold is some(at) { items.insert(0, :scaffold(at)) }
   items
 }
 
-fn Report.charge_for(self, item: Item) -> Size {
+fn Report.charge_for(self, item: Item<Size>) -> Size {
   @plan.charges.find_where(charge => charge.item == item) else panic("the audit found its charge")
 }
 
-fn Report.label(self, item: Item) -> (Text, Text) {
+fn Report.label(self, item: Item<Size>) -> (Text, Text) {
   match item {
     :scaffold(at) => (@backlog.scaffolds[at].name, @backlog.scaffolds[at].description)
     :repair(at) => (@backlog.jobs[at].name, @backlog.jobs[at].finding.description)

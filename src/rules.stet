@@ -1,7 +1,8 @@
 // The rules that Plan.of is proved to keep, for any choice of work. They never run, and share
 // no helper with Plan.of or the audit.
 import ./backlog { Backlog }
-import ./plan { Charge, Grant, Item, Pick, Plan }
+import ./item { Item }
+import ./plan { Charge, Grant, Pick, Plan }
 
 // Every urgent safety job is picked, and only such a job is picked without being funded.
 pub spec fn picks_every_danger(backlog: Backlog, picks: [Pick]) -> Bool {
@@ -154,7 +155,7 @@ pub spec fn is_all_for_dangers(backlog: Backlog, plan: Plan, pot: Int) -> Bool {
     }
 }
 
-pub spec fn is_for_danger(backlog: Backlog, picks: [Pick], item: Item) -> Bool {
+pub spec fn is_for_danger(backlog: Backlog, picks: [Pick], item: Item<Size>) -> Bool {
   match item {
     :repair(job) => is_danger(backlog, job)
     :scaffold(at) => any pick in picks { pick.scaffold == at and is_danger(backlog, pick.job) }

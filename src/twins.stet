@@ -29,7 +29,12 @@ pub fn Entry.of_payment(fund: Str, payment: Payment) -> Entry {
     payment.defect
   }
 
-  Entry { key: [fund] + payment.key(), mark, fund, purchase }
+  item = match payment.item() {
+    :scaffold(name) => "scaffold {name}"
+    :repair(name) => "defect {name}"
+  }
+
+  Entry { key: [fund, payment.reference, item], mark, fund, purchase }
 }
 
 // The rows of one kind that the book had before a run, other than withdrawn ones.
