@@ -2,10 +2,11 @@
 import time { Date }
 import ./book { Book, Outcome, Scaffold }
 import ./defect { Defect, Finding, Priority }
+import ./entry { Entry, RowKey }
 import ./fund { Commitment, Payment, Receipt }
 import ./refusal { Refusal }
 import ./sheet { Row, Sheet, SheetError }
-import ./twins { Entry, Twins }
+import ./twins { Twins }
 
 // Sheets are entered in this order, since each kind refers to those before it.
 table Kind  | headings: Str {
@@ -42,8 +43,8 @@ fn likeness(sheet: Sheet, kind: Kind) -> Int {
 type Intake {
   today: Date,
   may_replace: Bool,
-  keys: Set<(Kind, List<Text>)> = Set(),
-  twins: Twins = Twins.new(),  // For the kind that's being entered.
+  twins: Twins,
+  keys: Set<RowKey> = Set(),
   surveyed: Set<Text> = Set(),
   newest_finding: Finding? = none,
   credited: Set<Text> = Set(),
@@ -53,9 +54,9 @@ type Intake {
 // Returns a summary for the user. After a failure, the book is half changed and mustn't be saved.
 pub fn add_sheets(edit book: Book, sheets: [Sheet], today: Date, may_replace: Bool) -> Text {
   closed_before = book.defects.keys().filter(name => not book.is_open(name))
-  var intake = Intake { today, may_replace }, summary = ""
+  twins = Twins.new(recorded_entries(book), listed_entries(sheets, today))
+  var intake = Intake { today, may_replace, twins }, summary = ""
   for kind in Kind.all {
-    intake.twins = Twins.new(recorded_entries(book, kind), listed_entries(sheets, kind, today))
     for sheet in sheets {
       if kind_of(sheet) == kind { summary.add(intake.add_sheet(edit book, kind, sheet)) }
     }
@@ -64,31 +65,24 @@ pub fn add_sheets(edit book: Book, sheets: [Sheet], today: Date, may_replace: Bo
   summary + intake.remarks(book, Set.of(closed_before))
 }
 
-fn recorded_entries(book: Book, kind: Kind) -> List<Entry> {
+fn recorded_entries(book: Book) -> List<Entry> {
   var entries = List<Entry>()
   for name, fund in book.funds {
-    entries.append(match kind {
-      :scaffolds | :survey => []
-      :money => fund.receipts.map(it => Entry.of_receipt(name, it))
-      :contracts => fund.commitments.map(it => Entry.of_payment(name, it.as_payment()))
-      :work => fund.payments.map(it => Entry.of_payment(name, it))
-    })
+    for it in fund.receipts { entries.push(:receipt(name, it)) }
+    for it in fund.commitments { entries.push(:commitment(name, it)) }
+    for it in fund.payments { entries.push(:payment(name, it)) }
   }
 
   entries
 }
 
-fn listed_entries(sheets: [Sheet], kind: Kind, today: Date) -> List<Entry> {
+fn listed_entries(sheets: [Sheet], today: Date) -> List<Entry> {
   var entries = List<Entry>()
   for sheet in sheets {
-    if kind_of(sheet) != kind { continue }
+    kind = kind_of(sheet)
+    if kind is :scaffolds | :survey { continue }
     sheet.each_row(row => {
-      entry = match kind {
-        :scaffolds | :survey => return
-        :money => Entry.of_receipt(row.name("fund"), receipt_in(row, today))
-        :contracts => Entry.of_payment(row.name("fund"), commitment_in(row, today).as_payment())
-        :work => Entry.of_payment(row.name("fund"), payment_in(row, today))
-      } catch SheetError(_) {
+      entry = entry_in(kind, row, today) catch SheetError(_) {
         return  // It stops the run when its turn comes, so that mistakes are reported in order.
       }
 
@@ -105,9 +99,7 @@ fn Intake.add_sheet(edit self, edit book: Book, kind: Kind, sheet: Sheet) -> Tex
     outcome = match kind {
       :scaffolds => @add_scaffold(edit book, row)
       :survey => @add_finding(edit book, row)
-      :money => @add_receipt(edit book, row)
-      :contracts => @add_commitment(edit book, row)
-      :work => @add_payment(edit book, row)
+      :money | :contracts | :work => @add_entry(edit book, row, entry_in(kind, row, @today))
     } catch Refusal(refusal) {
       fail row.error(refusal.message())
     }
@@ -120,13 +112,13 @@ fn Intake.add_sheet(edit self, edit book: Book, kind: Kind, sheet: Sheet) -> Tex
 }
 
 // Two rows with one key would otherwise count as one, and the second would be lost unnoticed.
-fn Intake.expect_first(edit self, row: Row, kind: Kind, key: List<Text>) {
-  if not @keys.add((kind, key)) { fail row.error("{key.join(", ")} is listed twice") }
+fn Intake.expect_first(edit self, row: Row, key: RowKey) {
+  if not @keys.add(key) { fail row.error("{key.describe()} is listed twice") }
 }
 
 fn Intake.add_scaffold(edit self, edit book: Book, row: Row) -> Outcome {
   name = row.name("scaffold")
-  @expect_first(row, :scaffolds, [name])
+  @expect_first(row, :scaffold(name))
   scaffold = Scaffold { description: row.text("description"), cost: row.amount("cost") }
   book.add_scaffold(name, scaffold, @may_replace)
 }
@@ -149,36 +141,40 @@ fn Intake.add_finding(edit self, edit book: Book, row: Row) -> Outcome {
     purposes: row.names("purposes"),
   }
 
-  @expect_first(row, :survey, [finding.survey, name])
+  @expect_first(row, :finding(finding.survey, name))
   _ = @surveyed.add(name)
   if @newest_finding is not some(newest) or finding.date > newest.date { @newest_finding = finding }
   book.add_finding(name, finding, @may_replace)
 }
 
-// A twin is looked for before the book's own checks, since it may be the cause of an overdraft.
-fn Intake.expect_only_once(edit self, row: Row, kind: Kind, entry: Entry) {
-  @expect_first(row, kind, entry.key)
+fn Intake.add_entry(edit self, edit book: Book, row: Row, entry: Entry) -> Outcome {
+  @expect_first(row, entry.key())
+
+  // A twin is looked for before the book's own checks, since it may be the cause of an overdraft.
   @twins.expect_none_of(entry)
+  match entry {
+    :receipt(fund, receipt) => {
+      _ = @credited.add(fund)
+      book.add_receipt(fund, row.optional_name("purpose"), receipt, @may_replace)
+    }
+    :commitment(fund, commitment) => book.add_commitment(fund, commitment, @may_replace)
+    :payment(fund, payment) => {
+      if payment.is_closing() { _ = @repaired.add(payment.defect) }
+      book.add_payment(fund, payment, @may_replace)
+    }
+  }
 }
 
-fn Intake.add_receipt(edit self, edit book: Book, row: Row) -> Outcome {
-  (fund, receipt) = (row.name("fund"), receipt_in(row, @today))
-  @expect_only_once(row, :money, Entry.of_receipt(fund, receipt))
-  _ = @credited.add(fund)
-  book.add_receipt(fund, row.optional_name("purpose"), receipt, @may_replace)
-}
+fn entry_in(kind: Kind, row: Row, today: Date) -> Entry {
+  proved require kind is :money | :contracts | :work
 
-fn Intake.add_commitment(edit self, edit book: Book, row: Row) -> Outcome {
-  (fund, commitment) = (row.name("fund"), commitment_in(row, @today))
-  @expect_only_once(row, :contracts, Entry.of_payment(fund, commitment.as_payment()))
-  book.add_commitment(fund, commitment, @may_replace)
-}
-
-fn Intake.add_payment(edit self, edit book: Book, row: Row) -> Outcome {
-  (fund, payment) = (row.name("fund"), payment_in(row, @today))
-  @expect_only_once(row, :work, Entry.of_payment(fund, payment))
-  if payment.is_closing() { _ = @repaired.add(payment.defect) }
-  book.add_payment(fund, payment, @may_replace)
+  fund = row.name("fund")
+  match kind {
+    :money => :receipt(fund, receipt_in(row, today))
+    :contracts => :commitment(fund, commitment_in(row, today))
+    :work => :payment(fund, payment_in(row, today))
+    :scaffolds | :survey => never
+  }
 }
 
 fn receipt_in(row: Row, today: Date) -> Receipt {

@@ -82,6 +82,27 @@ test "a sheet with a misspelled heading is refused, whatever other columns it ha
   }
 }
 
+test "a row that's listed twice is refused, and named by the cells that it's known by" {
+  (kind, scaffold, key) = each(
+    (Kind.scaffolds, "tower", "tower"),
+    (Kind.survey, "tower", "qi, vane"),
+    (Kind.money, "tower", "general, budget"),
+    (Kind.contracts, "tower", "general, c1, scaffold tower"),
+    (Kind.contracts, "", "general, c1, defect vane"),
+    (Kind.work, "tower", "general, a, scaffold tower"),
+    (Kind.work, "", "general, a, defect vane"),
+  )
+  var columns = sample(kind)
+  for edit column in columns {
+    if column.0 == "scaffold" { column.1 = scaffold }
+  }
+
+  var book = book_with(kind, columns)
+  twice = [sheet_of(kind, columns), sheet_of(kind, columns)]
+  outcome = add_sheets(edit book, twice, day("2027-01-01"), false) catch e { e.reason }
+  expect outcome == "{key} is listed twice"
+}
+
 type Ledger = money | contracts | work
 type Amount = Int where 0 <= it <= 2
 type Place = Int where 0 <= it <= 2
