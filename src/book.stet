@@ -284,7 +284,12 @@ pub fn Book.add_payment(edit self, fund_name: Str, payment: Payment, may_replace
       fail Refusal.not_covered(contract, payment.item().id(), fund_name)
     }
 
-    @expect_allowed(fund_name, fund, defect, payment, () => fund.expect_money_for(payment))
+    @expect_allowed(fund_name, fund, defect, payment)
+    if late_bill_refusal(fund_name, fund, defect, payment) is some(refusal) {
+      var trial = copy fund
+      trial.pay(payment)  // An overdraft is reported first.
+      fail refusal
+    }
   }
 
   @funds[fund_name].pay(payment)
@@ -329,14 +334,8 @@ spec fn Book.allows(self, fund_name: Str, payment: Payment) -> Bool {
   }
 }
 
-fn Book.expect_allowed(
-  self,
-  fund_name: Str,
-  fund: Fund,
-  defect: Defect,
-  payment: Payment,
-  expect_money: fn() fails Refusal,
-) {
+// The checks on a payment or a contract's row that come before any overdraft.
+fn Book.expect_allowed(self, fund_name: Str, fund: Fund, defect: Defect, payment: Payment) {
   finding = defect.as_of(payment.date) else fail Refusal.not_yet_found(payment.defect, payment.date)
   if payment.scaffold is some(scaffold) and not @scaffolds.has(scaffold) {
     fail Refusal.unknown_scaffold(scaffold)
@@ -348,12 +347,16 @@ fn Book.expect_allowed(
   if @ways_up(finding).first() != scaffold {
     fail Refusal.not_cheapest_scaffold(scaffold, payment.defect)
   }
+}
 
-  closed = defect.closed_as_of(payment.date) else return
-  if payment.date.day_number() - closed.day_number() > max_days_after_closure {
-    expect_money()  // Every other refusal comes first, even an overdraft.
-    fail Refusal.closed_too_long(fund_name, scaffold, payment.defect, closed)
-  }
+// Returns the refusal for a gift's bill for a scaffold, if it comes too long after the defect was
+// closed. Every other refusal comes first, even an overdraft.
+fn late_bill_refusal(fund_name: Str, fund: Fund, defect: Defect, payment: Payment) -> Refusal? {
+  if fund.purpose is none { return none }
+  scaffold = try payment.scaffold
+  closed = try defect.closed_as_of(payment.date)
+  if payment.date.day_number() - closed.day_number() <= max_days_after_closure { return none }
+  Refusal.closed_too_long(fund_name, scaffold, payment.defect, closed)
 }
 
 // Notes against each open defect whether the year's plan funds it. It spends no money.

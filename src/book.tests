@@ -207,6 +207,23 @@ test "a gift pays for a scaffold unless its defect had then been closed for over
   expect book.add_payment("smith", bill(billed.date, none), false) == :added
 }
 
+test "a gift's late contract for a scaffold is refused, but for an overdraft first" {
+  var book = book_with_gift()
+  _ = book.add_payment("smith", bill("2021-06-01", none), false)
+  before = copy book
+  row = Commitment {
+    contract: "c1",
+    date: day("2023-01-01"),
+    defect: "window",
+    scaffold: "tower",
+    amount: 990,
+  }
+
+  expect book.add_commitment("smith", row, false) fails :closed_too_long("smith", "tower", _, _)
+  expect book.add_commitment("smith", Commitment { ..row, amount: 991 }, false) fails :overdrawn(1)
+  expect book == before
+}
+
 test "only a later, dearer danger outgrows a contract, and only its rows for that repair count" {
   var book = book_with_money()
   _ = book.add_finding("vane", found("2021-05-01"), false)

@@ -50,13 +50,13 @@ pub fn Book.add_commitment(
 
   if row.amount > 0 {
     if not fund.covers(row.contract, row.item()) { @expect_may_join(row) }
-    @expect_allowed(
-      fund_name,
-      fund,
-      defect,
-      row.as_payment(),
-      () => fund.expect_money_to_commit(row),
-    )
+    payment = row.as_payment()
+    @expect_allowed(fund_name, fund, defect, payment)
+    if late_bill_refusal(fund_name, fund, defect, payment) is some(refusal) {
+      var trial = copy fund
+      trial.commit(row)  // An overdraft is reported first.
+      fail refusal
+    }
   }
 
   @funds[fund_name].commit(row)

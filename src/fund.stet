@@ -73,7 +73,7 @@ pub data Account { row: read Commitment, paid: Int }
 
 pub fn Account.owed(self) -> Int { max(@row.amount - @paid, 0) }
 
-// The payment that would settle it on its own date.
+// The payment that would settle it on its own date. A gift may only promise what it could pay.
 pub fn Commitment.as_payment(self) -> Payment {
   Payment {
     reference: @contract,
@@ -170,20 +170,10 @@ pub fn Fund.pay(edit self, payment: Payment) {
   // No other bill is forgotten, which would let its money be spent again.
   claim every it in old @payments { it.is_same_bill(payment) or @payments.has(it) }
 
-  payments = @payments_with(payment)
-  expect_covered(@receipts, payments, @commitments)
-  @payments = payments
-}
-
-// Fails as `pay` would, and changes nothing.
-pub fn Fund.expect_money_for(self, payment: Payment) {
-  expect_covered(@receipts, @payments_with(payment), @commitments)
-}
-
-fn Fund.payments_with(self, payment: Payment) -> List<Payment> {
   var payments = @payments.filter(it => not it.is_for(payment.reference, payment.item()))
   payments.push(payment)
-  payments
+  expect_covered(@receipts, payments, @commitments)
+  @payments = payments
 }
 
 // Adds a contract's row, or replaces the one for the same contract and item.
@@ -199,20 +189,10 @@ pub fn Fund.commit(edit self, row: Commitment) {
 
   claim every it in old @commitments { it.is_for(row.contract, row.item()) or @commitments.has(it) }
 
-  commitments = @commitments_with(row)
-  expect_covered(@receipts, @payments, commitments)
-  @commitments = commitments
-}
-
-// Fails as `commit` would, and changes nothing.
-pub fn Fund.expect_money_to_commit(self, row: Commitment) {
-  expect_covered(@receipts, @payments, @commitments_with(row))
-}
-
-fn Fund.commitments_with(self, row: Commitment) -> List<Commitment> {
   var commitments = @commitments.filter(it => not it.is_for(row.contract, row.item()))
   commitments.push(row)
-  commitments
+  expect_covered(@receipts, @payments, commitments)
+  @commitments = commitments
 }
 
 fn accounts_of(commitments: [Commitment], payments: [Payment]) -> List<Account> {
