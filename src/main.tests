@@ -3,44 +3,7 @@ import server/scenarios {
   CommandResult, check_all_or_nothing, check_concurrent, read_file, run_command, write_file,
 }
 
-const scaffolds = """
-  scaffold,description,cost
-  tower,North tower,"£40,000"
-  hoist,Mobile hoist,2000
-  """
-
-const survey_heading = "survey,date,defect,description,priority,safety,cost,scaffolds,purposes\n"
-
-const first_survey = survey_heading + """
-  QI 2016,2016-05-01,gutter,Split lead,routine,no,1000,hoist;tower,roof
-  QI 2016,2016-05-01,pinnacle,Cracked,soon,yes,5000,tower,stone
-  """
-
-const second_survey = survey_heading + """
-  QI 2021,2021-05-01,Pinnacle,Loose,Urgent,Yes,8000,Tower,stone
-  QI 2021,2021-05-01,window,Bowed glass,soon,no,6000,tower,glass
-  """
-
-const money_heading = "reference,date,fund,amount,purpose\n"
-
-const receipts = money_heading + """
-  budget,2017-01-01,general,20000,
-  legacy,2017-02-01,smith,"£50,000",glass
-  """
-
-const work_heading = "reference,date,defect,scaffold,fund,amount\n"
-
-// Runs a scene on a machine whose book has the scaffolds and the first survey.
-fn with_book(scene: fn()) {
-  scenarios.run(main, autostart: false, () => {
-    write_file("scaffolds.csv", scaffolds)
-    write_file("2016.csv", first_survey)
-    write_file("2021.csv", second_survey)
-    write_file("money.csv", receipts)
-    _ = output_of("add 2016.csv scaffolds.csv")
-    scene()
-  })
-}
+fn in_empty_folder(scene: fn()) { scenarios.run(main, autostart: false, scene) }
 
 // Runs a command that has to succeed, and returns what it printed, without the last newline.
 fn output_of(arguments: Str) -> Text {
@@ -53,6 +16,73 @@ fn expect_refusal(arguments: Str, message: Str, exit_code: Int = 1) {
   saved = read_file("fabric.json")
   expect run_command(arguments) == CommandResult { exit_code, stderr: "scaffold: {message}\n" }
   expect read_file("fabric.json") == saved
+}
+
+const survey_heading = "survey,date,defect,description,priority,safety,cost,scaffolds,purposes\n"
+const money_heading = "reference,date,fund,amount,purpose\n"
+const contracts_heading = "contract,date,defect,scaffold,fund,amount\n"
+const work_heading = "reference,date,defect,scaffold,fund,amount\n"
+const stages_heading = "reference,date,defect,scaffold,fund,amount,contract\n"
+
+// Writes scaffolds.csv. Each is "name,description,cost".
+fn write_scaffolds(ways: [Str]) {
+  write_file("scaffolds.csv", "scaffold,description,cost\n" + ways.join("\n"))
+}
+
+// Writes survey.csv. Each job is "defect,description,priority,safety,cost,scaffolds,purposes".
+fn write_survey(jobs: [Str], date: Str = "2026-05-01") {
+  write_file("survey.csv", survey_heading + jobs.map(it => "qi,{date},{it}\n").join(""))
+}
+
+// Writes money.csv. Each fund is "name,amount,purpose". Its receipt is called budget or, if it has
+// a purpose, gift.
+fn write_money(funds: [Str]) {
+  rows = funds.map(it => "{if it.ends_with(",") { "budget" } else { "gift" }},2025-01-01,{it}\n")
+  write_file("money.csv", money_heading + rows.join(""))
+}
+
+// Runs a scene on a machine whose book has just those three sheets.
+fn with_backlog(ways: [Str], jobs: [Str], funds: [Str], scene: fn()) {
+  in_empty_folder(() => {
+    write_scaffolds(ways)
+    write_survey(jobs)
+    write_money(funds)
+    _ = output_of("add scaffolds.csv survey.csv money.csv")
+    scene()
+  })
+}
+
+const scaffolds = """
+  scaffold,description,cost
+  tower,North tower,"£40,000"
+  hoist,Mobile hoist,2000
+  """
+
+const first_survey = survey_heading + """
+  QI 2016,2016-05-01,gutter,Split lead,routine,no,1000,hoist;tower,roof
+  QI 2016,2016-05-01,pinnacle,Cracked,soon,yes,5000,tower,stone
+  """
+
+const second_survey = survey_heading + """
+  QI 2021,2021-05-01,Pinnacle,Loose,Urgent,Yes,8000,Tower,stone
+  QI 2021,2021-05-01,window,Bowed glass,soon,no,6000,tower,glass
+  """
+
+const receipts = money_heading + """
+  budget,2017-01-01,general,20000,
+  legacy,2017-02-01,smith,"£50,000",glass
+  """
+
+// Runs a scene on a machine whose book has the scaffolds and the first survey.
+fn with_book(scene: fn()) {
+  in_empty_folder(() => {
+    write_file("scaffolds.csv", scaffolds)
+    write_file("2016.csv", first_survey)
+    write_file("2021.csv", second_survey)
+    write_file("money.csv", receipts)
+    _ = output_of("add 2016.csv scaffolds.csv")
+    scene()
+  })
 }
 
 test "the backlog is carried from one survey to the next" with scenarios {
@@ -337,13 +367,10 @@ test "work that breaks a rule about money is refused" with scenarios {
 // Runs a scene on a machine whose window was mended on 2025-07-01. The gift paid for some of its
 // tower 365 days later, and has £4,000 left.
 fn with_mended_window(scene: fn()) {
-  scenarios.run(main, autostart: false, () => {
-    write_file("scaffolds.csv", "scaffold,description,cost\ntower,Tower,23000")
-    write_file("survey.csv", survey_heading + "qi,2025-05-01,window,Bowed,soon,no,8000,tower,glass")
-    write_file(
-      "money.csv",
-      money_heading + "budget,2025-01-01,general,5000,\ngift,2025-01-01,glass,31000,glass",
-    )
+  in_empty_folder(() => {
+    write_scaffolds(["tower,Tower,23000"])
+    write_survey(["window,Bowed,soon,no,8000,tower,glass"], date: "2025-05-01")
+    write_money(["general,5000,", "glass,31000,glass"])
     write_file(
       "work.csv",
       work_heading + """
@@ -475,18 +502,13 @@ test "a plan shares one scaffold, and prices what it puts off" with scenarios {
 
 // Runs a scene on a machine whose book has a tower that was paid for in July 2026.
 fn with_paid_tower(scene: fn()) {
-  scenarios.run(main, autostart: false, () => {
-    write_file("scaffolds.csv", "scaffold,description,cost\ntower,Tower,40000")
-    write_file(
-      "survey.csv",
-      survey_heading + """
-        qi,2026-05-01,pinnacle,Loose,urgent,yes,20000,tower,stone
-        qi,2026-05-01,louvres,Rotten,soon,no,6000,tower,bells
-        """,
-    )
-    write_file("money.csv", money_heading + "budget,2026-01-01,general,70000,")
+  jobs = [
+    "pinnacle,Loose,urgent,yes,20000,tower,stone",
+    "louvres,Rotten,soon,no,6000,tower,bells",
+  ]
+  with_backlog(["tower,Tower,40000"], jobs, ["general,70000,"], () => {
     write_file("work.csv", work_heading + "inv-1,2026-07-01,pinnacle,tower,general,40000")
-    _ = output_of("add scaffolds.csv survey.csv money.csv work.csv")
+    _ = output_of("add work.csv")
     scene()
   })
 }
@@ -555,7 +577,7 @@ test "a scaffold that was paid for two years before is costed in full" with scen
 
 test "part payments add up, and each counts until its own defect is closed" with scenarios {
   with_paid_tower(() => {
-    write_file("money.csv", money_heading + "budget,2026-01-01,general,50000,")
+    write_money(["general,50000,"])
     write_file(
       "work.csv",
       work_heading + """
@@ -661,23 +683,11 @@ test "a shortfall lists what's been paid from any fund, in the order of its rows
 }
 
 test "the shortfall allows for a gift that another job would bring" with scenarios {
-  scenarios.run(main, autostart: false, () => {
-    write_file("scaffolds.csv", "scaffold,description,cost\ntower,Tower,23000")
-    write_file(
-      "survey.csv",
-      survey_heading + """
-        qi,2026-05-01,parapet,Loose,urgent,yes,4000,tower,
-        qi,2026-05-01,window,Bowed,soon,no,8000,tower,glass
-        """,
-    )
-    write_file(
-      "money.csv",
-      money_heading + """
-        budget,2026-01-01,general,5000,
-        gift,2026-01-01,glass,21000,glass
-        """,
-    )
-    _ = output_of("add scaffolds.csv survey.csv money.csv")
+  jobs = [
+    "parapet,Loose,urgent,yes,4000,tower,",
+    "window,Bowed,soon,no,8000,tower,glass",
+  ]
+  with_backlog(["tower,Tower,23000"], jobs, ["general,5000,", "glass,21000,glass"], () => {
     expect output_of("plan 2026") == """
       SHORTFALL: urgent safety work needs £9,000 more in 2026
         Item        Cost  Short by  Money held      Description
@@ -723,27 +733,15 @@ test "the shortfall allows for a gift that another job would bring" with scenari
 }
 
 test "a gift that the sum relies on is held, and the rest goes to other work" with scenarios {
-  scenarios.run(main, autostart: false, () => {
-    write_file("scaffolds.csv", "scaffold,description,cost\ntower,Tower,23000")
-    write_file(
-      "survey.csv",
-      survey_heading + """
-        qi,2026-05-01,parapet,Loose,urgent,yes,4000,tower,
-        qi,2026-05-01,step,Broken,urgent,yes,1000,,
-        qi,2026-05-01,window,Bowed,soon,no,8000,tower,glass
-        qi,2026-05-01,porch,Cracked,routine,no,21000,,glass
-        qi,2026-05-01,pipes,Dented,routine,no,3000,,organ
-        """,
-    )
-    write_file(
-      "money.csv",
-      money_heading + """
-        budget,2026-01-01,general,6000,
-        gift,2026-01-01,glass,21000,glass
-        gift,2026-01-01,organ,5000,organ
-        """,
-    )
-    _ = output_of("add scaffolds.csv survey.csv money.csv")
+  jobs = [
+    "parapet,Loose,urgent,yes,4000,tower,",
+    "step,Broken,urgent,yes,1000,,",
+    "window,Bowed,soon,no,8000,tower,glass",
+    "porch,Cracked,routine,no,21000,,glass",
+    "pipes,Dented,routine,no,3000,,organ",
+  ]
+  funds = ["general,6000,", "glass,21000,glass", "organ,5000,organ"]
+  with_backlog(["tower,Tower,23000"], jobs, funds, () => {
     expect output_of("plan 2026") == """
       SHORTFALL: urgent safety work needs £9,000 more in 2026
         Item        Cost  Short by  Money held      Description
@@ -773,13 +771,7 @@ test "a gift that the sum relies on is held, and the rest goes to other work" wi
         organ    organ        £5,000   £3,000       £0  £2,000
       """
 
-    write_file(
-      "money.csv",
-      money_heading + """
-        budget,2026-01-01,general,2000,
-        gift,2026-01-01,glass,52000,glass
-        """,
-    )
+    write_money(["general,2000,", "glass,52000,glass"])
     _ = output_of("add money.csv --replace")
     expect output_of("plan 2026") == """
       SHORTFALL: urgent safety work needs £3,000 more in 2026
@@ -815,29 +807,22 @@ test "a gift that the sum relies on is held, and the rest goes to other work" wi
 }
 
 test "the shortfall names only the jobs whose gifts lower it" with scenarios {
-  scenarios.run(main, autostart: false, () => {
-    write_file("scaffolds.csv", "scaffold,description,cost\ntower,Tower,50000")
-    write_file(
-      "survey.csv",
-      survey_heading + """
-        qi,2026-05-01,parapet,Loose,urgent,yes,4000,tower,
-        qi,2026-05-01,window,Bowed,soon,no,8000,tower,glass
-        qi,2026-05-01,lancet,Cracked,routine,no,2000,tower,glass
-        qi,2026-05-01,louvres,Rotten,soon,no,3000,tower,bells
-        qi,2026-05-01,clock,Rusty,routine,no,6000,tower,clock
-        """,
-    )
-    write_file(
-      "money.csv",
-      money_heading + """
-        budget,2026-01-01,general,15000,
-        gift,2026-01-01,glass,12000,glass
-        gift,2026-01-01,bells,10000,bells
-        gift,2026-01-01,clock,6000,clock
-        """,
-    )
+  jobs = [
+    "parapet,Loose,urgent,yes,4000,tower,",
+    "window,Bowed,soon,no,8000,tower,glass",
+    "lancet,Cracked,routine,no,2000,tower,glass",
+    "louvres,Rotten,soon,no,3000,tower,bells",
+    "clock,Rusty,routine,no,6000,tower,clock",
+  ]
+  funds = [
+    "general,15000,",
+    "glass,12000,glass",
+    "bells,10000,bells",
+    "clock,6000,clock",
+  ]
+  with_backlog(["tower,Tower,50000"], jobs, funds, () => {
     write_file("work.csv", work_heading + "inv-1,2026-07-01,parapet,tower,general,10000")
-    _ = output_of("add scaffolds.csv survey.csv money.csv work.csv")
+    _ = output_of("add work.csv")
     expect output_of("plan 2026") == """
       SHORTFALL: urgent safety work needs £22,000 more in 2026
         Item        Cost  Short by  Money held      Description
@@ -869,17 +854,11 @@ test "the shortfall names only the jobs whose gifts lower it" with scenarios {
 }
 
 test "the shortfall allows for a scaffold that the full plan wouldn't need" with scenarios {
-  scenarios.run(main, autostart: false, () => {
-    write_file("scaffolds.csv", "scaffold,description,cost\ntower,Tower,23000\nhoist,Hoist,3000")
-    write_file(
-      "survey.csv",
-      survey_heading + """
-        qi,2026-05-01,parapet,Loose,urgent,yes,4000,tower,
-        qi,2026-05-01,finial,Loose,urgent,yes,1000,hoist;tower,
-        """,
-    )
-    write_file("money.csv", money_heading + "budget,2026-01-01,general,5000,")
-    _ = output_of("add scaffolds.csv survey.csv money.csv")
+  jobs = [
+    "parapet,Loose,urgent,yes,4000,tower,",
+    "finial,Loose,urgent,yes,1000,hoist;tower,",
+  ]
+  with_backlog(["tower,Tower,23000", "hoist,Hoist,3000"], jobs, ["general,5000,"], () => {
     expect output_of("plan 2026") == """
       SHORTFALL: urgent safety work needs £23,000 more in 2026
         Item        Cost  Short by  Money held      Description
@@ -906,23 +885,19 @@ test "the shortfall allows for a scaffold that the full plan wouldn't need" with
   })
 }
 
-const contracts_heading = "contract,date,defect,scaffold,fund,amount\n"
-
 // Runs a scene on a machine whose book has signed for the parapet and its tower. That leaves £2,500
 // of the general fund, and a gift of £8,000 for glass.
 fn with_contract(scene: fn()) {
-  scenarios.run(main, autostart: false, () => {
-    write_file("scaffolds.csv", "scaffold,description,cost\ntower,Tower scaffold,23000")
-    write_file(
-      "survey.csv",
-      survey_heading + """
-        qi,2026-05-18,parapet,Loose coping,urgent,yes,4000,tower,stone
-        qi,2026-05-18,window,Bowed panels,soon,no,8000,tower,glass
-        qi,2026-05-18,finial,Split finial,routine,no,1000,tower,stone
-        qi,2026-05-18,louvres,Rotten louvres,routine,no,9000,tower,bells
-        qi,2026-05-18,drain,Slow drain,routine,no,1200,,
-        """,
-    )
+  jobs = [
+    "parapet,Loose coping,urgent,yes,4000,tower,stone",
+    "window,Bowed panels,soon,no,8000,tower,glass",
+    "finial,Split finial,routine,no,1000,tower,stone",
+    "louvres,Rotten louvres,routine,no,9000,tower,bells",
+    "drain,Slow drain,routine,no,1200,,",
+  ]
+  in_empty_folder(() => {
+    write_scaffolds(["tower,Tower scaffold,23000"])
+    write_survey(jobs, date: "2026-05-18")
     write_file(
       "money.csv",
       money_heading + "budget,2026-01-10,general,28000,\nlegacy,2026-02-01,glass,8000,glass",
@@ -1030,8 +1005,6 @@ test "a withdrawn row frees its money and its item" with scenarios {
     )
   })
 }
-
-const stages_heading = "reference,date,defect,scaffold,fund,amount,contract\n"
 
 // The same, once £11,500 has been paid in deposits.
 fn with_deposits(scene: fn()) {
@@ -1434,9 +1407,9 @@ test "a repair under contract is done from the first such scaffold that it lists
 // Runs a scene on a machine whose pinnacle was mended under a contract that's still live for its
 // retention, and has since been found again as a far dearer danger.
 fn with_outgrown_contract(scene: fn()) {
-  scenarios.run(main, autostart: false, () => {
+  in_empty_folder(() => {
     write_file("qi.csv", survey_heading + "qi,2025-03-01,pinnacle,Open joints,soon,no,5000,,")
-    write_file("money.csv", money_heading + "budget,2025-01-01,general,10000,")
+    write_money(["general,10000,"])
     write_file("contracts.csv", contracts_heading + "c1,2025-04-01,pinnacle,,general,5000")
     write_file("work.csv", stages_heading + "inv-1,2025-08-01,pinnacle,,general,4750,c1")
     write_file("storm.csv", survey_heading + "storm,2026-10-01,pinnacle,Split,urgent,yes,90000,,")
@@ -1482,17 +1455,14 @@ test "an outgrown contract keeps its item until it's finished, which leaves the 
 // Runs a scene on a machine whose book has the gutter's bill against the parapet by mistake. That
 // leaves £22,000 of the general fund, of which £1,000 is owed for the gutter.
 fn with_misplaced_bill(scene: fn()) {
-  scenarios.run(main, autostart: false, () => {
+  in_empty_folder(() => {
     write_file("scaffolds.csv", scaffolds)
-    write_file(
-      "survey.csv",
-      survey_heading + """
-        qi,2026-05-01,parapet,Loose,urgent,yes,9000,,
-        qi,2026-05-01,gutter,Split,soon,no,8000,,
-        qi,2026-05-01,vane,Bent,soon,no,1000,,
-        """,
-    )
-    write_file("money.csv", money_heading + "budget,2025-01-01,general,30000,")
+    write_survey([
+      "parapet,Loose,urgent,yes,9000,,",
+      "gutter,Split,soon,no,8000,,",
+      "vane,Bent,soon,no,1000,,",
+    ])
+    write_money(["general,30000,"])
     write_file("contracts.csv", contracts_heading + "c1,2026-06-01,gutter,,general,1000")
     write_file("work.csv", work_heading + "inv-1,2026-07-01,parapet,,general,8000")
     _ = output_of("add scaffolds.csv survey.csv money.csv contracts.csv work.csv")
@@ -1554,16 +1524,6 @@ test "a bill is moved by listing its old row with 0, and moved back the same way
   })
 }
 
-// Returns the plan for 2026. A scaffold is "name,description,cost", a job is its row of the survey
-// from the defect on, and a fund is "name,amount,purpose".
-fn plan_of(ways: [Str], jobs: [Str], funds: [Str]) -> Text {
-  write_file("scaffolds.csv", "scaffold,description,cost\n" + ways.join("\n"))
-  write_file("survey.csv", survey_heading + jobs.map(it => "qi,2026-05-01,{it}\n").join(""))
-  write_file("money.csv", money_heading + funds.map(it => "gift,2025-01-01,{it}\n").join(""))
-  _ = output_of("add scaffolds.csv survey.csv money.csv")
-  output_of("plan 2026")
-}
-
 test "a gift pays for its job and part of a danger's tower, though another danger waits"
     with scenarios {
   jobs = [
@@ -1571,8 +1531,8 @@ test "a gift pays for its job and part of a danger's tower, though another dange
     "window,Bowed,routine,no,8000,tower,glass",
     "vault,Cracked,urgent,yes,50000,,",
   ]
-  scenarios.run(main, autostart: false, () => {
-    expect plan_of(["tower,Tower,20000"], jobs, ["general,11000,", "glass,18000,glass"]) == """
+  with_backlog(["tower,Tower,20000"], jobs, ["general,11000,", "glass,18000,glass"], () => {
+    expect output_of("plan 2026") == """
       SHORTFALL: urgent safety work needs £50,000 more in 2026
         Item      Cost  Short by  Money held  Description
         vault  £50,000   £50,000  -           Cracked
@@ -1606,8 +1566,8 @@ test "the cheaper of two dangers is mended from a tower that a gift helps to pay
     "finial,Split,urgent,yes,1000,tower,",
     "window,Bowed,routine,no,8000,tower,glass",
   ]
-  scenarios.run(main, autostart: false, () => {
-    printed = plan_of(["tower,Tower,23000"], jobs, ["general,13000,", "glass,21000,glass"])
+  with_backlog(["tower,Tower,23000"], jobs, ["general,13000,", "glass,21000,glass"], () => {
+    printed = output_of("plan 2026")
     expect printed.starts_with("""
       SHORTFALL: urgent safety work needs £2,000 more in 2026
         Item      Cost  Short by  Money held      Description
@@ -1626,8 +1586,8 @@ const parapet_and_leak: List<Str> = [
 ]
 
 test "a danger moves to the tower that an urgent job needs" with scenarios {
-  scenarios.run(main, autostart: false, () => {
-    expect plan_of(hoist_and_tower, parapet_and_leak, ["general,32000,"]) == """
+  with_backlog(hoist_and_tower, parapet_and_leak, ["general,32000,"], () => {
+    expect output_of("plan 2026") == """
       Work for 2026: 2 jobs, £29,000
 
       Package 1, on one scaffold: £29,000
@@ -1648,16 +1608,16 @@ test "a danger moves to the tower that an urgent job needs" with scenarios {
 
 test "that takes just the price of the tower and both jobs" with scenarios {
   (money, work) = each(("29000", "2 jobs, £29,000"), ("28999.99", "1 job, £4,500"))
-  scenarios.run(main, autostart: false, () => {
-    printed = plan_of(hoist_and_tower, parapet_and_leak, ["general,{money},"])
+  with_backlog(hoist_and_tower, parapet_and_leak, ["general,{money},"], () => {
+    printed = output_of("plan 2026")
     expect printed.starts_with("Work for 2026: {work}\n")
   })
 }
 
 test "no dear scaffold goes up for a job that a cheap one reaches" with scenarios {
   jobs = ["gutter,Split,routine,no,18000,hoist,", "window,Bowed,routine,no,30000,hoist;tower,"]
-  scenarios.run(main, autostart: false, () => {
-    expect plan_of(hoist_and_tower, jobs, ["general,50000,"]) == """
+  with_backlog(hoist_and_tower, jobs, ["general,50000,"], () => {
+    expect output_of("plan 2026") == """
       Work for 2026: 1 job, £33,500
 
       Package 1, on one scaffold: £33,500
@@ -1685,8 +1645,8 @@ test "no dear scaffold stays up once its other jobs have moved to another" with 
     "gutter,Split,soon,no,2000,hoist;nave,",
     "louvres,Rotten,routine,no,7000,tower,",
   ]
-  scenarios.run(main, autostart: false, () => {
-    expect plan_of(ways, jobs, ["general,500000,"]) == """
+  with_backlog(ways, jobs, ["general,500000,"], () => {
+    expect output_of("plan 2026") == """
       Work for 2026: 3 jobs, £43,500
 
       Package 1, on one scaffold: £38,000
@@ -1765,29 +1725,17 @@ test "a job that keeps being put off overtakes a more pressing one" with scenari
 
 // Runs a scene on a machine whose book has five jobs, and too little money for them all.
 fn with_five_jobs(scene: fn()) {
-  scenarios.run(main, autostart: false, () => {
-    write_file(
-      "scaffolds.csv",
-      """
-        scaffold,description,cost
-        tower,Tower scaffold,23000
-        transept,Transept scaffold,12000
-        """,
-    )
-    write_file(
-      "survey.csv",
-      survey_heading + """
-        qi,2026-05-18,parapet,Loose coping,urgent,yes,4000,tower,stone
-        qi,2026-05-18,louvres,Rotten louvres,routine,no,3500,tower,bells
-        qi,2026-05-18,window,Bowed panels,soon,no,8000,transept,glass
-        qi,2026-05-18,gable,Open joints,routine,no,2500,transept,stone
-        qi,2026-05-18,drain,Slow drain,routine,no,1200,,
-        """,
-    )
-    write_file(
-      "money.csv",
-      money_heading + "budget,2026-01-10,general,31000,\nlegacy,2026-02-01,glass,20000,glass",
-    )
+  jobs = [
+    "parapet,Loose coping,urgent,yes,4000,tower,stone",
+    "louvres,Rotten louvres,routine,no,3500,tower,bells",
+    "window,Bowed panels,soon,no,8000,transept,glass",
+    "gable,Open joints,routine,no,2500,transept,stone",
+    "drain,Slow drain,routine,no,1200,,",
+  ]
+  in_empty_folder(() => {
+    write_scaffolds(["tower,Tower scaffold,23000", "transept,Transept scaffold,12000"])
+    write_survey(jobs, date: "2026-05-18")
+    write_money(["general,31000,", "glass,20000,glass"])
     expect output_of("add scaffolds.csv survey.csv money.csv") == """
       scaffolds.csv (scaffolds): 2 added, 0 replaced, 0 unchanged
       survey.csv (survey): 5 added, 0 replaced, 0 unchanged
