@@ -1,36 +1,41 @@
-// These tests run the real main on a simulated machine.
+// These tests, and those in commands/, run the real main on a simulated machine.
 import server/scenarios {
   CommandResult, check_all_or_nothing, check_concurrent, read_file, run_command, write_file,
 }
+import ./commands/books {
+  receipts, scaffolds, with_book, with_contract, with_deposits, with_second_contract,
+}
 
-fn in_empty_folder(scene: fn()) { scenarios.run(main, autostart: false, scene) }
+pub fn in_empty_folder(scene: fn()) { scenarios.run(main, autostart: false, scene) }
 
 // Runs a command that has to succeed, and returns what it printed, without the last newline.
-fn output_of(arguments: Str) -> Text {
+pub fn output_of(arguments: Str) -> Text {
   ran = run_command(arguments)
   expect ran.stderr == "" and ran.exit_code == 0
   ran.stdout.trim_suffix("\n")
 }
 
-fn expect_refusal(arguments: Str, message: Str, exit_code: Int = 1) {
+pub fn expect_refusal(arguments: Str, message: Str, exit_code: Int = 1) {
   saved = read_file("fabric.json")
   expect run_command(arguments) == CommandResult { exit_code, stderr: "scaffold: {message}\n" }
   expect read_file("fabric.json") == saved
 }
 
-const survey_heading = "survey,date,defect,description,priority,safety,cost,scaffolds,purposes\n"
-const money_heading = "reference,date,fund,amount,purpose\n"
-const contracts_heading = "contract,date,defect,scaffold,fund,amount\n"
-const work_heading = "reference,date,defect,scaffold,fund,amount\n"
-const stages_heading = "reference,date,defect,scaffold,fund,amount,contract\n"
+pub const survey_heading =
+  "survey,date,defect,description,priority,safety,cost,scaffolds,purposes\n"
+
+pub const money_heading = "reference,date,fund,amount,purpose\n"
+pub const contracts_heading = "contract,date,defect,scaffold,fund,amount\n"
+pub const work_heading = "reference,date,defect,scaffold,fund,amount\n"
+pub const stages_heading = "reference,date,defect,scaffold,fund,amount,contract\n"
 
 // Writes scaffolds.csv. Each is "name,description,cost".
-fn write_scaffolds(ways: [Str]) {
+pub fn write_scaffolds(ways: [Str]) {
   write_file("scaffolds.csv", "scaffold,description,cost\n" + ways.join("\n"))
 }
 
 // Writes survey.csv. Each job is "defect,description,priority,safety,cost,scaffolds,purposes".
-fn write_survey(jobs: [Str], date: Str = "2026-05-01") {
+pub fn write_survey(jobs: [Str], date: Str = "2026-05-01") {
   write_file("survey.csv", survey_heading + jobs.map(it => "qi,{date},{it}\n").join(""))
 }
 
@@ -52,315 +57,12 @@ fn with_backlog(ways: [Str], jobs: [Str], funds: [Str], scene: fn()) {
   })
 }
 
-const scaffolds = """
-  scaffold,description,cost
-  tower,North tower,"£40,000"
-  hoist,Mobile hoist,2000
-  """
-
-const first_survey = survey_heading + """
-  QI 2016,2016-05-01,gutter,Split lead,routine,no,1000,hoist;tower,roof
-  QI 2016,2016-05-01,pinnacle,Cracked,soon,yes,5000,tower,stone
-  """
-
-const second_survey = survey_heading + """
-  QI 2021,2021-05-01,Pinnacle,Loose,Urgent,Yes,8000,Tower,stone
-  QI 2021,2021-05-01,window,Bowed glass,soon,no,6000,tower,glass
-  """
-
-const receipts = money_heading + """
-  budget,2017-01-01,general,20000,
-  legacy,2017-02-01,smith,"£50,000",glass
-  """
-
-// Runs a scene on a machine whose book has the scaffolds and the first survey.
-fn with_book(scene: fn()) {
-  in_empty_folder(() => {
-    write_file("scaffolds.csv", scaffolds)
-    write_file("2016.csv", first_survey)
-    write_file("2021.csv", second_survey)
-    write_file("money.csv", receipts)
-    _ = output_of("add 2016.csv scaffolds.csv")
-    scene()
-  })
-}
-
-test "the backlog is carried from one survey to the next" with scenarios {
-  with_book(() => {
-    expect output_of("add 2021.csv") == """
-      2021.csv (survey): 2 added, 0 replaced, 0 unchanged
-      Not in this survey, and still open: gutter
-      """
-    expect output_of("backlog") == """
-      Defect    Priority       Last seen   Estimate  Yearly rise  Put off  Description
-      pinnacle  urgent safety  2021-05-01    £8,000         £600        0  Loose
-      window    soon           2021-05-01    £6,000        £300?        0  Bowed glass
-      gutter    routine        2016-05-01    £1,000         £50?        0  Split lead
-      ? is assumed, since the defect hasn't been watched for a year.
-      """
-  })
-}
-
-test "a defect is left out if the newest survey in the run doesn't list it" with scenarios {
-  with_book(() => {
-    expect output_of("add 2021.csv 2016.csv").ends_with("and still open: gutter")
-    expect not output_of("add 2016.csv").contains("still open")
-  })
-}
-
-test "a gift that matches no defect is pointed out" with scenarios {
-  with_book(() => {
-    expect output_of("add money.csv").ends_with("no defect has: smith (glass)")
-    expect not output_of("add money.csv 2021.csv").contains("smith")
-  })
-}
-
-test "a row counts once, and is corrected only on request" with scenarios {
-  with_book(() => {
-    expect output_of("add 2016.csv") == "2016.csv (survey): 0 added, 0 replaced, 2 unchanged"
-    write_file("2016.csv", first_survey.replace("5000", "5500"))
-    expect_refusal(
-      "add 2016.csv",
-      "2016.csv, line 3: this differs from what's already recorded; use --replace if it's right",
-    )
-    expect output_of("add --replace 2016.csv")
-      == "2016.csv (survey): 0 added, 1 replaced, 1 unchanged"
-  })
-}
-
-test "one bad row stops the whole run" with scenarios {
-  (row, reason) = each(
-    ("x,2021-05-01,vane,Bent,high,no,1,,", "priority must be urgent, soon or routine"),
-    ("x,2021-05-01,vane,Bent,urgent,,1,,", "safety is blank"),
-    ("x,2021-05-01,vane,Bent,urgent,maybe,1,,", "safety must be yes or no"),
-    ("x,2021-05-01,vane,Bent,urgent,no,1,spire,", "no scaffold is called spire"),
-    ("QI 2021,2021-05-01,window,Bent,urgent,no,1,,", "qi 2021, window is listed twice"),
-  )
-  with_book(() => {
-    write_file("bad.csv", survey_heading + row)
-    expect_refusal("add 2021.csv bad.csv", "bad.csv, line 2: {reason}")
-  })
-}
-
-test "a work sheet with a wrong heading isn't taken for money" with scenarios {
-  with_book(() => {
-    heading = "reference,date,item,scaffold,fund,amount,purpose\n"
-    write_file("work.csv", heading + "inv-1,2018-09-30,gutter,hoist,general,2000,")
-    expect_refusal("add money.csv work.csv", "work.csv, line 1: there's no column called defect")
-  })
-}
-
-test "a work sheet may have a column that names the survey" with scenarios {
-  with_book(() => {
-    write_file("work.csv", "survey," + work_heading + "QI 2016,a,2018-09-30,gutter,,general,1100")
-    expect output_of("add money.csv work.csv").contains("work.csv (work): 1 added")
-  })
-}
-
 test "a missing or damaged file is reported, and a damaged book is left alone" with scenarios {
   with_book(() => {
     expect_refusal("add x.csv", `"x.csv": no such file or folder`, 2)
     expect_refusal("--book x backlog", "there's no book at x; start one with add", 2)
     write_file("fabric.json", "[]")
     expect_refusal("add 2021.csv", "the book at fabric.json is damaged: must be an object", 2)
-  })
-}
-
-test "a defect is closed by hand, and opens if a later survey finds it" with scenarios {
-  with_book(() => {
-    expect output_of("close Pinnacle --reason Pinned --date 2018-01-01") == "Closed: pinnacle"
-    expect not output_of("backlog").contains("pinnacle")
-    expect output_of("add 2016.csv").ends_with("In this survey, but closed since: pinnacle")
-    expect output_of("add 2021.csv").contains("\nOpen again: pinnacle\n")
-    expect output_of("backlog").contains("pinnacle")
-  })
-}
-
-test "a closure can be taken back" with scenarios {
-  with_book(() => {
-    before = output_of("backlog")
-    expect_refusal("reopen gutter", "gutter is already open")
-    _ = output_of("close gutter --reason Mistake")
-    expect_refusal("close gutter --reason Again", "gutter is already closed")
-    expect output_of("reopen gutter") == "Open again: gutter"
-    expect output_of("backlog") == before
-  })
-}
-
-test "a closure needs a known defect, a reason and a possible date" with scenarios {
-  with_book(() => {
-    expect_refusal("close vane --reason Gone", "no defect is called vane")
-    expect_refusal("close gutter --reason Gone --date 2999-01-01", "2999-01-01 is in the future")
-    expect_refusal(
-      "close gutter --reason Gone --date 2016-04-30",
-      "gutter was still there on 2016-05-01, so it can't be closed earlier",
-    )
-    expect run_command("close gutter --reason ' '").exit_code == 2
-  })
-}
-
-test "a defect's history is shown in order of date" with scenarios {
-  with_book(() => {
-    _ = output_of("close pinnacle --reason Pinned --date 2018-01-01")
-    _ = output_of("add 2021.csv")
-    expect output_of("show pinnacle") == """
-      Defect        pinnacle (open)
-      Reached from  tower
-      Purposes      stone
-      2016-05-01    Found by qi 2016: soon safety, £5,000: Cracked
-      2018-01-01    Closed: Pinned
-      2021-05-01    Found by qi 2021: urgent safety, £8,000: Loose
-      """
-    expect_refusal("show vane", "no defect is called vane")
-  })
-}
-
-test "money adds up in its fund, and the same receipt counts once" with scenarios {
-  with_book(() => {
-    write_file("more.csv", money_heading + "fete,2018-07-01,General,120.50,")
-    _ = output_of("add money.csv")
-    _ = output_of("add money.csv more.csv")
-    expect output_of("funds") == """
-      general (for any work): £20,120.50 left
-        2017-01-01  budget  £20,000
-        2018-07-01  fete    £120.50
-
-      smith (for glass): £50,000 left
-        2017-02-01  legacy  £50,000
-      """
-  })
-}
-
-test "a gift's restriction can't be lifted" with scenarios {
-  with_book(() => {
-    _ = output_of("add money.csv")
-    write_file("money.csv", receipts.replace("glass", ""))
-    expect_refusal(
-      "add --replace money.csv",
-      "money.csv, line 3: smith is for glass, and that can't change; use another fund",
-    )
-  })
-}
-
-test "completed work spends money and closes its defect" with scenarios {
-  with_book(() => {
-    write_file(
-      "work.csv",
-      work_heading + """
-        inv-7,2022-09-01,window,tower,smith,40000
-        inv-8,2022-09-30,window,,smith,6500
-        inv-8,2022-09-30,gutter,,general,1100
-        """,
-    )
-    expect output_of("add work.csv money.csv 2021.csv").ends_with("\nClosed: gutter, window")
-    expect output_of("add work.csv") == "work.csv (work): 0 added, 0 replaced, 3 unchanged"
-    expect output_of("funds") == """
-      general (for any work): £18,900 left
-        2017-01-01  budget  £20,000
-        2022-09-30  inv-8   -£1,100  gutter
-
-      smith (for glass): £3,500 left
-        2017-02-01  legacy   £50,000
-        2022-09-01  inv-7   -£40,000  tower, to reach window
-        2022-09-30  inv-8    -£6,500  window
-      """
-    expect output_of("show gutter").ends_with("Repaired, and paid for by general (inv-8)")
-  })
-}
-
-test "withdrawing a payment returns its money and opens its defect" with scenarios {
-  with_book(() => {
-    write_file("work.csv", work_heading + "inv-8,2018-09-30,gutter,,general,1100")
-    _ = output_of("add money.csv work.csv")
-    write_file("work.csv", work_heading + "inv-8,2018-09-30,gutter,,general,0")
-    expect output_of("add --replace work.csv").ends_with("\nOpen again: gutter")
-    expect output_of("funds").contains("£20,000 left")
-  })
-}
-
-test "a withdrawal can be added again, and the old sheet doesn't undo it" with scenarios {
-  with_book(() => {
-    write_file("old.csv", work_heading + "inv-8,2018-09-30,gutter,,general,1100")
-    write_file("new.csv", work_heading + "inv-8,2018-09-30,gutter,,general,0")
-    _ = output_of("add money.csv")
-    funds = output_of("funds")
-    _ = output_of("add old.csv")
-    _ = output_of("add --replace new.csv")
-    expect_refusal(
-      "add old.csv",
-      "old.csv, line 2: this differs from what's already recorded; use --replace if it's right",
-    )
-    expect output_of("add new.csv") == "new.csv (work): 0 added, 0 replaced, 1 unchanged"
-    expect output_of("funds") == funds
-    expect output_of("add --replace old.csv").ends_with("\nClosed: gutter")
-  })
-}
-
-test "correcting a payment doesn't close a danger that was reopened" with scenarios {
-  with_book(() => {
-    write_file("work.csv", work_heading + "deposit,2021-09-30,pinnacle,,general,1000")
-    _ = output_of("add 2021.csv money.csv work.csv")
-    _ = output_of("reopen pinnacle")
-    write_file("work.csv", work_heading + "deposit,2021-09-30,pinnacle,,general,1100")
-    expect output_of("add --replace work.csv") == """
-      work.csv (work): 0 added, 1 replaced, 0 unchanged
-      Paid for, but still open: pinnacle
-      """
-    expect output_of("plan 2022").contains("pinnacle  urgent safety")
-
-    write_file("work.csv", work_heading + "balance,2022-03-01,pinnacle,,general,7000")
-    expect output_of("add work.csv").ends_with("\nClosed: pinnacle")
-  })
-}
-
-test "correcting a repair's date moves its closure" with scenarios {
-  with_book(() => {
-    write_file("work.csv", work_heading + "inv-8,2018-09-30,pinnacle,,general,1000")
-    _ = output_of("add 2021.csv money.csv work.csv")
-    write_file("work.csv", work_heading + "inv-8,2021-09-30,pinnacle,,general,1000")
-    expect output_of("add --replace work.csv").ends_with("\nClosed: pinnacle")
-    expect not output_of("show pinnacle").contains("2018")
-  })
-}
-
-test "a scaffold's bill, or a late one for a defect found since, closes nothing" with scenarios {
-  with_book(() => {
-    _ = output_of("add money.csv 2021.csv")
-    write_file(
-      "work.csv",
-      work_heading + """
-        inv-1,2018-09-30,gutter,hoist,general,2000
-        inv-2,2018-09-30,pinnacle,,general,500
-        """,
-    )
-    expect output_of("add work.csv") == """
-      work.csv (work): 2 added, 0 replaced, 0 unchanged
-      Paid for, but still open: pinnacle
-      """
-  })
-}
-
-test "work that breaks a rule about money is refused" with scenarios {
-  (rows, reason) = each(
-    ("a,2022-01-01,pinnacle,,smith,1", "2: smith may only pay for glass"),
-    ("a,2022-01-01,pinnacle,tower,smith,1", "2: smith may only pay for glass"),
-    (
-      "a,2022-01-01,window,hoist,smith,1",
-      "2: a gift can't pay for hoist, which isn't the cheapest way to reach window",
-    ),
-    ("a,2022-01-01,gutter,,general,20001", "2: this would overdraw the fund by £1"),
-    ("a,2022-01-01,gutter,,jones,1", "2: no fund is called jones"),
-    ("a,2022-01-01,gutter,spire,general,1", "2: no scaffold is called spire"),
-    ("a,2020-01-01,window,,general,1", "2: window hadn't been found by 2020-01-01"),
-    ("a,2022-01-01,gutter,,general,0", "2: the amount is 0; use close for work that cost nothing"),
-    (
-      "a,2022-01-01,gutter,tower,general,1\na,2022-01-01,window,tower,general,1",
-      "3: general, a, scaffold tower is listed twice",
-    ),
-  )
-  with_book(() => {
-    write_file("work.csv", work_heading + rows)
-    expect_refusal("add money.csv 2021.csv work.csv", "work.csv, line {reason}")
   })
 }
 
@@ -885,40 +587,6 @@ test "the shortfall allows for a scaffold that the full plan wouldn't need" with
   })
 }
 
-// Runs a scene on a machine whose book has signed for the parapet and its tower. That leaves £2,500
-// of the general fund, and a gift of £8,000 for glass.
-fn with_contract(scene: fn()) {
-  jobs = [
-    "parapet,Loose coping,urgent,yes,4000,tower,stone",
-    "window,Bowed panels,soon,no,8000,tower,glass",
-    "finial,Split finial,routine,no,1000,tower,stone",
-    "louvres,Rotten louvres,routine,no,9000,tower,bells",
-    "drain,Slow drain,routine,no,1200,,",
-  ]
-  in_empty_folder(() => {
-    write_scaffolds(["tower,Tower scaffold,23000"])
-    write_survey(jobs, date: "2026-05-18")
-    write_file(
-      "money.csv",
-      money_heading + "budget,2026-01-10,general,28000,\nlegacy,2026-02-01,glass,8000,glass",
-    )
-    write_file(
-      "contracts.csv",
-      contracts_heading + """
-        c1,2026-06-01,parapet,,general,4500
-        c1,2026-06-01,parapet,tower,general,21000
-        """,
-    )
-    expect output_of("add contracts.csv scaffolds.csv survey.csv money.csv") == """
-      scaffolds.csv (scaffolds): 1 added, 0 replaced, 0 unchanged
-      survey.csv (survey): 5 added, 0 replaced, 0 unchanged
-      money.csv (money): 2 added, 0 replaced, 0 unchanged
-      contracts.csv (contracts): 2 added, 0 replaced, 0 unchanged
-      """
-    scene()
-  })
-}
-
 test "a contract counts once, closes nothing, and leaves its fund owing" with scenarios {
   with_contract(() => {
     expect output_of("add contracts.csv")
@@ -1003,21 +671,6 @@ test "a withdrawn row frees its money and its item" with scenarios {
       "add --replace contracts.csv",
       "contracts.csv, line 2: parapet is already covered by contract c2",
     )
-  })
-}
-
-// The same, once £11,500 has been paid in deposits.
-fn with_deposits(scene: fn()) {
-  with_contract(() => {
-    write_file(
-      "work.csv",
-      stages_heading + """
-        inv-1,2026-07-01,parapet,tower,general,10000,c1
-        inv-1,2026-07-01,parapet,,general,1500,c1
-        """,
-    )
-    expect output_of("add work.csv") == "work.csv (work): 2 added, 0 replaced, 0 unchanged"
-    scene()
   })
 }
 
@@ -1146,40 +799,6 @@ test "a finished contract takes no new row, and leaves its items to another" wit
     write_file("more.csv", contracts_heading + "c2,2026-10-01,window,tower,glass,1")
     _ = output_of("add more.csv")
     expect output_of("finish c2") == "Finished: c2"
-  })
-}
-
-// The same, once the parapet is finished, and a storm has led to a second contract.
-fn with_second_contract(scene: fn()) {
-  with_deposits(() => {
-    _ = output_of("finish c1 --date 2026-09-30")
-    write_file(
-      "survey2.csv",
-      survey_heading + "storm,2026-10-20,finial,Hanging by its dowel,urgent,yes,1000,tower,stone",
-    )
-    write_file("money2.csv", money_heading + "collection,2026-10-25,general,1300,")
-    write_file(
-      "contracts2.csv",
-      contracts_heading + """
-        c2,2026-11-02,finial,,general,1100
-        c2,2026-11-02,drain,,general,1150
-        """,
-    )
-    write_file(
-      "work2.csv",
-      stages_heading + """
-        inv-3,2026-11-05,parapet,tower,general,11500,c1
-        inv-3,2026-11-05,parapet,,general,2800,c1
-        """,
-    )
-    expect output_of("add survey2.csv money2.csv contracts2.csv work2.csv") == """
-      survey2.csv (survey): 1 added, 0 replaced, 0 unchanged
-      money2.csv (money): 1 added, 0 replaced, 0 unchanged
-      contracts2.csv (contracts): 2 added, 0 replaced, 0 unchanged
-      work2.csv (work): 2 added, 0 replaced, 0 unchanged
-      Not in this survey, and still open: window, louvres, drain
-      """
-    scene()
   })
 }
 
@@ -1923,35 +1542,6 @@ test "a book that's been edited to break a rule is refused" with scenarios {
     write_file("fabric.json", saved.replace(was, now))
     ran = run_command("plan 2022")
     expect ran.exit_code == 2 and ran.stderr.contains("is damaged")
-  })
-}
-
-test "a name can't send escape codes to the terminal" with scenarios {
-  with_book(() => {
-    write_file("odd.csv", survey_heading + "x,2017-05-01,\u{1b}[2J,Bent,urgent,yes,1,,")
-    for command in ["add odd.csv", "add 2021.csv", "backlog", "plan 2022"] {
-      expect not output_of(command).contains("\u{1b}")
-    }
-  })
-}
-
-test "a damaged sheet is entered or refused, and never crashes the program" (
-  position: u16,
-  new_byte: u8?,
-) with scenarios {
-  var damaged = copy second_survey.bytes
-  at = Int(position) % damaged.size
-  if new_byte is some(byte) { damaged[at] = byte } else { damaged.truncate(at) }
-  with_book(() => {
-    write_file("2021.csv", damaged)
-    ran = run_command("add 2021.csv")
-    if damaged.utf8() is none {
-      expect ran.exit_code == 2
-    } else if ran.exit_code != 0 {
-      expect ran.exit_code == 1 and ran.stderr.starts_with("scaffold: 2021.csv, line ")
-    }
-
-    _ = output_of("backlog")
   })
 }
 
