@@ -1,10 +1,6 @@
 // These tests, and those in commands/, run the real main on a simulated machine.
-import server/scenarios {
-  CommandResult, check_all_or_nothing, check_concurrent, read_file, run_command, write_file,
-}
-import ./commands/books {
-  receipts, scaffolds, with_book, with_contract, with_deposits, with_second_contract,
-}
+import server/scenarios { CommandResult, read_file, run_command, write_file }
+import ./commands/books { receipts, with_book, with_contract, with_deposits, with_second_contract }
 
 pub fn in_empty_folder(scene: fn()) { scenarios.run(main, autostart: false, scene) }
 
@@ -41,7 +37,7 @@ pub fn write_survey(jobs: [Str], date: Str = "2026-05-01") {
 
 // Writes money.csv. Each fund is "name,amount,purpose". Its receipt is called budget or, if it has
 // a purpose, gift.
-fn write_money(funds: [Str]) {
+pub fn write_money(funds: [Str]) {
   rows = funds.map(it => "{if it.ends_with(",") { "budget" } else { "gift" }},2025-01-01,{it}\n")
   write_file("money.csv", money_heading + rows.join(""))
 }
@@ -54,97 +50,6 @@ fn with_backlog(ways: [Str], jobs: [Str], funds: [Str], scene: fn()) {
     write_money(funds)
     _ = output_of("add scaffolds.csv survey.csv money.csv")
     scene()
-  })
-}
-
-test "a missing or damaged file is reported, and a damaged book is left alone" with scenarios {
-  with_book(() => {
-    expect_refusal("add x.csv", `"x.csv": no such file or folder`, 2)
-    expect_refusal("--book x backlog", "there's no book at x; start one with add", 2)
-    write_file("fabric.json", "[]")
-    expect_refusal("add 2021.csv", "the book at fabric.json is damaged: must be an object", 2)
-  })
-}
-
-// Runs a scene on a machine whose window was mended on 2025-07-01. The gift paid for some of its
-// tower 365 days later, and has £4,000 left.
-fn with_mended_window(scene: fn()) {
-  in_empty_folder(() => {
-    write_scaffolds(["tower,Tower,23000"])
-    write_survey(["window,Bowed,soon,no,8000,tower,glass"], date: "2025-05-01")
-    write_money(["general,5000,", "glass,31000,glass"])
-    write_file(
-      "work.csv",
-      work_heading + """
-        inv-1,2025-07-01,window,,glass,7000
-        inv-2,2026-07-01,window,tower,glass,20000
-        """,
-    )
-    expect output_of("add scaffolds.csv survey.csv money.csv work.csv")
-      .ends_with("work.csv (work): 2 added, 0 replaced, 0 unchanged\nClosed: window")
-    scene()
-  })
-}
-
-const closed_too_long = "glass can't pay for tower, since window was closed on 2025-07-01"
-
-test "a gift can't pay for a scaffold over 365 days after its defect was closed" with scenarios {
-  with_mended_window(() => {
-    write_file("late.csv", work_heading + "inv-3,2026-07-02,window,tower,glass,3000")
-    expect_refusal("add late.csv", "late.csv, line 2: {closed_too_long}")
-
-    write_file(
-      "late.csv",
-      work_heading + """
-        inv-3,2026-07-02,window,tower,general,3000
-        inv-4,2026-08-01,window,,glass,1000
-        """,
-    )
-    expect output_of("add late.csv") == "late.csv (work): 2 added, 0 replaced, 0 unchanged"
-    expect output_of("funds") == """
-      general (for any work): £2,000 left
-        2025-01-01  budget   £5,000
-        2026-07-02  inv-3   -£3,000  tower, to reach window
-
-      glass (for glass): £3,000 left
-        2025-01-01  gift    £31,000
-        2025-07-01  inv-1   -£7,000  window
-        2026-07-01  inv-2  -£20,000  tower, to reach window
-        2026-08-01  inv-4   -£1,000  window
-      """
-  })
-}
-
-test "any other reason to refuse a late bill for a scaffold comes first" with scenarios {
-  (row, reason) = each(
-    ("inv-3,2026-07-02,window,tower,glass,4001", "this would overdraw the fund by £1"),
-    ("inv-3,2026-07-02,window,spire,glass,1", "no scaffold is called spire"),
-    (
-      "inv-2,2026-07-02,window,tower,glass,20000",
-      "this differs from what's already recorded; use --replace if it's right",
-    ),
-  )
-  with_mended_window(() => {
-    write_file("late.csv", work_heading + row)
-    expect_refusal("add late.csv", "late.csv, line 2: {reason}")
-  })
-}
-
-test "a late bill that's in the book stays, and can be withdrawn but not corrected" with scenarios {
-  with_mended_window(() => {
-    write_file("earlier.csv", work_heading + "inv-1,2025-06-30,window,,glass,7000")
-    _ = output_of("add --replace earlier.csv")
-    refusal = "bill.csv, line 2: " + closed_too_long.replace("07-01", "06-30")
-    bill = work_heading + "inv-2,2026-07-01,window,tower,glass,"
-
-    write_file("bill.csv", bill + "20000")
-    expect output_of("add bill.csv") == "bill.csv (work): 0 added, 0 replaced, 1 unchanged"
-    write_file("bill.csv", bill + "19000")
-    expect_refusal("add --replace bill.csv", refusal)
-    write_file("bill.csv", bill + "0")
-    expect output_of("add --replace bill.csv").ends_with("0 added, 1 replaced, 0 unchanged")
-    write_file("bill.csv", bill + "20000")
-    expect_refusal("add --replace bill.csv", refusal)
   })
 }
 
@@ -851,20 +756,6 @@ test "the list is sorted, keeps withdrawn rows, and tells a scaffold from a repa
   })
 }
 
-test "a book that was saved before there were contracts has none" with scenarios {
-  with_book(() => {
-    write_file(
-      "fabric.json",
-      `{"funds": {"general": {"purpose": null, `
-        + `"receipts": [{"reference": "a", "date": "2026-01-01", "amount": 900}], `
-        + `"payments": [{"reference": "b", "date": "2026-02-01", "defect": "vane", `
-        + `"scaffold": null, "amount": 400}]}}}`,
-    )
-    expect output_of("contracts") == "No contracts have been recorded."
-    expect output_of("funds").starts_with("general (for any work): £5 left\n")
-  })
-}
-
 test "a plan offers no money that's owed, and counts no stage payment as already paid"
     with scenarios {
   with_deposits(() => {
@@ -1068,78 +959,6 @@ test "an outgrown contract keeps its item until it's finished, which leaves the 
     expect output_of("show pinnacle").contains("pinnacle (open)")
     expect output_of("contracts").starts_with("c1 (finished 2026-11-01): £250 owed\n")
     expect output_of("add more.csv") == "more.csv (contracts): 1 added, 0 replaced, 0 unchanged"
-  })
-}
-
-// Runs a scene on a machine whose book has the gutter's bill against the parapet by mistake. That
-// leaves £22,000 of the general fund, of which £1,000 is owed for the gutter.
-fn with_misplaced_bill(scene: fn()) {
-  in_empty_folder(() => {
-    write_file("scaffolds.csv", scaffolds)
-    write_survey([
-      "parapet,Loose,urgent,yes,9000,,",
-      "gutter,Split,soon,no,8000,,",
-      "vane,Bent,soon,no,1000,,",
-    ])
-    write_money(["general,30000,"])
-    write_file("contracts.csv", contracts_heading + "c1,2026-06-01,gutter,,general,1000")
-    write_file("work.csv", work_heading + "inv-1,2026-07-01,parapet,,general,8000")
-    _ = output_of("add scaffolds.csv survey.csv money.csv contracts.csv work.csv")
-    scene()
-  })
-}
-
-fn twin_of(place: Str) -> Text {
-  "the book has a row with the same reference, date and amount, {place}; list that row too, "
-    + "with 0 and --replace to withdraw it, or unchanged to keep both"
-}
-
-test "a row whose fund, defect or scaffold is changed isn't taken for a new one" with scenarios {
-  (sheet, place) = each(
-    (work_heading + "inv-1,2026-07-01,gutter,,general,8000", "in general, for parapet"),
-    (work_heading + "INV-1,2026-07-01,parapet,hoist,general,8000", "in general, for parapet"),
-    (money_heading + "budget,2025-01-01,smith,30000,glass", "in general"),
-    (contracts_heading + "c1,2026-06-01,vane,,general,1000", "in general, for gutter"),
-  )
-  replace = each("", " --replace")
-  with_misplaced_bill(() => {
-    write_file("more.csv", sheet)
-    expect_refusal("add more.csv{replace}", "more.csv, line 2: {twin_of(place)}")
-  })
-}
-
-test "the row that's matched is named, even if the two would overdraw their fund" with scenarios {
-  with_misplaced_bill(() => {
-    write_file("more.csv", work_heading + "inv-2,2026-07-01,vane,tower,general,20000")
-    _ = output_of("add more.csv")
-    write_file("more.csv", work_heading + "inv-2,2026-07-01,vane,hoist,general,20000")
-    place = "in general, for tower to reach vane"
-    expect_refusal("add more.csv", "more.csv, line 2: {twin_of(place)}")
-  })
-}
-
-test "a bill is moved by listing its old row with 0, and moved back the same way" with scenarios {
-  with_misplaced_bill(() => {
-    write_file(
-      "both.csv",
-      work_heading + """
-        inv-1,2026-07-01,gutter,,general,8000
-        inv-1,2026-07-01,parapet,,general,0
-        """,
-    )
-    expect output_of("add both.csv --replace") == """
-      both.csv (work): 1 added, 1 replaced, 0 unchanged
-      Closed: gutter
-      Open again: parapet
-      """
-    expect_refusal(
-      "add work.csv{each("", " --replace")}",
-      "work.csv, line 2: {twin_of("in general, for gutter")}",
-    )
-
-    write_file("undo.csv", work_heading + "inv-1,2026-07-01,gutter,,general,0")
-    _ = output_of("add work.csv undo.csv --replace")
-    expect output_of("funds").starts_with("general (for any work): £22,000 left")
   })
 }
 
@@ -1530,52 +1349,5 @@ test "a mistyped year or book can't be adopted" with scenarios {
   with_book(() => {
     expect_refusal("plan 2999 --adopt", "it's too early to adopt a plan for 2999")
     expect_refusal("--book x plan 2020 --adopt", "there's no book at x; start one with add", 2)
-  })
-}
-
-test "a book that's been edited to break a rule is refused" with scenarios {
-  (was, now) = each((`"hoist": {`, `"lift": {`), (`"amount": 2000000`, `"amount": 1`))
-  with_book(() => {
-    write_file("work.csv", work_heading + "inv-8,2018-09-30,gutter,,general,1100")
-    _ = output_of("add money.csv work.csv")
-    saved = read_file("fabric.json") else panic("add saved it")
-    write_file("fabric.json", saved.replace(was, now))
-    ran = run_command("plan 2022")
-    expect ran.exit_code == 2 and ran.stderr.contains("is damaged")
-  })
-}
-
-table Concurrent | arguments: Str {
-  survey         | "add 2021.csv"
-  repeat         | "add 2016.csv"
-  close          | "close gutter --reason Cleared --date 2020-01-01"
-  adopt          | "plan 2022 --adopt"
-  leave_out      | "plan 2022 --adopt --without gutter"
-  list           | "backlog"
-}
-
-test "two commands at once act as if one ran after the other" with scenarios {
-  (first, second) = (each(Concurrent.all), each(Concurrent.all))
-  with_book(() => check_concurrent(first.arguments, second.arguments))
-}
-
-test "whatever fails, the book is the old one or the new one" with scenarios {
-  with_book(() => check_all_or_nothing("add 2021.csv", reads: ["backlog"]))
-}
-
-table Rival | arguments: Str {
-  sign      | "add sign.csv"
-  rival     | "add rival.csv"
-  pay       | "add pay.csv"
-  finish    | "finish c1 --date 2026-09-30"
-}
-
-test "two runs at once can't both take the same money, item or contract" with scenarios {
-  (first, second) = (each(Rival.all), each(Rival.all))
-  with_contract(() => {
-    write_file("sign.csv", contracts_heading + "c1,2026-06-01,drain,,general,2000")
-    write_file("rival.csv", contracts_heading + "c2,2026-06-01,drain,,general,100")
-    write_file("pay.csv", work_heading + "inv-1,2026-07-01,finial,,general,2000")
-    check_concurrent(first.arguments, second.arguments)
   })
 }
