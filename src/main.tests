@@ -1,6 +1,6 @@
 // These tests, and those in commands/, run the real main on a simulated machine.
 import server/scenarios { CommandResult, read_file, run_command, write_file }
-import ./commands/books { receipts, with_book, with_contract, with_deposits, with_second_contract }
+import ./commands/books { receipts, with_book }
 
 pub fn in_empty_folder(scene: fn()) { scenarios.run(main, autostart: false, scene) }
 
@@ -489,476 +489,6 @@ test "the shortfall allows for a scaffold that the full plan wouldn't need" with
         Fund     Purpose   Available  Planned    Held  Left
         general  any work     £5,000   £4,000  £1,000    £0
       """
-  })
-}
-
-test "a contract counts once, closes nothing, and leaves its fund owing" with scenarios {
-  with_contract(() => {
-    expect output_of("add contracts.csv")
-      == "contracts.csv (contracts): 0 added, 0 replaced, 2 unchanged"
-    expect output_of("show parapet").contains("parapet (open)")
-    expect output_of("funds") == """
-      general (for any work): £28,000 left, of which £25,500 is owed
-        2026-01-10  budget  £28,000
-
-      glass (for glass): £8,000 left
-        2026-02-01  legacy  £8,000
-      """
-  })
-}
-
-test "a contract's row that breaks a rule is refused" with scenarios {
-  (rows, reason) = each(
-    ("c2,2026-06-01,drain,,general,2500.01", "2: this would overdraw the fund by £0.01"),
-    ("c2,2026-06-01,drain,,glass,1", "2: glass may only pay for glass"),
-    ("c2,2026-06-01,drain,,jones,1", "2: no fund is called jones"),
-    ("c2,2026-06-01,vane,,general,1", "2: no defect is called vane"),
-    ("c2,2026-06-01,drain,spire,general,1", "2: no scaffold is called spire"),
-    ("c2,2026-05-17,drain,,general,1", "2: drain hadn't been found by 2026-05-17"),
-    ("c2,2026-06-01,drain,,general,0", "2: the amount is 0; use close for work that cost nothing"),
-    (",2026-06-01,drain,,general,1", "2: contract is blank"),
-    ("c2,2026-06-01,parapet,,general,1", "2: parapet is already covered by contract c1"),
-    ("c2,2026-06-01,window,tower,glass,1", "2: tower is already covered by contract c1"),
-    (
-      "c1,2026-06-01,window,tower,general,21000",
-      "2: this differs from what's already recorded; use --replace if it's right",
-    ),
-    (
-      "c1,2026-06-01,window,tower,glass,1\nc1,2026-06-01,finial,tower,glass,1",
-      "3: glass, c1, scaffold tower is listed twice",
-    ),
-  )
-  with_contract(() => {
-    write_file("more.csv", contracts_heading + rows)
-    expect_refusal("add more.csv", "more.csv, line {reason}")
-  })
-}
-
-test "money that's owed can't be spent on other work, or withdrawn" with scenarios {
-  with_contract(() => {
-    write_file(
-      "more.csv",
-      each(
-        work_heading + "inv-2,2026-07-15,drain,,general,2500.01",
-        money_heading + "budget,2026-01-10,general,25499.99,",
-      ),
-    )
-    expect_refusal(
-      "add --replace more.csv",
-      "more.csv, line 2: this would overdraw the fund by £0.01",
-    )
-  })
-}
-
-test "a row can be corrected after its defect is closed, but not brought back" with scenarios {
-  with_contract(() => {
-    _ = output_of("close parapet --reason Gone --date 2026-07-01")
-    for amount in [4_000, 0] {
-      write_file("more.csv", contracts_heading + "c1,2026-06-01,parapet,,general,{amount}")
-      expect output_of("add --replace more.csv").ends_with("0 added, 1 replaced, 0 unchanged")
-    }
-
-    expect_refusal(
-      "add --replace contracts.csv",
-      "contracts.csv, line 2: parapet is closed, and a contract needs an open defect",
-    )
-  })
-}
-
-test "a withdrawn row frees its money and its item" with scenarios {
-  with_contract(() => {
-    write_file(
-      "more.csv",
-      contracts_heading + "c1,2026-06-01,parapet,,general,0\nc2,2026-06-02,parapet,,general,7000",
-    )
-    _ = output_of("add --replace more.csv")
-    expect_refusal(
-      "add --replace contracts.csv",
-      "contracts.csv, line 2: parapet is already covered by contract c2",
-    )
-  })
-}
-
-test "a stage payment lowers what's owed, closes nothing and frees no money" with scenarios {
-  with_deposits(() => {
-    expect output_of("show parapet").contains("parapet (open)")
-    expect output_of("funds").cut_text("\n\n").0 == """
-      general (for any work): £16,500 left, of which £14,000 is owed
-        2026-01-10  budget   £28,000
-        2026-07-01  inv-1   -£10,000  tower, to reach parapet
-        2026-07-01  inv-1    -£1,500  parapet
-      """
-    write_file("drain.csv", stages_heading + "inv-2,2026-07-15,drain,,general,2500.01,")
-    expect_refusal("add drain.csv", "drain.csv, line 2: this would overdraw the fund by £0.01")
-    write_file("drain.csv", stages_heading + "inv-2,2026-07-15,drain,,general,2500,")
-    expect output_of("add drain.csv").ends_with("\nClosed: drain")
-  })
-}
-
-test "a stage payment that breaks a rule is refused" with scenarios {
-  (row, reason) = each(
-    ("a,2026-08-01,parapet,,general,1,c2", "contract c2 doesn't cover parapet from general"),
-    ("a,2026-08-01,drain,,general,1,c1", "contract c1 doesn't cover drain from general"),
-    ("a,2026-08-01,window,tower,glass,1,c1", "contract c1 doesn't cover tower from glass"),
-    ("a,2026-05-17,parapet,,general,1,c1", "parapet hadn't been found by 2026-05-17"),
-    // This row owes £3,000, and the tower's £11,000 isn't for it to take.
-    ("a,2026-08-01,parapet,,general,5501,c1", "this would overdraw the fund by £1"),
-  )
-  with_deposits(() => {
-    write_file("more.csv", stages_heading + row)
-    expect_refusal("add more.csv", "more.csv, line 2: {reason}")
-  })
-}
-
-test "a withdrawn row takes no more stage payments, but they can be withdrawn" with scenarios {
-  with_deposits(() => {
-    write_file("more.csv", contracts_heading + "c1,2026-06-01,parapet,,general,0")
-    expect output_of("add --replace more.csv work.csv").ends_with("0 replaced, 2 unchanged")
-    write_file("more.csv", stages_heading + "inv-1,2026-07-01,parapet,,general,1400,c1")
-    expect_refusal(
-      "add --replace more.csv",
-      "more.csv, line 2: contract c1 doesn't cover parapet from general",
-    )
-    write_file("more.csv", stages_heading + "inv-1,2026-07-01,parapet,,general,0,c1")
-    _ = output_of("add --replace more.csv")
-    expect output_of("funds").contains("£18,000 left, of which £11,000 is owed")
-  })
-}
-
-test "a repair's payment closes its defect only while it names no contract" with scenarios {
-  with_deposits(() => {
-    write_file("more.csv", work_heading + "inv-1,2026-07-01,parapet,,general,1500")
-    expect output_of("add --replace more.csv").ends_with("\nClosed: parapet")
-    expect output_of("funds").contains("£16,500 left, of which £15,500 is owed")
-    expect output_of("add --replace work.csv").ends_with("\nOpen again: parapet")
-    expect output_of("funds").contains("£16,500 left, of which £14,000 is owed")
-  })
-}
-
-test "finishing a contract closes its repairs, and what's unpaid stays owed" with scenarios {
-  with_deposits(() => {
-    funds = output_of("funds")
-    expect output_of("finish C1 --date 2026-09-30") == "Finished: c1\nClosed: parapet"
-    expect output_of("show parapet").ends_with("\n2026-09-30    Closed: contract c1 finished")
-    expect output_of("funds") == funds
-
-    write_file("more.csv", stages_heading + "inv-2,2026-10-01,parapet,tower,general,11000,c1")
-    expect output_of("add more.csv") == "more.csv (work): 1 added, 0 replaced, 0 unchanged"
-    write_file("more.csv", contracts_heading + "c1,2026-06-01,parapet,,general,1500")
-    _ = output_of("add --replace more.csv")
-    expect output_of("funds").starts_with("general (for any work): £5,500 left\n")
-  })
-}
-
-test "finishing closes no defect that's closed, was found later, or wasn't for it to repair"
-    with scenarios {
-  with_contract(() => {
-    write_file(
-      "more.csv",
-      contracts_heading + """
-        c1,2026-06-01,drain,,general,1
-        c1,2026-06-01,window,,general,1
-        c1,2026-06-01,window,,glass,1
-        c1,2026-06-01,finial,,general,1
-        c1,2026-06-01,louvres,,general,1
-        """,
-    )
-    write_file(
-      "later.csv",
-      survey_heading + """
-        storm,2026-10-01,finial,Loose,soon,no,1000,tower,stone
-        storm,2026-09-30,drain,Blocked,soon,no,1000,,
-        """,
-    )
-    _ = output_of("add more.csv later.csv")
-    _ = output_of("close louvres --reason Gone --date 2026-07-01")
-    write_file("more.csv", contracts_heading + "c1,2026-06-01,parapet,,general,0")
-    _ = output_of("add --replace more.csv")
-    expect output_of("finish c1 --date 2026-09-30") == "Finished: c1\nClosed: window, drain"
-    expect output_of("show window").count("finished") == 1
-    expect not output_of("show louvres").contains("finished")
-  })
-}
-
-test "finishing needs a live contract and a possible date" with scenarios {
-  with_contract(() => {
-    write_file("more.csv", contracts_heading + "c1,2026-07-01,drain,,general,1")
-    _ = output_of("add more.csv")
-    expect_refusal("finish c2", "no contract is called c2")
-    expect_refusal("finish c1 --date 2999-01-01", "2999-01-01 is in the future")
-    expect_refusal(
-      "finish c1 --date 2026-06-30",
-      "contract c1 has a row dated 2026-07-01, so it can't be finished earlier",
-    )
-    _ = output_of("finish c1 --date 2026-07-01")
-    expect_refusal("finish c1", "contract c1 was finished on 2026-07-01")
-  })
-}
-
-test "a finished contract takes no new row, and leaves its items to another" with scenarios {
-  with_contract(() => {
-    _ = output_of("finish c1 --date 2026-09-30")
-    expect output_of("add contracts.csv").ends_with("2 unchanged")
-    write_file("more.csv", contracts_heading + "c1,2026-07-01,drain,,general,1")
-    expect_refusal("add more.csv", "more.csv, line 2: contract c1 was finished on 2026-09-30")
-    write_file("more.csv", contracts_heading + "c2,2026-10-01,window,tower,glass,1")
-    _ = output_of("add more.csv")
-    expect output_of("finish c2") == "Finished: c2"
-  })
-}
-
-test "contracts are listed with what's agreed, paid and owed" with scenarios {
-  with_second_contract(() => {
-    expect output_of("contracts") == """
-      c1 (finished 2026-09-30): £200 owed
-        Item     Fund      Agreed     Paid  Owed
-        tower    general  £21,000  £21,500    £0
-        parapet  general   £4,500   £4,300  £200
-
-      c2 (live): £2,250 owed
-        Item    Fund     Agreed  Paid    Owed
-        drain   general  £1,150    £0  £1,150
-        finial  general  £1,100    £0  £1,100
-      """
-    write_file("contracts3.csv", contracts_heading + "c3,2026-11-10,finial,,general,500")
-    expect_refusal(
-      "add contracts3.csv",
-      "contracts3.csv, line 2: finial is already covered by contract c2",
-    )
-  })
-}
-
-test "the list is sorted, keeps withdrawn rows, and tells a scaffold from a repair of its name"
-    with scenarios {
-  with_deposits(() => {
-    write_file("tower.csv", survey_heading + "qi,2026-05-18,tower,Leaning,soon,no,1,,")
-    write_file("gift.csv", money_heading + "gift,2026-01-01,appeal,50,")
-    write_file(
-      "more.csv",
-      contracts_heading + """
-        c1,2026-06-01,parapet,,general,0
-        c1,2026-06-01,window,tower,appeal,20
-        b,2026-06-01,tower,,general,30
-        """,
-    )
-    _ = output_of("add --replace tower.csv gift.csv more.csv")
-    expect output_of("contracts") == """
-      b (live): £30 owed
-        Item   Fund     Agreed  Paid  Owed
-        tower  general     £30    £0   £30
-
-      c1 (live): £11,020 owed
-        Item     Fund      Agreed     Paid     Owed
-        tower    appeal       £20       £0      £20
-        tower    general  £21,000  £10,000  £11,000
-        parapet  general       £0   £1,500       £0
-      """
-  })
-}
-
-test "a plan offers no money that's owed, and counts no stage payment as already paid"
-    with scenarios {
-  with_deposits(() => {
-    _ = output_of("finish c1 --date 2026-09-30")
-    _ = output_of("reopen parapet")
-    plan = output_of("plan 2026")
-    expect plan.contains("\n  tower    £23,000   £20,500  general £2,500  Tower scaffold\n")
-    expect not plan.contains("Already paid")
-    expect plan.cut_text("\nMoney\n").1 == """
-        Fund     Purpose   Available  Planned    Held    Left
-        general  any work     £2,500       £0  £2,500      £0
-        glass    glass        £8,000       £0      £0  £8,000
-        Available leaves out £14,000 that's owed on contracts.
-      """
-  })
-}
-
-test "a scaffold under contract is up in any year, even after its defect is closed" with scenarios {
-  with_deposits(() => {
-    _ = output_of("close parapet --reason Gone --date 2026-07-01")
-    write_file("more.csv", work_heading + "inv-2,2026-07-02,finial,tower,general,100")
-    _ = output_of("add more.csv")
-    year = each(2026, 2030)
-    plan = output_of("plan {year}")
-    expect plan.lines().any(line => {
-      line.words().list().join(" ") == "tower scaffold £0 contract c1 Tower scaffold"
-    })
-
-    expect not plan.contains("Already paid")
-  })
-}
-
-test "a scaffold under contract leaves jobs in reach, even if none uses it" with scenarios {
-  with_deposits(() => {
-    for name in ["parapet", "window", "finial"] {
-      _ = output_of("close {name} --reason Gone --date 2026-07-01")
-    }
-
-    plan = output_of("plan 2026")
-    expect plan.starts_with("Work for 2026: 1 job, £1,200\n\nPackage 1, from the ground")
-    expect plan.contains(
-      "Left in reach of this year's scaffolding: louvres. Coming back adds £23,000 for tower."
-    )
-  })
-}
-
-test "a danger waits on a scaffold under contract, and not on a cheaper one" with scenarios {
-  with_deposits(() => {
-    _ = output_of("close parapet --reason Gone --date 2026-07-01")
-    write_file("hoist.csv", "scaffold,description,cost\nhoist,Hoist,100")
-    write_file("vane.csv", survey_heading + "qi,2026-05-18,vane,Loose,urgent,yes,3000,hoist;tower,")
-    _ = output_of("add hoist.csv vane.csv")
-    _ = output_of("close window --reason Gone --date 2026-07-01")
-    expect output_of("plan 2026").cut_text("\n\n").0 == """
-      SHORTFALL: urgent safety work needs £500 more in 2026
-        Item     Cost  Short by  Money held      Description
-        tower      £0        £0  contract c1     Tower scaffold
-        vane   £3,000      £500  general £2,500  Loose
-      """
-  })
-}
-
-test "a plan does the work that's under contract, and charges nothing for it" with scenarios {
-  with_deposits(() => {
-    expect output_of("plan 2026") == """
-      Work for 2026: 4 jobs, £10,200
-
-      Package 1, on one scaffold: £9,000
-        Item     Priority         Cost  Paid by         Description
-        tower    scaffold           £0  contract c1     Tower scaffold
-        parapet  urgent safety      £0  contract c1     Loose coping
-        window   soon           £8,000  glass £8,000    Bowed panels
-        finial   routine        £1,000  general £1,000  Split finial
-        Sharing saves £46,000 against reaching each job alone.
-
-      Package 2, from the ground: £1,200
-        Item   Priority    Cost  Paid by         Description
-        drain  routine   £1,200  general £1,200  Slow drain
-
-      Put off: 1 job, likely to cost £450 more for each further year
-        Defect   Priority  Put off before  Repair now  Each further year  Description
-        louvres  routine                0      £9,000              £450?  Rotten louvres
-        ? is assumed, since the defect hasn't been watched for a year.
-        Left in reach of this year's scaffolding: louvres. Coming back adds £23,000 for tower.
-
-      Money
-        Fund     Purpose   Available  Planned  Held  Left
-        general  any work     £2,500   £2,200    £0  £300
-        glass    glass        £8,000   £8,000    £0    £0
-        Available leaves out £14,000 that's owed on contracts.
-      """
-  })
-}
-
-test "a repair under contract can be a shortfall, if its scaffold isn't" with scenarios {
-  with_second_contract(() => {
-    expect output_of("plan 2026") == """
-      SHORTFALL: urgent safety work needs £21,950 more in 2026
-        Item       Cost  Short by  Money held      Description
-        tower   £23,000   £21,950  general £1,050  Tower scaffold
-        finial       £0        £0  contract c2     Hanging by its dowel
-
-      Work for 2026: 1 job, £0
-
-      Package 1, from the ground: £0
-        Item   Priority  Cost  Paid by      Description
-        drain  routine     £0  contract c2  Slow drain
-
-      Put off: 3 jobs, likely to cost £900 more for each further year
-        Defect   Priority       Put off before  Repair now  Each further year  Description
-        finial   urgent safety               0          £0               £50?  Hanging by its dowel
-        window   soon                        0      £8,000              £400?  Bowed panels
-        louvres  routine                     0      £9,000              £450?  Rotten louvres
-        ? is assumed, since the defect hasn't been watched for a year.
-
-      Money
-        Fund     Purpose   Available  Planned    Held    Left
-        general  any work     £1,050       £0  £1,050      £0
-        glass    glass        £8,000       £0      £0  £8,000
-        Available leaves out £2,450 that's owed on contracts.
-      """
-  })
-}
-
-test "a repair under contract is done from the first such scaffold that it lists" with scenarios {
-  with_deposits(() => {
-    write_file("lifts.csv", "scaffold,description,cost\nhoist,Hoist,100\nlift,Lift,30000")
-    write_file(
-      "vane.csv",
-      survey_heading + """
-        qi,2026-05-18,vane,Bent,routine,no,700,hoist;lift;tower,
-        qi,2026-05-18,cross,Bent,routine,no,700,lift,
-        qi,2026-05-18,door,Rot,urgent,no,10,hoist,
-        """,
-    )
-    write_file(
-      "more.csv",
-      contracts_heading + """
-        c2,2026-06-01,vane,,general,1
-        c2,2026-06-01,cross,,general,1
-        c3,2026-06-01,vane,lift,general,1
-        """,
-    )
-    _ = output_of("add lifts.csv vane.csv more.csv")
-    plan = output_of("plan 2026 --adopt")
-    expect plan.contains("\n  hoist  scaffold  £100  general £100  Hoist\n")
-    expect plan.contains("""
-      on one scaffold: £0
-        Item   Priority  Cost  Paid by      Description
-        lift   scaffold    £0  contract c3  Lift
-        cross  routine     £0  contract c2  Bent
-        vane   routine     £0  contract c2  Bent
-        Sharing saves £100 against reaching each job alone.
-      """)
-    expect output_of("show vane").contains("Planned")
-  })
-}
-
-// Runs a scene on a machine whose pinnacle was mended under a contract that's still live for its
-// retention, and has since been found again as a far dearer danger.
-fn with_outgrown_contract(scene: fn()) {
-  in_empty_folder(() => {
-    write_file("qi.csv", survey_heading + "qi,2025-03-01,pinnacle,Open joints,soon,no,5000,,")
-    write_money(["general,10000,"])
-    write_file("contracts.csv", contracts_heading + "c1,2025-04-01,pinnacle,,general,5000")
-    write_file("work.csv", stages_heading + "inv-1,2025-08-01,pinnacle,,general,4750,c1")
-    write_file("storm.csv", survey_heading + "storm,2026-10-01,pinnacle,Split,urgent,yes,90000,,")
-    _ = output_of("add qi.csv money.csv contracts.csv work.csv")
-    _ = output_of("add storm.csv")
-    scene()
-  })
-}
-
-test "a plan asks for a danger's price once it has outgrown its contract" with scenarios {
-  with_outgrown_contract(() => {
-    expect output_of("plan 2026") == """
-      SHORTFALL: urgent safety work needs £85,000 more in 2026
-        Item         Cost  Short by  Money held      Description
-        pinnacle  £90,000   £85,000  general £5,000  Split
-
-      Work for 2026: 0 jobs, £0
-
-      Put off: 1 job, likely to cost £53,685 more for each further year
-        Defect    Priority       Put off before  Repair now  Each further year  Description
-        pinnacle  urgent safety               0     £90,000            £53,685  Split
-
-      Money
-        Fund     Purpose   Available  Planned    Held  Left
-        general  any work     £5,000       £0  £5,000    £0
-        Available leaves out £250 that's owed on contracts.
-      """
-  })
-}
-
-test "an outgrown contract keeps its item until it's finished, which leaves the danger open"
-    with scenarios {
-  with_outgrown_contract(() => {
-    write_file("more.csv", contracts_heading + "c2,2026-11-01,pinnacle,,general,5000")
-    expect_refusal("add more.csv", "more.csv, line 2: pinnacle is already covered by contract c1")
-    expect output_of("finish c1 --date 2026-11-01") == "Finished: c1"
-    expect output_of("show pinnacle").contains("pinnacle (open)")
-    expect output_of("contracts").starts_with("c1 (finished 2026-11-01): £250 owed\n")
-    expect output_of("add more.csv") == "more.csv (contracts): 1 added, 0 replaced, 0 unchanged"
   })
 }
 
