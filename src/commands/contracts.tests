@@ -1,8 +1,8 @@
 // Signing, paying, finishing and listing contracts.
 import server/scenarios { write_file }
 import /src/main {
-  contracts_heading, expect_refusal, money_heading, output_of, stages_heading, survey_heading,
-  work_heading,
+  contracts_heading, expect_refusal, in_empty_folder, money_heading, output_of, stages_heading,
+  survey_heading, work_heading, write_money, write_survey,
 }
 import ./books { with_contract, with_deposits, with_second_contract }
 
@@ -267,5 +267,34 @@ test "the list is sorted, keeps withdrawn rows, and tells a scaffold from a repa
         tower    general  £21,000  £10,000  £11,000
         parapet  general       £0   £1,500       £0
       """
+  })
+}
+
+test "a survey that's entered late doesn't take back a finished contract's closure" with scenarios {
+  in_empty_folder(() => {
+    write_survey(["pinnacle,Open joints,soon,no,5000,,stone"], date: "2025-03-01")
+    write_money(["general,10000,"])
+    write_file("contracts.csv", contracts_heading + "c1,2025-04-01,pinnacle,,general,5000")
+    write_file("work.csv", stages_heading + "inv-1,2025-08-01,pinnacle,,general,4750,c1")
+    _ = output_of("add survey.csv money.csv contracts.csv work.csv")
+    _ = output_of("finish c1 --date 2026-11-01")
+
+    write_file(
+      "storm.csv",
+      survey_heading + "storm,2026-10-01,pinnacle,Split,urgent,yes,90000,,stone",
+    )
+    expect output_of("add storm.csv") == """
+      storm.csv (survey): 1 added, 0 replaced, 0 unchanged
+      In this survey, but closed since: pinnacle
+      """
+    expect output_of("show pinnacle") == """
+      Defect        pinnacle (closed)
+      Reached from  the ground
+      Purposes      stone
+      2025-03-01    Found by qi: soon, £5,000: Open joints
+      2026-10-01    Found by storm: urgent safety, £90,000: Split
+      2026-11-01    Closed: contract c1 finished
+      """
+    expect output_of("reopen pinnacle") == "Open again: pinnacle"
   })
 }

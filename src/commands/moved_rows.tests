@@ -77,3 +77,14 @@ test "a bill is moved by listing its old row with 0, and moved back the same way
     expect output_of("funds").starts_with("general (for any work): £22,000 left")
   })
 }
+
+test "a row that's moved onto another corrects that one, and the old row stays" with scenarios {
+  with_misplaced_bill(() => {
+    write_file("more.csv", work_heading + "inv-1,2026-07-01,vane,,general,1000")
+    _ = output_of("add more.csv")
+    write_file("more.csv", work_heading + "inv-1,2026-07-01,vane,,general,8000")
+    expect output_of("add more.csv --replace")
+      == "more.csv (work): 0 added, 1 replaced, 0 unchanged"
+    expect output_of("funds").starts_with("general (for any work): £14,000 left")
+  })
+}

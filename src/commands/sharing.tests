@@ -1,6 +1,9 @@
 // How a plan chooses and shares scaffolds.
 import server/scenarios { write_file }
-import /src/main { output_of, with_backlog }
+import /src/main {
+  expect_refusal, in_empty_folder, output_of, survey_heading, with_backlog, write_money,
+  write_scaffolds,
+}
 import ./books { receipts, with_book }
 
 const hoist_and_tower: List<Str> = ["hoist,Hoist,3500", "tower,Tower,20000"]
@@ -120,5 +123,75 @@ test "no dear scaffold stays up once its other jobs have moved to another" with 
         Fund     Purpose   Available  Planned  Held      Left
         general  any work   £500,000  £43,500    £0  £456,500
       """
+  })
+}
+
+test "from two surveys to a plan, in which a leak shares a danger's tower on its own gift"
+    with scenarios {
+  in_empty_folder(() => {
+    write_scaffolds(["tower,Tower,20000"])
+    write_file(
+      "survey-2021.csv",
+      survey_heading + """
+        qi 2021,2021-05-01,vault,Hairline crack,routine,no,40000,,
+        qi 2021,2021-05-01,leak,Damp,soon,no,6000,tower,roof
+        qi 2021,2021-05-01,drain,Slow drain,routine,no,1200,,
+        """,
+    )
+    write_file(
+      "survey-2026.csv",
+      survey_heading + """
+        qi 2026,2026-05-01,vault,Cracked,urgent,yes,50000,,
+        qi 2026,2026-05-01,leak,Split lead,urgent,no,8000,tower,roof
+        qi 2026,2026-05-01,parapet,Loose,urgent,yes,1000,tower,
+        """,
+    )
+    write_money(["general,21000,", "roof,8000,roof", "music,3000,organ"])
+    expect output_of("add scaffolds.csv survey-2021.csv survey-2026.csv money.csv") == """
+      scaffolds.csv (scaffolds): 1 added, 0 replaced, 0 unchanged
+      survey-2021.csv (survey): 3 added, 0 replaced, 0 unchanged
+      survey-2026.csv (survey): 3 added, 0 replaced, 0 unchanged
+      money.csv (money): 3 added, 0 replaced, 0 unchanged
+      Not in this survey, and still open: drain
+      Given for a purpose that no defect has: music (organ)
+      """
+    expect output_of(`close Drain --reason "Cleared with rods" --date 2026-06-15`)
+      == "Closed: drain"
+    expect output_of("backlog") == """
+      Defect   Priority       Last seen   Estimate  Yearly rise  Put off  Description
+      parapet  urgent safety  2026-05-01    £1,000         £50?        0  Loose
+      vault    urgent safety  2026-05-01   £50,000       £2,000        0  Cracked
+      leak     urgent         2026-05-01    £8,000         £400        0  Split lead
+      ? is assumed, since the defect hasn't been watched for a year.
+      """
+    expect output_of("plan 2026") == """
+      SHORTFALL: urgent safety work needs £50,000 more in 2026
+        Item      Cost  Short by  Money held  Description
+        vault  £50,000   £50,000  -           Cracked
+
+      Work for 2026: 2 jobs, £29,000
+
+      Package 1, on one scaffold: £29,000
+        Item     Priority          Cost  Paid by          Description
+        tower    scaffold       £20,000  general £20,000  Tower
+        parapet  urgent safety   £1,000  general £1,000   Loose
+        leak     urgent          £8,000  roof £8,000      Split lead
+        Sharing saves £20,000 against reaching each job alone.
+
+      Put off: 1 job, likely to cost £2,000 more for each further year
+        Defect  Priority       Put off before  Repair now  Each further year  Description
+        vault   urgent safety               0     £50,000             £2,000  Cracked
+
+      Money
+        Fund     Purpose   Available  Planned  Held    Left
+        general  any work    £21,000  £21,000    £0      £0
+        roof     roof         £8,000   £8,000    £0      £0
+        music    organ        £3,000       £0    £0  £3,000
+      """
+    expect_refusal(
+      "plan 2026 --book other.json",
+      "there's no book at other.json; start one with add",
+      2,
+    )
   })
 }
