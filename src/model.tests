@@ -14,72 +14,92 @@ import ./planner { Proposal, propose }
 import ./report
 import ./samples { day, found }
 
-const purposes: List<Text> = ["glass", "roof"]
-
 // What has happened since the survey. A world with contracts has the other events too.
 pub type Past = nothing | events | contracts
 
-// Prices are in whole pounds from a short range, so that ties and exact fits are common.
-fn small_world(seed: u64, past: Past) -> Book {
+// What a kind of world has. Each limit is in pounds, and is one more than can be drawn.
+data Shape {
+  scaffolds: List<Text>,
+  scaffold_limit: Int,
+  jobs: List<Text>,
+  general_limit: Int,
+  gifts: List<Text>,  // Each is named for its purpose.
+  gift_limit: Int,
+  events: Size,
+}
+
+// The tests' thresholds depend on which world each seed draws, so take care over the order of
+// draws.
+fn drawn_world(
+  seed: u64,
+  shape: Shape,
+  past: Past,
+  draw_finding: fn(edit random.Rng) -> Finding,
+) -> Book {
   var rng = random.new(seed), book = Book.new()
-  scaffolds: List<Text> = ["a", "b", "c"]
-  for name in scaffolds {
-    _ = book.add_scaffold(name, Scaffold { description: name, cost: rng.below(30) * 100 }, false)
+  for name in shape.scaffolds {
+    cost = rng.below(shape.scaffold_limit) * 100
+    _ = book.add_scaffold(name, Scaffold { description: name, cost }, false)
   }
 
-  for at in 0..6 {
-    finding = Finding {
-      ..found("2026-05-01", rng.below(15) * 100),
-      priority: Priority.all[rng.below(3)],
-      is_safety: rng.below(3) > 0,
-      scaffolds: scaffolds.filter(_ => rng.below(5) < 2),
-      purposes: purposes.filter(_ => rng.below(3) == 0),
-    }
-
-    _ = book.add_finding("job {at}", finding, false)
+  for name in shape.jobs { _ = book.add_finding(name, draw_finding(edit rng), false) }
+  give(edit book, "general", none, rng.below(shape.general_limit) * 100)
+  for gift in shape.gifts {
+    give(edit book, gift, gift, rng.below(shape.gift_limit) * 100)
   }
 
-  give(edit book, "general", none, rng.below(60) * 100)
-  for purpose in purposes { give(edit book, purpose, purpose, rng.below(30) * 100) }
   if past != :nothing {
-    for at in 0..30 { add_event(edit book, edit rng, "event {at}") }
+    for at in 0..shape.events { add_event(edit book, edit rng, "event {at}") }
   }
 
   if past == :contracts { add_contracts(edit book, edit rng) }
   book
 }
 
+// Prices are in whole pounds from a short range, so that ties and exact fits are common.
+fn small_world(seed: u64, past: Past) -> Book {
+  shape = Shape {
+    scaffolds: ["a", "b", "c"],
+    scaffold_limit: 30,
+    jobs: List.filled_by(6, at => "job {at}"),
+    general_limit: 60,
+    gifts: ["glass", "roof"],
+    gift_limit: 30,
+    events: 30,
+  }
+
+  drawn_world(seed, shape, past, (edit rng) => Finding {
+    ..found("2026-05-01", rng.below(15) * 100),
+    priority: Priority.all[rng.below(3)],
+    is_safety: rng.below(3) > 0,
+    scaffolds: shape.scaffolds.filter(_ => rng.below(5) < 2),
+    purposes: shape.gifts.filter(_ => rng.below(3) == 0),
+  })
+}
+
 // Scaffolds are dear and unrestricted money is scarce, so there's usually a shortfall, and other
 // jobs' gifts can often lower it.
 fn needy_world(seed: u64, defects: Size, scaffold_count: Size, past: Past) -> Book {
-  var rng = random.new(seed), book = Book.new()
-  scaffolds = List.filled_by(scaffold_count, at => "s{at}")
-  gifts = purposes + ["bells"]
-  for name in scaffolds {
-    _ = book.add_scaffold(name, Scaffold { description: name, cost: rng.below(40) * 100 }, false)
+  shape = Shape {
+    scaffolds: List.filled_by(scaffold_count, at => "s{at}"),
+    scaffold_limit: 40,
+    jobs: List.filled_by(defects, at => "job {at}").reversed(),
+    general_limit: 4 * defects,
+    gifts: ["glass", "roof", "bells"],
+    gift_limit: 6 * defects,
+    events: 10,
   }
 
-  for at in reverse 0..defects {
+  drawn_world(seed, shape, past, (edit rng) => {
     is_danger = rng.below(5) < 2
-    finding = Finding {
+    Finding {
       ..found("2026-05-01", rng.below(10) * 100),
       priority: if is_danger { :urgent } else { Priority.all[rng.below(3)] },
       is_safety: is_danger,
-      scaffolds: rng.sample(scaffolds, [0, 1, 1, 1, 2, 2, 3][rng.below(7)]),
-      purposes: gifts.filter(_ => rng.below(if is_danger { 8 } else { 2 }) == 0),
+      scaffolds: rng.sample(shape.scaffolds, [0, 1, 1, 1, 2, 2, 3][rng.below(7)]),
+      purposes: shape.gifts.filter(_ => rng.below(if is_danger { 8 } else { 2 }) == 0),
     }
-
-    _ = book.add_finding("job {at}", finding, false)
-  }
-
-  give(edit book, "general", none, rng.below(4 * defects) * 100)
-  for gift in gifts { give(edit book, gift, gift, rng.below(6 * defects) * 100) }
-  if past != :nothing {
-    for at in 0..10 { add_event(edit book, edit rng, "event {at}") }
-  }
-
-  if past == :contracts { add_contracts(edit book, edit rng) }
-  book
+  })
 }
 
 // There are few, so that events often share a day. They lie on both sides of each limit for 2026.
@@ -288,19 +308,25 @@ fn bills_for(book: Book, jobs: [Finding], work: Work) -> List<Due> {
   bills
 }
 
+fn subsets_of(names: [Text]) -> List<List<Text>> {
+  var sets: List<List<Text>> = [[]]
+  for name in names { sets += sets.map(set => set + [name]) }
+  sets
+}
+
 // By Hall's theorem, the bills can be paid if, for each set of gifts, those that no other gift may
 // pay come to no more than that set and the unrestricted money.
 fn unpayable(book: Book, bills: [Due], is_for_gifts_only: Bool = false) -> Int {
-  var gift_sets: List<List<Text>> = [[]], unrestricted = 0, most = 0
+  var all_gifts = List<Text>(), unrestricted = 0, most = 0
   for name, fund in book.funds {
-    if fund.purpose is none {
-      if not is_for_gifts_only { unrestricted += available(book, name) }
-    } else {
-      gift_sets += gift_sets.map(gifts => gifts + [name])
+    if fund.purpose is not none {
+      all_gifts.push(name)
+    } else if not is_for_gifts_only {
+      unrestricted += available(book, name)
     }
   }
 
-  for gifts in gift_sets {
+  for gifts in subsets_of(all_gifts) {
     due = bills.sum(bill => if bill.payers.all(it => gifts.has(it)) { bill.cost } else { 0 })
     most = max(most, due - unrestricted - gifts.sum(gift => available(book, gift)))
   }
@@ -600,23 +626,27 @@ test "a sum that isn't the least is still enough, and still within its table's t
 }
 
 // The worlds that must have a shortfall have their own test, below.
-test "the search nearly always finds the best plan there is" {
-  past = each(Past.all)
+test "the search nearly always finds the best plan there is, with or without jobs left out" {
+  ((has_request, least_worlds), past) = (each((false, 200), (true, 100)), each(Past.all))
   var worlds = 0, matched = 0
   for seed in 0..300 {
     book = small_world(u64(seed), past)
-    (jobs, backlog) = (findings_of(book), Backlog.of(book, 2026))
-    best = every_plan(book, jobs).map(work => rating(backlog, work)).max()
-      else panic("doing nothing is a plan")
+    left_out: List<Text> = if has_request { drawn_request(book, u64(seed)) } else { [] }
+    if has_request and left_out.is_empty() { continue }
+    (jobs, whole) = (findings_of(book), Backlog.of(book, 2026))
+    allowed = every_plan(book, jobs)
+      .filter(work => not work.any(((at, _)) => left_out.has(whole.jobs[at].name)))
+    best = allowed.map(work => rating(whole, work)).max() else panic("doing nothing is a plan")
     if best.0 < jobs.count(job => is_dangerous(job)) { continue }
 
-    chosen = rating(backlog, work_of(backlog, propose(backlog).plan))
-    expect chosen.0 == best.0
+    rest = whole.without(Set.of(left_out))
+    chosen = rating(rest, work_of(rest, propose(rest).plan))
+    expect chosen.0 == best.0 and chosen <= best
     worlds += 1
     if chosen == best { matched += 1 }
   }
 
-  expect worlds > 200 and matched * 100 >= worlds * 95
+  expect worlds > least_worlds and matched * 100 >= worlds * 95
 }
 
 // What's short if the work goes ahead and the other dangers wait on these scaffolds. It's none if
@@ -634,12 +664,7 @@ fn shortfall_of(book: Book, jobs: [Finding], work: Work, waiting: Work) -> Int? 
 
   // Lesser work may still have the gifts that no bill that's left short could use.
   if unpayable(book, lesser, is_for_gifts_only: true) > 0 { return none }
-  var choices: List<List<Text>> = [[]]
-  for purpose in Set.of(held.flat_map(it => it.payers)) {
-    choices += choices.map(barred => barred + [purpose])
-  }
-
-  shortfalls = choices.filter_map(barred => {
+  shortfalls = subsets_of(Set.of(held.flat_map(it => it.payers)).keys()).filter_map(barred => {
     limited =
       lesser.map(bill => Due { ..bill, payers: bill.payers.filter(it => not barred.has(it)) })
     in_full = held.filter(bill => bill.payers.any(it => not barred.has(it)))
@@ -799,10 +824,8 @@ fn scaffolds_of(work: Work) -> List<Text> { Set.of(work.filter_map(done => done.
 
 // The funds could pay for the jobs on one new scaffold and some of those that are up.
 fn could_share(book: Book, jobs: [Finding], work: Work, at: Size) -> Bool {
-  var kept: List<List<Text>> = [[]]
-  for name in scaffolds_of(work) { kept += kept.map(names => names + [name]) }
   chosen = work.map(done => done.0) + [at]
-  kept.any(names => jobs[at].scaffolds.any(way => {
+  subsets_of(scaffolds_of(work)).any(names => jobs[at].scaffolds.any(way => {
     work_from(book, jobs, chosen, names + [way]) is some(it) and can_pay(book, jobs, it)
   }))
 }
@@ -876,9 +899,7 @@ fn unspent_in(printed: Str) -> List<Unspent> {
 
 // The sets of these names that are enough, and have no smaller set within them that is.
 fn least_sets(names: [Text], is_enough: fn([Text]) -> Bool) -> List<List<Text>> {
-  var sets: List<List<Text>> = [[]]
-  for name in names { sets += sets.map(set => set + [name]) }
-  enough = sets.filter(set => is_enough(set))
+  enough = subsets_of(names).filter(set => is_enough(set))
   enough.filter(set => not enough.any(it => it.size < set.size and Set.of(set).has_all(Set.of(it))))
 }
 
@@ -1075,29 +1096,6 @@ test "that sum is enough, whether or not the next plan leaves the same jobs out"
   richer = with_more(book, sum)
   expect sum <= table_total
   expect printed_for(richer, left_out).sum == 0 and printed_for(richer).sum == 0
-}
-
-test "with jobs left out, the search nearly always finds the best plan of the others" {
-  past = each(Past.all)
-  var worlds = 0, matched = 0
-  for seed in 0..300 {
-    book = small_world(u64(seed), past)
-    left_out = drawn_request(book, u64(seed))
-    if left_out.is_empty() { continue }
-    (jobs, whole) = (findings_of(book), Backlog.of(book, 2026))
-    allowed = every_plan(book, jobs)
-      .filter(work => not work.any(((at, _)) => left_out.has(whole.jobs[at].name)))
-    best = allowed.map(work => rating(whole, work)).max() else panic("doing nothing is a plan")
-    if best.0 < jobs.count(job => is_dangerous(job)) { continue }
-
-    rest = whole.without(Set.of(left_out))
-    chosen = rating(rest, work_of(rest, propose(rest).plan))
-    expect chosen.0 == best.0 and chosen <= best
-    worlds += 1
-    if chosen == best { matched += 1 }
-  }
-
-  expect worlds > 100 and matched * 100 >= worlds * 95
 }
 
 // Only the weight of each job is taken from the planner.
