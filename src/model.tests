@@ -1,367 +1,25 @@
-// Compares the planner with a model that tries every plan, in worlds small enough for that. The
-// model follows the rules in NOTES.md, and calls nothing of the planner's.
-import random
-import time { Date }
+// Compares the planner with the model in drawn/, which tries every plan.
 import ./appeal { Appeal }
 import ./backlog { Backlog, positions }
-import ./book { Book, Scaffold }
-import ./defect { Closure, Defect, Finding, Priority }
-import ./fund { Commitment, Payment, Receipt }
-import ./money { parse, pounds }
-import ./offers
+import ./book { Book }
+import ./defect { Closure, Finding }
+import ./drawn/answers { Printed, Unspent, amounts_in, printed_for, unspent_in, work_of }
+import ./drawn/model {
+  Work, already_paid, available, best_rating, bills_for, can_pay, every_helpers, every_plan,
+  every_wait, findings_of, is_dangerous, is_hired, is_signed, is_up, job_of, least_sets, least_sum,
+  lesser_jobs, live_rows, part_of, paying_rows, rating, rating_with, shortfall_of, still_due,
+  subsets_of,
+}
+import ./drawn/worlds {
+  Past, drawn_request, funded_world, gifted_world, give, needy_world, small_world, with_balances,
+  with_more,
+}
+import ./fund { Receipt }
+import ./money { pounds }
 import ./plan { Plan }
 import ./planner { Proposal, propose }
 import ./report
-import ./samples { day, found }
-
-// What has happened since the survey. A world with contracts has the other events too.
-pub type Past = nothing | events | contracts
-
-// What a kind of world has. Each limit is in pounds, and is one more than can be drawn.
-data Shape {
-  scaffolds: List<Text>,
-  scaffold_limit: Int,
-  jobs: List<Text>,
-  general_limit: Int,
-  gifts: List<Text>,  // Each is named for its purpose.
-  gift_limit: Int,
-  events: Size,
-}
-
-// The tests' thresholds depend on which world each seed draws, so take care over the order of
-// draws.
-fn drawn_world(
-  seed: u64,
-  shape: Shape,
-  past: Past,
-  draw_finding: fn(edit random.Rng) -> Finding,
-) -> Book {
-  var rng = random.new(seed), book = Book.new()
-  for name in shape.scaffolds {
-    cost = rng.below(shape.scaffold_limit) * 100
-    _ = book.add_scaffold(name, Scaffold { description: name, cost }, false)
-  }
-
-  for name in shape.jobs { _ = book.add_finding(name, draw_finding(edit rng), false) }
-  give(edit book, "general", none, rng.below(shape.general_limit) * 100)
-  for gift in shape.gifts {
-    give(edit book, gift, gift, rng.below(shape.gift_limit) * 100)
-  }
-
-  if past != :nothing {
-    for at in 0..shape.events { add_event(edit book, edit rng, "event {at}") }
-  }
-
-  if past == :contracts { add_contracts(edit book, edit rng) }
-  book
-}
-
-// Prices are in whole pounds from a short range, so that ties and exact fits are common.
-fn small_world(seed: u64, past: Past) -> Book {
-  shape = Shape {
-    scaffolds: ["a", "b", "c"],
-    scaffold_limit: 30,
-    jobs: List.filled_by(6, at => "job {at}"),
-    general_limit: 60,
-    gifts: ["glass", "roof"],
-    gift_limit: 30,
-    events: 30,
-  }
-
-  drawn_world(seed, shape, past, (edit rng) => Finding {
-    ..found("2026-05-01", rng.below(15) * 100),
-    priority: Priority.all[rng.below(3)],
-    is_safety: rng.below(3) > 0,
-    scaffolds: shape.scaffolds.filter(_ => rng.below(5) < 2),
-    purposes: shape.gifts.filter(_ => rng.below(3) == 0),
-  })
-}
-
-// Scaffolds are dear and unrestricted money is scarce, so there's usually a shortfall, and other
-// jobs' gifts can often lower it.
-fn needy_world(seed: u64, defects: Size, scaffold_count: Size, past: Past) -> Book {
-  shape = Shape {
-    scaffolds: List.filled_by(scaffold_count, at => "s{at}"),
-    scaffold_limit: 40,
-    jobs: List.filled_by(defects, at => "job {at}").reversed(),
-    general_limit: 4 * defects,
-    gifts: ["glass", "roof", "bells"],
-    gift_limit: 6 * defects,
-    events: 10,
-  }
-
-  drawn_world(seed, shape, past, (edit rng) => {
-    is_danger = rng.below(5) < 2
-    Finding {
-      ..found("2026-05-01", rng.below(10) * 100),
-      priority: if is_danger { :urgent } else { Priority.all[rng.below(3)] },
-      is_safety: is_danger,
-      scaffolds: rng.sample(shape.scaffolds, [0, 1, 1, 1, 2, 2, 3][rng.below(7)]),
-      purposes: shape.gifts.filter(_ => rng.below(if is_danger { 8 } else { 2 }) == 0),
-    }
-  })
-}
-
-// There are few, so that events often share a day. They lie on both sides of each limit for 2026.
-const days: List<Text> = [
-  "2024-12-31", "2025-01-01", "2025-01-02", "2026-05-01", "2026-05-02", "2027-01-01",
-]
-
-type Event = found_again | redated | closed | reopened | repaired | scaffold_paid
-
-// Events come in any order of date. One that the book refuses is left out, as it is for a user.
-fn add_event(edit book: Book, edit rng: random.Rng, reference: Str) {
-  (name, date) = ("job {rng.below(6)}", day(days[rng.below(days.size)]))
-  fund = book.funds.keys()[rng.below(3)]
-  finding = Finding { ..book.defects[name].findings[0], date: min(date, day("2026-12-31")) }
-  payment = Payment { reference, date, defect: name, scaffold: none, amount: rng.below(20) * 100 }
-  scaffold = book.scaffolds.keys()[rng.below(3)]
-  event = if rng.below(3) == 0 { Event.scaffold_paid } else { Event.all[rng.below(Event.all.size)] }
-  var changed = copy book
-  {
-    match event {
-      :found_again => _ = changed.add_finding(name, Finding { ..finding, survey: reference }, false)
-      :redated =>
-        _ = changed.add_finding(name, Finding { ..finding, date: day("2026-05-02") }, true)
-      :closed => changed.close(name, Closure { date, cause: :by_hand("Gone") })
-      :reopened => changed.reopen(name)
-      :repaired => raise_and_pay(edit changed, fund, payment)
-      :scaffold_paid => raise_and_pay(edit changed, fund, Payment { ..payment, scaffold })
-    }
-  } catch _ {
-    return
-  }
-
-  book = changed
-}
-
-// Each row brings its own money, and is paid in part. A refused one is left out. Every other row is
-// early enough for a later finding to outgrow it.
-fn add_contracts(edit book: Book, edit rng: random.Rng) {
-  for at in 0..=rng.below(book.defects.size) {
-    date = day(if at % 2 == 0 { "2026-05-01" } else { "2026-12-31" })
-    (contract, defect) = ("c{rng.below(4)}", "job {rng.below(book.defects.size)}")
-    (reference, amount) = ("stage {at}", 200 + rng.below(20) * 100)
-    scaffold: Text? = if rng.below(3) == 0 {
-      book.scaffolds.keys()[rng.below(book.scaffolds.size)]
-    } else {
-      none
-    }
-
-    fund = if rng.below(3) == 0 { book.funds.keys()[rng.below(3)] } else { "general" }
-    var changed = copy book
-    {
-      receipt = Receipt { reference, date, amount }
-      _ = changed.add_receipt(fund, book.funds[fund].purpose, receipt, false)
-      row = Commitment { contract, date, defect, scaffold, amount }
-      if changed.add_commitment(fund, row, false) != :added { continue }
-      stage = Payment { reference, date, defect, scaffold, amount: 100, contract }
-      _ = changed.add_payment(fund, stage, false)
-      if rng.below(8) == 0 { _ = changed.finish(contract, day("2026-12-31")) }
-    } catch _ {
-      continue
-    }
-
-    book = changed
-  }
-}
-
-// Leaves the fund's balance as it was.
-fn raise_and_pay(edit book: Book, fund: Str, payment: Payment) {
-  receipt = Receipt { reference: payment.reference, date: payment.date, amount: payment.amount }
-  _ = book.add_receipt(fund, book.funds[fund].purpose, receipt, false)
-  _ = book.add_payment(fund, payment, false)
-}
-
-fn give(edit book: Book, fund: Str, purpose: Text?, amount: Int) {
-  receipt = Receipt { reference: "gift", date: day("2026-01-01"), amount }
-  _ = book.add_receipt(fund, purpose, receipt, false)
-}
-
-// Goes through the days in order, with each day's findings before its closures.
-fn is_open_each_day_from(defect: Defect, first: Date) -> Bool {
-  dates = defect.findings.map(it => it.date) + defect.closures.map(it => it.date) + [first]
-  var is_open = false
-  for date in dates.sorted() {
-    if defect.findings.any(it => it.date == date) { is_open = true }
-    if defect.closures.any(it => it.date == date) { is_open = false }
-    if date >= first and not is_open { return false }
-  }
-
-  true
-}
-
-// Adds up the payments that count toward a scaffold in the plan for 2026.
-fn already_paid(book: Book, scaffold: Str) -> Int {
-  payments = book.funds.values().flat_map(fund => fund.payments)
-  payments
-    .filter(it => it.scaffold == scaffold and it.contract is none and it.date >= day("2025-01-01"))
-    .filter(it => is_open_each_day_from(book.defects[it.defect], it.date))
-    .sum(it => it.amount)
-}
-
-fn live_rows(book: Book) -> List<Commitment> {
-  rows = book.funds.values().flat_map(fund => fund.commitments)
-  rows.filter(row => row.amount > 0 and not book.finished.has(row.contract))
-}
-
-// The rows that a plan counts on, which leaves out those of a repair that has outgrown them. In
-// these worlds a defect's findings differ only in their dates.
-fn paying_rows(book: Book) -> List<Commitment> {
-  live = live_rows(book)
-  live.filter(row => {
-    if row.scaffold is not none { return true }
-    rows = live.filter(it => it.scaffold is none and it.defect == row.defect)
-    is_outgrown = book.defects[row.defect].findings.any(finding => {
-      is_dangerous(finding)
-        and rows.all(it => it.date < finding.date)
-        and finding.cost > rows.sum(it => it.amount)
-    })
-
-    not is_outgrown
-  })
-}
-
-fn is_hired(book: Book, scaffold: Str) -> Bool {
-  live_rows(book).any(it => it.scaffold == scaffold)
-}
-
-fn is_signed(book: Book, defect: Str) -> Bool {
-  paying_rows(book).any(it => it.scaffold is none and it.defect == defect)
-}
-
-// In these worlds no row is overpaid, so what's promised leaves a fund as soon as it's signed.
-fn available(book: Book, name: Str) -> Int {
-  fund = book.funds[name]
-  fund.receipts.sum(it => it.amount)
-    - fund.commitments.sum(it => it.amount)
-    - fund.payments.filter(it => it.contract is none).sum(it => it.amount)
-}
-
-// A repair under contract is free, and is done from the first hired scaffold that it lists.
-fn job_of(book: Book, name: Str) -> Finding {
-  finding = book.defects[name].findings[0]
-  if not is_signed(book, name) { return finding }
-  hired = finding.scaffolds.filter(it => is_hired(book, it))
-  Finding {
-    ..finding,
-    cost: 0,
-    scaffolds: if hired.is_empty() { finding.scaffolds } else { hired[..1] },
-  }
-}
-
-fn still_due(book: Book, scaffold: Str) -> Int {
-  if is_hired(book, scaffold) { return 0 }
-  max(book.scaffolds[scaffold].cost - already_paid(book, scaffold), 0)
-}
-
-// Jobs, each with the scaffold that it's done from.
-type Work = List<(Size, Text?)>
-
-fn is_up(book: Book, work: Work, scaffold: Str) -> Bool {
-  work.any(done => done.1 == scaffold) or is_hired(book, scaffold)
-}
-
-fn every_plan(book: Book, jobs: [Finding]) -> List<Work> {
-  every_work(jobs).filter(work => can_pay(book, jobs, work))
-}
-
-fn every_work(jobs: [Finding]) -> List<Work> {
-  var plans: List<Work> = [[]]
-  for at, job in jobs {
-    var ways: List<Text?> = job.scaffolds.map(name => some(name))
-    if ways.is_empty() { ways.push(none) }
-    plans += plans.flat_map(work => ways.map(way => work + [(at, way)]))
-  }
-
-  plans
-}
-
-fn can_pay(book: Book, jobs: [Finding], work: Work) -> Bool { lacking(book, jobs, work) == 0 }
-
-// The new unrestricted money that the work needs.
-fn lacking(book: Book, jobs: [Finding], work: Work) -> Int {
-  unpayable(book, bills_for(book, jobs, work))
-}
-
-// `payers` are the purposes whose gifts may pay it.
-data Due { cost: Int, payers: List<Text>, is_for_danger: Bool }
-
-fn bills_for(book: Book, jobs: [Finding], work: Work) -> List<Due> {
-  var bills = work.map(((at, _)) => Due {
-    cost: jobs[at].cost,
-    payers: jobs[at].purposes,
-    is_for_danger: is_dangerous(jobs[at]),
-  })
-
-  for name, _ in book.scaffolds {
-    users = work.filter(((_, way)) => way == name).map(((at, _)) => jobs[at])
-    if users.is_empty() { continue }
-    owners = users.filter(job => job.scaffolds.min_by(way => book.scaffolds[way].cost) == name)
-    bills.push(Due {
-      cost: still_due(book, name),
-      payers: owners.flat_map(job => job.purposes),
-      is_for_danger: users.any(job => is_dangerous(job)),
-    })
-  }
-
-  bills
-}
-
-fn subsets_of(names: [Text]) -> List<List<Text>> {
-  var sets: List<List<Text>> = [[]]
-  for name in names { sets += sets.map(set => set + [name]) }
-  sets
-}
-
-// By Hall's theorem, the bills can be paid if, for each set of gifts, those that no other gift may
-// pay come to no more than that set and the unrestricted money.
-fn unpayable(book: Book, bills: [Due], is_for_gifts_only: Bool = false) -> Int {
-  var all_gifts = List<Text>(), unrestricted = 0, most = 0
-  for name, fund in book.funds {
-    if fund.purpose is not none {
-      all_gifts.push(name)
-    } else if not is_for_gifts_only {
-      unrestricted += available(book, name)
-    }
-  }
-
-  for gifts in subsets_of(all_gifts) {
-    due = bills.sum(bill => if bill.payers.all(it => gifts.has(it)) { bill.cost } else { 0 })
-    most = max(most, due - unrestricted - gifts.sum(gift => available(book, gift)))
-  }
-
-  most
-}
-
-// The least new money that funds every danger, in a plan whose other jobs are among `others`.
-fn least_sum(book: Book, others: [Text]) -> Int {
-  jobs = findings_of(book).filter(job => is_dangerous(job)) + others.map(name => job_of(book, name))
-  dangers = jobs.size - others.size
-  every_work(jobs)
-      .filter(work => work.count(((at, _)) => at < dangers) == dangers)
-      .map(work => lacking(book, jobs, work))
-      .min()
-    else panic("doing every job is a plan")
-}
-
-fn lesser_jobs(book: Book) -> List<Text> {
-  book.defects.filter_map((name, defect) => {
-    if defect.is_open() and not is_dangerous(defect.findings[0]) { some(name) } else { none }
-  })
-}
-
-fn findings_of(book: Book) -> List<Finding> {
-  book.defects.keys().filter(name => book.is_open(name)).map(name => job_of(book, name))
-}
-
-fn is_dangerous(job: Finding) -> Bool { job.priority == :urgent and job.is_safety }
-
-fn work_of(backlog: Backlog, plan: Plan, is_funded: Bool = true) -> Work {
-  plan.picks
-    .filter(pick => pick.is_funded == is_funded)
-    .map(pick => (pick.job, pick.scaffold.map(at => backlog.scaffolds[at].name)))
-}
+import ./samples { day }
 
 test "a plan can be paid for, and leaves out nothing that it could add" (seed: u64) {
   book = small_world(seed, past: each(Past.all))
@@ -500,42 +158,6 @@ test "the shortfall is enough to fund all the urgent safety work" {
   }
 }
 
-// What the top of a printed plan says. With no shortfall, the sums are 0.
-data Printed { sum: Int, table_total: Int, named: List<Text> }
-
-fn printed_for(book: Book, left_out: [Text] = []) -> Printed {
-  backlog = Backlog.of(book, 2026).without(Set.of(left_out))
-  text = report.of(backlog, propose(backlog))
-  [heading, ..] = text.cut_text("Work for 2026").0.lines()
-    else return Printed { sum: 0, table_total: 0, named: [] }
-
-  lines = text.cut_text("\n\n").0.lines()
-  sum = amounts_in(heading)[0]
-  table_total = lines.sum(line => {
-    if line.starts_with("  job ") or line.starts_with("  s") { amounts_in(line)[1] } else { 0 }
-  })
-
-  named = lines
-    .filter_map(line => line.strip_prefix("  That takes the gifts that come with: "))
-    .flat_map(names => names.trim_suffix(".").split_text(", ").map(name => "{name}"))
-  note = "  These rows come to {pounds(table_total)}, but planning again with {pounds(sum)} more"
-  expect text.contains(note) == (sum < table_total)
-  expect sum < table_total or named.is_empty()
-  Printed { sum, table_total, named }
-}
-
-fn amounts_in(line: Str) -> List<Int> {
-  line.words()
-    .filter(word => word.starts_with("£"))
-    .filter_map(word => parse(word))
-    .map(it => Int(it))
-}
-
-fn with_more(take book: Book, amount: Int) -> Book {
-  give(edit book, "appeal", none, amount)
-  book
-}
-
 test "with six defects, the shortfall is the least sum that any plan needs" {
   (scaffolds, past) = (each(3, 6), each(Past.all))
   for seed in 0..300 {
@@ -649,87 +271,6 @@ test "the search nearly always finds the best plan there is, with or without job
   expect worlds > least_worlds and matched * 100 >= worlds * 95
 }
 
-// What's short if the work goes ahead and the other dangers wait on these scaffolds. It's none if
-// the work can't be paid for, or takes money that those dangers could use.
-fn shortfall_of(book: Book, jobs: [Finding], work: Work, waiting: Work) -> Int? {
-  // A job that waits pays nothing toward a scaffold that's up, and brings it no gift.
-  unshared =
-    waiting.map(((at, way)) => (at, if work.any(done => done.1 == way) { none } else { way }))
-  (funded, held) = (bills_for(book, jobs, work), bills_for(book, jobs, unshared))
-  if unpayable(book, funded) > 0 { return none }
-  (grave, lesser) =
-    (funded.filter(it => it.is_for_danger), funded.filter(it => not it.is_for_danger))
-  short = unpayable(book, grave + held)
-  if unpayable(book, funded + held) == short { return short }
-
-  // Lesser work may still have the gifts that no bill that's left short could use.
-  if unpayable(book, lesser, is_for_gifts_only: true) > 0 { return none }
-  shortfalls = subsets_of(Set.of(held.flat_map(it => it.payers)).keys()).filter_map(barred => {
-    limited =
-      lesser.map(bill => Due { ..bill, payers: bill.payers.filter(it => not barred.has(it)) })
-    in_full = held.filter(bill => bill.payers.any(it => not barred.has(it)))
-    is_paid = unpayable(book, limited, is_for_gifts_only: true) == 0
-      and unpayable(book, grave + limited + in_full) == 0
-    if is_paid { some(unpayable(book, grave + limited + held)) } else { none }
-  })
-
-  shortfalls.min()
-}
-
-// Each way to give a scaffold to the dangers that the work leaves out. One that's up is always
-// used.
-fn every_wait(book: Book, jobs: [Finding], work: Work) -> List<Work> {
-  var waits: List<Work> = [[]]
-  for at, job in jobs {
-    if not is_dangerous(job) or work.any(done => done.0 == at) { continue }
-    up = job.scaffolds.filter(name => is_up(book, work, name))
-    var ways: List<Text?> = (if up.is_empty() { job.scaffolds } else { up }).map(name => some(name))
-    if ways.is_empty() { ways.push(none) }
-    waits = waits.flat_map(wait => ways.map(way => wait + [(at, way)]))
-  }
-
-  waits
-}
-
-// Higher is better: the dangers funded, less shortfall, the urgent jobs funded, and then the worth.
-fn rating_with(backlog: Backlog, work: Work, shortfall: Int) -> (Int, Int, Int, Int) {
-  (dangers, urgent, worth) = rating(backlog, work)
-  (dangers, -shortfall, urgent, worth)
-}
-
-// The best of the plans that keep back what the sum needs, if it relies on these sponsors.
-fn best_rating(book: Book, backlog: Backlog, sponsors: [Text]) -> (Int, Int, Int, Int) {
-  jobs = findings_of(book)
-  rated = every_plan(book, jobs).flat_map(work => {
-    every_wait(book, jobs, work)
-      .filter_map(waiting => shortfall_of(book, jobs, work, waiting))
-      .map(shortfall => (rating_with(backlog, work, shortfall), copy work))
-  })
-
-  sorted = rated.sorted_by(pair => pair.0)
-  best = sorted.last_where(pair => leaves_enough(book, backlog, pair.1, sponsors))
-    else panic("doing nothing is a plan")
-  best.0
-}
-
-// The gifts could pay for the other work, and still do their part for the sum.
-fn leaves_enough(book: Book, backlog: Backlog, work: Work, sponsors: [Text]) -> Bool {
-  (jobs, sum) = (findings_of(book), least_sum(book, sponsors))
-  dangers = jobs.count(job => is_dangerous(job))
-  ways = every_work(jobs)
-    .filter(way => way.size == dangers + sponsors.size and part_of(backlog, way, sponsors) == way)
-  every_helpers(book, backlog, work, sponsors).any(helpers => {
-    spared = part_of(backlog, work, sponsors + helpers)
-    other = work.filter(it => not spared.has(it)).map(((at, way)) => {
-      (at, if spared.any(it => it.1 == way) { none } else { way })
-    })
-
-    ways.any(
-      way => unpayable(book, bills_for(book, jobs, way) + bills_for(book, jobs, other)) == sum
-    )
-  })
-}
-
 // It can miss a danger that takes three particular jobs to fund.
 test "with a shortfall too, the search nearly always finds the best plan there is" {
   set_time_limit(120s)
@@ -797,13 +338,6 @@ test "no danger waits that could join the plan, by itself or beside a job that h
   }
 
   expect missed.keys() == []
-}
-
-// There's money for the dangers, and for anything from none of the other work to all of it.
-fn funded_world(seed: u64, defects: Size, past: Past) -> Book {
-  var rng = random.new(~seed)
-  book = needy_world(seed, defects, 5, past)
-  with_more(book, printed_for(book).sum + rng.below(6 * defects + 60) * 100)
 }
 
 // Does each job from the cheapest of these scaffolds that reaches it, which loses it no gift.
@@ -887,53 +421,6 @@ test "a hasty plan that leaves jobs out keeps no scaffold that it could swap for
   expect appeal is not none or not overpays(book, jobs, work_of(backlog, plan))
 }
 
-// The last two columns of the Money table.
-data Unspent { held: Int, left: Int }
-
-fn unspent_in(printed: Str) -> List<Unspent> {
-  (_, some(rows)) = printed.cut_text("\nMoney\n") else panic("every world has funds")
-  rows.lines()[1..]
-    .filter(row => not row.contains("owed"))
-    .map(row => Unspent { held: amounts_in(row)[2], left: amounts_in(row)[3] })
-}
-
-// The sets of these names that are enough, and have no smaller set within them that is.
-fn least_sets(names: [Text], is_enough: fn([Text]) -> Bool) -> List<List<Text>> {
-  enough = subsets_of(names).filter(set => is_enough(set))
-  enough.filter(set => not enough.any(it => it.size < set.size and Set.of(set).has_all(Set.of(it))))
-}
-
-// The part of the work that's urgent safety work, or is named.
-fn part_of(backlog: Backlog, work: Work, names: [Text]) -> Work {
-  work.filter(
-    ((at, _)) => is_dangerous(backlog.jobs[at].finding) or names.has(backlog.jobs[at].name)
-  )
-}
-
-// Each way to pick the jobs whose gifts are needed for the work's dangers, beside the sponsors.
-fn every_helpers(book: Book, backlog: Backlog, work: Work, sponsors: [Text]) -> List<List<Text>> {
-  jobs = findings_of(book)
-  lesser =
-    work.filter(((at, _)) => not is_dangerous(jobs[at])).map(((at, _)) => backlog.jobs[at].name)
-  enough = least_sets(lesser, names => {
-    part = part_of(backlog, work, names)
-    every_wait(book, jobs, part).any(waiting => shortfall_of(book, jobs, part, waiting) is not none)
-  })
-
-  helpers = enough.map(names => names.filter(name => not sponsors.has(name)))
-  least_sets(lesser, names => helpers.any(it => it == names))
-}
-
-// The book as it would be if only this much were left in each fund.
-fn with_balances(take book: Book, balances: [Int]) -> Book {
-  for at, fund in book.funds.keys() {
-    receipt = Receipt { reference: "gift", date: day("2026-01-01"), amount: balances[at] }
-    _ = book.add_receipt(fund, book.funds[fund].purpose, receipt, true)
-  }
-
-  book
-}
-
 // What each fund has once all but the named jobs and the dangers are paid for, and Left is spent.
 fn kept_for(backlog: Backlog, plan: Plan, unspent: [Unspent], names: [Text]) -> List<Int> {
   part = part_of(backlog, work_of(backlog, plan), names)
@@ -977,15 +464,6 @@ fn every_sponsors(book: Book, backlog: Backlog, plan: Plan) -> List<List<Text>> 
   least_sets(
     lesser_jobs(book).filter(name => funded.has(name)),
     names => least_sum(book, names) == sum,
-  )
-}
-
-// Gifts are larger here, so that they often have more than the sum needs.
-pub fn gifted_world(seed: u64, defects: Size, past: Past) -> Book {
-  book = needy_world(seed, defects, 3, past)
-  with_balances(
-    book,
-    book.funds.map((name, it) => available(book, name) * if it.purpose is none { 1 } else { 3 }),
   )
 }
 
@@ -1043,12 +521,6 @@ test "no job is put off that what's Left could pay for" (seed: u64) {
   }
 }
 
-// About a third of the jobs that the committee may leave out.
-fn drawn_request(book: Book, seed: u64) -> List<Text> {
-  var rng = random.new(~seed)
-  lesser_jobs(book).filter(name => not is_signed(book, name) and rng.below(3) == 0)
-}
-
 test "a job that's left out is printed once, as put off, and no other is lost" (seed: u64) {
   book = gifted_world(seed, each(6, 20), past: each(Past.all))
   left_out = drawn_request(book, seed)
@@ -1096,14 +568,4 @@ test "that sum is enough, whether or not the next plan leaves the same jobs out"
   richer = with_more(book, sum)
   expect sum <= table_total
   expect printed_for(richer, left_out).sum == 0 and printed_for(richer).sum == 0
-}
-
-// Only the weight of each job is taken from the planner.
-fn rating(backlog: Backlog, work: Work) -> (Int, Int, Int) {
-  jobs = work.map(((at, _)) => backlog.jobs[at])
-  (
-    jobs.count(job => is_dangerous(job.finding)),
-    jobs.count(job => job.finding.priority == :urgent),
-    jobs.sum(job => offers.worth(job)),
-  )
 }

@@ -1,5 +1,5 @@
 import ./backlog { Access }
-import ./model { Past, gifted_world }
+import ./drawn/worlds { Past, gifted_world }
 import ./money
 import ./samples { backlog_of }
 
