@@ -1,24 +1,32 @@
 # While the Scaffold Is Up
 
-`scaffold` carries a cathedral's repair backlog from survey to survey. It proposes each year's work
-in packages that share scaffolding, and prints the likely cost of putting the rest off.
+`scaffold` is a command for a cathedral's fabric committee, which looks after the building. Reaching a
+defect often costs more than mending it, so it pays to do several jobs from one scaffold.
+
+You give it your surveys, your money and your completed work, as CSV files saved from a spreadsheet.
+It carries the repair backlog from survey to survey, and proposes each year's work in packages that
+share scaffolding. It also prints the likely cost of putting the rest off. A gift is only used for its
+purpose, and urgent safety work is always either funded or shown first as a shortfall.
 
 ## Try it
 
-Build it with `stet release -o out/scaffold`. Then, from this folder:
+Run these commands from this folder. They build the program, record a small cathedral's sheets from
+example/, and plan its work for 2027.
 
-    out/scaffold add example/*.csv    # record scaffolds, two surveys, money and completed work
-    out/scaffold plan 2027            # propose the year's work
-    out/scaffold plan 2027 --adopt    # and remember what it puts off
-    out/scaffold backlog              # list the open defects
-    out/scaffold show louvres         # print one defect's history
-    out/scaffold funds                # list the money in each fund
-    out/scaffold contracts            # list the contracts, and what's owed on them
-    out/scaffold plan 2027 --without rose-window
-    out/scaffold close crypt-drain --reason "Cleared by the vergers"
-    out/scaffold reopen crypt-drain
+    stet release -o out/scaffold
+    out/scaffold add example/*.csv
+    out/scaffold plan 2027
 
-The records are kept in fabric.json, or in the file that `--book` names. Part of that plan:
+The last one prints this plan:
+
+    Work for 2027: 5 jobs, £118,025
+
+    Package 1, on one scaffold: £73,200
+      Item            Priority          Cost  Paid by          Description
+      north-tower     scaffold       £48,000  general £48,000  Full scaffold to the north tower
+      pinnacle        urgent safety  £17,400  general £17,400  Loose above the door
+      parapet-gutter  urgent          £7,800  general £7,800   Leaking into the aisle
+      Sharing saves £3,500 against reaching each job alone.
 
     Package 2, on one scaffold: £42,225
       Item            Priority     Cost  Paid by                Description
@@ -27,19 +35,54 @@ The records are kept in fabric.json, or in the file that `--book` names. Part of
       gable-cross     routine    £2,625  general £2,625         Rusting dowel
       Sharing saves £22,000 against reaching each job alone.
 
+    Package 3, from the ground: £2,600
+      Item         Priority    Cost  Paid by         Description
+      crypt-drain  routine   £2,600  general £2,600  Slow drain
+
     Put off: 2 jobs, likely to cost £800 more for each further year
       Defect             Priority  Put off before  Repair now  Each further year  Description
       louvres            soon                   0      £7,000               £500  Rotten belfry louvres
       clerestory-joints  routine                0     £12,800               £300  Open joints
       Left in reach of this year's scaffolding: louvres. Coming back adds £48,000 for north-tower.
 
-If urgent safety work can't be funded, the plan begins with `SHORTFALL` and the sum that's needed.
+    Money
+      Fund           Purpose   Available  Planned  Held    Left
+      general        any work    £78,650  £78,425    £0    £225
+      ashby-bequest  glass       £45,000  £39,600    £0  £5,400
+
+If there isn't enough money for the urgent safety work, the plan begins with `SHORTFALL` and the sum
+to appeal for. The money that this work could use is then shown as Held, and no lesser job gets it.
+
+The records, which this page calls the book, are kept in fabric.json. Delete that file to start again,
+or name another with `--book`.
+
+## The commands
+
+Each year, `add` what's new, look at the `plan`, and adopt it once the committee agrees.
+
+| Command | What it does |
+|-|-|
+| `add FILE...` | It records sheets of any kind, in any order. |
+| `plan 2027` | It proposes that year's work, and changes nothing. |
+| `plan 2027 --adopt` | It also remembers what the plan puts off. It spends no money. |
+| `plan 2027 --without louvres` | It puts that job off, and plans from the others. |
+| `backlog` | It lists the open defects. |
+| `show louvres` | It prints one defect's history. |
+| `funds` | It lists the money in each fund. |
+| `contracts` | It lists the contracts, and what's owed on them. |
+| `close crypt-drain --reason "Cleared"` | It closes a defect that needs no paid work. |
+| `reopen crypt-drain` | It takes back a closure that was a mistake. |
+| `finish c1` | It ends a contract, and closes the defects that it repaired. |
+
+The exit code is 1 for a refusal, 2 for a bad command line or file, and 3 if output was lost. With 3,
+any change has still been saved.
 
 ## What you add
 
 Save each sheet as CSV in UTF-8. Its headings say which kind it is, and other columns are ignored.
 But no two may have the same heading, and a money sheet can't have a `defect` or `scaffold` column.
-Dates are written as 2026-05-31, and amounts in pounds. A row is known by its columns in bold.
+Dates are written as 2026-05-31, and amounts in pounds. Names ignore case and extra spaces, and are
+shown in lower case. A row is known by its columns in bold.
 
 | Sheet | Columns |
 |-|-|
@@ -54,6 +97,7 @@ Dates are written as 2026-05-31, and amounts in pounds. A row is known by its co
   reach it, as in `hoist;north-tower`, and is blank for work from the ground. `purposes` lists the
   kinds of gift that may pay for it, as in `glass;south aisle`.
 - **Money.** A fund with a `purpose` is a restricted gift. Leave it blank for unrestricted money.
+  A purpose can't be corrected, so withdraw the money, and add it to a fund with a new name.
 - **Contracts.** Each row promises a fund's money for one item: the scaffold or, if that's blank, the
   defect's repair. A sheet with a `reference` column is work, and one with `contract` and no
   `reference` is contracts, so take care over those two headings.
@@ -64,11 +108,66 @@ Dates are written as 2026-05-31, and amounts in pounds. A row is known by its co
 
 Adding a row again changes nothing. To correct one, or to give a scaffold a new price, add it with
 `--replace`. Replacing an amount with 0 withdraws a gift, a payment or a contract's row, and it
-takes `--replace` to bring that row back. One bad row stops the whole run. The exit code is 1 for a
-refusal, 2 for a bad command line or file, and 3 if output was lost. With 3, any change has still
-been saved.
+takes `--replace` to bring that row back. One bad row stops the whole run, and nothing is saved.
 
-## Correcting a row's fund, defect or scaffold
+## Where to take care
+
+The program can only go by what's in the sheets. These are the easiest ways to get a wrong answer.
+
+- **Any plain payment for a repair closes its defect,** even a late retention, or a bill for making
+  it safe. A plain payment is one that names no contract, and it closes the defect unless that was
+  found again after the payment's date. The only sign is a `Closed:` line, so read what `add` prints,
+  and `reopen` the defect if it isn't mended.
+- **A misnamed or blank `contract` column makes a stage payment a plain one.** The contract still owes
+  that money, so it counts twice, and a payment for a repair closes its defect too. Put the sheet
+  right, and add it again with `--replace`.
+- **Sudden damage is taken as a yearly rise,** which can nearly double next year's price. If a storm
+  takes a parapet from £2,000 in May to £50,000 in December, next year's plan prices it at £98,000.
+- **Names ignore only extra spaces,** so `INV-311` and `INV - 311` are two bills, and both are paid.
+- **The book can't tell when a scaffold comes down.** One that's been paid for may be taken as still
+  up in that year's plan and the next.
+
+The fine print, below, gives the other limits beside the rules that they belong to.
+
+## How it chooses
+
+A plan aims to fund as many urgent safety jobs as it can, then as many other urgent ones, and then the
+work that's worth most. Nothing ranks one urgent safety job above another. A job is worth more if it's
+worsening quickly, pressing, unsafe, hard to reach or often put off. NOTES.md has the figures.
+
+This is a search, and it can miss the very best plan. On small test backlogs it finds that at least 95
+times in 100. When money is short, it can fund fewer urgent safety jobs than it could have. The jobs
+that it misses are still shown as a shortfall.
+
+## What's proved, and what's only tested
+
+The compiler has proved these rules for every input:
+
+- A defect that a survey leaves out stays as it was.
+- No fund is ever overdrawn, and each always has all that it owes on contracts.
+- A plan uses a gift only for a job of its purpose, or for that job's scaffold.
+- A plan costs each scaffold that it uses exactly once.
+- Each urgent safety job is funded or is a shortfall, and a plan that leaves any of it unpaid begins
+  with `SHORTFALL`.
+
+That funded work is paid in full, and that the sum to appeal for covers the urgent safety work, aren't
+proved. They're checked on every plan before it's shown.
+
+The rest is only tested. That includes reading the sheets, saving the book, and printing all but a
+plan's first words. It also includes that the program doesn't crash or refuse a fair request, and that
+its plans are good ones. No proof says that a plan funds all that it could, even of the urgent safety
+work. "How far it's checked", at the end of this page, has the full lists.
+
+## For programmers
+
+DESIGN.md says how the code and its tests fit together. NOTES.md has the rules that must always hold,
+and the smaller ones that this page leaves out.
+
+## The fine print
+
+Below, a danger means an urgent safety job.
+
+### Correcting a row's fund, defect or scaffold
 
 A row is known by those cells, so changing one makes a new row. To move a receipt, a contract's row or
 a payment, list the old row with 0 beside the new one, and add them with `--replace`.
@@ -89,7 +188,7 @@ This has limits:
 - **Rows are still entered in order.** Put the withdrawal first, or the new row may overdraw its fund.
   Money is entered before work, so a gift that's been spent can't move until its payments are withdrawn.
 
-## Leaving a job out
+### Leaving a job out
 
 If a job can't go ahead this year, `scaffold plan 2027 --without rose-window` chooses the plan from
 the other jobs. Give `--without` once for each job. Every job's price and worth stay as they were.
@@ -102,17 +201,19 @@ counted under `Put off` like any other. That section then ends with a line such 
 With `--adopt`, it's recorded as put off that year. The request isn't remembered, so the next plan may
 choose the job.
 
-The run is refused, and no plan is printed or adopted, if:
+A job can be left out if only its scaffold is under contract. But the run is refused, and no plan is
+printed or adopted, if:
 
 - a name isn't an open defect's;
 - a live contract covers the repair, and hasn't been outgrown; or
-- **it's an urgent safety job,** since that's always either funded or shown first as a shortfall.
+- **it's an urgent safety job,** even one that would be a shortfall anyway, since that's always
+  either funded or shown first as a shortfall.
 
 Leaving out a job whose gift would have paid for a danger's scaffold can cause a shortfall, or raise
 it. The sum to appeal for then does without that job, and its gift may go to other work. What's said
 below of that sum supposes that you plan again with the same jobs left out.
 
-## Work that's under contract
+### Work that's under contract
 
 **Signing.** A contract is live from its first row until it's finished. A row is checked like a
 payment, but closes nothing. A new or restored row needs an open defect and can't join a finished
@@ -146,10 +247,15 @@ This has limits:
   outgrown it. Correct the row, or add one from another fund.
 - **It counts until you finish it,** even if its scaffold has come down, or its defect was closed and
   has been found again, unless that finding outgrows it.
+- **A contract can be overpaid without a warning.** A stage payment above what's owed is accepted if
+  the fund has the money. Only the figures in `contracts` show it.
+- **A gift's stage payment for a scaffold is refused once a later finding lists a cheaper one,** if
+  the payment is dated on or after that finding. The gift still owes the money until you correct or
+  withdraw the contract's row.
 - **A deposit that's already in the book stays a plain payment.** To put it under a contract, withdraw
   it, add the contract, and then bring it back by `--replace` with its `contract` filled in.
 
-## A danger that has outgrown its contract
+### A danger that has outgrown its contract
 
 A repair has outgrown its contract if its latest finding:
 
@@ -176,7 +282,7 @@ The book can't tell new damage from a new price for the same work, so this rule 
   later, and dated no later than the finishing date, leaves the defect closed until you `reopen` it.
 - **A bill that names no contract still closes the defect,** so name it on a retention's row too.
 
-## A scaffold's bill that follows the repair
+### A scaffold's bill that follows the repair
 
 A gift can't pay for a scaffold if the defect was closed on the bill's date, and its latest closure
 by then is more than 365 days before that date. The run is refused:
@@ -194,7 +300,7 @@ can't tell what a scaffold served, so this rule has limits:
   bills. A correction is checked like a new row. A payment that's already in the book stays: adding
   it again changes nothing, and it can be withdrawn.
 
-## A scaffold that's already paid for
+### A scaffold that's already paid for
 
 A payment for a scaffold, other than a stage payment, counts toward it in a plan if both of these hold:
 
@@ -221,7 +327,7 @@ The book can't tell when a scaffold comes down, so this rule has limits:
 - **It doesn't know what a bill covered.** Extra weeks of hire count toward the price like any other
   payment.
 
-## The sum to appeal for
+### The sum to appeal for
 
 The `SHORTFALL` line gives the least new unrestricted money with which that year's plan would fund
 all the urgent safety work, if it came before any more work was recorded. Add that much, and the plan
@@ -239,7 +345,7 @@ that the sum relies on:
   might do, and a named job might be needless on other scaffolds. In over 1,000 trial backlogs of
   12 to 120 defects it was the least every time. Expect it to miss more often among thousands.
 
-## Gifts that the sum relies on
+### Gifts that the sum relies on
 
 While there's a shortfall, no money that the sum relies on goes to other work, even if that's urgent.
 So the sum is still enough after the plan's other work is paid for, and all that it shows as Left is
@@ -262,22 +368,17 @@ shortfall's own table shows only the money that's held for its rows.
 
 That work doesn't wait. To keep its scaffold up for the danger, put the scaffold under a contract.
 
-## How it chooses
+### What the search always tries
 
-It aims to fund as many urgent safety jobs as it can, then as many other urgent ones, and then the
-work that's worth most. A job is worth more if it's worsening quickly, pressing, unsafe, hard to
-reach or often put off. NOTES.md has the figures. This is a search, and it can miss the very best
-plan: on small test backlogs it finds that at least 95 times in 100. When money is short, it can fund
-fewer urgent safety jobs than it could have. That happened in about 1 trial in 1,000 with six of
-them, 2 in 100 with 12, and 4 in 100 with 25. The jobs that it misses are still shown as a shortfall.
-
-However large the backlog, it tries these as it goes:
+However large the backlog is, the search tries these as it goes:
 
 - **A danger is tried beside a job whose gift could pay toward its scaffold,** even if another danger
   has to wait. But that job can't be paid from a gift that a waiting danger could use.
 - **A job that needs a new scaffold is costed with other jobs moved to it,** if that saves another.
 - **A plan with no shortfall never keeps a scaffold that it could swap** for one that does the same
   jobs for less, if the funds could pay that way. Changing several at once might still save more.
+
+### How long it takes
 
 A plan takes up to about 15 seconds for 2,000 defects. For 10,000 it takes from a few seconds to a
 minute, and far longer if many gifts share a few scaffolds. Looking for the sum to appeal for adds up
@@ -286,11 +387,7 @@ Adding 10,000 contract rows and a stage payment on each takes about 10 seconds.
 
 ## How far it's checked
 
-The proofs say that the book and each plan keep the rules below. They don't say that a plan funds all
-that it could, even of the urgent safety work. That the program doesn't crash, or refuse a fair
-request, is only tested.
-
-**Proved of the book**
+**These rules are proved of the book.**
 - Only a finding, a payment for a repair, a closure or finishing a contract can close a defect, and
   each changes no defect but its own. So one that a survey leaves out stays as it was. Without
   `--replace`, a finding never closes its own defect. Correcting a payment never brings back a closure
@@ -316,7 +413,7 @@ request, is only tested.
   finding or a more pressing one.
 - A measured rate of worsening follows the rule in NOTES.md, and an assumed one is at least 5%.
 
-**Proved of what the planner is given**
+**These are proved of what the planner is given.**
 - It has each open defect once, except those that `--without` names, and no closed one. Each has its
   latest finding, that finding's scaffolds and gifts, and its count of deferrals. Its price is its
   estimate, plus its yearly rise for each year since.
@@ -329,7 +426,7 @@ request, is only tested.
   repair that has outgrown its contract doesn't. If a repair and some of its scaffolds are under
   contract, it may only use the first of those that it lists.
 
-**Proved of every plan,** whatever work the search chooses. Most of these rules are spelled out in
+**These are proved of every plan,** whatever work the search chooses. Most of them are spelled out in
 src/rules.stet.
 - Each scaffold that's used is costed exactly once, at its price less what's already paid, or £0.
   No other is costed. Each job that's funded or a shortfall is costed once, at its price, with a
@@ -344,9 +441,9 @@ src/rules.stet.
   really covers the work isn't proved, but is checked as below. The proof supposes that adding the
   money changes no job, scaffold or gift, which is tested.
 
-**Checked on every plan,** but not proved. An audit checks each plan before it's shown, and if it
-found a fault, the program would stop, and print and save no plan. It checks the first four rules
-above again, and these:
+**These are checked on every plan,** but not proved. An audit checks each plan before it's shown, and
+if it found a fault, the program would stop, and print and save no plan. It also checks the first four
+rules above again.
 - Funded work is paid in full. That includes the plan that's made once the sum has been added.
 - No urgent safety job is left unfunded unless the plan has a `SHORTFALL` line.
 - The sum is no more than its table's total. With it added, there's a way to fund all the urgent
@@ -355,7 +452,7 @@ above again, and these:
   takes the planner's word for which jobs are other work. That planning again then finds the way is
   only tested, on up to 30 defects.
 
-**Only tested**
+**The tests alone cover the following.**
 - Reading the sheets, and passing each command to the right part of the program. That includes which
   of the planner's jobs `--adopt` records as funded, and that names ignore case and spacing.
 - That changing a row's fund, defect or scaffold doesn't count it twice, within the limits above. The

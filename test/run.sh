@@ -8,6 +8,11 @@ expect_text() { grep -qF -- "$1" out || { echo "expected '$1' in:"; cat out; exi
 "$PROGRAM" add "$example"/*.csv > out
 expect_text 'Not in this survey, and still open: crypt-drain'
 
+# The plan is printed just as README.md shows it.
+sed -n '/^    Work for 2027/,/^If there/p' "$example/../README.md" | sed -n 's/^    //p' > shown
+"$PROGRAM" plan 2027 > out
+grep . out | diff shown -
+
 "$PROGRAM" plan 2027 --adopt > out
 expect_text 'Work for 2027: 5 jobs, £118,025'
 expect_text 'Coming back adds £48,000 for north-tower.'
