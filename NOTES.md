@@ -10,48 +10,43 @@
 7. Changing only a row's fund, defect or scaffold never counts its money twice, unless the run lists both rows, or the changed row lands on another that's already recorded. That's accepted as a correction of the other row, and the old row stays.
 8. While a payment for a scaffold counts, no plan asks for that money again, and one that doesn't count never lowers a cost or hides a shortfall. README.md says when one counts.
 9. Adding the sum on the SHORTFALL line, as unrestricted money, always gives that year a plan with no shortfall, if the same jobs are left out. The sum is never above the table's "Short by" total, and with up to six open defects, a penny less is never enough.
-10. Even after a plan's other work is paid for, and all that it shows as Left is spent, the sum is enough to pay for all the urgent safety work. README.md says what other work is. That's at the plan's own prices: no work waits because recording it would have a scaffold costed again.
+10. Even after a plan's other work is paid for, and all that it shows as Left is spent, the sum is enough to pay for all the urgent safety work, if the same jobs are left out. README.md says what other work is. That's at the plan's own prices: no work waits because recording it would have a scaffold costed again.
 11. No plan charges for an item that a live contract covers, unless it's a danger that has outgrown that contract. No contract hides or closes such a danger. README.md says when one has outgrown it.
 12. A plan never funds a job that it was asked to leave out, and never drops it from what's printed.
 13. A plan with no shortfall never keeps a scaffold if swapping it for another would do the same jobs for less, and the funds could pay that way.
 
 ## Other rules
-- Names ignore case and spacing, and are shown in lower case.
+
+### Findings and prices
 - An amount is from £0 to a billion pounds. A date can't be later than tomorrow, in UTC.
 - The latest finding gives a defect's priority, price, scaffolds and purposes. Of two on one day, the graver counts: the higher priority, then a safety one, then the higher estimate. If they tie on all three, the one that was entered first counts.
-- A closed defect opens again if it's found on a later day, and its rate of worsening and count of deferrals then start afresh. Work that's dated before the latest finding is paid for, but leaves the defect open. Correcting a finding's date can therefore open or close its defect.
-- Worsening is the rise in the surveyor's estimate for the repair, in pounds a year. That includes inflation.
-- A defect's yearly rise is measured from the last finding that's at least 12 calendar months before its latest, in a straight line, rounded up to a pound and never below 0. With no such finding, it's 5% of the estimate, or the rise so far if that's more.
-- A plan prices a repair at its latest estimate, plus its yearly rise for each calendar year since. Scaffolds stay at their recorded price. A year before an open defect's latest finding can't be planned, and nor can one in which a repair would pass a billion pounds.
-- "Already paid for" gives the whole sum of the payments that count, even if that's more than the price. It's printed once, below the table that has the scaffold's row, and not at all for a scaffold that the plan doesn't use.
-- A plan chooses among a job's scaffolds by what's left to pay, so it may use a tower that's paid for in place of a hoist. A gift may still pay only for the job's cheapest scaffold by full price.
-- A job's worth is its yearly rise, plus 10% of its cost if it's routine, 30% if soon or 60% if urgent, 20% more for safety and 10% more for each deferral, plus 10% of its share of its cheapest scaffold. Of two equally cheap scaffolds, the first that's listed counts as the cheapest.
-- A restricted gift may pay for a scaffold, up to all of it, if that scaffold is the cheapest way to reach a job of the gift's purpose that's done from it. Other jobs then share it for nothing.
-- While urgent safety work is short of money, other work goes ahead only with money that the safety work can't use. The rest is held for it, even if that leaves an urgent leak unmended. A gift that could only help by way of another job is held as far as the sum relies on it.
-- While a danger waits, a gift pays for its own job before a danger's scaffold, if the job couldn't be paid for otherwise and no waiting danger could use that gift. Unrestricted money then pays more of the scaffold, so less is held. A plan only raises its table's total that way to mend another danger.
-- The jobs that a smaller sum relies on are named even if the plan already funds them. They're sorted by character, so "bay 10" comes before "bay 2". With more money than the sum, the plan may choose other jobs.
-- What a plan spends of a gift on work that isn't other work counts toward what the sum needs of it, so that much less is held. A scaffold is other work unless a funded job that isn't other work is done from it.
-- If the table comes to the sum, no jobs are named, and the sum relies on as few of the plan's own jobs as it can.
-- If the table would ever come to less than the best sum that's found, the table gives way, so that rule 9 is kept: the plan is made again so that its rows come to at least the sum, even if it then funds less. A job that can't be dropped without taking the table below the sum doesn't count as other work.
-- Nothing ranks one danger above another, so when the money won't cover all the urgent safety items, the plan aims to fund as many as it can.
-- A plan may spend all the money that's recorded and is neither spent nor owed, and uses gifts before unrestricted money. It keeps no reserve, and doesn't save up for next year.
-- Adopting a plan spends and commits nothing: only recorded work and contracts do. A plan can be adopted for next year at the latest, and adopting a year again replaces its decisions.
-- A defect has been put off once for each adopted plan that left it out, and once for each earlier year's plan that funded it if it's still open. A plan stops counting once the defect is closed on or after the date of the finding that the plan went by. Older books don't say which that was, so their plans stop counting at a closure in the plan's year or later.
-- A fund's purpose can't be corrected. Withdraw its money, and add that to a fund with a new name.
-- A run enters scaffolds, then surveys, money, contracts and work, and a fund can't be overdrawn after any row. So to withdraw a gift along with its payments, withdraw the payments in an earlier run. The same goes for its contracts' rows.
+- A closed defect opens again if it's found on a later day, and its rate of worsening and count of deferrals then start afresh. So correcting a finding's date can open or close its defect.
+- A defect's yearly rise is in the surveyor's estimate for the repair, so it includes inflation. It's measured from the last finding that's at least 12 calendar months before the latest, in a straight line, rounded up to a pound and never below 0. With no such finding, it's 5% of the estimate, or the rise so far if that's more.
+- A repair's price rises once for each calendar year, and a scaffold's doesn't rise. A year before an open defect's latest finding can't be planned, and nor can one in which a repair would pass a billion pounds.
+
+### Money and contracts
+- A run enters scaffolds, then surveys, money, contracts and work, and a fund can't be overdrawn after any row. So to withdraw a gift along with its payments or its contracts' rows, withdraw those in an earlier run.
 - A row that matches an unlisted one is refused for that before any reason of the book's, such as an overdraft or a missing `--replace`. If it matches several, the message names the first.
 - A payment that's been withdrawn isn't listed by `funds`. A payment of 0 is refused unless the book has that row, and older books didn't keep the rows that were withdrawn.
-- A gift's bill for a scaffold is refused as too late only if there's no other reason to refuse it, such as an overdraft. Bringing back one that was withdrawn is checked like a new row.
-- Recorded work is held to the same rule on gifts as a plan, by the finding that was the latest on the day of the work and today's scaffold prices. A later change to a finding or a closure doesn't undo a payment. One reference can charge a fund for a scaffold only once.
+- A gift's payment is checked against the defect that it names, and today's scaffold prices. So a stage payment for a scaffold goes by its own defect, which may be another than its contract's row names. Bringing back a payment that was withdrawn is checked like a new row, but a later change to a finding or a closure doesn't undo one.
+- A repair's payment that becomes a stage payment takes its closure back, and one that stops being one closes the defect like a new payment.
 - A contract's row can be corrected or withdrawn after its defect is closed or its contract is finished. Withdrawing it leaves its stage payments as they are, and they can still be withdrawn.
-- A stage payment for a scaffold may name another defect than the contract's row does. A gift's checks go by the defect that the payment names.
-- A payment's contract isn't part of what it's known by, so `--replace` can add, change or remove it. A repair's payment that becomes a stage payment takes its closure back, and one that stops being one closes the defect like a new payment.
-- A contract can't be finished before the date of its latest row, even a withdrawn one. The dates of its stage payments don't matter. Finishing can't be taken back, though its closures can, by `reopen`.
-- A contract is live in every year's plan until it's finished, whatever its dates. It still covers a repair whose defect has been closed and found again, though that repair may have outgrown it.
-- An urgent safety job can't be left out, even if it would be a shortfall anyway.
-- A job whose repair isn't under contract is done from its cheapest scaffold that's up, whether that's under contract or not. A danger that waits is never costed with a new scaffold if one under contract reaches it.
-- A scaffold under contract has a row in a plan only if a funded job or a waiting danger uses it.
-- A repair under contract brings its gifts to its cheapest scaffold like any job, but only if it's done from it.
-- With `--without`, the sum to appeal for and the gifts that are held are worked out from the other jobs. So rules 9 and 10 are about planning again with the same jobs left out.
-- A job that's left out still counts among those that share its cheapest scaffold, for their worth, and a payment for a scaffold that's entered against it still counts.
-- A job can be left out if only its scaffold is under contract. If a request has several faults, the message gives one: a name that isn't an open defect's, then a repair under contract, then an urgent safety job.
+- Even a withdrawn row stops its contract being finished before that row's date, but a stage payment doesn't. Finishing can't be taken back, though its closures can, by `reopen`.
+
+### Choosing work
+- A job's worth is its yearly rise, plus 10% of its cost if it's routine, 30% if soon or 60% if urgent, 20% more for safety and 10% more for each deferral, plus 10% of its share of its cheapest scaffold. Of two equally cheap scaffolds, the first that's listed counts as the cheapest.
+- A plan chooses which scaffolds to put up by what's left to pay, so it may use a tower that's paid for in place of a hoist. A job whose repair isn't under contract is then done from its cheapest scaffold that's up, whether that's under contract or not. A danger that waits is never costed with a new scaffold if one under contract reaches it.
+- A gift that may pay for a scaffold may pay for all of it, and other jobs then share it for nothing.
+- A plan may spend all the money that's recorded and is neither spent nor owed, and uses gifts before unrestricted money. It doesn't save up for next year.
+- A scaffold has a row in a plan only if a funded job or a waiting danger uses it, even if it's under contract or paid for. "Already paid for" is printed only with that row, and gives the whole sum of the payments that count, even if that's more than the price.
+- If a request to leave jobs out has several faults, the message gives one: a name that isn't an open defect's, then a repair under contract, then an urgent safety job.
+
+### Shortfalls
+- While a danger waits, a gift pays for its own job before a danger's scaffold, if the job couldn't be paid for otherwise and no waiting danger could use that gift. Unrestricted money then pays more of the scaffold, so less is held. A plan only raises its table's total that way to mend another danger.
+- The jobs that a smaller sum relies on are named even if the plan already funds them. They're sorted by character, so "bay 10" comes before "bay 2". With more money than the sum, the plan may choose other jobs. If the table comes to the sum, no jobs are named, and the sum relies on as few of the plan's own jobs as it can.
+- What a plan spends of a gift on work that isn't other work counts toward what the sum needs of it, so that much less is held.
+- If the table would ever come to less than the best sum that's found, the table gives way, so that rule 9 is kept: the plan is made again so that its rows come to at least the sum, even if it then funds less. A job that can't be dropped without taking the table below the sum doesn't count as other work.
+
+### Adopting a plan
+- A plan can be adopted for next year at the latest, and adopting a year again replaces its decisions.
+- A defect has been put off once for each adopted plan that left it out, and once for each earlier year's plan that funded it if it's still open. A plan stops counting once the defect is closed on or after the date of the finding that the plan went by. Older books don't say which that was, so their plans stop counting at a closure in the plan's year or later.
