@@ -2,6 +2,26 @@
 
 This page is for programmers. README.md says what the program does, and NOTES.md has its rules.
 
+## The book
+
+main.stet is the command line, and storage.stet keeps the book in one JSON file. Only they use files or
+the clock.
+
+| Job | File | What it does |
+|-|-|-|
+| Reading sheets | sheet.stet | Reads the cells of a CSV file. |
+| | intake.stet | Tells each sheet's kind, and enters its rows in the book. |
+| | entry.stet | Says what each kind of row is known by. |
+| | twins.stet | Catches a correction that would be taken for a new row. |
+| The records | book.stet | Has all the records, and the only ways to change them. |
+| | contracts.stet | Is the part of book.stet that signs and finishes contracts. |
+| | defect.stet | Keeps one defect's findings, closures and deferrals. |
+| | fund.stet | Keeps one fund's receipts, payments and contracts' rows. |
+| | refusal.stet | Words each reason to turn a request down. |
+| The output | listings.stet | Prints what's in the book. |
+
+The book and the planner share item.stet, which names a repair or a scaffold, and money.stet.
+
 ## The planner
 
 `planner.propose` takes a `Backlog` and returns a `Proposal`. It works in four steps:
@@ -61,3 +81,15 @@ their own words. **Never merge them with the code that they check,** or one slip
 | `Hold` | A result: what the sum needs of the money that the final plan grants to nothing. |
 
 The `Money` table's Held column is a fund's grants to the rows, plus its `Hold.beyond_rows`.
+
+## The tests and the proofs
+
+`stet test` runs the tests, and `stet prove` proves the claims. .ci/run has the whole gate.
+
+- **src/NAME.tests** tests one module. samples.tests has values that several of them start from.
+- **src/commands/** runs the real command on a simulated machine, with a file for each subject. The
+  helpers are in src/main.tests, and the shared books in books.tests.
+- **src/drawn/** tries the planner on drawn books. worlds.tests draws them, model.tests tries every
+  plan, and answers.tests reads what the planner said. Each other file has the tests of one subject.
+- **test/** has scripts that run the built program, on README.md's example and on very large backlogs.
+- **src/proofs/** has terms and lemmas for the claims, and proofs/ has the searches that Stet saved.
