@@ -26,6 +26,7 @@
 
 ### Money and contracts
 - A run enters scaffolds, then surveys, money, contracts and work, and a fund can't be overdrawn after any row. So to withdraw a gift along with its payments or its contracts' rows, withdraw those in an earlier run.
+- One reference or contract charges a fund for a scaffold only once, whichever defect its row names.
 - A row that matches an unlisted one is refused for that before any reason of the book's, such as an overdraft or a missing `--replace`. If it matches several, the message names the first.
 - A payment that's been withdrawn isn't listed by `funds`. A payment of 0 is refused unless the book has that row, and older books didn't keep the rows that were withdrawn.
 - A gift's payment is checked against the defect that it names, and today's scaffold prices. So a stage payment for a scaffold goes by its own defect, which may be another than its contract's row names. Bringing back a payment that was withdrawn is checked like a new row, but a later change to a finding or a closure doesn't undo one.
